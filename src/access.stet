@@ -1,0 +1,22 @@
+// Who may do what. Handlers don't test the caller themselves.
+import error
+import server/http { SignedIn }
+import ./state { admin_role, State }
+
+// Anyone can make an account, but it's of no use until the admin admits them.
+pub fn permit_collaborator(state: State, id: Str) {
+  if not state.is_collaborator(id) {
+    fail error.forbidden("only the collaboration's members may do that", code: "not_admitted")
+  }
+}
+
+pub fn permit_reading(state: State, caller: SignedIn<Text>) {
+  if caller.role < admin_role { permit_collaborator(state, caller.id) }
+}
+
+// The admin handles the real events, so can't be blind to them.
+pub fn permit_admitting(role: Int) {
+  if role >= admin_role {
+    fail error.conflict("an admin can't take part in analyses", code: "is_admin")
+  }
+}

@@ -1,0 +1,40 @@
+// The stored data, and the rules that every change to it follows.
+import server/saved_state { Tx }
+import server/store
+
+// The role of the admin, who admits people and loads the data.
+pub const admin_role = 1
+
+pub type GroupName = Text where 1 <= it.size <= 60
+pub type GroupNames = Set<GroupName> where it.size <= 100
+
+// Someone who has been admitted to the collaboration. The row stays after they leave, since the
+// record names them.
+pub data Person { name: Text, reviews: GroupNames, is_active: Bool }
+
+pub type State {
+  pub people: store.Table<Text, Person> = store.Table(),  // by the id that they sign in with
+}
+
+pub State is store.Tables
+
+pub const database = saved_state.Database<State>.new()
+
+pub fn State.is_collaborator(self, id: Str) -> Bool {
+  @people.get(id) is some(person) and person.is_active
+}
+
+pub State is saved_state.Stored {
+  keeps_members = true
+
+  // This runs after every change, whichever route made it. If a rule is broken, nothing is saved.
+  fn rules(before: State, after: State, edit tx: Tx) {
+    State { people } = after  // A new table won't compile until it's listed here.
+    is_admin = tx.role >= admin_role
+
+    tx.guard_rule(
+      "only the admin changes who takes part, and nobody is forgotten",
+      people.all_changes(before.people, (_, _, person) => is_admin and person is not none),
+    )
+  }
+}

@@ -1,0 +1,23 @@
+// These tests break each rule in `State.rules` on purpose. The routes never do, so nothing else
+// would notice if a rule were weakened or removed.
+
+// Returns whether the rules let this person make the edit. "keeper" is the admin.
+fn is_allowed(before: State, id: Str, make_edit: fn(edit State)) -> Bool {
+  role = if id == "keeper" { admin_role } else { 0 }
+  var after = copy before, tx = saved_state.fake_tx(id, Moment.epoch(), role)
+  make_edit(edit after)
+  saved_state.run_rules(before, after, edit tx)
+  tx.broken_rule is none
+}
+
+fn admit(edit state: State, name: Str, reviews: [GroupName] = []) {
+  state.people.put(name, Person { name, reviews: Set.of(reviews), is_active: true })
+}
+
+test "only the admin changes who takes part, and nobody is forgotten" {
+  var before = State {}
+  admit(edit before, "ann")
+  expect is_allowed(before, "keeper", state => admit(edit state, "ann", ["diffuse"]))
+  expect not is_allowed(before, "ann", state => admit(edit state, "ann", ["diffuse"]))
+  expect not is_allowed(before, "keeper", state => state.people.remove("ann"))
+}
