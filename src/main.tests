@@ -1,6 +1,6 @@
 // What the service does, as its users see it.
 import server/scenarios { anonymous, kill, start }
-import ./scenes { admitted, log_in, refusal, sign_up }
+import ./scenes { admitted, energies, log_in, refusal, sign_up, upload }
 
 with scenarios
 
@@ -42,5 +42,33 @@ test "a list comes in pages" {
     last = admin.get("/people?limit=2&from={first.text_at("next")}")
     expect first.int_at("items.size") == 2 and last.int_at("items.size") == 1
     expect last.json_at("next") == "null"
+  })
+}
+
+test "a selection is tuned on the practice sample" {
+  with_server(() => {
+    admin = log_in("keeper")
+    ann = admitted(admin, "ann")
+    trial = "\{{energies(100, 1000)}}"
+    expect refusal(ann.post("/practice/trials", trial)) == "409 no_practice_sample"
+    expect ann.put("/practice", upload("simulation", [1])).status() == 403
+    expect admin.put("/practice", upload("simulation", [99, 100, 999, 1000])).status() == 204
+    expect ann.post("/practice/trials", trial).body == `{"selected":2,"out_of":4}`
+    expect ann.get("/practice").int_at("events.size") == 4
+    expect refusal(sign_up("eve").post("/practice/trials", trial)) == "403 not_admitted"
+  })
+}
+
+test "a misspelled cut is refused, and not ignored" {
+  with_server(() => {
+    ann = admitted(log_in("keeper"), "ann")
+    expect ann.post("/practice/trials", `{"selection":{"energy":{"below":5}}}`).status() == 400
+    expect ann.post("/practice/trials", `{"selection":{"energy_gev":{"max":5}}}`).status() == 400
+  })
+}
+
+test "real events can't be loaded as practice" {
+  with_server(() => {
+    expect log_in("keeper").put("/practice", upload("detector", [1])).status() == 400
   })
 }

@@ -21,3 +21,15 @@ pub fn admitted(admin: TestClient, name: Str, reviews: Str = "[]") -> TestClient
 
 // Returns a refusal's status and code, as in "409 superseded".
 pub fn refusal(reply: Reply) -> Text { "{reply.status()} {reply.text_at("error")}" }
+
+// An upload whose events differ only in their energies.
+pub fn upload(source: Str, in_gev: [Int]) -> Text {
+  rest = `"zenith_deg":120,"charge_pe":50,"track_score":0.9`
+  events = in_gev.map(energy => "\{\"energy_gev\":{energy},{rest}}")
+  "\{\"source\":\"{source}\",\"events\":[{events.join(",")}]}"
+}
+
+// The JSON member for a selection of the energies from `low` up to, but not including, `high`.
+pub fn energies(low: Int, high: Int) -> Text {
+  "\"selection\":\{\"energy_gev\":\{\"at_least\":{low},\"below\":{high}}}"
+}

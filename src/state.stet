@@ -1,6 +1,7 @@
 // The stored data, and the rules that every change to it follows.
 import server/saved_state { Tx }
 import server/store
+import ./selection { Events }
 
 // The role of the admin, who admits people and loads the data.
 pub const admin_role = 1
@@ -12,8 +13,11 @@ pub type GroupNames = Set<GroupName> where it.size <= 100
 // record names them.
 pub data Person { name: Text, reviews: GroupNames, is_active: Bool }
 
+pub const practice_key = "sample"
+
 pub type State {
-  pub people: store.Table<Text, Person> = store.Table(),  // by the id that they sign in with
+  pub people: store.Table<Text, Person> = store.Table(),    // by the id that they sign in with
+  pub practice: store.Table<Text, Events> = store.Table(),  // one row, under practice_key
 }
 
 pub State is store.Tables
@@ -29,12 +33,17 @@ pub State is saved_state.Stored {
 
   // This runs after every change, whichever route made it. If a rule is broken, nothing is saved.
   fn rules(before: State, after: State, edit tx: Tx) {
-    State { people } = after  // A new table won't compile until it's listed here.
+    State { people, practice } = after  // A new table won't compile until it's listed here.
     is_admin = tx.role >= admin_role
 
     tx.guard_rule(
       "only the admin changes who takes part, and nobody is forgotten",
       people.all_changes(before.people, (_, _, person) => is_admin and person is not none),
+    )
+
+    tx.guard_rule(
+      "only the admin loads the practice sample",
+      practice.all_changes(before.practice, (_, _, _) => is_admin),
     )
   }
 }

@@ -21,3 +21,8 @@ test "only the admin changes who takes part, and nobody is forgotten" {
   expect not is_allowed(before, "ann", state => admit(edit state, "ann", ["diffuse"]))
   expect not is_allowed(before, "keeper", state => state.people.remove("ann"))
 }
+
+test "only the admin loads the practice sample" {
+  expect is_allowed(State {}, "keeper", state => state.practice.put(practice_key, []))
+  expect not is_allowed(State {}, "ann", state => state.practice.put(practice_key, []))
+}

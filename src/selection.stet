@@ -1,0 +1,62 @@
+// Events, and the selections that pick among them.
+import json { Json }
+
+// Exact, so that an event on the edge of a cut falls on the same side every time.
+pub type Value = Decimal(4)
+pub type Amount = Value where it >= 0
+pub type Zenith = Value where 0 <= it <= 180
+pub type Score = Value where 0 <= it <= 1
+
+pub data Event is Json {
+  energy_gev: Amount,
+  zenith_deg: Zenith,
+  charge_pe: Amount,   // the light that the sensors saw, in photoelectrons
+  track_score: Score,  // how much it looks like a muon's track
+}
+
+pub type Events = List<Event> where it.size <= 10_000
+
+// Room for the longest list of events, even if it's indented.
+pub const max_upload_bytes = 4_000_000
+
+// The range that one of an event's values has to be in. A missing end is open.
+pub data Cut is Json { at_least: Value? = none, below: Value? = none }
+  where is_ordered(at_least, below), "at_least has to be less than below"
+
+fn is_ordered(at_least: Value?, below: Value?) -> Bool {
+  not (at_least is some(low) and below is some(high) and low >= high)
+}
+
+fn Cut.passes(self, value: Value) -> Bool {
+  if @at_least is some(low) and value < low { return false }
+  if @below is some(high) and value >= high { return false }
+  true
+}
+
+pub data Selection is Json {
+  energy_gev: Cut = Cut {},
+  zenith_deg: Cut = Cut {},
+  charge_pe: Cut = Cut {},
+  track_score: Cut = Cut {},
+}
+
+pub fn Selection.selects(self, event: Event) -> Bool {
+  claim result == meets_every_cut(event, self)
+
+  @energy_gev.passes(event.energy_gev)
+    and @zenith_deg.passes(event.zenith_deg)
+    and @charge_pe.passes(event.charge_pe)
+    and @track_score.passes(event.track_score)
+}
+
+// What a selection means, for claims. It shares no code with `selects`.
+pub spec fn meets_every_cut(event: Event, selection: Selection) -> Bool {
+  is_within(event.energy_gev, selection.energy_gev)
+    and is_within(event.zenith_deg, selection.zenith_deg)
+    and is_within(event.charge_pe, selection.charge_pe)
+    and is_within(event.track_score, selection.track_score)
+}
+
+spec fn is_within(value: Value, cut: Cut) -> Bool {
+  (cut.at_least else value) <= value and (if cut.below is some(high) { value < high } else { true })
+}
