@@ -12,12 +12,14 @@ import server/saved_state
 import ./accounts
 import ./people
 import ./practice
+import ./runs
 import ./state { admin_role, database }
 
 fn add_routes(edit router: http.Router<Text>) {
   accounts.add_routes(edit router)
   people.add_routes(edit router)
   practice.add_routes(edit router)
+  runs.add_routes(edit router)
   router.health("/healthz", () => true)
 }
 

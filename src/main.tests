@@ -72,3 +72,29 @@ test "real events can't be loaded as practice" {
     expect log_in("keeper").put("/practice", upload("detector", [1])).status() == 400
   })
 }
+
+test "a run is loaded once, and is listed with nothing about its events" {
+  with_server(() => {
+    admin = log_in("keeper")
+    ann = admitted(admin, "ann")
+    expect ann.put("/runs/7", upload("detector", [1])).status() == 403
+    loaded = admin.put("/runs/7", upload("detector", [1]))
+    expect loaded.status() == 201
+    for events in [[1], [2]] {
+      expect refusal(admin.put("/runs/7", upload("detector", events))) == "409 already_loaded"
+    }
+
+    expect ann.get("/runs").json_at("items")
+      == "[\{\"run\":7,\"loaded_at\":{loaded.json_at("loaded_at")}}]"
+  })
+}
+
+test "made-up or impossible events can't be loaded as a run" {
+  with_server(() => {
+    admin = log_in("keeper")
+    expect admin.put("/runs/7", upload("simulation", [1])).status() == 400
+    expect admin.put("/runs/7", upload("detector", [-1])).status() == 400
+    expect admin.put("/runs/7", upload("detector", [1]).replace("120", "181")).status() == 400
+    expect admin.get("/runs").int_at("items.size") == 0
+  })
+}

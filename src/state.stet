@@ -2,6 +2,7 @@
 import server/saved_state { Tx }
 import server/store
 import ./selection { Events }
+import ./vault { RunNumber, Vault }
 
 // The role of the admin, who admits people and loads the data.
 pub const admin_role = 1
@@ -15,9 +16,14 @@ pub data Person { name: Text, reviews: GroupNames, is_active: Bool }
 
 pub const practice_key = "sample"
 
+// All that may be known about a detector run before it's opened. Its events are in the vault.
+pub data Run { loaded_at: Moment }
+
 pub type State {
   pub people: store.Table<Text, Person> = store.Table(),    // by the id that they sign in with
   pub practice: store.Table<Text, Events> = store.Table(),  // one row, under practice_key
+  pub runs: store.Table<RunNumber, Run> = store.Table(),
+  pub vault: Vault = Vault.new(),
 }
 
 pub State is store.Tables
@@ -33,7 +39,8 @@ pub State is saved_state.Stored {
 
   // This runs after every change, whichever route made it. If a rule is broken, nothing is saved.
   fn rules(before: State, after: State, edit tx: Tx) {
-    State { people, practice } = after  // A new table won't compile until it's listed here.
+    // A new table won't compile until it's listed here.
+    State { people, practice, runs, vault } = after
     is_admin = tx.role >= admin_role
 
     tx.guard_rule(
@@ -44,6 +51,12 @@ pub State is saved_state.Stored {
     tx.guard_rule(
       "only the admin loads the practice sample",
       practice.all_changes(before.practice, (_, _, _) => is_admin),
+    )
+
+    tx.guard_rule(
+      "only the admin loads a run, and it never changes",
+      runs.all_changes(before.runs, (_, old_run, _) => is_admin and old_run is none)
+        and vault.only_gained(before.vault, is_admin),
     )
   }
 }

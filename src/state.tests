@@ -26,3 +26,19 @@ test "only the admin loads the practice sample" {
   expect is_allowed(State {}, "keeper", state => state.practice.put(practice_key, []))
   expect not is_allowed(State {}, "ann", state => state.practice.put(practice_key, []))
 }
+
+const event = selection.Event { energy_gev: 5, zenith_deg: 120, charge_pe: 50, track_score: 0.9 }
+
+fn load_run(edit state: State, run: RunNumber) {
+  state.runs.put(run, Run { loaded_at: Moment.epoch() })
+  state.vault.seal(run, [event])
+}
+
+test "only the admin loads a run, and it never changes" {
+  var before = State {}
+  load_run(edit before, 1)
+  expect is_allowed(before, "keeper", state => load_run(edit state, 2))
+  expect not is_allowed(before, "ann", state => state.vault.seal(2, [event]))
+  expect not is_allowed(before, "keeper", state => state.vault.seal(1, []))
+  expect not is_allowed(before, "keeper", state => state.runs.remove(1))
+}

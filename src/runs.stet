@@ -1,0 +1,45 @@
+// The routes for detector runs. No reply says anything about a run's events, even how many.
+import error
+import json { Json }
+import server/http { Created, Reply, Request, Response, SignedIn, Staff }
+import server/verbs { Verbs }
+import ./access
+import ./paging { Listing, Wanted }
+import ./selection { Events }
+import ./state { database, Run }
+import ./vault { RunNumber }
+
+pub fn add_routes(edit router: http.Router<Text>) {
+  router.read("GET /runs", list)
+  router.with(http.Options { max_body: selection.max_upload_bytes }, group => {
+    // allow(mass-assignment): every field of an event is the uploader's to set
+    group.write("PUT /runs/:run", load)
+  })
+}
+
+data RunView is Json { run: Int, loaded_at: Moment }
+
+fn list(caller: SignedIn<Text>, request: Request, wanted: Wanted) -> Listing<RunView> {
+  database.read(request, state => {
+    access.permit_reading(state, caller)
+    paging.listing(state.runs.all()
+      .page(wanted.from, wanted.limit, (run, row) => { RunView { run, loaded_at: row.loaded_at } }))
+  })
+}
+
+// An upload says where its events are from, so that made-up ones aren't counted by a slip.
+type Source = detector
+data Recording is Json { source: Source, events: Events }
+
+fn load(caller: Staff<Text>, request: Request, run: RunNumber, recording: Recording) -> Response {
+  database.write(request, caller, (state, tx) => {
+    // Even the same events are refused, since accepting them would confirm a guess.
+    if state.runs.has(run) {
+      fail error.conflict("that run is loaded, and can't be changed", code: "already_loaded")
+    }
+
+    state.runs.insert(run, Run { loaded_at: tx.now })
+    state.vault.seal(run, recording.events)
+    Created(RunView { run, loaded_at: tx.now }).respond()
+  })
+}

@@ -1,0 +1,18 @@
+// The hidden events. The table is private, so this module's few functions are the only ways to
+// reach them, or even to count them. Keep it that small.
+import server/store
+import ./selection { Events }
+
+pub type RunNumber = Int where it >= 1
+
+pub type Vault { runs: store.Table<RunNumber, Events> = store.Table() }
+pub Vault is store.Tables { may edit }
+
+pub fn Vault.new() -> Vault { Vault {} }
+
+pub fn Vault.seal(edit self, run: RunNumber, take events: Events) { @runs.put(run, events) }
+
+// For `State.rules`. Returns whether every run is as it was, apart from new ones that `may_add`.
+pub fn Vault.only_gained(self, before: Vault, may_add: Bool) -> Bool {
+  @runs.all_changes(before.runs, (_, old_events, _) => may_add and old_events is none)
+}
