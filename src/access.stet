@@ -1,6 +1,7 @@
 // Who may do what. Handlers don't test the caller themselves.
 import error
 import server/http { SignedIn }
+import ./plan { Plan }
 import ./state { admin_role, State }
 
 // Anyone can make an account, but it's of no use until the admin admits them.
@@ -19,4 +20,15 @@ pub fn permit_admitting(role: Int) {
   if role >= admin_role {
     fail error.conflict("an admin can't take part in analyses", code: "is_admin")
   }
+}
+
+// Returns the plan, if `by` is one of its authors and is still in the collaboration.
+pub fn as_author(state: State, id: Str, by: Str) -> Plan {
+  permit_collaborator(state, by)
+  row = state.plan(id)
+  if not row.authors.has(by) {
+    fail error.forbidden("only the plan's authors may do that", code: "not_an_author")
+  }
+
+  row
 }

@@ -1,6 +1,9 @@
 // What the service does, as its users see it.
 import server/scenarios { anonymous, kill, start }
-import ./scenes { admitted, energies, log_in, refusal, sign_up, upload }
+import ./scenes {
+  Lab, admitted, energies, log_in, new_plan, open_lab, refusal, revise, revision, sign_up, upload,
+  write_plan,
+}
 
 with scenarios
 
@@ -96,5 +99,45 @@ test "made-up or impossible events can't be loaded as a run" {
     expect admin.put("/runs/7", upload("detector", [-1])).status() == 400
     expect admin.put("/runs/7", upload("detector", [1]).replace("120", "181")).status() == 400
     expect admin.get("/runs").int_at("items.size") == 0
+  })
+}
+
+test "a revision is a new version, and leaves the old one as it was" {
+  with_server(() => {
+    Lab { ann, bo, .. } = open_lab()
+    first = write_plan(ann, 15, 35, "[2,1]")
+    second = revise(ann, first, 15, 45, "[3]")
+    (was, now) = (bo.get(first.version), bo.get(second.version))
+    expect was.json_at("runs") == "[1,2]" and was.json_at("is_latest") == "false"
+    expect was.json_at("selection.energy_gev") == `{"at_least":15.0000,"below":35.0000}`
+    expect now.json_at("runs") == "[3]" and now.json_at("is_latest") == "true"
+    expect now.text_at("stage") == "draft" and now.text_at("history.0.by") == "ann"
+    expect bo.get(first.plan).int_at("latest_version") == 2
+    expect bo.get("/plans").json_at("items.0.authors") == `["ann"]`
+    expect bo.get("{first.plan}/versions/3").status() == 404
+  })
+}
+
+test "only collaborators write plans, and only authors revise them" {
+  with_server(() => {
+    Lab { admin, ann, bo, .. } = open_lab()
+    revisions = "{write_plan(ann, 15, 35, "[1]").plan}/versions"
+    expect refusal(admin.post("/plans", new_plan(1, 2, "[1]"))) == "403 not_admitted"
+    expect refusal(bo.post(revisions, revision(1, 2, "[1]"))) == "403 not_an_author"
+    expect admin.delete("/people/ann").status() == 204
+    expect refusal(ann.post(revisions, revision(1, 2, "[1]"))) == "403 not_admitted"
+  })
+}
+
+test "a plan names a working group, and runs that are loaded" {
+  with_server(() => {
+    ann = open_lab().ann
+    in_unknown_group = new_plan(1, 2, "[1]").replace("diffuse", "other")
+    expect refusal(ann.post("/plans", in_unknown_group)) == "409 no_such_group"
+    expect refusal(ann.post("/plans", new_plan(1, 2, "[1,4]"))) == "409 no_such_run"
+    expect ann.post("/plans", new_plan(1, 2, "[]")).status() == 400
+    expect ann.post("/plans", new_plan(1, 2, "[1,1]")).status() == 400
+    revisions = "{write_plan(ann, 1, 2, "[1]").plan}/versions"
+    expect refusal(ann.post(revisions, revision(1, 2, "[4]"))) == "409 no_such_run"
   })
 }

@@ -33,3 +33,54 @@ pub fn upload(source: Str, in_gev: [Int]) -> Text {
 pub fn energies(low: Int, high: Int) -> Text {
   "\"selection\":\{\"energy_gev\":\{\"at_least\":{low},\"below\":{high}}}"
 }
+
+// Ann and Bo are analysts, Rae reviews for the group "diffuse", and Sam for "sources".
+pub data Lab {
+  admin: TestClient,
+  ann: TestClient,
+  bo: TestClient,
+  rae: TestClient,
+  sam: TestClient,
+}
+
+// Admits those people, and loads the practice sample and runs 1 to 3.
+pub fn open_lab() -> Lab {
+  admin = log_in("keeper")
+  expect admin.put("/practice", upload("simulation", [10, 20, 30, 40, 50])).status() == 204
+  expect admin.put("/runs/1", upload("detector", [10, 20, 30])).status() == 201
+  expect admin.put("/runs/2", upload("detector", [20, 40])).status() == 201
+  expect admin.put("/runs/3", upload("detector", [20])).status() == 201
+  Lab {
+    admin,
+    ann: admitted(admin, "ann"),
+    bo: admitted(admin, "bo"),
+    rae: admitted(admin, "rae", `["diffuse"]`),
+    sam: admitted(admin, "sam", `["sources"]`),
+  }
+}
+
+// The body of a revision. `runs` is a JSON list.
+pub fn revision(low: Int, high: Int, runs: Str) -> Text {
+  "\{\"description\":\"An energy window\",{energies(low, high)},\"runs\":{runs}}"
+}
+
+pub fn new_plan(low: Int, high: Int, runs: Str) -> Text {
+  `{"title":"Flux","group":"diffuse",` + revision(low, high, runs)[1..]
+}
+
+// The paths of a plan, and of one of its versions.
+pub data Paths { plan: Text, version: Text }
+
+pub fn paths_in(created: Reply) -> Paths {
+  expect created.status() == 201
+  plan = "/plans/{created.text_at("plan")}"
+  Paths { plan, version: "{plan}/versions/{created.int_at("version")}" }
+}
+
+pub fn write_plan(author: TestClient, low: Int, high: Int, runs: Str) -> Paths {
+  paths_in(author.post("/plans", new_plan(low, high, runs)))
+}
+
+pub fn revise(author: TestClient, paths: Paths, low: Int, high: Int, runs: Str) -> Paths {
+  paths_in(author.post("{paths.plan}/versions", revision(low, high, runs)))
+}

@@ -1,13 +1,14 @@
 // The stored data, and the rules that every change to it follows.
+import error
 import server/saved_state { Tx }
 import server/store
+import ./plan { GroupName, Plan, Version, VersionKey }
 import ./selection { Events }
 import ./vault { RunNumber, Vault }
 
 // The role of the admin, who admits people and loads the data.
 pub const admin_role = 1
 
-pub type GroupName = Text where 1 <= it.size <= 60
 pub type GroupNames = Set<GroupName> where it.size <= 100
 
 // Someone who has been admitted to the collaboration. The row stays after they leave, since the
@@ -19,11 +20,19 @@ pub const practice_key = "sample"
 // All that may be known about a detector run before it's opened. Its events are in the vault.
 pub data Run { loaded_at: Moment }
 
+pub data PlanIndexes { founder: store.Index<Text> }
+
+pub PlanIndexes is store.Indexes<Text, Plan> {
+  fn add_keys(edit self, _id: Text, row: Plan) { @founder.add(row.founder) }
+}
+
 pub type State {
   pub people: store.Table<Text, Person> = store.Table(),    // by the id that they sign in with
   pub practice: store.Table<Text, Events> = store.Table(),  // one row, under practice_key
   pub runs: store.Table<RunNumber, Run> = store.Table(),
   pub vault: Vault = Vault.new(),
+  pub plans: store.Table<Text, Plan, store.InMemory, PlanIndexes> = store.Table(),
+  pub versions: store.Table<VersionKey, Version> = store.Table(),
 }
 
 pub State is store.Tables
@@ -34,13 +43,21 @@ pub fn State.is_collaborator(self, id: Str) -> Bool {
   @people.get(id) is some(person) and person.is_active
 }
 
+pub fn State.name_of(self, id: Str) -> Text {
+  @people.get(id)?.name else panic("only collaborators act, and their rows are never removed")
+}
+
+pub fn State.plan(self, id: Str) -> Plan { error.found(@plans.get(id)) }
+
+pub fn State.version(self, key: VersionKey) -> Version { error.found(@versions.get(key)) }
+
 pub State is saved_state.Stored {
   keeps_members = true
 
   // This runs after every change, whichever route made it. If a rule is broken, nothing is saved.
   fn rules(before: State, after: State, edit tx: Tx) {
     // A new table won't compile until it's listed here.
-    State { people, practice, runs, vault } = after
+    State { people, practice, runs, vault, plans, versions } = after
     is_admin = tx.role >= admin_role
 
     tx.guard_rule(
@@ -57,6 +74,23 @@ pub State is saved_state.Stored {
       "only the admin loads a run, and it never changes",
       runs.all_changes(before.runs, (_, old_run, _) => is_admin and old_run is none)
         and vault.only_gained(before.vault, is_admin),
+    )
+
+    tx.guard_rule(
+      "a plan keeps its working group and its authors",
+      plans.all_changes(before.plans, (_, old_plan, new_plan) => {
+        was = old_plan else return true
+        new_plan is some(now)
+          and now.group == was.group
+          and was.authors.all(id => now.authors.has(id))
+      }),
+    )
+
+    tx.guard_rule(
+      "a version's selection and runs never change",
+      versions.all_changes(before.versions, (_, old_version, new_version) => {
+        old_version is none or new_version?.proposal == old_version?.proposal
+      }),
     )
   }
 }

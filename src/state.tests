@@ -42,3 +42,54 @@ test "only the admin loads a run, and it never changes" {
   expect not is_allowed(before, "keeper", state => state.vault.seal(1, []))
   expect not is_allowed(before, "keeper", state => state.runs.remove(1))
 }
+
+const key: VersionKey = ("p", 1)
+
+// Ann has a draft for run 1, in the group that Rae reviews for.
+fn with_draft() -> State {
+  var state = State {}
+  admit(edit state, "ann")
+  admit(edit state, "rae", ["diffuse"])
+  load_run(edit state, 1)
+  proposal = plan.Proposal {
+    description: "All",
+    selection: selection.Selection {},
+    runs: Set.of([1]),
+  }
+
+  state.plans.put("p", Plan {
+    title: "Flux",
+    group: "diffuse",
+    founder: "ann",
+    authors: ["ann"],
+    latest: 1,
+  })
+
+  state.versions.put(key, Version(proposal, "ann", Moment.epoch()))
+  state
+}
+
+fn may_edit_plan(before: State, id: Str, make_edit: fn(edit Plan)) -> Bool {
+  is_allowed(before, id, state => { _ = state.plans.update("p", make_edit) })
+}
+
+fn may_edit_version(before: State, id: Str, make_edit: fn(edit Version)) -> Bool {
+  is_allowed(before, id, state => { _ = state.versions.update(key, make_edit) })
+}
+
+test "a plan keeps its working group and its authors" {
+  expect may_edit_plan(with_draft(), "ann", row => row.latest = 2)
+  expect not may_edit_plan(with_draft(), "ann", row => row.group = "sources")
+  expect not may_edit_plan(with_draft(), "ann", row => row.authors = ["rae"])
+  expect not is_allowed(with_draft(), "ann", state => state.plans.remove("p"))
+}
+
+test "a version's selection and runs never change" {
+  expect not may_edit_version(with_draft(), "ann", row => row.proposal.runs = Set.of([1, 2]))
+  expect not may_edit_version(
+    with_draft(),
+    "ann",
+    row => row.proposal.selection.charge_pe.below = 9,
+  )
+  expect not is_allowed(with_draft(), "ann", state => state.versions.remove(key))
+}

@@ -1,0 +1,39 @@
+// An analysis plan, and the versions that it goes through.
+import json { Json }
+import ./selection { Selection }
+import ./vault { RunNumber }
+
+pub const max_versions = 1_000
+
+pub type GroupName = Text where 1 <= it.size <= 60
+pub type Title = Text where 1 <= it.size <= 200
+pub type Prose = Text where 1 <= it.size <= 10_000
+pub type RunNumbers = Set<RunNumber> where 1 <= it.size <= 10_000
+pub type VersionNumber = Int where 1 <= it <= max_versions
+
+// A plan's id and a version's number.
+pub type VersionKey = (Text, VersionNumber)
+
+// People are named by the ids that they sign in with.
+pub data Plan {
+  title: Title,
+  group: GroupName,
+  founder: Text,
+  authors: List<Text>,
+  latest: VersionNumber,
+}
+
+// What a version asks to do. It never changes, so that a review is of exactly what will run.
+pub data Proposal { description: Prose, selection: Selection, runs: RunNumbers }
+
+pub type Stage = draft
+pub Stage is Json
+
+// Who brought a version to a stage, and when.
+pub data Step { stage: Stage, by: Text, at: Moment }
+
+pub data Version { proposal: Proposal, stage: Stage, history: List<Step> }
+
+pub fn Version.new(take proposal: Proposal, by: Str, now: Moment) -> Version {
+  Version { proposal, stage: :draft, history: [Step { stage: :draft, by, at: now }] }
+}

@@ -1,0 +1,132 @@
+// Writing a plan, and revising it.
+import error
+import json { Json }
+import server/http { Created, Reply, Request, Response, SignedIn }
+import server/verbs { Verbs }
+import ./access
+import ./paging { Listing, Wanted }
+import ./plan { GroupName, Plan, Proposal, Prose, RunNumbers, Title, Version, VersionNumber }
+import ./selection { Selection }
+import ./state { database, State }
+import ./views { PlanView, VersionView }
+
+const max_plans_per_founder = 1_000
+
+pub fn add_routes(edit router: http.Router<Text>) {
+  router.read("GET /plans", list)
+  router.read("GET /plans/:id", show)
+  router.read("GET /plans/:id/versions/:number", show_version)
+
+  // These have room for the longest list of runs.
+  router.with(http.Options { max_body: 500_000 }, group => {
+    // allow(mass-assignment): every cut of a selection is its author's to set
+    group.write("POST /plans", create)
+
+    // allow(mass-assignment): as above
+    group.write("POST /plans/:id/versions", revise)
+  })
+}
+
+fn list(caller: SignedIn<Text>, request: Request, wanted: Wanted) -> Listing<PlanView> {
+  database.read(request, state => {
+    access.permit_reading(state, caller)
+    paging.listing(
+      state.plans.all().page(wanted.from, wanted.limit, (id, row) => views.plan(state, id, row))
+    )
+  })
+}
+
+fn show(caller: SignedIn<Text>, request: Request, id: Str) -> PlanView {
+  database.read(request, state => {
+    access.permit_reading(state, caller)
+    views.plan(state, id, state.plan(id))
+  })
+}
+
+fn show_version(
+  caller: SignedIn<Text>,
+  request: Request,
+  id: Str,
+  number: VersionNumber,
+) -> VersionView {
+  database.read(request, state => {
+    access.permit_reading(state, caller)
+    views.version(state, (id, number))
+  })
+}
+
+data NewPlan is Json {
+  title: Title,
+  group: GroupName,
+  description: Prose,
+  selection: Selection,
+  runs: RunNumbers,
+}
+
+fn create(caller: SignedIn<Text>, request: Request, new: NewPlan) -> Response {
+  proposal = Proposal { description: new.description, selection: new.selection, runs: new.runs }
+  database.write(request, caller, (state, tx) => {
+    id = tx.new_id()
+    start_plan(edit state, id, new.title, new.group, proposal, tx.user_id, tx.now)
+    Created(views.version(state, (id, 1))).respond()
+  })
+}
+
+data Revision is Json { description: Prose, selection: Selection, runs: RunNumbers }
+
+fn revise(caller: SignedIn<Text>, request: Request, id: Str, new: Revision) -> Response {
+  proposal = Proposal { description: new.description, selection: new.selection, runs: new.runs }
+  database.write(request, caller, (state, tx) => {
+    number = add_version(edit state, id, proposal, tx.user_id, tx.now)
+    Created(views.version(state, (id, number))).respond()
+  })
+}
+
+pub fn start_plan(
+  edit state: State,
+  id: Str,
+  title: Title,
+  group: GroupName,
+  proposal: Proposal,
+  by: Str,
+  now: Moment,
+) {
+  access.permit_collaborator(state, by)
+  if not state.people.all().any(row => row.value().reviews.has(group)) {
+    fail error.conflict("nobody reviews for that working group", code: "no_such_group")
+  }
+
+  if state.plans.count_by(it => it.founder, by) >= max_plans_per_founder {
+    fail error.conflict("you have started too many plans", code: "too_many_plans")
+  }
+
+  check_runs_are_loaded(state, proposal)
+  state.plans.insert(id, Plan { title, group, founder: by, authors: [by], latest: 1 })
+  state.versions.insert((id, 1), Version(proposal, by, now))
+}
+
+// The new version starts as a draft, however far the one that it replaces had got.
+pub fn add_version(
+  edit state: State,
+  id: Str,
+  proposal: Proposal,
+  by: Str,
+  now: Moment,
+) -> VersionNumber {
+  row = access.as_author(state, id, by)
+  number = VersionNumber.of(row.latest + 1)
+    else fail error.conflict("the plan has too many versions", code: "too_many_versions")
+  check_runs_are_loaded(state, proposal)
+  state.plans.put(id, Plan { ..row, latest: number })
+  state.versions.insert((id, number), Version(proposal, by, now))
+  number
+}
+
+// Otherwise a plan could be approved for a run whose events were still to be decided.
+fn check_runs_are_loaded(state: State, proposal: Proposal) {
+  for run in proposal.runs {
+    if not state.runs.has(run) {
+      fail error.conflict("run {run} hasn't been loaded", code: "no_such_run")
+    }
+  }
+}

@@ -1,0 +1,55 @@
+// How plans and their versions are shown. They name people, where the stored rows have ids.
+import json { Json }
+import ./plan { Plan, Stage, Version, VersionKey }
+import ./selection { Selection }
+import ./state { State }
+
+pub data PlanView is Json {
+  id: Text,
+  title: Text,
+  group: Text,
+  authors: List<Text>,
+  latest_version: Int,
+}
+
+pub fn plan(state: State, id: Str, row: Plan) -> PlanView {
+  PlanView {
+    id,
+    title: row.title,
+    group: row.group,
+    authors: row.authors.map(author => state.name_of(author)),
+    latest_version: row.latest,
+  }
+}
+
+pub data StepView is Json { stage: Stage, by: Text, at: Moment }
+
+pub data VersionView is Json {
+  plan: Text,
+  version: Int,
+  is_latest: Bool,
+  stage: Stage,
+  description: Text,
+  selection: Selection,
+  runs: List<Int>,
+  history: List<StepView>,
+}
+
+pub fn version(state: State, key: VersionKey) -> VersionView {
+  (id, number) = key
+  (row, Version { proposal, stage, history }) = (state.plan(id), state.version(key))
+  VersionView {
+    plan: id,
+    version: number,
+    is_latest: number == row.latest,
+    stage,
+    description: proposal.description,
+    selection: proposal.selection,
+    runs: proposal.runs.map(run => Int(run)).sorted(),
+    history: history.map(step => StepView {
+      stage: step.stage,
+      by: state.name_of(step.by),
+      at: step.at,
+    }),
+  }
+}
