@@ -32,3 +32,15 @@ pub fn as_author(state: State, id: Str, by: Str) -> Plan {
 
   row
 }
+
+pub fn permit_reviewing(state: State, id: Str, by: Str) {
+  permit_collaborator(state, by)
+  row = state.plan(id)
+  if row.authors.has(by) {
+    fail error.forbidden("an author can't review their own plan", code: "own_plan")
+  }
+
+  if not (state.people.get(by) is some(person) and person.reviews.has(row.group)) {
+    fail error.forbidden("only the working group's reviewers may do that", code: "not_a_reviewer")
+  }
+}

@@ -13,6 +13,7 @@ import ./accounts
 import ./people
 import ./plans
 import ./practice
+import ./review
 import ./runs
 import ./state { admin_role, database }
 
@@ -22,6 +23,7 @@ fn add_routes(edit router: http.Router<Text>) {
   practice.add_routes(edit router)
   runs.add_routes(edit router)
   plans.add_routes(edit router)
+  review.add_routes(edit router)
   router.health("/healthz", () => true)
 }
 
@@ -33,11 +35,12 @@ fn main() {
   system.private_file_modes()  // so that this machine's other users can't read the hidden events
   host = settings.host("HOST") else "127.0.0.1"
   port = settings.port("PORT") else 8080
+  comment_period = review.read_comment_period()
   http_config = http.Config { max_body: 65_536, staff_role: admin_role }
 
   // Check the settings first, since opening the data may upgrade it, and that can't be undone.
   http_config.validate(host)
-  with saved_state.Store = database.open() {
+  with saved_state.Store = database.open(), settings.Given = settings.give(comment_period) {
     members.add_admin_from_env("ADMIN_NAME", "ADMIN_PASSWORD", database, admin_role)
     cores.each(config.core_count(port), _ => {
       http.serve(

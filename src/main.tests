@@ -1,8 +1,8 @@
 // What the service does, as its users see it.
-import server/scenarios { anonymous, kill, start }
+import server/scenarios { anonymous, day, kill, start }
 import ./scenes {
-  Lab, admitted, energies, log_in, new_plan, open_lab, refusal, revise, revision, sign_up, upload,
-  write_plan,
+  Lab, admitted, energies, log_in, new_plan, open_lab, passes, refusal, revise, revision, sign_up,
+  upload, write_plan,
 }
 
 with scenarios
@@ -139,5 +139,49 @@ test "a plan names a working group, and runs that are loaded" {
     expect ann.post("/plans", new_plan(1, 2, "[1,1]")).status() == 400
     revisions = "{write_plan(ann, 1, 2, "[1]").plan}/versions"
     expect refusal(ann.post(revisions, revision(1, 2, "[4]"))) == "409 no_such_run"
+  })
+}
+
+test "a submitted version is reviewed by its own working group" {
+  with_server(() => {
+    Lab { admin, ann, bo, rae, sam } = open_lab()
+    version = write_plan(ann, 15, 35, "[1]").version
+    expect refusal(rae.post("{version}/review", passes)) == "409 wrong_stage"
+    expect refusal(bo.post("{version}/submit", "")) == "403 not_an_author"
+    expect ann.post("{version}/submit", "").text_at("stage") == "in_review"
+
+    expect admin.put("/people/ann", `{"reviews":["diffuse"]}`).status() == 200
+    expect refusal(ann.post("{version}/review", passes)) == "403 own_plan"
+    expect refusal(sam.post("{version}/review", passes)) == "403 not_a_reviewer"
+    expect refusal(admin.post("{version}/review", passes)) == "403 not_admitted"
+
+    reviewed = rae.post("{version}/review", passes)
+    expect reviewed.text_at("stage") == "in_comment" and reviewed.text_at("history.2.by") == "rae"
+    expect reviewed.is_time_near("comments_close", 14 * day)
+  })
+}
+
+test "a rejected version is finished, and its revision starts again" {
+  with_server(() => {
+    lab = open_lab()
+    first = write_plan(lab.ann, 15, 35, "[1]")
+    expect lab.ann.post("{first.version}/submit", "").status() == 200
+    rejected = lab.rae.post("{first.version}/review", `{"verdict":"reject","remarks":"Too wide"}`)
+    expect rejected.text_at("stage") == "rejected"
+      and rejected.text_at("review_remarks") == "Too wide"
+    expect refusal(lab.rae.post("{first.version}/review", passes)) == "409 wrong_stage"
+    expect refusal(lab.ann.post("{first.version}/submit", "")) == "409 wrong_stage"
+    lab.pass_review(lab.ann, revise(lab.ann, first, 15, 25, "[1]"))
+  })
+}
+
+test "a review of one version can't pass the revision that replaced it" {
+  with_server(() => {
+    Lab { ann, rae, .. } = open_lab()
+    first = write_plan(ann, 15, 35, "[1]")
+    expect ann.post("{first.version}/submit", "").status() == 200
+    second = revise(ann, first, 15, 45, "[1]")
+    expect refusal(rae.post("{first.version}/review", passes)) == "409 superseded"
+    expect refusal(rae.post("{second.version}/review", passes)) == "409 wrong_stage"
   })
 }

@@ -26,14 +26,25 @@ pub data Plan {
 // What a version asks to do. It never changes, so that a review is of exactly what will run.
 pub data Proposal { description: Prose, selection: Selection, runs: RunNumbers }
 
-pub type Stage = draft
+pub type Stage = draft | in_review | rejected | in_comment
 pub Stage is Json
 
 // Who brought a version to a stage, and when.
 pub data Step { stage: Stage, by: Text, at: Moment }
 
-pub data Version { proposal: Proposal, stage: Stage, history: List<Step> }
+pub data Version {
+  proposal: Proposal,
+  stage: Stage,
+  history: List<Step>,
+  review_remarks: Prose? = none,
+  comments_close: Moment? = none,  // set as it passes review
+}
 
 pub fn Version.new(take proposal: Proposal, by: Str, now: Moment) -> Version {
   Version { proposal, stage: :draft, history: [Step { stage: :draft, by, at: now }] }
+}
+
+pub fn Version.advance(edit self, stage: Stage, by: Str, now: Moment) {
+  @stage = stage
+  @history.push(Step { stage, by, at: now })
 }

@@ -84,3 +84,11 @@ pub fn write_plan(author: TestClient, low: Int, high: Int, runs: Str) -> Paths {
 pub fn revise(author: TestClient, paths: Paths, low: Int, high: Int, runs: Str) -> Paths {
   paths_in(author.post("{paths.plan}/versions", revision(low, high, runs)))
 }
+
+pub const passes = `{"verdict":"pass","remarks":"Sound"}`
+
+// Takes a draft to the start of its comment period.
+pub fn Lab.pass_review(self, author: TestClient, paths: Paths) {
+  expect author.post("{paths.version}/submit", "").status() == 200
+  expect @rae.post("{paths.version}/review", passes).status() == 200
+}

@@ -2,7 +2,7 @@
 import error
 import server/saved_state { Tx }
 import server/store
-import ./plan { GroupName, Plan, Version, VersionKey }
+import ./plan { GroupName, Plan, Stage, Version, VersionKey }
 import ./selection { Events }
 import ./vault { RunNumber, Vault }
 
@@ -51,6 +51,21 @@ pub fn State.plan(self, id: Str) -> Plan { error.found(@plans.get(id)) }
 
 pub fn State.version(self, key: VersionKey) -> Version { error.found(@versions.get(key)) }
 
+// Returns a version that's to be acted on. A request names the version, so that nobody approves a
+// revision that came in after they read the plan.
+pub fn State.latest_at(self, key: VersionKey, stage: Stage) -> Version {
+  version = @version(key)
+  if key.1 != @plan(key.0).latest {
+    fail error.conflict("a later version has replaced this one", code: "superseded")
+  }
+
+  if version.stage != stage {
+    fail error.conflict("its stage is {version.stage}, not {stage}", code: "wrong_stage")
+  }
+
+  version
+}
+
 pub State is saved_state.Stored {
   keeps_members = true
 
@@ -92,5 +107,37 @@ pub State is saved_state.Stored {
         old_version is none or new_version?.proposal == old_version?.proposal
       }),
     )
+
+    tx.guard_rule(
+      "a version takes each step in order, when the right person says so",
+      versions.all_changes(before.versions, (key, old_version, new_version) => {
+        version = new_version else return false
+        was = old_version else return version.stage is :draft
+        if version.stage == was.stage { return version.comments_close == was.comments_close }
+        is_due_step(before, key, was, version, tx.user_id, tx.now)
+      }),
+    )
+  }
+}
+
+// Whether `by` may move a version on from `was` to `next`. This doesn't call access.stet, or a
+// mistake there would change the rule along with the routes.
+fn is_due_step(
+  state: State,
+  key: VersionKey,
+  was: Version,
+  next: Version,
+  by: Str,
+  now: Moment,
+) -> Bool {
+  row = state.plans.get(key.0) else return false
+  person = state.people.get(by) else return false
+  is_author = row.authors.has(by)
+  is_reviewer = person.reviews.has(row.group) and not is_author
+  person.is_active and key.1 == row.latest and match (was.stage, next.stage) {
+    (:draft, :in_review) => is_author
+    (:in_review, :rejected) => is_reviewer
+    (:in_review, :in_comment) => is_reviewer and next.comments_close is some(close) and now < close
+    else => false
   }
 }

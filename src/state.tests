@@ -93,3 +93,48 @@ test "a version's selection and runs never change" {
   )
   expect not is_allowed(with_draft(), "ann", state => state.versions.remove(key))
 }
+
+const later = Moment.epoch() + 1h
+
+fn with_stage(stage: Stage, comments_close: Moment? = none) -> State {
+  var state = with_draft()
+  _ = state.versions.update(key, row => {
+    row.stage = stage
+    row.comments_close = comments_close
+  })
+
+  state
+}
+
+fn open_comments(edit version: Version) {
+  version.stage = :in_comment
+  version.comments_close = later
+}
+
+test "a version starts as a draft, which only an author submits" {
+  expect may_edit_version(with_draft(), "ann", row => row.stage = :in_review)
+  expect not may_edit_version(with_draft(), "rae", row => row.stage = :in_review)
+  submitted = with_stage(:in_review).version(key)
+  expect not is_allowed(with_draft(), "ann", state => state.versions.put(("p", 2), submitted))
+}
+
+test "comments open only after a review by someone independent" {
+  expect may_edit_version(with_stage(:in_review), "rae", open_comments)
+  expect not may_edit_version(with_stage(:in_review), "rae", row => row.stage = :in_comment)
+  expect not may_edit_version(with_stage(each(Stage.draft, :rejected)), "rae", open_comments)
+
+  var ann_reviews = with_stage(:in_review)
+  admit(edit ann_reviews, "ann", ["diffuse"])
+  expect not may_edit_version(ann_reviews, "ann", open_comments)
+}
+
+test "a comment period can't be cut short" {
+  before = with_stage(:in_comment, later)
+  expect not may_edit_version(before, "rae", row => row.comments_close = Moment.epoch())
+}
+
+test "a version that has been replaced goes no further" {
+  var before = with_stage(:in_review)
+  _ = before.plans.update("p", row => row.latest = 2)
+  expect not may_edit_version(before, "rae", open_comments)
+}

@@ -33,11 +33,14 @@ pub data VersionView is Json {
   selection: Selection,
   runs: List<Int>,
   history: List<StepView>,
+  review_remarks: Text?,
+  comments_close: Moment?,
 }
 
 pub fn version(state: State, key: VersionKey) -> VersionView {
   (id, number) = key
-  (row, Version { proposal, stage, history }) = (state.plan(id), state.version(key))
+  row = state.plan(id)
+  Version { proposal, stage, history, review_remarks, comments_close } = state.version(key)
   VersionView {
     plan: id,
     version: number,
@@ -51,5 +54,7 @@ pub fn version(state: State, key: VersionKey) -> VersionView {
       by: state.name_of(step.by),
       at: step.at,
     }),
+    review_remarks,
+    comments_close,
   }
 }

@@ -1,0 +1,84 @@
+// Submitting a version, and its review by the working group.
+import json { Json }
+import settings
+import server/http { Request, Response, SignedIn }
+import server/verbs { Verbs }
+import ./access
+import ./plan { Prose, VersionKey, VersionNumber }
+import ./state { database, State }
+import ./views
+
+pub fn add_routes(edit router: http.Router<Text>) {
+  router.write("POST /plans/:id/versions/:number/submit", post_submission)
+  router.write("POST /plans/:id/versions/:number/review", post_review)
+}
+
+// How long the collaboration has to comment, which main provides.
+pub data CommentPeriod { length: Duration } where length >= 1s
+
+pub fn read_comment_period() -> CommentPeriod {
+  length = settings.duration("COMMENT_PERIOD") else (14 * 24h)
+  if not (1s <= length <= 366 * 24h) {
+    fail settings.invalid("COMMENT_PERIOD", "must be from a second to a year")
+  }
+
+  CommentPeriod { length }
+}
+
+fn post_submission(
+  caller: SignedIn<Text>,
+  request: Request,
+  id: Str,
+  number: VersionNumber,
+) -> Response {
+  database.write(request, caller, (state, tx) => {
+    submit(edit state, (id, number), tx.user_id, tx.now)
+    http.json_of(200, views.version(state, (id, number)))
+  })
+}
+
+pub fn submit(edit state: State, key: VersionKey, by: Str, now: Moment) {
+  _ = access.as_author(state, key.0, by)
+  var version = state.latest_at(key, :draft)
+  version.advance(:in_review, by, now)
+  state.versions.put(key, version)
+}
+
+pub type Verdict = pass | reject
+pub data Review is Json { verdict: Verdict, remarks: Prose }
+
+fn post_review(
+  caller: SignedIn<Text>,
+  request: Request,
+  id: Str,
+  number: VersionNumber,
+  review: Review,
+) -> Response {
+  period = settings.Given<CommentPeriod>.get()
+  database.write(request, caller, (state, tx) => {
+    record_review(edit state, (id, number), review, period, tx.user_id, tx.now)
+    http.json_of(200, views.version(state, (id, number)))
+  })
+}
+
+pub fn record_review(
+  edit state: State,
+  key: VersionKey,
+  review: Review,
+  period: CommentPeriod,
+  by: Str,
+  now: Moment,
+) {
+  access.permit_reviewing(state, key.0, by)
+  var version = state.latest_at(key, :in_review)
+  version.review_remarks = review.remarks
+  match review.verdict {
+    :reject => version.advance(:rejected, by, now)
+    :pass => {
+      version.advance(:in_comment, by, now)
+      version.comments_close = now + period.length
+    }
+  }
+
+  state.versions.put(key, version)
+}
