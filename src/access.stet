@@ -44,3 +44,14 @@ pub fn permit_reviewing(state: State, id: Str, by: Str) {
     fail error.forbidden("only the working group's reviewers may do that", code: "not_a_reviewer")
   }
 }
+
+// Returns the plan, if `by` has an invitation to it from someone who is still in the collaboration.
+pub fn as_invited(state: State, id: Str, by: Str) -> Plan {
+  permit_collaborator(state, by)
+  row = state.plan(id)
+  if not (row.invitations.get(by) is some(host) and state.is_collaborator(host)) {
+    fail error.forbidden("one of the plan's authors has to invite you", code: "not_invited")
+  }
+
+  row
+}

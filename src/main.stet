@@ -10,6 +10,7 @@ import server/http
 import server/members
 import server/saved_state
 import ./accounts
+import ./authors
 import ./people
 import ./plans
 import ./practice
@@ -24,6 +25,7 @@ fn add_routes(edit router: http.Router<Text>) {
   runs.add_routes(edit router)
   plans.add_routes(edit router)
   review.add_routes(edit router)
+  authors.add_routes(edit router)
   router.health("/healthz", () => true)
 }
 

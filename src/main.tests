@@ -1,8 +1,8 @@
 // What the service does, as its users see it.
 import server/scenarios { anonymous, day, kill, start }
 import ./scenes {
-  Lab, admitted, energies, log_in, new_plan, open_lab, passes, refusal, revise, revision, sign_up,
-  upload, write_plan,
+  Lab, add_author, admitted, energies, log_in, new_plan, open_lab, passes, refusal, revise,
+  revision, sign_up, upload, write_plan,
 }
 
 with scenarios
@@ -183,5 +183,52 @@ test "a review of one version can't pass the revision that replaced it" {
     second = revise(ann, first, 15, 45, "[1]")
     expect refusal(rae.post("{first.version}/review", passes)) == "409 superseded"
     expect refusal(rae.post("{second.version}/review", passes)) == "409 wrong_stage"
+  })
+}
+
+test "a co-author is invited, and has to accept" {
+  with_server(() => {
+    Lab { ann, bo, .. } = open_lab()
+    paths = write_plan(ann, 15, 35, "[1]")
+    expect refusal(bo.post("{paths.plan}/authors", "")) == "403 not_invited"
+    expect refusal(bo.put("{paths.plan}/invitations/bo", "")) == "403 not_an_author"
+    expect ann.put("{paths.plan}/invitations/keeper", "").status() == 404
+    expect ann.put("{paths.plan}/invitations/bo", "").json_at("invited") == `["bo"]`
+    expect refusal(bo.post("{paths.version}/submit", "")) == "403 not_an_author"
+
+    joined = bo.post("{paths.plan}/authors", "")
+    expect joined.json_at("authors") == `["ann","bo"]` and joined.json_at("invited") == "[]"
+    expect refusal(ann.put("{paths.plan}/invitations/bo", "")) == "409 already_an_author"
+    expect bo.post("{paths.version}/submit", "").status() == 200
+  })
+}
+
+test "an invitation ends if it's withdrawn, or its sender is dismissed" {
+  with_server(() => {
+    Lab { admin, ann, bo, sam, .. } = open_lab()
+    plan_path = write_plan(ann, 15, 35, "[1]").plan
+    for name in ["bo", "sam"] {
+      expect ann.put("{plan_path}/invitations/{name}", "").status() == 200
+    }
+
+    expect ann.delete("{plan_path}/invitations/bo").status() == 204
+    expect refusal(bo.post("{plan_path}/authors", "")) == "403 not_invited"
+    expect admin.delete("/people/ann").status() == 204
+    expect refusal(sam.post("{plan_path}/authors", "")) == "403 not_invited"
+  })
+}
+
+test "nobody is both an author and a reviewer of a version" {
+  with_server(() => {
+    lab = open_lab()
+    first = write_plan(lab.ann, 15, 35, "[1]")
+    lab.pass_review(lab.ann, first)
+    expect lab.ann.put("{first.plan}/invitations/rae", "").status() == 200
+    expect refusal(lab.rae.post("{first.plan}/authors", "")) == "409 wrong_stage"
+
+    second = revise(lab.ann, first, 15, 45, "[1]")
+    add_author(lab.ann, lab.rae, second)
+    expect lab.ann.post("{second.version}/submit", "").status() == 200
+    expect refusal(lab.rae.post("{second.version}/review", passes)) == "403 own_plan"
   })
 }

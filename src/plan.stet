@@ -21,6 +21,7 @@ pub data Plan {
   founder: Text,
   authors: List<Text>,
   latest: VersionNumber,
+  invitations: Map<Text, Text> = Map(),  // who is invited to be an author, and by whom
 }
 
 // What a version asks to do. It never changes, so that a review is of exactly what will run.

@@ -92,3 +92,8 @@ pub fn Lab.pass_review(self, author: TestClient, paths: Paths) {
   expect author.post("{paths.version}/submit", "").status() == 200
   expect @rae.post("{paths.version}/review", passes).status() == 200
 }
+
+pub fn add_author(host: TestClient, guest: TestClient, paths: Paths) {
+  expect host.put("{paths.plan}/invitations/{guest.name}", "").status() == 200
+  expect guest.post("{paths.plan}/authors", "").status() == 200
+}

@@ -117,6 +117,17 @@ pub State is saved_state.Stored {
         is_due_step(before, key, was, version, tx.user_id, tx.now)
       }),
     )
+
+    tx.guard_rule(
+      "an author adds themselves, and only to a draft",
+      plans.all_changes(before.plans, (id, old_plan, new_plan) => {
+        row = new_plan else return false
+        row.authors.all(author => {
+          (old_plan is some(was) and was.authors.has(author))
+            or (author == tx.user_id and versions.get((id, row.latest))?.stage is some(:draft))
+        })
+      }),
+    )
   }
 }
 

@@ -138,3 +138,9 @@ test "a version that has been replaced goes no further" {
   _ = before.plans.update("p", row => row.latest = 2)
   expect not may_edit_version(before, "rae", open_comments)
 }
+
+test "an author adds themselves, and only to a draft" {
+  expect may_edit_plan(with_draft(), "rae", row => row.authors.push("rae"))
+  expect not may_edit_plan(with_draft(), "ann", row => row.authors.push("rae"))
+  expect not may_edit_plan(with_stage(:in_comment, later), "rae", row => row.authors.push("rae"))
+}

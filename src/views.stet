@@ -9,6 +9,7 @@ pub data PlanView is Json {
   title: Text,
   group: Text,
   authors: List<Text>,
+  invited: List<Text>,
   latest_version: Int,
 }
 
@@ -18,6 +19,7 @@ pub fn plan(state: State, id: Str, row: Plan) -> PlanView {
     title: row.title,
     group: row.group,
     authors: row.authors.map(author => state.name_of(author)),
+    invited: row.invitations.map((guest, _) => state.name_of(guest)),
     latest_version: row.latest,
   }
 }

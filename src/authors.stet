@@ -1,0 +1,62 @@
+// Adding authors to a plan. It takes both an invitation and their consent, since an author is held
+// to have seen the plan's results, and can't review it. Nobody is ever taken off a plan.
+import error
+import server/http { Request, Response, SignedIn }
+import server/verbs { Verbs }
+import ./access
+import ./state { database, State }
+import ./views
+
+const max_authors_and_invited = 500
+
+pub fn add_routes(edit router: http.Router<Text>) {
+  router.write("PUT /plans/:id/invitations/:name", invite)
+  router.write("DELETE /plans/:id/invitations/:name", withdraw_invitation)
+  router.write("POST /plans/:id/authors", accept_invitation)
+}
+
+fn invite(caller: SignedIn<Text>, request: Request, id: Str, name: Str) -> Response {
+  database.write(request, caller, (state, tx) => {
+    var row = access.as_author(state, id, tx.user_id)
+    guest = error.found(tx.members.by_name(name)).id
+    if not state.is_collaborator(guest) { fail error.not_found() }
+    if row.authors.has(guest) {
+      fail error.conflict("they're an author", code: "already_an_author")
+    }
+
+    row.invitations[guest] = tx.user_id
+    if row.authors.size + row.invitations.size > max_authors_and_invited {
+      fail error.conflict("the plan has too many authors", code: "too_many_authors")
+    }
+
+    state.plans.put(id, row)
+    http.json_of(200, views.plan(state, id, row))
+  })
+}
+
+fn withdraw_invitation(caller: SignedIn<Text>, request: Request, id: Str, name: Str) -> Response {
+  database.write(request, caller, (state, tx) => {
+    var row = access.as_author(state, id, tx.user_id)
+    guest = error.found(tx.members.by_name(name)).id
+    _ = error.found(row.invitations.swap_remove(guest))
+    state.plans.put(id, row)
+    http.empty(204)
+  })
+}
+
+fn accept_invitation(caller: SignedIn<Text>, request: Request, id: Str) -> Response {
+  database.write(request, caller, (state, tx) => {
+    add_author(edit state, id, tx.user_id)
+    http.json_of(200, views.plan(state, id, state.plan(id)))
+  })
+}
+
+pub fn add_author(edit state: State, id: Str, by: Str) {
+  var row = access.as_invited(state, id, by)
+
+  // Any later, and the version's own reviewer could become its author.
+  _ = state.latest_at((id, row.latest), :draft)
+  _ = row.invitations.swap_remove(by)
+  row.authors.push(by)
+  state.plans.put(id, row)
+}
