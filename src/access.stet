@@ -1,7 +1,7 @@
 // Who may do what. Handlers don't test the caller themselves.
 import error
 import server/http { SignedIn }
-import ./plan { Plan }
+import ./plan { CommentKey, Plan }
 import ./state { admin_role, State }
 
 // Anyone can make an account, but it's of no use until the admin admits them.
@@ -54,4 +54,10 @@ pub fn as_invited(state: State, id: Str, by: Str) -> Plan {
   }
 
   row
+}
+
+// An objection is settled by whoever raised it, or else by a reviewer.
+pub fn permit_settling(state: State, key: CommentKey, by: Str) {
+  permit_collaborator(state, by)
+  if error.found(state.comments.get(key)).by != by { permit_reviewing(state, key.0, by) }
 }

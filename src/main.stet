@@ -11,6 +11,7 @@ import server/members
 import server/saved_state
 import ./accounts
 import ./authors
+import ./comments
 import ./people
 import ./plans
 import ./practice
@@ -26,6 +27,7 @@ fn add_routes(edit router: http.Router<Text>) {
   plans.add_routes(edit router)
   review.add_routes(edit router)
   authors.add_routes(edit router)
+  comments.add_routes(edit router)
   router.health("/healthz", () => true)
 }
 

@@ -1,8 +1,8 @@
 // What the service does, as its users see it.
-import server/scenarios { anonymous, day, kill, start }
+import server/scenarios { anonymous, day, kill, start, wait }
 import ./scenes {
-  Lab, add_author, admitted, energies, log_in, new_plan, open_lab, passes, refusal, revise,
-  revision, sign_up, upload, write_plan,
+  Lab, add_author, admitted, energies, log_in, new_plan, objection, open_lab, passes, refusal,
+  remark, revise, revision, sign_up, upload, write_plan,
 }
 
 with scenarios
@@ -230,5 +230,55 @@ test "nobody is both an author and a reviewer of a version" {
     add_author(lab.ann, lab.rae, second)
     expect lab.ann.post("{second.version}/submit", "").status() == 200
     expect refusal(lab.rae.post("{second.version}/review", passes)) == "403 own_plan"
+  })
+}
+
+test "anyone in the collaboration may object, but only during the comment period" {
+  with_server(() => {
+    lab = open_lab()
+    paths = write_plan(lab.ann, 15, 35, "[1]")
+    path = "{paths.version}/comments"
+    expect refusal(lab.bo.post(path, objection)) == "409 wrong_stage"
+    lab.pass_review(lab.ann, paths)
+    expect refusal(sign_up("eve").post(path, objection)) == "403 not_admitted"
+
+    wait(14 * day - 1m)
+    expect lab.bo.post(path, objection).int_at("comment") == 1
+    wait(1m)
+    expect refusal(lab.sam.post(path, objection)) == "409 comment_period_over"
+    expect lab.ann.post(path, remark).int_at("comment") == 2
+    expect lab.sam.get(paths.version).json_at("standing_objections") == "[1]"
+    listed = lab.sam.get(path)
+    expect listed.text_at("items.0.by") == "bo" and listed.text_at("items.1.text") == "I see"
+  })
+}
+
+test "an objection is withdrawn by its writer or overruled by a reviewer, and not by an author" {
+  with_server(() => {
+    lab = open_lab()
+    paths = write_plan(lab.ann, 15, 35, "[1]")
+    path = "{paths.version}/comments"
+    lab.pass_review(lab.ann, paths)
+    for _ in 0..2 { expect lab.bo.post(path, objection).status() == 201 }
+    expect refusal(lab.ann.post("{path}/1/settle", remark)) == "403 own_plan"
+    expect refusal(lab.sam.post("{path}/1/settle", remark)) == "403 not_a_reviewer"
+    expect lab.bo.post("{path}/1/settle", remark).int_at("settles") == 1
+    expect refusal(lab.bo.post("{path}/1/settle", remark)) == "409 not_standing"
+    expect lab.ann.get(paths.version).json_at("standing_objections") == "[2]"
+    expect lab.rae.post("{path}/2/settle", remark).int_at("settles") == 2
+    expect lab.ann.get(paths.version).json_at("standing_objections") == "[]"
+  })
+}
+
+test "someone who has used up their comments can still settle, and silences nobody else" {
+  with_server(() => {
+    lab = open_lab()
+    paths = write_plan(lab.ann, 15, 35, "[1]")
+    path = "{paths.version}/comments"
+    lab.pass_review(lab.ann, paths)
+    for _ in 0..100 { expect lab.rae.post(path, remark).status() == 201 }
+    expect refusal(lab.rae.post(path, remark)) == "409 too_many_comments"
+    expect lab.bo.post(path, objection).int_at("comment") == 101
+    expect lab.rae.post("{path}/101/settle", remark).status() == 201
   })
 }

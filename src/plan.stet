@@ -39,6 +39,7 @@ pub data Version {
   history: List<Step>,
   review_remarks: Prose? = none,
   comments_close: Moment? = none,  // set as it passes review
+  objections: List<Int> = [],      // the numbers of the comments whose objections still stand
 }
 
 pub fn Version.new(take proposal: Proposal, by: Str, now: Moment) -> Version {
@@ -49,3 +50,13 @@ pub fn Version.advance(edit self, stage: Stage, by: Str, now: Moment) {
   @stage = stage
   @history.push(Step { stage, by, at: now })
 }
+
+pub fn Version.is_past_comment_period(self, now: Moment) -> Bool {
+  @comments_close is some(close) and now >= close
+}
+
+// A version's key, and a comment's number.
+pub type CommentKey = (Text, VersionNumber, Int)
+
+pub type CommentKind = remark | objection | settlement(Int)
+pub data Comment { kind: CommentKind, text: Prose, by: Text, at: Moment }

@@ -97,3 +97,6 @@ pub fn add_author(host: TestClient, guest: TestClient, paths: Paths) {
   expect host.put("{paths.plan}/invitations/{guest.name}", "").status() == 200
   expect guest.post("{paths.plan}/authors", "").status() == 200
 }
+
+pub const objection = `{"text":"The background is wrong","is_objection":true}`
+pub const remark = `{"text":"I see"}`

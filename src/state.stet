@@ -2,7 +2,7 @@
 import error
 import server/saved_state { Tx }
 import server/store
-import ./plan { GroupName, Plan, Stage, Version, VersionKey }
+import ./plan { Comment, CommentKey, GroupName, Plan, Stage, Version, VersionKey, VersionNumber }
 import ./selection { Events }
 import ./vault { RunNumber, Vault }
 
@@ -26,6 +26,12 @@ pub PlanIndexes is store.Indexes<Text, Plan> {
   fn add_keys(edit self, _id: Text, row: Plan) { @founder.add(row.founder) }
 }
 
+pub data CommentIndexes { writer: store.Index<(Text, VersionNumber, Text)> }
+
+pub CommentIndexes is store.Indexes<CommentKey, Comment> {
+  fn add_keys(edit self, key: CommentKey, row: Comment) { @writer.add((key.0, key.1, row.by)) }
+}
+
 pub type State {
   pub people: store.Table<Text, Person> = store.Table(),    // by the id that they sign in with
   pub practice: store.Table<Text, Events> = store.Table(),  // one row, under practice_key
@@ -33,6 +39,7 @@ pub type State {
   pub vault: Vault = Vault.new(),
   pub plans: store.Table<Text, Plan, store.InMemory, PlanIndexes> = store.Table(),
   pub versions: store.Table<VersionKey, Version> = store.Table(),
+  pub comments: store.Table<CommentKey, Comment, store.InMemory, CommentIndexes> = store.Table(),
 }
 
 pub State is store.Tables
@@ -72,7 +79,7 @@ pub State is saved_state.Stored {
   // This runs after every change, whichever route made it. If a rule is broken, nothing is saved.
   fn rules(before: State, after: State, edit tx: Tx) {
     // A new table won't compile until it's listed here.
-    State { people, practice, runs, vault, plans, versions } = after
+    State { people, practice, runs, vault, plans, versions, comments } = after
     is_admin = tx.role >= admin_role
 
     tx.guard_rule(
@@ -128,11 +135,33 @@ pub State is saved_state.Stored {
         })
       }),
     )
+
+    tx.guard_rule(
+      "an objection stands until whoever raised it, or a reviewer, settles it",
+      versions.all_changes(before.versions, ((id, number), old_version, new_version) => {
+        was = old_version else return true
+        version = new_version else return false
+        was.objections.all(objection => {
+          version.objections.has(objection)
+            or (before.comments.get((id, number, objection)) is some(comment)
+              and comment.by == tx.user_id)
+            or is_reviewer(before, id, tx.user_id)
+        })
+      }),
+    )
+
+    tx.guard_rule("a comment never changes", comments.all_old_rows(before.comments, _ => false))
   }
 }
 
-// Whether `by` may move a version on from `was` to `next`. This doesn't call access.stet, or a
-// mistake there would change the rule along with the routes.
+// The rules' helpers don't call access.stet, or a mistake there would change them with the routes.
+fn is_reviewer(state: State, id: Str, by: Str) -> Bool {
+  row = state.plans.get(id) else return false
+  person = state.people.get(by) else return false
+  person.is_active and person.reviews.has(row.group) and not row.authors.has(by)
+}
+
+// Whether `by` may move a version on from `was` to `next`.
 fn is_due_step(
   state: State,
   key: VersionKey,
@@ -142,13 +171,12 @@ fn is_due_step(
   now: Moment,
 ) -> Bool {
   row = state.plans.get(key.0) else return false
-  person = state.people.get(by) else return false
-  is_author = row.authors.has(by)
-  is_reviewer = person.reviews.has(row.group) and not is_author
-  person.is_active and key.1 == row.latest and match (was.stage, next.stage) {
-    (:draft, :in_review) => is_author
-    (:in_review, :rejected) => is_reviewer
-    (:in_review, :in_comment) => is_reviewer and next.comments_close is some(close) and now < close
+  by_author = state.is_collaborator(by) and row.authors.has(by)
+  by_reviewer = is_reviewer(state, key.0, by)
+  key.1 == row.latest and match (was.stage, next.stage) {
+    (:draft, :in_review) => by_author
+    (:in_review, :rejected) => by_reviewer
+    (:in_review, :in_comment) => by_reviewer and next.comments_close is some(close) and now < close
     else => false
   }
 }

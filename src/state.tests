@@ -144,3 +144,27 @@ test "an author adds themselves, and only to a draft" {
   expect not may_edit_plan(with_draft(), "ann", row => row.authors.push("rae"))
   expect not may_edit_plan(with_stage(:in_comment, later), "rae", row => row.authors.push("rae"))
 }
+
+// Bo has objected, and the comment period has just ended.
+fn with_objection() -> State {
+  var state = with_stage(:in_comment, Moment.epoch())
+  admit(edit state, "bo")
+  state.comments.put(("p", 1, 1), Comment {
+    kind: :objection,
+    text: "No",
+    by: "bo",
+    at: Moment.epoch(),
+  })
+
+  _ = state.versions.update(key, row => row.objections = [1])
+  state
+}
+
+test "an objection stands until whoever raised it, or a reviewer, settles it" {
+  expect may_edit_version(with_objection(), each("bo", "rae"), row => row.objections = [])
+  expect not may_edit_version(with_objection(), "ann", row => row.objections = [])
+}
+
+test "a comment never changes" {
+  expect not is_allowed(with_objection(), "bo", state => state.comments.remove(("p", 1, 1)))
+}

@@ -37,12 +37,14 @@ pub data VersionView is Json {
   history: List<StepView>,
   review_remarks: Text?,
   comments_close: Moment?,
+  standing_objections: List<Int>,
 }
 
 pub fn version(state: State, key: VersionKey) -> VersionView {
   (id, number) = key
   row = state.plan(id)
-  Version { proposal, stage, history, review_remarks, comments_close } = state.version(key)
+  Version { proposal, stage, history, review_remarks, comments_close, objections } =
+    state.version(key)
   VersionView {
     plan: id,
     version: number,
@@ -58,5 +60,6 @@ pub fn version(state: State, key: VersionKey) -> VersionView {
     }),
     review_remarks,
     comments_close,
+    standing_objections: objections,
   }
 }

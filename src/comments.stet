@@ -1,0 +1,120 @@
+// The collaboration's comment period, and the objections that are raised in it.
+import error
+import json { Json }
+import server/http { Created, Reply, Request, Response, SignedIn }
+import server/verbs { Verbs }
+import ./access
+import ./paging { Listing, Wanted }
+import ./plan { Comment, Prose, VersionKey, VersionNumber }
+import ./state { database, State }
+
+// For each person, on each version.
+const max_comments = 100
+
+pub fn add_routes(edit router: http.Router<Text>) {
+  router.read("GET /plans/:id/versions/:number/comments", list)
+  router.write("POST /plans/:id/versions/:number/comments", post_comment)
+  router.write("POST /plans/:id/versions/:number/comments/:objection/settle", post_settlement)
+}
+
+data CommentView is Json {
+  comment: Int,
+  by: Text,
+  at: Moment,
+  text: Text,
+  is_objection: Bool,
+  settles: Int?,
+}
+
+fn view(state: State, number: Int, comment: Comment) -> CommentView {
+  CommentView {
+    comment: number,
+    by: state.name_of(comment.by),
+    at: comment.at,
+    text: comment.text,
+    is_objection: comment.kind is :objection,
+    settles: if comment.kind is :settlement(objection) { objection } else { none },
+  }
+}
+
+fn list(
+  caller: SignedIn<Text>,
+  request: Request,
+  id: Str,
+  number: VersionNumber,
+  wanted: Wanted,
+) -> Listing<CommentView> {
+  database.read(request, state => {
+    access.permit_reading(state, caller)
+    if not state.versions.has((id, number)) { fail error.not_found() }
+    rows = state.comments.all().under((id, number))
+    paging.listing(rows.page(wanted.from, wanted.limit, (key, row) => view(state, key.2, row)))
+  })
+}
+
+data NewComment is Json { text: Prose, is_objection: Bool = false }
+
+fn post_comment(
+  caller: SignedIn<Text>,
+  request: Request,
+  id: Str,
+  number: VersionNumber,
+  new: NewComment,
+) -> Response {
+  database.write(request, caller, (state, tx) => {
+    access.permit_collaborator(state, tx.user_id)
+    var version = state.latest_at((id, number), :in_comment)
+
+    // The discussion may go on until approval, so that a last-minute objection can be answered.
+    if new.is_objection and version.is_past_comment_period(tx.now) {
+      fail error.conflict("it's too late to object", code: "comment_period_over")
+    }
+
+    if state.comments.count_by(it => it.writer, (id, number, tx.user_id)) >= max_comments {
+      fail error.conflict("you have too many comments here", code: "too_many_comments")
+    }
+
+    kind: plan.CommentKind = if new.is_objection { :objection } else { :remark }
+    comment = Comment { kind, text: new.text, by: tx.user_id, at: tx.now }
+    added = append(edit state, (id, number), comment)
+    if new.is_objection {
+      version.objections.push(added)
+      state.versions.put((id, number), version)
+    }
+
+    Created(view(state, added, comment)).respond()
+  })
+}
+
+data Settlement is Json { text: Prose }
+
+// Withdraws the caller's own objection, or overrules someone else's.
+fn post_settlement(
+  caller: SignedIn<Text>,
+  request: Request,
+  id: Str,
+  number: VersionNumber,
+  objection: Int,
+  new: Settlement,
+) -> Response {
+  database.write(request, caller, (state, tx) => {
+    access.permit_settling(state, (id, number, objection), tx.user_id)
+    var version = state.latest_at((id, number), :in_comment)
+    if not version.objections.has(objection) {
+      fail error.conflict("that isn't a standing objection", code: "not_standing")
+    }
+
+    version.objections.retain(each => each != objection)
+    state.versions.put((id, number), version)
+    comment = Comment { kind: :settlement(objection), text: new.text, by: tx.user_id, at: tx.now }
+    added = append(edit state, (id, number), comment)
+    Created(view(state, added, comment)).respond()
+  })
+}
+
+// Returns the comment's number, which counts from 1 in each version.
+fn append(edit state: State, key: VersionKey, comment: Comment) -> Int {
+  number = state.comments.count_under(key) + 1
+  state.comments.insert((key.0, key.1, number), comment)
+  number
+}
