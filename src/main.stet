@@ -13,6 +13,7 @@ import ./accounts
 import ./authors
 import ./comments
 import ./people
+import ./permits
 import ./plans
 import ./practice
 import ./review
@@ -28,6 +29,7 @@ fn add_routes(edit router: http.Router<Text>) {
   review.add_routes(edit router)
   authors.add_routes(edit router)
   comments.add_routes(edit router)
+  permits.add_routes(edit router)
   router.health("/healthz", () => true)
 }
 

@@ -9,6 +9,8 @@ with scenarios
 
 fn with_server(scene: fn()) { scenarios.run(main, settings: scenes.admin_settings, scene) }
 
+fn with_quick_server(scene: fn()) { scenarios.run(main, settings: scenes.quick_settings, scene) }
+
 test "an account is of use only while its owner is admitted" {
   with_server(() => {
     (admin, ann) = (log_in("keeper"), sign_up("ann"))
@@ -280,5 +282,49 @@ test "someone who has used up their comments can still settle, and silences nobo
     expect refusal(lab.rae.post(path, remark)) == "409 too_many_comments"
     expect lab.bo.post(path, objection).int_at("comment") == 101
     expect lab.rae.post("{path}/101/settle", remark).status() == 201
+  })
+}
+
+test "approval waits for the whole comment period, and for every objection" {
+  with_server(() => {
+    lab = open_lab()
+    paths = write_plan(lab.ann, 15, 35, "[1]")
+    path = "{paths.version}/approve"
+    expect refusal(lab.rae.post(path, "")) == "409 wrong_stage"
+    lab.pass_review(lab.ann, paths)
+    expect lab.bo.post("{paths.version}/comments", objection).status() == 201
+
+    wait(14 * day - 1m)
+    expect refusal(lab.rae.post(path, "")) == "409 comment_period_open"
+    start(["COMMENT_PERIOD=1s"])  // A period that has begun keeps its length.
+    expect refusal(lab.rae.post(path, "")) == "409 comment_period_open"
+    wait(1m)
+    expect refusal(lab.rae.post(path, "")) == "409 objection_stands"
+    expect lab.bo.post("{paths.version}/comments/1/settle", remark).status() == 201
+    expect refusal(lab.ann.post(path, "")) == "403 own_plan"
+    expect refusal(lab.sam.post(path, "")) == "403 not_a_reviewer"
+    expect lab.rae.post(path, "").text_at("stage") == "approved"
+  })
+}
+
+test "the record has exactly the runs that were approved, by plan and by run" {
+  with_quick_server(() => {
+    lab = open_lab()
+    first = write_plan(lab.ann, 15, 35, "[2,1]")
+    expect lab.bo.get("{first.plan}/permits").json_at("items") == "[]"
+    lab.approve(lab.ann, first)
+    second = revise(lab.ann, first, 15, 35, "[2,3]")
+    expect lab.bo.get("/runs/3/permits").json_at("items") == "[]"
+    lab.approve(lab.ann, second)
+
+    by_plan = lab.bo.get("{first.plan}/permits")
+    expect by_plan.int_at("items.size") == 2 and by_plan.text_at("items.0.approved_by") == "rae"
+    expect by_plan.json_at("items.0.runs") == "[1,2]"
+      and by_plan.text_at("items.0.status") == "lapsed"
+    expect by_plan.json_at("items.1.runs") == "[2,3]"
+      and by_plan.text_at("items.1.status") == "unused"
+    expect [1, 2, 3].map(run => lab.bo.get("/runs/{run}/permits").int_at("items.size")) == [1, 2, 1]
+    expect lab.bo.get("/runs/3/permits").int_at("items.0.version") == 2
+    expect lab.bo.get("/runs/4/permits").status() == 404
   })
 }

@@ -27,7 +27,9 @@ pub data Plan {
 // What a version asks to do. It never changes, so that a review is of exactly what will run.
 pub data Proposal { description: Prose, selection: Selection, runs: RunNumbers }
 
-pub type Stage = draft | in_review | rejected | in_comment
+pub fn Proposal.sorted_runs(self) -> List<Int> { @runs.map(run => Int(run)).sorted() }
+
+pub type Stage = draft | in_review | rejected | in_comment | approved
 pub Stage is Json
 
 // Who brought a version to a stage, and when.

@@ -1,4 +1,5 @@
-// Submitting a version, and its review by the working group.
+// Submitting a version, its review by the working group, and its approval.
+import error
 import json { Json }
 import settings
 import server/http { Request, Response, SignedIn }
@@ -11,6 +12,7 @@ import ./views
 pub fn add_routes(edit router: http.Router<Text>) {
   router.write("POST /plans/:id/versions/:number/submit", post_submission)
   router.write("POST /plans/:id/versions/:number/review", post_review)
+  router.write("POST /plans/:id/versions/:number/approve", post_approval)
 }
 
 // How long the collaboration has to comment, which main provides.
@@ -80,5 +82,33 @@ pub fn record_review(
     }
   }
 
+  state.versions.put(key, version)
+}
+
+fn post_approval(
+  caller: SignedIn<Text>,
+  request: Request,
+  id: Str,
+  number: VersionNumber,
+) -> Response {
+  database.write(request, caller, (state, tx) => {
+    approve(edit state, (id, number), tx.user_id, tx.now)
+    http.json_of(200, views.version(state, (id, number)))
+  })
+}
+
+// Approval is a step that's saved, and not just the passing of time, so the clock can't undo it.
+pub fn approve(edit state: State, key: VersionKey, by: Str, now: Moment) {
+  access.permit_reviewing(state, key.0, by)
+  var version = state.latest_at(key, :in_comment)
+  if not version.is_past_comment_period(now) {
+    fail error.conflict("the comment period hasn't ended", code: "comment_period_open")
+  }
+
+  if not version.objections.is_empty() {
+    fail error.conflict("an objection has to be settled first", code: "objection_stands")
+  }
+
+  version.advance(:approved, by, now)
   state.versions.put(key, version)
 }

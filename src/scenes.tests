@@ -1,8 +1,11 @@
 // Steps that the scenario tests share. Those run the real server on a simulated network, disk and
 // clock.
-import server/scenarios { Reply, TestClient, anonymous, as_user }
+import server/scenarios { Reply, TestClient, anonymous, as_user, wait }
 
 pub const admin_settings: List<Str> = ["ADMIN_NAME=keeper", "ADMIN_PASSWORD=keeper password"]
+
+// For scenes that would otherwise outlast their sessions.
+pub const quick_settings: List<Str> = admin_settings + ["COMMENT_PERIOD=1m"]
 
 fn signed_in(path: Str, name: Str) -> TestClient {
   as_user(name).with_login(anonymous().post(path, "name={name}&password={name}+password", :form))
@@ -100,3 +103,10 @@ pub fn add_author(host: TestClient, guest: TestClient, paths: Paths) {
 
 pub const objection = `{"text":"The background is wrong","is_objection":true}`
 pub const remark = `{"text":"I see"}`
+
+// Takes a draft all the way to approval, on a server with `quick_settings`.
+pub fn Lab.approve(self, author: TestClient, paths: Paths) {
+  @pass_review(author, paths)
+  wait(1m)
+  expect @rae.post("{paths.version}/approve", "").status() == 200
+}

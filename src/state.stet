@@ -26,6 +26,16 @@ pub PlanIndexes is store.Indexes<Text, Plan> {
   fn add_keys(edit self, _id: Text, row: Plan) { @founder.add(row.founder) }
 }
 
+pub data VersionIndexes { permitted_run: store.Index<RunNumber> }
+
+pub VersionIndexes is store.Indexes<VersionKey, Version> {
+  fn add_keys(edit self, _key: VersionKey, row: Version) {
+    if row.stage is :approved {
+      for run in row.proposal.runs { @permitted_run.add(run) }
+    }
+  }
+}
+
 pub data CommentIndexes { writer: store.Index<(Text, VersionNumber, Text)> }
 
 pub CommentIndexes is store.Indexes<CommentKey, Comment> {
@@ -38,7 +48,7 @@ pub type State {
   pub runs: store.Table<RunNumber, Run> = store.Table(),
   pub vault: Vault = Vault.new(),
   pub plans: store.Table<Text, Plan, store.InMemory, PlanIndexes> = store.Table(),
-  pub versions: store.Table<VersionKey, Version> = store.Table(),
+  pub versions: store.Table<VersionKey, Version, store.InMemory, VersionIndexes> = store.Table(),
   pub comments: store.Table<CommentKey, Comment, store.InMemory, CommentIndexes> = store.Table(),
 }
 
@@ -177,6 +187,12 @@ fn is_due_step(
     (:draft, :in_review) => by_author
     (:in_review, :rejected) => by_reviewer
     (:in_review, :in_comment) => by_reviewer and next.comments_close is some(close) and now < close
+    (:in_comment, :approved) => {
+      by_reviewer
+        and was.objections.is_empty()
+        and was.comments_close is some(close)
+        and close <= now
+    }
     else => false
   }
 }

@@ -168,3 +168,14 @@ test "an objection stands until whoever raised it, or a reviewer, settles it" {
 test "a comment never changes" {
   expect not is_allowed(with_objection(), "bo", state => state.comments.remove(("p", 1, 1)))
 }
+
+fn approve(edit version: Version) { version.stage = :approved }
+
+test "approval needs a reviewer, the whole comment period, and no objection" {
+  ended = with_stage(:in_comment, Moment.epoch())
+  expect may_edit_version(ended, "rae", approve)
+  expect not may_edit_version(ended, "ann", approve)
+  expect not may_edit_version(with_stage(:in_comment, Moment.epoch() + 1ms), "rae", approve)
+  expect not may_edit_version(with_objection(), "rae", approve)
+  expect not may_edit_version(with_stage(:in_review, Moment.epoch()), "rae", approve)
+}

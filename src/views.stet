@@ -52,7 +52,7 @@ pub fn version(state: State, key: VersionKey) -> VersionView {
     stage,
     description: proposal.description,
     selection: proposal.selection,
-    runs: proposal.runs.map(run => Int(run)).sorted(),
+    runs: proposal.sorted_runs(),
     history: history.map(step => StepView {
       stage: step.stage,
       by: state.name_of(step.by),
