@@ -19,6 +19,7 @@ import ./practice
 import ./review
 import ./runs
 import ./state { admin_role, database }
+import ./unblinding
 
 fn add_routes(edit router: http.Router<Text>) {
   accounts.add_routes(edit router)
@@ -30,6 +31,7 @@ fn add_routes(edit router: http.Router<Text>) {
   authors.add_routes(edit router)
   comments.add_routes(edit router)
   permits.add_routes(edit router)
+  unblinding.add_routes(edit router)
   router.health("/healthz", () => true)
 }
 

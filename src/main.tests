@@ -328,3 +328,61 @@ test "the record has exactly the runs that were approved, by plan and by run" {
     expect lab.bo.get("/runs/4/permits").status() == 404
   })
 }
+
+test "unblinding counts the selected events of the approved runs, and no practice events" {
+  with_quick_server(() => {
+    lab = open_lab()
+    paths = write_plan(lab.ann, 20, 40, "[2,1]")
+    released = lab.unblind(lab.ann, paths)
+    expect released.int_at("total") == 3
+    expect released.json_at("runs") == `[{"run":1,"count":2},{"run":2,"count":1}]`
+    expect lab.bo.get("/runs/1/permits").text_at("items.0.status") == "opened"
+    expect refusal(lab.ann.post("{paths.version}/unblind", "")) == "409 wrong_stage"
+
+    expect lab.admin.put("/practice", upload("simulation", [25, 25])).status() == 204
+    _ = revise(lab.ann, paths, 0, 100, "[3]")
+    expect lab.ann.get("{paths.version}/result").body == released.body
+    expect lab.bo.get("{paths.plan}/permits").text_at("items.0.status") == "opened"
+  })
+}
+
+test "only an author unblinds, and only the latest version, once it's approved" {
+  with_quick_server(() => {
+    lab = open_lab()
+    first = write_plan(lab.ann, 20, 40, "[1]")
+    path = "{first.version}/unblind"
+    expect refusal(lab.ann.post(path, "")) == "409 wrong_stage"
+    lab.pass_review(lab.ann, first)
+    wait(1m)
+    expect refusal(lab.ann.post(path, "")) == "409 wrong_stage"
+    expect lab.rae.post("{first.version}/approve", "").status() == 200
+    expect refusal(lab.rae.post(path, "")) == "403 not_an_author"
+    expect refusal(lab.ann.get("{first.version}/result")) == "409 still_blind"
+    expect refusal(lab.ann.post("{first.version}/look", "")) == "409 still_blind"
+
+    second = revise(lab.ann, first, 0, 100, "[1,2,3]")
+    expect refusal(lab.ann.post(path, "")) == "409 superseded"
+    expect refusal(lab.ann.post("{second.version}/unblind", "")) == "409 wrong_stage"
+  })
+}
+
+test "whoever is given a result goes on record, and so does every author" {
+  with_quick_server(() => {
+    lab = open_lab()
+    paths = write_plan(lab.ann, 20, 40, "[1]")
+    add_author(lab.ann, lab.bo, paths)
+    released = lab.unblind(lab.ann, paths)
+    expect lab.rae.get("/people/bo/looks").int_at("items.0.version") == 1
+    expect lab.bo.get("{paths.version}/result").body == released.body
+
+    expect refusal(lab.sam.get("{paths.version}/result")) == "403 not_looked"
+    expect refusal(lab.admin.post("{paths.version}/look", "")) == "403 not_admitted"
+    expect lab.rae.get("/people/sam/looks").json_at("items") == "[]"
+    for _ in 0..2 {
+      expect lab.sam.post("{paths.version}/look", "").body == released.body
+    }
+
+    expect lab.rae.get("/people/sam/looks").int_at("items.size") == 1
+    expect lab.sam.get("{paths.version}/result").body == released.body
+  })
+}

@@ -16,7 +16,7 @@ pub fn add_routes(edit router: http.Router<Text>) {
 }
 
 // A permit lapses if its version is revised before it's used.
-type Status = unused | lapsed
+type Status = unused | opened | lapsed
 
 data Permit is Json {
   plan: Text,
@@ -24,18 +24,22 @@ data Permit is Json {
   status: Status,
   approved_by: Text,
   approved_at: Moment,
+  opened_at: Moment?,
   runs: List<Int>? = none,  // left out of a run's own list
 }
 
 // Returns none if the version was never approved.
 fn permit(state: State, key: VersionKey, version: Version) -> Permit? {
   approval = try version.history.first_where(step => step.stage is :approved)
+  opened_at = version.history.first_where(step => step.stage is :unblinded)?.at
+  is_latest = state.plans.get(key.0)?.latest == key.1
   Permit {
     plan: key.0,
     version: key.1,
-    status: if state.plans.get(key.0)?.latest == key.1 { :unused } else { :lapsed },
+    status: if opened_at is not none { :opened } else if is_latest { :unused } else { :lapsed },
     approved_by: state.name_of(approval.by),
     approved_at: approval.at,
+    opened_at,
   }
 }
 

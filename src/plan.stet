@@ -29,7 +29,7 @@ pub data Proposal { description: Prose, selection: Selection, runs: RunNumbers }
 
 pub fn Proposal.sorted_runs(self) -> List<Int> { @runs.map(run => Int(run)).sorted() }
 
-pub type Stage = draft | in_review | rejected | in_comment | approved
+pub type Stage = draft | in_review | rejected | in_comment | approved | unblinded
 pub Stage is Json
 
 // Who brought a version to a stage, and when.

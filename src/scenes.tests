@@ -110,3 +110,11 @@ pub fn Lab.approve(self, author: TestClient, paths: Paths) {
   wait(1m)
   expect @rae.post("{paths.version}/approve", "").status() == 200
 }
+
+// Takes a draft all the way to its result.
+pub fn Lab.unblind(self, author: TestClient, paths: Paths) -> Reply {
+  @approve(author, paths)
+  reply = author.post("{paths.version}/unblind", "")
+  expect reply.status() == 201
+  reply
+}

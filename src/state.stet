@@ -3,6 +3,7 @@ import error
 import server/saved_state { Tx }
 import server/store
 import ./plan { Comment, CommentKey, GroupName, Plan, Stage, Version, VersionKey, VersionNumber }
+import ./results { Results }
 import ./selection { Events }
 import ./vault { RunNumber, Vault }
 
@@ -30,7 +31,7 @@ pub data VersionIndexes { permitted_run: store.Index<RunNumber> }
 
 pub VersionIndexes is store.Indexes<VersionKey, Version> {
   fn add_keys(edit self, _key: VersionKey, row: Version) {
-    if row.stage is :approved {
+    if row.stage is :approved | :unblinded {
       for run in row.proposal.runs { @permitted_run.add(run) }
     }
   }
@@ -50,6 +51,7 @@ pub type State {
   pub plans: store.Table<Text, Plan, store.InMemory, PlanIndexes> = store.Table(),
   pub versions: store.Table<VersionKey, Version, store.InMemory, VersionIndexes> = store.Table(),
   pub comments: store.Table<CommentKey, Comment, store.InMemory, CommentIndexes> = store.Table(),
+  pub results: Results = Results.new(),
 }
 
 pub State is store.Tables
@@ -89,7 +91,7 @@ pub State is saved_state.Stored {
   // This runs after every change, whichever route made it. If a rule is broken, nothing is saved.
   fn rules(before: State, after: State, edit tx: Tx) {
     // A new table won't compile until it's listed here.
-    State { people, practice, runs, vault, plans, versions, comments } = after
+    State { people, practice, runs, vault, plans, versions, comments, results } = after
     is_admin = tx.role >= admin_role
 
     tx.guard_rule(
@@ -161,6 +163,19 @@ pub State is saved_state.Stored {
     )
 
     tx.guard_rule("a comment never changes", comments.all_old_rows(before.comments, _ => false))
+
+    tx.guard_rule(
+      "a result is saved as its approved version is unblinded, and never changes",
+      results.only_gained(before.results, key => {
+        before.versions.get(key)?.stage is some(:approved)
+          and versions.get(key)?.stage is some(:unblinded)
+      }),
+    )
+
+    tx.guard_rule(
+      "a look is never forgotten",
+      results.looks.all_old_rows(before.results.looks, _ => false),
+    )
   }
 }
 
@@ -193,6 +208,7 @@ fn is_due_step(
         and was.comments_close is some(close)
         and close <= now
     }
+    (:approved, :unblinded) => by_author
     else => false
   }
 }

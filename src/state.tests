@@ -179,3 +179,26 @@ test "approval needs a reviewer, the whole comment period, and no objection" {
   expect not may_edit_version(with_objection(), "rae", approve)
   expect not may_edit_version(with_stage(:in_review, Moment.epoch()), "rae", approve)
 }
+
+fn unblind(edit state: State) {
+  _ = state.versions.update(key, row => row.stage = :unblinded)
+  state.results.release(key, Map.of_pairs([(1, [event])]))
+  state.results.record_look("ann", key, Moment.epoch())
+}
+
+test "a result is saved as an author unblinds an approved version, and never changes" {
+  expect is_allowed(with_stage(:approved), "ann", unblind)
+  expect not is_allowed(with_stage(:approved), "rae", unblind)
+  expect not is_allowed(with_stage(:in_comment, Moment.epoch()), "ann", unblind)
+  expect not is_allowed(with_stage(:approved), "ann", state => state.results.release(key, Map()))
+
+  var before = with_stage(:approved)
+  unblind(edit before)
+  expect not is_allowed(before, "ann", state => state.results.release(key, Map()))
+}
+
+test "a look is never forgotten" {
+  var before = with_draft()
+  before.results.record_look("ann", key, Moment.epoch())
+  expect not is_allowed(before, "ann", state => state.results = Results.new())
+}

@@ -1,7 +1,7 @@
 // The hidden events. The table is private, so this module's few functions are the only ways to
 // reach them, or even to count them. Keep it that small.
 import server/store
-import ./selection { Events }
+import ./selection { Event, Events, Selection }
 
 pub type RunNumber = Int where it >= 1
 
@@ -11,6 +11,23 @@ pub Vault is store.Tables { may edit }
 pub fn Vault.new() -> Vault { Vault {} }
 
 pub fn Vault.seal(edit self, run: RunNumber, take events: Events) { @runs.put(run, events) }
+
+// The events that a selection picked from each of its runs.
+pub type Counted = Map<RunNumber, List<Event>>
+
+// Returns none if the selection picks more than `limit` events in all.
+pub fn Vault.open(self, selection: Selection, runs: Set<RunNumber>, limit: Int) -> Counted? {
+  var counted: Counted = Map(), total = 0
+  for run in runs {
+    picked = @runs.read(run, events => events.filter(event => selection.selects(event)))
+      else panic("a version only names runs that are loaded, and none is ever removed")
+    total += picked.size
+    if total > limit { return none }
+    counted[run] = picked
+  }
+
+  counted
+}
 
 // For `State.rules`. Returns whether every run is as it was, apart from new ones that `may_add`.
 pub fn Vault.only_gained(self, before: Vault, may_add: Bool) -> Bool {

@@ -1,0 +1,45 @@
+// What has been released, and who has seen it. The tables are private, so that a result can only be
+// had by someone who is on record as having seen it.
+import json { Json }
+import server/store
+import ./plan { VersionKey, VersionNumber }
+import ./vault { Counted, RunNumber }
+
+// A person, and the key of the version whose result they've seen.
+pub type LookKey = (Text, Text, VersionNumber)
+
+pub type Results {
+  counted: store.Table<VersionKey, Counted> = store.Table(),
+  pub readonly looks: store.Table<LookKey, Moment> = store.Table(),  // when each first saw it
+}
+
+pub Results is store.Tables { may edit }
+
+pub fn Results.new() -> Results { Results {} }
+
+pub fn Results.release(edit self, key: VersionKey, take counted: Counted) {
+  @counted.put(key, counted)
+}
+
+pub fn Results.has_seen(self, person: Str, key: VersionKey) -> Bool {
+  @looks.has((person, key.0, key.1))
+}
+
+pub fn Results.record_look(edit self, person: Str, key: VersionKey, now: Moment) {
+  if not @has_seen(person, key) { @looks.insert((person, key.0, key.1), now) }
+}
+
+pub data RunCount is Json { run: Int, count: Int }
+
+// Returns none unless this person is on record as having seen the result.
+pub fn Results.counts_for(self, person: Str, key: VersionKey) -> List<RunCount>? {
+  if not @has_seen(person, key) { return none }
+  @counted.read(key, counted => {
+    counted.map((run, events) => RunCount { run, count: events.size }).sorted_by(each => each.run)
+  })
+}
+
+// For `State.rules`. Returns whether every result is as it was, apart from new ones that `may_add`.
+pub fn Results.only_gained(self, before: Results, may_add: fn(VersionKey) -> Bool) -> Bool {
+  @counted.all_changes(before.counted, (key, was, _) => was is none and may_add(key))
+}

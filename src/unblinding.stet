@@ -1,0 +1,100 @@
+// Running an approved selection on the hidden events, and giving out the counts.
+import error
+import json { Json }
+import server/http { Created, Reply, Request, Response, SignedIn }
+import server/verbs { Verbs }
+import ./access
+import ./paging { Listing, Wanted }
+import ./plan { VersionKey, VersionNumber }
+import ./results { RunCount }
+import ./state { database, State }
+
+// A result keeps the events that it counted, and they have to fit in one change to the store.
+const max_counted = 1_000_000
+
+pub fn add_routes(edit router: http.Router<Text>) {
+  router.write("POST /plans/:id/versions/:number/unblind", post_unblinding)
+  router.write("POST /plans/:id/versions/:number/look", post_look)
+  router.read("GET /plans/:id/versions/:number/result", show_result)
+  router.read("GET /people/:name/looks", list_looks)
+}
+
+fn post_unblinding(
+  caller: SignedIn<Text>,
+  request: Request,
+  id: Str,
+  number: VersionNumber,
+) -> Response {
+  database.write(request, caller, (state, tx) => {
+    unblind(edit state, (id, number), tx.user_id, tx.now)
+    Created(result_for(state, (id, number), tx.user_id)).respond()
+  })
+}
+
+pub fn unblind(edit state: State, key: VersionKey, by: Str, now: Moment) {
+  row = access.as_author(state, key.0, by)
+  var version = state.latest_at(key, :approved)
+  counted = state.vault.open(version.proposal.selection, version.proposal.runs, max_counted)
+    else fail error.conflict("it selects over {max_counted} events", code: "too_many_events")
+  version.advance(:unblinded, by, now)
+  state.versions.put(key, version)
+  state.results.release(key, counted)
+
+  // A team talks, so what one of them sees, they all have.
+  for author in row.authors { state.results.record_look(author, key, now) }
+}
+
+// Anyone in the collaboration may see a result, at the price of going on record.
+fn post_look(caller: SignedIn<Text>, request: Request, id: Str, number: VersionNumber) -> Response {
+  database.write(request, caller, (state, tx) => {
+    access.permit_collaborator(state, tx.user_id)
+    check_is_unblinded(state, (id, number))
+    state.results.record_look(tx.user_id, (id, number), tx.now)
+    http.json_of(200, result_for(state, (id, number), tx.user_id))
+  })
+}
+
+fn show_result(
+  caller: SignedIn<Text>,
+  request: Request,
+  id: Str,
+  number: VersionNumber,
+) -> ResultView {
+  database.read(request, state => {
+    access.permit_collaborator(state, caller.id)
+    check_is_unblinded(state, (id, number))
+    result_for(state, (id, number), caller.id)
+  })
+}
+
+fn check_is_unblinded(state: State, key: VersionKey) {
+  if state.version(key).stage is not :unblinded {
+    fail error.conflict("this version hasn't been unblinded", code: "still_blind")
+  }
+}
+
+data ResultView is Json { plan: Text, version: Int, total: Int, runs: List<RunCount> }
+
+fn result_for(state: State, key: VersionKey, person: Str) -> ResultView {
+  runs = state.results.counts_for(person, key)
+    else fail error.forbidden("ask to look at this result, which is recorded", code: "not_looked")
+  ResultView { plan: key.0, version: key.1, total: runs.sum(each => each.count), runs }
+}
+
+data LookView is Json { plan: Text, version: Int, at: Moment }
+
+fn list_looks(
+  caller: SignedIn<Text>,
+  request: Request,
+  name: Str,
+  wanted: Wanted,
+) -> Listing<LookView> {
+  member = database.members().by_name(name)
+  database.read(request, state => {
+    access.permit_reading(state, caller)
+    rows = state.results.looks.all().under(error.found(member).id)
+    paging.listing(rows.page(wanted.from, wanted.limit, ((_, id, version), at) => {
+      LookView { plan: id, version, at }
+    }))
+  })
+}
