@@ -4,6 +4,7 @@ import error
 import server/http { Request, Response, SignedIn }
 import server/verbs { Verbs }
 import ./access
+import ./looking
 import ./state { database, State }
 import ./views
 
@@ -59,4 +60,5 @@ pub fn add_author(edit state: State, id: Str, by: Str) {
   _ = row.invitations.swap_remove(by)
   row.authors.push(by)
   state.plans.put(id, row)
+  looking.compare_with_seen(edit state, id)
 }

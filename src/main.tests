@@ -1,8 +1,8 @@
 // What the service does, as its users see it.
 import server/scenarios { anonymous, day, kill, start, wait }
 import ./scenes {
-  Lab, add_author, admitted, energies, log_in, new_plan, objection, open_lab, passes, refusal,
-  remark, revise, revision, sign_up, upload, write_plan,
+  Lab, add_author, admitted, energies, is_labeled, log_in, new_plan, objection, open_lab, passes,
+  refusal, remark, revise, revision, sign_up, upload, write_plan,
 }
 
 with scenarios
@@ -384,5 +384,64 @@ test "whoever is given a result goes on record, and so does every author" {
 
     expect lab.rae.get("/people/sam/looks").int_at("items.size") == 1
     expect lab.sam.get("{paths.version}/result").body == released.body
+  })
+}
+
+test "a revision that selects a seen event is labeled for good, and the blind result isn't" {
+  with_quick_server(() => {
+    lab = open_lab()
+    first = write_plan(lab.ann, 20, 21, "[1]")
+    expect not is_labeled(lab.unblind(lab.ann, first))
+    second = revise(lab.ann, first, 20, 50, "[1,2]")
+    expect is_labeled(lab.bo.get(second.version)) and is_labeled(lab.bo.get(first.plan))
+
+    third = revise(lab.ann, first, 40, 50, "[2]")  // This one selects nothing that was seen.
+    expect is_labeled(lab.unblind(lab.ann, third))
+    expect not is_labeled(lab.ann.get("{first.version}/result"))
+    expect not is_labeled(lab.bo.get(first.version))
+  })
+}
+
+test "a revision that selects no seen event isn't labeled" {
+  with_quick_server(() => {
+    lab = open_lab()
+    first = write_plan(lab.ann, 15, 25, "[1]")
+    expect lab.unblind(lab.ann, first).int_at("total") == 1  // It's the one at 20 GeV.
+
+    _ = revise(lab.ann, first, 15, 25, "[2,3]")  // These runs have events that look just like it.
+    _ = revise(lab.ann, first, 0, 20, "[1]")     // The cuts overlap, but not on it.
+    last = revise(lab.ann, first, 21, 50, "[1,2]")
+    expect not is_labeled(lab.unblind(lab.ann, last))
+  })
+}
+
+test "a new plan or a new team doesn't escape the label" {
+  with_quick_server(() => {
+    lab = open_lab()
+    _ = lab.unblind(lab.ann, write_plan(lab.ann, 15, 25, "[1]"))
+    expect is_labeled(lab.bo.get(write_plan(lab.ann, 15, 35, "[1]").plan))
+
+    by_bo = write_plan(lab.bo, 15, 35, "[1]")
+    expect lab.bo.put("{by_bo.plan}/invitations/ann", "").status() == 200
+    expect not is_labeled(lab.bo.get(by_bo.plan))
+    expect is_labeled(lab.ann.post("{by_bo.plan}/authors", ""))
+  })
+}
+
+test "looking at another team's result counts, unless the plan was frozen and is never revised" {
+  with_quick_server(() => {
+    lab = open_lab()
+    draft = write_plan(lab.bo, 15, 35, "[1]")
+    frozen = write_plan(lab.bo, 15, 35, "[1]")
+    revised = revise(lab.bo, write_plan(lab.bo, 0, 1, "[1]"), 15, 35, "[1]")
+    for paths in [frozen, revised] { lab.approve(lab.bo, paths) }
+
+    by_ann = write_plan(lab.ann, 15, 25, "[1]")
+    _ = lab.unblind(lab.ann, by_ann)
+    expect lab.bo.post("{by_ann.version}/look", "").status() == 200
+
+    expect is_labeled(lab.bo.post("{draft.version}/submit", ""))
+    expect is_labeled(lab.bo.post("{revised.version}/unblind", ""))
+    expect not is_labeled(lab.bo.post("{frozen.version}/unblind", ""))
   })
 }

@@ -22,6 +22,13 @@ pub data Plan {
   authors: List<Text>,
   latest: VersionNumber,
   invitations: Map<Text, Text> = Map(),  // who is invited to be an author, and by whom
+  labeled_from: VersionNumber? = none,   // the first version that was changed after looking
+}
+
+// The label covers every later version, whatever it selects. It doesn't reach back to a result that
+// was obtained blind.
+pub fn Plan.is_changed_after_looking(self, number: VersionNumber) -> Bool {
+  @labeled_from is some(first) and first <= number
 }
 
 // What a version asks to do. It never changes, so that a review is of exactly what will run.

@@ -4,6 +4,7 @@ import json { Json }
 import server/http { Created, Reply, Request, Response, SignedIn }
 import server/verbs { Verbs }
 import ./access
+import ./looking
 import ./paging { Listing, Wanted }
 import ./plan { GroupName, Plan, Proposal, Prose, RunNumbers, Title, Version, VersionNumber }
 import ./selection { Selection }
@@ -103,6 +104,9 @@ pub fn start_plan(
   check_runs_are_loaded(state, proposal)
   state.plans.insert(id, Plan { title, group, founder: by, authors: [by], latest: 1 })
   state.versions.insert((id, 1), Version(proposal, by, now))
+
+  // Otherwise a revision could shed the label by posing as a new plan.
+  looking.compare_with_seen(edit state, id)
 }
 
 // The new version starts as a draft, however far the one that it replaces had got.
@@ -119,6 +123,7 @@ pub fn add_version(
   check_runs_are_loaded(state, proposal)
   state.plans.put(id, Plan { ..row, latest: number })
   state.versions.insert((id, number), Version(proposal, by, now))
+  looking.compare_with_seen(edit state, id)
   number
 }
 

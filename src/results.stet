@@ -2,7 +2,7 @@
 // had by someone who is on record as having seen it.
 import json { Json }
 import server/store
-import ./plan { VersionKey, VersionNumber }
+import ./plan { Proposal, VersionKey, VersionNumber }
 import ./vault { Counted, RunNumber }
 
 // A person, and the key of the version whose result they've seen.
@@ -36,6 +36,26 @@ pub fn Results.counts_for(self, person: Str, key: VersionKey) -> List<RunCount>?
   if not @has_seen(person, key) { return none }
   @counted.read(key, counted => {
     counted.map((run, events) => RunCount { run, count: events.size }).sorted_by(each => each.run)
+  })
+}
+
+// Whether the proposal selects any event that was counted in a result that one of `people` has
+// seen.
+pub fn Results.selects_seen_event(self, proposal: Proposal, people: [Text]) -> Bool {
+  var seen = Set<VersionKey>()  // Co-authors have mostly seen the same results.
+  for person in people {
+    for (_, id, number) in @looks.all().under(person).keys() { seen.add((id, number)) }
+  }
+
+  seen.any(key => {
+    @counted.read(key, counted => selects_any(proposal, counted))
+      else panic("a look is only recorded at a result, and none is ever removed")
+  })
+}
+
+fn selects_any(proposal: Proposal, counted: Counted) -> Bool {
+  counted.any((run, events) => {
+    proposal.runs.has(run) and events.any(event => proposal.selection.selects(event))
   })
 }
 

@@ -5,6 +5,7 @@ import settings
 import server/http { Request, Response, SignedIn }
 import server/verbs { Verbs }
 import ./access
+import ./looking
 import ./plan { Prose, VersionKey, VersionNumber }
 import ./state { database, State }
 import ./views
@@ -44,6 +45,7 @@ pub fn submit(edit state: State, key: VersionKey, by: Str, now: Moment) {
   var version = state.latest_at(key, :draft)
   version.advance(:in_review, by, now)
   state.versions.put(key, version)
+  looking.compare_with_seen(edit state, key.0)
 }
 
 pub type Verdict = pass | reject

@@ -118,3 +118,5 @@ pub fn Lab.unblind(self, author: TestClient, paths: Paths) -> Reply {
   expect reply.status() == 201
   reply
 }
+
+pub fn is_labeled(reply: Reply) -> Bool { reply.json_at("changed_after_looking") == "true" }

@@ -176,6 +176,16 @@ pub State is saved_state.Stored {
       "a look is never forgotten",
       results.looks.all_old_rows(before.results.looks, _ => false),
     )
+
+    tx.guard_rule(
+      "a plan never loses its label",
+      plans.all_changes(before.plans, (_, old_plan, new_plan) => {
+        was = old_plan else return true
+        new_plan is some(row)
+          and row.latest >= was.latest
+          and (was.labeled_from is none or row.labeled_from == was.labeled_from)
+      }),
+    )
   }
 }
 

@@ -202,3 +202,14 @@ test "a look is never forgotten" {
   before.results.record_look("ann", key, Moment.epoch())
   expect not is_allowed(before, "ann", state => state.results = Results.new())
 }
+
+test "a plan never loses its label" {
+  var before = with_draft()
+  _ = before.plans.update("p", row => row.latest = 2)
+  expect may_edit_plan(before, "ann", row => row.labeled_from = 2)
+
+  _ = before.plans.update("p", row => row.labeled_from = 2)
+  expect not may_edit_plan(before, "ann", row => row.labeled_from = none)
+  expect not may_edit_plan(before, "ann", row => row.labeled_from = 3)
+  expect not may_edit_plan(before, "ann", row => row.latest = 1)
+}

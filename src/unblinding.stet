@@ -4,6 +4,7 @@ import json { Json }
 import server/http { Created, Reply, Request, Response, SignedIn }
 import server/verbs { Verbs }
 import ./access
+import ./looking
 import ./paging { Listing, Wanted }
 import ./plan { VersionKey, VersionNumber }
 import ./results { RunCount }
@@ -34,6 +35,11 @@ fn post_unblinding(
 pub fn unblind(edit state: State, key: VersionKey, by: Str, now: Moment) {
   row = access.as_author(state, key.0, by)
   var version = state.latest_at(key, :approved)
+
+  // The authors may have seen more since they submitted it. A first version is let off, since it
+  // was frozen before then and has never been changed.
+  if key.1 > 1 { looking.compare_with_seen(edit state, key.0) }
+
   counted = state.vault.open(version.proposal.selection, version.proposal.runs, max_counted)
     else fail error.conflict("it selects over {max_counted} events", code: "too_many_events")
   version.advance(:unblinded, by, now)
@@ -73,12 +79,24 @@ fn check_is_unblinded(state: State, key: VersionKey) {
   }
 }
 
-data ResultView is Json { plan: Text, version: Int, total: Int, runs: List<RunCount> }
+data ResultView is Json {
+  plan: Text,
+  version: Int,
+  changed_after_looking: Bool,
+  total: Int,
+  runs: List<RunCount>,
+}
 
 fn result_for(state: State, key: VersionKey, person: Str) -> ResultView {
   runs = state.results.counts_for(person, key)
     else fail error.forbidden("ask to look at this result, which is recorded", code: "not_looked")
-  ResultView { plan: key.0, version: key.1, total: runs.sum(each => each.count), runs }
+  ResultView {
+    plan: key.0,
+    version: key.1,
+    changed_after_looking: state.plan(key.0).is_changed_after_looking(key.1),
+    total: runs.sum(each => each.count),
+    runs,
+  }
 }
 
 data LookView is Json { plan: Text, version: Int, at: Moment }

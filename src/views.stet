@@ -11,6 +11,7 @@ pub data PlanView is Json {
   authors: List<Text>,
   invited: List<Text>,
   latest_version: Int,
+  changed_after_looking: Bool,
 }
 
 pub fn plan(state: State, id: Str, row: Plan) -> PlanView {
@@ -21,6 +22,7 @@ pub fn plan(state: State, id: Str, row: Plan) -> PlanView {
     authors: row.authors.map(author => state.name_of(author)),
     invited: row.invitations.map((guest, _) => state.name_of(guest)),
     latest_version: row.latest,
+    changed_after_looking: row.is_changed_after_looking(row.latest),
   }
 }
 
@@ -30,6 +32,7 @@ pub data VersionView is Json {
   plan: Text,
   version: Int,
   is_latest: Bool,
+  changed_after_looking: Bool,
   stage: Stage,
   description: Text,
   selection: Selection,
@@ -49,6 +52,7 @@ pub fn version(state: State, key: VersionKey) -> VersionView {
     plan: id,
     version: number,
     is_latest: number == row.latest,
+    changed_after_looking: row.is_changed_after_looking(number),
     stage,
     description: proposal.description,
     selection: proposal.selection,
