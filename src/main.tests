@@ -1,5 +1,9 @@
 // What the service does, as its users see it.
+import tasks
+import server/access_test { Customer }
+import server/request_search
 import server/scenarios { anonymous, day, kill, start, wait }
+import server/two_worlds
 import ./scenes {
   Lab, add_author, admitted, energies, is_labeled, log_in, new_plan, objection, open_lab, passes,
   refusal, remark, revise, revision, sign_up, upload, write_plan,
@@ -444,4 +448,128 @@ test "looking at another team's result counts, unless the plan was frozen and is
     expect is_labeled(lab.bo.post("{revised.version}/unblind", ""))
     expect not is_labeled(lab.bo.post("{frozen.version}/unblind", ""))
   })
+}
+
+// `simulate` runs its steps many times. With `only: []`, just the order of the server's tasks
+// changes.
+test "of two unblindings and a revision at the same time, at most one opens the data" {
+  with_quick_server(() => {
+    lab = open_lab()
+    paths = write_plan(lab.ann, 15, 25, "[1]")
+    add_author(lab.ann, lab.bo, paths)
+    lab.approve(lab.ann, paths)
+    replies = simulate(only: [], () => tasks.map_index(3, i => match i {
+      0 => lab.ann.post("{paths.version}/unblind", "")
+      1 => lab.bo.post("{paths.version}/unblind", "")
+      else => lab.bo.post("{paths.plan}/versions", revision(15, 35, "[1]"))
+    }))
+
+    // Either the revision came first and nothing was seen, or it came later and is labeled.
+    opened = replies[..2].count(reply => reply.status() == 201)
+    expect opened == if is_labeled(replies[2]) { 1 } else { 0 }
+    expect lab.rae.get("/people/ann/looks").int_at("items.size") == opened
+    status = lab.rae.get("/runs/1/permits").text_at("items.0.status")
+    expect status == if opened == 1 { "opened" } else { "lapsed" }
+  })
+}
+
+// This has a crash, a power loss, a full disk or a failed sync at each write and sync in turn.
+test "whatever fails, counts are never given out without the record, and a retry gets them" {
+  with_quick_server(() => {
+    lab = open_lab()
+    paths = write_plan(lab.ann, 15, 25, "[1,2]")
+    lab.approve(lab.ann, paths)
+    ann = lab.ann.with_header("idempotency-key", "once")
+    reply = simulate(() => ann.post("{paths.version}/unblind", ""))
+
+    is_opened = lab.rae.get("/runs/1/permits").text_at("items.0.status") == "opened"
+    if reply.end is :status(201) { expect is_opened }
+    expect lab.rae.get("/people/ann/looks").int_at("items.size") == if is_opened { 1 } else { 0 }
+    expect ann.post("{paths.version}/unblind", "").int_at("total") == 2
+    expect is_labeled(lab.rae.get(revise(lab.ann, paths, 0, 99, "[2]").version))
+  })
+}
+
+// This runs in two worlds, whose run 4 differs in all but the one event that Ann's first version
+// counts. Everyone then tries every route, and nobody may be sent anything different.
+test "no answer depends on events that no approved plan has counted" {
+  set_time_limit(5m)
+  two_worlds.run(
+    with_quick_server,
+    worlds => {
+      lab = open_lab()
+
+      // The test needs someone who can tell the worlds apart, so Zoe's plan counts the whole run.
+      zoe = admitted(lab.admin, "zoe")
+      _ = worlds.secretly_either(
+        owner: zoe,
+        outsiders: [lab.ann, lab.rae, lab.admin, anonymous()],
+        () => lab.admin.put("/runs/4", upload("detector", [20])),
+        () => lab.admin.put("/runs/4", upload("detector", [10, 20, 30, 30])),
+      )
+      _ = lab.unblind(zoe, write_plan(zoe, 0, 99, "[4]"))
+
+      first = write_plan(lab.ann, 15, 25, "[4]")
+      _ = lab.unblind(lab.ann, first)
+      second = revise(lab.ann, first, 25, 35, "[4]")
+      lab.pass_review(lab.ann, second)
+      expect lab.rae.post("{second.version}/comments", objection).status() == 201
+      add_author(lab.ann, lab.rae, write_plan(lab.ann, 0, 15, "[4]"))
+    },
+    except: ["POST /plans/:id/versions/:number/look"],  // That would give them Zoe's result.
+  )
+}
+
+fn with_loaded_server(scene: fn()) {
+  with_quick_server(() => {
+    admin = log_in("keeper")
+    expect admin.put("/practice", upload("simulation", [10, 20])).status() == 204
+    expect admin.put("/runs/1", upload("detector", [10, 20, 30])).status() == 201
+    scene()
+  })
+}
+
+// Takes a plan through every step, so that the next two tests have a working request for each
+// route.
+fn set_up_team(name: Str) -> Customer {
+  admin = log_in("keeper")
+  lab = Lab {
+    admin,
+    ann: admitted(admin, name),
+    bo: admitted(admin, "{name}bo"),
+    rae: admitted(admin, "{name}rae", `["diffuse"]`),
+    sam: admitted(admin, "{name}sam"),
+  }
+
+  run = 1 + admin.get("/runs").int_at("items.size")
+  expect admin.put("/runs/{run}", upload("detector", [20])).status() == 201
+  first = write_plan(lab.ann, 15, 25, "[1,{run}]")
+  add_author(lab.ann, lab.bo, first)
+  lab.pass_review(lab.ann, first)
+  expect lab.sam.post("{first.version}/comments", objection).status() == 201
+  expect lab.rae.post("{first.version}/comments/1/settle", remark).status() == 201
+  wait(1m)
+  expect lab.rae.post("{first.version}/approve", "").status() == 200
+  expect lab.ann.post("{first.version}/unblind", "").status() == 201
+  expect lab.sam.post("{first.version}/look", "").status() == 200
+  _ = revise(lab.ann, first, 15, 35, "[1,{run}]")
+  expect lab.ann.put("{first.plan}/invitations/{name}sam", "").status() == 200
+
+  expect admin.delete("/people/{admitted(admin, "{name}gone").name}").status() == 204
+  Customer {
+    people: [lab.ann, lab.bo, lab.rae, lab.sam],
+    staff: [admin],
+    staff_only: ["PUT DELETE /people/:name", "PUT /practice", "PUT /runs/:run"],
+    refused: [(log_in("{name}gone"), "/* except /join /login /logout /healthz")],
+  }
+}
+
+test "every route refuses those who aren't in the collaboration" {
+  set_time_limit(5m)
+  access_test.run(with_loaded_server, set_up_team, [:shared("/*")])
+}
+
+// This sends thousands of generated requests, and fails on a broken rule, a panic or a 500.
+test "no sequence of requests breaks a rule" (seed: request_search.Seed) {
+  request_search.run(with_loaded_server, seed, set_up_team)
 }
