@@ -4,9 +4,10 @@ import server/access_test { Customer }
 import server/request_search
 import server/scenarios { anonymous, day, kill, start, wait }
 import server/two_worlds
+import ./model { Analyst, Memory, Window }
 import ./scenes {
-  Lab, add_author, admitted, energies, is_labeled, log_in, new_plan, objection, open_lab, passes,
-  refusal, remark, revise, revision, sign_up, upload, write_plan,
+  Lab, Paths, add_author, admitted, energies, is_labeled, log_in, new_plan, objection, open_lab,
+  passes, refusal, remark, revise, revision, sign_up, upload, write_plan,
 }
 
 with scenarios
@@ -572,4 +573,61 @@ test "every route refuses those who aren't in the collaboration" {
 // This sends thousands of generated requests, and fails on a broken rule, a panic or a 500.
 test "no sequence of requests breaks a rule" (seed: request_search.Seed) {
   request_search.run(with_loaded_server, seed, set_up_team)
+}
+
+// One round of work on a plan. It's a new plan, unless the analyst has one and `revises` it.
+data Round {
+  by: Analyst,
+  window: Window,
+  revises: Bool,
+  adds_other: Bool,
+  unblinds: Bool,
+  other_looks: Bool,
+  then_crashes: Bool,
+}
+
+type Rounds = List<Round> where it.size <= 8
+
+test "counts and labels agree with a plain model" (rounds: Rounds) {
+  with_quick_server(() => {
+    lab = open_lab()
+    clients = [lab.ann, lab.bo]
+    var memory = Memory(), current = Map<Analyst, (Paths, model.Plan)>()
+    for round in rounds {
+      Round { by, window, .. } = round
+      other: Analyst = if by is :ann { :bo } else { :ann }
+      (author, colleague) = (clients[Int(by)], clients[Int(other)])
+      (low, high, on) = (window.low(), window.high(), "{window.runs()}")
+      earlier = if round.revises { current.get(by) } else { none }
+      paths = match earlier {
+        some((old_paths, _)) => revise(author, old_paths, low, high, on)
+        none => write_plan(author, low, high, on)
+      }
+
+      var expected = earlier.map(((_, was)) => model.Plan { ..was, window })
+        else model.Plan { authors: [by], window }
+      if round.adds_other and not expected.authors.has(other) {
+        add_author(author, colleague, paths)
+        expected.authors.push(other)
+      }
+
+      memory.compare(edit expected)
+      if round.unblinds {
+        expect lab.unblind(author, paths).int_at("total") == window.events().size
+        for each_author in expected.authors { memory.show(each_author, window) }
+        if round.other_looks {
+          expect colleague.post("{paths.version}/look", "").status() == 200
+          memory.show(other, window)
+        }
+      }
+
+      if round.then_crashes {
+        kill()
+        start([])
+      }
+
+      expect is_labeled(lab.rae.get(paths.plan)) == expected.is_labeled
+      current[by] = (paths, expected)
+    }
+  })
 }
