@@ -18,15 +18,27 @@ pub Results is store.Tables { may edit }
 pub fn Results.new() -> Results { Results {} }
 
 pub fn Results.release(edit self, key: VersionKey, take counted: Counted) {
-  @counted.put(key, counted)
+  @counted.insert(key, counted)
 }
 
 pub fn Results.has_seen(self, person: Str, key: VersionKey) -> Bool {
   @looks.has((person, key.0, key.1))
 }
 
-pub fn Results.record_look(edit self, person: Str, key: VersionKey, now: Moment) {
-  if not @has_seen(person, key) { @looks.insert((person, key.0, key.1), now) }
+pub fn Results.record_looks(edit self, people: [Text], key: VersionKey, now: Moment) {
+  claim every person in people { @looks.row((person, key.0, key.1)) is not none }
+  claim every look: LookKey {
+    if (old @looks).row(look) is some(at) { @looks.row(look) == at }
+  }
+
+  for done, person in people {
+    invariant every earlier in people[..done] { @looks.row((earlier, key.0, key.1)) is not none }
+    invariant every look: LookKey {
+      if (old @looks).row(look) is some(at) { @looks.row(look) == at }
+    }
+
+    if not @has_seen(person, key) { @looks.insert((person, key.0, key.1), now) }
+  }
 }
 
 pub data RunCount is Json { run: Int, count: Int }

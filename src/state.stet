@@ -89,28 +89,32 @@ pub State is saved_state.Stored {
   keeps_members = true
 
   // This runs after every change, whichever route made it. If a rule is broken, nothing is saved.
+  // Each rule is also proved of every route.
   fn rules(before: State, after: State, edit tx: Tx) {
     // A new table won't compile until it's listed here.
     State { people, practice, runs, vault, plans, versions, comments, results } = after
     is_admin = tx.role >= admin_role
 
-    tx.guard_rule(
+    kept_people = tx.keeps_rule(
       "only the admin changes who takes part, and nobody is forgotten",
       people.all_changes(before.people, (_, _, person) => is_admin and person is not none),
     )
+    proved require kept_people
 
-    tx.guard_rule(
+    kept_practice = tx.keeps_rule(
       "only the admin loads the practice sample",
       practice.all_changes(before.practice, (_, _, _) => is_admin),
     )
+    proved require kept_practice
 
-    tx.guard_rule(
+    kept_runs = tx.keeps_rule(
       "only the admin loads a run, and it never changes",
       runs.all_changes(before.runs, (_, old_run, _) => is_admin and old_run is none)
         and vault.only_gained(before.vault, is_admin),
     )
+    proved require kept_runs
 
-    tx.guard_rule(
+    kept_team = tx.keeps_rule(
       "a plan keeps its working group and its authors",
       plans.all_changes(before.plans, (_, old_plan, new_plan) => {
         was = old_plan else return true
@@ -119,15 +123,17 @@ pub State is saved_state.Stored {
           and was.authors.all(id => now.authors.has(id))
       }),
     )
+    proved require kept_team
 
-    tx.guard_rule(
+    kept_proposal = tx.keeps_rule(
       "a version's selection and runs never change",
       versions.all_changes(before.versions, (_, old_version, new_version) => {
         old_version is none or new_version?.proposal == old_version?.proposal
       }),
     )
+    proved require kept_proposal
 
-    tx.guard_rule(
+    kept_steps = tx.keeps_rule(
       "a version takes each step in order, when the right person says so",
       versions.all_changes(before.versions, (key, old_version, new_version) => {
         version = new_version else return false
@@ -136,8 +142,9 @@ pub State is saved_state.Stored {
         is_due_step(before, key, was, version, tx.user_id, tx.now)
       }),
     )
+    proved require kept_steps
 
-    tx.guard_rule(
+    kept_consent = tx.keeps_rule(
       "an author adds themselves, and only to a draft",
       plans.all_changes(before.plans, (id, old_plan, new_plan) => {
         row = new_plan else return false
@@ -147,8 +154,9 @@ pub State is saved_state.Stored {
         })
       }),
     )
+    proved require kept_consent
 
-    tx.guard_rule(
+    kept_objections = tx.keeps_rule(
       "an objection stands until whoever raised it, or a reviewer, settles it",
       versions.all_changes(before.versions, ((id, number), old_version, new_version) => {
         was = old_version else return true
@@ -161,23 +169,28 @@ pub State is saved_state.Stored {
         })
       }),
     )
+    proved require kept_objections
 
-    tx.guard_rule("a comment never changes", comments.all_old_rows(before.comments, _ => false))
+    kept_comments =
+      tx.keeps_rule("a comment never changes", comments.all_old_rows(before.comments, _ => false))
+    proved require kept_comments
 
-    tx.guard_rule(
+    kept_results = tx.keeps_rule(
       "a result is saved as its approved version is unblinded, and never changes",
       results.only_gained(before.results, key => {
         before.versions.get(key)?.stage is some(:approved)
           and versions.get(key)?.stage is some(:unblinded)
       }),
     )
+    proved require kept_results
 
-    tx.guard_rule(
+    kept_looks = tx.keeps_rule(
       "a look is never forgotten",
       results.looks.all_old_rows(before.results.looks, _ => false),
     )
+    proved require kept_looks
 
-    tx.guard_rule(
+    kept_label = tx.keeps_rule(
       "a plan never loses its label",
       plans.all_changes(before.plans, (_, old_plan, new_plan) => {
         was = old_plan else return true
@@ -186,6 +199,7 @@ pub State is saved_state.Stored {
           and (was.labeled_from is none or row.labeled_from == was.labeled_from)
       }),
     )
+    proved require kept_label
   }
 }
 

@@ -39,7 +39,11 @@ test "only the admin loads a run, and it never changes" {
   load_run(edit before, 1)
   expect is_allowed(before, "keeper", state => load_run(edit state, 2))
   expect not is_allowed(before, "ann", state => state.vault.seal(2, [event]))
-  expect not is_allowed(before, "keeper", state => state.vault.seal(1, []))
+  expect not is_allowed(before, "keeper", state => {
+    state.vault = Vault.new()
+    state.vault.seal(1, [])
+  })
+
   expect not is_allowed(before, "keeper", state => state.runs.remove(1))
 }
 
@@ -183,7 +187,7 @@ test "approval needs a reviewer, the whole comment period, and no objection" {
 fn unblind(edit state: State) {
   _ = state.versions.update(key, row => row.stage = :unblinded)
   state.results.release(key, Map.of_pairs([(1, [event])]))
-  state.results.record_look("ann", key, Moment.epoch())
+  state.results.record_looks(["ann"], key, Moment.epoch())
 }
 
 test "a result is saved as an author unblinds an approved version, and never changes" {
@@ -194,12 +198,16 @@ test "a result is saved as an author unblinds an approved version, and never cha
 
   var before = with_stage(:approved)
   unblind(edit before)
-  expect not is_allowed(before, "ann", state => state.results.release(key, Map()))
+  expect not is_allowed(before, "ann", state => {
+    state.results = Results.new()
+    state.results.release(key, Map())
+    state.results.record_looks(["ann"], key, Moment.epoch())
+  })
 }
 
 test "a look is never forgotten" {
   var before = with_draft()
-  before.results.record_look("ann", key, Moment.epoch())
+  before.results.record_looks(["ann"], key, Moment.epoch())
   expect not is_allowed(before, "ann", state => state.results = Results.new())
 }
 

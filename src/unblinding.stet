@@ -47,7 +47,7 @@ pub fn unblind(edit state: State, key: VersionKey, by: Str, now: Moment) {
   state.results.release(key, counted)
 
   // A team talks, so what one of them sees, they all have.
-  for author in row.authors { state.results.record_look(author, key, now) }
+  state.results.record_looks(row.authors, key, now)
 }
 
 // Anyone in the collaboration may see a result, at the price of going on record.
@@ -55,7 +55,7 @@ fn post_look(caller: SignedIn<Text>, request: Request, id: Str, number: VersionN
   database.write(request, caller, (state, tx) => {
     access.permit_collaborator(state, tx.user_id)
     check_is_unblinded(state, (id, number))
-    state.results.record_look(tx.user_id, (id, number), tx.now)
+    state.results.record_looks([tx.user_id], (id, number), tx.now)
     http.json_of(200, result_for(state, (id, number), tx.user_id))
   })
 }

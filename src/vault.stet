@@ -10,7 +10,7 @@ pub Vault is store.Tables { may edit }
 
 pub fn Vault.new() -> Vault { Vault {} }
 
-pub fn Vault.seal(edit self, run: RunNumber, take events: Events) { @runs.put(run, events) }
+pub fn Vault.seal(edit self, run: RunNumber, take events: Events) { @runs.insert(run, events) }
 
 // The events that a selection picked from each of its runs.
 pub type Counted = Map<RunNumber, List<Event>>
