@@ -16,10 +16,20 @@ import ./people
 import ./permits
 import ./plans
 import ./practice
+import ./results
 import ./review
 import ./runs
 import ./state { admin_role, database }
 import ./unblinding
+import ./vault
+
+// Only `unblind` reads hidden events, and its own claims say when. The store's rules also compare
+// the vault with what it was, to see that no run has changed.
+claim never uses vault.Vault.open except [unblinding.unblind]
+claim never uses vault.Vault.only_gained except [state.State.rules]
+
+// Nothing else makes a result, so none can come from practice events.
+claim never uses results.Results.release except [unblinding.unblind]
 
 fn add_routes(edit router: http.Router<Text>) {
   accounts.add_routes(edit router)

@@ -17,6 +17,8 @@ pub Results is store.Tables { may edit }
 
 pub fn Results.new() -> Results { Results {} }
 
+pub spec fn Results.counted_by(self, key: VersionKey) -> Counted? { @counted.row(key) }
+
 pub fn Results.release(edit self, key: VersionKey, take counted: Counted) {
   @counted.insert(key, counted)
 }
@@ -45,6 +47,12 @@ pub data RunCount is Json { run: Int, count: Int }
 
 // Returns none unless this person is on record as having seen the result.
 pub fn Results.counts_for(self, person: Str, key: VersionKey) -> List<RunCount>? {
+  claim (result is not none)
+    == (@looks.row((person, key.0, key.1)) is not none and @counted_by(key) is not none)
+  claim if result is some(counts) and @counted_by(key) is some(counted) {
+    is_permutation(counts, counted.map((run, events) => RunCount { run, count: events.size }))
+  }
+
   if not @has_seen(person, key) { return none }
   @counted.read(key, counted => {
     counted.map((run, events) => RunCount { run, count: events.size }).sorted_by(each => each.run)

@@ -73,6 +73,10 @@ pub fn record_review(
   by: Str,
   now: Moment,
 ) {
+  claim if succeeds and review.verdict is :pass {
+    state.versions.row(key)?.comments_close == now + period.length
+  }
+
   access.permit_reviewing(state, key.0, by)
   var version = state.latest_at(key, :in_review)
   version.review_remarks = review.remarks

@@ -9,6 +9,7 @@ import ./paging { Listing, Wanted }
 import ./plan { VersionKey, VersionNumber }
 import ./results { RunCount }
 import ./state { database, State }
+import ./vault { Vault }
 
 // A result keeps the events that it counted, and they have to fit in one change to the store.
 const max_counted = 1_000_000
@@ -33,6 +34,27 @@ fn post_unblinding(
 }
 
 pub fn unblind(edit state: State, key: VersionKey, by: Str, now: Moment) {
+  // Hidden events are read only for an approved version, with its own selection and runs.
+  claim before Vault.open(_, selection, runs, _) {
+    (old state).versions.row(key) is some(approved)
+      and approved.stage is :approved
+      and approved.proposal.selection == selection
+      and approved.proposal.runs == runs
+  }
+
+  // The result has just the detector's events that this version selects.
+  claim if succeeds {
+    (old state).versions.row(key) is some(approved)
+      and state.results.counted_by(key) is some(counted)
+      and (old state).vault.yields(approved.proposal.selection, approved.proposal.runs, counted)
+  }
+
+  claim if succeeds {
+    state.plans.row(key.0) is some(team) and every author in team.authors {
+      state.results.looks.row((author, key.0, key.1)) is not none
+    }
+  }
+
   row = access.as_author(state, key.0, by)
   var version = state.latest_at(key, :approved)
 

@@ -1,7 +1,7 @@
 // The hidden events. The table is private, so this module's few functions are the only ways to
 // reach them, or even to count them. Keep it that small.
 import server/store
-import ./selection { Event, Events, Selection }
+import ./selection { Event, Events, meets_every_cut, Selection }
 
 pub type RunNumber = Int where it >= 1
 
@@ -15,8 +15,24 @@ pub fn Vault.seal(edit self, run: RunNumber, take events: Events) { @runs.insert
 // The events that a selection picked from each of its runs.
 pub type Counted = Map<RunNumber, List<Event>>
 
+// Whether `counted` has just these runs, and from each just the events that meet the selection.
+pub spec fn Vault.yields(
+  self,
+  selection: Selection,
+  runs: Set<RunNumber>,
+  counted: Counted,
+) -> Bool {
+  (every run in runs { counted.has(run) }) and every run, picked in counted {
+    runs.has(run)
+      and @runs.row(run) is some(events)
+      and picked == events.filter(event => meets_every_cut(event, selection))
+  }
+}
+
 // Returns none if the selection picks more than `limit` events in all.
 pub fn Vault.open(self, selection: Selection, runs: Set<RunNumber>, limit: Int) -> Counted? {
+  claim if result is some(counted) { @yields(selection, runs, counted) }
+
   var counted: Counted = Map(), total = 0
   for run in runs {
     picked = @runs.read(run, events => events.filter(event => selection.selects(event)))
