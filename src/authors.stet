@@ -53,6 +53,8 @@ fn accept_invitation(caller: SignedIn<Text>, request: Request, id: Str) -> Respo
 }
 
 pub fn add_author(edit state: State, id: Str, by: Str) {
+  claim if succeeds { looking.is_rightly_labeled(old state, state, id) }
+
   var row = access.as_invited(state, id, by)
 
   // Any later, and the version's own reviewer could become its author.

@@ -92,6 +92,8 @@ pub fn start_plan(
   by: Str,
   now: Moment,
 ) {
+  claim if succeeds { looking.is_rightly_labeled(old state, state, id) }
+
   access.permit_collaborator(state, by)
   if not state.people.all().any(row => row.value().reviews.has(group)) {
     fail error.conflict("nobody reviews for that working group", code: "no_such_group")
@@ -117,6 +119,8 @@ pub fn add_version(
   by: Str,
   now: Moment,
 ) -> VersionNumber {
+  claim if succeeds { looking.is_rightly_labeled(old state, state, id) }
+
   row = access.as_author(state, id, by)
   number = VersionNumber.of(row.latest + 1)
     else fail error.conflict("the plan has too many versions", code: "too_many_versions")

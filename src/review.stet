@@ -41,6 +41,8 @@ fn post_submission(
 }
 
 pub fn submit(edit state: State, key: VersionKey, by: Str, now: Moment) {
+  claim if succeeds { looking.is_rightly_labeled(old state, state, key.0) }
+
   _ = access.as_author(state, key.0, by)
   var version = state.latest_at(key, :draft)
   version.advance(:in_review, by, now)
