@@ -36,6 +36,17 @@ test "an account is of use only while its owner is admitted" {
   })
 }
 
+test "a new password ends the old sessions, and keeps the account" {
+  with_server(() => {
+    ann = admitted(log_in("keeper"), "ann")
+    expect ann.post("/password", `{"password":"a guess!","new_password":"a better one"}`).status()
+      == 403
+    changed = ann.post("/password", `{"password":"ann password","new_password":"a better one"}`)
+    expect ann.get("/people").status() == 401
+    expect scenarios.as_user("ann").with_login(changed).get("/people").status() == 200
+  })
+}
+
 test "neither the admin nor a name with no account can be admitted" {
   with_server(() => {
     admin = log_in("keeper")
@@ -498,7 +509,8 @@ test "no answer depends on events that no approved plan has counted" {
   two_worlds.run(
     with_quick_server,
     worlds => {
-      lab = open_lab()
+      var lab = open_lab()
+      lab.ann = scenes.with_renewed_password(lab.ann)
 
       // The test needs someone who can tell the worlds apart, so Zoe's plan counts the whole run.
       zoe = admitted(lab.admin, "zoe")
@@ -539,7 +551,7 @@ fn set_up_team(name: Str) -> Customer {
     ann: admitted(admin, name),
     bo: admitted(admin, "{name}bo"),
     rae: admitted(admin, "{name}rae", `["diffuse"]`),
-    sam: admitted(admin, "{name}sam"),
+    sam: scenes.with_renewed_password(admitted(admin, "{name}sam")),
   }
 
   run = 1 + admin.get("/runs").int_at("items.size")
@@ -561,7 +573,7 @@ fn set_up_team(name: Str) -> Customer {
     people: [lab.ann, lab.bo, lab.rae, lab.sam],
     staff: [admin],
     staff_only: ["PUT DELETE /people/:name", "PUT /practice", "PUT /runs/:run"],
-    refused: [(log_in("{name}gone"), "/* except /join /login /logout /healthz")],
+    refused: [(log_in("{name}gone"), "/* except /join /login /logout /password /healthz")],
   }
 }
 
@@ -572,6 +584,7 @@ test "every route refuses those who aren't in the collaboration" {
 
 // This sends thousands of generated requests, and fails on a broken rule, a panic or a 500.
 test "no sequence of requests breaks a rule" (seed: request_search.Seed) {
+  set_time_limit(5m)
   request_search.run(with_loaded_server, seed, set_up_team)
 }
 

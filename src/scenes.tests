@@ -1,5 +1,6 @@
 // Steps that the scenario tests share. Those run the real server on a simulated network, disk and
 // clock.
+import json
 import server/scenarios { Reply, TestClient, anonymous, as_user, wait }
 
 pub const admin_settings: List<Str> = ["ADMIN_NAME=keeper", "ADMIN_PASSWORD=keeper password"]
@@ -14,6 +15,13 @@ fn signed_in(path: Str, name: Str) -> TestClient {
 pub fn sign_up(name: Str) -> TestClient { signed_in("/join", name) }
 
 pub fn log_in(name: Str) -> TestClient { signed_in("/login", name) }
+
+// Sets the same password again, which gives a generated test a working request to copy.
+pub fn with_renewed_password(client: TestClient) -> TestClient {
+  password = "{client.name} password"
+  change = json.object().put("password", password).put("new_password", password).finish()
+  as_user(client.name).with_login(client.post("/password", change))
+}
 
 // Signs someone up and admits them. `reviews` is a JSON list of working groups.
 pub fn admitted(admin: TestClient, name: Str, reviews: Str = "[]") -> TestClient {
