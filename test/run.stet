@@ -1,0 +1,121 @@
+// Takes a plan through the built server at the largest sizes: runs of 10,000 events, a plan of
+// 10,000 runs, and a result of a million events. Tests of behavior are in src/main.tests.
+import exec
+import json { Json }
+import settings
+import tasks
+import unix
+import web
+
+const run_count = 10_000
+const full_runs = 101  // The rest are empty, to keep this quick.
+const events_per_run = 10_000
+
+data Session is Json { token: Text }
+data Version is Json { plan: Text, version: Int, changed_after_looking: Bool }
+data Counts is Json { total: Int }
+
+fn check(holds: Bool, what: Literal) {
+  if not holds { panic(what) }
+}
+
+// Starts the server, and waits until it says that it's ready.
+fn start() -> exec.Child {
+  program = settings.program("PROGRAM") else panic("PROGRAM isn't set")
+  options = exec.Start {
+    output: :pipe,
+    error: :inherit,
+    overrides: exec.any_environment(),
+    settings: [
+      exec.EnvVar { name: "ADMIN_NAME", value: "keeper" },
+      exec.EnvVar { name: "ADMIN_PASSWORD", value: "keeper password" },
+      exec.EnvVar { name: "COMMENT_PERIOD", value: "1s" },
+    ],
+  }
+
+  :started(server) = exec.start(program, options) else panic("the server didn't start")
+  if Exec.stream(server, :output)?.next() is none { panic("the server didn't start") }
+  server
+}
+
+fn sign_in(path: Url, name: Str) -> web.Client {
+  url = settings.url("URL") else panic("URL isn't set")
+  var client = web.Client { site: web.site(url) }
+  login = json.object().put("name", name).put("password", "{name} password").finish()
+  client.auth = web.bearer_from_secret(client.post_json<Session>(path, login).token, url)
+  client
+}
+
+fn send(client: web.Client, method: Str, path: Url, body: Str) -> Text {
+  request = web.Request { method, body: :bytes("application/json", body) }
+  client.request(path, request).body.utf8_lossy()
+}
+
+// Event number i has an energy of i GeV.
+fn upload(source: Str, count: Int) -> Text {
+  rest = `"zenith_deg":179.9999,"charge_pe":123456.7891,"track_score":0.9999`
+  events = List.filled_by(count, i => "\{\"energy_gev\":{i},{rest}}")
+  "\{\"source\":\"{source}\",\"events\":[{events.join(",")}]}"
+}
+
+// The members of a version that applies one cut on the energy to every run.
+fn proposal(cut: Str) -> Text {
+  runs = List.filled_by(run_count, i => i + 1)
+  "\"description\":\"{"a".repeat(10_000)}\",\"selection\":\{\"energy_gev\":{cut}},\"runs\":{runs}"
+}
+
+fn revise(author: web.Client, earlier: Version, cut: Str) -> Version {
+  json.decode<Version>(send(author, "POST", "/plans/{earlier.plan}/versions", "\{{proposal(cut)}}"))
+}
+
+fn act(client: web.Client, on: Version, action: Str, body: Str = "") -> Text {
+  send(client, "POST", "/plans/{on.plan}/versions/{on.version}/{action}", body)
+}
+
+fn approve(author: web.Client, reviewer: web.Client, version: Version) {
+  _ = act(author, version, "submit")
+  _ = act(reviewer, version, "review", `{"verdict":"pass","remarks":"Sound"}`)
+  _ = tasks.sleep(1100ms)
+  _ = act(reviewer, version, "approve")
+}
+
+fn main() {
+  var server = start()
+  (admin, ann, rae) =
+    (sign_in("/login", "keeper"), sign_in("/join", "ann"), sign_in("/join", "rae"))
+  _ = send(admin, "PUT", "/people/ann", `{"reviews":[]}`)
+  _ = send(admin, "PUT", "/people/rae", `{"reviews":["diffuse"]}`)
+  _ = send(admin, "PUT", "/practice", upload("simulation", events_per_run))
+  trial = send(ann, "POST", "/practice/trials", `{"selection":{"energy_gev":{"below":7}}}`)
+  check(trial == `{"selected":7,"out_of":10000}`, "the practice count is wrong")
+
+  (full, empty) = (upload("detector", events_per_run), upload("detector", 0))
+  for run in 1..=run_count {
+    _ = send(admin, "PUT", "/runs/{run}", if run <= full_runs { full } else { empty })
+  }
+
+  // Selecting everything is over the limit, so nothing is released or seen.
+  new_plan = "\{\"title\":\"Flux\",\"group\":\"diffuse\",{proposal(`{}`)}}"
+  first = json.decode<Version>(send(ann, "POST", "/plans", new_plan))
+  approve(ann, rae, first)
+  outcome = ann.send("/plans/{first.plan}/versions/1/unblind", web.Request { method: "POST" })
+  is_refused = outcome is :response(reply) and reply.body.contains("too_many_events")
+  check(is_refused, "over a million events were counted")
+
+  second = revise(ann, first, `{"below":9900}`)
+  check(not second.changed_after_looking, "a refusal counted as a look")
+  approve(ann, rae, second)
+  counts = act(ann, second, "unblind")
+  check(json.decode<Counts>(counts).total == 9900 * full_runs, "the total is wrong")
+
+  // The result, and the events that it counted, are really on the disk.
+  _ = exec.stop(server, :kill, 0s)
+  server = start()
+  check(act(rae, second, "look") == counts, "the result is lost")
+  check(not revise(ann, second, `{"at_least":9900}`).changed_after_looking, "the label is wrong")
+  check(revise(ann, second, `{"at_least":9899}`).changed_after_looking, "the label is missing")
+
+  // On Windows, :term is a kill.
+  stopped = exec.stop(server, :term, 10s)
+  check(stopped is :exited(0) or Process.system() is :windows, "the server didn't stop cleanly")
+}
