@@ -1,4 +1,104 @@
 # Neutrino Data Unblinding
 
 An HTTP service that approves physicists' analysis plans before they see the real data, and records
-exactly which detector runs each plan has been allowed to open.
+exactly which detector runs each plan has been allowed to open. Each version of a plan goes through
+these stages, and a revision starts again as a draft:
+
+    draft -> in_review -> in_comment -> approved -> unblinded
+                 \-> rejected
+
+## Running it
+
+    stet build
+    ADMIN_NAME=keeper ADMIN_PASSWORD='a long secret' COMMENT_PERIOD=2s tmp/main
+
+`COMMENT_PERIOD` is from a second to a year, and is `14d` if it isn't set. `HOST` and `PORT` say where
+to listen (127.0.0.1:8080), and `DATA` is the folder for the data (`data`). That folder holds the hidden
+events unencrypted, so keep analysts away from it and from its backups.
+
+In another shell, this takes one plan from start to finish:
+
+```sh
+url=http://127.0.0.1:8080
+field() { sed "s/.*\"$1\":\"\([^\"]*\)\".*/\1/"; }
+token() { curl -s $url/$1 --json "{\"name\":\"$2\",\"password\":\"a long secret\"}" | field token; }
+call() { curl -s -w '\n' -X $2 $url$3 -H "Authorization: Bearer $1" ${4:+--json "$4"}; }
+keeper=$(token login keeper) ann=$(token join ann) rae=$(token join rae)
+
+call $keeper PUT /people/ann '{"reviews":[]}'
+call $keeper PUT /people/rae '{"reviews":["diffuse"]}'
+events='[{"energy_gev":2500,"zenith_deg":131.5,"charge_pe":410,"track_score":0.93}]'
+call $keeper PUT /practice '{"source":"simulation","events":'$events'}'
+call $keeper PUT /runs/1 '{"source":"detector","events":'$events'}'
+
+cuts='"selection":{"energy_gev":{"at_least":1000},"zenith_deg":{"at_least":90,"below":170}}'
+call $ann POST /practice/trials "{$cuts}"
+draft='"description":"Upgoing tracks","runs":[1],'$cuts
+plan=/plans/$(call $ann POST /plans '{"title":"Flux","group":"diffuse",'"$draft}" | field plan)
+call $ann POST $plan/versions/1/submit
+call $rae POST $plan/versions/1/review '{"verdict":"pass","remarks":"Sound"}'
+sleep 2
+call $rae POST $plan/versions/1/approve
+call $ann POST $plan/versions/1/unblind       # "total":1
+call $ann POST $plan/versions "{$draft}"      # "changed_after_looking":true
+```
+
+## Routes
+
+Bodies are JSON, and a refusal is `{"error": CODE, "message": …}`. A list takes `?limit=` and `?from=`,
+and returns `{items, next}`. A write about plans or data that repeats an `Idempotency-Key` header gets
+the first reply. `V` stands for `/plans/:id/versions/:number`.
+
+| Route | Who | What |
+|-|-|-|
+| `POST /join`, `/login` | anyone | `{name, password}`, for a bearer `token` |
+| `POST /logout`, `/password` | signed in | The second takes `{password, new_password}` |
+| `PUT`, `DELETE /people/:name` | admin | Admits someone, with the working groups they review for (`{reviews}`), or dismisses them |
+| `PUT /practice`, `/runs/:run` | admin | `{source, events}`. The practice sample can be replaced, and a run can't |
+| `GET /people`, `/runs`, `/practice`, `/plans`, `/plans/:id`, `V`, `V/comments` | member, admin | Shows them, but nothing of a run's events |
+| `POST /practice/trials` | member, admin | Counts what `{selection}` picks from the practice sample |
+| `POST /plans` | member | `{title, group, description, selection, runs}` |
+| `POST /plans/:id/versions` | author | Revises it, with `{description, selection, runs}` |
+| `PUT`, `DELETE /plans/:id/invitations/:name` | author | Invites a co-author, or withdraws that |
+| `POST /plans/:id/authors` | invited | Joins the plan |
+| `POST V/submit` | author | Sends a draft for review |
+| `POST V/review` | reviewer | `{verdict, remarks}`. `pass` starts the comment period, and `reject` ends the version |
+| `POST V/comments` | member | `{text, is_objection}` |
+| `POST V/comments/:objection/settle` | objector, reviewer | Withdraws or overrules it, with `{text}` |
+| `POST V/approve` | reviewer | Once the period is over, and no objection stands |
+| `POST V/unblind` | author | Runs the selection, and returns the count for each run and the total |
+| `POST V/look` | member | Returns that result, and records that they've seen it |
+| `GET V/result` | member on record | Returns it again |
+| `GET /plans/:id/permits`, `/runs/:run/permits` | member, admin | Which version was allowed to open which runs, by whom, and whether it did |
+| `GET /people/:name/looks` | member, admin | The results that someone has seen |
+
+An event has the four values in the example, each with up to four decimal places. A selection may cut
+on any of them, by `at_least`, `below` or both.
+
+A run has up to 10,000 events, a plan up to 10,000 runs, and a result up to a million events. Events
+are kept in memory. With all three at their limits, the server took 3.4 GB, unblinded in half a second,
+and restarted in 7 seconds.
+
+## What's proved, and what's only tested
+
+Proved, trusting the server library's store and sign-in:
+
+- **Hidden events are read only to unblind an approved version,** with that version's own selection
+  and runs. Apart from that, the store only checks that no run has changed. This covers the functions
+  that src/vault.stet has today, and not how long a reply takes or how full the server is.
+- **No route can skip a step.** Approval comes after a review, after the closing time that the review
+  set, and with no recorded objection standing. Each is by someone who then reviews for the plan's
+  working group, and isn't one of its authors. That a posted objection is recorded is only tested.
+- **Runs, a version's selection and runs, comments and results never change.** No plan loses an author
+  or its label, and no look is forgotten. These rules and the steps are also checked on every write.
+- **A saved result has exactly the events of the approved runs that pass every cut,** so none from the
+  practice sample. The count for each run is of those events. Adding up the total is only tested.
+- **Writing, revising, joining or submitting a plan labels it if it selects an event that an author is
+  on record as having seen,** and not otherwise. So does unblinding a revision.
+- **A result's counts are looked up only for someone on record as having seen it,** and unblinding
+  puts every author on record. That each route asks for its own caller is only tested.
+
+Only tested: that valid requests succeed, how replies show the label and the permits, the limits, who
+may read and comment, and what happens in a race, a crash or a power loss. The tests also compare
+counts and labels with a plain model, and compare every route's replies in two worlds whose hidden
+events differ. Nothing can know what people tell each other outside the service.
