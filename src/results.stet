@@ -34,12 +34,7 @@ pub fn Results.record_looks(edit self, people: [Text], key: VersionKey, now: Mom
     if (old @looks).row(look) is some(at) { @looks.row(look) == at }
   }
 
-  for done, person in people {
-    invariant every earlier in people[..done] { @looks.row((earlier, key.0, key.1)) is not none }
-    invariant every look: LookKey {
-      if (old @looks).row(look) is some(at) { @looks.row(look) == at }
-    }
-
+  for person in people {
     if not @has_seen(person, key) { @looks.insert((person, key.0, key.1), now) }
   }
 }
