@@ -7,7 +7,8 @@ import server/two_worlds
 import ./model { Analyst, Memory, Window }
 import ./scenes {
   Lab, Paths, add_author, admitted, energies, is_labeled, log_in, new_plan, objection, open_lab,
-  passes, refusal, remark, revise, revision, sign_up, upload, write_plan,
+  passes, refusal, remark, revise, revise_with, revision, sign_up, upload, write_plan,
+  write_plan_with,
 }
 
 with scenarios
@@ -459,6 +460,34 @@ test "looking at another team's result counts, unless the plan was frozen and is
     expect is_labeled(lab.bo.post("{draft.version}/submit", ""))
     expect is_labeled(lab.bo.post("{revised.version}/unblind", ""))
     expect not is_labeled(lab.bo.post("{frozen.version}/unblind", ""))
+  })
+}
+
+// Runs 1 and 2 each have events of 50, 900 and `highest` GeV.
+fn open_lab_up_to(highest: Str = "2537.1234") -> Lab {
+  rest = `"zenith_deg":100,"charge_pe":1,"track_score":0.5`
+  events = ["50", "900", highest].map(energy => "\{\"energy_gev\":{energy},{rest}}")
+  body = "\{\"source\":\"detector\",\"events\":[{events.join(",")}]}"
+  scenes.open_lab_with([body, body])
+}
+
+fn at_least(value: Str, of: Str = "energy_gev") -> Text { "\"{of}\":\{\"at_least\":{value}}" }
+
+test "a draft's label says nothing about the energy of an event that was counted" {
+  highest = each("2537.1234", "1500")
+  with_quick_server(() => {
+    lab = open_lab_up_to(highest)
+    first = write_plan_with(lab.ann, at_least("1000"))
+    released = lab.unblind(lab.ann, first)
+    expect released.int_at("total") == 1 and not is_labeled(released)
+
+    second = revise_with(lab.ann, first, at_least("2000"))
+    for reader in [lab.ann, lab.bo] {
+      expect is_labeled(reader.get(second.version)) and is_labeled(reader.get(first.plan))
+      expect not is_labeled(reader.get(first.version))
+    }
+
+    expect lab.ann.get("{first.version}/result").body == released.body
   })
 }
 

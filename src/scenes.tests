@@ -56,11 +56,15 @@ pub data Lab {
 
 // Admits those people, and loads the practice sample and runs 1 to 3.
 pub fn open_lab() -> Lab {
+  runs: List<List<Int>> = [[10, 20, 30], [20, 40], [20]]
+  open_lab_with(runs.map(in_gev => upload("detector", in_gev)))
+}
+
+// The same, with these uploads as its runs, numbered from 1.
+pub fn open_lab_with(uploads: [Text]) -> Lab {
   admin = log_in("keeper")
   expect admin.put("/practice", upload("simulation", [10, 20, 30, 40, 50])).status() == 204
-  expect admin.put("/runs/1", upload("detector", [10, 20, 30])).status() == 201
-  expect admin.put("/runs/2", upload("detector", [20, 40])).status() == 201
-  expect admin.put("/runs/3", upload("detector", [20])).status() == 201
+  for i, body in uploads { expect admin.put("/runs/{i + 1}", body).status() == 201 }
   Lab {
     admin,
     ann: admitted(admin, "ann"),
@@ -94,6 +98,20 @@ pub fn write_plan(author: TestClient, low: Int, high: Int, runs: Str) -> Paths {
 
 pub fn revise(author: TestClient, paths: Paths, low: Int, high: Int, runs: Str) -> Paths {
   paths_in(author.post("{paths.plan}/versions", revision(low, high, runs)))
+}
+
+// `cuts` has the members of a selection, in JSON.
+fn proposal_with(cuts: Str, runs: Str) -> Text {
+  "\"description\":\"Some cuts\",\"selection\":\{{cuts}},\"runs\":{runs}"
+}
+
+pub fn write_plan_with(author: TestClient, cuts: Str, runs: Str = "[1]") -> Paths {
+  body = "\{\"title\":\"Flux\",\"group\":\"diffuse\",{proposal_with(cuts, runs)}}"
+  paths_in(author.post("/plans", body))
+}
+
+pub fn revise_with(author: TestClient, paths: Paths, cuts: Str, runs: Str = "[1]") -> Paths {
+  paths_in(author.post("{paths.plan}/versions", "\{{proposal_with(cuts, runs)}}"))
 }
 
 pub const passes = `{"verdict":"pass","remarks":"Sound"}`
