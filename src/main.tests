@@ -531,9 +531,9 @@ test "whatever fails, counts are never given out without the record, and a retry
   })
 }
 
-// This runs in two worlds, whose run 4 differs in all but the one event that Ann's first version
-// counts. Everyone then tries every route, and nobody may be sent anything different.
-test "no answer depends on events that no approved plan has counted" {
+// This runs in two worlds, whose run 4 has nothing in common but the count that Ann's first version
+// gets. Everyone then tries every route, and nobody may be sent anything different.
+test "no answer depends on hidden events, apart from an approved version's counts" {
   set_time_limit(5m)
   two_worlds.run(
     with_quick_server,
@@ -543,11 +543,15 @@ test "no answer depends on events that no approved plan has counted" {
 
       // The test needs someone who can tell the worlds apart, so Zoe's plan counts the whole run.
       zoe = admitted(lab.admin, "zoe")
+      other_events = upload("detector", [10, 24, 30, 30])
+        .replace("120", "60")
+        .replace("50", "5")
+        .replace("0.9", "0.1")
       _ = worlds.secretly_either(
         owner: zoe,
         outsiders: [lab.ann, lab.rae, lab.admin, anonymous()],
         () => lab.admin.put("/runs/4", upload("detector", [20])),
-        () => lab.admin.put("/runs/4", upload("detector", [10, 20, 30, 30])),
+        () => lab.admin.put("/runs/4", other_events),
       )
       _ = lab.unblind(zoe, write_plan(zoe, 0, 99, "[4]"))
 
@@ -557,6 +561,16 @@ test "no answer depends on events that no approved plan has counted" {
       lab.pass_review(lab.ann, second)
       expect lab.rae.post("{second.version}/comments", objection).status() == 201
       add_author(lab.ann, lab.rae, write_plan(lab.ann, 0, 15, "[4]"))
+
+      // Each of these drafts selects the counted event in just one of the worlds.
+      for cut in [
+        at_least("22"),
+        at_least("90", of: "zenith_deg"),
+        at_least("10", of: "charge_pe"),
+        at_least("0.5", of: "track_score"),
+      ] {
+        _ = write_plan_with(lab.ann, cut, "[4]")
+      }
     },
     except: ["POST /plans/:id/versions/:number/look"],  // That would give them Zoe's result.
   )
@@ -630,9 +644,10 @@ data Round {
 
 type Rounds = List<Round> where it.size <= 8
 
-test "counts and labels agree with a plain model" (rounds: Rounds) {
+// The hidden events are drawn too, so a label that depended on them would differ from the model's.
+test "counts and labels agree with a plain model" (hidden: model.Runs, rounds: Rounds) {
   with_quick_server(() => {
-    lab = open_lab()
+    lab = scenes.open_lab_with(hidden.map(run => upload("detector", run.map(gev => Int(gev)))))
     clients = [lab.ann, lab.bo]
     var memory = Memory(), current = Map<Analyst, (Paths, model.Plan)>()
     for round in rounds {
@@ -655,7 +670,7 @@ test "counts and labels agree with a plain model" (rounds: Rounds) {
 
       memory.compare(edit expected)
       if round.unblinds {
-        expect lab.unblind(author, paths).int_at("total") == window.events().size
+        expect lab.unblind(author, paths).int_at("total") == window.count(hidden)
         for each_author in expected.authors { memory.show(each_author, window) }
         if round.other_looks {
           expect colleague.post("{paths.version}/look", "").status() == 200

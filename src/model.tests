@@ -1,8 +1,11 @@
-// A plain model of counts and labels, written from the spec. It remembers each event that a person
-// has seen by its run and its position, where the service keeps the counted events themselves.
+// A plain model of counts and labels. It remembers each run and energy that a person has been told
+// about, whether or not there was an event there, where the service compares the ends of cuts. Only
+// its counts are given the runs' events.
 
-// The energies of the events in runs 1 to 3, as `scenes.open_lab` loads them.
-const runs: List<List<Int>> = [[10, 20, 30], [20, 40], [20]]
+// The energies of the events in runs 1 to 3.
+pub type Energy = Int where 0 <= it <= 80
+pub type Run = List<Energy> where it.size <= 5
+pub type Runs = [Run; 3]
 
 pub type Analyst = ann | bo
 pub type Edge = Int where 0 <= it <= 3
@@ -18,12 +21,15 @@ pub fn Window.runs(self) -> List<Int> {
   if @on == 3 { [1, 2, 3] } else { [@on] }
 }
 
-pub fn Window.events(self) -> List<(Int, Int)> {
+pub fn Window.count(self, hidden: Runs) -> Int {
+  @runs().sum(run => hidden[run - 1].count(energy => @low() <= energy < @high()))
+}
+
+// The run and the energy of each event that it could select.
+fn Window.possible_events(self) -> List<(Int, Int)> {
   var found = List<(Int, Int)>()
   for run in @runs() {
-    for position, energy in runs[run - 1] {
-      if @low() <= energy < @high() { found.push((run, position)) }
-    }
+    for energy in @low()..@high() { found.push((run, energy)) }
   }
 
   found
@@ -36,11 +42,11 @@ pub type Memory { seen: Set<(Analyst, Int, Int)> = Set() }
 pub fn Memory.new() -> Memory { Memory {} }
 
 pub fn Memory.show(edit self, analyst: Analyst, window: Window) {
-  for (run, position) in window.events() { @seen.add((analyst, run, position)) }
+  for (run, energy) in window.possible_events() { @seen.add((analyst, run, energy)) }
 }
 
 pub fn Memory.compare(self, edit plan: Plan) {
-  for (run, position) in plan.window.events() {
-    if plan.authors.any(author => @seen.has((author, run, position))) { plan.is_labeled = true }
+  for (run, energy) in plan.window.possible_events() {
+    if plan.authors.any(author => @seen.has((author, run, energy))) { plan.is_labeled = true }
   }
 }

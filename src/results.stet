@@ -62,7 +62,7 @@ pub spec fn Results.overlaps_seen(self, proposal: Proposal, people: [Text]) -> B
   }
 }
 
-spec fn Results.is_known_to(self, people: [Text], key: VersionKey) -> Bool {
+pub spec fn Results.is_known_to(self, people: [Text], key: VersionKey) -> Bool {
   any person in people { @looks.row((person, key.0, key.1)) is not none }
 }
 

@@ -2,6 +2,7 @@
 import error
 import server/saved_state { Tx }
 import server/store
+import ./looking
 import ./plan { Comment, CommentKey, GroupName, Plan, Stage, Version, VersionKey, VersionNumber }
 import ./results { Results }
 import ./selection { Events }
@@ -200,6 +201,11 @@ pub State is saved_state.Stored {
       }),
     )
     proved require kept_label
+
+    // This one is only proved, since checking it would make each comparison twice.
+    if not tx.skips_proof {
+      proved require every id: Text { looking.is_label_kept_or_earned(before, after, id) }
+    }
   }
 }
 
