@@ -1,21 +1,9 @@
 # Notes
 
-## Open questions about the spec
-
-1. **What has someone "seen"?** Here, the events that were counted in a result that they were given.
-   The other events of an opened run stay hidden. So a team that saw a count of zero, or that cuts
-   away every event that it saw, can change its plan without earning the label, though the result
-   did influence it. Should reopening a run be enough?
-2. **May the label be shown before the revision is approved?** Here it is, so that reviewers have
-   it. It's worked out only from events that an approved plan has already counted, which are taken
-   to be no longer hidden. It does say a little more about those events than their count did.
-3. **Can a brand-new plan be "changed after looking"?** Here it can, or a team could lose the label
-   by copying its revision into a new plan. The cost is that an unrelated analysis is labeled too,
-   if it selects an event that one of its authors saw earlier.
-
 ## Rules that must always hold
 
-1. Nothing that anyone is told depends on a hidden event, until an approved plan opens it.
+1. Hidden events affect no answer, except an approved version's counts and its refusal for selecting
+   too many. An event is still hidden after it has been counted.
 2. A plan is approved only after its working group's review and a full comment period, with no
    objection standing, and never by one of its authors.
 3. What runs is exactly the selection that was approved, on exactly the runs that were approved, and
@@ -24,6 +12,10 @@
 5. A revised plan that selects any event its authors have already seen is labeled as changed after
    looking, for good.
 6. Nobody is given a result without going on record as having seen it.
+7. A plan earns the label only when its latest version could select an event that an author has seen:
+   it shares a run with a result that an author is on record as having seen, and some event that an
+   upload would accept could pass both selections.
+8. A released result keeps the label that it had.
 
 ## Other rules that a user would notice
 
@@ -43,8 +35,9 @@
   still a member. Nobody can leave one. What a dismissed author saw still counts.
 - The label covers the version that earned it and every later one, but not an earlier result. It
   doesn't stop a plan from being approved.
-- A first version that was submitted before its authors saw anything that it selects stays unlabeled,
-  whatever they see while it waits. A revision is compared once more as it's unblinded.
+- A plan is compared with what its authors have seen as it's written, revised, joined or submitted,
+  and a revision once more as it's unblinded. So a first version that was unlabeled when it was
+  submitted stays so, whatever its authors see while it waits. Starting the server compares nothing.
 - An approved version that selects over a million events is refused when it's unblinded, and has to be
   revised. That refusal isn't recorded as a look.
 - A person may start 1,000 plans, and make 100 comments on each version. A plan may have 1,000

@@ -7,6 +7,12 @@ these stages, and a revision starts again as a draft:
     draft -> in_review -> in_comment -> approved -> unblinded
                  \-> rejected
 
+A plan, even a brand-new one, is labeled `changed_after_looking` if it **could** select an event that
+an author has seen. That means that it shares a run with a result that they're on record as having
+seen, and some valid event could pass both selections. What the run really holds makes no difference,
+so the label can show before approval. Cuts that only touch, such as `below` 1000 and `at_least` 1000,
+share no event.
+
 ## Running it
 
     stet build
@@ -93,12 +99,16 @@ Proved, trusting the server library's store and sign-in:
   or its label, and no look is forgotten. These rules and the steps are also checked on every write.
 - **A saved result has exactly the events of the approved runs that pass every cut,** so none from the
   practice sample. The count for each run is of those events. Adding up the total is only tested.
-- **Writing, revising, joining or submitting a plan labels it if it selects an event that an author is
-  on record as having seen,** and not otherwise. So does unblinding a revision.
+- **Writing, revising, joining or submitting a plan labels it if it could select an event that an
+  author has seen.** So does unblinding a revision. That includes any plan that selects an event that
+  was really counted for them.
+- **No route labels a plan for any other reason,** so a new label says nothing about hidden events. It
+  starts at the plan's latest version, and never at one whose result was already released.
 - **A result's counts are looked up only for someone on record as having seen it,** and unblinding
   puts every author on record. That each route asks for its own caller is only tested.
 
 Only tested: that valid requests succeed, how replies show the label and the permits, the limits, who
-may read and comment, and what happens in a race, a crash or a power loss. The tests also compare
-counts and labels with a plain model, and compare every route's replies in two worlds whose hidden
-events differ. Nothing can know what people tell each other outside the service.
+may read and comment, and what happens in a race, a crash or a power loss. So is that no other part of
+a reply tells more about counted events than their count: a test compares every route's replies in two
+worlds whose hidden events differ, but give the same count. Another compares counts and labels with a
+plain model. Nothing can know what people tell each other outside the service.

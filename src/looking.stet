@@ -2,6 +2,7 @@
 import ./plan { Proposal, VersionKey }
 import ./selection { Event, meets_every_cut }
 import ./state { State }
+import ./vault { Counted }
 
 // Whether the two have a run in common, and some valid event would pass both selections. That's any
 // value of the type, and not just one that the run holds.
@@ -37,14 +38,46 @@ pub spec fn is_label_kept_or_earned(before: State, after: State, id: Text) -> Bo
     and before.versions.row((id, first))?.stage is not some(:unblinded)
 }
 
-// Labels the plan if its latest version selects an event that one of its authors has seen. This
-// reads only what their results counted, and never the vault, so it's safe before approval.
+// Comparing selections misses no real event. A plan is labeled if it selects one that was counted
+// in a result that an author has seen. `unblind` proves `yields` of each result as it's saved.
+pub proof fn seen_event_earns_label(before: State, after: State, id: Str, key: VersionKey) {
+  require is_rightly_labeled(before, after, id)
+
+  claim if after.plans.row(id) is some(row)
+      and after.versions.row((id, row.latest)) is some(latest)
+      and after.versions.row(key) is some(seen)
+      and before.results.is_known_to(row.authors, key)
+      and before.results.counted_by(key) is some(counted)
+      and before.vault.yields(seen.proposal.selection, seen.proposal.runs, counted)
+      and selects_any(latest.proposal, counted) {
+    row.labeled_from is not none
+  }
+}
+
+spec fn selects_any(proposal: Proposal, counted: Counted) -> Bool {
+  any run, events in counted {
+    proposal.runs.has(run) and any event in events { meets_every_cut(event, proposal.selection) }
+  }
+}
+
+// Labels the plan if its latest version could select an event that one of its authors has seen. The
+// label shows before approval, so this compares only selections and runs, and reads no event.
 pub fn compare_with_seen(edit state: State, id: Str) {
   var row = state.plan(id)
   if row.labeled_from is not none { return }
   proposal = state.version((id, row.latest)).proposal
-  if state.results.selects_seen_event(proposal, row.authors) {
+  if state.results.known_to(row.authors).any(key => overlaps_version(state, proposal, key)) {
     row.labeled_from = row.latest
     state.plans.put(id, row)
   }
+}
+
+fn overlaps_version(state: State, proposal: Proposal, key: VersionKey) -> Bool {
+  claim result
+    == (state.versions.row(key) is some(seen) and could_share_event(proposal, seen.proposal))
+
+  state.versions.read(key, seen => {
+    proposal.selection.overlaps(seen.proposal.selection)
+      and proposal.runs.has_any(seen.proposal.runs)
+  }) else panic("a look is only recorded at a version, and none is ever removed")
 }

@@ -12,7 +12,6 @@ import server/saved_state
 import ./accounts
 import ./authors
 import ./comments
-import ./looking
 import ./people
 import ./permits
 import ./plans
@@ -31,9 +30,6 @@ claim never uses vault.Vault.only_gained except [state.State.rules]
 
 // Nothing else makes a result, so none can come from practice events.
 claim never uses results.Results.release except [unblinding.unblind]
-
-// Nor can a route ask its own questions about the events that someone has seen.
-claim never uses results.Results.selects_seen_event except [looking.compare_with_seen]
 
 fn add_routes(edit router: http.Router<Text>) {
   accounts.add_routes(edit router)

@@ -419,16 +419,19 @@ test "a revision that selects a seen event is labeled for good, and the blind re
   })
 }
 
-test "a revision that selects no seen event isn't labeled" {
+test "a revision that couldn't select a seen event isn't labeled" {
   with_quick_server(() => {
     lab = open_lab()
     first = write_plan(lab.ann, 15, 25, "[1]")
     expect lab.unblind(lab.ann, first).int_at("total") == 1  // It's the one at 20 GeV.
 
     _ = revise(lab.ann, first, 15, 25, "[2,3]")  // These runs have events that look just like it.
-    _ = revise(lab.ann, first, 0, 20, "[1]")     // The cuts overlap, but not on it.
-    last = revise(lab.ann, first, 21, 50, "[1,2]")
+    _ = revise(lab.ann, first, 0, 15, "[1]")
+    last = revise(lab.ann, first, 25, 50, "[1,2]")
     expect not is_labeled(lab.unblind(lab.ann, last))
+
+    // These cuts overlap the first version's, though not on its event.
+    expect is_labeled(lab.bo.get(revise(lab.ann, first, 0, 20, "[1]").version))
   })
 }
 

@@ -1,9 +1,9 @@
 // What has been released, and who has seen it. The tables are private, so that a result can only be
-// had by someone who is on record as having seen it.
+// had by someone who is on record as having seen it. Only its counts leave this module, since the
+// events that it counted are still hidden.
 import json { Json }
 import server/store
-import ./plan { Proposal, VersionKey, VersionNumber }
-import ./selection { meets_every_cut }
+import ./plan { VersionKey, VersionNumber }
 import ./vault { Counted, RunNumber }
 
 // A person, and the key of the version whose result they've seen.
@@ -55,31 +55,12 @@ pub fn Results.counts_for(self, person: Str, key: VersionKey) -> List<RunCount>?
   })
 }
 
-// Whether the proposal selects an event that was counted in a result that one of `people` has seen.
-pub spec fn Results.overlaps_seen(self, proposal: Proposal, people: [Text]) -> Bool {
-  any key: VersionKey {
-    @is_known_to(people, key) and @overlaps_result(proposal, key)
-  }
-}
-
 pub spec fn Results.is_known_to(self, people: [Text], key: VersionKey) -> Bool {
   any person in people { @looks.row((person, key.0, key.1)) is not none }
 }
 
-spec fn Results.overlaps_result(self, proposal: Proposal, key: VersionKey) -> Bool {
-  @counted.row(key) is some(counted) and any run, events in counted {
-    proposal.runs.has(run) and any event in events { meets_every_cut(event, proposal.selection) }
-  }
-}
-
-pub fn Results.selects_seen_event(self, proposal: Proposal, people: [Text]) -> Bool {
-  claim result == @overlaps_seen(proposal, people)
-
-  @known_to(people).any(key => @selects_from(proposal, key))
-}
-
 // A set, since co-authors have mostly seen the same results.
-fn Results.known_to(self, people: [Text]) -> Set<VersionKey> {
+pub fn Results.known_to(self, people: [Text]) -> Set<VersionKey> {
   claim every key: VersionKey { result.has(key) == @is_known_to(people, key) }
 
   var known = Set<VersionKey>()
@@ -98,14 +79,6 @@ fn Results.seen_by(self, person: Str) -> List<VersionKey> {
   }
 
   @looks.all().under(person).keys().map(look => (look.1, look.2))
-}
-
-fn Results.selects_from(self, proposal: Proposal, key: VersionKey) -> Bool {
-  claim result == @overlaps_result(proposal, key)
-
-  @counted.read(key, counted => counted.any((run, events) => {
-    proposal.runs.has(run) and events.any(event => proposal.selection.selects(event))
-  })) else panic("a look is only recorded at a result, and none is ever removed")
 }
 
 // For `State.rules`. Returns whether every result is as it was, apart from new ones that `may_add`.

@@ -33,6 +33,11 @@ fn Cut.passes(self, value: Value) -> Bool {
   true
 }
 
+// The lowest value that isn't negative, and isn't under either cut.
+fn Cut.common_start(self, other: Cut) -> Amount {
+  max(max(@at_least else 0, other.at_least else 0), 0)
+}
+
 pub data Selection is Json {
   energy_gev: Cut = Cut {},
   zenith_deg: Cut = Cut {},
@@ -47,6 +52,23 @@ pub fn Selection.selects(self, event: Event) -> Bool {
     and @zenith_deg.passes(event.zenith_deg)
     and @charge_pe.passes(event.charge_pe)
     and @track_score.passes(event.track_score)
+}
+
+// Whether some valid event would pass both. If any would, so would the one with the lowest values
+// that both allow, so that's the only one to try.
+pub fn Selection.overlaps(self, other: Selection) -> Bool {
+  claim result == any event: Event {
+    meets_every_cut(event, self) and meets_every_cut(event, other)
+  }
+
+  lowest = Event {
+    energy_gev: @energy_gev.common_start(other.energy_gev),
+    zenith_deg: Zenith.of(@zenith_deg.common_start(other.zenith_deg)) else return false,
+    charge_pe: @charge_pe.common_start(other.charge_pe),
+    track_score: Score.of(@track_score.common_start(other.track_score)) else return false,
+  }
+
+  @selects(lowest) and other.selects(lowest)
 }
 
 // What a selection means, for claims. It shares no code with `selects`.

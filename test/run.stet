@@ -108,7 +108,7 @@ fn main() {
   counts = act(ann, second, "unblind")
   check(json.decode<Counts>(counts).total == 9900 * full_runs, "the total is wrong")
 
-  // The result, and the events that it counted, are really on the disk.
+  // The result, and the record of who saw it, are really on the disk.
   _ = exec.stop(server, :kill, 0s)
   server = start()
   check(act(rae, second, "look") == counts, "the result is lost")
