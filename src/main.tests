@@ -467,7 +467,7 @@ test "looking at another team's result counts, unless the plan was frozen and is
 }
 
 // Runs 1 and 2 each have events of 50, 900 and `highest` GeV.
-fn open_lab_up_to(highest: Str = "2537.1234") -> Lab {
+fn open_twin_runs(highest: Str = "2537.1234") -> Lab {
   rest = `"zenith_deg":100,"charge_pe":1,"track_score":0.5`
   events = ["50", "900", highest].map(energy => "\{\"energy_gev\":{energy},{rest}}")
   body = "\{\"source\":\"detector\",\"events\":[{events.join(",")}]}"
@@ -476,10 +476,12 @@ fn open_lab_up_to(highest: Str = "2537.1234") -> Lab {
 
 fn at_least(value: Str, of: Str = "energy_gev") -> Text { "\"{of}\":\{\"at_least\":{value}}" }
 
+fn below(value: Str, of: Str = "energy_gev") -> Text { "\"{of}\":\{\"below\":{value}}" }
+
 test "a draft's label says nothing about the energy of an event that was counted" {
   highest = each("2537.1234", "1500")
   with_quick_server(() => {
-    lab = open_lab_up_to(highest)
+    lab = open_twin_runs(highest)
     first = write_plan_with(lab.ann, at_least("1000"))
     released = lab.unblind(lab.ann, first)
     expect released.int_at("total") == 1 and not is_labeled(released)
@@ -491,6 +493,92 @@ test "a draft's label says nothing about the energy of an event that was counted
     }
 
     expect lab.ann.get("{first.version}/result").body == released.body
+  })
+}
+
+test "a count of zero is a look at the whole selection" {
+  with_quick_server(() => {
+    lab = open_twin_runs()
+    first = write_plan_with(lab.ann, at_least("5000"))
+    expect lab.unblind(lab.ann, first).int_at("total") == 0
+    second = revise_with(lab.ann, first, at_least("2000"))
+    expect lab.shows_label(second)
+    released = lab.unblind(lab.ann, second)
+    expect released.int_at("total") == 1 and is_labeled(released)
+  })
+}
+
+test "cuts that only touch share no event, but the least overlap earns the label for good" {
+  with_quick_server(() => {
+    lab = open_twin_runs()
+    first = write_plan_with(lab.ann, at_least("1000"))
+    _ = lab.unblind(lab.ann, first)
+    expect not lab.shows_label(revise_with(lab.ann, first, below("1000")))
+    expect lab.shows_label(revise_with(lab.ann, first, below("1000.0001")))
+    expect lab.shows_label(revise_with(lab.ann, first, below("1000")))
+  })
+}
+
+test "the label takes a shared run, even for a brand-new plan" {
+  with_quick_server(() => {
+    lab = open_twin_runs()
+    first = write_plan_with(lab.ann, at_least("1000"))
+    _ = lab.unblind(lab.ann, first)
+    expect not lab.shows_label(revise_with(lab.ann, first, at_least("1000"), "[2]"))
+    expect lab.shows_label(write_plan_with(lab.ann, at_least("9000"), "[1,2]"))
+  })
+}
+
+test "selections that are apart on one value share no event" {
+  value = each("zenith_deg", "charge_pe")
+  with_quick_server(() => {
+    lab = open_twin_runs()
+    first = write_plan_with(lab.ann, "{at_least("1000")},{at_least("90", of: value)}")
+    _ = lab.unblind(lab.ann, first)
+    second = revise_with(lab.ann, first, "{at_least("1000")},{below("90", of: value)}")
+    expect not lab.shows_label(second)
+  })
+}
+
+test "only an event that an upload would accept can be shared" {
+  with_quick_server(() => {
+    lab = open_twin_runs()
+    expect lab.unblind(lab.ann, write_plan_with(lab.ann, "")).int_at("total") == 3
+    for (possible, impossible) in [
+      (at_least("180", of: "zenith_deg"), at_least("180.0001", of: "zenith_deg")),
+      (at_least("1", of: "track_score"), at_least("1.0001", of: "track_score")),
+      (below("0.0001"), below("0")),
+      (`"charge_pe":{"at_least":-5,"below":0.0001}`, `"charge_pe":{"at_least":-5,"below":0}`),
+    ] {
+      expect lab.shows_label(write_plan_with(lab.ann, possible))
+      expect not lab.shows_label(write_plan_with(lab.ann, impossible))
+    }
+
+    largest = "922337203685477.5807"
+    expect lab.admin.put("/runs/3", upload("detector", [7]).replace("7", largest)).status() == 201
+    expect lab.shows_label(write_plan_with(lab.ann, at_least(largest)))
+  })
+}
+
+test "one result has to share both the run and the event" {
+  with_quick_server(() => {
+    lab = open_twin_runs()
+    _ = lab.unblind(lab.ann, write_plan_with(lab.ann, at_least("1000"), "[1]"))
+    _ = lab.unblind(lab.ann, write_plan_with(lab.ann, below("100"), "[2]"))
+    expect not lab.shows_label(write_plan_with(lab.ann, below("100"), "[1]"))
+  })
+}
+
+test "a draft that selects no real event is labeled as it's submitted, if its author has looked" {
+  with_quick_server(() => {
+    lab = open_twin_runs()
+    by_ann = write_plan_with(lab.ann, at_least("1000"))
+    _ = lab.unblind(lab.ann, by_ann)
+    draft = write_plan_with(lab.bo, at_least("9000"))
+    expect not lab.shows_label(draft)
+    expect lab.bo.post("{by_ann.version}/look", "").status() == 200
+    expect not lab.shows_label(draft)
+    expect is_labeled(lab.bo.post("{draft.version}/submit", ""))
   })
 }
 

@@ -146,3 +146,6 @@ pub fn Lab.unblind(self, author: TestClient, paths: Paths) -> Reply {
 }
 
 pub fn is_labeled(reply: Reply) -> Bool { reply.json_at("changed_after_looking") == "true" }
+
+// Whether a reviewer sees the label on this version.
+pub fn Lab.shows_label(self, paths: Paths) -> Bool { is_labeled(@rae.get(paths.version)) }
