@@ -31,3 +31,20 @@ test "a plan has at most 1,000 versions" {
     ..,
   }
 }
+
+// Saved data can have a result with no label, though the same version would earn one today.
+test "a label that's earned now doesn't reach back to a saved result" {
+  var state = with_ann()
+  start(edit state, "p")
+  _ = add_version(edit state, "p", proposal, "ann", Moment.epoch())
+  for number in 1..=2 {
+    _ = state.versions.update(("p", number), version => version.stage = :unblinded)
+    state.results.release(("p", number), Map.of_pairs([(1, [])]))
+    state.results.record_looks(["ann"], ("p", number), Moment.epoch())
+  }
+
+  _ = add_version(edit state, "p", proposal, "ann", Moment.epoch())
+  for number in 1..=3 {
+    expect views.version(state, ("p", number)).changed_after_looking == (number == 3)
+  }
+}
