@@ -18,31 +18,39 @@ pub fn add_routes(edit router: http.Router<Text>) {
 
 fn invite(caller: SignedIn<Text>, request: Request, id: Str, name: Str) -> Response {
   database.write(request, caller, (state, tx) => {
-    var row = access.as_author(state, id, tx.user_id)
-    guest = error.found(tx.members.by_name(name)).id
-    if not state.is_collaborator(guest) { fail error.not_found() }
-    if row.authors.has(guest) {
-      fail error.conflict("they're an author", code: "already_an_author")
-    }
-
-    row.invitations[guest] = tx.user_id
-    if row.authors.size + row.invitations.size > max_authors_and_invited {
-      fail error.conflict("the plan has too many authors", code: "too_many_authors")
-    }
-
-    state.plans.put(id, row)
-    http.json_of(200, views.plan(state, id, row))
+    add_invitation(edit state, id, tx.members.by_name(name)?.id, tx.user_id)
+    http.json_of(200, views.plan(state, id, state.plan(id)))
   })
+}
+
+// `account` is none if nobody has the name that was asked for.
+fn add_invitation(edit state: State, id: Str, account: Text?, by: Str) {
+  var row = access.as_author(state, id, by)
+  guest = error.found(account)
+  if not state.is_collaborator(guest) { fail error.not_found() }
+  if row.authors.has(guest) {
+    fail error.conflict("they're an author", code: "already_an_author")
+  }
+
+  row.invitations[guest] = by
+  if row.authors.size + row.invitations.size > max_authors_and_invited {
+    fail error.conflict("the plan has too many authors", code: "too_many_authors")
+  }
+
+  state.plans.put(id, row)
 }
 
 fn withdraw_invitation(caller: SignedIn<Text>, request: Request, id: Str, name: Str) -> Response {
   database.write(request, caller, (state, tx) => {
-    var row = access.as_author(state, id, tx.user_id)
-    guest = error.found(tx.members.by_name(name)).id
-    _ = error.found(row.invitations.swap_remove(guest))
-    state.plans.put(id, row)
+    remove_invitation(edit state, id, tx.members.by_name(name)?.id, tx.user_id)
     http.empty(204)
   })
+}
+
+fn remove_invitation(edit state: State, id: Str, account: Text?, by: Str) {
+  var row = access.as_author(state, id, by)
+  _ = error.found(row.invitations.swap_remove(error.found(account)))
+  state.plans.put(id, row)
 }
 
 fn accept_invitation(caller: SignedIn<Text>, request: Request, id: Str) -> Response {

@@ -161,6 +161,20 @@ test "a plan names a working group, and runs that are loaded" {
   })
 }
 
+test "a text is accepted up to its limit, and refused past it" {
+  with_server(() => {
+    Lab { admin, ann, .. } = open_lab()
+    body = new_plan(1, 2, "[1]")
+    for (text, limit) in [("Flux", 200), ("An energy window", 10_000)] {
+      expect ann.post("/plans", body.replace(text, "a".repeat(limit))).status() == 201
+      expect ann.post("/plans", body.replace(text, "a".repeat(limit + 1))).status() == 400
+    }
+
+    expect admin.put("/people/bo", "\{\"reviews\":[\"{"a".repeat(60)}\"]}").status() == 200
+    expect admin.put("/people/bo", "\{\"reviews\":[\"{"a".repeat(61)}\"]}").status() == 400
+  })
+}
+
 test "a submitted version is reviewed by its own working group" {
   with_server(() => {
     Lab { admin, ann, bo, rae, sam } = open_lab()
