@@ -12,24 +12,32 @@ import server/saved_state
 import ./accounts
 import ./authors
 import ./comments
+import ./hidden { Copies, Recordings }
 import ./people
 import ./permits
 import ./plans
 import ./practice
-import ./results
+import ./results { Results }
 import ./review
 import ./runs
 import ./state { admin_role, database }
 import ./unblinding
-import ./vault
+import ./vault { Vault }
 
-// Only `unblind` reads hidden events, and its own claims say when. The store's rules also compare
-// the vault with what it was, to see that no run has changed.
-claim never uses vault.Vault.open except [unblinding.unblind]
-claim never uses vault.Vault.only_gained except [state.State.rules]
+// The runs' events are read only by `unblind`, whose own claims say when.
+claim never uses Recordings.expose except [Vault.open, Vault.only_gained]
+claim never uses Vault.open except [unblinding.unblind]
 
-// Nothing else makes a result, so none can come from practice events.
-claim never uses results.Results.release except [unblinding.unblind]
+// A result's copies of them are read only to be counted.
+claim never uses Copies.expose except [Results.counts_for, Results.only_gained]
+
+// The store's rules also compare both with what they were, to see that nothing has changed.
+claim never uses Vault.only_gained except [state.State.rules]
+claim never uses Results.only_gained except [state.State.rules]
+
+// Nothing else fills the vault or makes a result, so none can come from practice events.
+claim never uses Recordings.insert except [runs.load]
+claim never uses Copies.insert except [unblinding.unblind]
 
 fn add_routes(edit router: http.Router<Text>) {
   accounts.add_routes(edit router)

@@ -3,6 +3,7 @@
 // events that it counted are still hidden.
 import json { Json }
 import server/store
+import ./hidden { Copies }
 import ./plan { VersionKey, VersionNumber }
 import ./vault { Counted, RunNumber }
 
@@ -10,11 +11,14 @@ import ./vault { Counted, RunNumber }
 pub type LookKey = (Text, Text, VersionNumber)
 
 pub type Results {
-  counted: store.Table<VersionKey, Counted> = store.Table(),
+  counted: Copies = Copies(),
   pub readonly looks: store.Table<LookKey, Moment> = store.Table(),  // when each first saw it
 }
 
-pub Results is store.Tables { may edit }
+pub Results is store.Tables {
+  may edit
+  counted as store.flat
+}
 
 pub fn Results.new() -> Results { Results {} }
 
@@ -50,7 +54,7 @@ pub fn Results.counts_for(self, person: Str, key: VersionKey) -> List<RunCount>?
   }
 
   if not @has_seen(person, key) { return none }
-  @counted.read(key, counted => {
+  @counted.expose().read(key, counted => {
     counted.map((run, events) => RunCount { run, count: events.size }).sorted_by(each => each.run)
   })
 }
@@ -83,5 +87,6 @@ fn Results.seen_by(self, person: Str) -> List<VersionKey> {
 
 // For `State.rules`. Returns whether every result is as it was, apart from new ones that `may_add`.
 pub fn Results.only_gained(self, before: Results, may_add: fn(VersionKey) -> Bool) -> Bool {
-  @counted.all_changes(before.counted, (key, was, _) => was is none and may_add(key))
+  @counted.expose()
+    .all_changes(before.counted.expose(), (key, was, _) => was is none and may_add(key))
 }

@@ -1,12 +1,17 @@
 // The hidden events. The table is private, so this module's few functions are the only ways to
 // reach them, or even to count them. Keep it that small.
 import server/store
+import ./hidden { Recordings }
 import ./selection { Event, Events, meets_every_cut, Selection }
 
 pub type RunNumber = Int where it >= 1
 
-pub type Vault { runs: store.Table<RunNumber, Events> = store.Table() }
-pub Vault is store.Tables { may edit }
+pub type Vault { runs: Recordings = Recordings() }
+
+pub Vault is store.Tables {
+  may edit
+  runs as store.flat
+}
 
 pub fn Vault.new() -> Vault { Vault {} }
 
@@ -35,7 +40,7 @@ pub fn Vault.open(self, selection: Selection, runs: Set<RunNumber>, limit: Int) 
 
   var counted: Counted = Map(), total = 0
   for run in runs {
-    picked = @runs.read(run, events => events.filter(event => selection.selects(event)))
+    picked = @runs.expose().read(run, events => events.filter(event => selection.selects(event)))
       else panic("a version only names runs that are loaded, and none is ever removed")
     total += picked.size
     if total > limit { return none }
@@ -47,5 +52,5 @@ pub fn Vault.open(self, selection: Selection, runs: Set<RunNumber>, limit: Int) 
 
 // For `State.rules`. Returns whether every run is as it was, apart from new ones that `may_add`.
 pub fn Vault.only_gained(self, before: Vault, may_add: Bool) -> Bool {
-  @runs.all_changes(before.runs, (_, old_events, _) => may_add and old_events is none)
+  @runs.expose().all_changes(before.runs.expose(), (_, was, _) => may_add and was is none)
 }
