@@ -7,3 +7,5 @@ limits src/main.stet
   // `including` lets an operator link a subfolder to another disk, which they name in MORE_DATA.
   may edit ($DATA or data) including $MORE_DATA
   nobody may use saved_state.Tx.skip_proof
+  // Either would let a route give out a result, and not save the look.
+  nobody may use saved_state.Tx.dry_run, saved_state.Tx.rollback

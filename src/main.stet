@@ -31,6 +31,18 @@ claim never uses Vault.open except [unblinding.unblind]
 // A result's copies of them are read only to be counted.
 claim never uses Copies.expose except [Results.counts_for, Results.only_gained]
 
+// Counts leave by just these routes, so no list, permit or draft can show one. Nor can a route
+// unblind or look in a copy of the state, whose record of that would be thrown away.
+claim never uses Results.counts_for except [unblinding.result_for]
+
+claim never uses unblinding.result_for except [
+  unblinding.post_unblinding,
+  unblinding.post_look,
+  unblinding.show_result,
+]
+
+claim never uses Results.record_looks except [unblinding.post_unblinding, unblinding.post_look]
+
 // The store's rules also compare both with what they were, to see that nothing has changed.
 claim never uses Vault.only_gained except [state.State.rules]
 claim never uses Results.only_gained except [state.State.rules]

@@ -418,6 +418,24 @@ test "whoever is given a result goes on record, and so does every author" {
   })
 }
 
+test "repeating someone else's idempotency key doesn't fetch their result" {
+  with_quick_server(() => {
+    lab = open_lab()
+    paths = write_plan(lab.ann, 20, 40, "[1]")
+    lab.approve(lab.ann, paths)
+    ann = lab.ann.with_header("idempotency-key", "once")
+    bo = lab.bo.with_header("idempotency-key", "once")
+    sam = lab.sam.with_header("idempotency-key", "once")
+    expect ann.post("{paths.version}/unblind", "").int_at("total") == 2
+    expect refusal(bo.post("{paths.version}/unblind", "")) == "403 not_an_author"
+
+    for client in [bo, sam] {
+      expect client.post("{paths.version}/look", "").int_at("total") == 2
+      expect lab.rae.get("/people/{client.name}/looks").int_at("items.size") == 1
+    }
+  })
+}
+
 test "a revision that selects a seen event is labeled for good, and the blind result isn't" {
   with_quick_server(() => {
     lab = open_lab()
@@ -633,6 +651,20 @@ test "whatever fails, counts are never given out without the record, and a retry
     expect lab.rae.get("/people/ann/looks").int_at("items.size") == if is_opened { 1 } else { 0 }
     expect ann.post("{paths.version}/unblind", "").int_at("total") == 2
     expect is_labeled(lab.rae.get(revise(lab.ann, paths, 0, 99, "[2]").version))
+  })
+}
+
+test "whatever fails, a look that's answered is on record" {
+  with_quick_server(() => {
+    lab = open_lab()
+    paths = write_plan(lab.ann, 15, 25, "[1,2]")
+    _ = lab.unblind(lab.ann, paths)
+    reply = simulate(() => lab.bo.post("{paths.version}/look", ""))
+
+    is_on_record = lab.rae.get("/people/bo/looks").int_at("items.size") == 1
+    if reply.body.contains("total") { expect is_on_record }
+    expect lab.bo.get("{paths.version}/result").status() == if is_on_record { 200 } else { 403 }
+    expect lab.shows_label(write_plan(lab.bo, 0, 99, "[2]")) == is_on_record
   })
 }
 

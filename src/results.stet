@@ -2,6 +2,7 @@
 // had by someone who is on record as having seen it. Only its counts leave this module, since the
 // events that it counted are still hidden.
 import json { Json }
+import server/http { SignedIn }
 import server/store
 import ./hidden { Copies }
 import ./plan { VersionKey, VersionNumber }
@@ -45,15 +46,16 @@ pub fn Results.record_looks(edit self, people: [Text], key: VersionKey, now: Mom
 
 pub data RunCount is Json { run: Int, count: Int }
 
-// Returns none unless this person is on record as having seen the result.
-pub fn Results.counts_for(self, person: Str, key: VersionKey) -> List<RunCount>? {
+// Returns none unless the caller is on record as having seen the result. Only the server library
+// makes a `SignedIn`, so a route can't ask in anyone else's name.
+pub fn Results.counts_for(self, caller: SignedIn<Text>, key: VersionKey) -> List<RunCount>? {
   claim (result is not none)
-    == (@looks.row((person, key.0, key.1)) is not none and @counted_by(key) is not none)
+    == (@looks.row((caller.id, key.0, key.1)) is not none and @counted_by(key) is not none)
   claim if result is some(counts) and @counted_by(key) is some(counted) {
     is_permutation(counts, counted.map((run, events) => RunCount { run, count: events.size }))
   }
 
-  if not @has_seen(person, key) { return none }
+  if not @has_seen(caller.id, key) { return none }
   @counted.expose().read(key, counted => {
     counted.map((run, events) => RunCount { run, count: events.size }).sorted_by(each => each.run)
   })

@@ -29,7 +29,7 @@ fn post_unblinding(
 ) -> Response {
   database.write(request, caller, (state, tx) => {
     unblind(edit state, (id, number), tx.user_id, tx.now)
-    Created(result_for(state, (id, number), tx.user_id)).respond()
+    Created(result_for(state, (id, number), caller)).respond()
   })
 }
 
@@ -80,7 +80,7 @@ fn post_look(caller: SignedIn<Text>, request: Request, id: Str, number: VersionN
     access.permit_collaborator(state, tx.user_id)
     check_is_unblinded(state, (id, number))
     state.results.record_looks([tx.user_id], (id, number), tx.now)
-    http.json_of(200, result_for(state, (id, number), tx.user_id))
+    http.json_of(200, result_for(state, (id, number), caller))
   })
 }
 
@@ -93,7 +93,7 @@ fn show_result(
   database.read(request, state => {
     access.permit_collaborator(state, caller.id)
     check_is_unblinded(state, (id, number))
-    result_for(state, (id, number), caller.id)
+    result_for(state, (id, number), caller)
   })
 }
 
@@ -111,8 +111,21 @@ data ResultView is Json {
   runs: List<RunCount>,
 }
 
-fn result_for(state: State, key: VersionKey, person: Str) -> ResultView {
-  runs = state.results.counts_for(person, key)
+fn result_for(state: State, key: VersionKey, caller: SignedIn<Text>) -> ResultView {
+  claim succeeds
+    == (state.results.looks.row((caller.id, key.0, key.1)) is not none
+      and state.results.counted_by(key) is not none
+      and state.plans.row(key.0) is not none)
+  claim if succeeds { result.plan == key.0 and result.version == key.1 }
+
+  // It has each run's count once, and its total is of all the events that were counted.
+  claim if succeeds and state.results.counted_by(key) is some(counted) {
+    is_permutation(result.runs, counted.map((run, events) => RunCount { run, count: events.size }))
+      and result.total == result.runs.sum(each => each.count)
+      and result.total == counted.values().sum(events => events.size)
+  }
+
+  runs = state.results.counts_for(caller, key)
     else fail error.forbidden("ask to look at this result, which is recorded", code: "not_looked")
   ResultView {
     plan: key.0,
