@@ -19,7 +19,7 @@ pub fn add_routes(edit router: http.Router<Text>) {
 fn invite(caller: SignedIn<Text>, request: Request, id: Str, name: Str) -> Response {
   database.write(request, caller, (state, tx) => {
     add_invitation(edit state, id, tx.members.by_name(name)?.id, tx.user_id)
-    http.json_of(200, views.plan(state, id, state.plan(id)))
+    http.json_of(200, views.plan(state, id))
   })
 }
 
@@ -56,7 +56,7 @@ fn remove_invitation(edit state: State, id: Str, account: Text?, by: Str) {
 fn accept_invitation(caller: SignedIn<Text>, request: Request, id: Str) -> Response {
   database.write(request, caller, (state, tx) => {
     add_author(edit state, id, tx.user_id)
-    http.json_of(200, views.plan(state, id, state.plan(id)))
+    http.json_of(200, views.plan(state, id))
   })
 }
 

@@ -38,6 +38,17 @@ pub spec fn is_label_kept_or_earned(before: State, after: State, id: Text) -> Bo
     and before.versions.row((id, first))?.stage is not some(:unblinded)
 }
 
+// Whether replies about this version, and about its result, have to show the label.
+pub spec fn is_labeled(state: State, key: VersionKey) -> Bool {
+  state.plans.row(key.0)?.labeled_from is some(first) and key.1 >= first
+}
+
+// Whether a change kept this version's label, and didn't add one to a result that was released.
+pub spec fn is_label_final(before: State, after: State, key: VersionKey) -> Bool {
+  if is_labeled(before, key) { return is_labeled(after, key) }
+  not (before.versions.row(key)?.stage is some(:unblinded) and is_labeled(after, key))
+}
+
 // Comparing selections misses no real event. A plan is labeled if it selects one that was counted
 // in a result that an author has seen. `unblind` proves `yields` of each result as it's saved.
 pub proof fn seen_event_earns_label(before: State, after: State, id: Str, key: VersionKey) {

@@ -787,6 +787,7 @@ test "counts and labels agree with a plain model" (hidden: model.Runs, rounds: R
     lab = scenes.open_lab_with(hidden.map(run => upload("detector", run.map(gev => Int(gev)))))
     clients = [lab.ann, lab.bo]
     var memory = Memory(), current = Map<Analyst, (Paths, model.Plan)>()
+    var labels = List<(Analyst, Text, Bool)>()  // who can get each version or result, and its label
     for round in rounds {
       Round { by, window, .. } = round
       other: Analyst = if by is :ann { :bo } else { :ann }
@@ -806,11 +807,16 @@ test "counts and labels agree with a plain model" (hidden: model.Runs, rounds: R
       }
 
       memory.compare(edit expected)
+      labels.push((other, paths.version, expected.is_labeled))
       if round.unblinds {
-        expect lab.unblind(author, paths).int_at("total") == window.count(hidden)
+        released = lab.unblind(author, paths)
+        expect released.int_at("total") == window.count(hidden)
+        expect is_labeled(released) == expected.is_labeled
+        labels.push((by, "{paths.version}/result", expected.is_labeled))
         for each_author in expected.authors { memory.show(each_author, window) }
         if round.other_looks {
-          expect colleague.post("{paths.version}/look", "").status() == 200
+          looked = colleague.post("{paths.version}/look", "")
+          expect looked.status() == 200 and looked.body == released.body
           memory.show(other, window)
         }
       }
@@ -822,6 +828,16 @@ test "counts and labels agree with a plain model" (hidden: model.Runs, rounds: R
 
       expect is_labeled(lab.rae.get(paths.plan)) == expected.is_labeled
       current[by] = (paths, expected)
+    }
+
+    for (reader, path, label) in labels {
+      expect is_labeled(clients[Int(reader)].get(path)) == label
+    }
+
+    listed = lab.rae.get("/plans")
+    for i in 0..listed.int_at("items.size") {
+      expect listed.json_at("items.{i}")
+        == lab.rae.get("/plans/{listed.text_at("items.{i}.id")}").body
     }
   })
 }

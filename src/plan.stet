@@ -34,7 +34,15 @@ pub fn Plan.is_changed_after_looking(self, number: VersionNumber) -> Bool {
 // What a version asks to do. It never changes, so that a review is of exactly what will run.
 pub data Proposal { description: Prose, selection: Selection, runs: RunNumbers }
 
-pub fn Proposal.sorted_runs(self) -> List<Int> { @runs.map(run => Int(run)).sorted() }
+pub spec fn Proposal.has_just_runs(self, listed: [Int]) -> Bool {
+  listed.size == @runs.size and every run: RunNumber { listed.has(run) == @runs.has(run) }
+}
+
+pub fn Proposal.sorted_runs(self) -> List<Int> {
+  claim @has_just_runs(result)
+
+  @runs.map(run => Int(run)).sorted()
+}
 
 pub type Stage = draft | in_review | rejected | in_comment | approved | unblinded
 pub Stage is Json

@@ -32,7 +32,7 @@ fn list(caller: SignedIn<Text>, request: Request, wanted: Wanted) -> Listing<Pla
   database.read(request, state => {
     access.permit_reading(state, caller)
     paging.listing(
-      state.plans.all().page(wanted.from, wanted.limit, (id, row) => views.plan(state, id, row))
+      state.plans.all().page(wanted.from, wanted.limit, (id, _) => views.plan(state, id))
     )
   })
 }
@@ -40,7 +40,7 @@ fn list(caller: SignedIn<Text>, request: Request, wanted: Wanted) -> Listing<Pla
 fn show(caller: SignedIn<Text>, request: Request, id: Str) -> PlanView {
   database.read(request, state => {
     access.permit_reading(state, caller)
-    views.plan(state, id, state.plan(id))
+    views.plan(state, id)
   })
 }
 

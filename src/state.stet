@@ -2,6 +2,7 @@
 import error
 import server/saved_state { Tx }
 import server/store
+import ./consistency
 import ./looking
 import ./plan { Comment, CommentKey, GroupName, Plan, Stage, Version, VersionKey, VersionNumber }
 import ./results { Results }
@@ -202,9 +203,13 @@ pub State is saved_state.Stored {
     )
     proved require kept_label
 
-    // This one is only proved, since checking it would make each comparison twice.
+    // These are only proved, since checking them would repeat each comparison, or read every row.
     if not tx.skips_proof {
       proved require every id: Text { looking.is_label_kept_or_earned(before, after, id) }
+      proved require if consistency.holds(before) { consistency.holds(after) }
+      proved require if consistency.holds(before) {
+        every key: VersionKey { looking.is_label_final(before, after, key) }
+      }
     }
   }
 }

@@ -117,6 +117,9 @@ fn result_for(state: State, key: VersionKey, caller: SignedIn<Text>) -> ResultVi
       and state.results.counted_by(key) is not none
       and state.plans.row(key.0) is not none)
   claim if succeeds { result.plan == key.0 and result.version == key.1 }
+  claim if succeeds {
+    result.changed_after_looking == looking.is_labeled(state, key)
+  }
 
   // It has each run's count once, and its total is of all the events that were counted.
   claim if succeeds and state.results.counted_by(key) is some(counted) {

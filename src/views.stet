@@ -1,6 +1,8 @@
 // How plans and their versions are shown. They name people, where the stored rows have ids.
 import json { Json }
-import ./plan { Plan, Stage, Version, VersionKey }
+import ./consistency
+import ./looking
+import ./plan { Stage, Version, VersionKey }
 import ./selection { Selection }
 import ./state { State }
 
@@ -14,7 +16,16 @@ pub data PlanView is Json {
   changed_after_looking: Bool,
 }
 
-pub fn plan(state: State, id: Str, row: Plan) -> PlanView {
+pub fn plan(state: State, id: Str) -> PlanView {
+  claim succeeds == (state.plans.row(id) is not none)
+
+  // It shows the label if any of its versions has earned it.
+  claim if succeeds and consistency.holds(state) {
+    result.id == id
+      and result.changed_after_looking == (state.plans.row(id)?.labeled_from is not none)
+  }
+
+  row = state.plan(id)
   PlanView {
     id,
     title: row.title,
@@ -44,6 +55,19 @@ pub data VersionView is Json {
 }
 
 pub fn version(state: State, key: VersionKey) -> VersionView {
+  claim succeeds == (state.plans.row(key.0) is not none and state.versions.row(key) is not none)
+  claim if succeeds { result.plan == key.0 and result.version == key.1 }
+  claim if succeeds {
+    result.changed_after_looking == looking.is_labeled(state, key)
+  }
+
+  // A reviewer is shown just what would run, and every objection that stands.
+  claim if succeeds and state.versions.row(key) is some(stored) {
+    result.selection == stored.proposal.selection
+      and stored.proposal.has_just_runs(result.runs)
+      and result.standing_objections == stored.objections
+  }
+
   (id, number) = key
   row = state.plan(id)
   Version { proposal, stage, history, review_remarks, comments_close, objections } =
