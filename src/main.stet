@@ -11,6 +11,7 @@ import server/members
 import server/saved_state
 import ./accounts
 import ./authors
+import ./blindness
 import ./comments
 import ./hidden { Copies, Recordings }
 import ./people
@@ -21,7 +22,7 @@ import ./results { Results }
 import ./review
 import ./runs
 import ./state { admin_role, database }
-import ./unblinding
+import ./unblinding { answer_look, answer_result, answer_unblinding }
 import ./vault { Vault }
 
 // The runs' events are read only by `unblind`, whose own claims say when.
@@ -35,20 +36,20 @@ claim never uses Copies.expose except [Results.counts_for, Results.only_gained]
 // unblind or look in a copy of the state, whose record of that would be thrown away.
 claim never uses Results.counts_for except [unblinding.result_for]
 
-claim never uses unblinding.result_for except [
-  unblinding.post_unblinding,
-  unblinding.post_look,
-  unblinding.show_result,
-]
-
-claim never uses Results.record_looks except [unblinding.post_unblinding, unblinding.post_look]
+claim never uses unblinding.result_for except [answer_unblinding, answer_look, answer_result]
+claim never uses unblinding.unblind except [answer_unblinding]
+claim never uses Results.record_looks except [answer_unblinding, answer_look]
+claim never uses answer_unblinding except [unblinding.post_unblinding]
+claim never uses answer_look except [unblinding.post_look]
+claim never uses answer_result except [unblinding.show_result]
 
 // The store's rules also compare both with what they were, to see that nothing has changed.
 claim never uses Vault.only_gained except [state.State.rules]
 claim never uses Results.only_gained except [state.State.rules]
 
 // Nothing else fills the vault or makes a result, so none can come from practice events.
-claim never uses Recordings.insert except [runs.load]
+claim never uses Recordings.insert except [runs.answer_upload]
+claim never uses runs.answer_upload except [runs.load]
 claim never uses Copies.insert except [unblinding.unblind]
 
 fn add_routes(edit router: http.Router<Text>) {

@@ -39,12 +39,37 @@ pub fn Results.record_looks(edit self, people: [Text], key: VersionKey, now: Mom
     if (old @looks).row(look) is some(at) { @looks.row(look) == at }
   }
 
+  add_looks(edit @looks, people, key, now)
+}
+
+// This is given just the looks, so that blindness.stet's proofs know that it reads no event.
+fn add_looks(
+  edit looks: store.Table<LookKey, Moment>,
+  people: [Text],
+  key: VersionKey,
+  now: Moment,
+) {
   for person in people {
-    if not @has_seen(person, key) { @looks.insert((person, key.0, key.1), now) }
+    if not looks.has((person, key.0, key.1)) { looks.insert((person, key.0, key.1), now) }
   }
 }
 
 pub data RunCount is Json { run: Int, count: Int }
+
+pub spec fn counts_in(counted: Counted) -> [RunCount] {
+  counted.map((run, events) => RunCount { run, count: events.size })
+}
+
+// Whether the two differ only in which events they counted, and not in how many.
+pub spec fn Results.looks_like(self, other: Results) -> Bool {
+  identical(self, Results { ..other, counted: @counted }) and every key: VersionKey {
+    match (@counted_by(key), other.counted_by(key)) {
+      (some(mine), some(theirs)) => counts_in(mine) == counts_in(theirs)
+      (none, none) => true
+      else => false
+    }
+  }
+}
 
 // Returns none unless the caller is on record as having seen the result. Only the server library
 // makes a `SignedIn`, so a route can't ask in anyone else's name.

@@ -6,7 +6,7 @@ import server/verbs { Verbs }
 import ./access
 import ./paging { Listing, Wanted }
 import ./selection { Events }
-import ./state { database, Run }
+import ./state { database, Run, State }
 import ./vault { RunNumber }
 
 pub fn add_routes(edit router: http.Router<Text>) {
@@ -32,14 +32,23 @@ type Source = detector
 data Recording is Json { source: Source, events: Events }
 
 fn load(caller: Staff<Text>, request: Request, run: RunNumber, recording: Recording) -> Response {
-  database.write(request, caller, (state, tx) => {
-    // Even the same events are refused, since accepting them would confirm a guess.
-    if state.runs.has(run) {
-      fail error.conflict("that run is loaded, and can't be changed", code: "already_loaded")
-    }
+  database.write(
+    request,
+    caller,
+    (state, tx) => answer_upload(edit state, run, recording.events, tx.now),
+  )
+}
 
-    state.runs.insert(run, Run { loaded_at: tx.now })
-    state.vault.seal(run, recording.events)
-    Created(RunView { run, loaded_at: tx.now }).respond()
-  })
+// blindness.stet proves that this gives away nothing about the events, so use them nowhere else.
+pub fn answer_upload(edit state: State, run: RunNumber, events: Events, now: Moment) -> Response {
+  claim if succeeds { state.vault.events_of(run) == events }
+
+  // Even the same events are refused, since accepting them would confirm a guess.
+  if state.runs.has(run) {
+    fail error.conflict("that run is loaded, and can't be changed", code: "already_loaded")
+  }
+
+  state.runs.insert(run, Run { loaded_at: now })
+  state.vault.seal(run, events)
+  Created(RunView { run, loaded_at: now }).respond()
 }

@@ -1,7 +1,9 @@
-// Running an approved selection on the hidden events, and giving out the counts.
+// Running an approved selection on the hidden events, and giving out the counts. The three routes
+// that do so only call an `answer_` function, which blindness.stet covers. Put any new logic there.
 import error
 import json { Json }
 import server/http { Created, Reply, Request, Response, SignedIn }
+import server/saved_state { Tx }
 import server/verbs { Verbs }
 import ./access
 import ./looking
@@ -27,10 +29,21 @@ fn post_unblinding(
   id: Str,
   number: VersionNumber,
 ) -> Response {
-  database.write(request, caller, (state, tx) => {
-    unblind(edit state, (id, number), tx.user_id, tx.now)
-    Created(result_for(state, (id, number), caller)).respond()
-  })
+  database.write(
+    request,
+    caller,
+    (state, tx) => answer_unblinding(edit state, tx, caller, (id, number)),
+  )
+}
+
+pub fn answer_unblinding(
+  edit state: State,
+  tx: Tx,
+  caller: SignedIn<Text>,
+  key: VersionKey,
+) -> Response {
+  unblind(edit state, key, tx.user_id, tx.now)
+  Created(result_for(state, key, caller)).respond()
 }
 
 pub fn unblind(edit state: State, key: VersionKey, by: Str, now: Moment) {
@@ -76,12 +89,14 @@ pub fn unblind(edit state: State, key: VersionKey, by: Str, now: Moment) {
 
 // Anyone in the collaboration may see a result, at the price of going on record.
 fn post_look(caller: SignedIn<Text>, request: Request, id: Str, number: VersionNumber) -> Response {
-  database.write(request, caller, (state, tx) => {
-    access.permit_collaborator(state, tx.user_id)
-    check_is_unblinded(state, (id, number))
-    state.results.record_looks([tx.user_id], (id, number), tx.now)
-    http.json_of(200, result_for(state, (id, number), caller))
-  })
+  database.write(request, caller, (state, tx) => answer_look(edit state, tx, caller, (id, number)))
+}
+
+pub fn answer_look(edit state: State, tx: Tx, caller: SignedIn<Text>, key: VersionKey) -> Response {
+  access.permit_collaborator(state, tx.user_id)
+  check_is_unblinded(state, key)
+  state.results.record_looks([tx.user_id], key, tx.now)
+  http.json_of(200, result_for(state, key, caller))
 }
 
 fn show_result(
@@ -90,11 +105,13 @@ fn show_result(
   id: Str,
   number: VersionNumber,
 ) -> ResultView {
-  database.read(request, state => {
-    access.permit_collaborator(state, caller.id)
-    check_is_unblinded(state, (id, number))
-    result_for(state, (id, number), caller)
-  })
+  database.read(request, state => answer_result(state, caller, (id, number)))
+}
+
+pub fn answer_result(state: State, caller: SignedIn<Text>, key: VersionKey) -> ResultView {
+  access.permit_collaborator(state, caller.id)
+  check_is_unblinded(state, key)
+  result_for(state, key, caller)
 }
 
 fn check_is_unblinded(state: State, key: VersionKey) {
@@ -103,7 +120,7 @@ fn check_is_unblinded(state: State, key: VersionKey) {
   }
 }
 
-data ResultView is Json {
+pub data ResultView is Json {
   plan: Text,
   version: Int,
   changed_after_looking: Bool,

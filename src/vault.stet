@@ -17,6 +17,8 @@ pub fn Vault.new() -> Vault { Vault {} }
 
 pub fn Vault.seal(edit self, run: RunNumber, take events: Events) { @runs.insert(run, events) }
 
+pub spec fn Vault.events_of(self, run: RunNumber) -> Events? { @runs.row(run) }
+
 // The events that a selection picked from each of its runs.
 pub type Counted = Map<RunNumber, List<Event>>
 
@@ -34,12 +36,28 @@ pub spec fn Vault.yields(
   }
 }
 
+// How many of a run's events meet the selection.
+pub spec fn Vault.count(self, selection: Selection, run: RunNumber) -> Int {
+  events = @runs.row(run) else return 0
+  events.count(event => meets_every_cut(event, selection))
+}
+
 // Returns none if the selection picks more than `limit` events in all.
-pub fn Vault.open(self, selection: Selection, runs: Set<RunNumber>, limit: Int) -> Counted? {
+pub fn Vault.open(self, selection: Selection, runs: Set<RunNumber>, limit: Size) -> Counted? {
   claim if result is some(counted) { @yields(selection, runs, counted) }
+  claim if result is some(counted) { counted.keys() == runs.keys() }
+  claim if result is some(counted) {
+    every run, picked in counted { picked.size == @count(selection, run) }
+  }
+
+  claim (result is none) == (runs.keys().sum(run => @count(selection, run)) > limit)
 
   var counted: Counted = Map(), total = 0
-  for run in runs {
+  numbers = runs.keys()
+  for done, run in numbers {
+    invariant total == numbers[..done].sum(each => @count(selection, each)) and total <= limit
+    invariant counted.keys() == numbers[..done]
+
     picked = @runs.expose().read(run, events => events.filter(event => selection.selects(event)))
       else panic("a version only names runs that are loaded, and none is ever removed")
     total += picked.size

@@ -1,0 +1,101 @@
+// Proves that the four routes which can reach hidden events tell nothing of them but an approved
+// version's counts. The claims in main.stet say that no other route can reach them. Nothing calls
+// this code.
+//
+// Each proof makes one request in two worlds, whose hidden events may differ. It shows that the
+// replies or refusals are the same, and that the worlds still look alike, as the next request
+// needs.
+import error
+import server/http { SignedIn }
+import server/saved_state { Tx }
+import ./plan { VersionKey }
+import ./runs { answer_upload }
+import ./selection { Events }
+import ./state { State }
+import ./unblinding { answer_look, answer_result, answer_unblinding }
+import ./vault { RunNumber }
+
+// Whether the worlds differ only in their runs' events, and in which events their results counted.
+pub spec fn look_alike(one: State, other: State) -> Bool {
+  identical(one, State { ..other, vault: one.vault, results: one.results })
+    and one.results.looks_like(other.results)
+}
+
+// Whether this version would get the same counts in both worlds, or be over the limit in both. This
+// asks nothing of a version that isn't approved.
+pub spec fn count_alike(one: State, other: State, key: VersionKey) -> Bool {
+  version = one.versions.row(key) else return true
+  if version.stage is not :approved { return true }
+  (selection, numbers) = (version.proposal.selection, version.proposal.runs.keys())
+  (every run in numbers {
+    one.vault.count(selection, run) == other.vault.count(selection, run)
+  })
+    or (numbers.sum(run => one.vault.count(selection, run)) > 1_000_000
+      and numbers.sum(run => other.vault.count(selection, run)) > 1_000_000)
+}
+
+type Outcome<T> = replied(T) | refused(error.Error)
+
+fn outcome<T>(answer: fn() -> T fails error.Error) -> Outcome<T> {
+  :replied(answer() catch refusal { return :refused(refusal) })
+}
+
+pub fn uploading_tells_nothing(
+  edit one: State,
+  edit other: State,
+  run: RunNumber,
+  events: Events,
+  other_events: Events,
+  now: Moment,
+) -> ProofOnly<Bool> fails nothing {
+  proved require look_alike(one, other)
+  claim result
+
+  here = outcome(() => answer_upload(edit one, run, events, now))
+  there = outcome(() => answer_upload(edit other, run, other_events, now))
+  proof_only(identical(here, there) and look_alike(one, other))
+}
+
+pub fn unblinding_tells_only_counts(
+  edit one: State,
+  edit other: State,
+  tx: Tx,
+  caller: SignedIn<Text>,
+  key: VersionKey,
+) -> ProofOnly<Bool> fails nothing {
+  proved require look_alike(one, other) and count_alike(one, other, key)
+  claim result
+
+  here = outcome(() => answer_unblinding(edit one, tx, caller, key))
+  there = outcome(() => answer_unblinding(edit other, tx, caller, key))
+  proof_only(identical(here, there) and look_alike(one, other))
+}
+
+pub fn looking_tells_only_counts(
+  edit one: State,
+  edit other: State,
+  tx: Tx,
+  caller: SignedIn<Text>,
+  key: VersionKey,
+) -> ProofOnly<Bool> fails nothing {
+  proved require look_alike(one, other)
+  claim result
+
+  here = outcome(() => answer_look(edit one, tx, caller, key))
+  there = outcome(() => answer_look(edit other, tx, caller, key))
+  proof_only(identical(here, there) and look_alike(one, other))
+}
+
+pub fn result_tells_only_counts(
+  one: State,
+  other: State,
+  caller: SignedIn<Text>,
+  key: VersionKey,
+) -> ProofOnly<Bool> fails nothing {
+  proved require look_alike(one, other)
+  claim result
+
+  here = outcome(() => answer_result(one, caller, key))
+  there = outcome(() => answer_result(other, caller, key))
+  proof_only(identical(here, there))
+}
