@@ -62,6 +62,11 @@ fn post_comment(
   new: NewComment,
 ) -> Response {
   database.write(request, caller, (state, tx) => {
+    claim if may_object(old state, (id, number), tx.user_id, tx.now) { succeeds }
+    claim if succeeds and new.is_objection {
+      is_newest_objection(state, (id, number), tx.user_id, new.text)
+    }
+
     access.permit_collaborator(state, tx.user_id)
     var version = state.latest_at((id, number), :in_comment)
 
@@ -84,6 +89,24 @@ fn post_comment(
 
     Created(view(state, added, comment)).respond()
   })
+}
+
+// Whether this is a member with comments to spare, and the latest version's period is still open.
+spec fn may_object(state: State, key: VersionKey, by: Text, now: Moment) -> Bool {
+  version = state.versions.row(key) else return false
+  state.people.row(by)?.is_active == true
+    and state.plans.row(key.0)?.latest == key.1
+    and version.stage is :in_comment
+    and version.comments_close is some(close)
+    and now < close
+    and state.comments.rows_with(it => it.writer, (key.0, key.1, by)).size() < 100
+}
+
+// Whether the version's newest standing objection is this one.
+spec fn is_newest_objection(state: State, key: VersionKey, by: Str, text: Str) -> Bool {
+  number = state.versions.row(key)?.objections.last() else return false
+  comment = state.comments.row((key.0, key.1, number)) else return false
+  comment.kind is :objection and comment.by == by and comment.text == text
 }
 
 data Settlement is Json { text: Prose }

@@ -1,14 +1,16 @@
 // What the stored rows have to say about each other. It's true of an empty store, and `State.rules`
 // proves that every change keeps it true. Nothing tests it as the server runs.
-import ./plan { VersionKey }
+import ./plan { CommentKey, VersionKey }
 import ./state { State }
 
-pub spec fn holds(state: State) -> Bool { none_is_past_latest(state) }
+pub spec fn holds(state: State) -> Bool {
+  none_is_past_latest(state) and no_objection_is_lost(state)
+}
 
 pub proof fn holds_at_first() { claim holds(State {}) }
 
 // No version or label comes after its plan's latest version.
-pub spec fn none_is_past_latest(state: State) -> Bool {
+spec fn none_is_past_latest(state: State) -> Bool {
   (every key: VersionKey {
     if state.versions.row(key) is not none {
       state.plans.row(key.0) is some(row) and key.1 <= row.latest
@@ -19,4 +21,27 @@ pub spec fn none_is_past_latest(state: State) -> Bool {
         first <= row.latest
       }
     }
+}
+
+// Until a comment settles it, an objection stands, and its version stays in the comment period.
+spec fn no_objection_is_lost(state: State) -> Bool {
+  every key: CommentKey {
+    if state.comments.row(key)?.kind is some(:objection) {
+      stands(state, key) or is_settled(state, key)
+    }
+  }
+}
+
+spec fn stands(state: State, objection: CommentKey) -> Bool {
+  version = state.versions.row((objection.0, objection.1)) else return false
+  version.stage is :in_comment and version.objections.has(objection.2)
+}
+
+spec fn is_settled(state: State, objection: CommentKey) -> Bool {
+  any key: CommentKey {
+    key.0 == objection.0
+      and key.1 == objection.1
+      and state.comments.row(key)?.kind is some(:settlement(settled))
+      and settled == objection.2
+  }
 }

@@ -1,4 +1,5 @@
 // What the service does, as its users see it.
+import json
 import tasks
 import server/access_test { Customer }
 import server/request_search
@@ -634,6 +635,33 @@ test "of two unblindings and a revision at the same time, at most one opens the 
     expect lab.rae.get("/people/ann/looks").int_at("items.size") == opened
     status = lab.rae.get("/runs/1/permits").text_at("items.0.status")
     expect status == if opened == 1 { "opened" } else { "lapsed" }
+  })
+}
+
+test "objections that are raised and settled at the same time are each kept track of" {
+  with_quick_server(() => {
+    lab = open_lab()
+    paths = write_plan(lab.ann, 15, 25, "[1]")
+    path = "{paths.version}/comments"
+    lab.pass_review(lab.ann, paths)
+    expect lab.bo.post(path, objection).int_at("comment") == 1
+    replies = simulate(only: [], () => tasks.map_index(3, i => match i {
+      0 => lab.bo.post(path, objection)
+      1 => lab.sam.post(path, objection)
+      else => lab.rae.post("{path}/1/settle", remark)
+    }))
+
+    numbers = replies.map(reply => reply.int_at("comment"))
+    expect numbers.sorted() == [2, 3, 4]
+    standing = lab.ann.get(paths.version).json_at("standing_objections")
+    expect standing == json.encode(numbers[..2].sorted())
+    wait(1m)
+    for number in numbers[..2] {
+      expect refusal(lab.rae.post("{paths.version}/approve", "")) == "409 objection_stands"
+      expect lab.rae.post("{path}/{number}/settle", remark).status() == 201
+    }
+
+    expect lab.rae.post("{paths.version}/approve", "").status() == 200
   })
 }
 
