@@ -4,7 +4,10 @@ import ./plan { CommentKey, VersionKey }
 import ./state { State }
 
 pub spec fn holds(state: State) -> Bool {
-  none_is_past_latest(state) and no_objection_is_lost(state)
+  none_is_past_latest(state)
+    and no_objection_is_lost(state)
+    and histories_match_stages(state)
+    and results_match_versions(state)
 }
 
 pub proof fn holds_at_first() { claim holds(State {}) }
@@ -43,5 +46,29 @@ spec fn is_settled(state: State, objection: CommentKey) -> Bool {
       and key.1 == objection.1
       and state.comments.row(key)?.kind is some(:settlement(settled))
       and settled == objection.2
+  }
+}
+
+// Routes go by a version's stage, and its permit by its history.
+spec fn histories_match_stages(state: State) -> Bool {
+  every key: VersionKey {
+    if state.versions.row(key) is some(version) {
+      version.history.count(step => step.stage is :approved)
+          == (if version.stage is :approved | :unblinded { 1 } else { 0 })
+        and version.history.count(step => step.stage is :unblinded)
+          == (if version.stage is :unblinded { 1 } else { 0 })
+    }
+  }
+}
+
+// Just the unblinded versions have results, and each has what it selects from its own runs.
+spec fn results_match_versions(state: State) -> Bool {
+  every key: VersionKey {
+    if state.versions.row(key) is some(version) and version.stage is :unblinded {
+      state.results.counted_by(key) is some(counted)
+        and state.vault.yields(version.proposal.selection, version.proposal.runs, counted)
+    } else {
+      state.results.counted_by(key) is none
+    }
   }
 }

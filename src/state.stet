@@ -4,7 +4,9 @@ import server/saved_state { Tx }
 import server/store
 import ./consistency
 import ./looking
-import ./plan { Comment, CommentKey, GroupName, Plan, Stage, Version, VersionKey, VersionNumber }
+import ./plan {
+  Comment, CommentKey, GroupName, Plan, Stage, Step, Version, VersionKey, VersionNumber,
+}
 import ./results { Results }
 import ./selection { Events }
 import ./vault { RunNumber, Vault }
@@ -145,6 +147,18 @@ pub State is saved_state.Stored {
       }),
     )
     proved require kept_steps
+
+    kept_history = tx.keeps_rule(
+      "a version's history says who took each step and when, and is never rewritten",
+      versions.all_changes(before.versions, (_, old_version, new_version) => {
+        version = new_version else return false
+        step = Step { stage: version.stage, by: tx.user_id, at: tx.now }
+        was = old_version else return version.history == [step]
+        if version.stage == was.stage { return version.history == was.history }
+        version.history == was.history + [step]
+      }),
+    )
+    proved require kept_history
 
     kept_consent = tx.keeps_rule(
       "an author adds themselves, and only to a draft",

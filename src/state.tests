@@ -77,8 +77,16 @@ fn may_edit_plan(before: State, id: Str, make_edit: fn(edit Plan)) -> Bool {
   is_allowed(before, id, state => { _ = state.plans.update("p", make_edit) })
 }
 
-fn may_edit_version(before: State, id: Str, make_edit: fn(edit Version)) -> Bool {
+fn may_write_version(before: State, id: Str, make_edit: fn(edit Version)) -> Bool {
   is_allowed(before, id, state => { _ = state.versions.update(key, make_edit) })
+}
+
+// This adds a new stage to the history, so that an edit isn't refused just for leaving that out.
+fn may_edit_version(before: State, id: Str, make_edit: fn(edit Version)) -> Bool {
+  may_write_version(before, id, row => {
+    make_edit(edit row)
+    if row.stage != before.versions.get(key)?.stage { row.advance(row.stage, id, Moment.epoch()) }
+  })
 }
 
 test "a plan keeps its working group and its authors" {
@@ -118,8 +126,26 @@ fn open_comments(edit version: Version) {
 test "a version starts as a draft, which only an author submits" {
   expect may_edit_version(with_draft(), "ann", row => row.stage = :in_review)
   expect not may_edit_version(with_draft(), "rae", row => row.stage = :in_review)
-  submitted = with_stage(:in_review).version(key)
+  var submitted = with_stage(:in_review).version(key)
+  submitted.history[0].stage = :in_review
   expect not is_allowed(with_draft(), "ann", state => state.versions.put(("p", 2), submitted))
+}
+
+test "a version's history says who took each step and when, and is never rewritten" {
+  (before, now) = (with_draft(), Moment.epoch())
+  expect may_write_version(before, "ann", row => row.advance(:in_review, "ann", now))
+  expect not may_write_version(before, "ann", row => row.advance(:in_review, "rae", now))
+  expect not may_write_version(before, "ann", row => row.advance(:in_review, "ann", later))
+  expect not may_write_version(before, "ann", row => row.stage = :in_review)
+  expect not may_write_version(before, "ann", row => row.history = [])
+
+  approval = Step { stage: :approved, by: "rae", at: now }
+  expect not may_write_version(before, "rae", row => row.history.push(approval))
+
+  var revised = before.version(key)
+  expect is_allowed(before, "ann", state => state.versions.put(("p", 2), revised))
+  revised.history.push(approval)
+  expect not is_allowed(before, "ann", state => state.versions.put(("p", 2), revised))
 }
 
 test "comments open only after a review by someone independent" {
@@ -184,20 +210,24 @@ test "approval needs a reviewer, the whole comment period, and no objection" {
   expect not may_edit_version(with_stage(:in_review, Moment.epoch()), "rae", approve)
 }
 
-fn unblind(edit state: State) {
-  _ = state.versions.update(key, row => row.stage = :unblinded)
+fn unblind(edit state: State, by: Str) {
+  _ = state.versions.update(key, row => row.advance(:unblinded, by, Moment.epoch()))
   state.results.release(key, Map.of_pairs([(1, [event])]))
   state.results.record_looks(["ann"], key, Moment.epoch())
 }
 
 test "a result is saved as an author unblinds an approved version, and never changes" {
-  expect is_allowed(with_stage(:approved), "ann", unblind)
-  expect not is_allowed(with_stage(:approved), "rae", unblind)
-  expect not is_allowed(with_stage(:in_comment, Moment.epoch()), "ann", unblind)
+  expect is_allowed(with_stage(:approved), "ann", state => unblind(edit state, "ann"))
+  expect not is_allowed(with_stage(:approved), "rae", state => unblind(edit state, "rae"))
+  expect not is_allowed(
+    with_stage(:in_comment, Moment.epoch()),
+    "ann",
+    state => unblind(edit state, "ann"),
+  )
   expect not is_allowed(with_stage(:approved), "ann", state => state.results.release(key, Map()))
 
   var before = with_stage(:approved)
-  unblind(edit before)
+  unblind(edit before, "ann")
   expect not is_allowed(before, "ann", state => {
     state.results = Results.new()
     state.results.release(key, Map())
