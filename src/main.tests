@@ -3,9 +3,11 @@ import json
 import tasks
 import server/access_test { Customer }
 import server/request_search
-import server/scenarios { anonymous, day, kill, start, wait }
+import server/scenarios { TestClient, anonymous, day, kill, start, wait }
 import server/two_worlds
 import ./model { Analyst, Memory, Window }
+import ./paging { Listing }
+import ./plan { Stage }
 import ./scenes {
   Lab, Paths, add_author, admitted, energies, is_labeled, log_in, new_plan, objection, open_lab,
   passes, refusal, remark, revise, revise_with, revision, sign_up, upload, write_plan,
@@ -866,6 +868,82 @@ test "counts and labels agree with a plain model" (hidden: model.Runs, rounds: R
     for i in 0..listed.int_at("items.size") {
       expect listed.json_at("items.{i}")
         == lab.rae.get("/plans/{listed.text_at("items.{i}.id")}").body
+    }
+  })
+}
+
+// A version of one of two plans, and the stage that it gets to.
+data Attempt { by: Analyst, window: Window, reaches: Stage }
+type Attempts = List<Attempt> where it.size <= 8
+
+fn take_to(lab: Lab, author: TestClient, paths: Paths, stage: Stage) {
+  match stage {
+    :draft => {}
+    :in_review | :rejected => {
+      expect author.post("{paths.version}/submit", "").status() == 200
+      verdict = `{"verdict":"reject","remarks":"Too wide"}`
+      if stage is :rejected {
+        expect lab.rae.post("{paths.version}/review", verdict).status() == 200
+      }
+    }
+    :in_comment => lab.pass_review(author, paths)
+    :approved => lab.approve(author, paths)
+    :unblinded => { _ = lab.unblind(author, paths) }
+  }
+}
+
+data Permit is json.Json { plan: Text, version: Int, status: Text, runs: List<Int> = [] }
+
+// Reads a list of permits a page at a time. Returns each one's version and status, and its runs if
+// they're given.
+fn read_permits(reader: TestClient, path: Str) -> List<Text> {
+  var found = List<Text>(), from = ""
+  loop {
+    page = json.decode<Listing<Permit>>(reader.get("{path}/permits?limit=1&from={from}").body)
+    for item in page.items {
+      found.push("/plans/{item.plan}/versions/{item.version} {item.status} {item.runs}")
+    }
+
+    from = page.next else return found.sorted()
+  }
+}
+
+test "both lists of permits have each approval once, and nothing else" (attempts: Attempts) {
+  with_quick_server(() => {
+    lab = open_lab()
+    var latest = Map<Analyst, Paths>(), approved = List<(Paths, Attempt)>()
+    for attempt in attempts {
+      (author, on) = ([lab.ann, lab.bo][Int(attempt.by)], "{attempt.window.runs()}")
+      paths = match latest.get(attempt.by) {
+        some(earlier) => revise(author, earlier, 15, 35, on)
+        none => write_plan(author, 15, 35, on)
+      }
+
+      latest[attempt.by] = paths
+      take_to(lab, author, paths, attempt.reaches)
+      if attempt.reaches is :approved | :unblinded { approved.push((paths, attempt)) }
+    }
+
+    var expected = Map<Text, List<Text>>()
+    for (paths, attempt) in approved {
+      is_latest = latest.get(attempt.by) == paths
+      status = if attempt.reaches is :unblinded {
+        "opened"
+      } else if is_latest {
+        "unused"
+      } else {
+        "lapsed"
+      }
+
+      on = attempt.window.runs()
+      expected.get_or_insert(paths.plan, []).push("{paths.version} {status} {on}")
+      for run in on {
+        expected.get_or_insert("/runs/{run}", []).push("{paths.version} {status} []")
+      }
+    }
+
+    for path in latest.map((_, paths) => paths.plan) + [1, 2, 3].map(run => "/runs/{run}") {
+      expect read_permits(lab.sam, path) == expected.get_or_insert(path, []).sorted()
     }
   })
 }

@@ -35,6 +35,12 @@ pub data VersionIndexes { permitted_run: store.Index<RunNumber> }
 
 pub VersionIndexes is store.Indexes<VersionKey, Version> {
   fn add_keys(edit self, _key: VersionKey, row: Version) {
+    claim every run: RunNumber {
+      @permitted_run.has(run)
+        == ((old @permitted_run).has(run)
+          or (row.stage is :approved | :unblinded and row.proposal.runs.has(run)))
+    }
+
     if row.stage is :approved | :unblinded {
       for run in row.proposal.runs { @permitted_run.add(run) }
     }
