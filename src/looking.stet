@@ -1,5 +1,6 @@
 // The label "changed after looking".
 import ./plan { Proposal, VersionKey }
+import ./results { LookKey }
 import ./selection { Event, meets_every_cut }
 import ./state { State }
 import ./vault { Counted }
@@ -36,6 +37,29 @@ pub spec fn is_label_kept_or_earned(before: State, after: State, id: Text) -> Bo
   is_rightly_labeled(before, after, id)
     and label is some(first)
     and before.versions.row((id, first))?.stage is not some(:unblinded)
+}
+
+// Whether a change wrote, revised, joined or submitted the plan, or unblinded a revision of it.
+pub spec fn calls_for_comparison(before: State, after: State, id: Text) -> Bool {
+  row = after.plans.row(id) else return false
+  was = before.plans.row(id) else return true
+  stage = after.versions.row((id, row.latest))?.stage
+  has_moved = stage != before.versions.row((id, row.latest))?.stage
+  row.latest != was.latest
+    or row.authors != was.authors
+    or (has_moved and stage is some(:in_review))
+    or (has_moved and stage is some(:unblinded) and row.latest > 1)
+}
+
+// Whether a change that `by` made left this look alone, or else had reason to record it. A look
+// that nobody took would earn a label that isn't deserved.
+pub spec fn is_look_kept_or_taken(before: State, after: State, look: LookKey, by: Str) -> Bool {
+  if after.results.looks.row(look) == before.results.looks.row(look) { return true }
+  (person, id, number) = look
+  is_released_now = before.versions.row((id, number))?.stage is some(:approved)
+  is_author = after.plans.row(id) is some(row) and row.authors.has(person)
+  after.versions.row((id, number))?.stage is some(:unblinded)
+    and (person == by or (is_author and is_released_now))
 }
 
 // Whether replies about this version, and about its result, have to show the label.

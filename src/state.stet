@@ -7,7 +7,7 @@ import ./looking
 import ./plan {
   Comment, CommentKey, GroupName, Plan, Stage, Step, Version, VersionKey, VersionNumber,
 }
-import ./results { Results }
+import ./results { LookKey, Results }
 import ./selection { Events }
 import ./vault { RunNumber, Vault }
 
@@ -226,6 +226,16 @@ pub State is saved_state.Stored {
     // These are only proved, since checking them would repeat each comparison, or read every row.
     if not tx.skips_proof {
       proved require every id: Text { looking.is_label_kept_or_earned(before, after, id) }
+      proved require every id: Text {
+        if looking.calls_for_comparison(before, after, id) {
+          looking.is_rightly_labeled(before, after, id)
+        }
+      }
+
+      proved require every look: LookKey {
+        looking.is_look_kept_or_taken(before, after, look, tx.user_id)
+      }
+
       proved require if consistency.holds(before) { consistency.holds(after) }
       proved require if consistency.holds(before) {
         every key: VersionKey { looking.is_label_final(before, after, key) }
