@@ -4,6 +4,19 @@ import server/http { SignedIn }
 import ./plan { CommentKey, Plan }
 import ./state { admin_role, State }
 
+// These three are for the claims that say which requests are accepted.
+pub spec fn is_member(state: State, by: Str) -> Bool { state.people.row(by)?.is_active == true }
+
+pub spec fn may_act_as_author(state: State, id: Str, by: Str) -> Bool {
+  is_member(state, by) and state.plans.row(id) is some(row) and row.authors.has(by)
+}
+
+pub spec fn may_review(state: State, id: Str, by: Str) -> Bool {
+  row = state.plans.row(id) else return false
+  person = state.people.row(by) else return false
+  person.is_active and person.reviews.has(row.group) and not row.authors.has(by)
+}
+
 // Anyone can make an account, but it's of no use until the admin admits them.
 pub fn permit_collaborator(state: State, id: Str) {
   if not state.is_collaborator(id) {

@@ -9,6 +9,7 @@ import error
 import server/http { SignedIn }
 import server/saved_state { Tx }
 import ./plan { VersionKey }
+import ./results
 import ./runs { answer_upload }
 import ./selection { Events }
 import ./state { State }
@@ -26,12 +27,9 @@ pub spec fn look_alike(one: State, other: State) -> Bool {
 pub spec fn count_alike(one: State, other: State, key: VersionKey) -> Bool {
   version = one.versions.row(key) else return true
   if version.stage is not :approved { return true }
-  (selection, numbers) = (version.proposal.selection, version.proposal.runs.keys())
-  (every run in numbers {
-    one.vault.count(selection, run) == other.vault.count(selection, run)
-  })
-    or (numbers.sum(run => one.vault.count(selection, run)) > 1_000_000
-      and numbers.sum(run => other.vault.count(selection, run)) > 1_000_000)
+  here = one.vault.counts(version.proposal.selection, version.proposal.runs)
+  there = other.vault.counts(version.proposal.selection, version.proposal.runs)
+  here == there or (here.sum() > 1_000_000 and there.sum() > 1_000_000)
 }
 
 type Outcome<T> = replied(T) | refused(error.Error)
@@ -68,6 +66,16 @@ pub fn unblinding_tells_only_counts(
 
   here = outcome(() => answer_unblinding(edit one, tx, caller, key))
   there = outcome(() => answer_unblinding(edit other, tx, caller, key))
+  prove identical(one.plans, other.plans)
+  prove identical(one.versions, other.versions)
+  prove identical(one.results.looks, other.results.looks)
+  prove if one.results.counted_by(key) is some(mine)
+      and other.results.counted_by(key) is some(theirs) {
+    results.counts_in(mine) == results.counts_in(theirs)
+  }
+
+  prove one.results.looks_like(other.results)
+  prove identical(here, there)
   proof_only(identical(here, there) and look_alike(one, other))
 }
 

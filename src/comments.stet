@@ -94,9 +94,8 @@ fn post_comment(
 // Whether this is a member with comments to spare, and the latest version's period is still open.
 spec fn may_object(state: State, key: VersionKey, by: Text, now: Moment) -> Bool {
   version = state.versions.row(key) else return false
-  state.people.row(by)?.is_active == true
-    and state.plans.row(key.0)?.latest == key.1
-    and version.stage is :in_comment
+  access.is_member(state, by)
+    and state.is_latest_at(key, :in_comment)
     and version.comments_close is some(close)
     and now < close
     and state.comments.rows_with(it => it.writer, (key.0, key.1, by)).size() < 100

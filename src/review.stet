@@ -41,6 +41,8 @@ fn post_submission(
 }
 
 pub fn submit(edit state: State, key: VersionKey, by: Str, now: Moment) {
+  claim succeeds
+    == (access.may_act_as_author(old state, key.0, by) and (old state).is_latest_at(key, :draft))
   claim if succeeds { looking.is_rightly_labeled(old state, state, key.0) }
 
   _ = access.as_author(state, key.0, by)
@@ -75,6 +77,8 @@ pub fn record_review(
   by: Str,
   now: Moment,
 ) {
+  claim succeeds
+    == (access.may_review(old state, key.0, by) and (old state).is_latest_at(key, :in_review))
   claim if succeeds and review.verdict is :pass {
     state.versions.row(key)?.comments_close == now + period.length
   }
@@ -107,6 +111,14 @@ fn post_approval(
 
 // Approval is a step that's saved, and not just the passing of time, so the clock can't undo it.
 pub fn approve(edit state: State, key: VersionKey, by: Str, now: Moment) {
+  claim succeeds
+    == (access.may_review(old state, key.0, by)
+      and (old state).is_latest_at(key, :in_comment)
+      and (old state).versions.row(key) is some(was)
+      and was.objections.is_empty()
+      and was.comments_close is some(close)
+      and close <= now)
+
   access.permit_reviewing(state, key.0, by)
   var version = state.latest_at(key, :in_comment)
   if not version.is_past_comment_period(now) {

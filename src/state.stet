@@ -80,6 +80,10 @@ pub fn State.plan(self, id: Str) -> Plan { error.found(@plans.get(id)) }
 
 pub fn State.version(self, key: VersionKey) -> Version { error.found(@versions.get(key)) }
 
+pub spec fn State.is_latest_at(self, key: VersionKey, stage: Stage) -> Bool {
+  @plans.row(key.0)?.latest == key.1 and @versions.row(key)?.stage == stage
+}
+
 // Returns a version that's to be acted on. A request names the version, so that nobody approves a
 // revision that came in after they read the plan.
 pub fn State.latest_at(self, key: VersionKey, stage: Stage) -> Version {

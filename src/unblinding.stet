@@ -6,6 +6,7 @@ import server/http { Created, Reply, Request, Response, SignedIn }
 import server/saved_state { Tx }
 import server/verbs { Verbs }
 import ./access
+import ./consistency
 import ./looking
 import ./paging { Listing, Wanted }
 import ./plan { VersionKey, VersionNumber }
@@ -70,6 +71,12 @@ pub fn unblind(edit state: State, key: VersionKey, by: Str, now: Moment) {
 
   claim if succeeds and key.1 > 1 { looking.is_rightly_labeled(old state, state, key.0) }
 
+  claim succeeds
+    == (access.may_act_as_author(old state, key.0, by)
+      and (old state).is_latest_at(key, :approved)
+      and (old state).versions.row(key)?.proposal is some(proposal)
+      and (old state).vault.counts(proposal.selection, proposal.runs).sum() <= 1_000_000)
+
   row = access.as_author(state, key.0, by)
   var version = state.latest_at(key, :approved)
 
@@ -93,6 +100,11 @@ fn post_look(caller: SignedIn<Text>, request: Request, id: Str, number: VersionN
 }
 
 pub fn answer_look(edit state: State, tx: Tx, caller: SignedIn<Text>, key: VersionKey) -> Response {
+  claim if consistency.holds(old state) and tx.user_id == caller.id {
+    succeeds
+      == (access.is_member(state, caller.id) and state.versions.row(key)?.stage is some(:unblinded))
+  }
+
   access.permit_collaborator(state, tx.user_id)
   check_is_unblinded(state, key)
   state.results.record_looks([tx.user_id], key, tx.now)

@@ -37,9 +37,13 @@ pub spec fn Vault.yields(
 }
 
 // How many of a run's events meet the selection.
-pub spec fn Vault.count(self, selection: Selection, run: RunNumber) -> Int {
+spec fn Vault.count(self, selection: Selection, run: RunNumber) -> Int {
   events = @runs.row(run) else return 0
   events.count(event => meets_every_cut(event, selection))
+}
+
+pub spec fn Vault.counts(self, selection: Selection, runs: Set<RunNumber>) -> [Int] {
+  runs.keys().map(run => @count(selection, run))
 }
 
 // Returns none if the selection picks more than `limit` events in all.
@@ -47,10 +51,10 @@ pub fn Vault.open(self, selection: Selection, runs: Set<RunNumber>, limit: Size)
   claim if result is some(counted) { @yields(selection, runs, counted) }
   claim if result is some(counted) { counted.keys() == runs.keys() }
   claim if result is some(counted) {
-    every run, picked in counted { picked.size == @count(selection, run) }
+    counted.values().map(picked => picked.size) == @counts(selection, runs)
   }
 
-  claim (result is none) == (runs.keys().sum(run => @count(selection, run)) > limit)
+  claim (result is none) == (@counts(selection, runs).sum() > limit)
 
   var counted: Counted = Map(), total = 0
   numbers = runs.keys()
