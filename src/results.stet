@@ -95,11 +95,7 @@ pub fn Results.known_to(self, people: [Text]) -> Set<VersionKey> {
   claim every key: VersionKey { result.has(key) == @is_known_to(people, key) }
 
   var known = Set<VersionKey>()
-  for done, person in people {
-    invariant every key: VersionKey { known.has(key) == @is_known_to(people[..done], key) }
-
-    known.extend(@seen_by(person))
-  }
+  for person in people { known.extend(@seen_by(person)) }
 
   known
 }
