@@ -8,6 +8,7 @@
 import error
 import server/http { SignedIn }
 import server/saved_state { Tx }
+import ./access
 import ./plan { VersionKey }
 import ./results
 import ./runs { answer_upload }
@@ -23,10 +24,13 @@ pub spec fn look_alike(one: State, other: State) -> Bool {
 }
 
 // Whether this version would get the same counts in both worlds, or be over the limit in both. This
-// asks nothing of a version that isn't approved.
-pub spec fn count_alike(one: State, other: State, key: VersionKey) -> Bool {
+// asks nothing unless it's approved, hasn't been replaced, and is by this member.
+pub spec fn count_alike(one: State, other: State, key: VersionKey, by: Str) -> Bool {
   version = one.versions.row(key) else return true
-  if version.stage is not :approved { return true }
+  if not (one.is_latest_at(key, :approved) and access.may_act_as_author(one, key.0, by)) {
+    return true
+  }
+
   here = one.vault.counts(version.proposal.selection, version.proposal.runs)
   there = other.vault.counts(version.proposal.selection, version.proposal.runs)
   here == there or (here.sum() > 1_000_000 and there.sum() > 1_000_000)
@@ -61,7 +65,7 @@ pub fn unblinding_tells_only_counts(
   caller: SignedIn<Text>,
   key: VersionKey,
 ) -> ProofOnly<Bool> fails nothing {
-  proved require look_alike(one, other) and count_alike(one, other, key)
+  proved require look_alike(one, other) and count_alike(one, other, key, tx.user_id)
   claim result
 
   here = outcome(() => answer_unblinding(edit one, tx, caller, key))

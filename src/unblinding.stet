@@ -10,7 +10,7 @@ import ./consistency
 import ./looking
 import ./paging { Listing, Wanted }
 import ./plan { VersionKey, VersionNumber }
-import ./results { RunCount }
+import ./results { Results, RunCount }
 import ./state { database, State }
 import ./vault { Vault }
 
@@ -37,12 +37,23 @@ fn post_unblinding(
   )
 }
 
+spec fn may_unblind(state: State, key: VersionKey, by: Str) -> Bool {
+  access.may_act_as_author(state, key.0, by)
+    and state.is_latest_at(key, :approved)
+    and state.versions.row(key)?.proposal is some(proposal)
+    and state.vault.counts(proposal.selection, proposal.runs).sum() <= 1_000_000
+}
+
 pub fn answer_unblinding(
   edit state: State,
   tx: Tx,
   caller: SignedIn<Text>,
   key: VersionKey,
 ) -> Response {
+  // A refusal saves no look, so one that hung on a count would give it away off the record.
+  claim if tx.user_id == caller.id { succeeds == may_unblind(old state, key, caller.id) }
+  claim if succeeds { result.status == 201 }
+
   unblind(edit state, key, tx.user_id, tx.now)
   Created(result_for(state, key, caller)).respond()
 }
@@ -71,12 +82,6 @@ pub fn unblind(edit state: State, key: VersionKey, by: Str, now: Moment) {
 
   claim if succeeds and key.1 > 1 { looking.is_rightly_labeled(old state, state, key.0) }
 
-  claim succeeds
-    == (access.may_act_as_author(old state, key.0, by)
-      and (old state).is_latest_at(key, :approved)
-      and (old state).versions.row(key)?.proposal is some(proposal)
-      and (old state).vault.counts(proposal.selection, proposal.runs).sum() <= 1_000_000)
-
   row = access.as_author(state, key.0, by)
   var version = state.latest_at(key, :approved)
 
@@ -104,6 +109,11 @@ pub fn answer_look(edit state: State, tx: Tx, caller: SignedIn<Text>, key: Versi
     succeeds
       == (access.is_member(state, caller.id) and state.versions.row(key)?.stage is some(:unblinded))
   }
+
+  claim if succeeds { result.status == 200 }
+
+  // So no refusal, which saves no look, can tell a count.
+  claim before Results.counts_for { access.is_member(old state, tx.user_id) }
 
   access.permit_collaborator(state, tx.user_id)
   check_is_unblinded(state, key)
