@@ -16,6 +16,7 @@
    it shares a run with a result that an author is on record as having seen, and some event that an
    upload would accept could pass both selections.
 8. A released result keeps the label that it had.
+9. A plan's permits, and a run's, list every approval for it and nothing else, and say which were used.
 
 ## Other rules that a user would notice
 
@@ -39,7 +40,7 @@
   and a revision once more as it's unblinded. So a first version that was unlabeled when it was
   submitted stays so, whatever its authors see while it waits. Starting the server compares nothing.
 - An approved version that selects over a million events is refused when it's unblinded, and has to be
-  revised. That refusal isn't recorded as a look.
+  revised. That refusal isn't recorded as a look, and leaves its permit `unused`.
 - A person may start 1,000 plans, and make 100 comments on each version. A plan may have 1,000
   versions, and 500 authors and invitations together. A title has up to 200 bytes, a group's name 60,
   and any other text 10,000.

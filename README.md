@@ -87,28 +87,58 @@ and restarted in 7 seconds.
 
 ## What's proved, and what's only tested
 
-Proved, trusting the server library's store and sign-in:
+The proofs trust the server library's store and sign-in, and say nothing of a request that panics. One
+about a reply's fields stops before they're written as JSON, which is only tested. Those marked † start
+from an empty store, and show that every change keeps them true. Nothing checks them on data that an
+older build saved.
 
-- **Hidden events are read only to unblind an approved version,** with that version's own selection
-  and runs. Apart from that, the store only checks that no run has changed. This covers the functions
-  that src/vault.stet has today, and not how long a reply takes or how full the server is.
-- **No route can skip a step.** Approval comes after a review, after the closing time that the review
-  set, and with no recorded objection standing. Each is by someone who then reviews for the plan's
-  working group, and isn't one of its authors. That a posted objection is recorded is only tested.
-- **Runs, a version's selection and runs, comments and results never change.** No plan loses an author
-  or its label, and no look is forgotten. These rules and the steps are also checked on every write.
-- **A saved result has exactly the events of the approved runs that pass every cut,** so none from the
-  practice sample. The count for each run is of those events. Adding up the total is only tested.
-- **Writing, revising, joining or submitting a plan labels it if it could select an event that an
-  author has seen.** So does unblinding a revision. That includes any plan that selects an event that
-  was really counted for them.
-- **No route labels a plan for any other reason,** so a new label says nothing about hidden events. It
-  starts at the plan's latest version, and never at one whose result was already released.
-- **A result's counts are looked up only for someone on record as having seen it,** and unblinding
-  puts every author on record. That each route asks for its own caller is only tested.
+**Hidden events**
 
-Only tested: that valid requests succeed, how replies show the label and the permits, the limits, who
-may read and comment, and what happens in a race, a crash or a power loss. So is that no other part of
-a reply tells more about counted events than their count: a test compares every route's replies in two
-worlds whose hidden events differ, but give the same count. Another compares counts and labels with a
-plain model. Nothing can know what people tell each other outside the service.
+- Only four routes can reach a run's events, or a result's copies of them: uploading a run, `unblind`,
+  `look` and `result`. Apart from those, the store only checks that none has changed. The compiler
+  checks this of every route, as long as src/hidden.stet gets no new way to read them.
+- Those four tell nothing of them but an approved version's counts, or that it selects too many.
+  src/blindness.stet proves that in two worlds whose events differ in any other way, each sends the same
+  reply or refusal, and saves the same in every other table.
+- That proof starts at the one function that each handler calls. A test covers the rest, by comparing
+  the whole server's replies in two such worlds, on every route but `look`. Neither covers how long a
+  reply takes, or how full the server is.
+
+**Approval**
+
+- No route can skip a step. Approval comes after a review, after the closing time that the review set,
+  and with no objection standing. Each is by someone who then reviews for the plan's working group, and
+  isn't one of its authors. That the period's length is `COMMENT_PERIOD` is only tested.
+- A member's objection to the latest version is accepted while its period is open, if they have a
+  comment to spare, and is recorded as theirs. It stands, and holds up approval, until a comment
+  settles it.† Only they or a reviewer can do that.
+- Submitting, reviewing, approving, unblinding and looking† are accepted whenever the rules allow them.
+
+**Results and permits**
+
+- A run is saved with the events that were uploaded for it. A result has exactly the events of the
+  approved runs that pass every cut, so none from the practice sample. The count for each run is of
+  those events, and the total is the sum of the counts.
+- A route gets a result only for its own caller, and only if they're on record as having seen it.
+  Unblinding puts every author on record. Nobody else is put there, except by their own request.
+- A plan's permits are drawn from exactly its approved versions, and a run's from exactly the approved
+  versions that name it. Each has the right approver, times and status, and in a plan's list the right
+  runs. It says `opened` just if there's a result.† That the handlers send all of these, each on one
+  page, is only tested.
+- Runs, a version's selection and runs, comments and results never change. A version's history only
+  gains the step that was just taken. No plan loses an author or its label, and no look is forgotten.
+  These rules, the order of the steps and who may settle an objection are also checked on every write.
+
+**The label**
+
+- Any route that writes, revises, joins or submits a plan labels it if it could select an event that an
+  author has seen. So does unblinding a revision. That includes any plan that selects an event that was
+  really counted for them.
+- No route labels a plan for any other reason, so a new label says nothing about hidden events.
+- A version and its result show the label just if that version or an earlier one earned it. A plan
+  shows it if any version did.† No version loses it, and no released result gains it.†
+
+Also only tested: that other valid requests succeed, the limits other than a result's, who may read
+and comment, what a repeated idempotency key gets, and what happens in a race, a crash or a power loss.
+Two tests compare counts, labels and permits with plain models. Nothing can know what people tell each
+other outside the service.

@@ -3,8 +3,7 @@
 // this code.
 //
 // Each proof makes one request in two worlds, whose hidden events may differ. It shows that the
-// replies or refusals are the same, and that the worlds still look alike, as the next request
-// needs.
+// replies or refusals are the same, and that the worlds still look alike for the next request.
 import error
 import server/http { SignedIn }
 import server/saved_state { Tx }
@@ -70,6 +69,8 @@ pub fn unblinding_tells_only_counts(
 
   here = outcome(() => answer_unblinding(edit one, tx, caller, key))
   there = outcome(() => answer_unblinding(edit other, tx, caller, key))
+
+  // Compare the worlds a table at a time, since the search is too long for all of them at once.
   prove identical(one.plans, other.plans)
   prove identical(one.versions, other.versions)
   prove identical(one.results.looks, other.results.looks)
