@@ -114,6 +114,15 @@ test "a run is loaded once, and is listed with nothing about its events" {
   })
 }
 
+test "repeating an upload's idempotency key doesn't confirm a guess at its events" {
+  guess = each(2537, 2538)
+  with_server(() => {
+    admin = log_in("keeper").with_header("idempotency-key", "run-7")
+    expect admin.put("/runs/7", upload("detector", [2537])).status() == 201
+    expect refusal(admin.put("/runs/7", upload("detector", [guess]))) == "409 already_loaded"
+  })
+}
+
 test "made-up or impossible events can't be loaded as a run" {
   with_server(() => {
     admin = log_in("keeper")
