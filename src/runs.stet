@@ -2,6 +2,7 @@
 import error
 import json { Json }
 import server/http { Created, Reply, Request, Response, SignedIn, Staff }
+import server/rules
 import server/verbs { Verbs }
 import ./access
 import ./paging { Listing, Wanted }
@@ -32,9 +33,10 @@ type Source = detector
 data Recording is Json { source: Source, events: Events }
 
 fn load(caller: Staff<Text>, request: Request, run: RunNumber, recording: Recording) -> Response {
+  // The store would keep a hash of the body with a key, and so tell a repeat if its events match.
   database.write(
     request,
-    caller,
+    rules.staff(caller).ignore_idempotency_key(),
     (state, tx) => answer_upload(edit state, run, recording.events, tx.now),
   )
 }
