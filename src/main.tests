@@ -448,6 +448,30 @@ test "repeating someone else's idempotency key doesn't fetch their result" {
   })
 }
 
+// These are the writes that a member can repeat at will, with no body, for a reply that may be
+// long.
+test "looking or inviting again stores nothing more, even under a new idempotency key" {
+  is_look = each(true, false)
+  with_quick_server(() => {
+    lab = open_lab()
+    paths = write_plan(lab.ann, 20, 40, "[1]")
+    _ = lab.unblind(lab.ann, paths)
+    (method, path) = if is_look {
+      ("POST", "{paths.version}/look")
+    } else {
+      ("PUT", "{paths.plan}/invitations/bo")
+    }
+
+    first = lab.ann.call(method, path, "")
+    row_count = scenarios.stored_rows().size
+    for key in ["one", "two", "two"] {
+      expect lab.ann.with_header("idempotency-key", key).call(method, path, "").body == first.body
+    }
+
+    expect scenarios.stored_rows().size == row_count
+  })
+}
+
 test "a revision that selects a seen event is labeled for good, and the blind result isn't" {
   with_quick_server(() => {
     lab = open_lab()
