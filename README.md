@@ -53,7 +53,8 @@ call $ann POST $plan/versions "{$draft}"      # "changed_after_looking":true
 
 Bodies are JSON, and a refusal is `{"error": CODE, "message": …}`. A list takes `?limit=` and `?from=`,
 and returns `{items, next}`. A write about plans or data that repeats an `Idempotency-Key` header gets
-the first reply, but uploading a run ignores that header. `V` stands for `/plans/:id/versions/:number`.
+the first reply. Uploading a run, inviting and looking ignore that header, and are safe to repeat.
+`V` stands for `/plans/:id/versions/:number`.
 
 | Route | Who | What |
 |-|-|-|

@@ -2,6 +2,7 @@
 // to have seen the plan's results, and can't review it. Nobody is ever taken off a plan.
 import error
 import server/http { Request, Response, SignedIn }
+import server/rules
 import server/verbs { Verbs }
 import ./access
 import ./looking
@@ -17,7 +18,9 @@ pub fn add_routes(edit router: http.Router<Text>) {
 }
 
 fn invite(caller: SignedIn<Text>, request: Request, id: Str, name: Str) -> Response {
-  database.write(request, caller, (state, tx) => {
+  // A second invitation changes nothing, and keeping its long reply for each key would fill memory.
+  actor = rules.caller(caller).ignore_idempotency_key()
+  database.write(request, actor, (state, tx) => {
     add_invitation(edit state, id, tx.members.by_name(name)?.id, tx.user_id)
     http.json_of(200, views.plan(state, id))
   })

@@ -3,6 +3,7 @@
 import error
 import json { Json }
 import server/http { Created, Reply, Request, Response, SignedIn }
+import server/rules
 import server/saved_state { Tx }
 import server/verbs { Verbs }
 import ./access
@@ -101,7 +102,9 @@ pub fn unblind(edit state: State, key: VersionKey, by: Str, now: Moment) {
 
 // Anyone in the collaboration may see a result, at the price of going on record.
 fn post_look(caller: SignedIn<Text>, request: Request, id: Str, number: VersionNumber) -> Response {
-  database.write(request, caller, (state, tx) => answer_look(edit state, tx, caller, (id, number)))
+  // A second look changes nothing, and keeping its long reply for each key would fill memory.
+  actor = rules.caller(caller).ignore_idempotency_key()
+  database.write(request, actor, (state, tx) => answer_look(edit state, tx, caller, (id, number)))
 }
 
 pub fn answer_look(edit state: State, tx: Tx, caller: SignedIn<Text>, key: VersionKey) -> Response {
