@@ -59,6 +59,14 @@ test "neither the admin nor a name with no account can be admitted" {
   })
 }
 
+test "an e-mail address is refused as a name, since nobody could admit its owner" {
+  with_server(() => {
+    login = `{"name":"ann@pole.example","password":"ann password"}`
+    expect refusal(anonymous().post("/join", login)) == "400 bad_name"
+    expect anonymous().post("/login", login).status() == 401
+  })
+}
+
 test "a list comes in pages" {
   with_server(() => {
     admin = log_in("keeper")
