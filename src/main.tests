@@ -67,6 +67,28 @@ test "an e-mail address is refused as a name, since nobody could admit its owner
   })
 }
 
+const name_parts: List<Text> = ["a", "B", "ë", "@", ".", "/", " ", "%41", "+", "?"]
+type NamePart = Int where 0 <= it < 10
+type NameParts = List<NamePart> where it.size <= 4
+
+test "whoever can sign up can be admitted, looked up and dismissed" (parts: NameParts) {
+  name = "n" + parts.map(part => name_parts[part]).join("")
+  with_server(() => {
+    login = json.object().put("name", name).put("password", "a long secret").finish()
+    joined = anonymous().post("/join", login)
+    if joined.status() != 200 {
+      expect refusal(joined) == "400 bad_name"
+      expect name.contains("@") or name.contains("/") or name.contains(" ")
+      return
+    }
+
+    (admin, path) = (log_in("keeper"), "/people/{name.percent_encode()}")
+    expect admin.put(path, `{"reviews":[]}`).text_at("name") == name
+    expect admin.get("{path}/looks").status() == 200
+    expect admin.delete(path).status() == 204
+  })
+}
+
 test "a list comes in pages" {
   with_server(() => {
     admin = log_in("keeper")
