@@ -21,7 +21,7 @@
 ## Other rules that a user would notice
 
 - An account is of no use until the admin admits it. It can't be renamed or deleted. The admin is
-  trusted to admit only one account for each person.
+  trusted to admit only one account for each person. A name can't be an e-mail address.
 - The admin handles the real events, so can't be a member: they can't write, review, comment or look.
 - A working group exists while someone reviews for it. One reviewer's pass is enough, and the same or
   another reviewer gives the approval.

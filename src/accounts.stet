@@ -1,5 +1,6 @@
 // Signing up and logging in. An account can't be deleted or renamed, since that would shed the
 // record of what its owner has seen.
+import error
 import json { Json }
 import server/account { Password }
 import server/http { Anyone, NoLimit, Request, Response, SignedIn }
@@ -20,7 +21,15 @@ pub fn add_routes(edit router: http.Router<Text>) {
 
 // server/members limits how often these two are called.
 fn join(_: Anyone<NoLimit>, request: Request) -> Response {
-  members.sign_up_by_name(request, database)
+  login = members.Login(account.text_in(request, "name"), account.password_in(request))
+  members.sign_up_and_log_in(request, login, database, (_, member) => {
+    // Nothing here confirms an address, so the admin's routes would never find this name.
+    if member.unconfirmed {
+      fail error.bad_request("a name can't be an e-mail address", code: "bad_name")
+    }
+
+    member.to_member().to_response()
+  })
 }
 
 fn log_in(_: Anyone<NoLimit>, request: Request) -> Response {
