@@ -1,55 +1,14 @@
 // Takes a plan through the built server at the largest sizes: runs of 10,000 events, a plan of
 // 10,000 runs, and a result of a million events. Tests of behavior are in src/main.tests.
 import exec
-import json { Json }
-import settings
-import tasks
+import json
 import unix
 import web
+import ./harness { Counts, Version, act, approve, check, send, sign_in, start }
 
 const run_count = 10_000
 const full_runs = 101  // The rest are empty, to keep this quick.
 const events_per_run = 10_000
-
-data Session is Json { token: Text }
-data Version is Json { plan: Text, version: Int, changed_after_looking: Bool }
-data Counts is Json { total: Int }
-
-fn check(holds: Bool, what: Literal) {
-  if not holds { panic(what) }
-}
-
-// Starts the server, and waits until it says that it's ready.
-fn start() -> exec.Child {
-  program = settings.program("PROGRAM") else panic("PROGRAM isn't set")
-  options = exec.Start {
-    output: :pipe,
-    error: :inherit,
-    overrides: exec.any_environment(),
-    settings: [
-      exec.EnvVar { name: "ADMIN_NAME", value: "keeper" },
-      exec.EnvVar { name: "ADMIN_PASSWORD", value: "keeper password" },
-      exec.EnvVar { name: "COMMENT_PERIOD", value: "1s" },
-    ],
-  }
-
-  :started(server) = exec.start(program, options) else panic("the server didn't start")
-  if Exec.stream(server, :output)?.next() is none { panic("the server didn't start") }
-  server
-}
-
-fn sign_in(path: Url, name: Str) -> web.Client {
-  url = settings.url("URL") else panic("URL isn't set")
-  var client = web.Client { site: web.site(url) }
-  login = json.object().put("name", name).put("password", "{name} password").finish()
-  client.auth = web.bearer_from_secret(client.post_json<Session>(path, login).token, url)
-  client
-}
-
-fn send(client: web.Client, method: Str, path: Url, body: Str) -> Text {
-  request = web.Request { method, body: :bytes("application/json", body) }
-  client.request(path, request).body.utf8_lossy()
-}
 
 // Event number i has an energy of i GeV.
 fn upload(source: Str, count: Int) -> Text {
@@ -66,17 +25,6 @@ fn proposal(cut: Str) -> Text {
 
 fn revise(author: web.Client, earlier: Version, cut: Str) -> Version {
   json.decode<Version>(send(author, "POST", "/plans/{earlier.plan}/versions", "\{{proposal(cut)}}"))
-}
-
-fn act(client: web.Client, on: Version, action: Str, body: Str = "") -> Text {
-  send(client, "POST", "/plans/{on.plan}/versions/{on.version}/{action}", body)
-}
-
-fn approve(author: web.Client, reviewer: web.Client, version: Version) {
-  _ = act(author, version, "submit")
-  _ = act(reviewer, version, "review", `{"verdict":"pass","remarks":"Sound"}`)
-  _ = tasks.sleep(1100ms)
-  _ = act(reviewer, version, "approve")
 }
 
 fn main() {

@@ -1,0 +1,57 @@
+// Steps that the scripts share, which start the built server and call it.
+import exec
+import json { Json }
+import settings
+import tasks
+import web
+
+data Session is Json { token: Text }
+pub data Version is Json { plan: Text, version: Int, changed_after_looking: Bool }
+pub data Counts is Json { total: Int }
+
+pub fn check(holds: Bool, what: Literal) {
+  if not holds { panic(what) }
+}
+
+// Starts the server, and waits until it says that it's ready.
+pub fn start() -> exec.Child {
+  program = settings.program("PROGRAM") else panic("PROGRAM isn't set")
+  options = exec.Start {
+    output: :pipe,
+    error: :inherit,
+    overrides: exec.any_environment(),
+    settings: [
+      exec.EnvVar { name: "ADMIN_NAME", value: "keeper" },
+      exec.EnvVar { name: "ADMIN_PASSWORD", value: "keeper password" },
+      exec.EnvVar { name: "COMMENT_PERIOD", value: "1s" },
+    ],
+  }
+
+  :started(server) = exec.start(program, options) else panic("the server didn't start")
+  if Exec.stream(server, :output)?.next() is none { panic("the server didn't start") }
+  server
+}
+
+pub fn sign_in(path: Url, name: Str) -> web.Client {
+  url = settings.url("URL") else panic("URL isn't set")
+  var client = web.Client { site: web.site(url) }
+  login = json.object().put("name", name).put("password", "{name} password").finish()
+  client.auth = web.bearer_from_secret(client.post_json<Session>(path, login).token, url)
+  client
+}
+
+pub fn send(client: web.Client, method: Str, path: Url, body: Str) -> Text {
+  request = web.Request { method, body: :bytes("application/json", body) }
+  client.request(path, request).body.utf8_lossy()
+}
+
+pub fn act(client: web.Client, on: Version, action: Str, body: Str = "") -> Text {
+  send(client, "POST", "/plans/{on.plan}/versions/{on.version}/{action}", body)
+}
+
+pub fn approve(author: web.Client, reviewer: web.Client, version: Version) {
+  _ = act(author, version, "submit")
+  _ = act(reviewer, version, "review", `{"verdict":"pass","remarks":"Sound"}`)
+  _ = tasks.sleep(1100ms)
+  _ = act(reviewer, version, "approve")
+}
