@@ -84,7 +84,10 @@ on any of them, by `at_least`, `below` or both.
 
 A run has up to 10,000 events, a plan up to 10,000 runs, and a result up to a million events. Events
 are kept in memory. With all three at their limits, the server took 3.4 GB, unblinded in half a second,
-and restarted in 7 seconds.
+and restarted in 7 seconds. The gate leaves out the script that tries this, since it needs 8 GB:
+
+    stet build
+    PROGRAM=tmp/main DATA=$(mktemp -d) PORT=8099 URL=http://127.0.0.1:8099 stet run slow/full_runs.stet
 
 ## What's proved, and what's only tested
 

@@ -1,0 +1,64 @@
+// Unblinds plans of 10,000 full runs on the built server. The events are random, since those take
+// much longer to sift than events that are in order. It needs about 8 GB of memory and 2 GB of
+// disk. README.md says how to run it.
+import exec
+import json
+import random
+import /test/harness { Counts, Version, act, approve, check, send, sign_in, start }
+
+const run_count = 10_000
+const events_per_run = 10_000
+const fields: List<Text> = ["energy_gev", "zenith_deg", "charge_pe", "track_score"]
+
+// An event's values, and a cut's ends, are in ten-thousandths.
+fn decimal(value: Int) -> Text { "0.{value.zero_pad(4)}" }
+
+fn object_of(values: [Text]) -> Text {
+  "\{{List.filled_by(fields.size, i => "\"{fields[i]}\":{values[i]}").join(",")}}"
+}
+
+// A cut whose ends each turn away `percent` of the events that reach them.
+fn cut_of(percent: Int) -> (Int, Int) {
+  low = 100 * percent
+  (low, 10_000 - (10_000 - low) * percent / 100)
+}
+
+fn main() {
+  server = start()
+  (admin, ann, rae) =
+    (sign_in("/login", "keeper"), sign_in("/join", "ann"), sign_in("/join", "rae"))
+  _ = send(admin, "PUT", "/people/ann", `{"reviews":[]}`)
+  _ = send(admin, "PUT", "/people/rae", `{"reviews":["diffuse"]}`)
+
+  // The runs take turns among these. With fewer, the processor would learn their pattern.
+  var rng = random.new(1)
+  samples = List.filled_by(50, _ => {
+    List.filled_by(events_per_run, _ => fields.map(_ => Int(rng.below(10_000))))
+  })
+
+  for i, events in samples {
+    listed = events.map(event => object_of(event.map(decimal))).join(",")
+    upload = "\{\"source\":\"detector\",\"events\":[{listed}]}"
+    for run in i + 1..=run_count by 50 { _ = send(admin, "PUT", "/runs/{run}", upload) }
+  }
+
+  runs = List.filled_by(run_count, i => i + 1)
+  for percent in [25, 30, 35, 40, 45] {
+    cuts = [cut_of(percent), cut_of(percent), cut_of(percent), (4_500, 5_000)]
+    selection = object_of(
+      cuts.map(((low, high)) => "\{\"at_least\":{decimal(low)},\"below\":{decimal(high)}}")
+    )
+    new_plan = `{"title":"Flux","group":"diffuse","description":"All runs",`
+      + "\"selection\":{selection},\"runs\":{runs}}"
+    version = json.decode<Version>(send(ann, "POST", "/plans", new_plan))
+    approve(ann, rae, version)
+    total = json.decode<Counts>(act(ann, version, "unblind")).total
+    in_samples = samples.sum(events => events.count(event => {
+      [0, 1, 2, 3].all(i => cuts[i].0 <= event[i] < cuts[i].1)
+    }))
+
+    check(total == in_samples * run_count / samples.size, "the total is wrong")
+  }
+
+  _ = exec.stop(server, :term, 10s)
+}
