@@ -19,7 +19,11 @@ import ./vault { Vault }
 const max_counted = 1_000_000
 
 pub fn add_routes(edit router: http.Router<Text>) {
-  router.write("POST /plans/:id/versions/:number/unblind", post_unblinding)
+  // The largest plan can take more than the second that a change usually gets.
+  router.with(http.Options { cpu: 10s }, group => {
+    group.write("POST /plans/:id/versions/:number/unblind", post_unblinding)
+  })
+
   router.write("POST /plans/:id/versions/:number/look", post_look)
   router.read("GET /plans/:id/versions/:number/result", show_result)
   router.read("GET /people/:name/looks", list_looks)
