@@ -4,6 +4,7 @@
 import exec
 import json
 import random
+import web
 import /test/harness { Counts, Version, act, approve, check, send, sign_in, start }
 
 const run_count = 10_000
@@ -21,6 +22,30 @@ fn object_of(values: [Text]) -> Text {
 fn cut_of(percent: Int) -> (Int, Int) {
   low = 100 * percent
   (low, 10_000 - (10_000 - low) * percent / 100)
+}
+
+fn approved_plan(author: web.Client, reviewer: web.Client, selection: Str) -> Version {
+  runs = List.filled_by(run_count, i => i + 1)
+  new_plan = `{"title":"Flux","group":"diffuse","description":"All runs",`
+    + "\"selection\":{selection},\"runs\":{runs}}"
+  version = json.decode<Version>(send(author, "POST", "/plans", new_plan))
+  approve(author, reviewer, version)
+  version
+}
+
+// The quickest of three tries at a version that selects too many events.
+fn time_to_refuse(author: web.Client, version: Version) -> Duration {
+  var quickest = 1h
+  for _ in 0..3 {
+    began = Clock.monotonic()
+    outcome =
+      author.send("/plans/{version.plan}/versions/1/unblind", web.Request { method: "POST" })
+    quickest = min(quickest, Clock.monotonic() - began)
+    is_refused = outcome is :response(reply) and reply.body.contains("too_many_events")
+    check(is_refused, "over a million events were counted")
+  }
+
+  quickest
 }
 
 fn main() {
@@ -42,16 +67,12 @@ fn main() {
     for run in i + 1..=run_count by 50 { _ = send(admin, "PUT", "/runs/{run}", upload) }
   }
 
-  runs = List.filled_by(run_count, i => i + 1)
   for percent in [25, 30, 35, 40, 45] {
     cuts = [cut_of(percent), cut_of(percent), cut_of(percent), (4_500, 5_000)]
     selection = object_of(
       cuts.map(((low, high)) => "\{\"at_least\":{decimal(low)},\"below\":{decimal(high)}}")
     )
-    new_plan = `{"title":"Flux","group":"diffuse","description":"All runs",`
-      + "\"selection\":{selection},\"runs\":{runs}}"
-    version = json.decode<Version>(send(ann, "POST", "/plans", new_plan))
-    approve(ann, rae, version)
+    version = approved_plan(ann, rae, selection)
     total = json.decode<Counts>(act(ann, version, "unblind")).total
     in_samples = samples.sum(events => events.count(event => {
       [0, 1, 2, 3].all(i => cuts[i].0 <= event[i] < cuts[i].1)
@@ -59,6 +80,15 @@ fn main() {
 
     check(total == in_samples * run_count / samples.size, "the total is wrong")
   }
+
+  // These select about 1.1, 5 and 100 million events.
+  times = [110, 500, 9_999].map(high => {
+    selection = "\{\"track_score\":\{\"below\":{decimal(high)}}}"
+    time_to_refuse(ann, approved_plan(ann, rae, selection))
+  })
+
+  Console.print("The refusals took {times}")
+  check(times.all(one => times.all(other => one < other * 2)), "a refusal's time tells its count")
 
   _ = exec.stop(server, :term, 10s)
 }
