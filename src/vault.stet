@@ -56,6 +56,9 @@ pub fn Vault.open(self, selection: Selection, runs: Set<RunNumber>, limit: Size)
 
   claim (result is none) == (@counts(selection, runs).sum() > limit)
 
+  // It reads every run, or the time that a refusal takes would tell how soon it met the limit.
+  claim Recordings.expose.calls.size >= runs.size
+
   var counted: Counted = Map(), total = 0
   numbers = runs.keys()
   for done, run in numbers {
