@@ -28,9 +28,9 @@ fn is_ordered(at_least: Value?, below: Value?) -> Bool {
 }
 
 fn Cut.passes(self, value: Value) -> Bool {
-  if @at_least is some(low) and value < low { return false }
-  if @below is some(high) and value >= high { return false }
-  true
+  is_under = @at_least is some(low) and value < low
+  is_over = @below is some(high) and value >= high
+  not (is_under | is_over)
 }
 
 // The lowest value that isn't negative, and isn't under either cut.
@@ -48,10 +48,11 @@ pub data Selection is Json {
 pub fn Selection.selects(self, event: Event) -> Bool {
   claim result == meets_every_cut(event, self)
 
+  // Stopping at the first cut to fail is slower, by a time that hangs on the events.
   @energy_gev.passes(event.energy_gev)
-    and @zenith_deg.passes(event.zenith_deg)
-    and @charge_pe.passes(event.charge_pe)
-    and @track_score.passes(event.track_score)
+    & @zenith_deg.passes(event.zenith_deg)
+    & @charge_pe.passes(event.charge_pe)
+    & @track_score.passes(event.track_score)
 }
 
 // Whether some valid event would pass both. If any would, so would the one with the lowest values

@@ -59,20 +59,29 @@ pub fn Vault.open(self, selection: Selection, runs: Set<RunNumber>, limit: Size)
   // It reads every run, or the time that a refusal takes would tell how soon it met the limit.
   claim Recordings.expose.calls.size >= runs.size
 
-  var counted: Counted = Map(), total = 0
+  var total = 0
   numbers = runs.keys()
   for done, run in numbers {
-    invariant total == numbers[..done].sum(each => @count(selection, each)) and total <= limit
+    invariant total == numbers[..done].sum(each => @count(selection, each))
+
+    total += @read(run, events => events.count(event => selection.selects(event)))
+  }
+
+  if total > limit { return none }
+
+  var counted: Counted = Map()
+  for done, run in numbers {
     invariant counted.keys() == numbers[..done]
 
-    picked = @runs.expose().read(run, events => events.filter(event => selection.selects(event)))
-      else panic("a version only names runs that are loaded, and none is ever removed")
-    total += picked.size
-    if total > limit { return none }
-    counted[run] = picked
+    counted[run] = @read(run, events => events.filter(event => selection.selects(event)))
   }
 
   counted
+}
+
+fn Vault.read<R: Owned>(self, run: RunNumber, reader: fn(Events) -> R) -> R {
+  @runs.expose().read(run, reader)
+    else panic("a version only names runs that are loaded, and none is ever removed")
 }
 
 // For `State.rules`. Returns whether every run is as it was, apart from new ones that `may_add`.
