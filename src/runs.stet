@@ -2,7 +2,6 @@
 import error
 import json { Json }
 import server/http { Created, Reply, Request, Response, SignedIn, Staff }
-import server/rules
 import server/verbs { Verbs }
 import ./access
 import ./paging { Listing, Wanted }
@@ -32,13 +31,9 @@ fn list(caller: SignedIn<Text>, request: Request, wanted: Wanted) -> Listing<Run
 type Source = detector
 data Recording is Json { source: Source, events: Events }
 
-fn load(caller: Staff<Text>, request: Request, run: RunNumber, recording: Recording) -> Response {
-  // The store would keep a hash of the body with a key, and so tell a repeat if its events match.
-  database.write(
-    request,
-    rules.staff(caller).ignore_idempotency_key(),
-    (state, tx) => answer_upload(edit state, run, recording.events, tx.now),
-  )
+fn load(caller: Staff<Text>, run: RunNumber, recording: Recording) -> Response {
+  // `write` would keep a hash of the body with an idempotency key, and so confirm a guess at it.
+  database.change(caller, (state, tx) => answer_upload(edit state, run, recording.events, tx.now))
 }
 
 // blindness.stet proves that this gives away nothing about the events, so use them nowhere else.
