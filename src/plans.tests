@@ -32,6 +32,26 @@ test "a plan has at most 1,000 versions" {
   }
 }
 
+test "a person writes at most 2,000 versions in all, which doesn't stop a co-author" {
+  var state = with_ann()
+  for id in ["p", "q", "r", "s"] {
+    start(edit state, id)
+    for _ in 2..=500 {
+      _ = add_version(edit state, id, proposal, "ann", Moment.epoch())
+    }
+  }
+
+  expect start(edit state, "one more") fails error.Error { status: 409, .. }
+  expect add_version(edit state, "p", proposal, "ann", Moment.epoch()) fails error.Error {
+    status: 409,
+    ..,
+  }
+
+  state.people.put("bo", Person { name: "bo", reviews: Set(), is_active: true })
+  _ = state.plans.update("p", row => row.authors.push("bo"))
+  expect add_version(edit state, "p", proposal, "bo", Moment.epoch()) == 501
+}
+
 // Saved data can have a result with no label, though the same version would earn one today.
 test "a label that's earned now doesn't reach back to a saved result" {
   var state = with_ann()
