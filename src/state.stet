@@ -31,7 +31,7 @@ pub PlanIndexes is store.Indexes<Text, Plan> {
   fn add_keys(edit self, _id: Text, row: Plan) { @founder.add(row.founder) }
 }
 
-pub data VersionIndexes { permitted_run: store.Index<RunNumber> }
+pub data VersionIndexes { permitted_run: store.Index<RunNumber>, writer: store.Index<Text> }
 
 pub VersionIndexes is store.Indexes<VersionKey, Version> {
   fn add_keys(edit self, _key: VersionKey, row: Version) {
@@ -41,6 +41,11 @@ pub VersionIndexes is store.Indexes<VersionKey, Version> {
           or (row.stage is :approved | :unblinded and row.proposal.runs.has(run)))
     }
 
+    claim every id: Text {
+      @writer.has(id) == ((old @writer).has(id) or row.history.first()?.by == id)
+    }
+
+    if row.history.first() is some(first) { @writer.add(first.by) }
     if row.stage is :approved | :unblinded {
       for run in row.proposal.runs { @permitted_run.add(run) }
     }
@@ -146,6 +151,14 @@ pub State is saved_state.Stored {
       }),
     )
     proved require kept_proposal
+
+    kept_quota = tx.keeps_rule(
+      "nobody writes more than 2,000 versions",
+      versions.all_changes(before.versions, (_, old_version, _) => {
+        old_version is not none or versions.count_by(it => it.writer, tx.user_id) <= 2_000
+      }),
+    )
+    proved require kept_quota
 
     kept_steps = tx.keeps_rule(
       "a version takes each step in order, when the right person says so",

@@ -106,6 +106,30 @@ test "a version's selection and runs never change" {
   expect not is_allowed(with_draft(), "ann", state => state.versions.remove(key))
 }
 
+fn revise(edit state: State, id: Str, by: Str) {
+  _ = state.plans.update(id, row => row.latest += 1)
+  version = Version(state.version(key).proposal, by, Moment.epoch())
+  state.versions.put((id, state.plan(id).latest), version)
+}
+
+test "nobody writes more than 2,000 versions" {
+  var before = with_draft()
+  for id in ["q", "r"] {
+    before.plans.put(id, before.plan("p"))
+    for _ in 0..999 { revise(edit before, id, "ann") }
+  }
+
+  expect is_allowed(before, "ann", state => revise(edit state, "p", "ann"))
+  revise(edit before, "p", "ann")
+  expect not is_allowed(before, "ann", state => revise(edit state, "p", "ann"))
+
+  // Older data may have more, and those can still move on.
+  revise(edit before, "p", "ann")
+  expect is_allowed(before, "ann", state => {
+    _ = state.versions.update(("p", 3), row => row.advance(:in_review, "ann", Moment.epoch()))
+  })
+}
+
 const later = Moment.epoch() + 1h
 
 fn with_stage(stage: Stage, comments_close: Moment? = none) -> State {
