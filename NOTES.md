@@ -41,6 +41,7 @@
   submitted stays so, whatever its authors see while it waits. Starting the server compares nothing.
 - An approved version that selects over a million events is refused when it's unblinded, and has to be
   revised. That refusal isn't recorded as a look, and leaves its permit `unused`.
-- A person may start 1,000 plans, and make 100 comments on each version. A plan may have 1,000
-  versions, and 500 authors and invitations together. A title has up to 200 bytes, a group's name 60,
-  and any other text 10,000.
+- A person may start 1,000 plans, write 2,000 versions in all, and make 100 comments on each version.
+  Settling an objection counts as a comment, but is allowed past that limit.
+- A plan may have 1,000 versions, and 500 authors and invitations together. A title has up to 200
+  bytes, a group's name 60, and any other text 10,000.

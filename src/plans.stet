@@ -13,6 +13,9 @@ import ./views { PlanView, VersionView }
 
 const max_plans_per_founder = 1_000
 
+// Versions stay in memory for good, and the largest takes 450 KB.
+const max_versions_per_writer = 2_000
+
 pub fn add_routes(edit router: http.Router<Text>) {
   router.read("GET /plans", list)
   router.read("GET /plans/:id", show)
@@ -103,6 +106,7 @@ pub fn start_plan(
     fail error.conflict("you have started too many plans", code: "too_many_plans")
   }
 
+  check_has_version_to_spare(state, by)
   check_runs_are_loaded(state, proposal)
   state.plans.insert(id, Plan { title, group, founder: by, authors: [by], latest: 1 })
   state.versions.insert((id, 1), Version(proposal, by, now))
@@ -124,11 +128,18 @@ pub fn add_version(
   row = access.as_author(state, id, by)
   number = VersionNumber.of(row.latest + 1)
     else fail error.conflict("the plan has too many versions", code: "too_many_versions")
+  check_has_version_to_spare(state, by)
   check_runs_are_loaded(state, proposal)
   state.plans.put(id, Plan { ..row, latest: number })
   state.versions.insert((id, number), Version(proposal, by, now))
   looking.compare_with_seen(edit state, id)
   number
+}
+
+fn check_has_version_to_spare(state: State, by: Str) {
+  if state.versions.count_by(it => it.writer, by) >= max_versions_per_writer {
+    fail error.conflict("you have written too many versions", code: "too_many_versions")
+  }
 }
 
 // Otherwise a plan could be approved for a run whose events were still to be decided.
