@@ -32,8 +32,8 @@ claim never uses Vault.open except [unblinding.unblind]
 // A result's copies of them are read only to be counted.
 claim never uses Copies.expose except [Results.counts_for, Results.only_gained]
 
-// Counts leave by just these routes, so no list, permit or draft can show one. Nor can a route
-// unblind or look in a copy of the state, whose record of that would be thrown away.
+// Counts leave by just these routes, so no list, permit or draft can show one. Nor can another
+// route unblind or look in a copy of the state, whose record of that would be thrown away.
 claim never uses Results.counts_for except [unblinding.result_for]
 
 claim never uses unblinding.result_for except [answer_unblinding, answer_look, answer_result]

@@ -6,7 +6,7 @@ import server/http { Request, Response, SignedIn }
 import server/verbs { Verbs }
 import ./access
 import ./looking
-import ./plan { Prose, VersionKey, VersionNumber }
+import ./plan { Prose, Stage, VersionKey, VersionNumber }
 import ./state { database, State }
 import ./views
 
@@ -64,6 +64,10 @@ fn post_review(
 ) -> Response {
   period = settings.Given<CommentPeriod>.get()
   database.write(request, caller, (state, tx) => {
+    claim if succeeds and state.versions.row((id, number)) is some(version) {
+      version.stage == if review.verdict is :pass { Stage.in_comment } else { Stage.rejected }
+    }
+
     record_review(edit state, (id, number), review, period, tx.user_id, tx.now)
     http.json_of(200, views.version(state, (id, number)))
   })

@@ -33,7 +33,11 @@ data Recording is Json { source: Source, events: Events }
 
 fn load(caller: Staff<Text>, run: RunNumber, recording: Recording) -> Response {
   // `write` would keep a hash of the body with an idempotency key, and so confirm a guess at it.
-  database.change(caller, (state, tx) => answer_upload(edit state, run, recording.events, tx.now))
+  database.change(caller, (state, tx) => {
+    claim if succeeds { state.vault.events_of(run) == recording.events }
+
+    answer_upload(edit state, run, recording.events, tx.now)
+  })
 }
 
 // blindness.stet proves that this gives away nothing about the events, so use them nowhere else.

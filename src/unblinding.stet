@@ -35,11 +35,11 @@ fn post_unblinding(
   id: Str,
   number: VersionNumber,
 ) -> Response {
-  database.write(
-    request,
-    caller,
-    (state, tx) => answer_unblinding(edit state, tx, caller, (id, number)),
-  )
+  database.write(request, caller, (state, tx) => {
+    claim if succeeds { state.results.looks.row((caller.id, id, number)) is not none }
+
+    answer_unblinding(edit state, tx, caller, (id, number))
+  })
 }
 
 spec fn may_unblind(state: State, key: VersionKey, by: Str) -> Bool {
@@ -108,7 +108,11 @@ pub fn unblind(edit state: State, key: VersionKey, by: Str, now: Moment) {
 fn post_look(caller: SignedIn<Text>, request: Request, id: Str, number: VersionNumber) -> Response {
   // A second look changes nothing, and keeping its long reply for each key would fill memory.
   actor = rules.caller(caller).ignore_idempotency_key()
-  database.write(request, actor, (state, tx) => answer_look(edit state, tx, caller, (id, number)))
+  database.write(request, actor, (state, tx) => {
+    claim if succeeds { state.results.looks.row((caller.id, id, number)) is not none }
+
+    answer_look(edit state, tx, caller, (id, number))
+  })
 }
 
 pub fn answer_look(edit state: State, tx: Tx, caller: SignedIn<Text>, key: VersionKey) -> Response {
