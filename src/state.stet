@@ -144,6 +144,18 @@ pub State is saved_state.Stored {
     )
     proved require kept_team
 
+    kept_ownership = tx.keeps_rule(
+      "only its authors change a plan, and joining them takes an invitation",
+      plans.all_changes(before.plans, (_, old_plan, new_plan) => {
+        row = new_plan else return false
+        if not (before.is_collaborator(tx.user_id) and row.authors.has(tx.user_id)) { return false }
+        was = old_plan else return true
+        was.authors.has(tx.user_id)
+          or (was.invitations.get(tx.user_id) is some(host) and before.is_collaborator(host))
+      }),
+    )
+    proved require kept_ownership
+
     kept_proposal = tx.keeps_rule(
       "a version's selection and runs never change",
       versions.all_changes(before.versions, (_, old_version, new_version) => {

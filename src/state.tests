@@ -49,7 +49,7 @@ test "only the admin loads a run, and it never changes" {
 
 const key: VersionKey = ("p", 1)
 
-// Ann has a draft for run 1, in the group that Rae reviews for.
+// Ann has a draft for run 1, in the group that Rae reviews for, and has invited Rae to join it.
 fn with_draft() -> State {
   var state = State {}
   admit(edit state, "ann")
@@ -67,6 +67,7 @@ fn with_draft() -> State {
     founder: "ann",
     authors: ["ann"],
     latest: 1,
+    invitations: Map.of_pairs([("rae", "ann")]),
   })
 
   state.versions.put(key, Version(proposal, "ann", Moment.epoch()))
@@ -94,6 +95,19 @@ test "a plan keeps its working group and its authors" {
   expect not may_edit_plan(with_draft(), "ann", row => row.group = "sources")
   expect not may_edit_plan(with_draft(), "ann", row => row.authors = ["rae"])
   expect not is_allowed(with_draft(), "ann", state => state.plans.remove("p"))
+}
+
+test "only its authors change a plan, and joining them takes an invitation" {
+  var before = with_draft()
+  admit(edit before, "bo")
+  expect may_edit_plan(before, "ann", row => row.invitations["bo"] = "ann")
+  expect not may_edit_plan(before, each("bo", "rae"), row => row.invitations["bo"] = "ann")
+  expect not may_edit_plan(before, "bo", row => row.latest = 2)
+  expect not may_edit_plan(before, "bo", row => row.authors.push("bo"))
+
+  _ = before.people.update("ann", person => person.is_active = false)
+  expect not may_edit_plan(before, "ann", row => row.latest = 2)
+  expect not may_edit_plan(before, "rae", row => row.authors.push("rae"))
 }
 
 test "a version's selection and runs never change" {
