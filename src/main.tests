@@ -739,6 +739,8 @@ test "whatever fails, counts are never given out without the record, and a retry
     ann = lab.ann.with_header("idempotency-key", "once")
     reply = simulate(() => ann.post("{paths.version}/unblind", ""))
 
+    // A write that was cut off, or whose reply was unsure, may still be saving.
+    if reply.end is not :status(201) { wait(30s) }
     is_opened = lab.rae.get("/runs/1/permits").text_at("items.0.status") == "opened"
     if reply.end is :status(201) { expect is_opened }
     expect lab.rae.get("/people/ann/looks").int_at("items.size") == if is_opened { 1 } else { 0 }
@@ -754,6 +756,8 @@ test "whatever fails, a look that's answered is on record" {
     _ = lab.unblind(lab.ann, paths)
     reply = simulate(() => lab.bo.post("{paths.version}/look", ""))
 
+    // A write that was cut off, or whose reply was unsure, may still be saving.
+    if reply.end is not :status(200) { wait(30s) }
     is_on_record = lab.rae.get("/people/bo/looks").int_at("items.size") == 1
     if reply.body.contains("total") { expect is_on_record }
     expect lab.bo.get("{paths.version}/result").status() == if is_on_record { 200 } else { 403 }
