@@ -1,5 +1,19 @@
 # Notes
 
+## Open questions about the spec
+
+1. **Should a refusal for selecting over a million events count as a look?** Today it doesn't. The
+   authors learn that much about the real events, yet their tighter revision isn't labeled, and the
+   permit never says `opened`. The alternative is to record it as if it were a result.
+2. **Should a first version be compared again as it's unblinded?** Today only a revision is. So an
+   analyst can submit several variants as separate plans, and use one's count to choose which to
+   unblind next, and none is labeled. Comparing them would also label plans that really were frozen.
+3. **Should a comment period stop while the service is down?** Today it runs on, so an outage can use
+   up the time to object, and only a revision gives a new period. Or a reviewer could extend it.
+4. **Should an admin be able to reset a password, or remove another admin?** Today they can't. Someone
+   who loses their password needs a new account, which has no record of what they've seen. But a reset
+   would let the admin, who knows the events, act as any member.
+
 ## Rules that must always hold
 
 1. Hidden events affect no answer, except an approved version's counts and its refusal for selecting
@@ -17,6 +31,7 @@
    upload would accept could pass both selections.
 8. A released result keeps the label that it had.
 9. A plan's permits, and a run's, list every approval for it and nothing else, and say which were used.
+10. Only its authors change a plan, and joining them takes an invitation.
 
 ## Other rules that a user would notice
 
@@ -33,7 +48,8 @@
 - A comment period keeps the length that it began with. Objections close when it ends, and other
   comments when the version is approved.
 - Someone can join a plan only while its latest version is a draft, and while whoever invited them is
-  still a member. Nobody can leave one. What a dismissed author saw still counts.
+  still a member. Nobody can leave one. What a dismissed author saw still counts. Joining isn't a look
+  at the plan's earlier results.
 - The label covers the version that earned it and every later one, but not an earlier result. It
   doesn't stop a plan from being approved.
 - A plan is compared with what its authors have seen as it's written, revised, joined or submitted,

@@ -83,18 +83,19 @@ An event has the four values in the example, each with up to four decimal places
 on any of them, by `at_least`, `below` or both.
 
 A run has up to 10,000 events, a plan up to 10,000 runs, and a result up to a million events. Events
-are kept in memory. With all three at their limits, the server took 3.4 GB, unblinded in half a second,
-and restarted in 7 seconds. The gate leaves out the script that tries this, since it needs 8 GB:
+are kept in memory. With all three at their limits, the server took 3.7 GB and restarted in 5 seconds.
+Unblinding took 0.9 seconds, during which other writes wait, and it's stopped after 10. One member's
+versions can take up to 900 MB more. The gate leaves out the script that fills every run:
 
     stet build
     PROGRAM=tmp/main DATA=$(mktemp -d) PORT=8099 URL=http://127.0.0.1:8099 stet run slow/full_runs.stet
 
 ## What's proved, and what's only tested
 
-The proofs trust the server library's store and sign-in, and say nothing of a request that panics. One
-about a reply's fields stops before they're written as JSON, which is only tested. Those marked † start
-from an empty store, and show that every change keeps them true. Nothing checks them on data that an
-older build saved.
+The proofs trust the server library's store and sign-in, and say nothing of a request that panics, or
+runs out of time or memory. One about a reply's fields stops before they're written as JSON, which is
+only tested. Those marked † start from an empty store, and show that every change keeps them true.
+Nothing checks them on data that an older build saved.
 
 **Hidden events**
 
@@ -105,14 +106,20 @@ older build saved.
   src/blindness.stet proves that in two worlds whose events differ in any other way, each sends the same
   reply or refusal, and saves the same in every other table.
 - That proof starts at the one function that each handler calls. A test covers the rest, by comparing
-  the whole server's replies in two such worlds, on every route but `look`. Neither covers how long a
-  reply takes, or how full the server is.
+  the whole server's replies in two such worlds, on every route but `look`. Another shows that
+  repeating an upload's idempotency key confirms no guess.
+- An unblinding reads as many runs as it names, even if it's refused for selecting too many. That the
+  refusal then takes about as long whatever the count is only tested, in slow/. Its time still tells
+  roughly how large the runs are. Nothing else covers timing, or how full the server is.
 
 **Approval**
 
-- No route can skip a step. Approval comes after a review, after the closing time that the review set,
-  and with no objection standing. Each is by someone who then reviews for the plan's working group, and
-  isn't one of its authors. That the period's length is `COMMENT_PERIOD` is only tested.
+- No route can skip a step. Approval comes after a review whose verdict was `pass`, after the closing
+  time that the review set, and with no objection standing. Each is by someone who then reviews for the
+  plan's working group, and isn't one of its authors. That the period's length is `COMMENT_PERIOD` is
+  only tested.
+- Only an author who is still a member can revise a plan or invite someone, and joining takes a
+  member's invitation. That a version is saved with the cuts and runs that were sent is only tested.
 - A member's objection to the latest version is accepted while its period is open, if they have a
   comment to spare, and is recorded as theirs. It stands, and holds up approval, until a comment
   settles it.† Only they or a reviewer can do that.
@@ -142,7 +149,7 @@ older build saved.
 - A version and its result show the label just if that version or an earlier one earned it. A plan
   shows it if any version did.† No version loses it, and no released result gains it.†
 
-Also only tested: that other valid requests succeed, the limits other than a result's, who may read
-and comment, what a repeated idempotency key gets, and what happens in a race, a crash or a power loss.
-Two tests compare counts, labels and permits with plain models. Nothing can know what people tell each
-other outside the service.
+Also only tested: that other valid requests succeed, the limits other than on a result's events and a
+person's versions, who may read and comment, what a repeated idempotency key gets, and what happens in
+a race, a crash or a power loss. Two tests compare counts, labels and permits with plain models.
+Nothing can know what people tell each other outside the service.

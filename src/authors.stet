@@ -1,5 +1,5 @@
 // Adding authors to a plan. It takes both an invitation and their consent, since an author is held
-// to have seen the plan's results, and can't review it. Nobody is ever taken off a plan.
+// to have seen the plan's later results, and can't review it. Nobody is ever taken off a plan.
 import error
 import server/http { Request, Response, SignedIn }
 import server/rules
