@@ -7,7 +7,8 @@ import web
 
 data Session is Json { token: Text }
 pub data Version is Json { plan: Text, version: Int, changed_after_looking: Bool }
-pub data Counts is Json { total: Int }
+pub data RunCount is Json { run: Int, count: Int }
+pub data Counts is Json { changed_after_looking: Bool, total: Int, runs: List<RunCount> }
 
 pub fn check(holds: Bool, what: Literal) {
   if not holds { panic(what) }
@@ -43,6 +44,10 @@ pub fn sign_in(path: Url, name: Str) -> web.Client {
 pub fn send(client: web.Client, method: Str, path: Url, body: Str) -> Text {
   request = web.Request { method, body: :bytes("application/json", body) }
   client.request(path, request).body.utf8_lossy()
+}
+
+pub fn get(client: web.Client, path: Url) -> Text {
+  client.request(path, web.Request {}).body.utf8_lossy()
 }
 
 pub fn act(client: web.Client, on: Version, action: Str, body: Str = "") -> Text {

@@ -1,0 +1,54 @@
+// Starts the built server on the data in old_data/, which was saved by the last build whose results
+// kept copies of their events. old_replies.txt has what that build then answered, as a person, a
+// path and a body on each line.
+//
+// Runs 1 and 2 have events of 50, 900 and 2537.1234 GeV, and runs 100 to 200 have 10,000 events.
+// - Ann had "at least 1000", "at least 500" and "at least 100" approved on run 1, and unblinded the
+//   first two, for unlabeled totals of 1 and 2. Rae looked at the first.
+// - Ann then wrote and unblinded a labeled plan on runs 1, 2 and 100.
+// - Bob had a plan with no cuts approved on runs 100 to 200, and was refused its counts.
+import exec
+import gzip
+import io
+import json
+import web
+import ./harness { Counts, Version, act, check, get, sign_in, start }
+
+const old_data = embed "old_data/"
+const old_replies: Str = embed "old_replies.txt"
+
+fn unblind(author: web.Client, plan: Str) -> Counts {
+  version = Version { plan, version: 1, changed_after_looking: false }
+  json.decode<Counts>(act(author, version, "unblind"))
+}
+
+// Compares the replies for the paths that end with `ending`.
+fn check_as_before(ann: web.Client, rae: web.Client, ending: Str = "") {
+  for line in old_replies.lines() {
+    [name, path, body] = line.words().list() else panic("a line has three words")
+    if not path.ends_with(ending) { continue }
+    reader = if name == "ann" { ann } else { rae }
+    url = Url.inside("/", path) else panic("a path starts with a slash")
+    check(get(reader, url) == body, "a reply has changed")
+  }
+}
+
+fn main() {
+  io.make_folders("data")
+  for (name, packed) in old_data {
+    io.save("data/{name.trim_suffix(".gz")}", gzip.decompress(packed, max_output: 20_000_000))
+  }
+
+  var server = start()
+  (ann, bob, rae) = (sign_in("/login", "ann"), sign_in("/login", "bob"), sign_in("/login", "rae"))
+  check_as_before(ann, rae)
+
+  by_bob = unblind(bob, "0664852422a47007f35e52dc608d16d5")
+  check(by_bob.total == 1_010_000 and not by_bob.changed_after_looking, "Bob's result is wrong")
+
+  // The data now has results from both builds.
+  _ = exec.stop(server, :kill, 0s)
+  server = start()
+  check_as_before(ann, rae, "/result")
+  _ = exec.stop(server, :term, 10s)
+}
