@@ -22,8 +22,8 @@ pub spec fn look_alike(one: State, other: State) -> Bool {
     and one.results.looks_like(other.results)
 }
 
-// Whether this version would get the same counts in both worlds, or be over the limit in both. This
-// asks nothing unless it's approved, hasn't been replaced, and is by this member.
+// Whether this version would get the same counts in both worlds. This asks nothing unless it's
+// approved, hasn't been replaced, and is by this member.
 pub spec fn count_alike(one: State, other: State, key: VersionKey, by: Str) -> Bool {
   version = one.versions.row(key) else return true
   if not (one.is_latest_at(key, :approved) and access.may_act_as_author(one, key.0, by)) {
@@ -32,7 +32,7 @@ pub spec fn count_alike(one: State, other: State, key: VersionKey, by: Str) -> B
 
   here = one.vault.counts(version.proposal.selection, version.proposal.runs)
   there = other.vault.counts(version.proposal.selection, version.proposal.runs)
-  here == there or (here.sum() > 1_000_000 and there.sum() > 1_000_000)
+  here == there
 }
 
 type Outcome<T> = replied(T) | refused(error.Error)
@@ -82,6 +82,22 @@ pub fn unblinding_tells_only_counts(
   prove one.results.looks_like(other.results)
   prove identical(here, there)
   proof_only(identical(here, there) and look_alike(one, other))
+}
+
+// A refusal puts nobody on record, so it's the same even in worlds whose counts would differ.
+pub fn refusing_to_unblind_tells_nothing(
+  edit one: State,
+  edit other: State,
+  tx: Tx,
+  caller: SignedIn<Text>,
+  key: VersionKey,
+) -> ProofOnly<Bool> fails nothing {
+  proved require look_alike(one, other) and tx.user_id == caller.id
+  claim result
+
+  here = outcome(() => answer_unblinding(edit one, tx, caller, key))
+  there = outcome(() => answer_unblinding(edit other, tx, caller, key))
+  proof_only(here is :replied(_) or identical(here, there))
 }
 
 pub fn looking_tells_only_counts(

@@ -43,10 +43,7 @@ fn post_unblinding(
 }
 
 spec fn may_unblind(state: State, key: VersionKey, by: Str) -> Bool {
-  access.may_act_as_author(state, key.0, by)
-    and state.is_latest_at(key, :approved)
-    and state.versions.row(key)?.proposal is some(proposal)
-    and state.vault.counts(proposal.selection, proposal.runs).sum() <= 1_000_000
+  access.may_act_as_author(state, key.0, by) and state.is_latest_at(key, :approved)
 }
 
 pub fn answer_unblinding(
