@@ -2,22 +2,19 @@
 
 ## Open questions about the spec
 
-1. **Should a refusal for selecting over a million events count as a look?** Today it doesn't. The
-   authors learn that much about the real events, yet their tighter revision isn't labeled, and the
-   permit never says `opened`. The alternative is to record it as if it were a result.
-2. **Should a first version be compared again as it's unblinded?** Today only a revision is. So an
+1. **Should a first version be compared again as it's unblinded?** Today only a revision is. So an
    analyst can submit several variants as separate plans, and use one's count to choose which to
    unblind next, and none is labeled. Comparing them would also label plans that really were frozen.
-3. **Should a comment period stop while the service is down?** Today it runs on, so an outage can use
+2. **Should a comment period stop while the service is down?** Today it runs on, so an outage can use
    up the time to object, and only a revision gives a new period. Or a reviewer could extend it.
-4. **Should an admin be able to reset a password, or remove another admin?** Today they can't. Someone
+3. **Should an admin be able to reset a password, or remove another admin?** Today they can't. Someone
    who loses their password needs a new account, which has no record of what they've seen. But a reset
    would let the admin, who knows the events, act as any member.
 
 ## Rules that must always hold
 
-1. Hidden events affect no answer, except an approved version's counts and its refusal for selecting
-   too many. An event is still hidden after it has been counted.
+1. Hidden events affect no answer, except an approved version's counts, which go only to someone on
+   record as having seen them. An event is still hidden after it has been counted.
 2. A plan is approved only after its working group's review and a full comment period, with no
    objection standing, and never by one of its authors.
 3. What runs is exactly the selection that was approved, on exactly the runs that were approved, and
@@ -29,7 +26,7 @@
 7. A plan earns the label only when its latest version could select an event that an author has seen:
    it shares a run with a result that an author is on record as having seen, and some event that an
    upload would accept could pass both selections.
-8. A released result keeps the label that it had.
+8. A released result keeps its counts and its label, through an upgrade too.
 9. A plan's permits, and a run's, list every approval for it and nothing else, and say which were used.
 10. Only its authors change a plan, and joining them takes an invitation.
 
@@ -55,8 +52,6 @@
 - A plan is compared with what its authors have seen as it's written, revised, joined or submitted,
   and a revision once more as it's unblinded. So a first version that was unlabeled when it was
   submitted stays so, whatever its authors see while it waits. Starting the server compares nothing.
-- An approved version that selects over a million events is refused when it's unblinded, and has to be
-  revised. That refusal isn't recorded as a look, and leaves its permit `unused`.
 - A person may start 1,000 plans, write 2,000 versions in all, and make 100 comments on each version.
   Settling an objection counts as a comment, but is allowed past that limit.
 - A plan may have 1,000 versions, and 500 authors and invitations together. A title has up to 200

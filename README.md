@@ -20,7 +20,8 @@ share no event.
 
 `COMMENT_PERIOD` is from a second to a year, and is `14d` if it isn't set. `HOST` and `PORT` say where
 to listen (127.0.0.1:8080), and `DATA` is the folder for the data (`data`). That folder holds the hidden
-events unencrypted, so keep analysts away from it and from its backups.
+events unencrypted, so keep analysts away from it and from its backups. Builds whose results kept copies
+of their events can't open data that this one has saved, so take a backup before you upgrade from one.
 
 In another shell, this takes one plan from start to finish:
 
@@ -82,10 +83,10 @@ the first reply. Uploading a run, inviting and looking ignore that header, and a
 An event has the four values in the example, each with up to four decimal places. A selection may cut
 on any of them, by `at_least`, `below` or both.
 
-A run has up to 10,000 events, a plan up to 10,000 runs, and a result up to a million events. Events
-are kept in memory. With all three at their limits, the server took 3.7 GB and restarted in 5 seconds.
-Unblinding took 0.9 seconds, during which other writes wait, and it's stopped after 10. One member's
-versions can take up to 900 MB more. The gate leaves out the script that fills every run:
+A run has up to 10,000 events, and a plan up to 10,000 runs. A version may select all of them. Events
+are kept in memory. With 10,000 full runs, the server took 3.3 GB and restarted in 5 seconds.
+Unblinding them all took 0.3 seconds, during which other writes wait, and it's stopped after 10. One
+member's versions can take up to 900 MB more. The gate leaves out the script that fills every run:
 
     stet build
     PROGRAM=tmp/main DATA=$(mktemp -d) PORT=8099 URL=http://127.0.0.1:8099 stet run slow/full_runs.stet
@@ -99,18 +100,17 @@ Nothing checks them on data that an older build saved.
 
 **Hidden events**
 
-- Only four routes can reach a run's events, or a result's copies of them: uploading a run, `unblind`,
+- Only four routes can reach a run's events, or a result's counts: uploading a run, `unblind`,
   `look` and `result`. Apart from those, the store only checks that none has changed. The compiler
   checks this of every route, as long as src/hidden.stet gets no new way to read them.
-- Those four tell nothing of them but an approved version's counts, or that it selects too many.
-  src/blindness.stet proves that in two worlds whose events differ in any other way, each sends the same
-  reply or refusal, and saves the same in every other table.
+- Those four tell nothing of them but an approved version's counts. src/blindness.stet proves that in
+  two worlds whose events differ in any other way, each sends the same reply or refusal, and saves the
+  same in every other table. A refusal to unblind is the same even if the counts would differ.
 - That proof starts at the one function that each handler calls. A test covers the rest, by comparing
   the whole server's replies in two such worlds, on every route but `look`. Another shows that
   repeating an upload's idempotency key confirms no guess.
-- An unblinding reads as many runs as it names, even if it's refused for selecting too many. That the
-  refusal then takes about as long whatever the count is only tested, in slow/. Its time still tells
-  roughly how large the runs are. Nothing else covers timing, or how full the server is.
+- An unblinding reads as many runs as it names. Its time still tells roughly how large the runs are.
+  Nothing else covers timing, or how full the server is.
 
 **Approval**
 
@@ -127,9 +127,11 @@ Nothing checks them on data that an older build saved.
 
 **Results and permits**
 
-- A run is saved with the events that were uploaded for it. A result has exactly the events of the
-  approved runs that pass every cut, so none from the practice sample. The count for each run is of
-  those events, and the total is the sum of the counts.
+- A run is saved with the events that were uploaded for it. A result counts exactly the events of each
+  approved run that pass every cut, so none from the practice sample. Its total is the sum of the
+  counts.
+- Upgrading a result that kept its events gives it the same runs and counts. That an older build's data
+  opens, with the same results, labels, looks and permits, is only tested.
 - A route gets a result only for its own caller, and only if they're on record as having seen it.
   Unblinding puts every author on record. Nobody else is put there, except by their own request.
 - A plan's permits are drawn from exactly its approved versions, and a run's from exactly the approved
@@ -149,7 +151,7 @@ Nothing checks them on data that an older build saved.
 - A version and its result show the label just if that version or an earlier one earned it. A plan
   shows it if any version did.† No version loses it, and no released result gains it.†
 
-Also only tested: that other valid requests succeed, the limits other than on a result's events and a
-person's versions, who may read and comment, what a repeated idempotency key gets, and what happens in
+Also only tested: that other valid requests succeed, the limits other than on a person's versions,
+who may read and comment, what a repeated idempotency key gets, and what happens in
 a race, a crash or a power loss. Two tests compare counts, labels and permits with plain models.
 Nothing can know what people tell each other outside the service.

@@ -12,7 +12,7 @@ const events_per_run = 10_000
 const fields: List<Text> = ["energy_gev", "zenith_deg", "charge_pe", "track_score"]
 
 // An event's values, and a cut's ends, are in ten-thousandths.
-fn decimal(value: Int) -> Text { "0.{value.zero_pad(4)}" }
+fn decimal(value: Int) -> Text { "{value / 10_000}.{(value % 10_000).zero_pad(4)}" }
 
 fn object_of(values: [Text]) -> Text {
   "\{{List.filled_by(fields.size, i => "\"{fields[i]}\":{values[i]}").join(",")}}"
@@ -31,21 +31,6 @@ fn approved_plan(author: web.Client, reviewer: web.Client, selection: Str) -> Ve
   version = json.decode<Version>(send(author, "POST", "/plans", new_plan))
   approve(author, reviewer, version)
   version
-}
-
-// The quickest of three tries at a version that selects too many events.
-fn time_to_refuse(author: web.Client, version: Version) -> Duration {
-  var quickest = 1h
-  for _ in 0..3 {
-    began = Clock.monotonic()
-    outcome =
-      author.send("/plans/{version.plan}/versions/1/unblind", web.Request { method: "POST" })
-    quickest = min(quickest, Clock.monotonic() - began)
-    is_refused = outcome is :response(reply) and reply.body.contains("too_many_events")
-    check(is_refused, "over a million events were counted")
-  }
-
-  quickest
 }
 
 fn main() {
@@ -82,13 +67,14 @@ fn main() {
   }
 
   // These select about 1.1, 5 and 100 million events.
-  times = [110, 500, 9_999].map(high => {
-    selection = "\{\"track_score\":\{\"below\":{decimal(high)}}}"
-    time_to_refuse(ann, approved_plan(ann, rae, selection))
-  })
-
-  Console.print("The refusals took {times}")
-  check(times.all(one => times.all(other => one < other * 2)), "a refusal's time tells its count")
+  for high in [110, 500, 10_000] {
+    version = approved_plan(ann, rae, "\{\"track_score\":\{\"below\":{decimal(high)}}}")
+    began = Clock.monotonic()
+    total = json.decode<Counts>(act(ann, version, "unblind")).total
+    Console.print("Counting {total} events took {Clock.monotonic() - began}")
+    in_samples = samples.sum(events => events.count(event => event[3] < high))
+    check(total == in_samples * run_count / samples.size, "the total is wrong")
+  }
 
   _ = exec.stop(server, :term, 10s)
 }

@@ -16,7 +16,7 @@ import ./state { State }
 import ./unblinding { answer_look, answer_result, answer_unblinding }
 import ./vault { RunNumber }
 
-// Whether the worlds differ only in their runs' events, and in which events their results counted.
+// Whether the worlds differ only in their runs' events.
 pub spec fn look_alike(one: State, other: State) -> Bool {
   identical(one, State { ..other, vault: one.vault, results: one.results })
     and one.results.looks_like(other.results)

@@ -61,7 +61,7 @@ spec fn histories_match_stages(state: State) -> Bool {
   }
 }
 
-// Just the unblinded versions have results, and each has what it selects from its own runs.
+// Just the unblinded versions have results, and each counts what it selects from its own runs.
 spec fn results_match_versions(state: State) -> Bool {
   every key: VersionKey {
     if state.versions.row(key) is some(version) and version.stage is :unblinded {

@@ -3,7 +3,6 @@ import ./plan { Proposal, VersionKey }
 import ./results { LookKey }
 import ./selection { Event, meets_every_cut }
 import ./state { State }
-import ./vault { Counted }
 
 // Whether the two have a run in common, and some valid event would pass both selections. That's any
 // value of the type, and not just one that the run holds.
@@ -74,7 +73,7 @@ pub spec fn is_label_final(before: State, after: State, key: VersionKey) -> Bool
 }
 
 // Comparing selections misses no real event. A plan is labeled if it selects one that was counted
-// in a result that an author has seen. `unblind` proves `yields` of each result as it's saved.
+// in a result that an author has seen. `Vault.yields` says which events those are.
 pub proof fn seen_event_earns_label(before: State, after: State, id: Str, key: VersionKey) {
   require is_rightly_labeled(before, after, id)
 
@@ -82,16 +81,16 @@ pub proof fn seen_event_earns_label(before: State, after: State, id: Str, key: V
       and after.versions.row((id, row.latest)) is some(latest)
       and after.versions.row(key) is some(seen)
       and before.results.is_known_to(row.authors, key)
-      and before.results.counted_by(key) is some(counted)
-      and before.vault.yields(seen.proposal.selection, seen.proposal.runs, counted)
-      and selects_any(latest.proposal, counted) {
+      and select_same_event(before, latest.proposal, seen.proposal) {
     row.labeled_from is not none
   }
 }
 
-spec fn selects_any(proposal: Proposal, counted: Counted) -> Bool {
-  any run, events in counted {
-    proposal.runs.has(run) and any event in events { meets_every_cut(event, proposal.selection) }
+spec fn select_same_event(state: State, one: Proposal, other: Proposal) -> Bool {
+  any run in one.runs {
+    other.runs.has(run) and state.vault.events_of(run) is some(events) and any event in events {
+      meets_every_cut(event, one.selection) and meets_every_cut(event, other.selection)
+    }
   }
 }
 

@@ -13,7 +13,7 @@ import ./accounts
 import ./authors
 import ./blindness
 import ./comments
-import ./hidden { Copies, Recordings }
+import ./hidden { Tallies, Recordings }
 import ./people
 import ./permits
 import ./plans
@@ -29,8 +29,8 @@ import ./vault { Vault }
 claim never uses Recordings.expose except [Vault.open, Vault.only_gained]
 claim never uses Vault.open except [unblinding.unblind]
 
-// A result's copies of them are read only to be counted.
-claim never uses Copies.expose except [Results.counts_for, Results.only_gained]
+// A result's counts are read only for someone who is on record as having seen them.
+claim never uses Tallies.expose except [Results.counts_for, Results.only_gained]
 
 // Counts leave by just these routes, so no list, permit or draft can show one. Nor can another
 // route unblind or look in a copy of the state, whose record of that would be thrown away.
@@ -50,7 +50,7 @@ claim never uses Results.only_gained except [state.State.rules]
 // Nothing else fills the vault or makes a result, so none can come from practice events.
 claim never uses Recordings.insert except [runs.answer_upload]
 claim never uses runs.answer_upload except [runs.load]
-claim never uses Copies.insert except [unblinding.unblind]
+claim never uses Tallies.insert except [unblinding.unblind]
 
 fn add_routes(edit router: http.Router<Text>) {
   accounts.add_routes(edit router)

@@ -1,4 +1,5 @@
 import ./state { Person, Run }
+import ./vault { Counted }
 
 const proposal = Proposal { description: "All", selection: Selection {}, runs: Set.of([1]) }
 
@@ -59,7 +60,7 @@ test "a label that's earned now doesn't reach back to a saved result" {
   _ = add_version(edit state, "p", proposal, "ann", Moment.epoch())
   for number in 1..=2 {
     _ = state.versions.update(("p", number), version => version.stage = :unblinded)
-    state.results.release(("p", number), Map.of_pairs([(1, [])]))
+    state.results.release(("p", number), Counted { by_run: Map.of_pairs([(1, 0)]) })
     state.results.record_looks(["ann"], ("p", number), Moment.epoch())
   }
 

@@ -1,10 +1,9 @@
 // What has been released, and who has seen it. The tables are private, so that a result can only be
-// had by someone who is on record as having seen it. Only its counts leave this module, since the
-// events that it counted are still hidden.
+// had by someone who is on record as having seen it.
 import json { Json }
 import server/http { SignedIn }
 import server/store
-import ./hidden { Copies }
+import ./hidden { Tallies }
 import ./plan { VersionKey, VersionNumber }
 import ./vault { Counted, RunNumber }
 
@@ -12,7 +11,7 @@ import ./vault { Counted, RunNumber }
 pub type LookKey = (Text, Text, VersionNumber)
 
 pub type Results {
-  counted: Copies = Copies(),
+  counted: Tallies = Tallies(),
   pub readonly looks: store.Table<LookKey, Moment> = store.Table(),  // when each first saw it
 }
 
@@ -57,10 +56,11 @@ fn add_looks(
 pub data RunCount is Json { run: Int, count: Int }
 
 pub spec fn counts_in(counted: Counted) -> [RunCount] {
-  counted.map((run, events) => RunCount { run, count: events.size })
+  counted.by_run.map((run, count) => RunCount { run, count })
 }
 
-// Whether the two differ only in which events they counted, and not in how many.
+// Whether the two have the same looks and counts. A proof can't tell that two Maps which were
+// built apart are `identical`, so this compares their entries.
 pub spec fn Results.looks_like(self, other: Results) -> Bool {
   identical(self, Results { ..other, counted: @counted }) and every key: VersionKey {
     match (@counted_by(key), other.counted_by(key)) {
@@ -77,12 +77,12 @@ pub fn Results.counts_for(self, caller: SignedIn<Text>, key: VersionKey) -> List
   claim (result is not none)
     == (@looks.row((caller.id, key.0, key.1)) is not none and @counted_by(key) is not none)
   claim if result is some(counts) and @counted_by(key) is some(counted) {
-    is_permutation(counts, counted.map((run, events) => RunCount { run, count: events.size }))
+    is_permutation(counts, counted.by_run.map((run, count) => RunCount { run, count }))
   }
 
   if not @has_seen(caller.id, key) { return none }
   @counted.expose().read(key, counted => {
-    counted.map((run, events) => RunCount { run, count: events.size }).sorted_by(each => each.run)
+    counted.by_run.map((run, count) => RunCount { run, count }).sorted_by(each => each.run)
   })
 }
 

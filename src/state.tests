@@ -1,5 +1,6 @@
 // These tests break each rule in `State.rules` on purpose. The routes never do, so nothing else
 // would notice if a rule were weakened or removed.
+import ./vault { Counted }
 
 // Returns whether the rules let this person make the edit. "keeper" is the admin.
 fn is_allowed(before: State, id: Str, make_edit: fn(edit State)) -> Bool {
@@ -248,9 +249,11 @@ test "approval needs a reviewer, the whole comment period, and no objection" {
   expect not may_edit_version(with_stage(:in_review, Moment.epoch()), "rae", approve)
 }
 
+const no_counts = Counted { by_run: Map() }
+
 fn unblind(edit state: State, by: Str) {
   _ = state.versions.update(key, row => row.advance(:unblinded, by, Moment.epoch()))
-  state.results.release(key, Map.of_pairs([(1, [event])]))
+  state.results.release(key, Counted { by_run: Map.of_pairs([(1, 1)]) })
   state.results.record_looks(["ann"], key, Moment.epoch())
 }
 
@@ -262,13 +265,17 @@ test "a result is saved as an author unblinds an approved version, and never cha
     "ann",
     state => unblind(edit state, "ann"),
   )
-  expect not is_allowed(with_stage(:approved), "ann", state => state.results.release(key, Map()))
+  expect not is_allowed(
+    with_stage(:approved),
+    "ann",
+    state => state.results.release(key, no_counts),
+  )
 
   var before = with_stage(:approved)
   unblind(edit before, "ann")
   expect not is_allowed(before, "ann", state => {
     state.results = Results.new()
-    state.results.release(key, Map())
+    state.results.release(key, no_counts)
     state.results.record_looks(["ann"], key, Moment.epoch())
   })
 }

@@ -15,11 +15,8 @@ import ./results { Results, RunCount }
 import ./state { database, State }
 import ./vault { Vault }
 
-// A result keeps the events that it counted, and they have to fit in one change to the store.
-const max_counted = 1_000_000
-
 pub fn add_routes(edit router: http.Router<Text>) {
-  // The largest plan can take more than the second that a change usually gets.
+  // On a slow machine, the largest plan can take more than the second that a change usually gets.
   router.with(http.Options { cpu: 10s }, group => {
     group.write("POST /plans/:id/versions/:number/unblind", post_unblinding)
   })
@@ -62,14 +59,14 @@ pub fn answer_unblinding(
 
 pub fn unblind(edit state: State, key: VersionKey, by: Str, now: Moment) {
   // Hidden events are read only for an approved version, with its own selection and runs.
-  claim before Vault.open(_, selection, runs, _) {
+  claim before Vault.open(_, selection, runs) {
     (old state).versions.row(key) is some(approved)
       and approved.stage is :approved
       and approved.proposal.selection == selection
       and approved.proposal.runs == runs
   }
 
-  // The result has just the detector's events that this version selects.
+  // The result counts just the detector's events that this version selects.
   claim if succeeds {
     (old state).versions.row(key) is some(approved)
       and state.results.counted_by(key) is some(counted)
@@ -91,8 +88,7 @@ pub fn unblind(edit state: State, key: VersionKey, by: Str, now: Moment) {
   // was frozen before then and has never been changed.
   if key.1 > 1 { looking.compare_with_seen(edit state, key.0) }
 
-  counted = state.vault.open(version.proposal.selection, version.proposal.runs, max_counted)
-    else fail error.conflict("it selects over {max_counted} events", code: "too_many_events")
+  counted = state.vault.open(version.proposal.selection, version.proposal.runs)
   version.advance(:unblinded, by, now)
   state.versions.put(key, version)
   state.results.release(key, counted)
@@ -170,9 +166,9 @@ fn result_for(state: State, key: VersionKey, caller: SignedIn<Text>) -> ResultVi
 
   // It has each run's count once, and its total is of all the events that were counted.
   claim if succeeds and state.results.counted_by(key) is some(counted) {
-    is_permutation(result.runs, counted.map((run, events) => RunCount { run, count: events.size }))
+    is_permutation(result.runs, counted.by_run.map((run, count) => RunCount { run, count }))
       and result.total == result.runs.sum(each => each.count)
-      and result.total == counted.values().sum(events => events.size)
+      and result.total == counted.by_run.values().sum()
   }
 
   runs = state.results.counts_for(caller, key)

@@ -19,20 +19,33 @@ pub fn Vault.seal(edit self, run: RunNumber, take events: Events) { @runs.insert
 
 pub spec fn Vault.events_of(self, run: RunNumber) -> Events? { @runs.row(run) }
 
-// The events that a selection picked from each of its runs.
-pub type Counted = Map<RunNumber, List<Event>>
+// How many events a selection picked from each of its runs.
+pub data Counted { by_run: Map<RunNumber, Size> }
 
-// Whether `counted` has just these runs, and from each just the events that meet the selection.
+pub Counted is store.Row {
+  version = 2
+
+  // The first version kept a copy of each event.
+  fn upgrade(take old: Map<RunNumber, List<Event>>) -> Counted {
+    claim every run: RunNumber { result.by_run.get(run) == old.get(run)?.size }
+
+    var by_run = Map<RunNumber, Size>()
+    for run, events in old { by_run[run] = events.size }
+    Counted { by_run }
+  }
+}
+
+// Whether `counted` has just these runs, and for each the number of events that meet the selection.
 pub spec fn Vault.yields(
   self,
   selection: Selection,
   runs: Set<RunNumber>,
   counted: Counted,
 ) -> Bool {
-  (every run in runs { counted.has(run) }) and every run, picked in counted {
+  (every run in runs { counted.by_run.has(run) }) and every run, count in counted.by_run {
     runs.has(run)
       and @runs.row(run) is some(events)
-      and picked == events.filter(event => meets_every_cut(event, selection))
+      and count == events.count(event => meets_every_cut(event, selection))
   }
 }
 
@@ -46,42 +59,25 @@ pub spec fn Vault.counts(self, selection: Selection, runs: Set<RunNumber>) -> [I
   runs.keys().map(run => @count(selection, run))
 }
 
-// Returns none if the selection picks more than `limit` events in all.
-pub fn Vault.open(self, selection: Selection, runs: Set<RunNumber>, limit: Size) -> Counted? {
-  claim if result is some(counted) { @yields(selection, runs, counted) }
-  claim if result is some(counted) { counted.keys() == runs.keys() }
-  claim if result is some(counted) {
-    counted.values().map(picked => picked.size) == @counts(selection, runs)
-  }
+pub fn Vault.open(self, selection: Selection, runs: Set<RunNumber>) -> Counted {
+  claim @yields(selection, runs, result)
+  claim result.by_run.keys() == runs.keys()
+  claim result.by_run.values() == @counts(selection, runs)
 
-  claim (result is none) == (@counts(selection, runs).sum() > limit)
-
-  // It reads every run, or the time that a refusal takes would tell how soon it met the limit.
+  // It reads every run, so its time can't tell how soon it found something.
   claim Recordings.expose.calls.size >= runs.size
 
-  var total = 0
+  var by_run = Map<RunNumber, Size>()
   numbers = runs.keys()
   for done, run in numbers {
-    invariant total == numbers[..done].sum(each => @count(selection, each))
+    invariant by_run.keys() == numbers[..done]
 
-    total += @read(run, events => events.count(event => selection.selects(event)))
+    by_run[run] = @runs.expose()
+        .read(run, events => events.count(event => selection.selects(event)))
+      else panic("a version only names runs that are loaded, and none is ever removed")
   }
 
-  if total > limit { return none }
-
-  var counted: Counted = Map()
-  for done, run in numbers {
-    invariant counted.keys() == numbers[..done]
-
-    counted[run] = @read(run, events => events.filter(event => selection.selects(event)))
-  }
-
-  counted
-}
-
-fn Vault.read<R: Owned>(self, run: RunNumber, reader: fn(Events) -> R) -> R {
-  @runs.expose().read(run, reader)
-    else panic("a version only names runs that are loaded, and none is ever removed")
+  Counted { by_run }
 }
 
 // For `State.rules`. Returns whether every run is as it was, apart from new ones that `may_add`.

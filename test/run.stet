@@ -1,5 +1,5 @@
 // Takes a plan through the built server at the largest sizes: runs of 10,000 events, a plan of
-// 10,000 runs, and a result of a million events. Tests of behavior are in src/main.tests.
+// 10,000 runs, and a result of over a million events. Tests of behavior are in src/main.tests.
 import exec
 import json
 import unix
@@ -42,26 +42,18 @@ fn main() {
     _ = send(admin, "PUT", "/runs/{run}", if run <= full_runs { full } else { empty })
   }
 
-  // Selecting everything is over the limit, so nothing is released or seen.
-  new_plan = "\{\"title\":\"Flux\",\"group\":\"diffuse\",{proposal(`{}`)}}"
+  new_plan = "\{\"title\":\"Flux\",\"group\":\"diffuse\",{proposal(`{"below":9990}`)}}"
   first = json.decode<Version>(send(ann, "POST", "/plans", new_plan))
   approve(ann, rae, first)
-  outcome = ann.send("/plans/{first.plan}/versions/1/unblind", web.Request { method: "POST" })
-  is_refused = outcome is :response(reply) and reply.body.contains("too_many_events")
-  check(is_refused, "over a million events were counted")
-
-  second = revise(ann, first, `{"below":9900}`)
-  check(not second.changed_after_looking, "a refusal counted as a look")
-  approve(ann, rae, second)
-  counts = act(ann, second, "unblind")
-  check(json.decode<Counts>(counts).total == 9900 * full_runs, "the total is wrong")
+  counts = act(ann, first, "unblind")
+  check(json.decode<Counts>(counts).total == 9990 * full_runs, "the total is wrong")
 
   // The result, and the record of who saw it, are really on the disk.
   _ = exec.stop(server, :kill, 0s)
   server = start()
-  check(act(rae, second, "look") == counts, "the result is lost")
-  check(not revise(ann, second, `{"at_least":9900}`).changed_after_looking, "the label is wrong")
-  check(revise(ann, second, `{"at_least":9899}`).changed_after_looking, "the label is missing")
+  check(act(rae, first, "look") == counts, "the result is lost")
+  check(not revise(ann, first, `{"at_least":9990}`).changed_after_looking, "the label is wrong")
+  check(revise(ann, first, `{"at_least":9989}`).changed_after_looking, "the label is missing")
 
   // On Windows, :term is a kill.
   stopped = exec.stop(server, :term, 10s)
