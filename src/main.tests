@@ -546,7 +546,7 @@ test "a new plan or a new team doesn't escape the label" {
   })
 }
 
-test "looking at another team's result counts, unless the plan was frozen and is never revised" {
+test "looking at another team's result counts against a draft, a revision and a frozen plan" {
   with_quick_server(() => {
     lab = open_lab()
     draft = write_plan(lab.bo, 15, 35, "[1]")
@@ -560,7 +560,7 @@ test "looking at another team's result counts, unless the plan was frozen and is
 
     expect is_labeled(lab.bo.post("{draft.version}/submit", ""))
     expect is_labeled(lab.bo.post("{revised.version}/unblind", ""))
-    expect not is_labeled(lab.bo.post("{frozen.version}/unblind", ""))
+    expect is_labeled(lab.bo.post("{frozen.version}/unblind", ""))
   })
 }
 
@@ -680,6 +680,67 @@ test "a draft that selects no real event is labeled as it's submitted, if its au
   })
 }
 
+// Writes a separate plan for each of these cuts, and has them all approved.
+fn approved_plans(lab: Lab, author: TestClient, cuts: [Text]) -> List<Paths> {
+  written = cuts.map(cut => write_plan_with(author, cut))
+  for paths in written { lab.approve(author, paths) }
+  written
+}
+
+// Returns the total, and whether it's labeled.
+fn unblind(author: TestClient, paths: Paths) -> (Int, Bool) {
+  released = author.post("{paths.version}/unblind", "")
+  expect released.status() == 201
+  (released.int_at("total"), is_labeled(released))
+}
+
+test "of two frozen variants, the one that's unblinded second is labeled" {
+  (first, second) = each((0, 1), (1, 0))
+  totals = [1, 2]
+  with_quick_server(() => {
+    lab = open_twin_runs()
+    variants = approved_plans(lab, lab.ann, [at_least("1000"), at_least("500")])
+    expect unblind(lab.ann, variants[first]) == (totals[first], false)
+    expect unblind(lab.ann, variants[second]) == (totals[second], true)
+    for i, paths in variants {
+      for path in [paths.plan, paths.version, "{paths.version}/result"] {
+        expect is_labeled(lab.ann.get(path)) == (i == second)
+      }
+    }
+  })
+}
+
+test "frozen plans that could share no event are all unblinded without the label" {
+  with_quick_server(() => {
+    lab = open_twin_runs()
+    on_run_1 = approved_plans(lab, lab.ann, [at_least("1000"), below("1000")])
+    on_run_2 = write_plan_with(lab.ann, at_least("1000"), "[2]")
+    lab.approve(lab.ann, on_run_2)
+    expect unblind(lab.ann, on_run_1[0]) == (1, false)
+    expect unblind(lab.ann, on_run_1[1]) == (2, false)
+    expect unblind(lab.ann, on_run_2) == (1, false)
+  })
+}
+
+test "another team's result labels a frozen plan just if its author looked before unblinding" {
+  looks_first = each(false, true)
+  with_quick_server(() => {
+    lab = open_twin_runs()
+    by_ann = write_plan_with(lab.ann, at_least("1000"))
+    by_bo = write_plan_with(lab.bo, at_least("500"))
+    lab.approve(lab.bo, by_bo)
+    _ = lab.unblind(lab.ann, by_ann)
+    if looks_first {
+      expect lab.bo.post("{by_ann.version}/look", "").status() == 200
+    }
+
+    expect unblind(lab.bo, by_bo) == (2, looks_first)
+
+    expect lab.bo.post("{by_ann.version}/look", "").status() == 200
+    expect is_labeled(lab.bo.get("{by_bo.version}/result")) == looks_first
+  })
+}
+
 // `simulate` runs its steps many times. With `only: []`, just the order of the server's tasks
 // changes.
 test "of two unblindings and a revision at the same time, at most one opens the data" {
@@ -700,6 +761,15 @@ test "of two unblindings and a revision at the same time, at most one opens the 
     expect lab.rae.get("/people/ann/looks").int_at("items.size") == opened
     status = lab.rae.get("/runs/1/permits").text_at("items.0.status")
     expect status == if opened == 1 { "opened" } else { "lapsed" }
+  })
+}
+
+test "of two variants that are unblinded at the same time, just one is unlabeled" {
+  with_quick_server(() => {
+    lab = open_twin_runs()
+    variants = approved_plans(lab, lab.ann, [at_least("1000"), at_least("500")])
+    released = simulate(only: [], () => tasks.map_index(2, i => unblind(lab.ann, variants[i])))
+    expect released == [(1, false), (2, true)] or released == [(1, true), (2, false)]
   })
 }
 

@@ -46,6 +46,10 @@ fn main() {
   by_bob = unblind(bob, "0664852422a47007f35e52dc608d16d5")
   check(by_bob.total == 1_010_000 and not by_bob.changed_after_looking, "Bob's result is wrong")
 
+  // Ann's "at least 100" was waiting, so it's compared with what she saw before the upgrade.
+  by_ann = unblind(ann, "0664852411b4802351fb41268288660d")
+  check(by_ann.total == 2 and by_ann.changed_after_looking, "Ann's waiting version is wrong")
+
   // The data now has results from both builds.
   _ = exec.stop(server, :kill, 0s)
   server = start()
