@@ -38,7 +38,7 @@ pub spec fn is_label_kept_or_earned(before: State, after: State, id: Text) -> Bo
     and before.versions.row((id, first))?.stage is not some(:unblinded)
 }
 
-// Whether a change wrote, revised, joined or submitted the plan, or unblinded a revision of it.
+// Whether a change wrote, revised, joined, submitted or unblinded the plan.
 pub spec fn calls_for_comparison(before: State, after: State, id: Text) -> Bool {
   row = after.plans.row(id) else return false
   was = before.plans.row(id) else return true
@@ -46,8 +46,7 @@ pub spec fn calls_for_comparison(before: State, after: State, id: Text) -> Bool 
   has_moved = stage != before.versions.row((id, row.latest))?.stage
   row.latest != was.latest
     or row.authors != was.authors
-    or (has_moved and stage is some(:in_review))
-    or (has_moved and stage is some(:unblinded) and row.latest > 1)
+    or (has_moved and stage is some(:in_review | :unblinded))
 }
 
 // Whether a change that `by` made left this look alone, or else had reason to record it. A look
@@ -70,6 +69,21 @@ pub spec fn is_labeled(state: State, key: VersionKey) -> Bool {
 pub spec fn is_label_final(before: State, after: State, key: VersionKey) -> Bool {
   if is_labeled(before, key) { return is_labeled(after, key) }
   not (before.versions.row(key)?.stage is some(:unblinded) and is_labeled(after, key))
+}
+
+// Whether, if a change released this result without the label, none of its authors had seen a
+// result that could share an event with it.
+pub spec fn is_blind_or_labeled(before: State, after: State, key: VersionKey) -> Bool {
+  is_released_now =
+    before.results.counted_by(key) is none and after.results.counted_by(key) is not none
+  if not is_released_now or is_labeled(after, key) { return true }
+  row = after.plans.row(key.0) else return false
+  released = after.versions.row(key) else return false
+  every other: VersionKey {
+    if before.results.is_known_to(row.authors, other) and after.versions.row(other) is some(seen) {
+      not could_share_event(released.proposal, seen.proposal)
+    }
+  }
 }
 
 // Comparing selections misses no real event. A plan is labeled if it selects one that was counted

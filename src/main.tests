@@ -957,7 +957,7 @@ test "counts and labels agree with a plain model" (hidden: model.Runs, rounds: R
     var labels = List<(Analyst, Text, Bool)>()  // who can get each version or result, and its label
     for round in rounds {
       Round { by, window, .. } = round
-      other: Analyst = if by is :ann { :bo } else { :ann }
+      other = by.other()
       (author, colleague) = (clients[Int(by)], clients[Int(other)])
       (low, high, on) = (window.low(), window.high(), "{window.runs()}")
       earlier = if round.revises { current.get(by) } else { none }
@@ -1006,6 +1006,42 @@ test "counts and labels agree with a plain model" (hidden: model.Runs, rounds: R
       expect listed.json_at("items.{i}")
         == lab.rae.get("/plans/{listed.text_at("items.{i}.id")}").body
     }
+  })
+}
+
+// A plan that waits, approved, until those before it in the list have been unblinded.
+data Variant { by: Analyst, window: Window, adds_other: Bool, other_looks: Bool }
+type Variants = List<Variant> where it.size <= 5
+
+test "the labels of plans that were frozen together agree with a plain model" (variants: Variants) {
+  with_quick_server(() => {
+    lab = open_lab()
+    clients = [lab.ann, lab.bo]
+    approved = variants.map(variant => {
+      Variant { by, window, .. } = variant
+      author = clients[Int(by)]
+      paths = write_plan(author, window.low(), window.high(), "{window.runs()}")
+      if variant.adds_other { add_author(author, clients[Int(by.other())], paths) }
+      lab.approve(author, paths)
+      paths
+    })
+
+    var memory = Memory(), labels = List<Bool>()
+    for i, variant in variants {
+      Variant { by, window, .. } = variant
+      var expected = model.Plan { authors: [by], window }
+      if variant.adds_other { expected.authors.push(by.other()) }
+      memory.compare(edit expected)
+      labels.push(expected.is_labeled)
+      expect unblind(clients[Int(by)], approved[i]).1 == expected.is_labeled
+      for author in expected.authors { memory.show(author, window) }
+      if variant.other_looks {
+        expect clients[Int(by.other())].post("{approved[i].version}/look", "").status() == 200
+        memory.show(by.other(), window)
+      }
+    }
+
+    expect approved.map(paths => lab.shows_label(paths)) == labels
   })
 }
 

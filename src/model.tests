@@ -8,6 +8,11 @@ pub type Run = List<Energy> where it.size <= 5
 pub type Runs = [Run; 3]
 
 pub type Analyst = ann | bo
+
+pub fn Analyst.other(self) -> Analyst {
+  if self is :ann { :bo } else { :ann }
+}
+
 pub type Edge = Int where 0 <= it <= 3
 
 // A selection of a window of energies, on run 1 or 2, or on both of them and run 3.

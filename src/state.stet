@@ -269,6 +269,10 @@ pub State is saved_state.Stored {
       proved require if consistency.holds(before) {
         every key: VersionKey { looking.is_label_final(before, after, key) }
       }
+
+      proved require if consistency.holds(before) {
+        every key: VersionKey { looking.is_blind_or_labeled(before, after, key) }
+      }
     }
   }
 }

@@ -79,7 +79,7 @@ pub fn unblind(edit state: State, key: VersionKey, by: Str, now: Moment) {
     }
   }
 
-  claim if succeeds and key.1 > 1 { looking.is_rightly_labeled(old state, state, key.0) }
+  claim if succeeds { looking.is_rightly_labeled(old state, state, key.0) }
 
   row = access.as_author(state, key.0, by)
   var version = state.latest_at(key, :approved)
