@@ -2,12 +2,9 @@
 
 ## Open questions about the spec
 
-1. **Should a first version be compared again as it's unblinded?** Today only a revision is. So an
-   analyst can submit several variants as separate plans, and use one's count to choose which to
-   unblind next, and none is labeled. Comparing them would also label plans that really were frozen.
-2. **Should a comment period stop while the service is down?** Today it runs on, so an outage can use
+1. **Should a comment period stop while the service is down?** Today it runs on, so an outage can use
    up the time to object, and only a revision gives a new period. Or a reviewer could extend it.
-3. **Should an admin be able to reset a password, or remove another admin?** Today they can't. Someone
+2. **Should an admin be able to reset a password, or remove another admin?** Today they can't. Someone
    who loses their password needs a new account, which has no record of what they've seen. But a reset
    would let the admin, who knows the events, act as any member.
 
@@ -29,6 +26,8 @@
 8. A released result keeps its counts and its label, through an upgrade too.
 9. A plan's permits, and a run's, list every approval for it and nothing else, and say which were used.
 10. Only its authors change a plan, and joining them takes an invitation.
+11. A result is released unlabeled only if none of its authors had seen a result that could share an
+    event with it. Results that an earlier build released keep the labels that they had.
 
 ## Other rules that a user would notice
 
@@ -49,9 +48,9 @@
   at the plan's earlier results.
 - The label covers the version that earned it and every later one, but not an earlier result. It
   doesn't stop a plan from being approved.
-- A plan is compared with what its authors have seen as it's written, revised, joined or submitted,
-  and a revision once more as it's unblinded. So a first version that was unlabeled when it was
-  submitted stays so, whatever its authors see while it waits. Starting the server compares nothing.
+- A plan is compared with what its authors have seen as it's written, revised, joined, submitted or
+  unblinded. A look alone labels nothing, so an approved version may show no label until it's
+  unblinded. Starting the server compares nothing.
 - A person may start 1,000 plans, write 2,000 versions in all, and make 100 comments on each version.
   Settling an objection counts as a comment, but is allowed past that limit.
 - A plan may have 1,000 versions, and 500 authors and invitations together. A title has up to 200

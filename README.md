@@ -13,6 +13,11 @@ seen, and some valid event could pass both selections. What the run really holds
 so the label can show before approval. Cuts that only touch, such as `below` 1000 and `at_least` 1000,
 share no event.
 
+Every version, even a first one, is compared once more as it's unblinded, with what its authors had
+seen before then. So of two approved plans that could share an event, an analyst gets only the first
+that they unblind without the label. **That labels some plans that were honestly frozen,** since the
+service can't tell whether one count led to the choice to unblind another.
+
 ## Running it
 
     stet build
@@ -144,14 +149,16 @@ Nothing checks them on data that an older build saved.
 
 **The label**
 
-- Any route that writes, revises, joins or submits a plan labels it if it could select an event that an
-  author has seen. So does unblinding a revision. That includes any plan that selects an event that was
-  really counted for them.
+- Any route that writes, revises, joins, submits or unblinds a plan labels it if it could select an
+  event that an author has seen. That includes any plan that selects an event that was really counted
+  for them.
+- No route releases a result unlabeled if one of its authors had seen a result that could share an
+  event with it.† Earlier builds did, and those results stay as they were.
 - No route labels a plan for any other reason, so a new label says nothing about hidden events.
 - A version and its result show the label just if that version or an earlier one earned it. A plan
   shows it if any version did.† No version loses it, and no released result gains it.†
 
 Also only tested: that other valid requests succeed, the limits other than on a person's versions,
 who may read and comment, what a repeated idempotency key gets, and what happens in
-a race, a crash or a power loss. Two tests compare counts, labels and permits with plain models.
+a race, a crash or a power loss. Three tests compare counts, labels and permits with plain models.
 Nothing can know what people tell each other outside the service.

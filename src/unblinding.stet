@@ -84,9 +84,9 @@ pub fn unblind(edit state: State, key: VersionKey, by: Str, now: Moment) {
   row = access.as_author(state, key.0, by)
   var version = state.latest_at(key, :approved)
 
-  // The authors may have seen more since they submitted it. A first version is let off, since it
-  // was frozen before then and has never been changed.
-  if key.1 > 1 { looking.compare_with_seen(edit state, key.0) }
+  // The authors may have seen more since they submitted it, and chosen it for that. This comes
+  // before their new looks, so that its own result doesn't count against it.
+  looking.compare_with_seen(edit state, key.0)
 
   counted = state.vault.open(version.proposal.selection, version.proposal.runs)
   version.advance(:unblinded, by, now)
