@@ -564,11 +564,16 @@ test "looking at another team's result counts against a draft, a revision and a 
   })
 }
 
+// An upload of events that differ only in these energies.
+fn run_of(in_gev: [Str]) -> Text {
+  rest = `"zenith_deg":100,"charge_pe":1,"track_score":0.5`
+  events = in_gev.map(energy => "\{\"energy_gev\":{energy},{rest}}")
+  "\{\"source\":\"detector\",\"events\":[{events.join(",")}]}"
+}
+
 // Runs 1 and 2 each have events of 50, 900 and `highest` GeV.
 fn open_twin_runs(highest: Str = "2537.1234") -> Lab {
-  rest = `"zenith_deg":100,"charge_pe":1,"track_score":0.5`
-  events = ["50", "900", highest].map(energy => "\{\"energy_gev\":{energy},{rest}}")
-  body = "\{\"source\":\"detector\",\"events\":[{events.join(",")}]}"
+  body = run_of(["50", "900", highest])
   scenes.open_lab_with([body, body])
 }
 
@@ -857,7 +862,8 @@ test "no answer depends on hidden events, apart from an approved version's count
         () => lab.admin.put("/runs/4", upload("detector", [20])),
         () => lab.admin.put("/runs/4", other_events),
       )
-      _ = lab.unblind(zoe, write_plan(zoe, 0, 99, "[4]"))
+      by_zoe = write_plan(zoe, 0, 99, "[4]")
+      _ = lab.unblind(zoe, by_zoe)
 
       first = write_plan(lab.ann, 15, 25, "[4]")
       _ = lab.unblind(lab.ann, first)
@@ -865,6 +871,14 @@ test "no answer depends on hidden events, apart from an approved version's count
       lab.pass_review(lab.ann, second)
       expect lab.rae.post("{second.version}/comments", objection).status() == 201
       add_author(lab.ann, lab.rae, write_plan(lab.ann, 0, 15, "[4]"))
+
+      // A first look, a repeated one, and two that are refused.
+      for _ in 0..2 {
+        expect lab.rae.post("{first.version}/look", "").status() == 200
+      }
+
+      expect refusal(lab.rae.post("{second.version}/look", "")) == "409 still_blind"
+      expect refusal(lab.admin.post("{by_zoe.version}/look", "")) == "403 not_admitted"
 
       // Each of these drafts selects the counted event in just one of the worlds.
       for cut in [
@@ -876,8 +890,33 @@ test "no answer depends on hidden events, apart from an approved version's count
         _ = write_plan_with(lab.ann, cut, "[4]")
       }
     },
-    except: ["POST /plans/:id/versions/:number/look"],  // That would give them Zoe's result.
+    // A made-up look could get Zoe's result, so the scene has its own.
+    except: ["POST /plans/:id/versions/:number/look"],
   )
+}
+
+test "a look gets the same status, headers and body, whatever else the run holds" {
+  run = each(run_of(["50", "900", "2537.1234"]), run_of(["1500"]))
+  with_quick_server(() => {
+    lab = scenes.open_lab_with([run, run_of(["50", "900", "2537.1234"])])
+    paths = write_plan_with(lab.ann, at_least("1000"))
+    id = lab.unblind(lab.ann, paths).text_at("plan")
+    for _ in 0..2 {
+      looked = lab.bo.post("{paths.version}/look", "")
+      expect looked.header_text.lines().filter(line => not line.starts_with("date:")).sorted() == [
+        "HTTP/1.1 200 OK",
+        "cache-control: no-store",
+        "connection: close",
+        "content-length: 124",
+        "content-type: application/json",
+        "x-content-type-options: nosniff",
+      ]
+
+      expect looked.body.replace(id, "ID")
+        == `{"plan":"ID","version":1,`
+          + `"changed_after_looking":false,"total":1,"runs":[{"run":1,"count":1}]}`
+    }
+  })
 }
 
 fn with_loaded_server(scene: fn()) {
