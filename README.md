@@ -107,13 +107,15 @@ Nothing checks them on data that an older build saved.
 
 - Only four routes can reach a run's events, or a result's counts: uploading a run, `unblind`,
   `look` and `result`. Apart from those, the store only checks that none has changed. The compiler
-  checks this of every route, as long as src/hidden.stet gets no new way to read them.
+  checks this of every route, and refuses a call of any function that's added to src/hidden.stet. It
+  wouldn't notice that file making a table's field public, or giving it out through a trait.
 - Those four tell nothing of them but an approved version's counts. src/blindness.stet proves that in
   two worlds whose events differ in any other way, each sends the same reply or refusal, and saves the
   same in every other table. A refusal to unblind is the same even if the counts would differ.
-- That proof starts at the one function that each handler calls. A test covers the rest, by comparing
-  the whole server's replies in two such worlds, on every route but `look`. Another shows that
-  repeating an upload's idempotency key confirms no guess.
+- That proof starts at the one function that each handler calls. `unblind` and `look` are proved to
+  pass on just what that function returned or failed with, through the store's write. For the other
+  two handlers that's only tested, by comparing the whole server's replies on every route in two such
+  worlds. Another test shows that repeating an upload's idempotency key confirms no guess.
 - An unblinding reads as many runs as it names. Its time still tells roughly how large the runs are.
   Nothing else covers timing, or how full the server is.
 

@@ -1,6 +1,7 @@
 // The tables that hold the hidden events, and what was counted of them. Even the modules that own
 // them have to call `expose` to read one, so the claims in main.stet cover every reader, including
-// one that's added later. Add no other way to read them here.
+// one that's added later. package.stet lets nobody call a function that's added here. Keep the
+// fields private, and give these types no more traits, since it can't see those.
 import server/store
 import ./plan { VersionKey }
 import ./selection { Events }

@@ -4,7 +4,7 @@ import error
 import json { Json }
 import server/http { Created, Reply, Request, Response, SignedIn }
 import server/rules
-import server/saved_state { Tx }
+import server/saved_state { Database, Tx }
 import server/verbs { Verbs }
 import ./access
 import ./consistency
@@ -26,14 +26,34 @@ pub fn add_routes(edit router: http.Router<Text>) {
   router.read("GET /people/:name/looks", list_looks)
 }
 
+// The two routes that write send just what their `answer_` function returned or failed with. These
+// say that nothing is added after the write, and its closure's claims say so of the rest.
+spec fn is_reply_of_write(reply: Response) -> Bool {
+  last Database<State>.write returned written and identical(written, reply)
+}
+
+spec fn is_failure_of_write(refusal: error.Error) -> Bool {
+  any Database<State>.write failed same { identical(same, refusal) }
+}
+
 fn post_unblinding(
   caller: SignedIn<Text>,
   request: Request,
   id: Str,
   number: VersionNumber,
 ) -> Response {
+  claim if succeeds { is_reply_of_write(result) }
+  claim if fails error.Error(refusal) { is_failure_of_write(refusal) }
+
   database.write(request, caller, (state, tx) => {
     claim if succeeds { state.results.looks.row((caller.id, id, number)) is not none }
+    claim if succeeds {
+      last answer_unblinding returned reply and identical(reply, result)
+    }
+
+    claim if fails refusal {
+      any answer_unblinding failed same { identical(same, refusal) }
+    }
 
     answer_unblinding(edit state, tx, caller, (id, number))
   })
@@ -99,10 +119,17 @@ pub fn unblind(edit state: State, key: VersionKey, by: Str, now: Moment) {
 
 // Anyone in the collaboration may see a result, at the price of going on record.
 fn post_look(caller: SignedIn<Text>, request: Request, id: Str, number: VersionNumber) -> Response {
+  claim if succeeds { is_reply_of_write(result) }
+  claim if fails error.Error(refusal) { is_failure_of_write(refusal) }
+
   // A second look changes nothing, and keeping its long reply for each key would fill memory.
   actor = rules.caller(caller).ignore_idempotency_key()
   database.write(request, actor, (state, tx) => {
     claim if succeeds { state.results.looks.row((caller.id, id, number)) is not none }
+    claim if succeeds { last answer_look returned reply and identical(reply, result) }
+    claim if fails refusal {
+      any answer_look failed same { identical(same, refusal) }
+    }
 
     answer_look(edit state, tx, caller, (id, number))
   })
