@@ -2,11 +2,7 @@
 
 ## Open questions about the spec
 
-1. **Should a comment period stop while the service is down?** Today it runs on, so an outage can use
-   up the time to object, and only a revision gives a new period. Or a reviewer could extend it.
-2. **Should an admin be able to reset a password, or remove another admin?** Today they can't. Someone
-   who loses their password needs a new account, which has no record of what they've seen. But a reset
-   would let the admin, who knows the events, act as any member.
+None.
 
 ## Rules that must always hold
 

@@ -96,6 +96,14 @@ member's versions can take up to 900 MB more. The gate leaves out the script tha
     stet build
     PROGRAM=tmp/main DATA=$(mktemp -d) PORT=8099 URL=http://127.0.0.1:8099 stet run slow/full_runs.stet
 
+## Limits that are by design
+
+- A comment period runs by the calendar, even while the service is down, so an outage can use up the
+  time to object. Members can still post remarks after it, and a reviewer can hold back approval.
+- The admin can't reset a password or remove another admin, since whoever knows the events mustn't be
+  able to act as a member. Someone who loses their password needs a new account, which has no record
+  of what they've seen.
+
 ## What's proved, and what's only tested
 
 The proofs trust the server library's store and sign-in, and say nothing of a request that panics, or

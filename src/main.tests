@@ -328,6 +328,21 @@ test "anyone in the collaboration may object, but only during the comment period
   })
 }
 
+test "a comment period runs on while the service is down, and remarks can still follow it" {
+  with_server(() => {
+    lab = open_lab()
+    paths = write_plan(lab.ann, 15, 35, "[1]")
+    path = "{paths.version}/comments"
+    lab.pass_review(lab.ann, paths)
+    kill()
+    wait(14 * day)
+    start([])
+    expect refusal(lab.bo.post(path, objection)) == "409 comment_period_over"
+    expect lab.bo.post(path, remark).status() == 201
+    expect lab.bo.get(paths.version).text_at("stage") == "in_comment"
+  })
+}
+
 test "an objection is withdrawn by its writer or overruled by a reviewer, and not by an author" {
   with_server(() => {
     lab = open_lab()
