@@ -25,8 +25,10 @@ service can't tell whether one count led to the choice to unblind another.
 
 `COMMENT_PERIOD` is from a second to a year, and is `14d` if it isn't set. `HOST` and `PORT` say where
 to listen (127.0.0.1:8080), and `DATA` is the folder for the data (`data`). That folder holds the hidden
-events unencrypted, so keep analysts away from it and from its backups. Builds whose results kept copies
-of their events can't open data that this one has saved, so take a backup before you upgrade from one.
+events unencrypted, so keep analysts away from it and from its backups.
+
+Data from an older build is upgraded as it's opened. A build whose results kept copies of their events
+can't open it after that, so take a backup first.
 
 In another shell, this takes one plan from start to finish:
 
@@ -168,7 +170,7 @@ Nothing checks them on data that an older build saved.
 - A version and its result show the label just if that version or an earlier one earned it. A plan
   shows it if any version did.† No version loses it, and no released result gains it.†
 
-Also only tested: that other valid requests succeed, the limits other than on a person's versions,
-who may read and comment, what a repeated idempotency key gets, and what happens in
-a race, a crash or a power loss. Three tests compare counts, labels and permits with plain models.
-Nothing can know what people tell each other outside the service.
+Also only tested: that other valid requests succeed, the limits other than on a person's versions, who
+may read and comment, what a repeated idempotency key gets, and what happens in a race, a crash or a
+power loss. Three tests compare counts, labels and permits with plain models. Nothing can know what
+people tell each other outside the service.
