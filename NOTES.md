@@ -10,20 +10,29 @@ None.
    record as having seen them. An event is still hidden after it has been counted.
 2. A plan is approved only after its working group's review and a full comment period, with no
    objection standing, and never by one of its authors.
-3. What runs is exactly the selection that was approved, on exactly the runs that were approved, and
-   the record of that never changes.
+3. What runs is exactly the selection and regions that were approved, on exactly the runs that were
+   approved, and the record of that never changes.
 4. Practice events never enter a final count.
 5. A revised plan that selects any event its authors have already seen is labeled as changed after
-   looking, for good.
-6. Nobody is given a result without going on record as having seen it.
+   looking, for good. A version with regions selects just what they hold.
+6. Nobody is given a result without going on record as having seen it. Nobody gets a step's counts,
+   even within a sum, without being on record for that step.
 7. A plan earns the label only when its latest version could select an event that an author has seen:
    it shares a run with a result that an author is on record as having seen, and some event that an
-   upload would accept could pass both selections.
-8. A released result keeps its counts and its label, through an upgrade too.
-9. A plan's permits, and a run's, list every approval for it and nothing else, and say which were used.
+   upload would accept could pass both selections. Of its own regions only the unopened ones count, and
+   of the result's only those that the author is on record for.
+8. A released region keeps its count and its label, and so does a result without regions, through an
+   upgrade too.
+9. A plan's permits, and a run's, list every approval for it and nothing else, and say which were used,
+   step by step.
 10. Only its authors change a plan, and joining them takes an invitation.
-11. A result is released unlabeled only if none of its authors had seen a result that could share an
-    event with it. Results that an earlier build released keep the labels that they had.
+11. A region, or a result without regions, is released unlabeled only if none of its authors had seen
+    anything that could share an event with it. Results that an earlier build released keep the labels
+    that they had.
+12. A step after the first opens only once a reviewer who isn't an author has seen every earlier step
+    and cleared it. Until then, its events affect no answer about that version.
+13. No valid event could be in two regions of a version, and an event in none of them is never counted.
+14. An opening is never refused for its size.
 
 ## Other rules that a user would notice
 
@@ -37,6 +46,10 @@ None.
 - Only a plan's latest version can move on. A revision ends an approval that hasn't been used, and the
   record shows that permit as `lapsed`. Objections don't carry over, since the revision gets a whole
   comment period of its own.
+- Any of the group's reviewers may clear a step. Like an approval, a clearance outlasts its reviewer's
+  role. A step that lapses still shows who cleared it.
+- A version's history has an entry for each change of stage, so clearing a step adds none, and nor does
+  opening one between the first and the last. The permit has those times. Its own `opened_at` is step 1's.
 - A comment period keeps the length that it began with. Objections close when it ends, and other
   comments when the version is approved.
 - Someone can join a plan only while its latest version is a draft, and while whoever invited them is
@@ -46,7 +59,7 @@ None.
   doesn't stop a plan from being approved.
 - A plan is compared with what its authors have seen as it's written, revised, joined, submitted or
   unblinded. A look alone labels nothing, so an approved version may show no label until it's
-  unblinded. Starting the server compares nothing.
+  unblinded. Clearing a step compares nothing, and nor does a refused opening or starting the server.
 - A person may start 1,000 plans, write 2,000 versions in all, and make 100 comments on each version.
   Settling an objection counts as a comment, but is allowed past that limit.
 - A plan may have 1,000 versions, and 500 authors and invitations together. A title has up to 200
