@@ -48,24 +48,24 @@ pub type Stage = draft | in_review | rejected | in_comment | approved | unblinde
 pub Stage is Json
 
 // Who brought a version to a stage, and when.
-pub data Step { stage: Stage, by: Text, at: Moment }
+pub data StageChange { stage: Stage, by: Text, at: Moment }
 
 pub data Version {
   proposal: Proposal,
   stage: Stage,
-  history: List<Step>,
+  history: List<StageChange>,
   review_remarks: Prose? = none,
   comments_close: Moment? = none,  // set as it passes review
   objections: List<Int> = [],      // the numbers of the comments whose objections still stand
 }
 
 pub fn Version.new(take proposal: Proposal, by: Str, now: Moment) -> Version {
-  Version { proposal, stage: :draft, history: [Step { stage: :draft, by, at: now }] }
+  Version { proposal, stage: :draft, history: [StageChange { stage: :draft, by, at: now }] }
 }
 
 pub fn Version.advance(edit self, stage: Stage, by: Str, now: Moment) {
   @stage = stage
-  @history.push(Step { stage, by, at: now })
+  @history.push(StageChange { stage, by, at: now })
 }
 
 pub fn Version.is_past_comment_period(self, now: Moment) -> Bool {

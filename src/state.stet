@@ -5,7 +5,7 @@ import server/store
 import ./consistency
 import ./looking
 import ./plan {
-  Comment, CommentKey, GroupName, Plan, Stage, Step, Version, VersionKey, VersionNumber,
+  Comment, CommentKey, GroupName, Plan, Stage, StageChange, Version, VersionKey, VersionNumber,
 }
 import ./results { LookKey, Results }
 import ./selection { Events }
@@ -187,7 +187,7 @@ pub State is saved_state.Stored {
       "a version's history says who took each step and when, and is never rewritten",
       versions.all_changes(before.versions, (_, old_version, new_version) => {
         version = new_version else return false
-        step = Step { stage: version.stage, by: tx.user_id, at: tx.now }
+        step = StageChange { stage: version.stage, by: tx.user_id, at: tx.now }
         was = old_version else return version.history == [step]
         if version.stage == was.stage { return version.history == was.history }
         version.history == was.history + [step]

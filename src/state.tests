@@ -178,7 +178,7 @@ test "a version's history says who took each step and when, and is never rewritt
   expect not may_write_version(before, "ann", row => row.stage = :in_review)
   expect not may_write_version(before, "ann", row => row.history = [])
 
-  approval = Step { stage: :approved, by: "rae", at: now }
+  approval = StageChange { stage: :approved, by: "rae", at: now }
   expect not may_write_version(before, "rae", row => row.history.push(approval))
 
   var revised = before.version(key)

@@ -37,7 +37,7 @@ pub fn plan(state: State, id: Str) -> PlanView {
   }
 }
 
-pub data StepView is Json { stage: Stage, by: Text, at: Moment }
+pub data StageChangeView is Json { stage: Stage, by: Text, at: Moment }
 
 pub data VersionView is Json {
   plan: Text,
@@ -48,7 +48,7 @@ pub data VersionView is Json {
   description: Text,
   selection: Selection,
   runs: List<Int>,
-  history: List<StepView>,
+  history: List<StageChangeView>,
   review_remarks: Text?,
   comments_close: Moment?,
   standing_objections: List<Int>,
@@ -81,7 +81,7 @@ pub fn version(state: State, key: VersionKey) -> VersionView {
     description: proposal.description,
     selection: proposal.selection,
     runs: proposal.sorted_runs(),
-    history: history.map(step => StepView {
+    history: history.map(step => StageChangeView {
       stage: step.stage,
       by: state.name_of(step.by),
       at: step.at,
