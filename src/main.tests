@@ -761,6 +761,79 @@ test "another team's result labels a frozen plan just if its author looked befor
   })
 }
 
+const upgoing = `"zenith_deg":{"at_least":90}`
+const run_2: List<Str> = ["100", "200", "499.9999", "500", "3000"]
+
+fn between(low: Int, high: Int) -> Text { "\"energy_gev\":\{\"at_least\":{low},\"below\":{high}}" }
+
+fn region(name: Str, step: Int, cuts: Str) -> Text {
+  "\{\"name\":\"{name}\",\"step\":{step},\"selection\":\{{cuts}}}"
+}
+
+const three_regions: List<Text> = [
+  region("low", 1, between(100, 500)),
+  region("mid", 1, between(500, 1000)),
+  region("signal", 2, at_least("1000")),
+]
+
+// Regions that are each 100 GeV wide, and have a step of their own.
+fn bins(count: Size) -> List<Text> {
+  List.filled_by(count, i => region("bin {i}", min(i + 1, 20), between(100 * i, 100 * i + 100)))
+}
+
+// The JSON members for a selection and its regions.
+fn divided(cuts: Str, regions: [Text]) -> Text {
+  "\"selection\":\{{cuts}},\"regions\":[{regions.join(",")}]"
+}
+
+test "a trial counts each region, and no event that's in none" {
+  with_server(() => {
+    Lab { admin, ann, .. } = open_lab()
+    expect admin.put("/practice", run_of(run_2).replace("detector", "simulation")).status() == 204
+    expect ann.post("/practice/trials", "\{{divided(upgoing, three_regions)}}").body
+      == `{"selected":5,"out_of":5,"regions":[{"name":"low","step":1,"count":3},`
+        + `{"name":"mid","step":1,"count":1},{"name":"signal","step":2,"count":1}]}`
+
+    ends = [three_regions[2], three_regions[0]]
+    expect ann.post("/practice/trials", "\{{divided(between(200, 1000), ends)}}").body
+      == `{"selected":2,"out_of":5,"regions":[{"name":"signal","step":2,"count":0},`
+        + `{"name":"low","step":1,"count":2}]}`
+  })
+}
+
+test "regions need distinct names, steps with none skipped, and no event in common" {
+  (low, high) = (region("low", 1, below("1000")), at_least("1000"))
+  refused: List<List<Text>> = [
+    [],
+    bins(21),
+    [low, region("low", 1, high)],
+    [low, region("", 1, high)],
+    [low, region("é".repeat(30) + "a", 1, high)],
+    [low, region("high", 3, high)],
+    [low, region("high", 0, high)],
+    [region("high", 2, high)],
+    [low, region("high", 2, at_least("999.9999"))],
+    [low, region("high", 1, high), region("lower", 1, below("1"))],
+  ]
+
+  accepted: List<List<Text>> = [
+    bins(20).reversed(),
+    [low, region("é".repeat(30), 1, high)],
+    [low, region("impossible", 1, at_least("180.0001", of: "zenith_deg"))],
+  ]
+
+  with_server(() => {
+    ann = open_lab().ann
+    for regions in refused {
+      expect ann.post("/practice/trials", "\{{divided("", regions)}}").status() == 400
+    }
+
+    for regions in accepted {
+      expect ann.post("/practice/trials", "\{{divided("", regions)}}").status() == 200
+    }
+  })
+}
+
 // `simulate` runs its steps many times. With `only: []`, just the order of the server's tasks
 // changes.
 test "of two unblindings and a revision at the same time, at most one opens the data" {

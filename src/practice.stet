@@ -4,6 +4,7 @@ import json { Json }
 import server/http { Request, Response, SignedIn, Staff }
 import server/verbs { Verbs }
 import ./access
+import ./region { Regions }
 import ./selection { Events, Selection }
 import ./state { database, practice_key, State }
 
@@ -39,14 +40,25 @@ fn show(caller: SignedIn<Text>, request: Request) -> Sample {
   })
 }
 
-data Trial is Json { selection: Selection }
-data TrialCounts is Json { selected: Int, out_of: Int }
+data Trial is Json { selection: Selection, regions: Regions? }
+data RegionCount is Json { name: Text, step: Int, count: Int }
+data TrialCounts is Json { selected: Int, out_of: Int, regions: List<RegionCount>? = none }
 
 fn try_selection(caller: SignedIn<Text>, request: Request, trial: Trial) -> TrialCounts {
+  regions = region.checked(trial.regions, trial.selection)
   database.read(request, state => {
     access.permit_reading(state, caller)
     events = practice_events(state)
-    selected = events.count(event => trial.selection.selects(event))
-    TrialCounts { selected, out_of: events.size }
+    if regions.is_empty() {
+      return TrialCounts { selected: trial.selection.count_in(events), out_of: events.size }
+    }
+
+    counts = regions.map(each => RegionCount {
+      name: each.name,
+      step: each.step,
+      count: trial.selection.narrowed(each.selection).count_in(events),
+    })
+
+    TrialCounts { selected: counts.sum(each => each.count), out_of: events.size, regions: counts }
   })
 }

@@ -38,6 +38,19 @@ fn Cut.common_start(self, other: Cut) -> Amount {
   max(max(@at_least else 0, other.at_least else 0), 0)
 }
 
+fn Cut.narrowed(self, other: Cut) -> Cut {
+  claim every value: Amount {
+    is_within(value, result) == (is_within(value, self) and is_within(value, other))
+  }
+
+  low = @common_start(other)
+  first_end = @below else other.below else return Cut { at_least: low }
+  high = min(first_end, other.below else first_end)
+
+  // A cut's ends can't cross, but no event has a value below 0.
+  if low < high { Cut { at_least: low, below: high } } else { Cut { below: 0 } }
+}
+
 pub data Selection is Json {
   energy_gev: Cut = Cut {},
   zenith_deg: Cut = Cut {},
@@ -53,6 +66,27 @@ pub fn Selection.selects(self, event: Event) -> Bool {
     & @zenith_deg.passes(event.zenith_deg)
     & @charge_pe.passes(event.charge_pe)
     & @track_score.passes(event.track_score)
+}
+
+pub fn Selection.count_in(self, events: [Event]) -> Size {
+  claim result == events.count(event => meets_every_cut(event, self))
+
+  events.count(event => @selects(event))
+}
+
+// The selection of the events that pass both.
+pub fn Selection.narrowed(self, other: Selection) -> Selection {
+  claim every event: Event {
+    meets_every_cut(event, result)
+      == (meets_every_cut(event, self) and meets_every_cut(event, other))
+  }
+
+  Selection {
+    energy_gev: @energy_gev.narrowed(other.energy_gev),
+    zenith_deg: @zenith_deg.narrowed(other.zenith_deg),
+    charge_pe: @charge_pe.narrowed(other.charge_pe),
+    track_score: @track_score.narrowed(other.track_score),
+  }
 }
 
 // Whether some valid event would pass both. If any would, so would the one with the lowest values
