@@ -74,8 +74,8 @@ pub fn unblinding_tells_only_counts(
   prove identical(one.plans, other.plans)
   prove identical(one.versions, other.versions)
   prove identical(one.results.looks, other.results.looks)
-  prove if one.results.counted_by(key) is some(mine)
-      and other.results.counted_by(key) is some(theirs) {
+  prove if one.results.counted_by((key.0, key.1, 1)) is some(mine)
+      and other.results.counted_by((key.0, key.1, 1)) is some(theirs) {
     results.counts_in(mine) == results.counts_in(theirs)
   }
 

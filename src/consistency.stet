@@ -65,10 +65,10 @@ spec fn histories_match_stages(state: State) -> Bool {
 spec fn results_match_versions(state: State) -> Bool {
   every key: VersionKey {
     if state.versions.row(key) is some(version) and version.stage is :unblinded {
-      state.results.counted_by(key) is some(counted)
+      state.results.counted_by((key.0, key.1, 1)) is some(counted)
         and state.vault.yields(version.proposal.selection, version.proposal.runs, counted)
     } else {
-      state.results.counted_by(key) is none
+      state.results.counted_by((key.0, key.1, 1)) is none
     }
   }
 }

@@ -3,7 +3,7 @@
 // one that's added later. package.stet lets nobody call a function that's added here. Keep the
 // fields private, and give these types no more traits, since it can't see those.
 import server/store
-import ./plan { VersionKey }
+import ./plan { StepKey, VersionKey }
 import ./selection { Events }
 import ./vault { Counted, RunNumber }
 
@@ -21,16 +21,22 @@ pub fn Recordings.expose(self) -> read store.Table<RunNumber, Events> { @runs }
 
 pub spec fn Recordings.row(self, run: RunNumber) -> Events? { @runs.row(run) }
 
-// Each result's counts.
-pub type Tallies { counted: store.Table<VersionKey, Counted> = store.Table() }
-pub Tallies is store.Tables { may edit }
+// Each open step's counts.
+pub type Tallies { counted: store.Table<StepKey, Counted> = store.Table() }
+
+pub Tallies is store.Tables {
+  may edit
+  counted as store.key_version(2, by: at_first_step)
+}
+
+fn at_first_step(old: VersionKey) -> StepKey? { (old.0, old.1, 1) }
 
 pub fn Tallies.new() -> Tallies { Tallies {} }
 
-pub fn Tallies.insert(edit self, key: VersionKey, take counted: Counted) {
+pub fn Tallies.insert(edit self, key: StepKey, take counted: Counted) {
   @counted.insert(key, counted)
 }
 
-pub fn Tallies.expose(self) -> read store.Table<VersionKey, Counted> { @counted }
+pub fn Tallies.expose(self) -> read store.Table<StepKey, Counted> { @counted }
 
-pub spec fn Tallies.row(self, key: VersionKey) -> Counted? { @counted.row(key) }
+pub spec fn Tallies.row(self, key: StepKey) -> Counted? { @counted.row(key) }

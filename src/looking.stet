@@ -20,7 +20,7 @@ pub spec fn is_rightly_labeled(before: State, after: State, id: Str) -> Bool {
   latest = after.versions.row((id, row.latest)) else return false
   if before.plans.row(id)?.labeled_from is some(first) { return row.labeled_from == first }
   is_earned = any key: VersionKey {
-    before.results.is_known_to(row.authors, key)
+    before.results.is_known_to(row.authors, (key.0, key.1, 1))
       and after.versions.row(key) is some(seen)
       and could_share_event(latest.proposal, seen.proposal)
   }
@@ -53,7 +53,7 @@ pub spec fn calls_for_comparison(before: State, after: State, id: Text) -> Bool 
 // that nobody took would earn a label that isn't deserved.
 pub spec fn is_look_kept_or_taken(before: State, after: State, look: LookKey, by: Str) -> Bool {
   if after.results.looks.row(look) == before.results.looks.row(look) { return true }
-  (person, id, number) = look
+  (person, id, number, _) = look
   is_released_now = before.versions.row((id, number))?.stage is some(:approved)
   is_author = after.plans.row(id) is some(row) and row.authors.has(person)
   after.versions.row((id, number))?.stage is some(:unblinded)
@@ -74,13 +74,14 @@ pub spec fn is_label_final(before: State, after: State, key: VersionKey) -> Bool
 // Whether, if a change released this result without the label, none of its authors had seen a
 // result that could share an event with it.
 pub spec fn is_blind_or_labeled(before: State, after: State, key: VersionKey) -> Bool {
-  is_released_now =
-    before.results.counted_by(key) is none and after.results.counted_by(key) is not none
+  is_released_now = before.results.counted_by((key.0, key.1, 1)) is none
+    and after.results.counted_by((key.0, key.1, 1)) is not none
   if not is_released_now or is_labeled(after, key) { return true }
   row = after.plans.row(key.0) else return false
   released = after.versions.row(key) else return false
   every other: VersionKey {
-    if before.results.is_known_to(row.authors, other) and after.versions.row(other) is some(seen) {
+    if before.results.is_known_to(row.authors, (other.0, other.1, 1))
+        and after.versions.row(other) is some(seen) {
       not could_share_event(released.proposal, seen.proposal)
     }
   }
@@ -94,7 +95,7 @@ pub proof fn seen_event_earns_label(before: State, after: State, id: Str, key: V
   claim if after.plans.row(id) is some(row)
       and after.versions.row((id, row.latest)) is some(latest)
       and after.versions.row(key) is some(seen)
-      and before.results.is_known_to(row.authors, key)
+      and before.results.is_known_to(row.authors, (key.0, key.1, 1))
       and select_same_event(before, latest.proposal, seen.proposal) {
     row.labeled_from is not none
   }
@@ -114,7 +115,8 @@ pub fn compare_with_seen(edit state: State, id: Str) {
   var row = state.plan(id)
   if row.labeled_from is not none { return }
   proposal = state.version((id, row.latest)).proposal
-  if state.results.known_to(row.authors).any(key => overlaps_version(state, proposal, key)) {
+  if state.results.known_to(row.authors)
+      .any(key => overlaps_version(state, proposal, (key.0, key.1))) {
     row.labeled_from = row.latest
     state.plans.put(id, row)
   }

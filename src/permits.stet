@@ -34,7 +34,7 @@ spec fn was_approved(version: Version) -> Bool { version.stage is :approved | :u
 
 // Whether the permit tells the truth about this version. It's `opened` just if there's a result.
 spec fn Permit.describes(self, state: State, key: VersionKey, version: Version) -> Bool {
-  has_result = state.results.counted_by(key) is not none
+  has_result = state.results.counted_by((key.0, key.1, 1)) is not none
   @plan == key.0
     and @version == key.1
     and (@status is :opened) == has_result

@@ -14,6 +14,9 @@ pub type VersionNumber = Int where 1 <= it <= max_versions
 // A plan's id and a version's number.
 pub type VersionKey = (Text, VersionNumber)
 
+// A version's key, and the number of one of its steps. A version without regions has just step 1.
+pub type StepKey = (Text, VersionNumber, Int)
+
 // People are named by the ids that they sign in with.
 pub data Plan {
   title: Title,

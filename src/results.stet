@@ -4,11 +4,11 @@ import json { Json }
 import server/http { SignedIn }
 import server/store
 import ./hidden { Tallies }
-import ./plan { VersionKey, VersionNumber }
+import ./plan { StepKey, VersionNumber }
 import ./vault { Counted, RunNumber }
 
-// A person, and the key of the version whose result they've seen.
-pub type LookKey = (Text, Text, VersionNumber)
+// A person, and the key of the step whose counts they've seen.
+pub type LookKey = (Text, Text, VersionNumber, Int)
 
 pub type Results {
   counted: Tallies = Tallies(),
@@ -18,22 +18,25 @@ pub type Results {
 pub Results is store.Tables {
   may edit
   counted as store.flat
+  looks as store.key_version(2, by: at_first_step)
 }
+
+fn at_first_step(old: (Text, Text, VersionNumber)) -> LookKey? { (old.0, old.1, old.2, 1) }
 
 pub fn Results.new() -> Results { Results {} }
 
-pub spec fn Results.counted_by(self, key: VersionKey) -> Counted? { @counted.row(key) }
+pub spec fn Results.counted_by(self, key: StepKey) -> Counted? { @counted.row(key) }
 
-pub fn Results.release(edit self, key: VersionKey, take counted: Counted) {
+pub fn Results.release(edit self, key: StepKey, take counted: Counted) {
   @counted.insert(key, counted)
 }
 
-pub fn Results.has_seen(self, person: Str, key: VersionKey) -> Bool {
-  @looks.has((person, key.0, key.1))
+pub fn Results.has_seen(self, person: Str, key: StepKey) -> Bool {
+  @looks.has((person, key.0, key.1, key.2))
 }
 
-pub fn Results.record_looks(edit self, people: [Text], key: VersionKey, now: Moment) {
-  claim every person in people { @looks.row((person, key.0, key.1)) is not none }
+pub fn Results.record_looks(edit self, people: [Text], key: StepKey, now: Moment) {
+  claim every person in people { @looks.row((person, key.0, key.1, key.2)) is not none }
   claim every look: LookKey {
     if (old @looks).row(look) is some(at) { @looks.row(look) == at }
   }
@@ -42,14 +45,11 @@ pub fn Results.record_looks(edit self, people: [Text], key: VersionKey, now: Mom
 }
 
 // This is given just the looks, so that blindness.stet's proofs know that it reads no event.
-fn add_looks(
-  edit looks: store.Table<LookKey, Moment>,
-  people: [Text],
-  key: VersionKey,
-  now: Moment,
-) {
+fn add_looks(edit looks: store.Table<LookKey, Moment>, people: [Text], key: StepKey, now: Moment) {
   for person in people {
-    if not looks.has((person, key.0, key.1)) { looks.insert((person, key.0, key.1), now) }
+    if not looks.has((person, key.0, key.1, key.2)) {
+      looks.insert((person, key.0, key.1, key.2), now)
+    }
   }
 }
 
@@ -62,7 +62,7 @@ pub spec fn counts_in(counted: Counted) -> [RunCount] {
 // Whether the two have the same looks and counts. A proof can't tell that two Maps which were
 // built apart are `identical`, so this compares their entries.
 pub spec fn Results.looks_like(self, other: Results) -> Bool {
-  identical(self, Results { ..other, counted: @counted }) and every key: VersionKey {
+  identical(self, Results { ..other, counted: @counted }) and every key: StepKey {
     match (@counted_by(key), other.counted_by(key)) {
       (some(mine), some(theirs)) => counts_in(mine) == counts_in(theirs)
       (none, none) => true
@@ -71,11 +71,11 @@ pub spec fn Results.looks_like(self, other: Results) -> Bool {
   }
 }
 
-// Returns none unless the caller is on record as having seen the result. Only the server library
+// Returns none unless the caller is on record as having seen the step. Only the server library
 // makes a `SignedIn`, so a route can't ask in anyone else's name.
-pub fn Results.counts_for(self, caller: SignedIn<Text>, key: VersionKey) -> List<RunCount>? {
+pub fn Results.counts_for(self, caller: SignedIn<Text>, key: StepKey) -> List<RunCount>? {
   claim (result is not none)
-    == (@looks.row((caller.id, key.0, key.1)) is not none and @counted_by(key) is not none)
+    == (@looks.row((caller.id, key.0, key.1, key.2)) is not none and @counted_by(key) is not none)
   claim if result is some(counts) and @counted_by(key) is some(counted) {
     is_permutation(counts, counted.by_run.map((run, count) => RunCount { run, count }))
   }
@@ -86,30 +86,30 @@ pub fn Results.counts_for(self, caller: SignedIn<Text>, key: VersionKey) -> List
   })
 }
 
-pub spec fn Results.is_known_to(self, people: [Text], key: VersionKey) -> Bool {
-  any person in people { @looks.row((person, key.0, key.1)) is not none }
+pub spec fn Results.is_known_to(self, people: [Text], key: StepKey) -> Bool {
+  any person in people { @looks.row((person, key.0, key.1, key.2)) is not none }
 }
 
 // A set, since co-authors have mostly seen the same results.
-pub fn Results.known_to(self, people: [Text]) -> Set<VersionKey> {
-  claim every key: VersionKey { result.has(key) == @is_known_to(people, key) }
+pub fn Results.known_to(self, people: [Text]) -> Set<StepKey> {
+  claim every key: StepKey { result.has(key) == @is_known_to(people, key) }
 
-  var known = Set<VersionKey>()
+  var known = Set<StepKey>()
   for person in people { known.extend(@seen_by(person)) }
 
   known
 }
 
-fn Results.seen_by(self, person: Str) -> List<VersionKey> {
-  claim every key: VersionKey {
-    result.has(key) == (@looks.row((person, key.0, key.1)) is not none)
+fn Results.seen_by(self, person: Str) -> List<StepKey> {
+  claim every key: StepKey {
+    result.has(key) == (@looks.row((person, key.0, key.1, key.2)) is not none)
   }
 
-  @looks.all().under(person).keys().map(look => (look.1, look.2))
+  @looks.all().under(person).keys().map(look => (look.1, look.2, look.3))
 }
 
 // For `State.rules`. Returns whether every result is as it was, apart from new ones that `may_add`.
-pub fn Results.only_gained(self, before: Results, may_add: fn(VersionKey) -> Bool) -> Bool {
+pub fn Results.only_gained(self, before: Results, may_add: fn(StepKey) -> Bool) -> Bool {
   @counted.expose()
     .all_changes(before.counted.expose(), (key, was, _) => was is none and may_add(key))
 }

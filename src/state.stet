@@ -228,9 +228,9 @@ pub State is saved_state.Stored {
 
     kept_results = tx.keeps_rule(
       "a result is saved as its approved version is unblinded, and never changes",
-      results.only_gained(before.results, key => {
-        before.versions.get(key)?.stage is some(:approved)
-          and versions.get(key)?.stage is some(:unblinded)
+      results.only_gained(before.results, ((id, number, _)) => {
+        before.versions.get((id, number))?.stage is some(:approved)
+          and versions.get((id, number))?.stage is some(:unblinded)
       }),
     )
     proved require kept_results

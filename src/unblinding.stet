@@ -46,7 +46,10 @@ fn post_unblinding(
   claim if fails error.Error(refusal) { is_failure_of_write(refusal) }
 
   database.write(request, caller, (state, tx) => {
-    claim if succeeds { state.results.looks.row((caller.id, id, number)) is not none }
+    claim if succeeds {
+      state.results.looks.row((caller.id, id, number, 1)) is not none
+    }
+
     claim if succeeds {
       last answer_unblinding returned reply and identical(reply, result)
     }
@@ -89,13 +92,13 @@ pub fn unblind(edit state: State, key: VersionKey, by: Str, now: Moment) {
   // The result counts just the detector's events that this version selects.
   claim if succeeds {
     (old state).versions.row(key) is some(approved)
-      and state.results.counted_by(key) is some(counted)
+      and state.results.counted_by((key.0, key.1, 1)) is some(counted)
       and (old state).vault.yields(approved.proposal.selection, approved.proposal.runs, counted)
   }
 
   claim if succeeds {
     state.plans.row(key.0) is some(team) and every author in team.authors {
-      state.results.looks.row((author, key.0, key.1)) is not none
+      state.results.looks.row((author, key.0, key.1, 1)) is not none
     }
   }
 
@@ -111,10 +114,10 @@ pub fn unblind(edit state: State, key: VersionKey, by: Str, now: Moment) {
   counted = state.vault.open(version.proposal.selection, version.proposal.runs)
   version.advance(:unblinded, by, now)
   state.versions.put(key, version)
-  state.results.release(key, counted)
+  state.results.release((key.0, key.1, 1), counted)
 
   // A team talks, so what one of them sees, they all have.
-  state.results.record_looks(row.authors, key, now)
+  state.results.record_looks(row.authors, (key.0, key.1, 1), now)
 }
 
 // Anyone in the collaboration may see a result, at the price of going on record.
@@ -125,7 +128,10 @@ fn post_look(caller: SignedIn<Text>, request: Request, id: Str, number: VersionN
   // A second look changes nothing, and keeping its long reply for each key would fill memory.
   actor = rules.caller(caller).ignore_idempotency_key()
   database.write(request, actor, (state, tx) => {
-    claim if succeeds { state.results.looks.row((caller.id, id, number)) is not none }
+    claim if succeeds {
+      state.results.looks.row((caller.id, id, number, 1)) is not none
+    }
+
     claim if succeeds { last answer_look returned reply and identical(reply, result) }
     claim if fails refusal {
       any answer_look failed same { identical(same, refusal) }
@@ -148,7 +154,7 @@ pub fn answer_look(edit state: State, tx: Tx, caller: SignedIn<Text>, key: Versi
 
   access.permit_collaborator(state, tx.user_id)
   check_is_unblinded(state, key)
-  state.results.record_looks([tx.user_id], key, tx.now)
+  state.results.record_looks([tx.user_id], (key.0, key.1, 1), tx.now)
   http.json_of(200, result_for(state, key, caller))
 }
 
@@ -183,8 +189,8 @@ pub data ResultView is Json {
 
 fn result_for(state: State, key: VersionKey, caller: SignedIn<Text>) -> ResultView {
   claim succeeds
-    == (state.results.looks.row((caller.id, key.0, key.1)) is not none
-      and state.results.counted_by(key) is not none
+    == (state.results.looks.row((caller.id, key.0, key.1, 1)) is not none
+      and state.results.counted_by((key.0, key.1, 1)) is not none
       and state.plans.row(key.0) is not none)
   claim if succeeds { result.plan == key.0 and result.version == key.1 }
   claim if succeeds {
@@ -192,13 +198,13 @@ fn result_for(state: State, key: VersionKey, caller: SignedIn<Text>) -> ResultVi
   }
 
   // It has each run's count once, and its total is of all the events that were counted.
-  claim if succeeds and state.results.counted_by(key) is some(counted) {
+  claim if succeeds and state.results.counted_by((key.0, key.1, 1)) is some(counted) {
     is_permutation(result.runs, counted.by_run.map((run, count) => RunCount { run, count }))
       and result.total == result.runs.sum(each => each.count)
       and result.total == counted.by_run.values().sum()
   }
 
-  runs = state.results.counts_for(caller, key)
+  runs = state.results.counts_for(caller, (key.0, key.1, 1))
     else fail error.forbidden("ask to look at this result, which is recorded", code: "not_looked")
   ResultView {
     plan: key.0,
@@ -221,7 +227,7 @@ fn list_looks(
   database.read(request, state => {
     access.permit_reading(state, caller)
     rows = state.results.looks.all().under(error.found(member).id)
-    paging.listing(rows.page(wanted.from, wanted.limit, ((_, id, version), at) => {
+    paging.listing(rows.page(wanted.from, wanted.limit, ((_, id, version, _), at) => {
       LookView { plan: id, version, at }
     }))
   })

@@ -1,5 +1,7 @@
 // Steps that the scripts share, which start the built server and call it.
 import exec
+import gzip
+import io
 import json { Json }
 import settings
 import tasks
@@ -59,4 +61,21 @@ pub fn approve(author: web.Client, reviewer: web.Client, version: Version) {
   _ = act(reviewer, version, "review", `{"verdict":"pass","remarks":"Sound"}`)
   _ = tasks.sleep(1100ms)
   _ = act(reviewer, version, "approve")
+}
+
+// Puts a file that an older build saved in the server's data folder.
+pub fn unpack(name: Str, packed: [u8]) {
+  io.make_folders("data")
+  io.save("data/{name.trim_suffix(".gz")}", gzip.decompress(packed, max_output: 20_000_000))
+}
+
+// Each line of `replies` is a person, a path and a body. Compares those whose paths have `ending`.
+pub fn check_as_before(replies: Str, ann: web.Client, rae: web.Client, ending: Str = "") {
+  for line in replies.lines() {
+    [name, path, body] = line.words().list() else panic("a line has three words")
+    if not path.ends_with(ending) { continue }
+    reader = if name == "ann" { ann } else { rae }
+    url = Url.inside("/", path) else panic("a path starts with a slash")
+    check(get(reader, url) == body, "a reply has changed")
+  }
 }

@@ -8,11 +8,9 @@
 // - Ann then wrote and unblinded a labeled plan on runs 1, 2 and 100.
 // - Bob had a plan with no cuts approved on runs 100 to 200, and was refused its counts.
 import exec
-import gzip
-import io
 import json
 import web
-import ./harness { Counts, Version, act, check, get, sign_in, start }
+import ./harness { Counts, Version, act, check, check_as_before, sign_in, start, unpack }
 
 const old_data = embed "old_data/"
 const old_replies: Str = embed "old_replies.txt"
@@ -22,26 +20,11 @@ fn unblind(author: web.Client, plan: Str) -> Counts {
   json.decode<Counts>(act(author, version, "unblind"))
 }
 
-// Compares the replies for the paths that end with `ending`.
-fn check_as_before(ann: web.Client, rae: web.Client, ending: Str = "") {
-  for line in old_replies.lines() {
-    [name, path, body] = line.words().list() else panic("a line has three words")
-    if not path.ends_with(ending) { continue }
-    reader = if name == "ann" { ann } else { rae }
-    url = Url.inside("/", path) else panic("a path starts with a slash")
-    check(get(reader, url) == body, "a reply has changed")
-  }
-}
-
 fn main() {
-  io.make_folders("data")
-  for (name, packed) in old_data {
-    io.save("data/{name.trim_suffix(".gz")}", gzip.decompress(packed, max_output: 20_000_000))
-  }
-
+  for (name, packed) in old_data { unpack(name, packed) }
   var server = start()
   (ann, bob, rae) = (sign_in("/login", "ann"), sign_in("/login", "bob"), sign_in("/login", "rae"))
-  check_as_before(ann, rae)
+  check_as_before(old_replies, ann, rae)
 
   by_bob = unblind(bob, "0664852422a47007f35e52dc608d16d5")
   check(by_bob.total == 1_010_000 and not by_bob.changed_after_looking, "Bob's result is wrong")
@@ -53,6 +36,6 @@ fn main() {
   // The data now has results from both builds.
   _ = exec.stop(server, :kill, 0s)
   server = start()
-  check_as_before(ann, rae, "/result")
+  check_as_before(old_replies, ann, rae, "/result")
   _ = exec.stop(server, :term, 10s)
 }
