@@ -9,7 +9,6 @@ import server/http { SignedIn }
 import server/saved_state { Tx }
 import ./access
 import ./plan { VersionKey }
-import ./results
 import ./runs { answer_upload }
 import ./selection { Events }
 import ./state { State }
@@ -18,8 +17,7 @@ import ./vault { RunNumber }
 
 // Whether the worlds differ only in their runs' events.
 pub spec fn look_alike(one: State, other: State) -> Bool {
-  identical(one, State { ..other, vault: one.vault, results: one.results })
-    and one.results.looks_like(other.results)
+  identical(one, State { ..other, vault: one.vault })
 }
 
 // Whether this version would get the same counts in both worlds. This asks nothing unless it's
@@ -30,9 +28,9 @@ pub spec fn count_alike(one: State, other: State, key: VersionKey, by: Str) -> B
     return true
   }
 
-  here = one.vault.counts(version.proposal.selection, version.proposal.runs)
-  there = other.vault.counts(version.proposal.selection, version.proposal.runs)
-  here == there
+  (proposal, next) = (version.proposal, version.open_steps() + 1)
+  one.vault.run_counts(proposal, next) == other.vault.run_counts(proposal, next)
+    and one.vault.region_counts(proposal, next) == other.vault.region_counts(proposal, next)
 }
 
 type Outcome<T> = replied(T) | refused(error.Error)
@@ -74,12 +72,6 @@ pub fn unblinding_tells_only_counts(
   prove identical(one.plans, other.plans)
   prove identical(one.versions, other.versions)
   prove identical(one.results.looks, other.results.looks)
-  prove if one.results.counted_by((key.0, key.1, 1)) is some(mine)
-      and other.results.counted_by((key.0, key.1, 1)) is some(theirs) {
-    results.counts_in(mine) == results.counts_in(theirs)
-  }
-
-  prove one.results.looks_like(other.results)
   prove identical(here, there)
   proof_only(identical(here, there) and look_alike(one, other))
 }

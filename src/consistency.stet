@@ -1,12 +1,13 @@
 // What the stored rows have to say about each other. It's true of an empty store, and `State.rules`
 // proves that every change keeps it true. Nothing tests it as the server runs.
-import ./plan { CommentKey, VersionKey }
+import ./plan { CommentKey, StepKey, VersionKey }
 import ./state { State }
 
 pub spec fn holds(state: State) -> Bool {
   none_is_past_latest(state)
     and no_objection_is_lost(state)
     and histories_match_stages(state)
+    and steps_match_stages(state)
     and results_match_versions(state)
 }
 
@@ -54,21 +55,34 @@ spec fn histories_match_stages(state: State) -> Bool {
   every key: VersionKey {
     if state.versions.row(key) is some(version) {
       version.history.count(step => step.stage is :approved)
-          == (if version.stage is :approved | :unblinded { 1 } else { 0 })
+          == (if version.stage is :approved | :partly_unblinded | :unblinded { 1 } else { 0 })
         and version.history.count(step => step.stage is :unblinded)
           == (if version.stage is :unblinded { 1 } else { 0 })
     }
   }
 }
 
-// Just the unblinded versions have results, and each counts what it selects from its own runs.
-spec fn results_match_versions(state: State) -> Bool {
+// A version is partly unblinded while some of its steps are open, and unblinded once all are.
+spec fn steps_match_stages(state: State) -> Bool {
   every key: VersionKey {
-    if state.versions.row(key) is some(version) and version.stage is :unblinded {
-      state.results.counted_by((key.0, key.1, 1)) is some(counted)
-        and state.vault.yields(version.proposal.selection, version.proposal.runs, counted)
+    if state.versions.row(key) is some(version) {
+      match version.stage {
+        :partly_unblinded => 0 < version.open_steps() < version.proposal.step_count()
+        :unblinded => version.open_steps() == version.proposal.step_count()
+        else => version.open_steps() == 0
+      }
+    }
+  }
+}
+
+// Just the open steps have counts, and each counts what it holds of its version's own runs.
+spec fn results_match_versions(state: State) -> Bool {
+  every key: StepKey {
+    if state.versions.row((key.0, key.1)) is some(version) and 1 <= key.2 <= version.open_steps() {
+      state.results.counted_by(key) is some(counted)
+        and state.vault.yields(version.proposal, key.2, counted)
     } else {
-      state.results.counted_by((key.0, key.1, 1)) is none
+      state.results.counted_by(key) is none
     }
   }
 }

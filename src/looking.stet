@@ -53,11 +53,11 @@ pub spec fn calls_for_comparison(before: State, after: State, id: Text) -> Bool 
 // that nobody took would earn a label that isn't deserved.
 pub spec fn is_look_kept_or_taken(before: State, after: State, look: LookKey, by: Str) -> Bool {
   if after.results.looks.row(look) == before.results.looks.row(look) { return true }
-  (person, id, number, _) = look
-  is_released_now = before.versions.row((id, number))?.stage is some(:approved)
+  (person, id, number, step) = look
+  was = before.versions.row((id, number)) else return false
+  version = after.versions.row((id, number)) else return false
   is_author = after.plans.row(id) is some(row) and row.authors.has(person)
-  after.versions.row((id, number))?.stage is some(:unblinded)
-    and (person == by or (is_author and is_released_now))
+  1 <= step <= version.open_steps() and (person == by or (is_author and step > was.open_steps()))
 }
 
 // Whether replies about this version, and about its result, have to show the label.

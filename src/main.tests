@@ -3,11 +3,13 @@ import json
 import tasks
 import server/access_test { Customer }
 import server/request_search
-import server/scenarios { TestClient, anonymous, day, kill, start, wait }
+import server/scenarios { Reply, TestClient, anonymous, day, kill, start, wait }
 import server/two_worlds
 import ./model { Analyst, Memory, Window }
 import ./paging { Listing }
 import ./plan { Stage }
+import ./region { Region }
+import ./result_view { ResultView }
 import ./scenes {
   Lab, Paths, add_author, admitted, energies, is_labeled, log_in, new_plan, objection, open_lab,
   passes, refusal, remark, revise, revise_with, revision, sign_up, upload, write_plan,
@@ -766,19 +768,19 @@ const run_2: List<Str> = ["100", "200", "499.9999", "500", "3000"]
 
 fn between(low: Int, high: Int) -> Text { "\"energy_gev\":\{\"at_least\":{low},\"below\":{high}}" }
 
-fn region(name: Str, step: Int, cuts: Str) -> Text {
+fn named(name: Str, step: Int, cuts: Str) -> Text {
   "\{\"name\":\"{name}\",\"step\":{step},\"selection\":\{{cuts}}}"
 }
 
 const three_regions: List<Text> = [
-  region("low", 1, between(100, 500)),
-  region("mid", 1, between(500, 1000)),
-  region("signal", 2, at_least("1000")),
+  named("low", 1, between(100, 500)),
+  named("mid", 1, between(500, 1000)),
+  named("signal", 2, at_least("1000")),
 ]
 
 // Regions that are each 100 GeV wide, and have a step of their own.
 fn bins(count: Size) -> List<Text> {
-  List.filled_by(count, i => region("bin {i}", min(i + 1, 20), between(100 * i, 100 * i + 100)))
+  List.filled_by(count, i => named("bin {i}", min(i + 1, 20), between(100 * i, 100 * i + 100)))
 }
 
 // The JSON members for a selection and its regions.
@@ -802,35 +804,128 @@ test "a trial counts each region, and no event that's in none" {
 }
 
 test "regions need distinct names, steps with none skipped, and no event in common" {
-  (low, high) = (region("low", 1, below("1000")), at_least("1000"))
+  (low, high) = (named("low", 1, below("1000")), at_least("1000"))
   refused: List<List<Text>> = [
     [],
     bins(21),
-    [low, region("low", 1, high)],
-    [low, region("", 1, high)],
-    [low, region("é".repeat(30) + "a", 1, high)],
-    [low, region("high", 3, high)],
-    [low, region("high", 0, high)],
-    [region("high", 2, high)],
-    [low, region("high", 2, at_least("999.9999"))],
-    [low, region("high", 1, high), region("lower", 1, below("1"))],
+    [low, named("low", 1, high)],
+    [low, named("", 1, high)],
+    [low, named("é".repeat(30) + "a", 1, high)],
+    [low, named("high", 3, high)],
+    [low, named("high", 0, high)],
+    [named("high", 2, high)],
+    [low, named("high", 2, at_least("999.9999"))],
+    [low, named("high", 1, high), named("lower", 1, below("1"))],
   ]
 
   accepted: List<List<Text>> = [
     bins(20).reversed(),
-    [low, region("é".repeat(30), 1, high)],
-    [low, region("impossible", 1, at_least("180.0001", of: "zenith_deg"))],
+    [low, named("é".repeat(30), 1, high)],
+    [low, named("impossible", 1, at_least("180.0001", of: "zenith_deg"))],
   ]
 
   with_server(() => {
     ann = open_lab().ann
-    for regions in refused {
-      expect ann.post("/practice/trials", "\{{divided("", regions)}}").status() == 400
-    }
+    revisions = "{write_plan_with(ann, "").plan}/versions"
+    for i, regions in refused + accepted {
+      members = divided("", regions)
+      statuses = [
+        ann.post("/practice/trials", "\{{members}}").status(),
+        ann.post("/plans", new_plan_of(members)).status(),
+        ann.post(revisions, revision_of(members)).status(),
+      ]
 
-    for regions in accepted {
-      expect ann.post("/practice/trials", "\{{divided("", regions)}}").status() == 200
+      expect statuses == if i < refused.size { [400, 400, 400] } else { [200, 201, 201] }
     }
+  })
+}
+
+fn revision_of(members: Str, runs: Str = "[1,2]") -> Text {
+  "\{\"description\":\"Bins\",\"runs\":{runs},{members}}"
+}
+
+fn new_plan_of(members: Str, runs: Str = "[1,2]") -> Text {
+  `{"title":"Flux","group":"diffuse",` + revision_of(members, runs)[1..]
+}
+
+// Writes a new plan, or a revision of `earlier`.
+fn write_version(
+  author: TestClient,
+  members: Str,
+  runs: Str = "[1,2]",
+  earlier: Paths? = none,
+) -> Paths {
+  scenes.paths_in(match earlier {
+    some(paths) => author.post("{paths.plan}/versions", revision_of(members, runs))
+    none => author.post("/plans", new_plan_of(members, runs))
+  })
+}
+
+fn run_1() -> Text {
+  run_of(["50", "900", "1000", "2537.1234", "20000", "5000"])
+    .replace(`:5000,"zenith_deg":100`, `:5000,"zenith_deg":30`)
+}
+
+// Ann's plan on runs 1 and 2 has `three_regions`, and is approved.
+fn open_stepped_lab(first_run: Str = run_1()) -> (Lab, Paths) {
+  lab = scenes.open_lab_with([first_run, run_of(run_2)])
+  paths = write_version(lab.ann, divided(upgoing, three_regions))
+  lab.approve(lab.ann, paths)
+  (lab, paths)
+}
+
+fn act(client: TestClient, paths: Paths, action: Str) -> Reply {
+  client.post("{paths.version}/{action}", "")
+}
+
+// Returns a result's regions and their counts, as in "low 3, signal 4 labeled".
+fn region_counts(reply: Reply) -> Text {
+  regions = json.decode<ResultView>(reply.body).regions else []
+  regions
+    .map(
+      each => "{each.name} {each.count}{if each.changed_after_looking { " labeled" } else { "" }}"
+    )
+    .join(", ")
+}
+
+test "a version shows its regions in their order, and its revision doesn't inherit them" {
+  with_server(() => {
+    Lab { ann, bo, .. } = open_lab()
+    regions = [named("high", 2, at_least("9")), named("low", 1, below("9"))]
+    first = write_version(ann, divided("", regions))
+    second = revise_with(ann, first, "")
+    shown = bo.get(first.version).json_at("regions")
+    expect json.decode<List<Region>>(shown) == json.decode<List<Region>>("[{regions.join(",")}]")
+    expect not bo.get(second.version).contains("regions")
+  })
+}
+
+test "approval lets just step 1 be opened" {
+  with_quick_server(() => {
+    (lab, paths) = open_stepped_lab()
+    released = act(lab.ann, paths, "unblind")
+    expect released.status() == 201 and released.int_at("total") == 5
+    expect released.json_at("runs") == `[{"run":1,"count":1},{"run":2,"count":4}]`
+    expect released.json_at("regions")
+      == `[{"name":"low","step":1,"count":3,"changed_after_looking":false},`
+        + `{"name":"mid","step":1,"count":2,"changed_after_looking":false}]`
+    expect lab.bo.get(paths.version).text_at("stage") == "partly_unblinded"
+    expect lab.bo.get("/runs/2/permits").text_at("items.0.status") == "opened"
+    expect refusal(act(lab.ann, paths, "unblind")) == "409 not_cleared"
+
+    expect refusal(lab.bo.get("{paths.version}/result")) == "403 not_looked"
+    expect act(lab.bo, paths, "look").body == released.body
+    expect lab.bo.get("/people/bo/looks").int_at("items.0.step") == 1
+  })
+}
+
+test "regions are kept apart by their version's cuts too, and one that can hold no event counts 0" {
+  with_quick_server(() => {
+    (lab, _) = open_stepped_lab()
+    regions = [named("some", 1, below("2000")), named("none", 1, below("500"))]
+    paths = write_version(lab.ann, divided(at_least("1000"), regions))
+    expect region_counts(lab.unblind(lab.ann, paths)) == "some 1, none 0"
+    expect lab.bo.get(paths.version).text_at("stage") == "unblinded"
   })
 }
 
@@ -1188,7 +1283,7 @@ fn take_to(lab: Lab, author: TestClient, paths: Paths, stage: Stage) {
     }
     :in_comment => lab.pass_review(author, paths)
     :approved => lab.approve(author, paths)
-    :unblinded => { _ = lab.unblind(author, paths) }
+    :partly_unblinded | :unblinded => { _ = lab.unblind(author, paths) }
   }
 }
 
@@ -1214,20 +1309,24 @@ test "both lists of permits have each approval once, and nothing else" (attempts
     var latest = Map<Analyst, Paths>(), approved = List<(Paths, Attempt)>()
     for attempt in attempts {
       (author, on) = ([lab.ann, lab.bo][Int(attempt.by)], "{attempt.window.runs()}")
-      paths = match latest.get(attempt.by) {
-        some(earlier) => revise(author, earlier, 15, 35, on)
-        none => write_plan(author, 15, 35, on)
+      members = if attempt.reaches is :partly_unblinded {
+        divided("", bins(2))
+      } else {
+        energies(15, 35)
       }
 
+      paths = write_version(author, members, on, latest.get(attempt.by))
       latest[attempt.by] = paths
       take_to(lab, author, paths, attempt.reaches)
-      if attempt.reaches is :approved | :unblinded { approved.push((paths, attempt)) }
+      if attempt.reaches is :approved | :partly_unblinded | :unblinded {
+        approved.push((paths, attempt))
+      }
     }
 
     var expected = Map<Text, List<Text>>()
     for (paths, attempt) in approved {
       is_latest = latest.get(attempt.by) == paths
-      status = if attempt.reaches is :unblinded {
+      status = if attempt.reaches is :partly_unblinded | :unblinded {
         "opened"
       } else if is_latest {
         "unused"

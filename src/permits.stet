@@ -30,7 +30,9 @@ data Permit is Json {
   runs: List<Int>? = none,  // left out of a run's own list
 }
 
-spec fn was_approved(version: Version) -> Bool { version.stage is :approved | :unblinded }
+spec fn was_approved(version: Version) -> Bool {
+  version.stage is :approved | :partly_unblinded | :unblinded
+}
 
 // Whether the permit tells the truth about this version. It's `opened` just if there's a result.
 spec fn Permit.describes(self, state: State, key: VersionKey, version: Version) -> Bool {
@@ -46,6 +48,7 @@ spec fn Permit.describes(self, state: State, key: VersionKey, version: Version) 
         and state.people.row(step.by)?.name == @approved_by
     })
     and match @opened_at {
+      some(at) if version.openings.first() is some(first) => has_result and first.at == at
       some(at) => any step in version.history { step.stage is :unblinded and step.at == at }
       none => not has_result
     }
@@ -63,7 +66,8 @@ fn permit(state: State, key: VersionKey, version: Version) -> Permit? {
   }
 
   approval = try version.history.first_where(step => step.stage is :approved)
-  opened_at = version.history.first_where(step => step.stage is :unblinded)?.at
+  opened_at = version.openings.first()?.at
+    else version.history.first_where(step => step.stage is :unblinded)?.at
   is_latest = state.plans.get(key.0)?.latest == key.1
   Permit {
     plan: key.0,

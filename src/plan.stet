@@ -1,6 +1,7 @@
 // An analysis plan, and the versions that it goes through.
 import json { Json }
-import ./selection { Selection }
+import ./region { Region, StepNumber }
+import ./selection { Event, meets_every_cut, Selection }
 import ./vault { RunNumber }
 
 pub const max_versions = 1_000
@@ -35,7 +36,23 @@ pub fn Plan.is_changed_after_looking(self, number: VersionNumber) -> Bool {
 }
 
 // What a version asks to do. It never changes, so that a review is of exactly what will run.
-pub data Proposal { description: Prose, selection: Selection, runs: RunNumbers }
+pub data Proposal {
+  description: Prose,
+  selection: Selection,
+  runs: RunNumbers,
+  regions: List<Region> = [],
+}
+
+pub fn Proposal.step_count(self) -> StepNumber { @regions.map(each => each.step).max() else 1 }
+
+// Whether one of the steps from `first` to `last` would count this event.
+pub spec fn Proposal.holds(self, event: Event, first: Int, last: Int) -> Bool {
+  if @regions.is_empty() {
+    return first <= 1 <= last and meets_every_cut(event, @selection)
+  }
+
+  any each in @regions { first <= each.step <= last and each.holds(event, @selection) }
+}
 
 pub spec fn Proposal.has_just_runs(self, listed: [Int]) -> Bool {
   listed.size == @runs.size and every run: RunNumber { listed.has(run) == @runs.has(run) }
@@ -47,11 +64,14 @@ pub fn Proposal.sorted_runs(self) -> List<Int> {
   @runs.map(run => Int(run)).sorted()
 }
 
-pub type Stage = draft | in_review | rejected | in_comment | approved | unblinded
+pub type Stage = draft | in_review | rejected | in_comment | approved | partly_unblinded | unblinded
 pub Stage is Json
 
 // Who brought a version to a stage, and when.
 pub data StageChange { stage: Stage, by: Text, at: Moment }
+
+// When a step was opened, and whether its version was labeled by then.
+pub data Opening { at: Moment, is_labeled: Bool }
 
 pub data Version {
   proposal: Proposal,
@@ -60,6 +80,7 @@ pub data Version {
   review_remarks: Prose? = none,
   comments_close: Moment? = none,  // set as it passes review
   objections: List<Int> = [],      // the numbers of the comments whose objections still stand
+  openings: List<Opening> = [],    // one for each open step, if it has regions
 }
 
 pub fn Version.new(take proposal: Proposal, by: Str, now: Moment) -> Version {
@@ -69,6 +90,19 @@ pub fn Version.new(take proposal: Proposal, by: Str, now: Moment) -> Version {
 pub fn Version.advance(edit self, stage: Stage, by: Str, now: Moment) {
   @stage = stage
   @history.push(StageChange { stage, by, at: now })
+}
+
+// Steps open in order, so this is also the number of the last one that's open.
+pub fn Version.open_steps(self) -> Size {
+  if not @proposal.regions.is_empty() { return @openings.size }
+  if @stage is :unblinded { 1 } else { 0 }
+}
+
+pub fn Version.open_next_step(edit self, is_labeled: Bool, by: Str, now: Moment) {
+  is_last = @open_steps() + 1 >= @proposal.step_count()
+  stage: Stage = if is_last { :unblinded } else { :partly_unblinded }
+  if stage != @stage { @advance(stage, by, now) }
+  if not @proposal.regions.is_empty() { @openings.push(Opening { at: now, is_labeled }) }
 }
 
 pub fn Version.is_past_comment_period(self, now: Moment) -> Bool {

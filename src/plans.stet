@@ -7,6 +7,7 @@ import ./access
 import ./looking
 import ./paging { Listing, Wanted }
 import ./plan { GroupName, Plan, Proposal, Prose, RunNumbers, Title, Version, VersionNumber }
+import ./region { Regions }
 import ./selection { Selection }
 import ./state { database, State }
 import ./views { PlanView, VersionView }
@@ -65,10 +66,18 @@ data NewPlan is Json {
   description: Prose,
   selection: Selection,
   runs: RunNumbers,
+  regions: Regions?,
 }
 
 fn create(caller: SignedIn<Text>, request: Request, new: NewPlan) -> Response {
-  proposal = Proposal { description: new.description, selection: new.selection, runs: new.runs }
+  regions = region.checked(new.regions, new.selection)
+  proposal = Proposal {
+    description: new.description,
+    selection: new.selection,
+    runs: new.runs,
+    regions,
+  }
+
   database.write(request, caller, (state, tx) => {
     id = tx.new_id()
     start_plan(edit state, id, new.title, new.group, proposal, tx.user_id, tx.now)
@@ -76,10 +85,22 @@ fn create(caller: SignedIn<Text>, request: Request, new: NewPlan) -> Response {
   })
 }
 
-data Revision is Json { description: Prose, selection: Selection, runs: RunNumbers }
+data Revision is Json {
+  description: Prose,
+  selection: Selection,
+  runs: RunNumbers,
+  regions: Regions?,
+}
 
 fn revise(caller: SignedIn<Text>, request: Request, id: Str, new: Revision) -> Response {
-  proposal = Proposal { description: new.description, selection: new.selection, runs: new.runs }
+  regions = region.checked(new.regions, new.selection)
+  proposal = Proposal {
+    description: new.description,
+    selection: new.selection,
+    runs: new.runs,
+    regions,
+  }
+
   database.write(request, caller, (state, tx) => {
     number = add_version(edit state, id, proposal, tx.user_id, tx.now)
     Created(views.version(state, (id, number))).respond()

@@ -61,7 +61,7 @@ test "a label that's earned now doesn't reach back to a saved result" {
   for number in 1..=2 {
     _ = state.versions.update(("p", number), version => version.stage = :unblinded)
     state.results.release(("p", number, 1), Counted { by_run: Map.of_pairs([(1, 0)]) })
-    state.results.record_looks(["ann"], ("p", number, 1), Moment.epoch())
+    state.results.record_looks([("ann", "p", number, 1)], Moment.epoch())
   }
 
   _ = add_version(edit state, "p", proposal, "ann", Moment.epoch())

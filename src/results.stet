@@ -1,6 +1,5 @@
 // What has been released, and who has seen it. The tables are private, so that a result can only be
 // had by someone who is on record as having seen it.
-import json { Json }
 import server/http { SignedIn }
 import server/store
 import ./hidden { Tallies }
@@ -35,55 +34,34 @@ pub fn Results.has_seen(self, person: Str, key: StepKey) -> Bool {
   @looks.has((person, key.0, key.1, key.2))
 }
 
-pub fn Results.record_looks(edit self, people: [Text], key: StepKey, now: Moment) {
-  claim every person in people { @looks.row((person, key.0, key.1, key.2)) is not none }
+// A look that's already on record keeps its time.
+pub fn Results.record_looks(edit self, taken: [LookKey], now: Moment) {
+  claim every look in taken { @looks.row(look) is not none }
   claim every look: LookKey {
     if (old @looks).row(look) is some(at) { @looks.row(look) == at }
   }
 
-  add_looks(edit @looks, people, key, now)
+  add_looks(edit @looks, taken, now)
 }
 
 // This is given just the looks, so that blindness.stet's proofs know that it reads no event.
-fn add_looks(edit looks: store.Table<LookKey, Moment>, people: [Text], key: StepKey, now: Moment) {
-  for person in people {
-    if not looks.has((person, key.0, key.1, key.2)) {
-      looks.insert((person, key.0, key.1, key.2), now)
-    }
-  }
-}
-
-pub data RunCount is Json { run: Int, count: Int }
-
-pub spec fn counts_in(counted: Counted) -> [RunCount] {
-  counted.by_run.map((run, count) => RunCount { run, count })
-}
-
-// Whether the two have the same looks and counts. A proof can't tell that two Maps which were
-// built apart are `identical`, so this compares their entries.
-pub spec fn Results.looks_like(self, other: Results) -> Bool {
-  identical(self, Results { ..other, counted: @counted }) and every key: StepKey {
-    match (@counted_by(key), other.counted_by(key)) {
-      (some(mine), some(theirs)) => counts_in(mine) == counts_in(theirs)
-      (none, none) => true
-      else => false
-    }
+fn add_looks(edit looks: store.Table<LookKey, Moment>, taken: [LookKey], now: Moment) {
+  for look in taken {
+    if not looks.has(look) { looks.insert(look, now) }
   }
 }
 
 // Returns none unless the caller is on record as having seen the step. Only the server library
 // makes a `SignedIn`, so a route can't ask in anyone else's name.
-pub fn Results.counts_for(self, caller: SignedIn<Text>, key: StepKey) -> List<RunCount>? {
-  claim (result is not none)
-    == (@looks.row((caller.id, key.0, key.1, key.2)) is not none and @counted_by(key) is not none)
-  claim if result is some(counts) and @counted_by(key) is some(counted) {
-    is_permutation(counts, counted.by_run.map((run, count) => RunCount { run, count }))
-  }
+pub fn Results.counts_for(self, caller: SignedIn<Text>, key: StepKey) -> Counted? {
+  claim identical(result, @counts_seen(caller.id, key))
 
   if not @has_seen(caller.id, key) { return none }
-  @counted.expose().read(key, counted => {
-    counted.by_run.map((run, count) => RunCount { run, count }).sorted_by(each => each.run)
-  })
+  @counted.expose().get(key)
+}
+
+pub spec fn Results.counts_seen(self, person: Text, key: StepKey) -> Counted? {
+  if @looks.row((person, key.0, key.1, key.2)) is none { none } else { @counted_by(key) }
 }
 
 pub spec fn Results.is_known_to(self, people: [Text], key: StepKey) -> Bool {

@@ -38,7 +38,8 @@ pub VersionIndexes is store.Indexes<VersionKey, Version> {
     claim every run: RunNumber {
       @permitted_run.has(run)
         == ((old @permitted_run).has(run)
-          or (row.stage is :approved | :unblinded and row.proposal.runs.has(run)))
+          or (row.stage is :approved | :partly_unblinded | :unblinded
+            and row.proposal.runs.has(run)))
     }
 
     claim every id: Text {
@@ -46,7 +47,7 @@ pub VersionIndexes is store.Indexes<VersionKey, Version> {
     }
 
     if row.history.first() is some(first) { @writer.add(first.by) }
-    if row.stage is :approved | :unblinded {
+    if row.stage is :approved | :partly_unblinded | :unblinded {
       for run in row.proposal.runs { @permitted_run.add(run) }
     }
   }
@@ -226,11 +227,23 @@ pub State is saved_state.Stored {
       tx.keeps_rule("a comment never changes", comments.all_old_rows(before.comments, _ => false))
     proved require kept_comments
 
+    kept_openings = tx.keeps_rule(
+      "an author opens steps one at a time, each once it's cleared, and for good",
+      versions.all_changes(before.versions, (key, old_version, new_version) => {
+        version = new_version else return false
+        was = old_version else return version.openings.is_empty()
+        if version.open_steps() == was.open_steps() { return version.openings == was.openings }
+        is_due_opening(before, key, was, version, tx.user_id, tx.now)
+      }),
+    )
+    proved require kept_openings
+
     kept_results = tx.keeps_rule(
-      "a result is saved as its approved version is unblinded, and never changes",
-      results.only_gained(before.results, ((id, number, _)) => {
-        before.versions.get((id, number))?.stage is some(:approved)
-          and versions.get((id, number))?.stage is some(:unblinded)
+      "a step's counts are saved as it's opened, and never change",
+      results.only_gained(before.results, ((id, number, step)) => {
+        was = before.versions.get((id, number)) else return false
+        version = versions.get((id, number)) else return false
+        was.open_steps() < step <= version.open_steps()
       }),
     )
     proved require kept_results
@@ -306,7 +319,33 @@ fn is_due_step(
         and was.comments_close is some(close)
         and close <= now
     }
-    (:approved, :unblinded) => by_author
+    (:approved, :partly_unblinded | :unblinded) => by_author
+    (:partly_unblinded, :unblinded) => by_author
     else => false
   }
+}
+
+// Whether `by` may open a step, and `next` has just that one more open than `was`.
+fn is_due_opening(
+  state: State,
+  key: VersionKey,
+  was: Version,
+  next: Version,
+  by: Str,
+  now: Moment,
+) -> Bool {
+  row = state.plans.get(key.0) else return false
+  is_recorded = match next.openings.last() {
+    some(last) if not was.proposal.regions.is_empty() =>
+      next.openings == was.openings + [last] and last.at == now
+    else => next.openings == was.openings
+  }
+
+  key.1 == row.latest
+    and state.is_collaborator(by)
+    and row.authors.has(by)
+    and was.stage is :approved | :partly_unblinded
+    and was.open_steps() == 0
+    and next.open_steps() == was.open_steps() + 1
+    and is_recorded
 }

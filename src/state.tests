@@ -254,7 +254,7 @@ const no_counts = Counted { by_run: Map() }
 fn unblind(edit state: State, by: Str) {
   _ = state.versions.update(key, row => row.advance(:unblinded, by, Moment.epoch()))
   state.results.release(("p", 1, 1), Counted { by_run: Map.of_pairs([(1, 1)]) })
-  state.results.record_looks(["ann"], ("p", 1, 1), Moment.epoch())
+  state.results.record_looks([("ann", "p", 1, 1)], Moment.epoch())
 }
 
 test "a result is saved as an author unblinds an approved version, and never changes" {
@@ -276,13 +276,13 @@ test "a result is saved as an author unblinds an approved version, and never cha
   expect not is_allowed(before, "ann", state => {
     state.results = Results.new()
     state.results.release(("p", 1, 1), no_counts)
-    state.results.record_looks(["ann"], ("p", 1, 1), Moment.epoch())
+    state.results.record_looks([("ann", "p", 1, 1)], Moment.epoch())
   })
 }
 
 test "a look is never forgotten" {
   var before = with_draft()
-  before.results.record_looks(["ann"], ("p", 1, 1), Moment.epoch())
+  before.results.record_looks([("ann", "p", 1, 1)], Moment.epoch())
   expect not is_allowed(before, "ann", state => state.results = Results.new())
 }
 

@@ -11,7 +11,8 @@ import ./consistency
 import ./looking
 import ./paging { Listing, Wanted }
 import ./plan { VersionKey, VersionNumber }
-import ./results { Results, RunCount }
+import ./result_view { ResultView }
+import ./results { Results }
 import ./state { database, State }
 import ./vault { Vault }
 
@@ -80,44 +81,50 @@ pub fn answer_unblinding(
   Created(result_for(state, key, caller)).respond()
 }
 
+// Opens the version's next step.
 pub fn unblind(edit state: State, key: VersionKey, by: Str, now: Moment) {
-  // Hidden events are read only for an approved version, with its own selection and runs.
-  claim before Vault.open(_, selection, runs) {
-    (old state).versions.row(key) is some(approved)
-      and approved.stage is :approved
-      and approved.proposal.selection == selection
-      and approved.proposal.runs == runs
+  // Hidden events are read only for an approved version, with its own proposal, and for its next
+  // step.
+  claim before Vault.open(_, proposal, step) {
+    may_unblind(old state, key, by)
+      and (old state).versions.row(key) is some(approved)
+      and approved.proposal == proposal
+      and step == approved.open_steps() + 1
   }
 
-  // The result counts just the detector's events that this version selects.
+  // The step counts just the detector's events that it holds, and every author goes on record for
+  // it.
   claim if succeeds {
     (old state).versions.row(key) is some(approved)
-      and state.results.counted_by((key.0, key.1, 1)) is some(counted)
-      and (old state).vault.yields(approved.proposal.selection, approved.proposal.runs, counted)
-  }
-
-  claim if succeeds {
-    state.plans.row(key.0) is some(team) and every author in team.authors {
-      state.results.looks.row((author, key.0, key.1, 1)) is not none
-    }
+      and state.results.counted_by((key.0, key.1, approved.open_steps() + 1)) is some(counted)
+      and (old state).vault.yields(approved.proposal, approved.open_steps() + 1, counted)
+      and state.plans.row(key.0) is some(team)
+      and every author in team.authors {
+        state.results.looks.row((author, key.0, key.1, approved.open_steps() + 1)) is not none
+      }
   }
 
   claim if succeeds { looking.is_rightly_labeled(old state, state, key.0) }
 
   row = access.as_author(state, key.0, by)
-  var version = state.latest_at(key, :approved)
+  is_under_way = state.version(key).stage is :partly_unblinded
+  var version = state.latest_at(key, if is_under_way { :partly_unblinded } else { :approved })
+  next = version.open_steps() + 1
+  if next > 1 {
+    fail error.conflict("a reviewer has to clear step {next} first", code: "not_cleared")
+  }
 
   // The authors may have seen more since they submitted it, and chosen it for that. This comes
   // before their new looks, so that its own result doesn't count against it.
   looking.compare_with_seen(edit state, key.0)
 
-  counted = state.vault.open(version.proposal.selection, version.proposal.runs)
-  version.advance(:unblinded, by, now)
+  counted = state.vault.open(version.proposal, next)
+  version.open_next_step(state.plan(key.0).is_changed_after_looking(key.1), by, now)
   state.versions.put(key, version)
-  state.results.release((key.0, key.1, 1), counted)
+  state.results.release((key.0, key.1, next), counted)
 
   // A team talks, so what one of them sees, they all have.
-  state.results.record_looks(row.authors, (key.0, key.1, 1), now)
+  state.results.record_looks(row.authors.map(author => (author, key.0, key.1, next)), now)
 }
 
 // Anyone in the collaboration may see a result, at the price of going on record.
@@ -144,7 +151,8 @@ fn post_look(caller: SignedIn<Text>, request: Request, id: Str, number: VersionN
 pub fn answer_look(edit state: State, tx: Tx, caller: SignedIn<Text>, key: VersionKey) -> Response {
   claim if consistency.holds(old state) and tx.user_id == caller.id {
     succeeds
-      == (access.is_member(state, caller.id) and state.versions.row(key)?.stage is some(:unblinded))
+      == (access.is_member(state, caller.id)
+        and state.versions.row(key)?.stage is some(:partly_unblinded | :unblinded))
   }
 
   claim if succeeds { result.status == 200 }
@@ -153,8 +161,11 @@ pub fn answer_look(edit state: State, tx: Tx, caller: SignedIn<Text>, key: Versi
   claim before Results.counts_for { access.is_member(old state, tx.user_id) }
 
   access.permit_collaborator(state, tx.user_id)
-  check_is_unblinded(state, key)
-  state.results.record_looks([tx.user_id], (key.0, key.1, 1), tx.now)
+  open_steps = check_is_open(state, key)
+  state.results.record_looks(
+    List.filled_by(open_steps, i => (tx.user_id, key.0, key.1, i + 1)),
+    tx.now,
+  )
   http.json_of(200, result_for(state, key, caller))
 }
 
@@ -169,53 +180,50 @@ fn show_result(
 
 pub fn answer_result(state: State, caller: SignedIn<Text>, key: VersionKey) -> ResultView {
   access.permit_collaborator(state, caller.id)
-  check_is_unblinded(state, key)
+  _ = check_is_open(state, key)
   result_for(state, key, caller)
 }
 
-fn check_is_unblinded(state: State, key: VersionKey) {
-  if state.version(key).stage is not :unblinded {
+// Returns how many of its steps are open.
+fn check_is_open(state: State, key: VersionKey) -> Size {
+  open_steps = state.version(key).open_steps()
+  if open_steps == 0 {
     fail error.conflict("this version hasn't been unblinded", code: "still_blind")
   }
-}
 
-pub data ResultView is Json {
-  plan: Text,
-  version: Int,
-  changed_after_looking: Bool,
-  total: Int,
-  runs: List<RunCount>,
+  open_steps
 }
 
 fn result_for(state: State, key: VersionKey, caller: SignedIn<Text>) -> ResultView {
-  claim succeeds
-    == (state.results.looks.row((caller.id, key.0, key.1, 1)) is not none
-      and state.results.counted_by((key.0, key.1, 1)) is not none
-      and state.plans.row(key.0) is not none)
   claim if succeeds { result.plan == key.0 and result.version == key.1 }
-  claim if succeeds {
+  claim if succeeds and result.regions is none {
     result.changed_after_looking == looking.is_labeled(state, key)
   }
 
-  // It has each run's count once, and its total is of all the events that were counted.
-  claim if succeeds and state.results.counted_by((key.0, key.1, 1)) is some(counted) {
-    is_permutation(result.runs, counted.by_run.map((run, count) => RunCount { run, count }))
+  // It has each run once, with the sum of just the steps that the caller is on record for.
+  claim if succeeds and state.versions.row(key) is some(stored) {
+    stored.proposal.has_just_runs(result.runs.map(each => each.run))
       and result.total == result.runs.sum(each => each.count)
-      and result.total == counted.by_run.values().sum()
+      and every each in result.runs {
+        each.count == range_list(0, stored.open_steps()).sum(i => {
+          state.results.counts_seen(caller.id, (key.0, key.1, i + 1))?.by_run.get(each.run) else 0
+        })
+      }
   }
 
-  runs = state.results.counts_for(caller, (key.0, key.1, 1))
-    else fail error.forbidden("ask to look at this result, which is recorded", code: "not_looked")
-  ResultView {
-    plan: key.0,
-    version: key.1,
-    changed_after_looking: state.plan(key.0).is_changed_after_looking(key.1),
-    total: runs.sum(each => each.count),
-    runs,
+  version = state.version(key)
+  seen = List.filled_by(
+    version.open_steps(),
+    i => state.results.counts_for(caller, (key.0, key.1, i + 1)),
+  )
+  if seen.all(counted => counted is none) {
+    fail error.forbidden("ask to look at this result, which is recorded", code: "not_looked")
   }
+
+  result_view.of(key, version, state.plan(key.0).is_changed_after_looking(key.1), seen)
 }
 
-data LookView is Json { plan: Text, version: Int, at: Moment }
+data LookView is Json { plan: Text, version: Int, step: Int?, at: Moment }
 
 fn list_looks(
   caller: SignedIn<Text>,
@@ -227,8 +235,10 @@ fn list_looks(
   database.read(request, state => {
     access.permit_reading(state, caller)
     rows = state.results.looks.all().under(error.found(member).id)
-    paging.listing(rows.page(wanted.from, wanted.limit, ((_, id, version, _), at) => {
-      LookView { plan: id, version, at }
+    paging.listing(rows.page(wanted.from, wanted.limit, ((_, id, version, step), at) => {
+      is_whole = state.versions.read((id, version), row => row.proposal.regions.is_empty())
+        else panic("a look is only recorded at a version, and none is ever removed")
+      LookView { plan: id, version, step: if is_whole { none } else { step }, at }
     }))
   })
 }

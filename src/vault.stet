@@ -2,7 +2,8 @@
 // reach them, or even to count them. Keep it that small.
 import server/store
 import ./hidden { Recordings }
-import ./selection { Event, Events, meets_every_cut, Selection }
+import ./plan { Proposal }
+import ./selection { Event, Events }
 
 pub type RunNumber = Int where it >= 1
 
@@ -19,8 +20,9 @@ pub fn Vault.seal(edit self, run: RunNumber, take events: Events) { @runs.insert
 
 pub spec fn Vault.events_of(self, run: RunNumber) -> Events? { @runs.row(run) }
 
-// How many events a selection picked from each of its runs.
-pub data Counted { by_run: Map<RunNumber, Size> }
+// How many events a step picked from each run, and for each region of its version. It picks none
+// for the regions of other steps.
+pub data Counted { by_run: Map<RunNumber, Size>, by_region: List<Size> = [] }
 
 pub Counted is store.Row {
   version = 2
@@ -35,49 +37,61 @@ pub Counted is store.Row {
   }
 }
 
-// Whether `counted` has just these runs, and for each the number of events that meet the selection.
-pub spec fn Vault.yields(
-  self,
-  selection: Selection,
-  runs: Set<RunNumber>,
-  counted: Counted,
-) -> Bool {
-  (every run in runs { counted.by_run.has(run) }) and every run, count in counted.by_run {
-    runs.has(run)
-      and @runs.row(run) is some(events)
-      and count == events.count(event => meets_every_cut(event, selection))
-  }
+// Whether `counted` has just the proposal's runs and regions, and for each the number of its events
+// that this step holds.
+pub spec fn Vault.yields(self, proposal: Proposal, step: Int, counted: Counted) -> Bool {
+  (every run in proposal.runs { counted.by_run.has(run) })
+    and (every run, count in counted.by_run {
+      proposal.runs.has(run)
+        and @runs.row(run) is some(events)
+        and count == events.count(event => proposal.holds(event, step, step))
+    })
+    and counted.by_region == @region_counts(proposal, step)
 }
 
-// How many of a run's events meet the selection.
-spec fn Vault.count(self, selection: Selection, run: RunNumber) -> Int {
-  events = @runs.row(run) else return 0
-  events.count(event => meets_every_cut(event, selection))
+pub spec fn Vault.run_counts(self, proposal: Proposal, step: Int) -> [Int] {
+  proposal.runs.keys()
+    .map(run => (@runs.row(run) else []).count(event => proposal.holds(event, step, step)))
 }
 
-pub spec fn Vault.counts(self, selection: Selection, runs: Set<RunNumber>) -> [Int] {
-  runs.keys().map(run => @count(selection, run))
+pub spec fn Vault.region_counts(self, proposal: Proposal, step: Int) -> [Int] {
+  proposal.regions.map(region => proposal.runs.keys().sum(run => {
+    (@runs.row(run) else []).count(
+      event => region.step == step and region.holds(event, proposal.selection)
+    )
+  }))
 }
 
-pub fn Vault.open(self, selection: Selection, runs: Set<RunNumber>) -> Counted {
-  claim @yields(selection, runs, result)
-  claim result.by_run.keys() == runs.keys()
-  claim result.by_run.values() == @counts(selection, runs)
+pub fn Vault.open(self, proposal: Proposal, step: Int) -> Counted {
+  claim @yields(proposal, step, result)
 
   // It reads every run, so its time can't tell how soon it found something.
-  claim Recordings.expose.calls.size >= runs.size
+  claim Recordings.expose.calls.size >= proposal.runs.size
+
+  runs = proposal.runs.keys()
+  counts = runs.map(run => {
+    @runs.expose().read(run, events => count_run(events, proposal, step))
+      else panic("a version only names runs that are loaded, and none is ever removed")
+  })
 
   var by_run = Map<RunNumber, Size>()
-  numbers = runs.keys()
-  for done, run in numbers {
-    invariant by_run.keys() == numbers[..done]
-
-    by_run[run] = @runs.expose()
-        .read(run, events => events.count(event => selection.selects(event)))
-      else panic("a version only names runs that are loaded, and none is ever removed")
+  for i, run in runs { by_run[run] = counts[i].sum() }
+  Counted {
+    by_run,
+    by_region: List.filled_by(proposal.regions.size, i => counts.sum(each => each[i])),
   }
+}
 
-  Counted { by_run }
+// Returns a count for each region, or just one if there are none.
+fn count_run(events: [Event], proposal: Proposal, step: Int) -> List<Size> {
+  if proposal.regions.is_empty() { return [proposal.selection.count_in(events)] }
+  proposal.regions.map(region => {
+    if region.step == step {
+      proposal.selection.narrowed(region.selection).count_in(events)
+    } else {
+      0
+    }
+  })
 }
 
 // For `State.rules`. Returns whether every run is as it was, apart from new ones that `may_add`.

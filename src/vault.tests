@@ -4,6 +4,11 @@ test "each run gets its own count, even if it's empty" {
   vault.seal(1, [event, event])
   vault.seal(2, [event])
   vault.seal(3, [])
-  runs: Set<RunNumber> = Set.of([1, 2, 3])
-  expect vault.open(Selection {}, runs).by_run == Map.of_pairs([(1, 2), (2, 1), (3, 0)])
+  proposal = Proposal {
+    description: "All",
+    selection: selection.Selection {},
+    runs: Set.of([1, 2, 3]),
+  }
+
+  expect vault.open(proposal, 1).by_run == Map.of_pairs([(1, 2), (2, 1), (3, 0)])
 }

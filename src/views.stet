@@ -3,6 +3,7 @@ import json { Json }
 import ./consistency
 import ./looking
 import ./plan { Stage, Version, VersionKey }
+import ./region { Region }
 import ./selection { Selection }
 import ./state { State }
 
@@ -48,6 +49,7 @@ pub data VersionView is Json {
   description: Text,
   selection: Selection,
   runs: List<Int>,
+  regions: List<Region>?,
   history: List<StageChangeView>,
   review_remarks: Text?,
   comments_close: Moment?,
@@ -65,12 +67,13 @@ pub fn version(state: State, key: VersionKey) -> VersionView {
   claim if succeeds and state.versions.row(key) is some(stored) {
     result.selection == stored.proposal.selection
       and stored.proposal.has_just_runs(result.runs)
+      and (result.regions else []) == stored.proposal.regions
       and result.standing_objections == stored.objections
   }
 
   (id, number) = key
   row = state.plan(id)
-  Version { proposal, stage, history, review_remarks, comments_close, objections } =
+  Version { proposal, stage, history, review_remarks, comments_close, objections, .. } =
     state.version(key)
   VersionView {
     plan: id,
@@ -81,6 +84,7 @@ pub fn version(state: State, key: VersionKey) -> VersionView {
     description: proposal.description,
     selection: proposal.selection,
     runs: proposal.sorted_runs(),
+    regions: if proposal.regions.is_empty() { none } else { proposal.regions },
     history: history.map(step => StageChangeView {
       stage: step.stage,
       by: state.name_of(step.by),
