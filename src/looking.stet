@@ -1,35 +1,44 @@
 // The label "changed after looking".
-import ./plan { Proposal, VersionKey }
+import ./plan { Proposal, RunNumbers, StepKey, VersionKey }
+import ./region { max_regions }
 import ./results { LookKey }
-import ./selection { Event, meets_every_cut }
+import ./selection { Event, meets_every_cut, Selection }
 import ./state { State }
 
-// Whether the two have a run in common, and some valid event would pass both selections. That's any
-// value of the type, and not just one that the run holds.
-spec fn could_share_event(one: Proposal, other: Proposal) -> Bool {
+// Whether the two have a run in common, and some valid event would be counted both by the steps of
+// `one` from `first` on, and by this step of `other`. That's any value of the type, and not just
+// one that the run holds.
+spec fn could_share_event(one: Proposal, first: Int, other: Proposal, step: Int) -> Bool {
   (any run in one.runs { other.runs.has(run) }) and any event: Event {
-    meets_every_cut(event, one.selection) and meets_every_cut(event, other.selection)
+    one.holds(event, first, max_regions) and other.holds(event, step, step)
   }
 }
 
+// How many of a version's steps are open, or 0 if it isn't written yet.
+pub spec fn open_steps(state: State, key: VersionKey) -> Int {
+  version = state.versions.row(key) else return 0
+  version.open_steps()
+}
+
 // Whether the plan's label is right in `after`, given what had been seen in `before`. A label that
-// it had stays. Otherwise it has one just if its latest version could share an event with a result
-// that an author had seen. Every member may read all that this depends on.
+// it had stays. Otherwise it has one just if the unopened steps of its latest version could share
+// an event with a step that an author had seen. Every member may read all that this depends on.
 pub spec fn is_rightly_labeled(before: State, after: State, id: Str) -> Bool {
   row = after.plans.row(id) else return false
   latest = after.versions.row((id, row.latest)) else return false
   if before.plans.row(id)?.labeled_from is some(first) { return row.labeled_from == first }
-  is_earned = any key: VersionKey {
-    before.results.is_known_to(row.authors, (key.0, key.1, 1))
-      and after.versions.row(key) is some(seen)
-      and could_share_event(latest.proposal, seen.proposal)
+  next = open_steps(before, (id, row.latest)) + 1
+  is_earned = any key: StepKey {
+    before.results.is_known_to(row.authors, key)
+      and after.versions.row((key.0, key.1)) is some(seen)
+      and could_share_event(latest.proposal, next, seen.proposal, key.2)
   }
 
   if is_earned { row.labeled_from == row.latest } else { row.labeled_from is none }
 }
 
-// Whether a change left the plan's label alone, or else rightly labeled a version whose result
-// hadn't been released.
+// Whether a change left the plan's label alone, or else rightly labeled a version that wasn't
+// fully unblinded.
 pub spec fn is_label_kept_or_earned(before: State, after: State, id: Text) -> Bool {
   label = after.plans.row(id)?.labeled_from
   if label == before.plans.row(id)?.labeled_from { return true }
@@ -38,7 +47,7 @@ pub spec fn is_label_kept_or_earned(before: State, after: State, id: Text) -> Bo
     and before.versions.row((id, first))?.stage is not some(:unblinded)
 }
 
-// Whether a change wrote, revised, joined, submitted or unblinded the plan.
+// Whether a change wrote, revised, joined, submitted or opened a step of the plan.
 pub spec fn calls_for_comparison(before: State, after: State, id: Text) -> Bool {
   row = after.plans.row(id) else return false
   was = before.plans.row(id) else return true
@@ -46,6 +55,7 @@ pub spec fn calls_for_comparison(before: State, after: State, id: Text) -> Bool 
   has_moved = stage != before.versions.row((id, row.latest))?.stage
   row.latest != was.latest
     or row.authors != was.authors
+    or open_steps(after, (id, row.latest)) != open_steps(before, (id, row.latest))
     or (has_moved and stage is some(:in_review | :unblinded))
 }
 
@@ -60,74 +70,111 @@ pub spec fn is_look_kept_or_taken(before: State, after: State, look: LookKey, by
   1 <= step <= version.open_steps() and (person == by or (is_author and step > was.open_steps()))
 }
 
-// Whether replies about this version, and about its result, have to show the label.
+// Whether replies about this version have to show the label.
 pub spec fn is_labeled(state: State, key: VersionKey) -> Bool {
   state.plans.row(key.0)?.labeled_from is some(first) and key.1 >= first
 }
 
-// Whether a change kept this version's label, and didn't add one to a result that was released.
+// Whether a change kept this version's label, and didn't add one once it was fully unblinded.
 pub spec fn is_label_final(before: State, after: State, key: VersionKey) -> Bool {
   if is_labeled(before, key) { return is_labeled(after, key) }
   not (before.versions.row(key)?.stage is some(:unblinded) and is_labeled(after, key))
 }
 
-// Whether, if a change released this result without the label, none of its authors had seen a
-// result that could share an event with it.
-pub spec fn is_blind_or_labeled(before: State, after: State, key: VersionKey) -> Bool {
-  is_released_now = before.results.counted_by((key.0, key.1, 1)) is none
-    and after.results.counted_by((key.0, key.1, 1)) is not none
-  if not is_released_now or is_labeled(after, key) { return true }
+// Whether this step's regions have to show the label, or the result if there are no regions.
+pub spec fn is_step_labeled(state: State, key: StepKey) -> Bool {
+  version = state.versions.row((key.0, key.1)) else return false
+  if version.proposal.regions.is_empty() { return is_labeled(state, (key.0, key.1)) }
+  1 <= key.2 <= version.openings.size and version.openings[key.2 - 1].is_labeled
+}
+
+// Whether, if a change released this step, it's labeled just if its version is, and is unlabeled
+// only if none of its authors had seen a step that could share an event with it.
+pub spec fn is_blind_or_labeled(before: State, after: State, key: StepKey) -> Bool {
+  is_released_now =
+    before.results.counted_by(key) is none and after.results.counted_by(key) is not none
+  if not is_released_now { return true }
+  if is_step_labeled(after, key) != is_labeled(after, (key.0, key.1)) { return false }
   row = after.plans.row(key.0) else return false
-  released = after.versions.row(key) else return false
-  every other: VersionKey {
-    if before.results.is_known_to(row.authors, (other.0, other.1, 1))
-        and after.versions.row(other) is some(seen) {
-      not could_share_event(released.proposal, seen.proposal)
+  released = after.versions.row((key.0, key.1)) else return false
+  is_step_labeled(after, key) or every other: StepKey {
+    if before.results.is_known_to(row.authors, other)
+        and after.versions.row((other.0, other.1)) is some(seen) {
+      not could_share_event(released.proposal, key.2, seen.proposal, other.2)
     }
   }
 }
 
-// Comparing selections misses no real event. A plan is labeled if it selects one that was counted
-// in a result that an author has seen. `Vault.yields` says which events those are.
-pub proof fn seen_event_earns_label(before: State, after: State, id: Str, key: VersionKey) {
+// Comparing selections misses no real event. A plan is labeled if an unopened step selects one that
+// was counted in a step that an author has seen. `Vault.yields` says which events those are.
+pub proof fn seen_event_earns_label(before: State, after: State, id: Str, key: StepKey) {
   require is_rightly_labeled(before, after, id)
 
   claim if after.plans.row(id) is some(row)
       and after.versions.row((id, row.latest)) is some(latest)
-      and after.versions.row(key) is some(seen)
-      and before.results.is_known_to(row.authors, (key.0, key.1, 1))
-      and select_same_event(before, latest.proposal, seen.proposal) {
+      and after.versions.row((key.0, key.1)) is some(seen)
+      and before.results.is_known_to(row.authors, key)
+      and select_same_event(
+        before,
+        latest.proposal,
+        open_steps(before, (id, row.latest)) + 1,
+        seen.proposal,
+        key.2,
+      ) {
     row.labeled_from is not none
   }
 }
 
-spec fn select_same_event(state: State, one: Proposal, other: Proposal) -> Bool {
+spec fn select_same_event(
+  state: State,
+  one: Proposal,
+  first: Int,
+  other: Proposal,
+  step: Int,
+) -> Bool {
   any run in one.runs {
     other.runs.has(run) and state.vault.events_of(run) is some(events) and any event in events {
-      meets_every_cut(event, one.selection) and meets_every_cut(event, other.selection)
+      one.holds(event, first, max_regions) and other.holds(event, step, step)
     }
   }
 }
 
-// Labels the plan if its latest version could select an event that one of its authors has seen. The
-// label shows before approval, so this compares only selections and runs, and reads no event.
+// Labels the plan if the unopened steps of its latest version could select an event that one of its
+// authors has seen. The label shows before approval, so this compares only selections and runs, and
+// reads no event.
 pub fn compare_with_seen(edit state: State, id: Str) {
   var row = state.plan(id)
   if row.labeled_from is not none { return }
-  proposal = state.version((id, row.latest)).proposal
-  if state.results.known_to(row.authors)
-      .any(key => overlaps_version(state, proposal, (key.0, key.1))) {
+  latest = state.version((id, row.latest))
+  if could_select_seen(state, row.authors, latest.proposal, latest.open_steps() + 1) {
     row.labeled_from = row.latest
     state.plans.put(id, row)
   }
 }
 
-fn overlaps_version(state: State, proposal: Proposal, key: VersionKey) -> Bool {
-  claim result
-    == (state.versions.row(key) is some(seen) and could_share_event(proposal, seen.proposal))
+fn could_select_seen(state: State, authors: [Text], proposal: Proposal, first: Int) -> Bool {
+  claim result == any key: StepKey {
+    state.results.is_known_to(authors, key)
+      and state.versions.row((key.0, key.1)) is some(seen)
+      and could_share_event(proposal, first, seen.proposal, key.2)
+  }
 
-  state.versions.read(key, seen => {
-    proposal.selection.overlaps(seen.proposal.selection)
-      and proposal.runs.has_any(seen.proposal.runs)
+  unopened = proposal.selections(first, max_regions)
+  state.results.known_to(authors).any(key => overlaps_step(state, unopened, proposal.runs, key))
+}
+
+fn overlaps_step(state: State, selections: [Selection], runs: RunNumbers, key: StepKey) -> Bool {
+  claim result
+    == (state.versions.row((key.0, key.1)) is some(seen)
+      and (any run in runs { seen.proposal.runs.has(run) })
+      and any event: Event {
+        seen.proposal.holds(event, key.2, key.2)
+          and any each in selections { meets_every_cut(event, each) }
+      })
+
+  (id, number, step) = key
+  state.versions.read((id, number), seen => {
+    seen.proposal.selections(step, step).any(other => selections.any(one => one.overlaps(other)))
+      and runs.has_any(seen.proposal.runs)
   }) else panic("a look is only recorded at a version, and none is ever removed")
 }

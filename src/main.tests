@@ -929,6 +929,23 @@ test "regions are kept apart by their version's cuts too, and one that can hold 
   })
 }
 
+test "only the regions that were opened have been seen, and a version selects just its regions" {
+  with_quick_server(() => {
+    (lab, paths) = open_stepped_lab()
+    _ = unblind(lab.ann, paths)
+    expect not lab.shows_label(write_plan_with(lab.ann, at_least("1000")))
+    expect not lab.shows_label(write_plan_with(lab.ann, below("100")))
+    expect lab.shows_label(write_plan_with(lab.ann, at_least("999.9999")))
+
+    (under, over) = (named("under", 1, below("100")), named("over", 2, at_least("1000")))
+    wider = named("over", 2, at_least("999.9999"))
+    downgoing = below("90", of: "zenith_deg")
+    expect not lab.shows_label(write_version(lab.ann, divided("", [under, over])))
+    expect lab.shows_label(write_version(lab.ann, divided("", [under, wider])))
+    expect not lab.shows_label(write_version(lab.ann, divided(downgoing, [under, wider])))
+  })
+}
+
 // `simulate` runs its steps many times. With `only: []`, just the order of the server's tasks
 // changes.
 test "of two unblindings and a revision at the same time, at most one opens the data" {

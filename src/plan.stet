@@ -54,6 +54,21 @@ pub spec fn Proposal.holds(self, event: Event, first: Int, last: Int) -> Bool {
   any each in @regions { first <= each.step <= last and each.holds(event, @selection) }
 }
 
+// Selections that between them pick just the events of the steps from `first` to `last`.
+pub fn Proposal.selections(self, first: Int, last: Int) -> List<Selection> {
+  claim every event: Event {
+    @holds(event, first, last) == any each in result { meets_every_cut(event, each) }
+  }
+
+  if @regions.is_empty() {
+    return if first <= 1 <= last { [@selection] } else { [] }
+  }
+
+  @regions
+    .filter(each => first <= each.step <= last)
+    .map(each => @selection.narrowed(each.selection))
+}
+
 pub spec fn Proposal.has_just_runs(self, listed: [Int]) -> Bool {
   listed.size == @runs.size and every run: RunNumber { listed.has(run) == @runs.has(run) }
 }

@@ -5,7 +5,8 @@ import server/store
 import ./consistency
 import ./looking
 import ./plan {
-  Comment, CommentKey, GroupName, Plan, Stage, StageChange, Version, VersionKey, VersionNumber,
+  Comment, CommentKey, GroupName, Plan, Stage, StageChange, StepKey, Version, VersionKey,
+  VersionNumber,
 }
 import ./results { LookKey, Results }
 import ./selection { Events }
@@ -284,7 +285,7 @@ pub State is saved_state.Stored {
       }
 
       proved require if consistency.holds(before) {
-        every key: VersionKey { looking.is_blind_or_labeled(before, after, key) }
+        every key: StepKey { looking.is_blind_or_labeled(before, after, key) }
       }
     }
   }
