@@ -1,7 +1,7 @@
 // Who may do what. Handlers don't test the caller themselves.
 import error
 import server/http { SignedIn }
-import ./plan { CommentKey, Plan }
+import ./plan { CommentKey, Plan, VersionKey }
 import ./state { admin_role, State }
 
 // These three are for the claims that say which requests are accepted.
@@ -55,6 +55,15 @@ pub fn permit_reviewing(state: State, id: Str, by: Str) {
 
   if not (state.people.get(by) is some(person) and person.reviews.has(row.group)) {
     fail error.forbidden("only the working group's reviewers may do that", code: "not_a_reviewer")
+  }
+}
+
+// A reviewer clears a step on the strength of those before it.
+pub fn permit_clearing(state: State, key: VersionKey, step: Int, by: Str) {
+  for earlier in 1..step {
+    if not state.results.has_seen(by, (key.0, key.1, earlier)) {
+      fail error.forbidden("look at every open step before you clear the next", code: "not_looked")
+    }
   }
 }
 

@@ -7,7 +7,6 @@
 import error
 import server/http { SignedIn }
 import server/saved_state { Tx }
-import ./access
 import ./plan { VersionKey }
 import ./runs { answer_upload }
 import ./selection { Events }
@@ -20,13 +19,11 @@ pub spec fn look_alike(one: State, other: State) -> Bool {
   identical(one, State { ..other, vault: one.vault })
 }
 
-// Whether this version would get the same counts in both worlds. This asks nothing unless it's
-// approved, hasn't been replaced, and is by this member.
+// Whether this version's next step would get the same counts in both worlds. This asks nothing of
+// later steps, nor of that one unless it's cleared, hasn't been replaced, and is by this member.
 pub spec fn count_alike(one: State, other: State, key: VersionKey, by: Str) -> Bool {
   version = one.versions.row(key) else return true
-  if not (one.is_latest_at(key, :approved) and access.may_act_as_author(one, key.0, by)) {
-    return true
-  }
+  if not unblinding.may_unblind(one, key, by) { return true }
 
   (proposal, next) = (version.proposal, version.open_steps() + 1)
   one.vault.run_counts(proposal, next) == other.vault.run_counts(proposal, next)

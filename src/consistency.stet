@@ -62,15 +62,17 @@ spec fn histories_match_stages(state: State) -> Bool {
   }
 }
 
-// A version is partly unblinded while some of its steps are open, and unblinded once all are.
+// A version is partly unblinded while some of its steps are open, and unblinded once all are. Each
+// open step was cleared, and at most one more is.
 spec fn steps_match_stages(state: State) -> Bool {
   every key: VersionKey {
     if state.versions.row(key) is some(version) {
-      match version.stage {
-        :partly_unblinded => 0 < version.open_steps() < version.proposal.step_count()
-        :unblinded => version.open_steps() == version.proposal.step_count()
-        else => version.open_steps() == 0
-      }
+      version.open_steps() - 1 <= version.clearances.size <= version.open_steps()
+        and match version.stage {
+          :partly_unblinded => 0 < version.open_steps() < version.proposal.step_count()
+          :unblinded => version.open_steps() == version.proposal.step_count()
+          else => version.open_steps() == 0
+        }
     }
   }
 }

@@ -946,6 +946,119 @@ test "only the regions that were opened have been seen, and a version selects ju
   })
 }
 
+// Rae looks at the open steps, and clears this one.
+fn clear(lab: Lab, paths: Paths, step: Int) {
+  expect act(lab.rae, paths, "look").status() == 200
+  expect act(lab.rae, paths, "steps/{step}/clear").status() == 200
+}
+
+test "a step that's cleared can be opened, and is added to the result" {
+  with_quick_server(() => {
+    (lab, paths) = open_stepped_lab()
+    expect unblind(lab.ann, paths) == (5, false)
+    clear(lab, paths, 2)
+    kill()
+    start([])
+    released = act(lab.ann, paths, "unblind")
+    expect released.status() == 201 and released.int_at("total") == 9
+    expect region_counts(released) == "low 3, mid 2, signal 4"
+    expect released.json_at("runs") == `[{"run":1,"count":4},{"run":2,"count":5}]`
+    expect not (is_labeled(released)
+      or lab.shows_label(paths)
+      or is_labeled(lab.bo.get(paths.plan)))
+    expect lab.bo.get(paths.version).text_at("stage") == "unblinded"
+    expect refusal(act(lab.ann, paths, "unblind")) == "409 wrong_stage"
+    expect refusal(act(lab.rae, paths, "steps/3/clear")) == "409 wrong_stage"
+  })
+}
+
+test "only the next step is cleared, once, by a reviewer who has looked" {
+  with_quick_server(() => {
+    (lab, paths) = open_stepped_lab()
+    expect refusal(act(lab.rae, paths, "steps/2/clear")) == "409 wrong_stage"
+    _ = unblind(lab.ann, paths)
+    expect refusal(act(lab.ann, paths, "unblind")) == "409 not_cleared"
+    expect refusal(act(lab.ann, paths, "steps/2/clear")) == "403 own_plan"
+    expect refusal(act(lab.bo, paths, "steps/2/clear")) == "403 not_a_reviewer"
+    expect refusal(act(lab.rae, paths, "steps/3/clear")) == "409 wrong_stage"
+    expect refusal(act(lab.rae, paths, "steps/2/clear")) == "403 not_looked"
+
+    expect act(lab.rae, paths, "look").status() == 200
+    for step in [0, 1, 3, 21] {
+      expect refusal(act(lab.rae, paths, "steps/{step}/clear")) == "409 wrong_stage"
+    }
+
+    cleared = act(lab.rae, paths, "steps/2/clear")
+    expect cleared.status() == 200 and cleared.body == lab.rae.get(paths.version).body
+    expect refusal(act(lab.rae, paths, "steps/2/clear")) == "409 wrong_stage"
+  })
+}
+
+test "a look covers just the steps that were open then" {
+  with_quick_server(() => {
+    (lab, paths) = open_stepped_lab()
+    _ = unblind(lab.ann, paths)
+    looked = act(lab.bo, paths, "look")
+    first_look = lab.bo.get("/people/bo/looks").json_at("items.0")
+    clear(lab, paths, 2)
+    _ = unblind(lab.ann, paths)
+    expect lab.bo.get("{paths.version}/result").body == looked.body and looked.int_at("total") == 5
+    by_bo = write_plan_with(lab.bo, at_least("1000"))
+    expect not lab.shows_label(by_bo)
+
+    wait(1m)
+    expect act(lab.bo, paths, "look").int_at("total") == 9
+    looks = lab.bo.get("/people/bo/looks")
+    expect looks.int_at("items.size") == 2 and looks.json_at("items.0") == first_look
+    expect looks.int_at("items.0.step") == 1 and looks.int_at("items.1.step") == 2
+    expect looks.text_at("items.0.at") < looks.text_at("items.1.at")
+    expect is_labeled(act(lab.bo, by_bo, "submit"))
+  })
+}
+
+test "a revision ends the unopened steps, and is compared with just the open ones" {
+  (cut, total, label) =
+    each((at_least("2000"), 3, false), (below("100"), 1, false), (at_least("900"), 5, true))
+  with_quick_server(() => {
+    (lab, first) = open_stepped_lab()
+    _ = unblind(lab.ann, first)
+    clear(lab, first, 2)
+    second = revise_with(lab.ann, first, "{upgoing},{cut}", "[1,2]")
+    expect refusal(act(lab.ann, first, "unblind")) == "409 superseded"
+    expect refusal(act(lab.rae, first, "steps/2/clear")) == "409 superseded"
+    expect act(lab.bo, first, "look").int_at("total") == 5
+    expect lab.shows_label(second) == label
+    lab.approve(lab.ann, second)
+    expect unblind(lab.ann, second) == (total, label)
+  })
+}
+
+test "a region is labeled just if its version is when it opens" {
+  (seen, looks_first, expected) = each(
+    (0, false, "low 3, mid 2, signal 4 labeled"),
+    (1, false, "low 3, mid 2, signal 4"),
+    (0, true, "low 3 labeled, mid 2 labeled, signal 4 labeled"),
+  )
+  with_quick_server(() => {
+    (lab, paths) = open_stepped_lab()
+    by_bo = approved_plans(lab, lab.bo, [at_least("10000"), below("500")])
+    for each_plan in by_bo { _ = unblind(lab.bo, each_plan) }
+    if looks_first { expect act(lab.ann, by_bo[seen], "look").status() == 200 }
+    expect unblind(lab.ann, paths) == (5, looks_first)
+    clear(lab, paths, 2)
+    expect act(lab.ann, by_bo[seen], "look").status() == 200
+
+    released = act(lab.ann, paths, "unblind")
+    expect region_counts(released) == expected and released.int_at("total") == 9
+    for reply in [released, lab.ann.get(paths.version), lab.ann.get(paths.plan)] {
+      expect is_labeled(reply) == expected.contains("labeled")
+    }
+
+    for_rae = lab.rae.get("{paths.version}/result")
+    expect for_rae.int_at("total") == 5 and is_labeled(for_rae) == looks_first
+  })
+}
+
 // `simulate` runs its steps many times. With `only: []`, just the order of the server's tasks
 // changes.
 test "of two unblindings and a revision at the same time, at most one opens the data" {
@@ -1153,6 +1266,12 @@ fn set_up_team(name: Str) -> Customer {
   expect lab.sam.post("{first.version}/look", "").status() == 200
   _ = revise(lab.ann, first, 15, 35, "[1,{run}]")
   expect lab.ann.put("{first.plan}/invitations/{name}sam", "").status() == 200
+
+  members = divided("", bins(2))
+  expect lab.ann.post("/practice/trials", "\{{members}}").status() == 200
+  stepped = write_version(lab.ann, members, "[{run}]", write_version(lab.ann, members, "[1]"))
+  _ = lab.unblind(lab.ann, stepped)
+  clear(lab, stepped, 2)
 
   expect admin.delete("/people/{admitted(admin, "{name}gone").name}").status() == 204
   Customer {

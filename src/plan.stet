@@ -85,6 +85,9 @@ pub Stage is Json
 // Who brought a version to a stage, and when.
 pub data StageChange { stage: Stage, by: Text, at: Moment }
 
+// Which reviewer let a step be opened, and when.
+pub data Clearance { by: Text, at: Moment }
+
 // When a step was opened, and whether its version was labeled by then.
 pub data Opening { at: Moment, is_labeled: Bool }
 
@@ -93,9 +96,10 @@ pub data Version {
   stage: Stage,
   history: List<StageChange>,
   review_remarks: Prose? = none,
-  comments_close: Moment? = none,  // set as it passes review
-  objections: List<Int> = [],      // the numbers of the comments whose objections still stand
-  openings: List<Opening> = [],    // one for each open step, if it has regions
+  comments_close: Moment? = none,    // set as it passes review
+  objections: List<Int> = [],        // the numbers of the comments whose objections still stand
+  clearances: List<Clearance> = [],  // from step 2 on, since approval clears step 1
+  openings: List<Opening> = [],      // one for each open step, if it has regions
 }
 
 pub fn Version.new(take proposal: Proposal, by: Str, now: Moment) -> Version {
@@ -112,6 +116,9 @@ pub fn Version.open_steps(self) -> Size {
   if not @proposal.regions.is_empty() { return @openings.size }
   if @stage is :unblinded { 1 } else { 0 }
 }
+
+// The number of the last step that's cleared, in a version that has been approved.
+pub fn Version.cleared_steps(self) -> Int { 1 + @clearances.size }
 
 pub fn Version.open_next_step(edit self, is_labeled: Bool, by: Str, now: Moment) {
   is_last = @open_steps() + 1 >= @proposal.step_count()

@@ -1,4 +1,4 @@
-// Submitting a version, its review by the working group, and its approval.
+// Submitting a version, its review by the working group, its approval, and clearing its steps.
 import error
 import json { Json }
 import settings
@@ -6,7 +6,7 @@ import server/http { Request, Response, SignedIn }
 import server/verbs { Verbs }
 import ./access
 import ./looking
-import ./plan { Prose, Stage, VersionKey, VersionNumber }
+import ./plan { Clearance, Prose, Stage, VersionKey, VersionNumber }
 import ./state { database, State }
 import ./views
 
@@ -14,6 +14,7 @@ pub fn add_routes(edit router: http.Router<Text>) {
   router.write("POST /plans/:id/versions/:number/submit", post_submission)
   router.write("POST /plans/:id/versions/:number/review", post_review)
   router.write("POST /plans/:id/versions/:number/approve", post_approval)
+  router.write("POST /plans/:id/versions/:number/steps/:step/clear", post_clearance)
 }
 
 // How long the collaboration has to comment, which main provides.
@@ -134,5 +135,43 @@ pub fn approve(edit state: State, key: VersionKey, by: Str, now: Moment) {
   }
 
   version.advance(:approved, by, now)
+  state.versions.put(key, version)
+}
+
+fn post_clearance(
+  caller: SignedIn<Text>,
+  request: Request,
+  id: Str,
+  number: VersionNumber,
+  step: Int,
+) -> Response {
+  database.write(request, caller, (state, tx) => {
+    clear(edit state, (id, number), step, tx.user_id, tx.now)
+    http.json_of(200, views.version(state, (id, number)))
+  })
+}
+
+spec fn may_clear(state: State, key: VersionKey, step: Int, by: Text) -> Bool {
+  version = state.versions.row(key) else return false
+  access.may_review(state, key.0, by)
+    and state.is_latest_at(key, :partly_unblinded)
+    and step == version.open_steps() + 1
+    and step == version.clearances.size + 2
+    and every earlier in 1..=version.open_steps() {
+      state.results.looks.row((by, key.0, key.1, earlier)) is not none
+    }
+}
+
+fn clear(edit state: State, key: VersionKey, step: Int, by: Str, now: Moment) {
+  claim succeeds == may_clear(old state, key, step, by)
+
+  access.permit_reviewing(state, key.0, by)
+  var version = state.latest_at(key, :partly_unblinded)
+  if step != version.open_steps() + 1 or step != version.cleared_steps() + 1 {
+    fail error.conflict("step {step} isn't waiting to be cleared next", code: "wrong_stage")
+  }
+
+  access.permit_clearing(state, key, step, by)
+  version.clearances.push(Clearance { by, at: now })
   state.versions.put(key, version)
 }

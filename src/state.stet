@@ -5,7 +5,7 @@ import server/store
 import ./consistency
 import ./looking
 import ./plan {
-  Comment, CommentKey, GroupName, Plan, Stage, StageChange, StepKey, Version, VersionKey,
+  Clearance, Comment, CommentKey, GroupName, Plan, Stage, StageChange, StepKey, Version, VersionKey,
   VersionNumber,
 }
 import ./results { LookKey, Results }
@@ -228,6 +228,18 @@ pub State is saved_state.Stored {
       tx.keeps_rule("a comment never changes", comments.all_old_rows(before.comments, _ => false))
     proved require kept_comments
 
+    kept_clearances = tx.keeps_rule(
+      "a later step is cleared by a reviewer who has seen every step before it, and for good",
+      versions.all_changes(before.versions, (key, old_version, new_version) => {
+        version = new_version else return false
+        was = old_version else return version.clearances.is_empty()
+        if version.clearances == was.clearances { return true }
+        version.clearances == was.clearances + [Clearance { by: tx.user_id, at: tx.now }]
+          and is_due_clearance(before, key, was, tx.user_id)
+      }),
+    )
+    proved require kept_clearances
+
     kept_openings = tx.keeps_rule(
       "an author opens steps one at a time, each once it's cleared, and for good",
       versions.all_changes(before.versions, (key, old_version, new_version) => {
@@ -326,6 +338,15 @@ fn is_due_step(
   }
 }
 
+// Whether `by` may clear the first step that `was` hasn't had cleared.
+fn is_due_clearance(state: State, key: VersionKey, was: Version, by: Str) -> Bool {
+  state.plans.get(key.0)?.latest == key.1
+    and is_reviewer(state, key.0, by)
+    and was.stage is :partly_unblinded
+    and was.open_steps() == was.clearances.size + 1
+    and every step in 1..=was.open_steps() { state.results.looks.has((by, key.0, key.1, step)) }
+}
+
 // Whether `by` may open a step, and `next` has just that one more open than `was`.
 fn is_due_opening(
   state: State,
@@ -346,7 +367,7 @@ fn is_due_opening(
     and state.is_collaborator(by)
     and row.authors.has(by)
     and was.stage is :approved | :partly_unblinded
-    and was.open_steps() == 0
+    and was.open_steps() <= was.clearances.size
     and next.open_steps() == was.open_steps() + 1
     and is_recorded
 }

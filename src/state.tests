@@ -1,5 +1,6 @@
 // These tests break each rule in `State.rules` on purpose. The routes never do, so nothing else
 // would notice if a rule were weakened or removed.
+import ./region { Region }
 import ./vault { Counted }
 
 // Returns whether the rules let this person make the edit. "keeper" is the admin.
@@ -278,6 +279,65 @@ test "a result is saved as an author unblinds an approved version, and never cha
     state.results.release(("p", 1, 1), no_counts)
     state.results.record_looks([("ann", "p", 1, 1)], Moment.epoch())
   })
+}
+
+fn open_step(edit version: Version) { version.open_next_step(false, "ann", Moment.epoch()) }
+
+fn clear_step(edit version: Version, by: Str = "rae") {
+  version.clearances.push(Clearance { by, at: Moment.epoch() })
+}
+
+// Ann's version has four steps, of which two are open. She has seen both, and Rae just `seen`.
+fn with_open_steps(seen: [Int]) -> State {
+  var state = with_stage(:approved)
+  nothing = selection.Selection { energy_gev: selection.Cut { below: 0 } }
+  _ = state.versions.update(key, row => {
+    row.proposal.regions =
+      [1, 2, 3, 4].map(step => Region { name: "{step}", step, selection: nothing })
+    open_step(edit row)
+    clear_step(edit row)
+    open_step(edit row)
+  })
+
+  state.results.record_looks([("ann", "p", 1, 1), ("ann", "p", 1, 2)], Moment.epoch())
+  for step in seen {
+    state.results.record_looks([("rae", "p", 1, step)], Moment.epoch())
+  }
+
+  state
+}
+
+test "a later step is cleared by a reviewer who has seen every step before it, and for good" {
+  var before = with_open_steps([1, 2])
+  admit(edit before, "ann", ["diffuse"])
+  expect may_write_version(before, "rae", row => clear_step(edit row))
+  expect not may_write_version(with_open_steps([each(1, 2)]), "rae", row => clear_step(edit row))
+  expect not may_write_version(before, "ann", row => clear_step(edit row, "ann"))
+  expect not may_write_version(before, "rae", row => clear_step(edit row, "ann"))
+  expect not may_write_version(before, "rae", row => row.clearances = [])
+
+  var replaced = copy before
+  revise(edit replaced, "p", "ann")
+  expect not may_write_version(replaced, "rae", row => clear_step(edit row))
+
+  _ = before.versions.update(key, row => clear_step(edit row))
+  expect not may_write_version(before, "rae", row => clear_step(edit row))
+}
+
+test "an author opens steps one at a time, each once it's cleared, and for good" {
+  var before = with_open_steps([1, 2])
+  expect not may_write_version(before, "ann", open_step)
+  expect not may_write_version(before, "ann", row => row.openings[0].is_labeled = true)
+  expect not may_write_version(before, "ann", row => row.openings.truncate(1))
+  expect not may_write_version(before, "ann", row => row.proposal.regions[2].step = 1)
+
+  _ = before.versions.update(key, row => clear_step(edit row))
+  expect may_write_version(before, "ann", open_step)
+  expect not may_write_version(before, "rae", open_step)
+  expect not may_write_version(before, "ann", row => for _ in 0..2 { open_step(edit row) })
+
+  revise(edit before, "p", "ann")
+  expect not may_write_version(before, "ann", open_step)
 }
 
 test "a look is never forgotten" {

@@ -63,8 +63,12 @@ fn post_unblinding(
   })
 }
 
-spec fn may_unblind(state: State, key: VersionKey, by: Str) -> Bool {
-  access.may_act_as_author(state, key.0, by) and state.is_latest_at(key, :approved)
+// Whether `by` is an author of this latest version, and its next step is cleared.
+pub spec fn may_unblind(state: State, key: VersionKey, by: Str) -> Bool {
+  version = state.versions.row(key) else return false
+  access.may_act_as_author(state, key.0, by)
+    and (state.is_latest_at(key, :approved) or state.is_latest_at(key, :partly_unblinded))
+    and version.open_steps() <= version.clearances.size
 }
 
 pub fn answer_unblinding(
@@ -110,7 +114,7 @@ pub fn unblind(edit state: State, key: VersionKey, by: Str, now: Moment) {
   is_under_way = state.version(key).stage is :partly_unblinded
   var version = state.latest_at(key, if is_under_way { :partly_unblinded } else { :approved })
   next = version.open_steps() + 1
-  if next > 1 {
+  if next > version.cleared_steps() {
     fail error.conflict("a reviewer has to clear step {next} first", code: "not_cleared")
   }
 
