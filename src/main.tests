@@ -1059,6 +1059,55 @@ test "a region is labeled just if its version is when it opens" {
   })
 }
 
+// Returns the permit's status and then its steps', which have to be the same in both lists.
+fn permit_statuses(lab: Lab, paths: Paths) -> Text {
+  (by_plan, by_run) = (lab.bo.get("{paths.plan}/permits"), lab.bo.get("/runs/1/permits"))
+  for field in ["items.0.status", "items.0.steps"] {
+    expect by_plan.json_at(field) == by_run.json_at(field)
+  }
+
+  ["", "steps.0.", "steps.1."].map(part => by_plan.text_at("items.0.{part}status")).join(" ")
+}
+
+test "a permit says who cleared each step, and when it was opened" {
+  with_quick_server(() => {
+    (lab, paths) = open_stepped_lab()
+    expect permit_statuses(lab, paths) == "unused unused waiting"
+    _ = unblind(lab.ann, paths)
+    expect permit_statuses(lab, paths) == "opened opened waiting"
+    expect lab.bo.get("{paths.plan}/permits").json_at("items.0.steps.1")
+      == `{"step":2,"status":"waiting","cleared_by":null,"cleared_at":null,"opened_at":null}`
+
+    expect lab.admin.put("/people/sam", `{"reviews":["diffuse"]}`).status() == 200
+    for action in ["look", "steps/2/clear"] { expect act(lab.sam, paths, action).status() == 200 }
+    expect lab.admin.delete("/people/sam").status() == 204
+    expect permit_statuses(lab, paths) == "opened opened unused"
+    _ = unblind(lab.ann, paths)
+    expect permit_statuses(lab, paths) == "opened opened opened"
+
+    listed = lab.bo.get("{paths.plan}/permits")
+    expect [0, 1].map(i => listed.text_at("items.0.steps.{i}.cleared_by")) == ["rae", "sam"]
+    times = ["0.cleared", "0.opened", "1.cleared", "1.opened"].map(
+      what => listed.text_at("items.0.steps.{what}_at")
+    )
+    expect times[0] == listed.text_at("items.0.approved_at")
+    expect times[1] == listed.text_at("items.0.opened_at")
+    expect times[0] < times[1] < times[2] < times[3]
+  })
+}
+
+test "a revision lapses the steps that aren't open, whether or not they were cleared" {
+  progress = each(0..3)
+  with_quick_server(() => {
+    (lab, paths) = open_stepped_lab()
+    if progress >= 1 { _ = unblind(lab.ann, paths) }
+    if progress >= 2 { clear(lab, paths, 2) }
+    _ = revise_with(lab.ann, paths, "{upgoing},{at_least("2000")}", "[1,2]")
+    expect permit_statuses(lab, paths)
+      == if progress == 0 { "lapsed lapsed lapsed" } else { "opened opened lapsed" }
+  })
+}
+
 // `simulate` runs its steps many times. With `only: []`, just the order of the server's tasks
 // changes.
 test "of two unblindings and a revision at the same time, at most one opens the data" {

@@ -8,7 +8,7 @@ import server/verbs { Verbs }
 import ./access
 import ./consistency
 import ./paging { Listing, Wanted }
-import ./plan { Version, VersionKey }
+import ./plan { Clearance, Version, VersionKey }
 import ./state { database, State }
 import ./vault { RunNumber }
 
@@ -27,8 +27,21 @@ data Permit is Json {
   approved_by: Text,
   approved_at: Moment,
   opened_at: Moment?,
-  runs: List<Int>? = none,  // left out of a run's own list
+  runs: List<Int>? = none,   // left out of a run's own list
+  steps: List<StepPermit>?,  // left out if there are no regions
 }
+
+type StepStatus = waiting | unused | opened | lapsed
+
+data StepPermit {
+  step: Int,
+  status: StepStatus,
+  cleared_by: Text?,
+  cleared_at: Moment?,
+  opened_at: Moment?,
+}
+
+StepPermit is Json { writes_null = true }
 
 spec fn was_approved(version: Version) -> Bool {
   version.stage is :approved | :partly_unblinded | :unblinded
@@ -52,6 +65,31 @@ spec fn Permit.describes(self, state: State, key: VersionKey, version: Version) 
       some(at) => any step in version.history { step.stage is :unblinded and step.at == at }
       none => not has_result
     }
+    and match @steps {
+      none => version.proposal.regions.is_empty()
+      some(steps) => {
+        not version.proposal.regions.is_empty()
+          and steps.size == version.proposal.step_count()
+          and steps[0].cleared_by == @approved_by
+          and steps[0].cleared_at == @approved_at
+          and every i, each in steps { each.step == i + 1 and each.describes(state, key, version) }
+      }
+    }
+}
+
+// The same for a step, which is `opened` just if it has counts.
+spec fn StepPermit.describes(self, state: State, key: VersionKey, version: Version) -> Bool {
+  if @step < 1 { return false }
+  has_counts = state.results.counted_by((key.0, key.1, @step)) is not none
+  is_replaced = state.plans.row(key.0)?.latest != key.1
+  (@status is :opened) == has_counts
+    and (@status is :lapsed) == (is_replaced and not has_counts)
+    and (@status is :waiting) == (not is_replaced and @cleared_at is none)
+    and @opened_at == version.openings.get(@step - 1)?.at
+    and (@step == 1 or match version.clearances.get(@step - 2) {
+      some(given) => @cleared_by == state.people.row(given.by)?.name and @cleared_at == given.at
+      none => @cleared_by is none and @cleared_at is none
+    })
 }
 
 spec fn is_stored(state: State, key: VersionKey, version: Version) -> Bool {
@@ -76,7 +114,38 @@ fn permit(state: State, key: VersionKey, version: Version) -> Permit? {
     approved_by: state.name_of(approval.by),
     approved_at: approval.at,
     opened_at,
+    steps: if version.proposal.regions.is_empty() {
+      none
+    } else {
+      clearances = [Clearance { by: approval.by, at: approval.at }] + version.clearances
+      List.filled_by(version.proposal.step_count(), i => {
+        step_permit(state, i + 1, clearances.get(i), version.openings.get(i)?.at, is_latest)
+      })
+    },
   }
+}
+
+fn step_permit(
+  state: State,
+  step: Int,
+  clearance: Clearance?,
+  opened_at: Moment?,
+  is_latest: Bool,
+) -> StepPermit {
+  StepPermit {
+    step,
+    status: step_status(opened_at is not none, is_latest, clearance is not none),
+    cleared_by: clearance.map(given => state.name_of(given.by)),
+    cleared_at: clearance?.at,
+    opened_at,
+  }
+}
+
+table step_status(is_open: Bool, is_latest: Bool, is_cleared: Bool) -> StepStatus {
+  true  | _     | _     => :opened
+  false | false | _     => :lapsed
+  false | true  | true  => :unused
+  false | true  | false => :waiting
 }
 
 fn permit_with_runs(state: State, key: VersionKey, version: Version) -> Permit? {
