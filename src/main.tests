@@ -1108,6 +1108,56 @@ test "a revision lapses the steps that aren't open, whether or not they were cle
   })
 }
 
+// Takes Ann's plan through both steps. Returns everyone's replies until step 2 is opened, and Bo's
+// after that too.
+fn replies_before_the_signal(lab: Lab, paths: Paths) -> List<Reply> {
+  var replies = List<Reply>()
+  for i, (actor, action) in [
+    (lab.ann, "unblind"),
+    (lab.ann, "unblind"),
+    (lab.bo, "look"),
+    (lab.rae, "look"),
+    (lab.rae, "steps/2/clear"),
+    (lab.ann, "unblind"),
+  ] {
+    (reply, is_last) = (act(actor, paths, action), i == 5)
+    if is_last { expect reply.status() == 201 } else { replies.push(reply) }
+    for reader in [lab.bo, lab.ann, lab.rae].first_items(if is_last { 1 } else { 3 }) {
+      for path in [
+        paths.plan,
+        paths.version,
+        "{paths.version}/result",
+        "{paths.plan}/permits",
+        "/runs/1/permits",
+        "/people/{reader.name}/looks",
+      ] {
+        replies.push(reader.get(path))
+      }
+    }
+  }
+
+  replies + [lab.bo.get(write_plan_with(lab.bo, at_least("1000")).version)]
+}
+
+fn without_ids_and_times(reply: Reply) -> Text {
+  parts = reply.body.split('"').filter(part => part.size < 20 or not part[0].is_digit())
+  "{reply.status()} {parts.join(" ")}"
+}
+
+test "a step's events make no difference to anyone who isn't on record for it" {
+  var worlds = List<List<Text>>()
+  scenarios.run(main, autostart: false, () => {
+    for i, first_run in [run_1(), run_of(["900"])] {
+      start(scenes.quick_settings.map(setting => copy setting) + ["DATA=world-{i}"])
+      (lab, paths) = open_stepped_lab(first_run)
+      worlds.push(replies_before_the_signal(lab, paths).map(without_ids_and_times))
+      expect act(lab.bo, paths, "look").int_at("total") == [9, 6][i]
+    }
+  })
+
+  expect worlds[0] == worlds[1]
+}
+
 // `simulate` runs its steps many times. With `only: []`, just the order of the server's tasks
 // changes.
 test "of two unblindings and a revision at the same time, at most one opens the data" {
@@ -1137,6 +1187,25 @@ test "of two variants that are unblinded at the same time, just one is unlabeled
     variants = approved_plans(lab, lab.ann, [at_least("1000"), at_least("500")])
     released = simulate(only: [], () => tasks.map_index(2, i => unblind(lab.ann, variants[i])))
     expect released == [(1, false), (2, true)] or released == [(1, true), (2, false)]
+  })
+}
+
+test "a look that races two openings gets just the steps that it's on record for" {
+  with_quick_server(() => {
+    lab = scenes.open_lab_with([run_of(["50", "150", "250"])])
+    paths = write_version(lab.ann, divided("", bins(3)), "[1]")
+    add_author(lab.ann, lab.bo, paths)
+    _ = lab.unblind(lab.ann, paths)
+    clear(lab, paths, 2)
+    replies = simulate(only: [], () => tasks.map_index(3, i => match i {
+      0 => act(lab.ann, paths, "unblind")
+      1 => act(lab.bo, paths, "unblind")
+      else => act(lab.sam, paths, "look")
+    }))
+
+    expect replies[..2].map(status_or_refusal).sorted() == ["201", "409 not_cleared"]
+    expect replies[2].int_at("total") == lab.rae.get("/people/sam/looks").int_at("items.size")
+    expect lab.sam.get("{paths.version}/result").body == replies[2].body
   })
 }
 
@@ -1183,6 +1252,26 @@ test "whatever fails, counts are never given out without the record, and a retry
     expect lab.rae.get("/people/ann/looks").int_at("items.size") == if is_opened { 1 } else { 0 }
     expect ann.post("{paths.version}/unblind", "").int_at("total") == 2
     expect is_labeled(lab.rae.get(revise(lab.ann, paths, 0, 99, "[2]").version))
+  })
+}
+
+test "whatever fails, a later step opens along with its record, and a retry opens no other" {
+  with_quick_server(() => {
+    lab = scenes.open_lab_with([run_of(["50", "150", "250"])])
+    paths = write_version(lab.ann, divided("", bins(3)), "[1]")
+    _ = lab.unblind(lab.ann, paths)
+    clear(lab, paths, 2)
+    ann = lab.ann.with_header("idempotency-key", "step-2")
+    reply = simulate(() => act(ann, paths, "unblind"))
+
+    // A write that was cut off, or whose reply was unsure, may still be saving.
+    if reply.end is not :status(201) { wait(30s) }
+    is_opened = lab.rae.get("/runs/1/permits").text_at("items.0.steps.1.status") == "opened"
+    if reply.end is :status(201) { expect is_opened }
+    expect lab.rae.get("/people/ann/looks").int_at("items.size") == if is_opened { 2 } else { 1 }
+    expect unblind(ann, paths) == (2, false)
+    clear(lab, paths, 3)
+    expect unblind(ann, paths) == (2, false)
   })
 }
 
@@ -1252,8 +1341,41 @@ test "no answer depends on hidden events, apart from an approved version's count
         _ = write_plan_with(lab.ann, cut, "[4]")
       }
     },
-    // A made-up look could get Zoe's result, so the scene has its own.
-    except: ["POST /plans/:id/versions/:number/look"],
+    // A made-up look could get Zoe's result, so the scene has its own. No plan here has steps to
+    // clear, which is left to the next test.
+    except: [
+      "POST /plans/:id/versions/:number/look",
+      "POST /plans/:id/versions/:number/steps/:step/clear",
+    ],
+  )
+}
+
+// The worlds differ only in step 2. Rae has cleared that, and hasn't looked since Ann opened it.
+test "no route tells a step's counts to a reviewer who has seen only the steps before it" {
+  set_time_limit(5m)
+  two_worlds.run(
+    with_quick_server,
+    worlds => {
+      var lab = scenes.open_lab_with([])
+      lab.rae = scenes.with_renewed_password(lab.rae)
+      _ = worlds.secretly_either(
+        owner: lab.ann,
+        outsiders: [lab.rae],
+        () => lab.admin.put("/runs/1", run_of(["50"])),
+        () => lab.admin.put("/runs/1", run_of(["50", "150"])),
+      )
+      paths = write_version(lab.ann, divided("", bins(3)), "[1]")
+      _ = lab.unblind(lab.ann, paths)
+      clear(lab, paths, 2)
+      _ = unblind(lab.ann, paths)
+      expect refusal(act(lab.rae, paths, "steps/3/clear")) == "403 not_looked"
+    },
+    // A look would put her on record. The scene has its own clearances, since making them up takes
+    // more requests than the test runner allows.
+    except: [
+      "POST /plans/:id/versions/:number/look",
+      "POST /plans/:id/versions/:number/steps/:step/clear",
+    ],
   )
 }
 
@@ -1449,6 +1571,85 @@ test "the labels of plans that were frozen together agree with a plain model" (v
     }
 
     expect approved.map(paths => lab.shows_label(paths)) == labels
+  })
+}
+
+// `advance` is Rae's look, her clearance and an unblinding, so that later steps are often reached.
+type Move = advance | unblind | clear | look(model.Person) | revise
+data Turn { plan: Int, move: Move } where 0 <= plan < 3
+type Turns = List<Turn> where it.size <= 20
+
+fn status_or_refusal(reply: Reply) -> Text {
+  if reply.status() < 400 { "{reply.status()}" } else { refusal(reply) }
+}
+
+fn play(lab: Lab, paths: Paths, edit expected: model.Progress, all: [model.Progress], move: Move) {
+  clients = [lab.ann, lab.bo, lab.rae]
+  author = clients[Int(expected.design.by)]
+  match move {
+    :advance => for part in [Move.look(:rae), :clear, :unblind] {
+      play(lab, paths, edit expected, all, part)
+    }
+    :unblind => expect status_or_refusal(act(author, paths, "unblind")) == expected.unblind(all)
+    :clear => {
+      cleared = act(lab.rae, paths, "steps/{expected.labels.size + 1}/clear")
+      expect status_or_refusal(cleared) == expected.clear_next()
+    }
+    :look(person) => {
+      expect status_or_refusal(act(clients[Int(person)], paths, "look")) == expected.look(person)
+    }
+    :revise => {
+      _ = revise_with(author, paths, "")
+      expected.is_replaced = true
+    }
+  }
+}
+
+fn expect_readings(lab: Lab, paths: Paths, expected: model.Progress, hidden: model.Runs) {
+  expect lab.shows_label(paths) == expected.is_labeled
+  for i, reader in [lab.ann, lab.bo, lab.rae] {
+    (reply, reading) =
+      (reader.get("{paths.version}/result"), expected.read(model.Person.all[i], hidden))
+    if reading.regions.is_empty() {
+      expect refusal(reply)
+        == if expected.labels.is_empty() { "409 still_blind" } else { "403 not_looked" }
+      continue
+    }
+
+    shown = json.decode<ResultView>(reply.body)
+    expect (shown.regions else []).map(each => (each.name, each.count, each.changed_after_looking))
+      == reading.regions
+    expect shown.runs.map(each => each.count) == reading.runs
+    expect shown.total == reading.regions.sum(each => each.1)
+    expect shown.changed_after_looking == reading.regions.any(each => each.2)
+  }
+}
+
+test "steps, counts and labels agree with a plain model" (
+  hidden: model.Runs,
+  designs: [model.Design; 3],
+  turns: Turns,
+) {
+  with_quick_server(() => {
+    lab = scenes.open_lab_with(hidden.map(run => upload("detector", run.map(gev => Int(gev)))))
+    written = designs.map(design => {
+      (author, window) = ([lab.ann, lab.bo][Int(design.by)], design.window)
+      regions = design.regions()
+        .map(((bin, step)) => named("{bin}", step, between(20 * bin, 20 * bin + 20)))
+      members = divided(between(window.low(), window.high()), regions)
+      paths = write_version(author, members, "{window.runs()}")
+      lab.approve(author, paths)
+      paths
+    })
+
+    // Whatever is left is opened at the end, with the plans taking turns.
+    var all = designs.map(design => model.Progress { design })
+    for turn in turns + List.filled_by(9, i => Turn { plan: i % 3, move: :advance }) {
+      var expected = all[turn.plan]
+      play(lab, written[turn.plan], edit expected, all, turn.move)
+      expect_readings(lab, written[turn.plan], expected, hidden)
+      all[turn.plan] = expected
+    }
   })
 }
 
