@@ -5,7 +5,7 @@ import exec
 import json
 import random
 import web
-import /test/harness { Counts, Version, act, approve, check, send, sign_in, start }
+import /test/harness { Counts, Version, act, approve, check, open_steps, send, sign_in, start }
 
 const run_count = 10_000
 const events_per_run = 10_000
@@ -24,10 +24,15 @@ fn cut_of(percent: Int) -> (Int, Int) {
   (low, 10_000 - (10_000 - low) * percent / 100)
 }
 
-fn approved_plan(author: web.Client, reviewer: web.Client, selection: Str) -> Version {
+fn approved_plan(
+  author: web.Client,
+  reviewer: web.Client,
+  selection: Str,
+  regions: Str = "null",
+) -> Version {
   runs = List.filled_by(run_count, i => i + 1)
   new_plan = `{"title":"Flux","group":"diffuse","description":"All runs",`
-    + "\"selection\":{selection},\"runs\":{runs}}"
+    + "\"selection\":{selection},\"regions\":{regions},\"runs\":{runs}}"
   version = json.decode<Version>(send(author, "POST", "/plans", new_plan))
   approve(author, reviewer, version)
   version
@@ -74,6 +79,26 @@ fn main() {
     Console.print("Counting {total} events took {Clock.monotonic() - began}")
     in_samples = samples.sum(events => events.count(event => event[3] < high))
     check(total == in_samples * run_count / samples.size, "the total is wrong")
+  }
+
+  // Twenty regions divide all the events, in one step and then in twenty.
+  for step_count in [1, 20] {
+    regions = List.filled_by(20, i => {
+      cut = "\{\"at_least\":{decimal(500 * i)},\"below\":{decimal(500 * i + 500)}}"
+      "\{\"name\":\"{i}\",\"step\":{i % step_count + 1},\"selection\":\{\"track_score\":{cut}}}"
+    })
+
+    version = approved_plan(ann, rae, `{}`, "[{regions.join(",")}]")
+    began = Clock.monotonic()
+    released = json.parse(open_steps(ann, rae, version, step_count))
+    Console.print(
+      "Opening 20 regions in {step_count.with_noun("step", "steps")} took {Clock.monotonic() - began}"
+    )
+    for i in 0..20 {
+      in_samples = samples.sum(events => events.count(event => event[3] / 500 == i))
+      count = released.at("regions").item(i).at("count").int()
+      check(count == in_samples * run_count / samples.size, "a region's count is wrong")
+    }
   }
 
   _ = exec.stop(server, :term, 10s)

@@ -17,8 +17,9 @@ import ./state { database, State }
 import ./vault { Vault }
 
 pub fn add_routes(edit router: http.Router<Text>) {
-  // On a slow machine, the largest plan can take more than the second that a change usually gets.
-  router.with(http.Options { cpu: 10s }, group => {
+  // The largest opening can take half a minute. With a `time_limit`, `cpu` isn't a limit on the
+  // total, but only on how long a request may hold its core at a stretch.
+  router.with(http.Options { cpu: 10s, time_limit: 1h }, group => {
     group.write("POST /plans/:id/versions/:number/unblind", post_unblinding)
   })
 

@@ -37,7 +37,7 @@ pub fn start() -> exec.Child {
 
 pub fn sign_in(path: Url, name: Str) -> web.Client {
   url = settings.url("URL") else panic("URL isn't set")
-  var client = web.Client { site: web.site(url) }
+  var client = web.Client { site: web.site(url), timeout: 5m }
   login = json.object().put("name", name).put("password", "{name} password").finish()
   client.auth = web.bearer_from_secret(client.post_json<Session>(path, login).token, url)
   client
@@ -61,6 +61,22 @@ pub fn approve(author: web.Client, reviewer: web.Client, version: Version) {
   _ = act(reviewer, version, "review", `{"verdict":"pass","remarks":"Sound"}`)
   _ = tasks.sleep(1100ms)
   _ = act(reviewer, version, "approve")
+}
+
+// Opens an approved version's steps, and returns the result after the last.
+pub fn open_steps(author: web.Client, reviewer: web.Client, version: Version, count: Int) -> Text {
+  for step in 2..=count {
+    _ = act(author, version, "unblind")
+    _ = act(reviewer, version, "look")
+    _ = send(
+      reviewer,
+      "POST",
+      "/plans/{version.plan}/versions/{version.version}/steps/{step}/clear",
+      "",
+    )
+  }
+
+  act(author, version, "unblind")
 }
 
 // Puts a file that an older build saved in the server's data folder.

@@ -1,10 +1,11 @@
 // Takes a plan through the built server at the largest sizes: runs of 10,000 events, a plan of
-// 10,000 runs, and a result of over a million events. Tests of behavior are in src/main.tests.
+// 10,000 runs, a result of over a million events, and 20 regions. Tests of behavior are in
+// src/main.tests.
 import exec
 import json
 import unix
 import web
-import ./harness { Counts, Version, act, approve, check, send, sign_in, start }
+import ./harness { Counts, Version, act, approve, check, open_steps, send, sign_in, start }
 
 const run_count = 10_000
 const full_runs = 101  // The rest are empty, to keep this quick.
@@ -54,6 +55,19 @@ fn main() {
   check(act(rae, first, "look") == counts, "the result is lost")
   check(not revise(ann, first, `{"at_least":9990}`).changed_after_looking, "the label is wrong")
   check(revise(ann, first, `{"at_least":9989}`).changed_after_looking, "the label is missing")
+
+  for step_count in [1, 20] {
+    regions = List.filled_by(20, i => {
+      cuts = "\{\"energy_gev\":\{\"at_least\":{500 * i},\"below\":{500 * i + 500}}}"
+      "\{\"name\":\"{i.zero_pad(60)}\",\"step\":{i % step_count + 1},\"selection\":{cuts}}"
+    })
+
+    body = "\{{proposal(`{}`)},\"regions\":[{regions.join(",")}]}"
+    binned = json.decode<Version>(send(ann, "POST", "/plans/{first.plan}/versions", body))
+    approve(ann, rae, binned)
+    total = json.decode<Counts>(open_steps(ann, rae, binned, step_count)).total
+    check(total == events_per_run * full_runs, "the regions' total is wrong")
+  }
 
   // On Windows, :term is a kill.
   stopped = exec.stop(server, :term, 10s)
