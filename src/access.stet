@@ -60,10 +60,8 @@ pub fn permit_reviewing(state: State, id: Str, by: Str) {
 
 // A reviewer clears a step on the strength of those before it.
 pub fn permit_clearing(state: State, key: VersionKey, step: Int, by: Str) {
-  for earlier in 1..step {
-    if not state.results.has_seen(by, (key.0, key.1, earlier)) {
-      fail error.forbidden("look at every open step before you clear the next", code: "not_looked")
-    }
+  if any earlier in 1..step { not state.results.has_seen(by, (key.0, key.1, earlier)) } {
+    fail error.forbidden("look at every open step before you clear the next", code: "not_looked")
   }
 }
 

@@ -7,12 +7,13 @@
 import error
 import server/http { SignedIn }
 import server/saved_state { Tx }
+import ./looking
 import ./plan { VersionKey }
 import ./runs { answer_upload }
 import ./selection { Events }
 import ./state { State }
 import ./unblinding { answer_look, answer_result, answer_unblinding }
-import ./vault { RunNumber }
+import ./vault { Counted, RunNumber }
 
 // Whether the worlds differ only in their runs' events.
 pub spec fn look_alike(one: State, other: State) -> Bool {
@@ -62,6 +63,8 @@ pub fn unblinding_tells_only_counts(
   proved require look_alike(one, other) and count_alike(one, other, key, tx.user_id)
   claim result
 
+  proof maps_go_by_entries()
+  spec next = (key.0, key.1, looking.open_steps(one, key) + 1)
   here = outcome(() => answer_unblinding(edit one, tx, caller, key))
   there = outcome(() => answer_unblinding(edit other, tx, caller, key))
 
@@ -69,8 +72,38 @@ pub fn unblinding_tells_only_counts(
   prove identical(one.plans, other.plans)
   prove identical(one.versions, other.versions)
   prove identical(one.results.looks, other.results.looks)
+  prove if one.results.counted_by(next) is some(mine)
+      and other.results.counted_by(next) is some(theirs) {
+    mine.by_run.keys() == theirs.by_run.keys()
+      and mine.by_run.values() == theirs.by_run.values()
+      and mine.by_region == theirs.by_region
+  }
+
+  prove if one.results.counted_by(next) is some(mine)
+      and other.results.counted_by(next) is some(theirs) {
+    identical(mine, theirs)
+  } by {
+    same_counts(one.results.counted_by(next), other.results.counted_by(next))
+  }
+
+  prove identical(one.results, other.results)
   prove identical(here, there)
   proof_only(identical(here, there) and look_alike(one, other))
+}
+
+proof fn same_counts(one: Counted?, other: Counted?) {
+  require if one is some(mine) and other is some(theirs) {
+    mine.by_run.keys() == theirs.by_run.keys()
+      and mine.by_run.values() == theirs.by_run.values()
+      and mine.by_region == theirs.by_region
+  }
+
+  claim if one is not none and other is not none { identical(one, other) }
+
+  maps_go_by_entries()
+  prove if one is some(mine) and other is some(theirs) {
+    mine.by_run.entry_list() == theirs.by_run.entry_list()
+  }
 }
 
 // A refusal puts nobody on record, so it's the same even in worlds whose counts would differ.

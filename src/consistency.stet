@@ -68,6 +68,7 @@ spec fn steps_match_stages(state: State) -> Bool {
   every key: VersionKey {
     if state.versions.row(key) is some(version) {
       version.open_steps() - 1 <= version.clearances.size <= version.open_steps()
+        and (version.openings.is_empty() or not version.proposal.regions.is_empty())
         and match version.stage {
           :partly_unblinded => 0 < version.open_steps() < version.proposal.step_count()
           :unblinded => version.open_steps() == version.proposal.step_count()

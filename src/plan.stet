@@ -41,7 +41,7 @@ pub data Proposal {
   selection: Selection,
   runs: RunNumbers,
   regions: List<Region> = [],
-}
+} where regions.is_empty() or region.are_apart(regions, selection)
 
 pub fn Proposal.step_count(self) -> StepNumber { @regions.map(each => each.step).max() else 1 }
 

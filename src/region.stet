@@ -17,6 +17,11 @@ pub spec fn Region.holds(self, event: Event, outer: Selection) -> Bool {
   meets_every_cut(event, outer) and meets_every_cut(event, @selection)
 }
 
+// How many of these events the opening of `step` counts for this region.
+pub spec fn Region.count(self, events: [Event], outer: Selection, step: Int) -> Int {
+  events.count(event => @step == step and @holds(event, outer))
+}
+
 spec fn are_named_apart(regions: [Region]) -> Bool {
   every j in 0..regions.size {
     every i in 0..j { regions[i].name != regions[j].name }
@@ -58,15 +63,53 @@ pub fn checked(sent: Regions?, outer: Selection) -> List<Region> {
     fail error.bad_request("steps have to be numbered from 1, with none skipped")
   }
 
-  if any_two(regions, (one, other) => outer.narrowed(one.selection).overlaps(other.selection)) {
-    fail error.bad_request("an event could be in two regions")
-  }
+  if not are_apart(regions, outer) { fail error.bad_request("an event could be in two regions") }
 
   regions
+}
+
+pub fn are_apart(regions: [Region], outer: Selection) -> Bool {
+  claim result == share_no_event(regions, outer)
+
+  not any_two(regions, (one, other) => outer.narrowed(one.selection).overlaps(other.selection))
 }
 
 fn any_two(regions: [Region], clash: fn(Region, Region) -> Bool) -> Bool {
   any j in 0..regions.size {
     any i in 0..j { clash(regions[i], regions[j]) }
   }
+}
+
+pub spec fn any_holds(regions: [Region], event: Event, outer: Selection, step: Int) -> Bool {
+  any region in regions { region.step == step and region.holds(event, outer) }
+}
+
+// Adding up a step's regions counts no event twice.
+pub proof fn counts_add_up(regions: [Region], events: [Event], outer: Selection, step: Int) {
+  require share_no_event(regions, outer)
+
+  claim regions.sum(region => region.count(events, outer, step))
+    == events.count(event => any_holds(regions, event, outer, step))
+
+  if regions.last() is some(last) {
+    rest = regions[..regions.size - 1]
+    counts_add_up(rest, events, outer, step)
+    count_splits(
+      events,
+      event => any_holds(regions, event, outer, step),
+      event => any_holds(rest, event, outer, step),
+      event => last.step == step and last.holds(event, outer),
+    )
+  }
+}
+
+proof fn count_splits(
+  events: [Event],
+  whole: fn(Event) -> Bool,
+  one: fn(Event) -> Bool,
+  other: fn(Event) -> Bool,
+) {
+  require every event in events { Int(whole(event)) == Int(one(event)) + Int(other(event)) }
+
+  claim events.count(whole) == events.count(one) + events.count(other)
 }

@@ -15,36 +15,92 @@ pub data ResultView is Json {
   regions: List<RegionCount>?,
 }
 
+// Whether this shows just what's in `seen`. The arguments are as for `of`.
+pub spec fn ResultView.shows(self, version: Version, is_labeled: Bool, seen: [Counted?]) -> Bool {
+  are_run_counts(@runs, version, seen)
+    and @total == @runs.sum(each => each.count)
+    and match @regions {
+      none => version.proposal.regions.is_empty() and @changed_after_looking == is_labeled
+      some(regions) => {
+        not version.proposal.regions.is_empty()
+          and are_region_counts(regions, version, seen, version.proposal.regions.size)
+          and @changed_after_looking == any each in regions { each.changed_after_looking }
+      }
+    }
+}
+
+// Each run is there once, with the sum of the steps that were seen.
+spec fn are_run_counts(shown: [RunCount], version: Version, seen: [Counted?]) -> Bool {
+  is_permutation(shown.map(each => each.run), version.proposal.runs.keys())
+    and every each in shown {
+      each.count == seen.sum(step => step?.by_run.get(each.run) else 0)
+    }
+}
+
+// Of the regions before `end`, just those of the steps that were seen are there, in order.
+spec fn are_region_counts(
+  shown: [RegionCount],
+  version: Version,
+  seen: [Counted?],
+  end: Int,
+) -> Bool {
+  regions = version.proposal.regions
+  places = range_list(0, end)
+    .filter(i => regions.get(i) is some(region) and seen.get(region.step - 1) is some(some(_)))
+  shown.size == places.size and every i, each in shown { each.describes(version, places[i], seen) }
+}
+
+spec fn RegionCount.describes(self, version: Version, place: Int, seen: [Counted?]) -> Bool {
+  region = version.proposal.regions.get(place) else return false
+  @name == region.name
+    and @step == region.step
+    and seen.get(@step - 1) is some(some(counted))
+    and counted.by_region.get(place) == @count
+    and version.openings.get(@step - 1)?.is_labeled == @changed_after_looking
+}
+
 // `seen` has each open step's counts, or none if the reader isn't on record for it. `is_labeled` is
 // about the version as it is now.
 pub fn of(key: VersionKey, version: Version, is_labeled: Bool, seen: [Counted?]) -> ResultView {
-  runs = version.proposal.runs.keys().sorted().map(run => {
-    RunCount {
-      run,
-      count: seen.sum(step => if step is some(counted) { counted.by_run[run] } else { 0 }),
-    }
-  })
+  claim result.plan == key.0 and result.version == key.1
+  claim result.shows(version, is_labeled, seen)
 
-  regions = region_counts(version, seen)
+  (runs, regions) = (run_counts(version, seen), region_counts(version, seen))
   has_regions = not version.proposal.regions.is_empty()
+  has_labeled_region = regions.any(each => each.changed_after_looking)
   ResultView {
     plan: key.0,
     version: key.1,
-    changed_after_looking: if has_regions {
-      regions.any(each => each.changed_after_looking)
-    } else {
-      is_labeled
-    },
+    changed_after_looking: if has_regions { has_labeled_region } else { is_labeled },
     total: runs.sum(each => each.count),
     runs,
     regions: if has_regions { regions } else { none },
   }
 }
 
+fn run_counts(version: Version, seen: [Counted?]) -> List<RunCount> {
+  claim are_run_counts(result, version, seen)
+
+  runs = version.proposal.runs.keys().sorted()
+  counts = runs.map(run => RunCount { run, count: run_count(run, seen) })
+  prove counts.map(each => each.run) == runs
+  counts
+}
+
+fn run_count(run: RunNumber, seen: [Counted?]) -> Int {
+  claim result == seen.sum(step => step?.by_run.get(run) else 0)
+
+  seen.sum(step => if step is some(counted) { counted.by_run[run] } else { 0 })
+}
+
 fn region_counts(version: Version, seen: [Counted?]) -> List<RegionCount> {
+  claim are_region_counts(result, version, seen, version.proposal.regions.size)
+
   var counts = List<RegionCount>()
   for i, region in version.proposal.regions {
-    if region.step <= seen.size and seen[region.step - 1] is some(counted) {
+    invariant are_region_counts(counts, version, seen, i)
+
+    if seen.get(region.step - 1) is some(some(counted)) {
       counts.push(RegionCount {
         name: region.name,
         step: region.step,

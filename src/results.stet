@@ -3,7 +3,7 @@
 import server/http { SignedIn }
 import server/store
 import ./hidden { Tallies }
-import ./plan { StepKey, VersionNumber }
+import ./plan { StepKey, VersionKey, VersionNumber }
 import ./vault { Counted, RunNumber }
 
 // A person, and the key of the step whose counts they've seen.
@@ -53,15 +53,21 @@ fn add_looks(edit looks: store.Table<LookKey, Moment>, taken: [LookKey], now: Mo
 
 // Returns none unless the caller is on record as having seen the step. Only the server library
 // makes a `SignedIn`, so a route can't ask in anyone else's name.
-pub fn Results.counts_for(self, caller: SignedIn<Text>, key: StepKey) -> Counted? {
-  claim identical(result, @counts_seen(caller.id, key))
+pub fn Results.counts_for(self, caller: SignedIn<Text>, key: VersionKey, step: Int) -> Counted? {
+  claim identical(result, @counts_seen(caller, key, step))
 
-  if not @has_seen(caller.id, key) { return none }
-  @counted.expose().get(key)
+  if not @has_seen(caller.id, (key.0, key.1, step)) { return none }
+  @counted.expose().get((key.0, key.1, step))
 }
 
-pub spec fn Results.counts_seen(self, person: Text, key: StepKey) -> Counted? {
-  if @looks.row((person, key.0, key.1, key.2)) is none { none } else { @counted_by(key) }
+pub spec fn Results.counts_seen(
+  self,
+  caller: SignedIn<Text>,
+  key: VersionKey,
+  step: Int,
+) -> Counted? {
+  if @looks.row((caller.id, key.0, key.1, step)) is none { return none }
+  @counted_by((key.0, key.1, step))
 }
 
 pub spec fn Results.is_known_to(self, people: [Text], key: StepKey) -> Bool {

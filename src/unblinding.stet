@@ -10,11 +10,11 @@ import ./access
 import ./consistency
 import ./looking
 import ./paging { Listing, Wanted }
-import ./plan { VersionKey, VersionNumber }
+import ./plan { Version, VersionKey, VersionNumber }
 import ./result_view { ResultView }
 import ./results { Results }
 import ./state { database, State }
-import ./vault { Vault }
+import ./vault { Counted, Vault }
 
 pub fn add_routes(edit router: http.Router<Text>) {
   // The largest opening can take half a minute. With a `time_limit`, `cpu` isn't a limit on the
@@ -48,8 +48,10 @@ fn post_unblinding(
   claim if fails error.Error(refusal) { is_failure_of_write(refusal) }
 
   database.write(request, caller, (state, tx) => {
+    claim if succeeds { has_seen_a_step(state, (id, number), caller) }
     claim if succeeds {
-      state.results.looks.row((caller.id, id, number, 1)) is not none
+      state.versions.row((id, number)) is some(version)
+        and state.results.looks.row((tx.user_id, id, number, version.open_steps())) is not none
     }
 
     claim if succeeds {
@@ -97,16 +99,21 @@ pub fn unblind(edit state: State, key: VersionKey, by: Str, now: Moment) {
       and step == approved.open_steps() + 1
   }
 
-  // The step counts just the detector's events that it holds, and every author goes on record for
-  // it.
+  claim succeeds == may_unblind(old state, key, by)
+  claim if fails { identical(state, old state) }
+
+  // The step counts just the detector's events that it holds, and puts every author on record.
+  spec opened = looking.open_steps(old state, key) + 1
   claim if succeeds {
     (old state).versions.row(key) is some(approved)
-      and state.results.counted_by((key.0, key.1, approved.open_steps() + 1)) is some(counted)
-      and (old state).vault.yields(approved.proposal, approved.open_steps() + 1, counted)
-      and state.plans.row(key.0) is some(team)
-      and every author in team.authors {
-        state.results.looks.row((author, key.0, key.1, approved.open_steps() + 1)) is not none
-      }
+      and state.results.counted_by((key.0, key.1, opened)) is some(counted)
+      and (old state).vault.yields_exactly(approved.proposal, opened, counted)
+  }
+
+  claim if succeeds {
+    state.plans.row(key.0) is some(team) and every author in team.authors {
+      state.results.looks.row((author, key.0, key.1, opened)) is not none
+    }
   }
 
   claim if succeeds { looking.is_rightly_labeled(old state, state, key.0) }
@@ -140,10 +147,8 @@ fn post_look(caller: SignedIn<Text>, request: Request, id: Str, number: VersionN
   // A second look changes nothing, and keeping its long reply for each key would fill memory.
   actor = rules.caller(caller).ignore_idempotency_key()
   database.write(request, actor, (state, tx) => {
-    claim if succeeds {
-      state.results.looks.row((caller.id, id, number, 1)) is not none
-    }
-
+    claim if succeeds { has_seen_a_step(state, (id, number), caller) }
+    claim if succeeds { has_seen_open_steps(state, (id, number), tx.user_id) }
     claim if succeeds { last answer_look returned reply and identical(reply, result) }
     claim if fails refusal {
       any answer_look failed same { identical(same, refusal) }
@@ -151,6 +156,12 @@ fn post_look(caller: SignedIn<Text>, request: Request, id: Str, number: VersionN
 
     answer_look(edit state, tx, caller, (id, number))
   })
+}
+
+spec fn has_seen_open_steps(state: State, key: VersionKey, by: Text) -> Bool {
+  every i in 0..looking.open_steps(state, key) {
+    state.results.looks.row((by, key.0, key.1, i + 1)) is not none
+  }
 }
 
 pub fn answer_look(edit state: State, tx: Tx, caller: SignedIn<Text>, key: VersionKey) -> Response {
@@ -161,6 +172,7 @@ pub fn answer_look(edit state: State, tx: Tx, caller: SignedIn<Text>, key: Versi
   }
 
   claim if succeeds { result.status == 200 }
+  claim if succeeds { has_seen_open_steps(state, key, tx.user_id) }
 
   // So no refusal, which saves no look, can tell a count.
   claim before Results.counts_for { access.is_member(old state, tx.user_id) }
@@ -199,33 +211,43 @@ fn check_is_open(state: State, key: VersionKey) -> Size {
   open_steps
 }
 
-fn result_for(state: State, key: VersionKey, caller: SignedIn<Text>) -> ResultView {
-  claim if succeeds { result.plan == key.0 and result.version == key.1 }
-  claim if succeeds and result.regions is none {
-    result.changed_after_looking == looking.is_labeled(state, key)
+spec fn has_seen_a_step(state: State, key: VersionKey, caller: SignedIn<Text>) -> Bool {
+  any i in 0..looking.open_steps(state, key) {
+    state.results.counts_seen(caller, key, i + 1) is not none
   }
+}
 
-  // It has each run once, with the sum of just the steps that the caller is on record for.
+fn result_for(state: State, key: VersionKey, caller: SignedIn<Text>) -> ResultView {
+  claim succeeds == (has_seen_a_step(state, key, caller) and state.plans.row(key.0) is not none)
+  claim if succeeds { result.plan == key.0 and result.version == key.1 }
   claim if succeeds and state.versions.row(key) is some(stored) {
-    stored.proposal.has_just_runs(result.runs.map(each => each.run))
-      and result.total == result.runs.sum(each => each.count)
-      and every each in result.runs {
-        each.count == range_list(0, stored.open_steps()).sum(i => {
-          state.results.counts_seen(caller.id, (key.0, key.1, i + 1))?.by_run.get(each.run) else 0
-        })
-      }
+    result.shows(
+      stored,
+      looking.is_labeled(state, key),
+      seen_counts(state.results, key, stored, caller),
+    )
   }
 
   version = state.version(key)
-  seen = List.filled_by(
-    version.open_steps(),
-    i => state.results.counts_for(caller, (key.0, key.1, i + 1)),
-  )
+  seen = seen_counts(state.results, key, version, caller)
   if seen.all(counted => counted is none) {
     fail error.forbidden("ask to look at this result, which is recorded", code: "not_looked")
   }
 
   result_view.of(key, version, state.plan(key.0).is_changed_after_looking(key.1), seen)
+}
+
+// Each open step's counts, or none if the caller isn't on record for it.
+fn seen_counts(
+  results: Results,
+  key: VersionKey,
+  version: Version,
+  caller: SignedIn<Text>,
+) -> List<Counted?> {
+  claim result.size == version.open_steps()
+  claim every i, counts in result { identical(counts, results.counts_seen(caller, key, i + 1)) }
+
+  List.filled_by(version.open_steps(), i => results.counts_for(caller, key, i + 1))
 }
 
 data LookView is Json { plan: Text, version: Int, step: Int?, at: Moment }

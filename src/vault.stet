@@ -3,7 +3,8 @@
 import server/store
 import ./hidden { Recordings }
 import ./plan { Proposal }
-import ./selection { Event, Events }
+import ./region { Region }
+import ./selection { Event, Events, Selection }
 
 pub type RunNumber = Int where it >= 1
 
@@ -37,61 +38,87 @@ pub Counted is store.Row {
   }
 }
 
-// Whether `counted` has just the proposal's runs and regions, and for each the number of its events
-// that this step holds.
+// Whether `counted` has just the proposal's runs, and for each the number of its events that this
+// step holds.
 pub spec fn Vault.yields(self, proposal: Proposal, step: Int, counted: Counted) -> Bool {
-  (every run in proposal.runs { counted.by_run.has(run) })
-    and (every run, count in counted.by_run {
-      proposal.runs.has(run)
-        and @runs.row(run) is some(events)
-        and count == events.count(event => proposal.holds(event, step, step))
-    })
-    and counted.by_region == @region_counts(proposal, step)
+  (every run in proposal.runs { counted.by_run.has(run) }) and every run, count in counted.by_run {
+    proposal.runs.has(run)
+      and @runs.row(run) is some(events)
+      and count == count_held(events, proposal, step)
+  }
+}
+
+spec fn count_held(events: [Event], proposal: Proposal, step: Int) -> Int {
+  events.count(event => proposal.holds(event, step, step))
 }
 
 pub spec fn Vault.run_counts(self, proposal: Proposal, step: Int) -> [Int] {
-  proposal.runs.keys()
-    .map(run => (@runs.row(run) else []).count(event => proposal.holds(event, step, step)))
+  proposal.runs.keys().map(run => count_held(@runs.row(run) else [], proposal, step))
 }
 
 pub spec fn Vault.region_counts(self, proposal: Proposal, step: Int) -> [Int] {
-  proposal.regions.map(region => proposal.runs.keys().sum(run => {
-    (@runs.row(run) else []).count(
-      event => region.step == step and region.holds(event, proposal.selection)
-    )
-  }))
+  proposal.regions.map(each => proposal.runs.keys()
+    .sum(run => { each.count(@runs.row(run) else [], proposal.selection, step) }))
+}
+
+// Says all that's in `counted`, with its regions' counts and the order of its runs.
+pub spec fn Vault.yields_exactly(self, proposal: Proposal, step: Int, counted: Counted) -> Bool {
+  @yields(proposal, step, counted)
+    and counted.by_run.keys() == proposal.runs.keys()
+    and counted.by_run.values() == @run_counts(proposal, step)
+    and counted.by_region == @region_counts(proposal, step)
 }
 
 pub fn Vault.open(self, proposal: Proposal, step: Int) -> Counted {
-  claim @yields(proposal, step, result)
+  claim @yields_exactly(proposal, step, result)
 
   // It reads every run, so its time can't tell how soon it found something.
   claim Recordings.expose.calls.size >= proposal.runs.size
 
-  runs = proposal.runs.keys()
-  counts = runs.map(run => {
-    @runs.expose().read(run, events => count_run(events, proposal, step))
-      else panic("a version only names runs that are loaded, and none is ever removed")
-  })
+  var by_run = Map<RunNumber, Size>(), by_region = List<Size>.filled(proposal.regions.size, 0)
+  numbers = proposal.runs.keys()
+  for done, run in numbers {
+    invariant by_run.keys() == numbers[..done]
+    invariant every earlier, count in by_run {
+      @runs.row(earlier) is some(events) and count == count_held(events, proposal, step)
+    }
 
-  var by_run = Map<RunNumber, Size>()
-  for i, run in runs { by_run[run] = counts[i].sum() }
-  Counted {
-    by_run,
-    by_region: List.filled_by(proposal.regions.size, i => counts.sum(each => each[i])),
+    invariant by_region.size == proposal.regions.size
+    invariant every i, each in proposal.regions {
+      by_region[i] == numbers[..done].sum(
+        earlier => each.count(@runs.row(earlier) else [], proposal.selection, step)
+      )
+    }
+
+    (count, in_regions) = @runs.expose().read(run, events => count_run(events, proposal, step))
+      else panic("a version only names runs that are loaded, and none is ever removed")
+    by_run[run] = count
+    by_region = List.filled_by(by_region.size, i => by_region[i] + in_regions[i])
   }
+
+  Counted { by_run, by_region }
 }
 
-// Returns a count for each region, or just one if there are none.
-fn count_run(events: [Event], proposal: Proposal, step: Int) -> List<Size> {
-  if proposal.regions.is_empty() { return [proposal.selection.count_in(events)] }
-  proposal.regions.map(region => {
-    if region.step == step {
-      proposal.selection.narrowed(region.selection).count_in(events)
-    } else {
-      0
-    }
-  })
+// Returns how many of the events this step holds, in all and in each region.
+fn count_run(events: [Event], proposal: Proposal, step: Int) -> (Size, List<Size>) {
+  claim result.0 == count_held(events, proposal, step)
+  claim result.1 == proposal.regions.map(each => each.count(events, proposal.selection, step))
+
+  (outer, regions) = (proposal.selection, proposal.regions)
+  if regions.is_empty() {
+    return (if step == 1 { outer.count_in(events) } else { 0 }, [])
+  }
+
+  counts = regions.map(each => count_region(events, outer, each, step))
+  proof region.counts_add_up(regions, events, outer, step)
+  prove counts == regions.map(each => each.count(events, outer, step))
+  (counts.sum(), counts)
+}
+
+fn count_region(events: [Event], outer: Selection, part: Region, step: Int) -> Size {
+  claim result == part.count(events, outer, step)
+
+  if part.step == step { outer.narrowed(part.selection).count_in(events) } else { 0 }
 }
 
 // For `State.rules`. Returns whether every run is as it was, apart from new ones that `may_add`.
