@@ -63,7 +63,6 @@ pub fn unblinding_tells_only_counts(
   proved require look_alike(one, other) and count_alike(one, other, key, tx.user_id)
   claim result
 
-  proof maps_go_by_entries()
   spec next = (key.0, key.1, looking.open_steps(one, key) + 1)
   here = outcome(() => answer_unblinding(edit one, tx, caller, key))
   there = outcome(() => answer_unblinding(edit other, tx, caller, key))
@@ -91,6 +90,7 @@ pub fn unblinding_tells_only_counts(
   proof_only(identical(here, there) and look_alike(one, other))
 }
 
+// Counts that were built apart are the same value if they have the same entries.
 proof fn same_counts(one: Counted?, other: Counted?) {
   require if one is some(mine) and other is some(theirs) {
     mine.by_run.keys() == theirs.by_run.keys()

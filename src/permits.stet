@@ -103,10 +103,6 @@ fn permit(state: State, key: VersionKey, version: Version) -> Permit? {
     found.describes(state, key, version)
   }
 
-  prove if is_stored(state, key, version) {
-    (state.results.counted_by((key.0, key.1, 1)) is not none) == (version.open_steps() > 0)
-  }
-
   approval = try version.history.first_where(step => step.stage is :approved)
   opened_at = version.openings.first()?.at
     else version.history.first_where(step => step.stage is :unblinded)?.at

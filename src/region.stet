@@ -91,25 +91,7 @@ pub proof fn counts_add_up(regions: [Region], events: [Event], outer: Selection,
   claim regions.sum(region => region.count(events, outer, step))
     == events.count(event => any_holds(regions, event, outer, step))
 
-  if regions.last() is some(last) {
-    rest = regions[..regions.size - 1]
-    counts_add_up(rest, events, outer, step)
-    count_splits(
-      events,
-      event => any_holds(regions, event, outer, step),
-      event => any_holds(rest, event, outer, step),
-      event => last.step == step and last.holds(event, outer),
-    )
+  if not regions.is_empty() {
+    counts_add_up(regions[..regions.size - 1], events, outer, step)
   }
-}
-
-proof fn count_splits(
-  events: [Event],
-  whole: fn(Event) -> Bool,
-  one: fn(Event) -> Bool,
-  other: fn(Event) -> Bool,
-) {
-  require every event in events { Int(whole(event)) == Int(one(event)) + Int(other(event)) }
-
-  claim events.count(whole) == events.count(one) + events.count(other)
 }

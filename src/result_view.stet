@@ -82,9 +82,7 @@ fn run_counts(version: Version, seen: [Counted?]) -> List<RunCount> {
   claim are_run_counts(result, version, seen)
 
   runs = version.proposal.runs.keys().sorted()
-  counts = runs.map(run => RunCount { run, count: run_count(run, seen) })
-  prove counts.map(each => each.run) == runs
-  counts
+  runs.map(run => RunCount { run, count: run_count(run, seen) })
 }
 
 fn run_count(run: RunNumber, seen: [Counted?]) -> Int {
@@ -98,6 +96,7 @@ fn region_counts(version: Version, seen: [Counted?]) -> List<RegionCount> {
 
   var counts = List<RegionCount>()
   for i, region in version.proposal.regions {
+    // The claim holds of the regions so far.
     invariant are_region_counts(counts, version, seen, i)
 
     if seen.get(region.step - 1) is some(some(counted)) {

@@ -111,7 +111,6 @@ fn count_run(events: [Event], proposal: Proposal, step: Int) -> (Size, List<Size
 
   counts = regions.map(each => count_region(events, outer, each, step))
   proof region.counts_add_up(regions, events, outer, step)
-  prove counts == regions.map(each => each.count(events, outer, step))
   (counts.sum(), counts)
 }
 
