@@ -1369,6 +1369,7 @@ test "no route tells a step's counts to a reviewer who has seen only the steps b
       clear(lab, paths, 2)
       _ = unblind(lab.ann, paths)
       expect refusal(act(lab.rae, paths, "steps/3/clear")) == "403 not_looked"
+      expect refusal(lab.rae.post("{paths.version}/comments", remark)) == "409 wrong_stage"
     },
     // A look would put her on record. The scene has its own clearances, since making them up takes
     // more requests than the test runner allows.

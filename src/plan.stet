@@ -43,7 +43,12 @@ pub data Proposal {
   regions: List<Region> = [],
 } where regions.is_empty() or region.are_apart(regions, selection)
 
-pub fn Proposal.step_count(self) -> StepNumber { @regions.map(each => each.step).max() else 1 }
+pub fn Proposal.step_count(self) -> StepNumber {
+  claim every each in @regions { each.step <= result }
+  claim result == 1 or any each in @regions { each.step == result }
+
+  @regions.map(each => each.step).max() else 1
+}
 
 // Whether one of the steps from `first` to `last` would count this event.
 pub spec fn Proposal.holds(self, event: Event, first: Int, last: Int) -> Bool {
