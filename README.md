@@ -4,7 +4,7 @@ An HTTP service that approves physicists' analysis plans before they see the rea
 exactly which detector runs each plan has been allowed to open. Each version of a plan goes through
 these stages, and a revision starts again as a draft:
 
-    draft -> in_review -> in_comment -> approved -> unblinded
+    draft -> in_review -> in_comment -> approved -> (partly_unblinded) -> unblinded
                  \-> rejected
 
 A plan, even a brand-new one, is labeled `changed_after_looking` if it **could** select an event that
@@ -18,6 +18,33 @@ seen before then. So of two approved plans that could share an event, an analyst
 that they unblind without the label. **That labels some plans that were honestly frozen,** since the
 service can't tell whether one count led to the choice to unblind another.
 
+## Regions and steps
+
+A plan, a revision or a trial may have `regions`, a list of 1 to 20:
+
+    "regions": [{"name":"control", "step":1, "selection":{"energy_gev":{"below":1000}}},
+                {"name":"signal", "step":2, "selection":{"energy_gev":{"at_least":1000}}}]
+
+A region holds the events that pass both its own selection and the version's, and events in no region
+are never counted. Names have to be distinct and of 1 to 60 bytes, steps numbered from 1 with none
+skipped, and no valid event may fit two regions. A revision doesn't inherit them.
+
+- **Opening.** Approval clears step 1, and each `unblind` opens the next step, or gives 409
+  `not_cleared`. A reviewer who has looked at every open step clears the next. A revision ends the
+  unopened steps for good.
+- **Results.** An opening puts every author on record for that step, and a look puts the caller on
+  record for the steps that are open then. A result covers just the steps that its caller is on record
+  for, even in its total and its runs' counts. It adds `regions`, each `{name, step, count,
+  changed_after_looking}`.
+- **The record.** A person's looks have an entry for each `step`. A permit adds `steps`, each
+  `{step, status, cleared_by, cleared_at, opened_at}`, with the status `waiting`, `unused`, `opened` or
+  `lapsed`.
+- **The label.** Each opening first compares the version's unopened regions with the regions that its
+  authors are on record for. A region is labeled just if its version is when it opens, and a result if
+  any region in it is.
+
+Without regions, no reply has these fields, and one unblinding opens everything.
+
 ## Running it
 
     stet build
@@ -27,8 +54,8 @@ service can't tell whether one count led to the choice to unblind another.
 to listen (127.0.0.1:8080), and `DATA` is the folder for the data (`data`). That folder holds the hidden
 events unencrypted, so keep analysts away from it and from its backups.
 
-Data from an older build is upgraded as it's opened. A build whose results kept copies of their events
-can't open it after that, so take a backup first.
+Data from an older build is upgraded as it's opened. A build from before regions can't open it after
+that, so take a backup first. A page cursor for someone's looks starts again after the upgrade.
 
 In another shell, this takes one plan from start to finish:
 
@@ -71,9 +98,9 @@ the first reply. Uploading a run, inviting and looking ignore that header, and a
 | `PUT`, `DELETE /people/:name` | admin | Admits someone, with the working groups they review for (`{reviews}`), or dismisses them |
 | `PUT /practice`, `/runs/:run` | admin | `{source, events}`. The practice sample can be replaced, and a run can't |
 | `GET /people`, `/runs`, `/practice`, `/plans`, `/plans/:id`, `V`, `V/comments` | member, admin | Shows them, but nothing of a run's events |
-| `POST /practice/trials` | member, admin | Counts what `{selection}` picks from the practice sample |
-| `POST /plans` | member | `{title, group, description, selection, runs}` |
-| `POST /plans/:id/versions` | author | Revises it, with `{description, selection, runs}` |
+| `POST /practice/trials` | member, admin | Counts what `{selection, regions?}` picks from the practice sample |
+| `POST /plans` | member | `{title, group, description, selection, runs, regions?}` |
+| `POST /plans/:id/versions` | author | Revises it, with `{description, selection, runs, regions?}` |
 | `PUT`, `DELETE /plans/:id/invitations/:name` | author | Invites a co-author, or withdraws that |
 | `POST /plans/:id/authors` | invited | Joins the plan |
 | `POST V/submit` | author | Sends a draft for review |
@@ -81,9 +108,10 @@ the first reply. Uploading a run, inviting and looking ignore that header, and a
 | `POST V/comments` | member | `{text, is_objection}` |
 | `POST V/comments/:objection/settle` | objector, reviewer | Withdraws or overrules it, with `{text}` |
 | `POST V/approve` | reviewer | Once the period is over, and no objection stands |
-| `POST V/unblind` | author | Runs the selection, and returns the count for each run and the total |
+| `POST V/unblind` | author | Runs the selection, or its next step, and returns the count for each run and the total |
 | `POST V/look` | member | Returns that result, and records that they've seen it |
 | `GET V/result` | member on record | Returns it again |
+| `POST V/steps/:step/clear` | reviewer on record | Lets the next step be opened |
 | `GET /plans/:id/permits`, `/runs/:run/permits` | member, admin | Which version was allowed to open which runs, by whom, and whether it did |
 | `GET /people/:name/looks` | member, admin | The results that someone has seen |
 
@@ -92,8 +120,10 @@ on any of them, by `at_least`, `below` or both.
 
 A run has up to 10,000 events, and a plan up to 10,000 runs. A version may select all of them. Events
 are kept in memory. With 10,000 full runs, the server took 3.3 GB and restarted in 5 seconds.
-Unblinding them all took 0.3 seconds, during which other writes wait, and it's stopped after 10. One
-member's versions can take up to 900 MB more. The gate leaves out the script that fills every run:
+Unblinding them all took about a second, and 10 to 15 seconds for 20 regions in one step. Other writes
+wait meanwhile, but reads don't, and an opening is given an hour. One member's versions can take about
+900 MB more, and each open step keeps a count for each of its runs. The gate leaves out the script that
+fills every run:
 
     stet build
     PROGRAM=tmp/main DATA=$(mktemp -d) PORT=8099 URL=http://127.0.0.1:8099 stet run slow/full_runs.stet
@@ -119,9 +149,10 @@ Nothing checks them on data that an older build saved.
   `look` and `result`. Apart from those, the store only checks that none has changed. The compiler
   checks this of every route, and refuses a call of any function that's added to src/hidden.stet. It
   wouldn't notice that file making a table's field public, or giving it out through a trait.
-- Those four tell nothing of them but an approved version's counts. src/blindness.stet proves that in
-  two worlds whose events differ in any other way, each sends the same reply or refusal, and saves the
-  same in every other table. A refusal to unblind is the same even if the counts would differ.
+- Those four tell nothing of them but the counts of an approved version's open steps, by run and by
+  region. src/blindness.stet proves that in two worlds whose events differ in any other way, as in an
+  unopened step, each sends the same reply or refusal, and saves the same in every other table. A
+  refusal to unblind is the same even if the counts would differ.
 - That proof starts at the one function that each handler calls. `unblind` and `look` are proved to
   pass on just what that function returned or failed with, through the store's write. For the other
   two handlers that's only tested, by comparing the whole server's replies on every route in two such
@@ -131,46 +162,58 @@ Nothing checks them on data that an older build saved.
 
 **Approval**
 
-- No route can skip a step. Approval comes after a review whose verdict was `pass`, after the closing
+- No route can skip a stage. Approval comes after a review whose verdict was `pass`, after the closing
   time that the review set, and with no objection standing. Each is by someone who then reviews for the
   plan's working group, and isn't one of its authors. That the period's length is `COMMENT_PERIOD` is
   only tested.
+- Steps open one at a time, and only in a plan's latest version. A step after the first opens only once
+  it's cleared, by a reviewer for the group who isn't an author, and is on record for every earlier step.
+- Regions are accepted just if their names are distinct, no step is skipped, and no valid event could be
+  in two. That the three handlers make this check, and a trial's counts, are only tested.
 - Only an author who is still a member can revise a plan or invite someone, and joining takes a
-  member's invitation. That a version is saved with the cuts and runs that were sent is only tested.
+  member's invitation. That a version is saved with the cuts, regions and runs that were sent is only
+  tested.
 - A member's objection to the latest version is accepted while its period is open, if they have a
   comment to spare, and is recorded as theirs. It stands, and holds up approval, until a comment
   settles it.† Only they or a reviewer can do that.
-- Submitting, reviewing, approving, unblinding and looking† are accepted whenever the rules allow them.
+- Submitting, reviewing, approving, clearing, unblinding and looking† are accepted whenever the rules
+  allow them.
 
 **Results and permits**
 
-- A run is saved with the events that were uploaded for it. A result counts exactly the events of each
-  approved run that pass every cut, so none from the practice sample. Its total is the sum of the
-  counts.
+- A run is saved with the events that were uploaded for it. An opening counts exactly the events of
+  each approved run that pass every cut and are in one of its step's regions, if there are any. So it
+  counts none twice, and none from the practice sample. Each region's count is exact too.
+- A result has the regions of just the steps that its caller is on record for, in the version's order.
+  Each run's count is the sum of just those steps, and the total is the sum of the runs' counts. That it
+  equals the sum of the regions' is only tested.
 - Upgrading a result that kept its events gives it the same runs and counts. That an older build's data
   opens, with the same results, labels, looks and permits, is only tested.
 - A route gets a result only for its own caller, and only if they're on record as having seen it.
-  Unblinding puts every author on record. Nobody else is put there, except by their own request.
+  An opening puts every author on record for its step. Nobody else is put there, except by their own
+  request, which covers just the steps that are open.
 - A plan's permits are drawn from exactly its approved versions, and a run's from exactly the approved
   versions that name it. Each has the right approver, times and status, and in a plan's list the right
-  runs. It says `opened` just if there's a result.† That the handlers send all of these, each on one
-  page, is only tested.
-- Runs, a version's selection and runs, comments and results never change. A version's history only
-  gains the step that was just taken. No plan loses an author or its label, and no look is forgotten.
-  These rules, the order of the steps and who may settle an objection are also checked on every write.
+  runs. It says `opened` just if there's a result. Each of its steps has the right status, reviewer and
+  times.† That the handlers send all of these, each on one page, is only tested.
+- Runs, a version's selection, regions and runs, comments, clearances, and an open step's counts never
+  change, and nor does a released region's label. A version's history only gains the stage that was just
+  reached. No plan loses an author or its label, and no look is forgotten. These rules, the order of
+  stages and steps, and who may clear a step or settle an objection are also checked on every write.
 
 **The label**
 
-- Any route that writes, revises, joins, submits or unblinds a plan labels it if it could select an
-  event that an author has seen. That includes any plan that selects an event that was really counted
-  for them.
-- No route releases a result unlabeled if one of its authors had seen a result that could share an
-  event with it.† Earlier builds did, and those results stay as they were.
+- Any route that writes, revises, joins, submits or unblinds a plan labels it if its unopened steps could
+  select an event that an author has seen. That includes any event that was really counted for them.
+- No route releases a region, or a result without regions, unlabeled if one of its authors had seen
+  anything that could share an event with it.† Earlier builds did, and those results stay as they were.
 - No route labels a plan for any other reason, so a new label says nothing about hidden events.
-- A version and its result show the label just if that version or an earlier one earned it. A plan
-  shows it if any version did.† No version loses it, and no released result gains it.†
+- A version shows the label just if it or an earlier one earned it, and so does a result without regions.
+  A plan shows it if any version did.† No version loses it, and none gains it once it's `unblinded`.†
+- A region shows the label just if its version had it when it opened,† and a result just if one of its
+  regions does.
 
 Also only tested: that other valid requests succeed, the limits other than on a person's versions, who
 may read and comment, what a repeated idempotency key gets, and what happens in a race, a crash or a
-power loss. Three tests compare counts, labels and permits with plain models. Nothing can know what
+power loss. Four tests compare counts, steps, labels and permits with plain models. Nothing can know what
 people tell each other outside the service.
