@@ -22,6 +22,7 @@ import ./results { Results }
 import ./review
 import ./runs
 import ./state { admin_role, database }
+import ./summary
 import ./unblinding { answer_look, answer_result, answer_unblinding }
 import ./vault { Vault }
 
@@ -30,9 +31,9 @@ claim never uses Recordings.expose except [Vault.open, Vault.only_gained]
 claim never uses Vault.open except [unblinding.unblind]
 
 // A result's counts are read only for someone who is on record as having seen them.
-claim never uses Tallies.expose except [Results.counts_for, Results.only_gained]
+claim never uses Tallies.expose except [Results.counts_for, Results.sum_for, Results.only_gained]
 
-// Counts leave by just these routes, so no list, permit or draft can show one. Nor can another
+// Counts leave by just these routes, so no other list, and no draft, can show one. Nor can another
 // route unblind or look in a copy of the state, whose record of that would be thrown away.
 claim never uses Results.counts_for except [unblinding.result_for]
 
@@ -42,6 +43,9 @@ claim never uses Results.record_looks except [answer_unblinding, answer_look]
 claim never uses answer_unblinding except [unblinding.post_unblinding]
 claim never uses answer_look except [unblinding.post_look]
 claim never uses answer_result except [unblinding.show_result]
+claim never uses Results.sum_for except [summary.of]
+claim never uses summary.of except [permits.show]
+claim never uses permits.show except [permits.list_for_plan, permits.list_for_run]
 
 // The store's rules also compare both with what they were, to see that nothing has changed.
 claim never uses Vault.only_gained except [state.State.rules]

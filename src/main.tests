@@ -1108,6 +1108,131 @@ test "a revision lapses the steps that aren't open, whether or not they were cle
   })
 }
 
+// Returns each permit's count and label, as in "5 false", or "-" if it has neither field.
+fn listed_counts(reply: Reply) -> List<Text> {
+  json.parse(reply.body).at("items").items().map(item => {
+    if item.get("count") is none and item.get("changed_after_looking") is none { return "-" }
+    "{item.at("count").int()} {item.at("changed_after_looking").bool()}"
+  })
+}
+
+// The same for the plan's list, run 1's and run 2's, with " | " between them.
+fn three_lists(reader: TestClient, paths: Paths) -> Text {
+  lists: List<Text> = [paths.plan, "/runs/1", "/runs/2"]
+  lists.map(path => listed_counts(reader.get("{path}/permits")).join(", ")).join(" | ")
+}
+
+// Ann's plan on runs 1 and 2 has this cut and no regions, and is approved.
+fn open_plain_lab(cut: Str) -> (Lab, Paths) {
+  lab = scenes.open_lab_with([run_1(), run_of(run_2)])
+  paths = write_plan_with(lab.ann, cut, "[1,2]")
+  lab.approve(lab.ann, paths)
+  (lab, paths)
+}
+
+test "an opened permit has the total in its plan's list, and the run's count in a run's" {
+  (lowest, expected) =
+    each(("1000", "5 false | 4 false | 1 false"), ("10000", "1 false | 1 false | 0 false"))
+  with_quick_server(() => {
+    (lab, paths) = open_plain_lab(at_least(lowest))
+    expect lab.ann.get("{paths.plan}/permits").text_at("items.0.status") == "unused"
+    expect three_lists(lab.ann, paths) == "- | - | -"
+    _ = unblind(lab.ann, paths)
+    expect three_lists(lab.ann, paths) == expected
+    kill()
+    start([])
+    expect three_lists(lab.ann, paths) == expected
+  })
+}
+
+test "each permit has its own result's count and label, and a lapsed one has neither" {
+  with_quick_server(() => {
+    (lab, first) = open_plain_lab(at_least("1000"))
+    _ = unblind(lab.ann, first)
+    lab.approve(lab.ann, revise_with(lab.ann, first, at_least("2000"), "[1,2]"))
+    _ = lab.unblind(lab.ann, revise_with(lab.ann, first, at_least("3000"), "[1,2]"))
+    expect lab.ann.get("{first.plan}/permits").text_at("items.1.status") == "lapsed"
+    expect three_lists(lab.ann, first)
+      == "5 false, -, 3 true | 4 false, -, 2 true | 1 false, -, 1 true"
+  })
+}
+
+test "a run's list has counts on each of its pages" {
+  with_quick_server(() => {
+    (lab, paths) = open_plain_lab(at_least("1000"))
+    _ = unblind(lab.ann, paths)
+    _ = lab.unblind(lab.ann, write_plan_with(lab.ann, below("500"), "[2]"))
+    first = lab.ann.get("/runs/2/permits?limit=1")
+    last = lab.ann.get("/runs/2/permits?limit=1&from={first.text_at("next")}")
+    expect listed_counts(first) == ["1 false"] and listed_counts(last) == ["3 false"]
+    expect last.json_at("next") == "null"
+    expect listed_counts(lab.ann.get("/runs/1/permits")) == ["4 false"]
+  })
+}
+
+test "a permit's count grows as its steps open, and its steps gain nothing" {
+  with_quick_server(() => {
+    (lab, paths) = open_stepped_lab()
+    _ = unblind(lab.ann, paths)
+    expect three_lists(lab.ann, paths) == "5 false | 1 false | 4 false"
+    clear(lab, paths, 2)
+    expect three_lists(lab.ann, paths) == "5 false | 1 false | 4 false"
+    _ = unblind(lab.ann, paths)
+    expect three_lists(lab.ann, paths) == "9 false | 4 false | 5 false"
+    steps = lab.ann.get("{paths.plan}/permits").json_at("items.0.steps")
+    expect not (steps.contains("count") or steps.contains("changed_after_looking"))
+  })
+}
+
+test "a permit keeps its count if a revision ends its other steps" {
+  with_quick_server(() => {
+    (lab, paths) = open_stepped_lab()
+    _ = unblind(lab.ann, paths)
+    expect lab.shows_label(revise_with(lab.ann, paths, upgoing, "[1,2]"))
+    expect permit_statuses(lab, paths) == "opened opened lapsed"
+    expect three_lists(lab.ann, paths) == "5 false | 1 false | 4 false"
+  })
+}
+
+test "a permit's count and label cover just the steps that its reader is on record for" {
+  with_quick_server(() => {
+    (lab, paths) = open_stepped_lab()
+    _ = unblind(lab.ann, paths)
+    clear(lab, paths, 2)
+    _ = lab.unblind(lab.ann, write_plan_with(lab.ann, at_least("10000")))
+    _ = unblind(lab.ann, paths)
+    expect three_lists(lab.ann, paths) == "9 true | 4 true, 1 false | 5 true"
+    expect three_lists(lab.rae, paths) == "5 false | 1 false, - | 4 false"
+    expect act(lab.rae, paths, "look").status() == 200
+    expect three_lists(lab.rae, paths) == "9 true | 4 true, - | 5 true"
+  })
+}
+
+test "a list gives no count to a reader who isn't on record, and saves nothing" {
+  with_quick_server(() => {
+    (lab, paths) = open_plain_lab(at_least("1000"))
+    _ = unblind(lab.ann, paths)
+    add_author(lab.ann, lab.bo, revise_with(lab.ann, paths, below("1000")))
+    rows = scenarios.stored_rows()
+    for reader in [lab.bo, lab.rae, lab.sam, lab.admin] {
+      expect three_lists(reader, paths) == "- | - | -"
+    }
+
+    for path in ["{paths.plan}/permits", "/runs/2/permits"] {
+      without_count = lab.sam.get(path).body
+      added = `,"count":N,"changed_after_looking":false}]`.replace(
+        "N",
+        if path.starts_with("/runs") { "1" } else { "5" },
+      )
+      expect lab.ann.get(path).body == without_count.replace("}]", added)
+    }
+
+    expect scenarios.stored_rows() == rows
+    expect act(lab.sam, paths, "look").status() == 200
+    expect three_lists(lab.sam, paths) == "5 false | 4 false | 1 false"
+  })
+}
+
 // Takes Ann's plan through both steps. Returns everyone's replies until step 2 is opened, and Bo's
 // after that too.
 fn replies_before_the_signal(lab: Lab, paths: Paths) -> List<Reply> {

@@ -1,6 +1,7 @@
 // The record of which runs each plan has been allowed to open. A permit is just an approved
 // version, so the record can't disagree with what's enforced.
 import error
+import format
 import json { Json }
 import server/http { Request, SignedIn }
 import server/store
@@ -10,6 +11,7 @@ import ./consistency
 import ./paging { Listing, Wanted }
 import ./plan { Clearance, Version, VersionKey }
 import ./state { database, State }
+import ./summary
 import ./vault { RunNumber }
 
 pub fn add_routes(edit router: http.Router<Text>) {
@@ -30,6 +32,11 @@ data Permit is Json {
   runs: List<Int>? = none,   // left out of a run's own list
   steps: List<StepPermit>?,  // left out if there are no regions
 }
+
+// A permit as one reader gets it. The other two fields are left out unless that reader is on record
+// as having seen some of its result.
+type ShownPermit { permit: format.Flat<Permit>, count: Int?, changed_after_looking: Bool? }
+ShownPermit is Json
 
 type StepStatus = waiting | unused | opened | lapsed
 
@@ -186,19 +193,39 @@ fn versions_approved_for(
   state.versions.all_with_key(it => it.permitted_run, run)
 }
 
+fn show(state: State, caller: SignedIn<Text>, take listed: Permit, run: RunNumber?) -> ShownPermit {
+  seen = summary.of(state, caller, (listed.plan, listed.version), run)
+  ShownPermit {
+    permit: format.Flat(listed),
+    count: seen?.count,
+    changed_after_looking: seen?.changed_after_looking,
+  }
+}
+
+// A page also ends once its items take too much memory. So counts are added after that's settled,
+// where they can't move its end.
+fn show_page(
+  state: State,
+  caller: SignedIn<Text>,
+  page: store.Page<Permit>,
+  run: RunNumber?,
+) -> Listing<ShownPermit> {
+  Listing { items: page.items.map(listed => show(state, caller, listed, run)), next: page.next }
+}
+
 fn list_for_plan(
   caller: SignedIn<Text>,
   request: Request,
   id: Str,
   wanted: Wanted,
-) -> Listing<Permit> {
+) -> Listing<ShownPermit> {
   database.read(request, state => {
     access.permit_reading(state, caller)
     if not state.plans.has(id) { fail error.not_found() }
     rows = versions_of_plan(state, id)
-    paging.listing(
+    page =
       rows.page(wanted.from, wanted.limit, (key, version) => permit_with_runs(state, key, version))
-    )
+    show_page(state, caller, page, none)
   })
 }
 
@@ -207,13 +234,12 @@ fn list_for_run(
   request: Request,
   run: RunNumber,
   wanted: Wanted,
-) -> Listing<Permit> {
+) -> Listing<ShownPermit> {
   database.read(request, state => {
     access.permit_reading(state, caller)
     if not state.runs.has(run) { fail error.not_found() }
     rows = versions_approved_for(state, run)
-    paging.listing(
-      rows.page(wanted.from, wanted.limit, (key, version) => permit(state, key, version))
-    )
+    page = rows.page(wanted.from, wanted.limit, (key, version) => permit(state, key, version))
+    show_page(state, caller, page, run)
   })
 }

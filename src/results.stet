@@ -60,6 +60,18 @@ pub fn Results.counts_for(self, caller: SignedIn<Text>, key: VersionKey, step: I
   @counted.expose().get((key.0, key.1, step))
 }
 
+// The same, but returns just the sum of these runs' counts, which have to be among the version's.
+pub fn Results.sum_for(
+  self,
+  caller: SignedIn<Text>,
+  key: VersionKey,
+  step: Int,
+  runs: [RunNumber],
+) -> Int? {
+  if not @has_seen(caller.id, (key.0, key.1, step)) { return none }
+  @counted.expose().read((key.0, key.1, step), counted => runs.sum(run => Int(counted.by_run[run])))
+}
+
 pub spec fn Results.counts_seen(
   self,
   caller: SignedIn<Text>,

@@ -1,6 +1,7 @@
 // Starts the built server on the data in old_data/, which was saved by the last build whose results
 // kept copies of their events. old_replies.txt has what that build then answered, as a person, a
-// path and a body on each line.
+// path and a body on each line. Each opened permit there has since been given the count and label
+// from that build's result.
 //
 // Runs 1 and 2 have events of 50, 900 and 2537.1234 GeV, and runs 100 to 200 have 10,000 events.
 // - Ann had "at least 1000", "at least 500" and "at least 100" approved on run 1, and unblinded the

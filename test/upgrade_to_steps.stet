@@ -1,5 +1,6 @@
 // Starts the built server on the data in stepless_data/, which was saved by the last build that had
-// no regions. stepless_replies.txt has what that build then answered.
+// no regions. stepless_replies.txt has what that build then answered. Each opened permit there has
+// since been given the count and label from that build's result.
 //
 // Ann had "at least 1000" and "below 1000" approved on runs 1 and 2, and unblinded the first. Rae
 // looked at it.
