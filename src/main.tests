@@ -1108,12 +1108,14 @@ test "a revision lapses the steps that aren't open, whether or not they were cle
   })
 }
 
-// Returns each permit's count and label, as in "5 false", or "-" if it has neither field.
+// Returns a permit's count and label, as in "5 false", or "-" if it has neither field.
+fn count_and_label(item: json.Node) -> Text {
+  if item.get("count") is none and item.get("changed_after_looking") is none { return "-" }
+  "{item.at("count").int()} {item.at("changed_after_looking").bool()}"
+}
+
 fn listed_counts(reply: Reply) -> List<Text> {
-  json.parse(reply.body).at("items").items().map(item => {
-    if item.get("count") is none and item.get("changed_after_looking") is none { return "-" }
-    "{item.at("count").int()} {item.at("changed_after_looking").bool()}"
-  })
+  json.parse(reply.body).at("items").items().map(item => count_and_label(item))
 }
 
 // The same for the plan's list, run 1's and run 2's, with " | " between them.
@@ -1331,6 +1333,23 @@ test "a look that races two openings gets just the steps that it's on record for
     expect replies[..2].map(status_or_refusal).sorted() == ["201", "409 not_cleared"]
     expect replies[2].int_at("total") == lab.rae.get("/people/sam/looks").int_at("items.size")
     expect lab.sam.get("{paths.version}/result").body == replies[2].body
+  })
+}
+
+test "a list that races an opening has the counts of just the steps that it shows as opened" {
+  with_quick_server(() => {
+    (lab, paths) = open_stepped_lab()
+    _ = unblind(lab.ann, paths)
+    clear(lab, paths, 2)
+    replies = simulate(only: [], () => tasks.map_index(3, i => match i {
+      0 => act(lab.ann, paths, "unblind")
+      1 => lab.ann.get("/runs/1/permits")
+      else => lab.rae.get("/runs/1/permits")
+    }))
+
+    is_opened = replies[1].text_at("items.0.steps.1.status") == "opened"
+    expect listed_counts(replies[1]) == [if is_opened { "4 false" } else { "1 false" }]
+    expect replies[0].status() == 201 and listed_counts(replies[2]) == ["1 false"]
   })
 }
 
@@ -1590,6 +1609,17 @@ test "no sequence of requests breaks a rule" (seed: request_search.Seed) {
   request_search.run(with_loaded_server, seed, set_up_team)
 }
 
+// Finds a version's permit in the list of a plan or a run.
+fn count_in_list(reader: TestClient, owner: Str, paths: Paths) -> Text {
+  listed = json.parse(reader.get("{owner}/permits").body)
+  for item in listed.at("items").items() {
+    path = "/plans/{item.at("plan").text()}/versions/{item.at("version").int()}"
+    if path == paths.version { return count_and_label(item) }
+  }
+
+  "no permit"
+}
+
 // One round of work on a plan. It's a new plan, unless the analyst has one and `revises` it.
 data Round {
   by: Analyst,
@@ -1641,6 +1671,10 @@ test "counts and labels agree with a plain model" (hidden: model.Runs, rounds: R
           expect looked.status() == 200 and looked.body == released.body
           memory.show(other, window)
         }
+
+        is_on_record = round.other_looks or expected.authors.has(other)
+        listed = if is_on_record { "{window.count(hidden)} {expected.is_labeled}" } else { "-" }
+        expect count_in_list(colleague, paths.plan, paths) == listed
       }
 
       if round.then_crashes {
@@ -1731,11 +1765,20 @@ fn play(lab: Lab, paths: Paths, edit expected: model.Progress, all: [model.Progr
   }
 }
 
+fn expect_listed(reader: TestClient, paths: Paths, window: Window, reading: model.Reading) {
+  owners = [copy paths.plan] + window.runs().map(run => "/runs/{run}")
+  counts = [reading.regions.sum(each => each.1)] + reading.runs
+  label = reading.regions.any(each => each.2)
+  expect owners.map(owner => count_in_list(reader, owner, paths))
+    == counts.map(count => if reading.regions.is_empty() { "-" } else { "{count} {label}" })
+}
+
 fn expect_readings(lab: Lab, paths: Paths, expected: model.Progress, hidden: model.Runs) {
   expect lab.shows_label(paths) == expected.is_labeled
   for i, reader in [lab.ann, lab.bo, lab.rae] {
     (reply, reading) =
       (reader.get("{paths.version}/result"), expected.read(model.Person.all[i], hidden))
+    expect_listed(reader, paths, expected.design.window, reading)
     if reading.regions.is_empty() {
       expect refusal(reply)
         == if expected.labels.is_empty() { "409 still_blind" } else { "403 not_looked" }
