@@ -5,7 +5,7 @@ import exec
 import json
 import unix
 import web
-import ./harness { Counts, Version, act, approve, check, open_steps, send, sign_in, start }
+import ./harness { Counts, Version, act, approve, check, get, open_steps, send, sign_in, start }
 
 const run_count = 10_000
 const full_runs = 101  // The rest are empty, to keep this quick.
@@ -26,6 +26,10 @@ fn proposal(cut: Str) -> Text {
 
 fn revise(author: web.Client, earlier: Version, cut: Str) -> Version {
   json.decode<Version>(send(author, "POST", "/plans/{earlier.plan}/versions", "\{{proposal(cut)}}"))
+}
+
+fn listed_counts(reader: web.Client, path: Url) -> List<Int> {
+  json.parse(get(reader, path)).at("items").items().map(item => item.at("count").int())
 }
 
 fn main() {
@@ -68,6 +72,15 @@ fn main() {
     total = json.decode<Counts>(open_steps(ann, rae, binned, step_count)).total
     check(total == events_per_run * full_runs, "the regions' total is wrong")
   }
+
+  per_run = [9990, events_per_run, events_per_run]
+  totals = listed_counts(ann, "/plans/{first.plan}/permits")
+  check(totals == per_run.map(count => count * full_runs), "the plan's list is wrong")
+  check(listed_counts(ann, "/runs/{full_runs}/permits") == per_run, "a full run's list is wrong")
+  check(
+    listed_counts(ann, "/runs/{run_count}/permits") == [0, 0, 0],
+    "an empty run's list is wrong",
+  )
 
   // On Windows, :term is a kill.
   stopped = exec.stop(server, :term, 10s)
