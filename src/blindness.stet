@@ -1,6 +1,6 @@
 // Proves that the four routes which can reach hidden events tell nothing of them but an approved
-// version's counts. The claims in main.stet say that no other route can reach them. Nothing calls
-// this code.
+// version's counts, and that the two lists of permits tell only counts that their reader has seen.
+// The claims in main.stet say that no other route can reach either. Nothing calls this code.
 //
 // Each proof makes one request in two worlds, whose hidden events may differ. It shows that the
 // replies or refusals are the same, and that the worlds still look alike for the next request.
@@ -8,7 +8,8 @@ import error
 import server/http { SignedIn }
 import server/saved_state { Tx }
 import ./looking
-import ./plan { VersionKey }
+import ./permits { Permit }
+import ./plan { StepKey, VersionKey }
 import ./runs { answer_upload }
 import ./selection { Events }
 import ./state { State }
@@ -148,5 +149,32 @@ pub fn result_tells_only_counts(
 
   here = outcome(() => answer_result(one, caller, key))
   there = outcome(() => answer_result(other, caller, key))
+  proof_only(identical(here, there))
+}
+
+// Whether the worlds differ only in their runs' events, and in counts that `person` hasn't seen.
+pub spec fn look_alike_to(one: State, other: State, person: Text) -> Bool {
+  identical(one, State { ..other, vault: one.vault, results: one.results })
+    and identical(one.results.looks, other.results.looks)
+    and every key: StepKey {
+      if one.results.looks.row((person, key.0, key.1, key.2)) is not none {
+        identical(one.results.counted_by(key), other.results.counted_by(key))
+      }
+    }
+}
+
+// A list puts nobody on record, so it tells nothing of a count that its reader hasn't seen.
+pub fn listing_tells_only_seen_counts(
+  one: State,
+  other: State,
+  caller: SignedIn<Text>,
+  listed: Permit,
+  run: RunNumber?,
+) -> ProofOnly<Bool> fails nothing {
+  proved require look_alike_to(one, other, caller.id)
+  claim result
+
+  here = outcome(() => permits.show(one, caller, listed, run))
+  there = outcome(() => permits.show(other, caller, listed, run))
   proof_only(identical(here, there))
 }

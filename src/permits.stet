@@ -8,10 +8,12 @@ import server/store
 import server/verbs { Verbs }
 import ./access
 import ./consistency
+import ./looking
 import ./paging { Listing, Wanted }
 import ./plan { Clearance, Version, VersionKey }
 import ./state { database, State }
 import ./summary
+import ./unblinding
 import ./vault { RunNumber }
 
 pub fn add_routes(edit router: http.Router<Text>) {
@@ -20,9 +22,9 @@ pub fn add_routes(edit router: http.Router<Text>) {
 }
 
 // A permit lapses if its version is revised before it's used.
-type Status = unused | opened | lapsed
+pub type Status = unused | opened | lapsed
 
-data Permit is Json {
+pub data Permit is Json {
   plan: Text,
   version: Int,
   status: Status,
@@ -35,12 +37,18 @@ data Permit is Json {
 
 // A permit as one reader gets it. The other two fields are left out unless that reader is on record
 // as having seen some of its result.
-type ShownPermit { permit: format.Flat<Permit>, count: Int?, changed_after_looking: Bool? }
+pub type ShownPermit {
+  pub readonly permit: format.Flat<Permit>,
+  pub readonly count: Int?,
+  pub readonly changed_after_looking: Bool?,
+}
+  claim (@count is none) == (@changed_after_looking is none)
+
 ShownPermit is Json
 
-type StepStatus = waiting | unused | opened | lapsed
+pub type StepStatus = waiting | unused | opened | lapsed
 
-data StepPermit {
+pub data StepPermit {
   step: Int,
   status: StepStatus,
   cleared_by: Text?,
@@ -193,13 +201,58 @@ fn versions_approved_for(
   state.versions.all_with_key(it => it.permitted_run, run)
 }
 
-fn show(state: State, caller: SignedIn<Text>, take listed: Permit, run: RunNumber?) -> ShownPermit {
+pub fn show(
+  state: State,
+  caller: SignedIn<Text>,
+  take listed: Permit,
+  run: RunNumber?,
+) -> ShownPermit {
+  claim if succeeds { identical(result.permit.value, old listed) }
+
   seen = summary.of(state, caller, (listed.plan, listed.version), run)
   ShownPermit {
     permit: format.Flat(listed),
     count: seen?.count,
     changed_after_looking: seen?.changed_after_looking,
   }
+}
+
+// A member's permit has the count and label of their result, and neither if they'd be refused one.
+// This is only a proof, and nothing calls it.
+pub fn agrees_with_result(
+  state: State,
+  caller: SignedIn<Text>,
+  listed: Permit,
+  key: VersionKey,
+  run: RunNumber?,
+) -> ProofOnly<Bool> {
+  proved require access.is_member(state, caller.id)
+    and key.0 == listed.plan
+    and key.1 == listed.version
+  claim if state.plans.row(key.0) is not none { succeeds and result }
+
+  shown = show(state, caller, listed, run)
+  view = unblinding.answer_result(state, caller, key) catch _ {
+    return proof_only(shown.count is none and shown.changed_after_looking is none)
+  }
+
+  if shown.count is some(count) and shown.changed_after_looking is some(label) {
+    version = state.version(key)
+    proof summary.agrees(
+      summary.Summary { count, changed_after_looking: label },
+      view,
+      version,
+      looking.is_labeled(state, key),
+      unblinding.seen_counts(state.results, key, version, caller),
+      run,
+    )
+  }
+
+  proof_only(
+    shown.count is some(count)
+      and view.has_count(run, count)
+      and shown.changed_after_looking == view.changed_after_looking
+  )
 }
 
 // A page also ends once its items take too much memory. So counts are added after that's settled,

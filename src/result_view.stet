@@ -29,6 +29,14 @@ pub spec fn ResultView.shows(self, version: Version, is_labeled: Bool, seen: [Co
     }
 }
 
+// Whether this is the result's count for `run`, or else its total.
+pub spec fn ResultView.has_count(self, run: RunNumber?, count: Int) -> Bool {
+  only = run else return count == @total
+  every each in @runs {
+    if each.run == only { each.count == count }
+  }
+}
+
 // Each run is there once, with the sum of the steps that were seen.
 spec fn are_run_counts(shown: [RunCount], version: Version, seen: [Counted?]) -> Bool {
   is_permutation(shown.map(each => each.run), version.proposal.runs.keys())

@@ -68,6 +68,11 @@ pub fn Results.sum_for(
   step: Int,
   runs: [RunNumber],
 ) -> Int? {
+  claim match @counts_seen(caller, key, step) {
+    some(counted) => result is some(sum) and sum == runs.sum(run => counted.by_run.get(run) else 0)
+    none => result is none
+  }
+
   if not @has_seen(caller.id, (key.0, key.1, step)) { return none }
   @counted.expose().read((key.0, key.1, step), counted => runs.sum(run => Int(counted.by_run[run])))
 }

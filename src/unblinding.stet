@@ -211,7 +211,7 @@ fn check_is_open(state: State, key: VersionKey) -> Size {
   open_steps
 }
 
-spec fn has_seen_a_step(state: State, key: VersionKey, caller: SignedIn<Text>) -> Bool {
+pub spec fn has_seen_a_step(state: State, key: VersionKey, caller: SignedIn<Text>) -> Bool {
   any i in 0..looking.open_steps(state, key) {
     state.results.counts_seen(caller, key, i + 1) is not none
   }
@@ -238,7 +238,7 @@ fn result_for(state: State, key: VersionKey, caller: SignedIn<Text>) -> ResultVi
 }
 
 // Each open step's counts, or none if the caller isn't on record for it.
-fn seen_counts(
+pub fn seen_counts(
   results: Results,
   key: VersionKey,
   version: Version,
