@@ -69,17 +69,8 @@ pub fn of(state: State, caller: SignedIn<Text>, key: VersionKey, run: RunNumber?
         and (sums[i] else 0) == sum_of(step, runs_meant(version, run))
     }
 
-    proof same_sum(sums, seen, runs_meant(version, run))
     add_up(version, is_labeled, sums)
   }) else panic("a permit is a stored version")
-}
-
-proof fn same_sum(sums: [Int?], seen: [Counted?], runs: [RunNumber]) {
-  require sums.size == seen.size
-    and every i, step in seen { (sums[i] else 0) == sum_of(step, runs) }
-  claim sums.sum(count => count else 0) == seen.sum(step => sum_of(step, runs))
-
-  if not seen.is_empty() { same_sum(sums[..sums.size - 1], seen[..seen.size - 1], runs) }
 }
 
 // `seen` has each open step's count, or none if the reader isn't on record for it.
@@ -114,6 +105,7 @@ pub proof fn agrees(
     sum_same(seen, step => sum_of(step, [only]), step => step?.by_run.get(only) else 0)
   }
 
+  // A result's total is added up by run, in sorted order, and a summary's by step.
   runs = version.proposal.runs.keys()
   permutation_sum(view.runs.map(each => each.run), runs, number => {
     seen.sum(step => step?.by_run.get(number) else 0)
