@@ -45,6 +45,16 @@ skipped, and no valid event may fit two regions. A revision doesn't inherit them
 
 Without regions, no reply has these fields, and one unblinding opens everything.
 
+## Counts in the lists of permits
+
+An `opened` permit has `count` and `changed_after_looking`, **for a reader who is on record as having
+seen its result.** They're what `GET V/result` would give that reader: the `total` in a plan's list, the
+run's own count in a run's list, and the result's label. So they cover just the steps that the reader has
+seen, and the count is short of the full one if `steps` shows a later one as `opened`.
+
+Reading a list records no look. Anyone else, including the admin, gets the permit with neither field, as
+everyone does for one that's `unused` or `lapsed`. A member who wants the numbers asks to `look` first.
+
 ## Running it
 
     stet build
@@ -112,7 +122,7 @@ the first reply. Uploading a run, inviting and looking ignore that header, and a
 | `POST V/look` | member | Returns that result, and records that they've seen it |
 | `GET V/result` | member on record | Returns it again |
 | `POST V/steps/:step/clear` | reviewer on record | Lets the next step be opened |
-| `GET /plans/:id/permits`, `/runs/:run/permits` | member, admin | Which version was allowed to open which runs, by whom, and whether it did |
+| `GET /plans/:id/permits`, `/runs/:run/permits` | member, admin | Which version was allowed to open which runs, by whom, and whether it did, with the counts that the caller has seen |
 | `GET /people/:name/looks` | member, admin | The results that someone has seen |
 
 An event has the four values in the example, each with up to four decimal places. A selection may cut
@@ -145,10 +155,11 @@ Nothing checks them on data that an older build saved.
 
 **Hidden events**
 
-- Only four routes can reach a run's events, or a result's counts: uploading a run, `unblind`,
-  `look` and `result`. Apart from those, the store only checks that none has changed. The compiler
-  checks this of every route, and refuses a call of any function that's added to src/hidden.stet. It
-  wouldn't notice that file making a table's field public, or giving it out through a trait.
+- Only four routes can reach a run's events, or a whole result: uploading a run, `unblind`, `look` and
+  `result`. The two lists of permits can reach a result's counts, and no event. Apart from those, the
+  store only checks that none has changed. The compiler checks this of every route, and refuses a call
+  of any function that's added to src/hidden.stet. It wouldn't notice that file making a table's field
+  public, or giving it out through a trait.
 - Those four tell nothing of them but the counts of an approved version's open steps, by run and by
   region. src/blindness.stet proves that in two worlds whose events differ in any other way, as in an
   unopened step, each sends the same reply or refusal, and saves the same in every other table. A
@@ -157,6 +168,8 @@ Nothing checks them on data that an older build saved.
   pass on just what that function returned or failed with, through the store's write. For the other
   two handlers that's only tested, by comparing the whole server's replies on every route in two such
   worlds. Another test shows that repeating an upload's idempotency key confirms no guess.
+- A permit is shown alike in two worlds whose events differ, and whose counts differ in any step that
+  its reader isn't on record for. That's proved of one permit, and only tested of a whole page.
 - An unblinding reads as many runs as it names. Its time still tells roughly how large the runs are.
   Nothing else covers timing, or how full the server is.
 
@@ -188,7 +201,7 @@ Nothing checks them on data that an older build saved.
   Each run's count is the sum of just those steps, and the total is the sum of the runs' counts. That it
   equals the sum of the regions' is only tested.
 - Upgrading a result that kept its events gives it the same runs and counts. That an older build's data
-  opens, with the same results, labels, looks and permits, is only tested.
+  opens, with the same results, labels, looks and permits, and with counts in its lists, is only tested.
 - A route gets a result only for its own caller, and only if they're on record as having seen it.
   An opening puts every author on record for its step. Nobody else is put there, except by their own
   request, which covers just the steps that are open.
@@ -196,6 +209,9 @@ Nothing checks them on data that an older build saved.
   versions that name it. Each has the right approver, times and status, and in a plan's list the right
   runs. It says `opened` just if there's a result. Each of its steps has the right status, reviewer and
   times.† That the handlers send all of these, each on one page, is only tested.
+- A permit has a count and a label just if the member who reads it would be given its result, and they're
+  that result's. Neither appears without the other. The compiler checks that reading a list saves nothing.
+  That a plan's list asks for the total, and a run's for its own run, is only tested.
 - Runs, a version's selection, regions and runs, comments, clearances, and an open step's counts never
   change, and nor does a released region's label. A version's history only gains the stage that was just
   reached. No plan loses an author or its label, and no look is forgotten. These rules, the order of
