@@ -69,4 +69,5 @@ bug 1's.
 - The handler of `GET V` always sends `changed_after_looking` as false.
 - The handler of `approve` refuses every version after the first.
 - The handler of `result` sends version 1's for version 2.
-- A look at any version also puts its caller on record for version 1, if that's open.
+- A look at any version also puts its caller on record for version 1, if that's open. That could earn a
+  label that isn't deserved. With this slip alone, `stet test` passed too. I didn't try the scripts on it.
