@@ -148,10 +148,17 @@ fills every run:
 
 ## What's proved, and what's only tested
 
-The proofs trust the server library's store and sign-in, and say nothing of a request that panics, or
-runs out of time or memory. One about a reply's fields stops before they're written as JSON, which is
-only tested. Those marked † start from an empty store, and show that every change keeps them true.
-Nothing checks them on data that an older build saved.
+Each rule below is proved, except where it says otherwise. They share these gaps:
+
+- The proofs trust the server library's store and sign-in. They say nothing of a request that panics, or
+  runs out of time or memory, so one that the rules allow can still be refused for that.
+- Where a rule says what a reply shows, or that a request is accepted, that's proved of the function that
+  the route calls. That the route asks it about the right version, and sends its answer unchanged as JSON,
+  is only tested.
+- "Seen" means on record as having seen. Nothing can know what people tell each other outside the service,
+  and restoring a backup forgets the looks and openings since it was taken.
+- A sentence marked † holds for data that began empty under this build. Nothing checks it on data that an
+  older build saved.
 
 **Hidden events**
 
@@ -160,37 +167,38 @@ Nothing checks them on data that an older build saved.
   store only checks that none has changed. The compiler checks this of every route, and refuses a call
   of any function that's added to src/hidden.stet. It wouldn't notice that file making a table's field
   public, or giving it out through a trait.
-- Those four tell nothing of them but the counts of an approved version's open steps, by run and by
-  region. src/blindness.stet proves that in two worlds whose events differ in any other way, as in an
-  unopened step, each sends the same reply or refusal, and saves the same in every other table. A
+- Those four routes tell nothing of the events but the counts of an approved version's open steps, by run
+  and by region. If the events were different in any other way, as in an unopened step, each would send
+  the same reply or refusal, and save the same apart from the events themselves (src/blindness.stet). A
   refusal to unblind is the same even if the counts would differ.
-- That proof starts at the one function that each handler calls. `unblind` and `look` are proved to
-  pass on just what that function returned or failed with, through the store's write. For the other
-  two handlers that's only tested, by comparing the whole server's replies on every route in two such
-  worlds. Another test shows that repeating an upload's idempotency key confirms no guess.
-- A permit is shown alike in two worlds whose events differ, and whose counts differ in any step that
-  its reader isn't on record for. That's proved of one permit, and only tested of a whole page.
+- `unblind` and `look` are proved to send that reply or refusal unchanged. For uploading and `result`
+  that's only tested, by comparing the replies of two servers whose events differ. Another test shows
+  that repeating an upload's idempotency key confirms no guess.
+- A permit tells nothing of the events but the counts that its reader has seen. That's proved of one
+  permit, and only tested of a whole page.
 - An unblinding reads as many runs as it names. Its time still tells roughly how large the runs are.
   Nothing else covers timing, or how full the server is.
 
 **Approval**
 
 - No route can skip a stage. Approval comes after a review whose verdict was `pass`, after the closing
-  time that the review set, and with no objection standing. Each is by someone who then reviews for the
-  plan's working group, and isn't one of its authors. That the period's length is `COMMENT_PERIOD` is
-  only tested.
+  time that the review set, and with no objection standing. Whoever reviews or approves is at that time a
+  reviewer for the plan's working group, and not one of its authors. That the period's length is
+  `COMMENT_PERIOD` is only tested.
 - Steps open one at a time, and only in a plan's latest version. A step after the first opens only once
   it's cleared, by a reviewer for the group who isn't an author, and is on record for every earlier step.
 - Regions are accepted just if their names are distinct, no step is skipped, and no valid event could be
-  in two. That the three handlers make this check, and a trial's counts, are only tested.
+  in two. That a plan, a revision and a trial each get this check is only tested, as are a trial's counts.
 - Only an author who is still a member can revise a plan or invite someone, and joining takes a
   member's invitation. That a version is saved with the cuts, regions and runs that were sent is only
   tested.
-- A member's objection to the latest version is accepted while its period is open, if they have a
-  comment to spare, and is recorded as theirs. It stands, and holds up approval, until a comment
-  settles it.† Only they or a reviewer can do that.
-- Submitting, reviewing, approving, clearing, unblinding and looking† are accepted whenever the rules
-  allow them.
+- A member's objection to the latest version is accepted, and recorded as theirs, if they have a comment
+  to spare and the period is still open when its turn comes to be saved. **One that's sent in time can be
+  refused as late,** if it waits behind a large opening (see REVIEWS.md).
+- An objection stands, and holds up approval, until a comment settles it.† Only the objector or a reviewer
+  can do that.
+- Submitting, reviewing, approving, clearing and unblinding are accepted whenever the rules allow them.
+  So is looking.†
 
 **Results and permits**
 
@@ -204,10 +212,11 @@ Nothing checks them on data that an older build saved.
   opens, with the same results, labels, looks and permits, and with counts in its lists, is only tested.
 - A route gets a result only for its own caller, and only if they're on record as having seen it.
   An opening puts every author on record for its step. Nobody else is put there, except by their own
-  request, which covers just the steps that are open.
+  request, and only for steps that are open. That a request records no version but the one that it names
+  isn't proved, and the tests can miss it.
 - A plan's permits are drawn from exactly its approved versions, and a run's from exactly the approved
-  versions that name it. Each has the right approver, times and status, and in a plan's list the right
-  runs. It says `opened` just if there's a result. Each of its steps has the right status, reviewer and
+  versions that name it.† Each has the right approver, times and status, and in a plan's list the right
+  runs.† It says `opened` just if there's a result.† Each of its steps has the right status, reviewer and
   times.† That the handlers send all of these, each on one page, is only tested.
 - A permit has a count and a label just if the member who reads it would be given its result, and they're
   that result's. Neither appears without the other. The compiler checks that reading a list saves nothing.
@@ -221,9 +230,11 @@ Nothing checks them on data that an older build saved.
 
 - Any route that writes, revises, joins, submits or unblinds a plan labels it if its unopened steps could
   select an event that an author has seen. That includes any event that was really counted for them.
+  Nothing is compared between those moments, so a later look earns the label only at the next of them.
 - No route releases a region, or a result without regions, unlabeled if one of its authors had seen
   anything that could share an event with it.† Earlier builds did, and those results stay as they were.
-- No route labels a plan for any other reason, so a new label says nothing about hidden events.
+- No route labels a plan for any other reason, so a new label says nothing about hidden events. One that
+  the first build gave still can.
 - A version shows the label just if it or an earlier one earned it, and so does a result without regions.
   A plan shows it if any version did.† No version loses it, and none gains it once it's `unblinded`.†
 - A region shows the label just if its version had it when it opened,† and a result just if one of its
@@ -231,5 +242,4 @@ Nothing checks them on data that an older build saved.
 
 Also only tested: that other valid requests succeed, the limits other than on a person's versions, who
 may read and comment, what a repeated idempotency key gets, and what happens in a race, a crash or a
-power loss. Four tests compare counts, steps, labels and permits with plain models. Nothing can know what
-people tell each other outside the service.
+power loss. Four tests compare counts, steps, labels and permits with plain models.
