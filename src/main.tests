@@ -1235,6 +1235,84 @@ test "a list gives no count to a reader who isn't on record, and saves nothing" 
   })
 }
 
+// Returns the paths of the versions that someone is on record for, each with its step if it has
+// any.
+fn looks_of(lab: Lab, name: Str) -> List<Text> {
+  json.parse(lab.rae.get("/people/{name}/looks").body).at("items").items().map(item => {
+    path = "/plans/{item.at("plan").text()}/versions/{item.at("version").int()}"
+    if item.at("step").opt_int() is some(step) { "{path} step {step}" } else { path }
+  })
+}
+
+fn dismiss_bo(lab: Lab) { expect lab.admin.delete("/people/bo").status() == 204 }
+
+fn readmit_bo(lab: Lab) {
+  expect lab.admin.put("/people/bo", `{"reviews":[]}`).status() == 200
+}
+
+test "an author goes on record for an opening only if they're a member as it opens" {
+  is_dismissed_first = each(true, false)
+  with_quick_server(() => {
+    lab = scenes.open_lab_with([run_1(), run_of(run_2)])
+    cy = admitted(lab.admin, "cy")
+    by_ann = write_plan_with(lab.ann, at_least("1000"))
+    by_cy = write_plan_with(cy, at_least("2000"))
+    add_author(lab.ann, lab.bo, by_ann)
+    add_author(cy, lab.bo, by_cy)
+    if is_dismissed_first { dismiss_bo(lab) }
+    lab.approve(lab.ann, by_ann)
+    expect unblind(lab.ann, by_ann) == (4, false)
+    if not is_dismissed_first { dismiss_bo(lab) }
+    lab.approve(cy, by_cy)
+    expect unblind(cy, by_cy) == (3, not is_dismissed_first)
+
+    on_record: List<Text> = if is_dismissed_first { [] } else { [by_ann.version] }
+    expect looks_of(lab, "bo") == on_record
+    readmit_bo(lab)
+    expect looks_of(lab, "bo") == on_record
+    if is_dismissed_first {
+      expect refusal(lab.bo.get("{by_ann.version}/result")) == "403 not_looked"
+      expect listed_counts(lab.bo.get("{by_ann.plan}/permits")) == ["-"]
+    }
+
+    expect act(lab.bo, by_ann, "look").int_at("total") == 4
+  })
+}
+
+test "a returning author has to look, to get the steps that they missed" {
+  with_quick_server(() => {
+    lab = scenes.open_lab_with([run_1(), run_of(run_2)])
+    paths = write_version(lab.ann, divided(upgoing, three_regions))
+    add_author(lab.ann, lab.bo, paths)
+    dismiss_bo(lab)
+    expect lab.unblind(lab.ann, paths).int_at("total") == 5
+    clear(lab, paths, 2)
+    readmit_bo(lab)
+
+    released = act(lab.bo, paths, "unblind")
+    expect region_counts(released) == "signal 4" and released.int_at("total") == 4
+    expect released.json_at("runs") == `[{"run":1,"count":3},{"run":2,"count":1}]`
+    expect looks_of(lab, "bo") == ["{paths.version} step 2"]
+    expect three_lists(lab.bo, paths) == "4 false | 3 false | 1 false"
+    expect lab.ann.get("{paths.version}/result").int_at("total") == 9
+    expect act(lab.bo, paths, "look").int_at("total") == 9
+  })
+}
+
+test "a look at one version is no look at the plan's others" {
+  with_quick_server(() => {
+    lab = scenes.open_lab_with([run_1(), run_of(run_2)])
+    first = write_plan_with(lab.ann, at_least("1000"))
+    _ = lab.unblind(lab.ann, first)
+    second = revise_with(lab.ann, first, below("500"), "[2]")
+    _ = lab.unblind(lab.ann, second)
+    expect act(lab.bo, second, "look").int_at("total") == 3
+    expect looks_of(lab, "bo") == [second.version]
+    expect refusal(lab.bo.get("{first.version}/result")) == "403 not_looked"
+    expect not lab.shows_label(write_plan_with(lab.bo, at_least("1000")))
+  })
+}
+
 // Takes Ann's plan through both steps. Returns everyone's replies until step 2 is opened, and Bo's
 // after that too.
 fn replies_before_the_signal(lab: Lab, paths: Paths) -> List<Reply> {
