@@ -1,4 +1,5 @@
 // The label "changed after looking".
+import ./access
 import ./plan { Proposal, RunNumbers, StepKey, VersionKey }
 import ./region { max_regions }
 import ./results { LookKey }
@@ -67,7 +68,29 @@ pub spec fn is_look_kept_or_taken(before: State, after: State, look: LookKey, by
   was = before.versions.row((id, number)) else return false
   version = after.versions.row((id, number)) else return false
   is_author = after.plans.row(id) is some(row) and row.authors.has(person)
-  1 <= step <= version.open_steps() and (person == by or (is_author and step > was.open_steps()))
+  before.people.row(person)?.is_active == true
+    and 1 <= step <= version.open_steps()
+    and (person == by or (is_author and step > was.open_steps()))
+}
+
+// Whether the only looks that a change recorded are this person's, at this version.
+pub spec fn records_only_own_look(before: State, after: State, key: VersionKey, by: Str) -> Bool {
+  every look: LookKey {
+    after.results.looks.row(look) == before.results.looks.row(look)
+      or (look.0 == by and look.1 == key.0 and look.2 == key.1)
+  }
+}
+
+// Whether the only looks that a change recorded are at this version's next step, by its authors who
+// were members.
+pub spec fn records_only_team(before: State, after: State, key: VersionKey) -> Bool {
+  every look: LookKey {
+    after.results.looks.row(look) == before.results.looks.row(look)
+      or (access.may_act_as_author(before, key.0, look.0)
+        and look.1 == key.0
+        and look.2 == key.1
+        and look.3 == open_steps(before, key) + 1)
+  }
 }
 
 // Whether replies about this version have to show the label.

@@ -54,6 +54,7 @@ fn post_unblinding(
         and state.results.looks.row((tx.user_id, id, number, version.open_steps())) is not none
     }
 
+    claim if succeeds { looking.records_only_team(old state, state, (id, number)) }
     claim if succeeds {
       last answer_unblinding returned reply and identical(reply, result)
     }
@@ -149,6 +150,7 @@ fn post_look(caller: SignedIn<Text>, request: Request, id: Str, number: VersionN
   database.write(request, actor, (state, tx) => {
     claim if succeeds { has_seen_a_step(state, (id, number), caller) }
     claim if succeeds { has_seen_open_steps(state, (id, number), tx.user_id) }
+    claim if succeeds { looking.records_only_own_look(old state, state, (id, number), tx.user_id) }
     claim if succeeds { last answer_look returned reply and identical(reply, result) }
     claim if fails refusal {
       any answer_look failed same { identical(same, refusal) }
