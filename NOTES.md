@@ -2,13 +2,7 @@
 
 ## Open questions about the spec
 
-- **Should a list of permits show counts to a reader who isn't on record for them?** The ticket that
-  added them gives a count to every `opened` permit, in lists that any member and the admin may read, and
-  says that reading saves nothing. That would break rules 1 and 6: an analyst could read a count, tune a
-  plan on it, and escape the label. So the rules are kept, and a list shows just what its reader's own
-  result would. Someone who hasn't looked, and the admin, get neither field. Someone who has seen only
-  the earlier steps gets those steps' count and label. To check a suspect run, first `look` at each
-  version that opened it. Showing more would take a list that records looks, or giving up those rules.
+None.
 
 ## Rules that must always hold
 
@@ -42,6 +36,8 @@
 15. A permit's count and label agree with the result that its reader would get, and neither appears
     without the other.
 16. Reading a list changes nothing that's saved.
+17. Someone goes on record for a step only by their own look at that very version, or by being its author
+    and a member as it opens. Looks that an earlier build saved stay.
 
 ## Other rules that a user would notice
 

@@ -32,8 +32,9 @@ skipped, and no valid event may fit two regions. A revision doesn't inherit them
 - **Opening.** Approval clears step 1, and each `unblind` opens the next step, or gives 409
   `not_cleared`. A reviewer who has looked at every open step clears the next. A revision ends the
   unopened steps for good.
-- **Results.** An opening puts every author on record for that step, and a look puts the caller on
-  record for the steps that are open then. A result covers just the steps that its caller is on record
+- **Results.** An opening puts the authors who are members then on record for that step, and a look puts
+  the caller on record for the steps that are open then. Readmission records nothing, so a returning author
+  has to look, to get the steps that they missed. A result covers just the steps that its caller is on record
   for, even in its total and its runs' counts. It adds `regions`, each `{name, step, count,
   changed_after_looking}`.
 - **The record.** A person's looks have an entry for each `step`. A permit adds `steps`, each
@@ -211,9 +212,8 @@ Each rule below is proved, except where it says otherwise. They share these gaps
 - Upgrading a result that kept its events gives it the same runs and counts. That an older build's data
   opens, with the same results, labels, looks and permits, and with counts in its lists, is only tested.
 - A route gets a result only for its own caller, and only if they're on record as having seen it.
-  An opening puts every author on record for its step. Nobody else is put there, except by their own
-  request, and only for steps that are open. That a request records no version but the one that it names
-  isn't proved, and the tests can miss it.
+  An opening puts just the authors who are members on record, for just its step. A look puts just its
+  caller there, for just the open steps of the version that it names. No other route records a look.
 - A plan's permits are drawn from exactly its approved versions, and a run's from exactly the approved
   versions that name it.† Each has the right approver, times and status, and in a plan's list the right
   runs.† It says `opened` just if there's a result.† Each of its steps has the right status, reviewer and

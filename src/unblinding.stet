@@ -103,7 +103,7 @@ pub fn unblind(edit state: State, key: VersionKey, by: Str, now: Moment) {
   claim succeeds == may_unblind(old state, key, by)
   claim if fails { identical(state, old state) }
 
-  // The step counts just the detector's events that it holds, and puts every author on record.
+  // The step counts just the detector's events that it holds.
   spec opened = looking.open_steps(old state, key) + 1
   claim if succeeds {
     (old state).versions.row(key) is some(approved)
@@ -111,9 +111,12 @@ pub fn unblind(edit state: State, key: VersionKey, by: Str, now: Moment) {
       and (old state).vault.yields_exactly(approved.proposal, opened, counted)
   }
 
+  // Every author who is a member goes on record.
   claim if succeeds {
     state.plans.row(key.0) is some(team) and every author in team.authors {
-      state.results.looks.row((author, key.0, key.1, opened)) is not none
+      if access.is_member(state, author) {
+        state.results.looks.row((author, key.0, key.1, opened)) is not none
+      }
     }
   }
 
@@ -136,8 +139,9 @@ pub fn unblind(edit state: State, key: VersionKey, by: Str, now: Moment) {
   state.versions.put(key, version)
   state.results.release((key.0, key.1, next), counted)
 
-  // A team talks, so what one of them sees, they all have.
-  state.results.record_looks(row.authors.map(author => (author, key.0, key.1, next)), now)
+  // A team talks, so what one of them sees, they all have. That leaves out anyone who has left.
+  present = row.authors.filter(author => state.is_collaborator(author))
+  state.results.record_looks(present.map(author => (author, key.0, key.1, next)), now)
 }
 
 // Anyone in the collaboration may see a result, at the price of going on record.
@@ -150,7 +154,10 @@ fn post_look(caller: SignedIn<Text>, request: Request, id: Str, number: VersionN
   database.write(request, actor, (state, tx) => {
     claim if succeeds { has_seen_a_step(state, (id, number), caller) }
     claim if succeeds { has_seen_open_steps(state, (id, number), tx.user_id) }
-    claim if succeeds { looking.records_only_own_look(old state, state, (id, number), tx.user_id) }
+    claim if succeeds {
+      looking.records_only_own_look(old state, state, (id, number), tx.user_id)
+    }
+
     claim if succeeds { last answer_look returned reply and identical(reply, result) }
     claim if fails refusal {
       any answer_look failed same { identical(same, refusal) }
