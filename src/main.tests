@@ -1313,6 +1313,48 @@ test "a look at one version is no look at the plan's others" {
   })
 }
 
+test "an unblinding or a look that's sent a body or a query is refused, and records nothing" {
+  with_quick_server(() => {
+    (lab, paths) = open_stepped_lab()
+    path = "{paths.version}/unblind"
+    for body in [`{"step":2,"dry_run":true}`, `{"step":1}`, "[]", "yes"] {
+      expect lab.ann.post(path, body).status() == 400
+    }
+
+    expect lab.ann.post("{path}?dry_run=true", "").status() == 400
+    expect permit_statuses(lab, paths) == "unused unused waiting"
+    expect looks_of(lab, "ann").is_empty()
+    released = lab.ann.post(path, `{}`)
+    expect released.status() == 201 and released.int_at("total") == 5
+
+    expect lab.rae.post("{paths.version}/look", `{"step":1}`).status() == 400
+    expect looks_of(lab, "rae").is_empty()
+    expect act(lab.rae, paths, "look").status() == 200
+  })
+}
+
+// Takes a plan through the six requests that need no input, each of which is made by `send`.
+fn take_bare_steps(send: fn(TestClient, Str) -> Reply) {
+  lab = open_lab()
+  paths = write_version(lab.ann, divided(upgoing, three_regions))
+  expect lab.ann.put("{paths.plan}/invitations/bo", "").status() == 200
+  expect send(lab.bo, "{paths.plan}/authors").status() == 200
+  expect send(lab.ann, "{paths.version}/submit").status() == 200
+  expect lab.rae.post("{paths.version}/review", passes).status() == 200
+  wait(1m)
+  expect send(lab.rae, "{paths.version}/approve").status() == 200
+  expect send(lab.ann, "{paths.version}/unblind").status() == 201
+  expect send(lab.rae, "{paths.version}/look").status() == 200
+  expect send(lab.rae, "{paths.version}/steps/2/clear").status() == 200
+}
+
+test "a request that needs no input refuses a dry run, and then succeeds with no body" {
+  with_quick_server(() => take_bare_steps((client, path) => {
+    expect client.post(path, `{"dry_run":true}`).status() == 400
+    client.post(path, "")
+  }))
+}
+
 // Takes Ann's plan through both steps. Returns everyone's replies until step 2 is opened, and Bo's
 // after that too.
 fn replies_before_the_signal(lab: Lab, paths: Paths) -> List<Reply> {
