@@ -1355,6 +1355,43 @@ test "a request that needs no input refuses a dry run, and then succeeds with no
   }))
 }
 
+const json_parts: List<Text> = [`{}`, `{`, `}`, " ", `"step":1`, "[]", "null", "a=b"]
+type JsonPart = Int where 0 <= it < 8
+type JsonParts = List<JsonPart> where it.size <= 4
+
+test "a request that needs no input takes just no body or an empty object, and no query" (
+  parts: JsonParts,
+  parameter: NameParts,
+  has_value: Bool,
+  is_form: Bool,
+) {
+  body = parts.map(part => json_parts[part]).join("")
+  name = "n" + parameter.map(part => name_parts[part]).join("")
+  query = name.percent_encode() + if has_value { "=true" } else { "" }
+  body_type: scenarios.BodyType = if is_form { :form } else { :json }
+  is_bare = body.is_empty() or body.replace(" ", "") == `{}`
+  with_quick_server(() => take_bare_steps((client, path) => {
+    rows = scenarios.stored_rows()
+    expect client.post("{path}?{query}", if is_bare { body } else { "" }).status() == 400
+    if not is_bare { expect client.post(path, body, body_type).status() == 400 }
+    expect scenarios.stored_rows() == rows
+    client.post(path, if is_bare { body } else { " \{\n} " }, body_type)
+  }))
+}
+
+// This asks the server for its routes, so it covers one that's added later.
+test "no POST about a plan ignores a field that it doesn't know" {
+  with_server(() => {
+    ann = open_lab().ann
+    for (method, pattern) in scenarios.served_routes() {
+      if method != "POST" or not pattern.starts_with("/plans") { continue }
+      for path in scenarios.fill_in_path(pattern, ["1"]) {
+        expect ann.post(path, `{"dry_run":true}`).status() == 400
+      }
+    }
+  })
+}
+
 // Takes Ann's plan through both steps. Returns everyone's replies until step 2 is opened, and Bo's
 // after that too.
 fn replies_before_the_signal(lab: Lab, paths: Paths) -> List<Reply> {
