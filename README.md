@@ -100,6 +100,8 @@ call $ann POST $plan/versions "{$draft}"      # "changed_after_looking":true
 Bodies are JSON, and a refusal is `{"error": CODE, "message": …}`. A list takes `?limit=` and `?from=`,
 and returns `{items, next}`. A write about plans or data that repeats an `Idempotency-Key` header gets
 the first reply. Uploading a run, inviting and looking ignore that header, and are safe to repeat.
+Submitting, approving, clearing, unblinding, looking and joining a plan take no body, or an empty JSON
+object. Any other body, or any query parameter, gets 400 and changes nothing.
 `V` stands for `/plans/:id/versions/:number`.
 
 | Route | Who | What |

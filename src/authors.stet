@@ -6,6 +6,7 @@ import server/rules
 import server/verbs { Verbs }
 import ./access
 import ./looking
+import ./no_input { NoInput }
 import ./state { database, State }
 import ./views
 
@@ -56,7 +57,7 @@ fn remove_invitation(edit state: State, id: Str, account: Text?, by: Str) {
   state.plans.put(id, row)
 }
 
-fn accept_invitation(caller: SignedIn<Text>, request: Request, id: Str) -> Response {
+fn accept_invitation(caller: SignedIn<Text>, request: Request, id: Str, _: NoInput) -> Response {
   database.write(request, caller, (state, tx) => {
     add_author(edit state, id, tx.user_id)
     http.json_of(200, views.plan(state, id))

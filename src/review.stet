@@ -6,6 +6,7 @@ import server/http { Request, Response, SignedIn }
 import server/verbs { Verbs }
 import ./access
 import ./looking
+import ./no_input { NoInput }
 import ./plan { Clearance, Prose, Stage, VersionKey, VersionNumber }
 import ./state { database, State }
 import ./views
@@ -34,6 +35,7 @@ fn post_submission(
   request: Request,
   id: Str,
   number: VersionNumber,
+  _: NoInput,
 ) -> Response {
   database.write(request, caller, (state, tx) => {
     submit(edit state, (id, number), tx.user_id, tx.now)
@@ -107,6 +109,7 @@ fn post_approval(
   request: Request,
   id: Str,
   number: VersionNumber,
+  _: NoInput,
 ) -> Response {
   database.write(request, caller, (state, tx) => {
     approve(edit state, (id, number), tx.user_id, tx.now)
@@ -144,6 +147,7 @@ fn post_clearance(
   id: Str,
   number: VersionNumber,
   step: Int,
+  _: NoInput,
 ) -> Response {
   database.write(request, caller, (state, tx) => {
     clear(edit state, (id, number), step, tx.user_id, tx.now)

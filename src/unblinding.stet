@@ -9,6 +9,7 @@ import server/verbs { Verbs }
 import ./access
 import ./consistency
 import ./looking
+import ./no_input { NoInput }
 import ./paging { Listing, Wanted }
 import ./plan { Version, VersionKey, VersionNumber }
 import ./result_view { ResultView }
@@ -43,6 +44,7 @@ fn post_unblinding(
   request: Request,
   id: Str,
   number: VersionNumber,
+  _: NoInput,
 ) -> Response {
   claim if succeeds { is_reply_of_write(result) }
   claim if fails error.Error(refusal) { is_failure_of_write(refusal) }
@@ -145,7 +147,13 @@ pub fn unblind(edit state: State, key: VersionKey, by: Str, now: Moment) {
 }
 
 // Anyone in the collaboration may see a result, at the price of going on record.
-fn post_look(caller: SignedIn<Text>, request: Request, id: Str, number: VersionNumber) -> Response {
+fn post_look(
+  caller: SignedIn<Text>,
+  request: Request,
+  id: Str,
+  number: VersionNumber,
+  _: NoInput,
+) -> Response {
   claim if succeeds { is_reply_of_write(result) }
   claim if fails error.Error(refusal) { is_failure_of_write(refusal) }
 
