@@ -17,7 +17,7 @@ pub fn check(holds: Bool, what: Literal) {
 }
 
 // Starts the server, and waits until it says that it's ready.
-pub fn start() -> exec.Child {
+pub fn start(comment_period: Literal = "1s") -> exec.Child {
   program = settings.program("PROGRAM") else panic("PROGRAM isn't set")
   options = exec.Start {
     output: :pipe,
@@ -26,7 +26,7 @@ pub fn start() -> exec.Child {
     settings: [
       exec.EnvVar { name: "ADMIN_NAME", value: "keeper" },
       exec.EnvVar { name: "ADMIN_PASSWORD", value: "keeper password" },
-      exec.EnvVar { name: "COMMENT_PERIOD", value: "1s" },
+      exec.EnvVar { name: "COMMENT_PERIOD", value: "{comment_period}" },
     ],
   }
 
@@ -56,10 +56,71 @@ pub fn act(client: web.Client, on: Version, action: Str, body: Str = "") -> Text
   send(client, "POST", "/plans/{on.plan}/versions/{on.version}/{action}", body)
 }
 
-pub fn approve(author: web.Client, reviewer: web.Client, version: Version) {
+// Like `act`, but returns the status, with its code if it's a refusal.
+pub fn outcome_of(client: web.Client, on: Version, action: Str, body: Str = "") -> Text {
+  request = web.Request { method: "POST", body: :bytes("application/json", body) }
+  :response(reply) = client.send("/plans/{on.plan}/versions/{on.version}/{action}", request)
+    else panic("the server didn't answer")
+  if reply.status < 400 { return "{reply.status}" }
+  "{reply.status} {json.parse(reply.body).at("error").text()}"
+}
+
+// Ann, Bob and Cy are analysts, and Rae reviews for the group "diffuse".
+pub data Lab {
+  admin: web.Client,
+  ann: web.Client,
+  bob: web.Client,
+  cy: web.Client,
+  rae: web.Client,
+}
+
+fn admitted(admin: web.Client, name: Str, reviews: Str = "[]") -> web.Client {
+  client = sign_in("/join", name)
+  _ = send(admin, "PUT", "/people/{name}", "\{\"reviews\":{reviews}}")
+  client
+}
+
+pub fn open_lab() -> Lab {
+  admin = sign_in("/login", "keeper")
+  Lab {
+    admin,
+    ann: admitted(admin, "ann"),
+    bob: admitted(admin, "bob"),
+    cy: admitted(admin, "cy"),
+    rae: admitted(admin, "rae", `["diffuse"]`),
+  }
+}
+
+pub fn event(energy: Str) -> Text {
+  "\{\"energy_gev\":{energy},\"zenith_deg\":100,\"charge_pe\":1,\"track_score\":0.5}"
+}
+
+// Twenty regions, from 0 to 1 GeV, 1 to 2 and so on.
+pub fn bins(step_count: Int) -> Text {
+  regions = List.filled_by(20, i => {
+    cuts = "\{\"energy_gev\":\{\"at_least\":{i},\"below\":{i + 1}}}"
+    "\{\"name\":\"{i}\",\"step\":{i % step_count + 1},\"selection\":{cuts}}"
+  })
+
+  "[{regions.join(",")}]"
+}
+
+// Writes a plan with no cuts.
+pub fn write_plan(author: web.Client, runs: [Int], regions: Str = "null") -> Version {
+  body = `{"title":"Flux","group":"diffuse","description":"All","selection":{},`
+    + "\"regions\":{regions},\"runs\":{runs}}"
+  json.decode<Version>(send(author, "POST", "/plans", body))
+}
+
+pub fn approve(
+  author: web.Client,
+  reviewer: web.Client,
+  version: Version,
+  comment_period: Duration = 1s,
+) {
   _ = act(author, version, "submit")
   _ = act(reviewer, version, "review", `{"verdict":"pass","remarks":"Sound"}`)
-  _ = tasks.sleep(1100ms)
+  _ = tasks.sleep(comment_period + 100ms)
   _ = act(reviewer, version, "approve")
 }
 

@@ -1,0 +1,71 @@
+// Requests that are made while large openings run. test/busy_openings.stet makes them on a few
+// hundred full runs, and slow/busy_openings.stet on 10,000.
+import exec
+import json
+import random
+import tasks
+import web
+import ./harness {
+  Counts, Version, act, approve, check, outcome_of, send, sign_in, start, write_plan,
+}
+
+const comment_period = 4s
+const objection = `{"text":"No","is_objection":true}`
+
+// A run with the energies 0, 0.0025 and so on up to 24.9975 GeV, in a random order.
+fn upload(seed: u64) -> Text {
+  var events = List.filled_by(10_000, i => harness.event("{i / 400}.{(i % 400 * 25).zero_pad(4)}"))
+  var rng = random.new(seed)
+  rng.shuffle(edit events)
+  "\{\"source\":\"detector\",\"events\":[{events.join(",")}]}"
+}
+
+// Opens a plan with 20 regions in one step, and checks its counts.
+fn open(author: web.Client, version: Version, run_count: Size) -> Text {
+  reply = act(author, version, "unblind")
+  counts = json.decode<Counts>(reply)
+  check(counts.total == 8_000 * run_count, "the total is wrong")
+  check(counts.runs.all(run => run.count == 8_000), "a run's count is wrong")
+  by_region = json.parse(reply).at("regions").items().map(region => region.at("count").int())
+  check(by_region == List.filled(20, 400 * run_count), "a region's count is wrong")
+  reply
+}
+
+fn object_meanwhile(lab: harness.Lab, large: [Version], run_count: Size) {
+  disputed = write_plan(lab.ann, [1])
+  _ = act(lab.ann, disputed, "submit")
+  _ = act(lab.rae, disputed, "review", `{"verdict":"pass","remarks":"Sound"}`)
+  _ = tasks.all(
+    () => tasks.map(large, version => open(lab.ann, version, run_count)),
+    () => {
+      _ = tasks.sleep(500ms)
+      in_time = outcome_of(lab.bob, disputed, "comments", objection)
+      check(in_time == "201", "an objection that was in time is refused")
+    },
+    () => {
+      _ = tasks.sleep(comment_period + 50ms)
+      approval = outcome_of(lab.rae, disputed, "approve")
+      check(approval == "409 objection_stands", "the objection doesn't hold up approval")
+    },
+    () => {
+      _ = tasks.sleep(comment_period + 50ms)
+      late = outcome_of(lab.cy, disputed, "comments", objection)
+      check(late == "409 comment_period_over", "a late objection isn't refused as late")
+    },
+  )
+}
+
+pub fn run(run_count: Size) {
+  server = start(comment_period: "4s")
+  lab = harness.open_lab()
+  uploads = List.filled_by(50, i => upload(u64(i)))
+  runs = List.filled_by(run_count, i => i + 1)
+  _ = tasks.map(runs, max_tasks: 3, number => {
+    send(lab.admin, "PUT", "/runs/{number}", uploads[number % 50])
+  })
+
+  large = List.filled_by(3, _ => write_plan(lab.ann, runs, harness.bins(step_count: 1)))
+  tasks.map(large, version => approve(lab.ann, lab.rae, version, comment_period))
+  object_meanwhile(lab, large, run_count)
+  _ = exec.stop(server, :term, 10s)
+}
