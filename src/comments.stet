@@ -61,34 +61,53 @@ fn post_comment(
   number: VersionNumber,
   new: NewComment,
 ) -> Response {
+  arrived = Clock.now()
   database.write(request, caller, (state, tx) => {
-    claim if may_object(old state, (id, number), tx.user_id, tx.now) { succeeds }
+    // Only its arrival decides whether an objection is in time, however long it waits to be saved.
+    claim if may_object(old state, (id, number), tx.user_id, arrived) { succeeds }
+    claim if succeeds
+        and new.is_objection
+        and state.versions.row((id, number))?.comments_close is some(close) {
+      arrived < close
+    }
+
     claim if succeeds and new.is_objection {
       is_newest_objection(state, (id, number), tx.user_id, new.text)
     }
 
-    access.permit_collaborator(state, tx.user_id)
-    var version = state.latest_at((id, number), :in_comment)
-
-    // The discussion may go on until approval, so that a last-minute objection can be answered.
-    if new.is_objection and version.is_past_comment_period(tx.now) {
-      fail error.conflict("it's too late to object", code: "comment_period_over")
-    }
-
-    if state.comments.count_by(it => it.writer, (id, number, tx.user_id)) >= max_comments {
-      fail error.conflict("you have too many comments here", code: "too_many_comments")
-    }
-
-    kind: plan.CommentKind = if new.is_objection { :objection } else { :remark }
-    comment = Comment { kind, text: new.text, by: tx.user_id, at: tx.now }
-    added = append(edit state, (id, number), comment)
-    if new.is_objection {
-      version.objections.push(added)
-      state.versions.put((id, number), version)
-    }
-
-    Created(view(state, added, comment)).respond()
+    add_comment(edit state, (id, number), new, tx.user_id, arrived, tx.now)
   })
+}
+
+fn add_comment(
+  edit state: State,
+  key: VersionKey,
+  new: NewComment,
+  by: Str,
+  _arrived: Moment,
+  now: Moment,
+) -> Response {
+  access.permit_collaborator(state, by)
+  var version = state.latest_at(key, :in_comment)
+
+  // The discussion may go on until approval, so that a last-minute objection can be answered.
+  if new.is_objection and version.is_past_comment_period(now) {
+    fail error.conflict("it's too late to object", code: "comment_period_over")
+  }
+
+  if state.comments.count_by(it => it.writer, (key.0, key.1, by)) >= max_comments {
+    fail error.conflict("you have too many comments here", code: "too_many_comments")
+  }
+
+  kind: plan.CommentKind = if new.is_objection { :objection } else { :remark }
+  comment = Comment { kind, text: new.text, by, at: now }
+  added = append(edit state, key, comment)
+  if new.is_objection {
+    version.objections.push(added)
+    state.versions.put(key, version)
+  }
+
+  Created(view(state, added, comment)).respond()
 }
 
 // Whether this is a member with comments to spare, and the latest version's period is still open.
