@@ -38,6 +38,7 @@ None.
 16. Reading a list changes nothing that's saved.
 17. Someone goes on record for a step only by their own look at that very version, or by being its author
     and a member as it opens. Looks that an earlier build saved stay.
+18. No plan is approved past an unsettled objection that was in time.
 
 ## Other rules that a user would notice
 
@@ -56,7 +57,8 @@ None.
 - A version's history has an entry for each change of stage, so clearing a step adds none, and nor does
   opening one between the first and the last. The permit has those times. Its own `opened_at` is step 1's.
 - A comment period keeps the length that it began with. Objections close when it ends, and other
-  comments when the version is approved.
+  comments when the version is approved. A comment's `at` is when it was saved, which may be after the
+  close that it arrived in time for.
 - Someone can join a plan only while its latest version is a draft, and while whoever invited them is
   still a member. Nobody can leave one. What a dismissed author saw still counts. Joining isn't a look
   at the plan's earlier results.

@@ -18,6 +18,11 @@ seen before then. So of two approved plans that could share an event, an analyst
 that they unblind without the label. **That labels some plans that were honestly frozen,** since the
 service can't tell whether one count led to the choice to unblind another.
 
+An objection is in time if it arrives before `comments_close`, however long it then waits to be saved, up
+to an hour. It has arrived once the server has read all of it and checked its token. That leaves a margin,
+which is usually a few milliseconds whatever openings are running, so allow a second. An approval has to
+arrive after the close, and can't overtake an objection that was in time.
+
 ## Regions and steps
 
 A plan, a revision or a trial may have `regions`, a list of 1 to 20:
@@ -196,8 +201,9 @@ Each rule below is proved, except where it says otherwise. They share these gaps
   member's invitation. That a version is saved with the cuts, regions and runs that were sent is only
   tested.
 - A member's objection to the latest version is accepted, and recorded as theirs, if they have a comment
-  to spare and the period is still open when its turn comes to be saved. **One that's sent in time can be
-  refused as late,** if it waits behind a large opening (see REVIEWS.md).
+  to spare and the period was still open when it arrived. One that arrives later is refused. An approval
+  first waits for the comments that arrived before it. That an objection is given the right time, and that
+  this wait lasts until it's saved, is only tested.
 - An objection stands, and holds up approval, until a comment settles it.† Only the objector or a reviewer
   can do that.
 - Submitting, reviewing, approving, clearing and unblinding are accepted whenever the rules allow them.

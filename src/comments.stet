@@ -4,6 +4,7 @@ import json { Json }
 import server/http { Created, Reply, Request, Response, SignedIn }
 import server/verbs { Verbs }
 import ./access
+import ./arrivals
 import ./paging { Listing, Wanted }
 import ./plan { Comment, Prose, VersionKey, VersionNumber }
 import ./state { database, State }
@@ -13,8 +14,12 @@ const max_comments = 100
 
 pub fn add_routes(edit router: http.Router<Text>) {
   router.read("GET /plans/:id/versions/:number/comments", list)
-  router.write("POST /plans/:id/versions/:number/comments", post_comment)
   router.write("POST /plans/:id/versions/:number/comments/:objection/settle", post_settlement)
+
+  // An objection that gave up waiting for other writes would be lost.
+  router.with(http.Options { time_limit: 1h }, group => {
+    group.write("POST /plans/:id/versions/:number/comments", post_comment)
+  })
 }
 
 data CommentView is Json {
@@ -61,8 +66,7 @@ fn post_comment(
   number: VersionNumber,
   new: NewComment,
 ) -> Response {
-  arrived = Clock.now()
-  database.write(request, caller, (state, tx) => {
+  arrivals.receive_comment((id, number), arrived => database.write(request, caller, (state, tx) => {
     // Only its arrival decides whether an objection is in time, however long it waits to be saved.
     claim if may_object(old state, (id, number), tx.user_id, arrived) { succeeds }
     claim if succeeds
@@ -76,7 +80,7 @@ fn post_comment(
     }
 
     add_comment(edit state, (id, number), new, tx.user_id, arrived, tx.now)
-  })
+  }))
 }
 
 fn add_comment(
@@ -84,14 +88,14 @@ fn add_comment(
   key: VersionKey,
   new: NewComment,
   by: Str,
-  _arrived: Moment,
+  arrived: Moment,
   now: Moment,
 ) -> Response {
   access.permit_collaborator(state, by)
   var version = state.latest_at(key, :in_comment)
 
   // The discussion may go on until approval, so that a last-minute objection can be answered.
-  if new.is_objection and version.is_past_comment_period(now) {
+  if new.is_objection and version.is_past_comment_period(arrived) {
     fail error.conflict("it's too late to object", code: "comment_period_over")
   }
 

@@ -10,6 +10,7 @@ import server/http
 import server/members
 import server/saved_state
 import ./accounts
+import ./arrivals { Arrivals }
 import ./authors
 import ./blindness
 import ./comments
@@ -83,7 +84,9 @@ fn main() {
 
   // Check the settings first, since opening the data may upgrade it, and that can't be undone.
   http_config.validate(host)
-  with saved_state.Store = database.open(), settings.Given = settings.give(comment_period) {
+  with saved_state.Store = database.open(),
+      settings.Given = settings.give(comment_period),
+      Arrivals = arrivals.Waiting() {
     members.add_admin_from_env("ADMIN_NAME", "ADMIN_PASSWORD", database, admin_role)
     cores.each(config.core_count(port), _ => {
       http.serve(

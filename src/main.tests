@@ -1537,6 +1537,29 @@ test "objections that are raised and settled at the same time are each kept trac
   })
 }
 
+test "of an objection and an approval that race the close, at most one succeeds" {
+  lead = each(0ms, 2ms, 5ms, 1100ms)
+  with_quick_server(() => {
+    lab = open_lab()
+    paths = write_plan(lab.ann, 15, 25, "[1]")
+    lab.pass_review(lab.ann, paths)
+    wait(1m - lead)
+    replies = simulate(only: [], () => tasks.map_index(2, i => {
+      if i == 0 { return lab.bo.post("{paths.version}/comments", objection) }
+      _ = tasks.sleep(lead)
+      act(lab.rae, paths, "approve")
+    }))
+
+    outcomes = replies.map(status_or_refusal)
+    if lead > 1s or outcomes[0] == "201" {
+      expect outcomes == ["201", "409 objection_stands"]
+    } else {
+      expect outcomes == ["409 comment_period_over", "200"]
+        or outcomes == ["409 wrong_stage", "200"]
+    }
+  })
+}
+
 // This has a crash, a power loss, a full disk or a failed sync at each write and sync in turn.
 test "whatever fails, counts are never given out without the record, and a retry gets them" {
   with_quick_server(() => {

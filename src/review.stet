@@ -3,8 +3,10 @@ import error
 import json { Json }
 import settings
 import server/http { Request, Response, SignedIn }
+import server/saved_state { Database }
 import server/verbs { Verbs }
 import ./access
+import ./arrivals
 import ./looking
 import ./no_input { NoInput }
 import ./plan { Clearance, Prose, Stage, VersionKey, VersionNumber }
@@ -111,25 +113,33 @@ fn post_approval(
   number: VersionNumber,
   _: NoInput,
 ) -> Response {
+  claim before Database<State>.write {
+    any arrivals.wait_for_comments(key) returned _ { key.0 == id and key.1 == number }
+  }
+
+  asked = arrivals.wait_for_comments((id, number))
   database.write(request, caller, (state, tx) => {
-    approve(edit state, (id, number), tx.user_id, tx.now)
+    approve(edit state, (id, number), tx.user_id, asked, tx.now)
     http.json_of(200, views.version(state, (id, number)))
   })
 }
 
 // Approval is a step that's saved, and not just the passing of time, so the clock can't undo it.
-pub fn approve(edit state: State, key: VersionKey, by: Str, now: Moment) {
+pub fn approve(edit state: State, key: VersionKey, by: Str, asked: Moment, now: Moment) {
   claim succeeds
     == (access.may_review(old state, key.0, by)
       and (old state).is_latest_at(key, :in_comment)
       and (old state).versions.row(key) is some(was)
       and was.objections.is_empty()
       and was.comments_close is some(close)
+      and close <= asked
       and close <= now)
 
   access.permit_reviewing(state, key.0, by)
   var version = state.latest_at(key, :in_comment)
-  if not version.is_past_comment_period(now) {
+
+  // A request from before the close hasn't waited for every objection that's in time.
+  if not version.is_past_comment_period(min(asked, now)) {
     fail error.conflict("the comment period hasn't ended", code: "comment_period_open")
   }
 
