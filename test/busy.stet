@@ -31,6 +31,17 @@ fn open(author: web.Client, version: Version, run_count: Size) -> Text {
   reply
 }
 
+// Returns the opening's reply.
+fn write_meanwhile(lab: harness.Lab, large: Version, run_count: Size) -> Text {
+  (reply, _) = tasks.all(() => open(lab.ann, large, run_count), () => {
+    _ = tasks.sleep(500ms)
+    _ = write_plan(sign_in("/login", "bob"), [1])
+    _ = sign_in("/join", "eve")
+  })
+
+  reply
+}
+
 fn object_meanwhile(lab: harness.Lab, large: [Version], run_count: Size) {
   disputed = write_plan(lab.ann, [1])
   _ = act(lab.ann, disputed, "submit")
@@ -56,7 +67,7 @@ fn object_meanwhile(lab: harness.Lab, large: [Version], run_count: Size) {
 }
 
 pub fn run(run_count: Size) {
-  server = start(comment_period: "4s")
+  var server = start(comment_period: "4s")
   lab = harness.open_lab()
   uploads = List.filled_by(50, i => upload(u64(i)))
   runs = List.filled_by(run_count, i => i + 1)
@@ -64,8 +75,15 @@ pub fn run(run_count: Size) {
     send(lab.admin, "PUT", "/runs/{number}", uploads[number % 50])
   })
 
-  large = List.filled_by(3, _ => write_plan(lab.ann, runs, harness.bins(step_count: 1)))
+  large = List.filled_by(5, _ => write_plan(lab.ann, runs, harness.bins(step_count: 1)))
   tasks.map(large, version => approve(lab.ann, lab.rae, version, comment_period))
-  object_meanwhile(lab, large, run_count)
+  reply = write_meanwhile(lab, large[0], run_count)
+  twins = tasks.map_index(2, _ => outcome_of(lab.ann, large[1], "unblind"))
+  check(twins.sorted() == ["201", "409 wrong_stage"], "a step didn't open just once")
+  object_meanwhile(lab, large[2..], run_count)
+
+  _ = exec.stop(server, :kill, 0s)
+  server = start()
+  check(harness.get(lab.ann, "/plans/{large[0].plan}/versions/1/result") == reply, "the result is lost")
   _ = exec.stop(server, :term, 10s)
 }
