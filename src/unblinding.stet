@@ -8,6 +8,7 @@ import server/saved_state { Database, Tx }
 import server/verbs { Verbs }
 import ./access
 import ./consistency
+import ./hidden { Recordings }
 import ./looking
 import ./no_input { NoInput }
 import ./paging { Listing, Wanted }
@@ -86,6 +87,10 @@ pub fn answer_unblinding(
   // A refusal saves no look, so one that hung on a count would give it away off the record.
   claim if tx.user_id == caller.id { succeeds == may_unblind(old state, key, caller.id) }
   claim if succeeds { result.status == 201 }
+
+  // Other writers wait for this, and the store drops a write that keeps them for 10 seconds. So its
+  // time mustn't grow with the events.
+  claim never uses Recordings.expose
 
   unblind(edit state, key, tx.user_id, tx.now)
   Created(result_for(state, key, caller)).respond()

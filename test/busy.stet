@@ -33,11 +33,14 @@ fn open(author: web.Client, version: Version, run_count: Size) -> Text {
 
 // Returns the opening's reply.
 fn write_meanwhile(lab: harness.Lab, large: Version, run_count: Size) -> Text {
-  (reply, _) = tasks.all(() => open(lab.ann, large, run_count), () => {
-    _ = tasks.sleep(500ms)
-    _ = write_plan(sign_in("/login", "bob"), [1])
-    _ = sign_in("/join", "eve")
-  })
+  (reply, _) = tasks.all(
+    () => open(lab.ann, large, run_count),
+    () => {
+      _ = tasks.sleep(500ms)
+      _ = write_plan(sign_in("/login", "bob"), [1])
+      _ = sign_in("/join", "eve")
+    },
+  )
 
   reply
 }
@@ -84,6 +87,9 @@ pub fn run(run_count: Size) {
 
   _ = exec.stop(server, :kill, 0s)
   server = start()
-  check(harness.get(lab.ann, "/plans/{large[0].plan}/versions/1/result") == reply, "the result is lost")
+  check(
+    harness.get(lab.ann, "/plans/{large[0].plan}/versions/1/result") == reply,
+    "the result is lost",
+  )
   _ = exec.stop(server, :term, 10s)
 }
