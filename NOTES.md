@@ -32,7 +32,7 @@ None.
 12. A step after the first opens only once a reviewer who isn't an author has seen every earlier step
     and cleared it. Until then, its events affect no answer about that version.
 13. No valid event could be in two regions of a version, and an event in none of them is never counted.
-14. An opening is never refused for its size.
+14. An opening is never refused for its size, whoever else is writing.
 15. A permit's count and label agree with the result that its reader would get, and neither appears
     without the other.
 16. Reading a list changes nothing that's saved.
@@ -54,6 +54,8 @@ None.
   comment period of its own.
 - Any of the group's reviewers may clear a step. Like an approval, a clearance outlasts its reviewer's
   role. A step that lapses still shows who cleared it.
+- An unblinding opens only the step that was next when it arrived. If another request opens that one first,
+  it gets 409, even if the step after has been cleared by then.
 - A version's history has an entry for each change of stage, so clearing a step adds none, and nor does
   opening one between the first and the last. The permit has those times. Its own `opened_at` is step 1's.
 - A comment period keeps the length that it began with. Objections close when it ends, and other

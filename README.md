@@ -139,9 +139,11 @@ on any of them, by `at_least`, `below` or both.
 A run has up to 10,000 events, and a plan up to 10,000 runs. A version may select all of them. Events
 are kept in memory. With 10,000 full runs, the server took 3.3 GB and restarted in 5 seconds.
 Unblinding them all took about a second, and 8 to 15 seconds for 20 regions in one step. Other writes
-wait meanwhile, but reads don't, and an opening is given an hour. One member's versions can take about
-900 MB more, and each open step keeps a count for each of its runs. The gate leaves out the script that
-fills every run:
+go on meanwhile, and an opening is given an hour. It takes effect when it's saved, after the count. So a
+revision or its caller's dismissal during the count refuses it, and a look then counts toward its label.
+One member's versions can take about 900 MB more, and each open step keeps a count for each of its runs.
+
+The gate leaves out the scripts in slow/, which try the largest sizes. Run each like this:
 
     stet build
     PROGRAM=tmp/main DATA=$(mktemp -d) PORT=8099 URL=http://127.0.0.1:8099 stet run slow/full_runs.stet
@@ -185,7 +187,8 @@ Each rule below is proved, except where it says otherwise. They share these gaps
 - A permit tells nothing of the events but the counts that its reader has seen. That's proved of one
   permit, and only tested of a whole page.
 - An unblinding reads as many runs as it names. Its time still tells roughly how large the runs are.
-  Nothing else covers timing, or how full the server is.
+  Nothing else covers timing, or how full the server is. An author can time a cleared step's count without
+  opening it, by reusing an idempotency key.
 
 **Approval**
 
@@ -207,13 +210,15 @@ Each rule below is proved, except where it says otherwise. They share these gaps
 - An objection stands, and holds up approval, until a comment settles it.† Only the objector or a reviewer
   can do that.
 - Submitting, reviewing, approving, clearing and unblinding are accepted whenever the rules allow them.
-  So is looking.†
+  So is looking.† For unblinding, they have to allow the same step both as it's counted and as it's saved.
 
 **Results and permits**
 
 - A run is saved with the events that were uploaded for it. An opening counts exactly the events of
   each approved run that pass every cut and are in one of its step's regions, if there are any. So it
-  counts none twice, and none from the practice sample. Each region's count is exact too.
+  counts none twice, and none from the practice sample. Each region's count is exact too. It counts before
+  it saves, and the proof takes it that the runs and the version's cuts are the same at both times. No route
+  can change those, but that the count is handed from the one to the other is only tested.
 - A result has the regions of just the steps that its caller is on record for, in the version's order.
   Each run's count is the sum of just those steps, and the total is the sum of the runs' counts. That it
   equals the sum of the regions' is only tested.

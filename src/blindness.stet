@@ -5,7 +5,7 @@
 // Each proof makes one request in two worlds, whose hidden events may differ. It shows that the
 // replies or refusals are the same, and that the worlds still look alike for the next request.
 import error
-import server/http { SignedIn }
+import server/http { Attempt, SignedIn }
 import server/saved_state { Tx }
 import ./looking
 import ./permits { Permit }
@@ -13,7 +13,8 @@ import ./plan { StepKey, VersionKey }
 import ./runs { answer_upload }
 import ./selection { Events }
 import ./state { State }
-import ./unblinding { answer_look, answer_result, answer_unblinding }
+import ./tally { Tally }
+import ./unblinding { answer_look, answer_result, answer_unblinding, count_next_step }
 import ./vault { Counted, RunNumber }
 
 // Whether the worlds differ only in their runs' events.
@@ -54,38 +55,62 @@ pub fn uploading_tells_nothing(
   proof_only(identical(here, there) and look_alike(one, other))
 }
 
+// Whether both were refused alike, or both counted the same step.
+pub spec fn end_alike(mine: Attempt<Tally>, theirs: Attempt<Tally>) -> Bool {
+  if mine is :passed(one) and theirs is :passed(other) { return one.key == other.key }
+  identical(mine, theirs)
+}
+
+pub spec fn counts_in(counting: Attempt<Tally>) -> Counted? {
+  if counting is :passed(made) { made.expose() } else { none }
+}
+
+fn try_counting(state: State, key: VersionKey, by: Str) -> Attempt<Tally> {
+  :passed(count_next_step(state, key, by) catch refusal { return :refused(refusal) })
+}
+
+// An unblinding counts and then saves, and other requests may come between. So each half has its
+// own proofs, and this one gives what those of the second require.
+pub fn counting_finds_only_counts(
+  one: State,
+  other: State,
+  key: VersionKey,
+  by: Str,
+) -> ProofOnly<Bool> fails nothing {
+  proved require look_alike(one, other)
+  claim result
+
+  (mine, theirs) = (try_counting(one, key, by), try_counting(other, key, by))
+  prove if count_alike(one, other, key, by) { identical(counts_in(mine), counts_in(theirs)) } by {
+    same_counts(counts_in(mine), counts_in(theirs))
+  }
+
+  proof_only(
+    end_alike(mine, theirs)
+      and (identical(counts_in(mine), counts_in(theirs)) or not count_alike(one, other, key, by))
+  )
+}
+
 pub fn unblinding_tells_only_counts(
   edit one: State,
   edit other: State,
   tx: Tx,
   caller: SignedIn<Text>,
   key: VersionKey,
+  mine: Attempt<Tally>,
+  theirs: Attempt<Tally>,
 ) -> ProofOnly<Bool> fails nothing {
-  proved require look_alike(one, other) and count_alike(one, other, key, tx.user_id)
+  proved require look_alike(one, other) and end_alike(mine, theirs)
+  proved require identical(counts_in(mine), counts_in(theirs))
   claim result
 
-  spec next = (key.0, key.1, looking.open_steps(one, key) + 1)
-  here = outcome(() => answer_unblinding(edit one, tx, caller, key))
-  there = outcome(() => answer_unblinding(edit other, tx, caller, key))
+  here = outcome(() => answer_unblinding(edit one, tx, caller, key, mine))
+  there = outcome(() => answer_unblinding(edit other, tx, caller, key, theirs))
 
   // Compare the worlds a table at a time, since the search is too long for all of them at once.
   prove identical(one.plans, other.plans)
   prove identical(one.versions, other.versions)
   prove identical(one.results.looks, other.results.looks)
-  prove if one.results.counted_by(next) is some(mine)
-      and other.results.counted_by(next) is some(theirs) {
-    mine.by_run.keys() == theirs.by_run.keys()
-      and mine.by_run.values() == theirs.by_run.values()
-      and mine.by_region == theirs.by_region
-  }
-
-  prove if one.results.counted_by(next) is some(mine)
-      and other.results.counted_by(next) is some(theirs) {
-    identical(mine, theirs)
-  } by {
-    same_counts(one.results.counted_by(next), other.results.counted_by(next))
-  }
-
   prove identical(one.results, other.results)
   prove identical(here, there)
   proof_only(identical(here, there) and look_alike(one, other))
@@ -114,12 +139,14 @@ pub fn refusing_to_unblind_tells_nothing(
   tx: Tx,
   caller: SignedIn<Text>,
   key: VersionKey,
+  mine: Attempt<Tally>,
+  theirs: Attempt<Tally>,
 ) -> ProofOnly<Bool> fails nothing {
-  proved require look_alike(one, other) and tx.user_id == caller.id
+  proved require look_alike(one, other) and end_alike(mine, theirs) and tx.user_id == caller.id
   claim result
 
-  here = outcome(() => answer_unblinding(edit one, tx, caller, key))
-  there = outcome(() => answer_unblinding(edit other, tx, caller, key))
+  here = outcome(() => answer_unblinding(edit one, tx, caller, key, mine))
+  there = outcome(() => answer_unblinding(edit other, tx, caller, key, theirs))
   proof_only(here is :replied(_) or identical(here, there))
 }
 

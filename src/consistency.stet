@@ -78,14 +78,21 @@ spec fn steps_match_stages(state: State) -> Bool {
   }
 }
 
-// Just the open steps have counts, and each counts what it holds of its version's own runs.
+// Just the open steps have counts.
 spec fn results_match_versions(state: State) -> Bool {
   every key: StepKey {
     if state.versions.row((key.0, key.1)) is some(version) and 1 <= key.2 <= version.open_steps() {
-      state.results.counted_by(key) is some(counted)
-        and state.vault.yields(version.proposal, key.2, counted)
+      state.results.counted_by(key) is not none
     } else {
       state.results.counted_by(key) is none
     }
   }
+}
+
+// Whether a step's saved counts are what it holds of its version's own runs. `unblind` claims that
+// it makes this true, and `State.rules` that every change keeps it so.
+pub spec fn is_rightly_counted(state: State, key: StepKey) -> Bool {
+  state.versions.row((key.0, key.1)) is some(version)
+    and state.results.counted_by(key) is some(counted)
+    and state.vault.yields(version.proposal, key.2, counted)
 }

@@ -24,12 +24,15 @@ import ./review
 import ./runs
 import ./state { admin_role, database }
 import ./summary
+import ./tally { Tally }
 import ./unblinding { answer_look, answer_result, answer_unblinding }
 import ./vault { Vault }
 
-// The runs' events are read only by `unblind`, whose own claims say when.
+// The runs' events are read only by `count_next_step`, whose own claims say when.
 claim never uses Recordings.expose except [Vault.open, Vault.only_gained]
-claim never uses Vault.open except [unblinding.unblind]
+claim never uses Vault.open except [unblinding.count_next_step]
+claim never uses unblinding.count_next_step except [unblinding.post_unblinding]
+claim never uses Tally.expose except [unblinding.unblind]
 
 // A result's counts are read only for someone who is on record as having seen them.
 claim never uses Tallies.expose except [Results.counts_for, Results.sum_for, Results.only_gained]

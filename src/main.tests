@@ -1465,6 +1465,21 @@ test "of two unblindings and a revision at the same time, at most one opens the 
   })
 }
 
+test "an opening that races its caller's dismissal gives a count only with the record" {
+  with_quick_server(() => {
+    lab = open_lab()
+    paths = write_plan(lab.bo, 15, 25, "[1]")
+    lab.approve(lab.bo, paths)
+    (reply, _) = simulate(
+      only: [],
+      () => tasks.all(() => act(lab.bo, paths, "unblind"), () => dismiss_bo(lab)),
+    )
+    status = lab.rae.get("/runs/1/permits").text_at("items.0.status")
+    outcome = "{status_or_refusal(reply)}, {status}, {looks_of(lab, "bo").size}"
+    expect outcome == "201, opened, 1" or outcome == "403 not_admitted, unused, 0"
+  })
+}
+
 test "of two variants that are unblinded at the same time, just one is unlabeled" {
   with_quick_server(() => {
     lab = open_twin_runs()

@@ -291,6 +291,12 @@ pub State is saved_state.Stored {
         looking.is_look_kept_or_taken(before, after, look, tx.user_id)
       }
 
+      proved require every key: StepKey {
+        if consistency.is_rightly_counted(before, key) {
+          consistency.is_rightly_counted(after, key)
+        }
+      }
+
       proved require if consistency.holds(before) { consistency.holds(after) }
       proved require if consistency.holds(before) {
         every key: VersionKey { looking.is_label_final(before, after, key) }

@@ -2,9 +2,10 @@
 // that do so only call an `answer_` function, which blindness.stet covers. Put any new logic there.
 import error
 import json { Json }
-import server/http { Created, Reply, Request, Response, SignedIn }
+import server/http { Attempt, Created, Reply, Request, Response, SignedIn }
 import server/rules
 import server/saved_state { Database, Tx }
+import server/store
 import server/verbs { Verbs }
 import ./access
 import ./consistency
@@ -15,7 +16,8 @@ import ./paging { Listing, Wanted }
 import ./plan { Version, VersionKey, VersionNumber }
 import ./result_view { ResultView }
 import ./results { Results }
-import ./state { database, State }
+import ./state { database, Person, State }
+import ./tally { Tally }
 import ./vault { Counted, Vault }
 
 pub fn add_routes(edit router: http.Router<Text>) {
@@ -50,6 +52,9 @@ fn post_unblinding(
   claim if succeeds { is_reply_of_write(result) }
   claim if fails error.Error(refusal) { is_failure_of_write(refusal) }
 
+  // Counting can take many seconds, and every other writer would wait if the write did it. Even a
+  // refusal goes on to the write, where a repeated idempotency key gets its first reply.
+  counting = count_first(request, (id, number), caller.id)
   database.write(request, caller, (state, tx) => {
     claim if succeeds { has_seen_a_step(state, (id, number), caller) }
     claim if succeeds {
@@ -66,7 +71,13 @@ fn post_unblinding(
       any answer_unblinding failed same { identical(same, refusal) }
     }
 
-    answer_unblinding(edit state, tx, caller, (id, number))
+    answer_unblinding(edit state, tx, caller, (id, number), counting)
+  })
+}
+
+fn count_first(request: Request, key: VersionKey, by: Str) -> Attempt<Tally> {
+  :passed(database.read(request, state => count_next_step(state, key, by)) catch refusal {
+    return :refused(refusal)
   })
 }
 
@@ -78,44 +89,79 @@ pub spec fn may_unblind(state: State, key: VersionKey, by: Str) -> Bool {
     and version.open_steps() <= version.clearances.size
 }
 
+// Returns the version, if `by` may open its next step.
+fn check_may_unblind(state: State, key: VersionKey, by: Str) -> Version {
+  _ = access.as_author(state, key.0, by)
+  is_under_way = state.version(key).stage is :partly_unblinded
+  version = state.latest_at(key, if is_under_way { :partly_unblinded } else { :approved })
+  next = version.open_steps() + 1
+  if next > version.cleared_steps() {
+    fail error.conflict("a reviewer has to clear step {next} first", code: "not_cleared")
+  }
+
+  version
+}
+
+pub fn count_next_step(state: State, key: VersionKey, by: Str) -> Tally {
+  // Hidden events are read only for an approved version, with its own proposal, and for its next
+  // step.
+  claim before Vault.open(_, proposal, step) {
+    may_unblind(state, key, by)
+      and state.versions.row(key) is some(approved)
+      and approved.proposal == proposal
+      and step == approved.open_steps() + 1
+  }
+
+  claim succeeds == may_unblind(state, key, by)
+  claim if succeeds {
+    result.is_from(state) and is_of_next_step(result, state, key)
+  }
+
+  version = check_may_unblind(state, key, by)
+  Tally(state.vault, version.proposal, (key.0, key.1, version.open_steps() + 1))
+}
+
+spec fn is_of_next_step(made: Tally, state: State, key: VersionKey) -> Bool {
+  made.key.0 == key.0 and made.key.1 == key.1 and made.key.2 == looking.open_steps(state, key) + 1
+}
+
+// Whether `by` may still open the step that was counted.
+spec fn may_release(state: State, key: VersionKey, by: Str, counting: Attempt<Tally>) -> Bool {
+  may_unblind(state, key, by) and counting is :passed(made) and is_of_next_step(made, state, key)
+}
+
 pub fn answer_unblinding(
   edit state: State,
   tx: Tx,
   caller: SignedIn<Text>,
   key: VersionKey,
+  counting: Attempt<Tally>,
 ) -> Response {
   // A refusal saves no look, so one that hung on a count would give it away off the record.
-  claim if tx.user_id == caller.id { succeeds == may_unblind(old state, key, caller.id) }
+  claim if tx.user_id == caller.id { succeeds == may_release(old state, key, caller.id, counting) }
   claim if succeeds { result.status == 201 }
 
   // Other writers wait for this, and the store drops a write that keeps them for 10 seconds. So its
   // time mustn't grow with the events.
   claim never uses Recordings.expose
 
-  unblind(edit state, key, tx.user_id, tx.now)
+  unblind(edit state, key, counting, tx.user_id, tx.now)
   Created(result_for(state, key, caller)).respond()
 }
 
-// Opens the version's next step.
-pub fn unblind(edit state: State, key: VersionKey, by: Str, now: Moment) {
-  // Hidden events are read only for an approved version, with its own proposal, and for its next
-  // step.
-  claim before Vault.open(_, proposal, step) {
-    may_unblind(old state, key, by)
-      and (old state).versions.row(key) is some(approved)
-      and approved.proposal == proposal
-      and step == approved.open_steps() + 1
-  }
-
-  claim succeeds == may_unblind(old state, key, by)
+// Opens the version's next step. Other writes may have come since it was counted, so this checks
+// everything again.
+pub fn unblind(edit state: State, key: VersionKey, counting: Attempt<Tally>, by: Str, now: Moment) {
+  claim succeeds == may_release(old state, key, by, counting)
   claim if fails { identical(state, old state) }
 
   // The step counts just the detector's events that it holds.
   spec opened = looking.open_steps(old state, key) + 1
-  claim if succeeds {
+  claim if succeeds and counting is :passed(made) and made.is_from(old state) {
     (old state).versions.row(key) is some(approved)
       and state.results.counted_by((key.0, key.1, opened)) is some(counted)
       and (old state).vault.yields_exactly(approved.proposal, opened, counted)
+      and consistency.is_rightly_counted(state, (key.0, key.1, opened))
   }
 
   // Every author who is a member goes on record.
@@ -129,26 +175,40 @@ pub fn unblind(edit state: State, key: VersionKey, by: Str, now: Moment) {
 
   claim if succeeds { looking.is_rightly_labeled(old state, state, key.0) }
 
-  row = access.as_author(state, key.0, by)
-  is_under_way = state.version(key).stage is :partly_unblinded
-  var version = state.latest_at(key, if is_under_way { :partly_unblinded } else { :approved })
+  var version = check_may_unblind(state, key, by)
   next = version.open_steps() + 1
-  if next > version.cleared_steps() {
-    fail error.conflict("a reviewer has to clear step {next} first", code: "not_cleared")
+  made = match counting {
+    :passed(found) => found
+    :refused(refusal) => fail refusal
   }
+
+  // Another request opened the step that was counted. This one mustn't open the step after it.
+  if made.key != (key.0, key.1, next) {
+    fail error.conflict("step {next} wasn't cleared when you asked", code: "not_cleared")
+  }
+
+  proof tally.still_holds(made, state)
 
   // The authors may have seen more since they submitted it, and chosen it for that. This comes
   // before their new looks, so that its own result doesn't count against it.
   looking.compare_with_seen(edit state, key.0)
 
-  counted = state.vault.open(version.proposal, next)
   version.open_next_step(state.plan(key.0).is_changed_after_looking(key.1), by, now)
   state.versions.put(key, version)
-  state.results.release((key.0, key.1, next), counted)
+  state.results.release((key.0, key.1, next), made.expose())
 
   // A team talks, so what one of them sees, they all have. That leaves out anyone who has left.
-  present = row.authors.filter(author => state.is_collaborator(author))
+  present = members_among(state.people, state.plan(key.0).authors)
   state.results.record_looks(present.map(author => (author, key.0, key.1, next)), now)
+}
+
+// This is given just the people, so that blindness.stet's proofs know that it reads no event.
+fn members_among(people: store.Table<Text, Person>, ids: [Text]) -> List<Text> {
+  claim every id: Text {
+    result.has(id) == (ids.has(id) and people.row(id)?.is_active == true)
+  }
+
+  ids.filter(id => people.get(id) is some(person) and person.is_active)
 }
 
 // Anyone in the collaboration may see a result, at the price of going on record.

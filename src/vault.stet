@@ -69,6 +69,30 @@ pub spec fn Vault.yields_exactly(self, proposal: Proposal, step: Int, counted: C
     and counted.by_region == @region_counts(proposal, step)
 }
 
+// Runs that a proposal doesn't name make no difference to its counts.
+pub proof fn same_events_yield_alike(
+  one: Vault,
+  other: Vault,
+  proposal: Proposal,
+  step: Int,
+  counted: Counted,
+) {
+  require every run in proposal.runs { identical(other.events_of(run), one.events_of(run)) }
+  require one.yields_exactly(proposal, step, counted)
+
+  claim other.yields_exactly(proposal, step, counted)
+
+  prove every i, each in proposal.regions {
+    one.region_counts(proposal, step)[i] == other.region_counts(proposal, step)[i]
+  } by {
+    sum_same(
+      proposal.runs.keys(),
+      run => each.count(one.runs.row(run) else [], proposal.selection, step),
+      run => each.count(other.runs.row(run) else [], proposal.selection, step),
+    )
+  }
+}
+
 pub fn Vault.open(self, proposal: Proposal, step: Int) -> Counted {
   claim @yields_exactly(proposal, step, result)
 
