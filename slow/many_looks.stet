@@ -1,0 +1,55 @@
+// Takes large plans through the built server for someone who has seen 1,000 results, each of 20
+// steps on 10,000 runs. It takes about 20 minutes, and needs about 12 GB of memory. README.md says
+// how to run it.
+import exec
+import json
+import tasks
+import /test/harness {
+  Counts, Lab, Version, act, approve, check, open_steps, send, start, write_plan,
+}
+
+fn runs_from(first: Int) -> List<Int> { List.filled_by(10_000, i => first + i) }
+
+fn show_ann_many_results(lab: Lab) {
+  upload = "\{\"source\":\"detector\",\"events\":[{harness.event("0.5")}]}"
+  for run in 1..=20_000 { _ = send(lab.admin, "PUT", "/runs/{run}", upload) }
+  tasks.map_index(1_000, max_tasks: 8, _ => {
+    version = write_plan(lab.cy, runs_from(1), harness.bins(step_count: 20))
+    approve(lab.cy, lab.rae, version)
+    _ = open_steps(lab.cy, lab.rae, version, 20)
+    _ = act(lab.ann, version, "look")
+  })
+}
+
+fn check_is_unlabeled(reply: Str) {
+  check(not json.parse(reply).at("changed_after_looking").bool(), "a plan on new runs is labeled")
+}
+
+fn main() {
+  server = start()
+  lab = harness.open_lab()
+  show_ann_many_results(lab)
+
+  (began, unseen) = (Clock.monotonic(), runs_from(10_001))
+  first = write_plan(lab.ann, unseen)
+  Console.print("Writing her plan took {Clock.monotonic() - began}")
+  check(not first.changed_after_looking, "her plan is labeled")
+
+  same = "\{\"description\":\"All\",\"selection\":\{},\"runs\":{unseen}}"
+  revised = send(lab.ann, "POST", "/plans/{first.plan}/versions", same)
+  check_is_unlabeled(revised)
+  second = json.decode<Version>(revised)
+  check_is_unlabeled(act(lab.ann, second, "submit"))
+
+  by_bob = write_plan(lab.bob, unseen)
+  _ = send(lab.bob, "PUT", "/plans/{by_bob.plan}/invitations/ann", "")
+  check_is_unlabeled(send(lab.ann, "POST", "/plans/{by_bob.plan}/authors", ""))
+  check(write_plan(lab.ann, runs_from(10_000)).changed_after_looking, "one seen run earns no label")
+
+  _ = act(lab.rae, second, "review", `{"verdict":"pass","remarks":"Sound"}`)
+  _ = tasks.sleep(1100ms)
+  _ = act(lab.rae, second, "approve")
+  counts = json.decode<Counts>(act(lab.ann, second, "unblind"))
+  check(counts.total == 10_000 and not counts.changed_after_looking, "her result is wrong")
+  _ = exec.stop(server, :term, 10s)
+}
