@@ -15,6 +15,7 @@ import ./authors
 import ./blindness
 import ./comments
 import ./hidden { Tallies, Recordings }
+import ./looking
 import ./people
 import ./permits
 import ./plans
@@ -60,6 +61,18 @@ claim never uses Recordings.insert except [runs.answer_upload]
 claim never uses runs.answer_upload except [runs.load]
 claim never uses Tallies.insert except [unblinding.unblind]
 
+// A comparison grows with what the authors have seen, which has no limit. So no route that makes one
+// is under the usual limits on a request.
+claim never uses looking.compare_with_seen except [add_unhurried_routes]
+
+fn add_unhurried_routes(edit router: http.Router<Text>) {
+  // With a `time_limit`, `cpu` isn't a limit on the total, but only on how long a request may hold
+  // its core at a stretch.
+  router.with(http.Options { cpu: 10s, time_limit: 1h }, group => {
+    unblinding.add_unhurried_routes(edit group)
+  })
+}
+
 fn add_routes(edit router: http.Router<Text>) {
   accounts.add_routes(edit router)
   people.add_routes(edit router)
@@ -71,6 +84,7 @@ fn add_routes(edit router: http.Router<Text>) {
   comments.add_routes(edit router)
   permits.add_routes(edit router)
   unblinding.add_routes(edit router)
+  add_unhurried_routes(edit router)
   router.health("/healthz", () => true)
 }
 

@@ -21,15 +21,13 @@ import ./tally { Tally }
 import ./vault { Counted, Vault }
 
 pub fn add_routes(edit router: http.Router<Text>) {
-  // The largest opening can take half a minute. With a `time_limit`, `cpu` isn't a limit on the
-  // total, but only on how long a request may hold its core at a stretch.
-  router.with(http.Options { cpu: 10s, time_limit: 1h }, group => {
-    group.write("POST /plans/:id/versions/:number/unblind", post_unblinding)
-  })
-
   router.write("POST /plans/:id/versions/:number/look", post_look)
   router.read("GET /plans/:id/versions/:number/result", show_result)
   router.read("GET /people/:name/looks", list_looks)
+}
+
+pub fn add_unhurried_routes(edit router: http.Router<Text>) {
+  router.write("POST /plans/:id/versions/:number/unblind", post_unblinding)
 }
 
 // The two routes that write send just what their `answer_` function returned or failed with. These
