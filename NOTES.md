@@ -32,7 +32,8 @@ None.
 12. A step after the first opens only once a reviewer who isn't an author has seen every earlier step
     and cleared it. Until then, its events affect no answer about that version.
 13. No valid event could be in two regions of a version, and an event in none of them is never counted.
-14. An opening is never refused for its size, whoever else is writing.
+14. An opening is never refused for its size, whoever else is writing, and nor is a plan for how much its
+    authors have seen.
 15. A permit's count and label agree with the result that its reader would get, and neither appears
     without the other.
 16. Reading a list changes nothing that's saved.

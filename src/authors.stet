@@ -15,6 +15,9 @@ const max_authors_and_invited = 500
 pub fn add_routes(edit router: http.Router<Text>) {
   router.write("PUT /plans/:id/invitations/:name", invite)
   router.write("DELETE /plans/:id/invitations/:name", withdraw_invitation)
+}
+
+pub fn add_unhurried_routes(edit router: http.Router<Text>) {
   router.write("POST /plans/:id/authors", accept_invitation)
 }
 

@@ -183,21 +183,38 @@ fn could_select_seen(state: State, authors: [Text], proposal: Proposal, first: I
   }
 
   unopened = proposal.selections(first, max_regions)
-  state.results.known_to(authors).any(key => overlaps_step(state, unopened, proposal.runs, key))
+
+  // Comparing runs costs the most, so it's done once for a version, and not for each of its steps.
+  var on_other_runs = Set<VersionKey>()
+  for key in state.results.known_to(authors) {
+    invariant every other in on_other_runs { not shares_run(state, proposal.runs, other) }
+
+    version = (key.0, key.1)
+    if on_other_runs.has(version) or not overlaps_step(state, unopened, key) { continue }
+    if shares_run(state, proposal.runs, version) { return true }
+    on_other_runs.add(version)
+  }
+
+  false
 }
 
-fn overlaps_step(state: State, selections: [Selection], runs: RunNumbers, key: StepKey) -> Bool {
+fn overlaps_step(state: State, selections: [Selection], key: StepKey) -> Bool {
   claim result
-    == (state.versions.row((key.0, key.1)) is some(seen)
-      and (any run in runs { seen.proposal.runs.has(run) })
-      and any event: Event {
-        seen.proposal.holds(event, key.2, key.2)
-          and any each in selections { meets_every_cut(event, each) }
-      })
+    == (state.versions.row((key.0, key.1)) is some(seen) and any event: Event {
+      seen.proposal.holds(event, key.2, key.2)
+        and any each in selections { meets_every_cut(event, each) }
+    })
 
   (id, number, step) = key
   state.versions.read((id, number), seen => {
     seen.proposal.selections(step, step).any(other => selections.any(one => one.overlaps(other)))
-      and runs.has_any(seen.proposal.runs)
   }) else panic("a look is only recorded at a version, and none is ever removed")
+}
+
+fn shares_run(state: State, runs: RunNumbers, key: VersionKey) -> Bool {
+  claim result
+    == (state.versions.row(key) is some(seen) and any run in runs { seen.proposal.runs.has(run) })
+
+  state.versions.read(key, seen => runs.has_any(seen.proposal.runs))
+    else panic("a look is only recorded at a version, and none is ever removed")
 }

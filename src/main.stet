@@ -61,14 +61,17 @@ claim never uses Recordings.insert except [runs.answer_upload]
 claim never uses runs.answer_upload except [runs.load]
 claim never uses Tallies.insert except [unblinding.unblind]
 
-// A comparison grows with what the authors have seen, which has no limit. So no route that makes one
-// is under the usual limits on a request.
+// A comparison grows with what the authors have seen, which has no limit. So no route that makes
+// one is under the usual limits on a request.
 claim never uses looking.compare_with_seen except [add_unhurried_routes]
 
 fn add_unhurried_routes(edit router: http.Router<Text>) {
   // With a `time_limit`, `cpu` isn't a limit on the total, but only on how long a request may hold
   // its core at a stretch.
-  router.with(http.Options { cpu: 10s, time_limit: 1h }, group => {
+  router.with(http.Options { cpu: 10s, time_limit: 1h, memory: system.no_limit }, group => {
+    plans.add_unhurried_routes(edit group)
+    authors.add_unhurried_routes(edit group)
+    review.add_unhurried_routes(edit group)
     unblinding.add_unhurried_routes(edit group)
   })
 }

@@ -21,7 +21,9 @@ pub fn add_routes(edit router: http.Router<Text>) {
   router.read("GET /plans", list)
   router.read("GET /plans/:id", show)
   router.read("GET /plans/:id/versions/:number", show_version)
+}
 
+pub fn add_unhurried_routes(edit router: http.Router<Text>) {
   // These have room for the longest list of runs.
   router.with(http.Options { max_body: 500_000 }, group => {
     // allow(mass-assignment): every cut of a selection is its author's to set

@@ -14,10 +14,13 @@ import ./state { database, State }
 import ./views
 
 pub fn add_routes(edit router: http.Router<Text>) {
-  router.write("POST /plans/:id/versions/:number/submit", post_submission)
   router.write("POST /plans/:id/versions/:number/review", post_review)
   router.write("POST /plans/:id/versions/:number/approve", post_approval)
   router.write("POST /plans/:id/versions/:number/steps/:step/clear", post_clearance)
+}
+
+pub fn add_unhurried_routes(edit router: http.Router<Text>) {
+  router.write("POST /plans/:id/versions/:number/submit", post_submission)
 }
 
 // How long the collaboration has to comment, which main provides.
