@@ -1244,10 +1244,10 @@ fn looks_of(lab: Lab, name: Str) -> List<Text> {
   })
 }
 
-fn dismiss_bo(lab: Lab) { expect lab.admin.delete("/people/bo").status() == 204 }
+fn dismiss(lab: Lab, name: Str) { expect lab.admin.delete("/people/{name}").status() == 204 }
 
-fn readmit_bo(lab: Lab) {
-  expect lab.admin.put("/people/bo", `{"reviews":[]}`).status() == 200
+fn readmit(lab: Lab, name: Str) {
+  expect lab.admin.put("/people/{name}", `{"reviews":[]}`).status() == 200
 }
 
 test "an author goes on record for an opening only if they're a member as it opens" {
@@ -1259,16 +1259,16 @@ test "an author goes on record for an opening only if they're a member as it ope
     by_cy = write_plan_with(cy, at_least("2000"))
     add_author(lab.ann, lab.bo, by_ann)
     add_author(cy, lab.bo, by_cy)
-    if is_dismissed_first { dismiss_bo(lab) }
+    if is_dismissed_first { dismiss(lab, "bo") }
     lab.approve(lab.ann, by_ann)
     expect unblind(lab.ann, by_ann) == (4, false)
-    if not is_dismissed_first { dismiss_bo(lab) }
+    if not is_dismissed_first { dismiss(lab, "bo") }
     lab.approve(cy, by_cy)
     expect unblind(cy, by_cy) == (3, not is_dismissed_first)
 
     on_record: List<Text> = if is_dismissed_first { [] } else { [by_ann.version] }
     expect looks_of(lab, "bo") == on_record
-    readmit_bo(lab)
+    readmit(lab, "bo")
     expect looks_of(lab, "bo") == on_record
     if is_dismissed_first {
       expect refusal(lab.bo.get("{by_ann.version}/result")) == "403 not_looked"
@@ -1284,10 +1284,10 @@ test "a returning author has to look, to get the steps that they missed" {
     lab = scenes.open_lab_with([run_1(), run_of(run_2)])
     paths = write_version(lab.ann, divided(upgoing, three_regions))
     add_author(lab.ann, lab.bo, paths)
-    dismiss_bo(lab)
+    dismiss(lab, "bo")
     expect lab.unblind(lab.ann, paths).int_at("total") == 5
     clear(lab, paths, 2)
-    readmit_bo(lab)
+    readmit(lab, "bo")
 
     released = act(lab.bo, paths, "unblind")
     expect region_counts(released) == "signal 4" and released.int_at("total") == 4
@@ -1472,7 +1472,7 @@ test "an opening that races its caller's dismissal gives a count only with the r
     lab.approve(lab.bo, paths)
     (reply, _) = simulate(
       only: [],
-      () => tasks.all(() => act(lab.bo, paths, "unblind"), () => dismiss_bo(lab)),
+      () => tasks.all(() => act(lab.bo, paths, "unblind"), () => dismiss(lab, "bo")),
     )
     status = lab.rae.get("/runs/1/permits").text_at("items.0.status")
     outcome = "{status_or_refusal(reply)}, {status}, {looks_of(lab, "bo").size}"
@@ -1894,7 +1894,14 @@ test "counts and labels agree with a plain model" (hidden: model.Runs, rounds: R
 }
 
 // A plan that waits, approved, until those before it in the list have been unblinded.
-data Variant { by: Analyst, window: Window, adds_other: Bool, other_looks: Bool }
+data Variant {
+  by: Analyst,
+  window: Window,
+  adds_other: Bool,
+  other_is_away: Bool,  // dismissed just before it opens, and readmitted just after
+  other_looks: Bool,
+}
+
 type Variants = List<Variant> where it.size <= 5
 
 test "the labels of plans that were frozen together agree with a plain model" (variants: Variants) {
@@ -1917,8 +1924,14 @@ test "the labels of plans that were frozen together agree with a plain model" (v
       if variant.adds_other { expected.authors.push(by.other()) }
       memory.compare(edit expected)
       labels.push(expected.is_labeled)
+      away: List<Analyst> = if variant.other_is_away { [by.other()] } else { [] }
+      for analyst in away { dismiss(lab, analyst.name) }
       expect unblind(clients[Int(by)], approved[i]).1 == expected.is_labeled
-      for author in expected.authors { memory.show(author, window) }
+      for analyst in away { readmit(lab, analyst.name) }
+      for author in expected.authors {
+        if not away.has(author) { memory.show(author, window) }
+      }
+
       if variant.other_looks {
         expect clients[Int(by.other())].post("{approved[i].version}/look", "").status() == 200
         memory.show(by.other(), window)
