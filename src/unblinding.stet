@@ -138,6 +138,7 @@ pub fn answer_unblinding(
   // A refusal saves no look, so one that hung on a count would give it away off the record.
   claim if tx.user_id == caller.id { succeeds == may_release(old state, key, caller.id, counting) }
   claim if succeeds { result.status == 201 }
+  claim if succeeds { looking.records_only_team(old state, state, key) }
 
   // Other writers wait for this, and the store drops a write that keeps them for 10 seconds. So its
   // time mustn't grow with the events.
@@ -162,7 +163,8 @@ pub fn unblind(edit state: State, key: VersionKey, counting: Attempt<Tally>, by:
       and consistency.is_rightly_counted(state, (key.0, key.1, opened))
   }
 
-  // Every author who is a member goes on record.
+  // Just the authors who are members go on record.
+  claim if succeeds { looking.records_only_team(old state, state, key) }
   claim if succeeds {
     state.plans.row(key.0) is some(team) and every author in team.authors {
       if access.is_member(state, author) {
