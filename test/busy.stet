@@ -69,6 +69,14 @@ fn object_meanwhile(lab: harness.Lab, large: [Version], run_count: Size) {
   )
 }
 
+// That's more than the server lets wait for a helper thread.
+fn open_many_at_once(lab: harness.Lab) {
+  runs = List.filled_by(20, i => i + 1)
+  versions = List.filled_by(500, _ => write_plan(lab.ann, runs, harness.bins(step_count: 1)))
+  tasks.map(versions, version => approve(lab.ann, lab.rae, version, comment_period))
+  _ = tasks.map(versions, version => open(lab.ann, version, runs.size))
+}
+
 pub fn run(run_count: Size) {
   var server = start(comment_period: "4s")
   lab = harness.open_lab()
@@ -84,6 +92,7 @@ pub fn run(run_count: Size) {
   twins = tasks.map_index(2, _ => outcome_of(lab.ann, large[1], "unblind"))
   check(twins.sorted() == ["201", "409 wrong_stage"], "a step didn't open just once")
   object_meanwhile(lab, large[2..], run_count)
+  open_many_at_once(lab)
 
   _ = exec.stop(server, :kill, 0s)
   server = start()
