@@ -139,7 +139,7 @@ on any of them, by `at_least`, `below` or both.
 A run has up to 10,000 events, and a plan up to 10,000 runs. A version may select all of them. Events
 are kept in memory. With 10,000 full runs, the server took 3.3 GB and restarted in 5 seconds.
 Unblinding them all took about a second, and 8 to 15 seconds for 20 regions in one step. Other writes
-go on meanwhile, and an opening is given an hour. It takes effect when it's saved, after the count. So a
+go on meanwhile. Openings take turns on all but one core, and each is given an hour. It takes effect when it's saved, after the count. So a
 revision or its caller's dismissal during the count refuses it, and a look then counts toward its label.
 One member's versions can take about 900 MB more, and each open step keeps a count for each of its runs.
 

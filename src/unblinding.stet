@@ -1,10 +1,12 @@
 // Running an approved selection on the hidden events, and giving out the counts. The three routes
 // that do so only call an `answer_` function, which blindness.stet covers. Put any new logic there.
+import cores
 import error
 import json { Json }
 import server/http { Attempt, Created, Reply, Request, Response, SignedIn }
 import server/rules
 import server/saved_state { Database, Tx }
+import server/slots
 import server/store
 import server/verbs { Verbs }
 import ./access
@@ -73,10 +75,18 @@ fn post_unblinding(
   })
 }
 
+// Counts take turns, and leave a core for other reads. The server would drop a request if too many
+// were waiting for one.
 fn count_first(request: Request, key: VersionKey, by: Str) -> Attempt<Tally> {
-  :passed(database.read(request, state => count_next_step(state, key, by)) catch refusal {
+  // This comes before the wait, or the request could open a step that's cleared after it was sent.
+  on_arrival = database.state()
+  made = slots.run_when_free("counting", () => max(cores.count() - 1, 1), forever, () => {
+    saved_state.read(request, on_arrival, state => count_next_step(state, key, by))
+  }) catch refusal {
     return :refused(refusal)
-  })
+  }
+
+  :passed(made else return :refused(error.unavailable()))
 }
 
 // Whether `by` is an author of this latest version, and its next step is cleared.

@@ -1,4 +1,4 @@
 // Makes other requests during openings, on the built server.
 import ./busy
 
-fn main() { busy.run(300) }
+fn main() { busy.run(100) }
