@@ -2,7 +2,10 @@
 
 ## Open questions about the spec
 
-None.
+- **How far does rule 14 have to reach?** A plan is compared with its authors' looks inside its write, which
+  keeps the label exact. If they have more than about 25 million looks between them (500 authors who have each
+  seen 2,500 results of 20 steps), that takes over 10 seconds, and the store refuses it with 503 if another
+  write is waiting. Going further would take comparing before the write, and weaker proofs of the label.
 
 ## Rules that must always hold
 

@@ -139,9 +139,15 @@ on any of them, by `at_least`, `below` or both.
 A run has up to 10,000 events, and a plan up to 10,000 runs. A version may select all of them. Events
 are kept in memory. With 10,000 full runs, the server took 3.3 GB and restarted in 5 seconds.
 Unblinding them all took about a second, and 8 to 15 seconds for 20 regions in one step. Other writes
-go on meanwhile. Openings take turns on all but one core, and each is given an hour. It takes effect when it's saved, after the count. So a
-revision or its caller's dismissal during the count refuses it, and a look then counts toward its label.
-One member's versions can take about 900 MB more, and each open step keeps a count for each of its runs.
+go on meanwhile. Openings take turns on all but one core, and each is given an hour. One takes effect when
+it's saved, after the count. So a revision or its caller's dismissal during the count refuses it, and a look
+then counts toward its label. One member's versions can take about 900 MB more, and each open step
+keeps a count for each of its runs.
+
+Other writes do wait while a plan is compared with what its authors have seen. That took 0.2 seconds for
+someone who had seen 1,000 results of 20 steps on 10,000 runs, and 4 seconds for 500 authors with 10 million
+looks between them. The service sets no limit on it, but the store drops any write that keeps others waiting
+for 10 seconds, with 503.
 
 The gate leaves out the scripts in slow/, which try the largest sizes. Run each like this:
 
@@ -188,7 +194,8 @@ Each rule below is proved, except where it says otherwise. They share these gaps
   permit, and only tested of a whole page.
 - An unblinding reads as many runs as it names. Its time still tells roughly how large the runs are.
   Nothing else covers timing, or how full the server is. An author can time a cleared step's count without
-  opening it, by reusing an idempotency key.
+  opening it, by reusing an idempotency key. Plans that select none, half and all of the events took the
+  same time when that was measured.
 
 **Approval**
 
@@ -254,5 +261,6 @@ Each rule below is proved, except where it says otherwise. They share these gaps
   regions does.
 
 Also only tested: that other valid requests succeed, the limits other than on a person's versions, who
-may read and comment, what a repeated idempotency key gets, and what happens in a race, a crash or a
-power loss. Four tests compare counts, steps, labels and permits with plain models.
+may read and comment, which bodies and queries are refused, that large openings and comparisons finish in
+time, what a repeated idempotency key gets, and what happens in a race, a crash or a power loss.
+Four tests compare counts, steps, labels and permits with plain models.

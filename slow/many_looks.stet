@@ -1,5 +1,5 @@
 // Takes large plans through the built server for someone who has seen 1,000 results, each of 20
-// steps on 10,000 runs. It takes about 20 minutes, and needs about 12 GB of memory. README.md says
+// steps on 10,000 runs. It takes about 30 minutes, and needs about 12 GB of memory. README.md says
 // how to run it.
 import exec
 import json
