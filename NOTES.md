@@ -1,48 +1,35 @@
 # Notes
 
-## Open questions about the spec
-
-- **How far does rule 14 have to reach?** A plan is compared with its authors' looks inside its write, which
-  keeps the label exact. If they have more than about 25 million looks between them (500 authors who have each
-  seen 2,500 results of 20 steps), that takes over 10 seconds, and the store refuses it with 503 if another
-  write is waiting. Going further would take comparing before the write, and weaker proofs of the label.
-
 ## Rules that must always hold
 
-1. Hidden events affect no answer, except an approved version's counts, which go only to someone on
-   record as having seen them. An event is still hidden after it has been counted.
-2. A plan is approved only after its working group's review and a full comment period, with no
-   objection standing, and never by one of its authors.
+1. Hidden events affect no answer, except the counts of an approved version's open steps. An event is
+   still hidden after it has been counted.
+2. A plan is approved only after its working group's review and a full comment period, with every
+   objection that was in time settled, and never by one of its authors.
 3. What runs is exactly the selection and regions that were approved, on exactly the runs that were
    approved, and the record of that never changes.
 4. Practice events never enter a final count.
-5. A revised plan that selects any event its authors have already seen is labeled as changed after
-   looking, for good. A version with regions selects just what they hold.
-6. Nobody is given a result without going on record as having seen it. Nobody gets a step's counts,
-   even within a sum, without being on record for that step.
-7. A plan earns the label only when its latest version could select an event that an author has seen:
-   it shares a run with a result that an author is on record as having seen, and some event that an
-   upload would accept could pass both selections. Of its own regions only the unopened ones count, and
-   of the result's only those that the author is on record for.
-8. A released region keeps its count and its label, and so does a result without regions, through an
+5. A plan is labeled as changed after looking, for good, just if its latest version could select an event
+   that an author has seen. That means that it shares a run with a result that an author is on record for,
+   and that some event which an upload would accept could pass both selections. A version with regions
+   selects just what its unopened ones hold, and a result just what those that the author is on record for
+   hold. Nothing is released without this comparison, so an unlabeled count is always a blind one.
+6. Nobody gets a step's counts, even within a sum, without being on record for that step. Someone goes on
+   record only by their own look at that very version, or by being its author and a member as the step
+   opens. No look is ever forgotten.
+7. A released region keeps its count and its label, and so does a result without regions, through an
    upgrade too.
-9. A plan's permits, and a run's, list every approval for it and nothing else, and say which were used,
+8. A plan's permits, and a run's, list every approval for it and nothing else, and say which were used,
    step by step.
+9. A permit's count and label agree with the result that its reader would get, and neither appears
+   without the other.
 10. Only its authors change a plan, and joining them takes an invitation.
-11. A region, or a result without regions, is released unlabeled only if none of its authors had seen
-    anything that could share an event with it. Results that an earlier build released keep the labels
-    that they had.
+11. Reading a list changes nothing that's saved.
 12. A step after the first opens only once a reviewer who isn't an author has seen every earlier step
-    and cleared it. Until then, its events affect no answer about that version.
+    and cleared it.
 13. No valid event could be in two regions of a version, and an event in none of them is never counted.
-14. An opening is never refused for its size, whoever else is writing, and nor is a plan for how much its
-    authors have seen.
-15. A permit's count and label agree with the result that its reader would get, and neither appears
-    without the other.
-16. Reading a list changes nothing that's saved.
-17. Someone goes on record for a step only by their own look at that very version, or by being its author
-    and a member as it opens. Looks that an earlier build saved stay.
-18. No plan is approved past an unsettled objection that was in time.
+14. An opening is never refused for its size, whoever else is writing, and the service sets no limit on
+    how many looks a plan's authors may have.
 
 ## Other rules that a user would notice
 

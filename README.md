@@ -147,7 +147,7 @@ keeps a count for each of its runs.
 Other writes do wait while a plan is compared with what its authors have seen. That took 0.2 seconds for
 someone who had seen 1,000 results of 20 steps on 10,000 runs, and 4 seconds for 500 authors with 10 million
 looks between them. The service sets no limit on it, but the store drops any write that keeps others waiting
-for 10 seconds, with 503.
+for 10 seconds, with 503. That would take an estimated 25 million looks among one plan's authors.
 
 The gate leaves out the scripts in slow/, which try the largest sizes. Run each like this:
 
