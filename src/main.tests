@@ -11,9 +11,9 @@ import ./plan { Stage }
 import ./region { Region }
 import ./result_view { ResultView }
 import ./scenes {
-  Lab, Paths, add_author, admitted, energies, is_labeled, log_in, new_plan, objection, open_lab,
-  passes, refusal, remark, revise, revise_with, revision, sign_up, upload, write_plan,
-  write_plan_with,
+  Lab, Paths, add_author, admitted, at_least, below, between, is_labeled, log_in, new_plan,
+  objection, open_lab, passes, refusal, remark, revise, revision, sign_up, trial, upload,
+  write_plan,
 }
 
 with scenarios
@@ -106,13 +106,13 @@ test "a selection is tuned on the practice sample" {
   with_server(() => {
     admin = log_in("keeper")
     ann = admitted(admin, "ann")
-    trial = "\{{energies(100, 1000)}}"
-    expect refusal(ann.post("/practice/trials", trial)) == "409 no_practice_sample"
+    body = trial(between(100, 1000))
+    expect refusal(ann.post("/practice/trials", body)) == "409 no_practice_sample"
     expect ann.put("/practice", upload("simulation", [1])).status() == 403
     expect admin.put("/practice", upload("simulation", [99, 100, 999, 1000])).status() == 204
-    expect ann.post("/practice/trials", trial).body == `{"selected":2,"out_of":4}`
+    expect ann.post("/practice/trials", body).body == `{"selected":2,"out_of":4}`
     expect ann.get("/practice").int_at("events.size") == 4
-    expect refusal(sign_up("eve").post("/practice/trials", trial)) == "403 not_admitted"
+    expect refusal(sign_up("eve").post("/practice/trials", body)) == "403 not_admitted"
   })
 }
 
@@ -168,8 +168,8 @@ test "made-up or impossible events can't be loaded as a run" {
 test "a revision is a new version, and leaves the old one as it was" {
   with_server(() => {
     Lab { ann, bo, .. } = open_lab()
-    first = write_plan(ann, 15, 35, "[2,1]")
-    second = revise(ann, first, 15, 45, "[3]")
+    first = write_plan(ann, between(15, 35), [2, 1])
+    second = revise(ann, first, between(15, 45), [3])
     (was, now) = (bo.get(first.version), bo.get(second.version))
     expect was.json_at("runs") == "[1,2]" and was.json_at("is_latest") == "false"
     expect was.json_at("selection.energy_gev") == `{"at_least":15.0000,"below":35.0000}`
@@ -184,32 +184,32 @@ test "a revision is a new version, and leaves the old one as it was" {
 test "only collaborators write plans, and only authors revise them" {
   with_server(() => {
     Lab { admin, ann, bo, .. } = open_lab()
-    revisions = "{write_plan(ann, 15, 35, "[1]").plan}/versions"
-    expect refusal(admin.post("/plans", new_plan(1, 2, "[1]"))) == "403 not_admitted"
-    expect refusal(bo.post(revisions, revision(1, 2, "[1]"))) == "403 not_an_author"
+    revisions = "{write_plan(ann, between(15, 35)).plan}/versions"
+    expect refusal(admin.post("/plans", new_plan(between(1, 2)))) == "403 not_admitted"
+    expect refusal(bo.post(revisions, revision(between(1, 2)))) == "403 not_an_author"
     expect admin.delete("/people/ann").status() == 204
-    expect refusal(ann.post(revisions, revision(1, 2, "[1]"))) == "403 not_admitted"
+    expect refusal(ann.post(revisions, revision(between(1, 2)))) == "403 not_admitted"
   })
 }
 
 test "a plan names a working group, and runs that are loaded" {
   with_server(() => {
     ann = open_lab().ann
-    in_unknown_group = new_plan(1, 2, "[1]").replace("diffuse", "other")
+    in_unknown_group = new_plan(between(1, 2)).replace("diffuse", "other")
     expect refusal(ann.post("/plans", in_unknown_group)) == "409 no_such_group"
-    expect refusal(ann.post("/plans", new_plan(1, 2, "[1,4]"))) == "409 no_such_run"
-    expect ann.post("/plans", new_plan(1, 2, "[]")).status() == 400
-    expect ann.post("/plans", new_plan(1, 2, "[1,1]")).status() == 400
-    revisions = "{write_plan(ann, 1, 2, "[1]").plan}/versions"
-    expect refusal(ann.post(revisions, revision(1, 2, "[4]"))) == "409 no_such_run"
+    expect refusal(ann.post("/plans", new_plan(between(1, 2), [1, 4]))) == "409 no_such_run"
+    expect ann.post("/plans", new_plan(between(1, 2), [])).status() == 400
+    expect ann.post("/plans", new_plan(between(1, 2), [1, 1])).status() == 400
+    revisions = "{write_plan(ann, between(1, 2)).plan}/versions"
+    expect refusal(ann.post(revisions, revision(between(1, 2), [4]))) == "409 no_such_run"
   })
 }
 
 test "a text is accepted up to its limit, and refused past it" {
   with_server(() => {
     Lab { admin, ann, .. } = open_lab()
-    body = new_plan(1, 2, "[1]")
-    for (text, limit) in [("Flux", 200), ("An energy window", 10_000)] {
+    body = new_plan(between(1, 2))
+    for (text, limit) in [("Flux", 200), ("Some cuts", 10_000)] {
       expect ann.post("/plans", body.replace(text, "a".repeat(limit))).status() == 201
       expect ann.post("/plans", body.replace(text, "a".repeat(limit + 1))).status() == 400
     }
@@ -222,7 +222,7 @@ test "a text is accepted up to its limit, and refused past it" {
 test "a submitted version is reviewed by its own working group" {
   with_server(() => {
     Lab { admin, ann, bo, rae, sam } = open_lab()
-    version = write_plan(ann, 15, 35, "[1]").version
+    version = write_plan(ann, between(15, 35)).version
     expect refusal(rae.post("{version}/review", passes)) == "409 wrong_stage"
     expect refusal(bo.post("{version}/submit", "")) == "403 not_an_author"
     expect ann.post("{version}/submit", "").text_at("stage") == "in_review"
@@ -241,23 +241,23 @@ test "a submitted version is reviewed by its own working group" {
 test "a rejected version is finished, and its revision starts again" {
   with_server(() => {
     lab = open_lab()
-    first = write_plan(lab.ann, 15, 35, "[1]")
+    first = write_plan(lab.ann, between(15, 35))
     expect lab.ann.post("{first.version}/submit", "").status() == 200
     rejected = lab.rae.post("{first.version}/review", `{"verdict":"reject","remarks":"Too wide"}`)
     expect rejected.text_at("stage") == "rejected"
       and rejected.text_at("review_remarks") == "Too wide"
     expect refusal(lab.rae.post("{first.version}/review", passes)) == "409 wrong_stage"
     expect refusal(lab.ann.post("{first.version}/submit", "")) == "409 wrong_stage"
-    lab.pass_review(lab.ann, revise(lab.ann, first, 15, 25, "[1]"))
+    lab.pass_review(lab.ann, revise(lab.ann, first, between(15, 25)))
   })
 }
 
 test "a review of one version can't pass the revision that replaced it" {
   with_server(() => {
     Lab { ann, rae, .. } = open_lab()
-    first = write_plan(ann, 15, 35, "[1]")
+    first = write_plan(ann, between(15, 35))
     expect ann.post("{first.version}/submit", "").status() == 200
-    second = revise(ann, first, 15, 45, "[1]")
+    second = revise(ann, first, between(15, 45))
     expect refusal(rae.post("{first.version}/review", passes)) == "409 superseded"
     expect refusal(rae.post("{second.version}/review", passes)) == "409 wrong_stage"
   })
@@ -266,7 +266,7 @@ test "a review of one version can't pass the revision that replaced it" {
 test "a co-author is invited, and has to accept" {
   with_server(() => {
     Lab { ann, bo, .. } = open_lab()
-    paths = write_plan(ann, 15, 35, "[1]")
+    paths = write_plan(ann, between(15, 35))
     expect refusal(bo.post("{paths.plan}/authors", "")) == "403 not_invited"
     expect refusal(bo.put("{paths.plan}/invitations/bo", "")) == "403 not_an_author"
     expect ann.put("{paths.plan}/invitations/keeper", "").status() == 404
@@ -283,7 +283,7 @@ test "a co-author is invited, and has to accept" {
 test "an invitation ends if it's withdrawn, or its sender is dismissed" {
   with_server(() => {
     Lab { admin, ann, bo, sam, .. } = open_lab()
-    plan_path = write_plan(ann, 15, 35, "[1]").plan
+    plan_path = write_plan(ann, between(15, 35)).plan
     for name in ["bo", "sam"] {
       expect ann.put("{plan_path}/invitations/{name}", "").status() == 200
     }
@@ -298,12 +298,12 @@ test "an invitation ends if it's withdrawn, or its sender is dismissed" {
 test "nobody is both an author and a reviewer of a version" {
   with_server(() => {
     lab = open_lab()
-    first = write_plan(lab.ann, 15, 35, "[1]")
+    first = write_plan(lab.ann, between(15, 35))
     lab.pass_review(lab.ann, first)
     expect lab.ann.put("{first.plan}/invitations/rae", "").status() == 200
     expect refusal(lab.rae.post("{first.plan}/authors", "")) == "409 wrong_stage"
 
-    second = revise(lab.ann, first, 15, 45, "[1]")
+    second = revise(lab.ann, first, between(15, 45))
     add_author(lab.ann, lab.rae, second)
     expect lab.ann.post("{second.version}/submit", "").status() == 200
     expect refusal(lab.rae.post("{second.version}/review", passes)) == "403 own_plan"
@@ -313,7 +313,7 @@ test "nobody is both an author and a reviewer of a version" {
 test "anyone in the collaboration may object, but only during the comment period" {
   with_server(() => {
     lab = open_lab()
-    paths = write_plan(lab.ann, 15, 35, "[1]")
+    paths = write_plan(lab.ann, between(15, 35))
     path = "{paths.version}/comments"
     expect refusal(lab.bo.post(path, objection)) == "409 wrong_stage"
     lab.pass_review(lab.ann, paths)
@@ -333,7 +333,7 @@ test "anyone in the collaboration may object, but only during the comment period
 test "a comment period runs on while the service is down, and remarks can still follow it" {
   with_server(() => {
     lab = open_lab()
-    paths = write_plan(lab.ann, 15, 35, "[1]")
+    paths = write_plan(lab.ann, between(15, 35))
     path = "{paths.version}/comments"
     lab.pass_review(lab.ann, paths)
     kill()
@@ -348,7 +348,7 @@ test "a comment period runs on while the service is down, and remarks can still 
 test "an objection is withdrawn by its writer or overruled by a reviewer, and not by an author" {
   with_server(() => {
     lab = open_lab()
-    paths = write_plan(lab.ann, 15, 35, "[1]")
+    paths = write_plan(lab.ann, between(15, 35))
     path = "{paths.version}/comments"
     lab.pass_review(lab.ann, paths)
     for _ in 0..2 { expect lab.bo.post(path, objection).status() == 201 }
@@ -365,7 +365,7 @@ test "an objection is withdrawn by its writer or overruled by a reviewer, and no
 test "someone who has used up their comments can still settle, and silences nobody else" {
   with_server(() => {
     lab = open_lab()
-    paths = write_plan(lab.ann, 15, 35, "[1]")
+    paths = write_plan(lab.ann, between(15, 35))
     path = "{paths.version}/comments"
     lab.pass_review(lab.ann, paths)
     for _ in 0..100 { expect lab.rae.post(path, remark).status() == 201 }
@@ -378,7 +378,7 @@ test "someone who has used up their comments can still settle, and silences nobo
 test "approval waits for the whole comment period, and for every objection" {
   with_server(() => {
     lab = open_lab()
-    paths = write_plan(lab.ann, 15, 35, "[1]")
+    paths = write_plan(lab.ann, between(15, 35))
     path = "{paths.version}/approve"
     expect refusal(lab.rae.post(path, "")) == "409 wrong_stage"
     lab.pass_review(lab.ann, paths)
@@ -400,10 +400,10 @@ test "approval waits for the whole comment period, and for every objection" {
 test "the record has exactly the runs that were approved, by plan and by run" {
   with_quick_server(() => {
     lab = open_lab()
-    first = write_plan(lab.ann, 15, 35, "[2,1]")
+    first = write_plan(lab.ann, between(15, 35), [2, 1])
     expect lab.bo.get("{first.plan}/permits").json_at("items") == "[]"
     lab.approve(lab.ann, first)
-    second = revise(lab.ann, first, 15, 35, "[2,3]")
+    second = revise(lab.ann, first, between(15, 35), [2, 3])
     expect lab.bo.get("/runs/3/permits").json_at("items") == "[]"
     lab.approve(lab.ann, second)
 
@@ -422,7 +422,7 @@ test "the record has exactly the runs that were approved, by plan and by run" {
 test "unblinding counts the selected events of the approved runs, and no practice events" {
   with_quick_server(() => {
     lab = open_lab()
-    paths = write_plan(lab.ann, 20, 40, "[2,1]")
+    paths = write_plan(lab.ann, between(20, 40), [2, 1])
     released = lab.unblind(lab.ann, paths)
     expect released.int_at("total") == 3
     expect released.json_at("runs") == `[{"run":1,"count":2},{"run":2,"count":1}]`
@@ -430,7 +430,7 @@ test "unblinding counts the selected events of the approved runs, and no practic
     expect refusal(lab.ann.post("{paths.version}/unblind", "")) == "409 wrong_stage"
 
     expect lab.admin.put("/practice", upload("simulation", [25, 25])).status() == 204
-    _ = revise(lab.ann, paths, 0, 100, "[3]")
+    _ = revise(lab.ann, paths, between(0, 100), [3])
     expect lab.ann.get("{paths.version}/result").body == released.body
     expect lab.bo.get("{paths.plan}/permits").text_at("items.0.status") == "opened"
   })
@@ -439,7 +439,7 @@ test "unblinding counts the selected events of the approved runs, and no practic
 test "only an author unblinds, and only the latest version, once it's approved" {
   with_quick_server(() => {
     lab = open_lab()
-    first = write_plan(lab.ann, 20, 40, "[1]")
+    first = write_plan(lab.ann, between(20, 40))
     path = "{first.version}/unblind"
     expect refusal(lab.ann.post(path, "")) == "409 wrong_stage"
     lab.pass_review(lab.ann, first)
@@ -450,7 +450,7 @@ test "only an author unblinds, and only the latest version, once it's approved" 
     expect refusal(lab.ann.get("{first.version}/result")) == "409 still_blind"
     expect refusal(lab.ann.post("{first.version}/look", "")) == "409 still_blind"
 
-    second = revise(lab.ann, first, 0, 100, "[1,2,3]")
+    second = revise(lab.ann, first, between(0, 100), [1, 2, 3])
     expect refusal(lab.ann.post(path, "")) == "409 superseded"
     expect refusal(lab.ann.post("{second.version}/unblind", "")) == "409 wrong_stage"
   })
@@ -459,7 +459,7 @@ test "only an author unblinds, and only the latest version, once it's approved" 
 test "whoever is given a result goes on record, and so does every author" {
   with_quick_server(() => {
     lab = open_lab()
-    paths = write_plan(lab.ann, 20, 40, "[1]")
+    paths = write_plan(lab.ann, between(20, 40))
     add_author(lab.ann, lab.bo, paths)
     released = lab.unblind(lab.ann, paths)
     expect lab.rae.get("/people/bo/looks").int_at("items.0.version") == 1
@@ -480,7 +480,7 @@ test "whoever is given a result goes on record, and so does every author" {
 test "repeating someone else's idempotency key doesn't fetch their result" {
   with_quick_server(() => {
     lab = open_lab()
-    paths = write_plan(lab.ann, 20, 40, "[1]")
+    paths = write_plan(lab.ann, between(20, 40))
     lab.approve(lab.ann, paths)
     ann = lab.ann.with_header("idempotency-key", "once")
     bo = lab.bo.with_header("idempotency-key", "once")
@@ -501,7 +501,7 @@ test "looking or inviting again stores nothing more, even under a new idempotenc
   is_look = each(true, false)
   with_quick_server(() => {
     lab = open_lab()
-    paths = write_plan(lab.ann, 20, 40, "[1]")
+    paths = write_plan(lab.ann, between(20, 40))
     _ = lab.unblind(lab.ann, paths)
     (method, path) = if is_look {
       ("POST", "{paths.version}/look")
@@ -522,12 +522,12 @@ test "looking or inviting again stores nothing more, even under a new idempotenc
 test "a revision that selects a seen event is labeled for good, and the blind result isn't" {
   with_quick_server(() => {
     lab = open_lab()
-    first = write_plan(lab.ann, 20, 21, "[1]")
+    first = write_plan(lab.ann, between(20, 21))
     expect not is_labeled(lab.unblind(lab.ann, first))
-    second = revise(lab.ann, first, 20, 50, "[1,2]")
+    second = revise(lab.ann, first, between(20, 50), [1, 2])
     expect is_labeled(lab.bo.get(second.version)) and is_labeled(lab.bo.get(first.plan))
 
-    third = revise(lab.ann, first, 40, 50, "[2]")  // This one selects nothing that was seen.
+    third = revise(lab.ann, first, between(40, 50), [2])  // This one selects nothing that was seen.
     expect is_labeled(lab.unblind(lab.ann, third))
     expect not is_labeled(lab.ann.get("{first.version}/result"))
     expect not is_labeled(lab.bo.get(first.version))
@@ -537,26 +537,27 @@ test "a revision that selects a seen event is labeled for good, and the blind re
 test "a revision that couldn't select a seen event isn't labeled" {
   with_quick_server(() => {
     lab = open_lab()
-    first = write_plan(lab.ann, 15, 25, "[1]")
+    first = write_plan(lab.ann, between(15, 25))
     expect lab.unblind(lab.ann, first).int_at("total") == 1  // It's the one at 20 GeV.
 
-    _ = revise(lab.ann, first, 15, 25, "[2,3]")  // These runs have events that look just like it.
-    _ = revise(lab.ann, first, 0, 15, "[1]")
-    last = revise(lab.ann, first, 25, 50, "[1,2]")
+    // These runs have events that look just like it.
+    _ = revise(lab.ann, first, between(15, 25), [2, 3])
+    _ = revise(lab.ann, first, between(0, 15))
+    last = revise(lab.ann, first, between(25, 50), [1, 2])
     expect not is_labeled(lab.unblind(lab.ann, last))
 
     // These cuts overlap the first version's, though not on its event.
-    expect is_labeled(lab.bo.get(revise(lab.ann, first, 0, 20, "[1]").version))
+    expect is_labeled(lab.bo.get(revise(lab.ann, first, between(0, 20)).version))
   })
 }
 
 test "a new plan or a new team doesn't escape the label" {
   with_quick_server(() => {
     lab = open_lab()
-    _ = lab.unblind(lab.ann, write_plan(lab.ann, 15, 25, "[1]"))
-    expect is_labeled(lab.bo.get(write_plan(lab.ann, 15, 35, "[1]").plan))
+    _ = lab.unblind(lab.ann, write_plan(lab.ann, between(15, 25)))
+    expect is_labeled(lab.bo.get(write_plan(lab.ann, between(15, 35)).plan))
 
-    by_bo = write_plan(lab.bo, 15, 35, "[1]")
+    by_bo = write_plan(lab.bo, between(15, 35))
     expect lab.bo.put("{by_bo.plan}/invitations/ann", "").status() == 200
     expect not is_labeled(lab.bo.get(by_bo.plan))
     expect is_labeled(lab.ann.post("{by_bo.plan}/authors", ""))
@@ -566,12 +567,12 @@ test "a new plan or a new team doesn't escape the label" {
 test "looking at another team's result counts against a draft, a revision and a frozen plan" {
   with_quick_server(() => {
     lab = open_lab()
-    draft = write_plan(lab.bo, 15, 35, "[1]")
-    frozen = write_plan(lab.bo, 15, 35, "[1]")
-    revised = revise(lab.bo, write_plan(lab.bo, 0, 1, "[1]"), 15, 35, "[1]")
+    draft = write_plan(lab.bo, between(15, 35))
+    frozen = write_plan(lab.bo, between(15, 35))
+    revised = revise(lab.bo, write_plan(lab.bo, between(0, 1)), between(15, 35))
     for paths in [frozen, revised] { lab.approve(lab.bo, paths) }
 
-    by_ann = write_plan(lab.ann, 15, 25, "[1]")
+    by_ann = write_plan(lab.ann, between(15, 25))
     _ = lab.unblind(lab.ann, by_ann)
     expect lab.bo.post("{by_ann.version}/look", "").status() == 200
 
@@ -594,19 +595,15 @@ fn open_twin_runs(highest: Str = "2537.1234") -> Lab {
   scenes.open_lab_with([body, body])
 }
 
-fn at_least(value: Str, of: Str = "energy_gev") -> Text { "\"{of}\":\{\"at_least\":{value}}" }
-
-fn below(value: Str, of: Str = "energy_gev") -> Text { "\"{of}\":\{\"below\":{value}}" }
-
 test "a draft's label says nothing about the energy of an event that was counted" {
   highest = each("2537.1234", "1500")
   with_quick_server(() => {
     lab = open_twin_runs(highest)
-    first = write_plan_with(lab.ann, at_least("1000"))
+    first = write_plan(lab.ann, at_least("1000"))
     released = lab.unblind(lab.ann, first)
     expect released.int_at("total") == 1 and not is_labeled(released)
 
-    second = revise_with(lab.ann, first, at_least("2000"))
+    second = revise(lab.ann, first, at_least("2000"))
     for reader in [lab.ann, lab.bo] {
       expect is_labeled(reader.get(second.version)) and is_labeled(reader.get(first.plan))
       expect not is_labeled(reader.get(first.version))
@@ -619,9 +616,9 @@ test "a draft's label says nothing about the energy of an event that was counted
 test "a count of zero is a look at the whole selection" {
   with_quick_server(() => {
     lab = open_twin_runs()
-    first = write_plan_with(lab.ann, at_least("5000"))
+    first = write_plan(lab.ann, at_least("5000"))
     expect lab.unblind(lab.ann, first).int_at("total") == 0
-    second = revise_with(lab.ann, first, at_least("2000"))
+    second = revise(lab.ann, first, at_least("2000"))
     expect lab.shows_label(second)
     released = lab.unblind(lab.ann, second)
     expect released.int_at("total") == 1 and is_labeled(released)
@@ -631,21 +628,21 @@ test "a count of zero is a look at the whole selection" {
 test "cuts that only touch share no event, but the least overlap earns the label for good" {
   with_quick_server(() => {
     lab = open_twin_runs()
-    first = write_plan_with(lab.ann, at_least("1000"))
+    first = write_plan(lab.ann, at_least("1000"))
     _ = lab.unblind(lab.ann, first)
-    expect not lab.shows_label(revise_with(lab.ann, first, below("1000")))
-    expect lab.shows_label(revise_with(lab.ann, first, below("1000.0001")))
-    expect lab.shows_label(revise_with(lab.ann, first, below("1000")))
+    expect not lab.shows_label(revise(lab.ann, first, below("1000")))
+    expect lab.shows_label(revise(lab.ann, first, below("1000.0001")))
+    expect lab.shows_label(revise(lab.ann, first, below("1000")))
   })
 }
 
 test "the label takes a shared run, even for a brand-new plan" {
   with_quick_server(() => {
     lab = open_twin_runs()
-    first = write_plan_with(lab.ann, at_least("1000"))
+    first = write_plan(lab.ann, at_least("1000"))
     _ = lab.unblind(lab.ann, first)
-    expect not lab.shows_label(revise_with(lab.ann, first, at_least("1000"), "[2]"))
-    expect lab.shows_label(write_plan_with(lab.ann, at_least("9000"), "[1,2]"))
+    expect not lab.shows_label(revise(lab.ann, first, at_least("1000"), [2]))
+    expect lab.shows_label(write_plan(lab.ann, at_least("9000"), [1, 2]))
   })
 }
 
@@ -653,9 +650,9 @@ test "selections that are apart on one value share no event" {
   value = each("zenith_deg", "charge_pe")
   with_quick_server(() => {
     lab = open_twin_runs()
-    first = write_plan_with(lab.ann, "{at_least("1000")},{at_least("90", of: value)}")
+    first = write_plan(lab.ann, "{at_least("1000")},{at_least("90", of: value)}")
     _ = lab.unblind(lab.ann, first)
-    second = revise_with(lab.ann, first, "{at_least("1000")},{below("90", of: value)}")
+    second = revise(lab.ann, first, "{at_least("1000")},{below("90", of: value)}")
     expect not lab.shows_label(second)
   })
 }
@@ -663,38 +660,38 @@ test "selections that are apart on one value share no event" {
 test "only an event that an upload would accept can be shared" {
   with_quick_server(() => {
     lab = open_twin_runs()
-    expect lab.unblind(lab.ann, write_plan_with(lab.ann, "")).int_at("total") == 3
+    expect lab.unblind(lab.ann, write_plan(lab.ann, "")).int_at("total") == 3
     for (possible, impossible) in [
       (at_least("180", of: "zenith_deg"), at_least("180.0001", of: "zenith_deg")),
       (at_least("1", of: "track_score"), at_least("1.0001", of: "track_score")),
       (below("0.0001"), below("0")),
       (`"charge_pe":{"at_least":-5,"below":0.0001}`, `"charge_pe":{"at_least":-5,"below":0}`),
     ] {
-      expect lab.shows_label(write_plan_with(lab.ann, possible))
-      expect not lab.shows_label(write_plan_with(lab.ann, impossible))
+      expect lab.shows_label(write_plan(lab.ann, possible))
+      expect not lab.shows_label(write_plan(lab.ann, impossible))
     }
 
     largest = "922337203685477.5807"
     expect lab.admin.put("/runs/3", upload("detector", [7]).replace("7", largest)).status() == 201
-    expect lab.shows_label(write_plan_with(lab.ann, at_least(largest)))
+    expect lab.shows_label(write_plan(lab.ann, at_least(largest)))
   })
 }
 
 test "one result has to share both the run and the event" {
   with_quick_server(() => {
     lab = open_twin_runs()
-    _ = lab.unblind(lab.ann, write_plan_with(lab.ann, at_least("1000"), "[1]"))
-    _ = lab.unblind(lab.ann, write_plan_with(lab.ann, below("100"), "[2]"))
-    expect not lab.shows_label(write_plan_with(lab.ann, below("100"), "[1]"))
+    _ = lab.unblind(lab.ann, write_plan(lab.ann, at_least("1000")))
+    _ = lab.unblind(lab.ann, write_plan(lab.ann, below("100"), [2]))
+    expect not lab.shows_label(write_plan(lab.ann, below("100")))
   })
 }
 
 test "a draft that selects no real event is labeled as it's submitted, if its author has looked" {
   with_quick_server(() => {
     lab = open_twin_runs()
-    by_ann = write_plan_with(lab.ann, at_least("1000"))
+    by_ann = write_plan(lab.ann, at_least("1000"))
     _ = lab.unblind(lab.ann, by_ann)
-    draft = write_plan_with(lab.bo, at_least("9000"))
+    draft = write_plan(lab.bo, at_least("9000"))
     expect not lab.shows_label(draft)
     expect lab.bo.post("{by_ann.version}/look", "").status() == 200
     expect not lab.shows_label(draft)
@@ -704,7 +701,7 @@ test "a draft that selects no real event is labeled as it's submitted, if its au
 
 // Writes a separate plan for each of these cuts, and has them all approved.
 fn approved_plans(lab: Lab, author: TestClient, cuts: [Text]) -> List<Paths> {
-  written = cuts.map(cut => write_plan_with(author, cut))
+  written = cuts.map(cut => write_plan(author, cut))
   for paths in written { lab.approve(author, paths) }
   written
 }
@@ -736,7 +733,7 @@ test "frozen plans that could share no event are all unblinded without the label
   with_quick_server(() => {
     lab = open_twin_runs()
     on_run_1 = approved_plans(lab, lab.ann, [at_least("1000"), below("1000")])
-    on_run_2 = write_plan_with(lab.ann, at_least("1000"), "[2]")
+    on_run_2 = write_plan(lab.ann, at_least("1000"), [2])
     lab.approve(lab.ann, on_run_2)
     expect unblind(lab.ann, on_run_1[0]) == (1, false)
     expect unblind(lab.ann, on_run_1[1]) == (2, false)
@@ -748,8 +745,8 @@ test "another team's result labels a frozen plan just if its author looked befor
   looks_first = each(false, true)
   with_quick_server(() => {
     lab = open_twin_runs()
-    by_ann = write_plan_with(lab.ann, at_least("1000"))
-    by_bo = write_plan_with(lab.bo, at_least("500"))
+    by_ann = write_plan(lab.ann, at_least("1000"))
+    by_bo = write_plan(lab.bo, at_least("500"))
     lab.approve(lab.bo, by_bo)
     _ = lab.unblind(lab.ann, by_ann)
     if looks_first {
@@ -766,8 +763,6 @@ test "another team's result labels a frozen plan just if its author looked befor
 const upgoing = `"zenith_deg":{"at_least":90}`
 const run_2: List<Str> = ["100", "200", "499.9999", "500", "3000"]
 
-fn between(low: Int, high: Int) -> Text { "\"energy_gev\":\{\"at_least\":{low},\"below\":{high}}" }
-
 fn named(name: Str, step: Int, cuts: Str) -> Text {
   "\{\"name\":\"{name}\",\"step\":{step},\"selection\":\{{cuts}}}"
 }
@@ -783,21 +778,16 @@ fn bins(count: Size) -> List<Text> {
   List.filled_by(count, i => named("bin {i}", min(i + 1, 20), between(100 * i, 100 * i + 100)))
 }
 
-// The JSON members for a selection and its regions.
-fn divided(cuts: Str, regions: [Text]) -> Text {
-  "\"selection\":\{{cuts}},\"regions\":[{regions.join(",")}]"
-}
-
 test "a trial counts each region, and no event that's in none" {
   with_server(() => {
     Lab { admin, ann, .. } = open_lab()
     expect admin.put("/practice", run_of(run_2).replace("detector", "simulation")).status() == 204
-    expect ann.post("/practice/trials", "\{{divided(upgoing, three_regions)}}").body
+    expect ann.post("/practice/trials", trial(upgoing, three_regions)).body
       == `{"selected":5,"out_of":5,"regions":[{"name":"low","step":1,"count":3},`
         + `{"name":"mid","step":1,"count":1},{"name":"signal","step":2,"count":1}]}`
 
     ends = [three_regions[2], three_regions[0]]
-    expect ann.post("/practice/trials", "\{{divided(between(200, 1000), ends)}}").body
+    expect ann.post("/practice/trials", trial(between(200, 1000), ends)).body
       == `{"selected":2,"out_of":5,"regions":[{"name":"signal","step":2,"count":0},`
         + `{"name":"low","step":1,"count":2}]}`
   })
@@ -826,38 +816,16 @@ test "regions need distinct names, steps with none skipped, and no event in comm
 
   with_server(() => {
     ann = open_lab().ann
-    revisions = "{write_plan_with(ann, "").plan}/versions"
+    revisions = "{write_plan(ann, "").plan}/versions"
     for i, regions in refused + accepted {
-      members = divided("", regions)
       statuses = [
-        ann.post("/practice/trials", "\{{members}}").status(),
-        ann.post("/plans", new_plan_of(members)).status(),
-        ann.post(revisions, revision_of(members)).status(),
+        ann.post("/practice/trials", trial("", regions)).status(),
+        ann.post("/plans", new_plan("", [1, 2], regions)).status(),
+        ann.post(revisions, revision("", [1, 2], regions)).status(),
       ]
 
       expect statuses == if i < refused.size { [400, 400, 400] } else { [200, 201, 201] }
     }
-  })
-}
-
-fn revision_of(members: Str, runs: Str = "[1,2]") -> Text {
-  "\{\"description\":\"Bins\",\"runs\":{runs},{members}}"
-}
-
-fn new_plan_of(members: Str, runs: Str = "[1,2]") -> Text {
-  `{"title":"Flux","group":"diffuse",` + revision_of(members, runs)[1..]
-}
-
-// Writes a new plan, or a revision of `earlier`.
-fn write_version(
-  author: TestClient,
-  members: Str,
-  runs: Str = "[1,2]",
-  earlier: Paths? = none,
-) -> Paths {
-  scenes.paths_in(match earlier {
-    some(paths) => author.post("{paths.plan}/versions", revision_of(members, runs))
-    none => author.post("/plans", new_plan_of(members, runs))
   })
 }
 
@@ -869,7 +837,7 @@ fn run_1() -> Text {
 // Ann's plan on runs 1 and 2 has `three_regions`, and is approved.
 fn open_stepped_lab(first_run: Str = run_1()) -> (Lab, Paths) {
   lab = scenes.open_lab_with([first_run, run_of(run_2)])
-  paths = write_version(lab.ann, divided(upgoing, three_regions))
+  paths = write_plan(lab.ann, upgoing, [1, 2], three_regions)
   lab.approve(lab.ann, paths)
   (lab, paths)
 }
@@ -892,8 +860,8 @@ test "a version shows its regions in their order, and its revision doesn't inher
   with_server(() => {
     Lab { ann, bo, .. } = open_lab()
     regions = [named("high", 2, at_least("9")), named("low", 1, below("9"))]
-    first = write_version(ann, divided("", regions))
-    second = revise_with(ann, first, "")
+    first = write_plan(ann, "", [1, 2], regions)
+    second = revise(ann, first, "")
     shown = bo.get(first.version).json_at("regions")
     expect json.decode<List<Region>>(shown) == json.decode<List<Region>>("[{regions.join(",")}]")
     expect not bo.get(second.version).contains("regions")
@@ -923,7 +891,7 @@ test "regions are kept apart by their version's cuts too, and one that can hold 
   with_quick_server(() => {
     (lab, _) = open_stepped_lab()
     regions = [named("some", 1, below("2000")), named("none", 1, below("500"))]
-    paths = write_version(lab.ann, divided(at_least("1000"), regions))
+    paths = write_plan(lab.ann, at_least("1000"), [1, 2], regions)
     expect region_counts(lab.unblind(lab.ann, paths)) == "some 1, none 0"
     expect lab.bo.get(paths.version).text_at("stage") == "unblinded"
   })
@@ -933,16 +901,16 @@ test "only the regions that were opened have been seen, and a version selects ju
   with_quick_server(() => {
     (lab, paths) = open_stepped_lab()
     _ = unblind(lab.ann, paths)
-    expect not lab.shows_label(write_plan_with(lab.ann, at_least("1000")))
-    expect not lab.shows_label(write_plan_with(lab.ann, below("100")))
-    expect lab.shows_label(write_plan_with(lab.ann, at_least("999.9999")))
+    expect not lab.shows_label(write_plan(lab.ann, at_least("1000")))
+    expect not lab.shows_label(write_plan(lab.ann, below("100")))
+    expect lab.shows_label(write_plan(lab.ann, at_least("999.9999")))
 
     (under, over) = (named("under", 1, below("100")), named("over", 2, at_least("1000")))
     wider = named("over", 2, at_least("999.9999"))
     downgoing = below("90", of: "zenith_deg")
-    expect not lab.shows_label(write_version(lab.ann, divided("", [under, over])))
-    expect lab.shows_label(write_version(lab.ann, divided("", [under, wider])))
-    expect not lab.shows_label(write_version(lab.ann, divided(downgoing, [under, wider])))
+    expect not lab.shows_label(write_plan(lab.ann, "", [1, 2], [under, over]))
+    expect lab.shows_label(write_plan(lab.ann, "", [1, 2], [under, wider]))
+    expect not lab.shows_label(write_plan(lab.ann, downgoing, [1, 2], [under, wider]))
   })
 }
 
@@ -1003,7 +971,7 @@ test "a look covers just the steps that were open then" {
     clear(lab, paths, 2)
     _ = unblind(lab.ann, paths)
     expect lab.bo.get("{paths.version}/result").body == looked.body and looked.int_at("total") == 5
-    by_bo = write_plan_with(lab.bo, at_least("1000"))
+    by_bo = write_plan(lab.bo, at_least("1000"))
     expect not lab.shows_label(by_bo)
 
     wait(1m)
@@ -1023,7 +991,7 @@ test "a revision ends the unopened steps, and is compared with just the open one
     (lab, first) = open_stepped_lab()
     _ = unblind(lab.ann, first)
     clear(lab, first, 2)
-    second = revise_with(lab.ann, first, "{upgoing},{cut}", "[1,2]")
+    second = revise(lab.ann, first, "{upgoing},{cut}", [1, 2])
     expect refusal(act(lab.ann, first, "unblind")) == "409 superseded"
     expect refusal(act(lab.rae, first, "steps/2/clear")) == "409 superseded"
     expect act(lab.bo, first, "look").int_at("total") == 5
@@ -1102,7 +1070,7 @@ test "a revision lapses the steps that aren't open, whether or not they were cle
     (lab, paths) = open_stepped_lab()
     if progress >= 1 { _ = unblind(lab.ann, paths) }
     if progress >= 2 { clear(lab, paths, 2) }
-    _ = revise_with(lab.ann, paths, "{upgoing},{at_least("2000")}", "[1,2]")
+    _ = revise(lab.ann, paths, "{upgoing},{at_least("2000")}", [1, 2])
     expect permit_statuses(lab, paths)
       == if progress == 0 { "lapsed lapsed lapsed" } else { "opened opened lapsed" }
   })
@@ -1127,7 +1095,7 @@ fn three_lists(reader: TestClient, paths: Paths) -> Text {
 // Ann's plan on runs 1 and 2 has this cut and no regions, and is approved.
 fn open_plain_lab(cut: Str) -> (Lab, Paths) {
   lab = scenes.open_lab_with([run_1(), run_of(run_2)])
-  paths = write_plan_with(lab.ann, cut, "[1,2]")
+  paths = write_plan(lab.ann, cut, [1, 2])
   lab.approve(lab.ann, paths)
   (lab, paths)
 }
@@ -1151,8 +1119,8 @@ test "each permit has its own result's count and label, and a lapsed one has nei
   with_quick_server(() => {
     (lab, first) = open_plain_lab(at_least("1000"))
     _ = unblind(lab.ann, first)
-    lab.approve(lab.ann, revise_with(lab.ann, first, at_least("2000"), "[1,2]"))
-    _ = lab.unblind(lab.ann, revise_with(lab.ann, first, at_least("3000"), "[1,2]"))
+    lab.approve(lab.ann, revise(lab.ann, first, at_least("2000"), [1, 2]))
+    _ = lab.unblind(lab.ann, revise(lab.ann, first, at_least("3000"), [1, 2]))
     expect lab.ann.get("{first.plan}/permits").text_at("items.1.status") == "lapsed"
     expect three_lists(lab.ann, first)
       == "5 false, -, 3 true | 4 false, -, 2 true | 1 false, -, 1 true"
@@ -1163,7 +1131,7 @@ test "a run's list has counts on each of its pages" {
   with_quick_server(() => {
     (lab, paths) = open_plain_lab(at_least("1000"))
     _ = unblind(lab.ann, paths)
-    _ = lab.unblind(lab.ann, write_plan_with(lab.ann, below("500"), "[2]"))
+    _ = lab.unblind(lab.ann, write_plan(lab.ann, below("500"), [2]))
     first = lab.ann.get("/runs/2/permits?limit=1")
     last = lab.ann.get("/runs/2/permits?limit=1&from={first.text_at("next")}")
     expect listed_counts(first) == ["1 false"] and listed_counts(last) == ["3 false"]
@@ -1190,7 +1158,7 @@ test "a permit keeps its count if a revision ends its other steps" {
   with_quick_server(() => {
     (lab, paths) = open_stepped_lab()
     _ = unblind(lab.ann, paths)
-    expect lab.shows_label(revise_with(lab.ann, paths, upgoing, "[1,2]"))
+    expect lab.shows_label(revise(lab.ann, paths, upgoing, [1, 2]))
     expect permit_statuses(lab, paths) == "opened opened lapsed"
     expect three_lists(lab.ann, paths) == "5 false | 1 false | 4 false"
   })
@@ -1201,7 +1169,7 @@ test "a permit's count and label cover just the steps that its reader is on reco
     (lab, paths) = open_stepped_lab()
     _ = unblind(lab.ann, paths)
     clear(lab, paths, 2)
-    _ = lab.unblind(lab.ann, write_plan_with(lab.ann, at_least("10000")))
+    _ = lab.unblind(lab.ann, write_plan(lab.ann, at_least("10000")))
     _ = unblind(lab.ann, paths)
     expect three_lists(lab.ann, paths) == "9 true | 4 true, 1 false | 5 true"
     expect three_lists(lab.rae, paths) == "5 false | 1 false, - | 4 false"
@@ -1214,7 +1182,7 @@ test "a list gives no count to a reader who isn't on record, and saves nothing" 
   with_quick_server(() => {
     (lab, paths) = open_plain_lab(at_least("1000"))
     _ = unblind(lab.ann, paths)
-    add_author(lab.ann, lab.bo, revise_with(lab.ann, paths, below("1000")))
+    add_author(lab.ann, lab.bo, revise(lab.ann, paths, below("1000")))
     rows = scenarios.stored_rows()
     for reader in [lab.bo, lab.rae, lab.sam, lab.admin] {
       expect three_lists(reader, paths) == "- | - | -"
@@ -1255,8 +1223,8 @@ test "an author goes on record for an opening only if they're a member as it ope
   with_quick_server(() => {
     lab = scenes.open_lab_with([run_1(), run_of(run_2)])
     cy = admitted(lab.admin, "cy")
-    by_ann = write_plan_with(lab.ann, at_least("1000"))
-    by_cy = write_plan_with(cy, at_least("2000"))
+    by_ann = write_plan(lab.ann, at_least("1000"))
+    by_cy = write_plan(cy, at_least("2000"))
     add_author(lab.ann, lab.bo, by_ann)
     add_author(cy, lab.bo, by_cy)
     if is_dismissed_first { dismiss(lab, "bo") }
@@ -1282,7 +1250,7 @@ test "an author goes on record for an opening only if they're a member as it ope
 test "a returning author has to look, to get the steps that they missed" {
   with_quick_server(() => {
     lab = scenes.open_lab_with([run_1(), run_of(run_2)])
-    paths = write_version(lab.ann, divided(upgoing, three_regions))
+    paths = write_plan(lab.ann, upgoing, [1, 2], three_regions)
     add_author(lab.ann, lab.bo, paths)
     dismiss(lab, "bo")
     expect lab.unblind(lab.ann, paths).int_at("total") == 5
@@ -1302,14 +1270,14 @@ test "a returning author has to look, to get the steps that they missed" {
 test "a look at one version is no look at the plan's others" {
   with_quick_server(() => {
     lab = scenes.open_lab_with([run_1(), run_of(run_2)])
-    first = write_plan_with(lab.ann, at_least("1000"))
+    first = write_plan(lab.ann, at_least("1000"))
     _ = lab.unblind(lab.ann, first)
-    second = revise_with(lab.ann, first, below("500"), "[2]")
+    second = revise(lab.ann, first, below("500"), [2])
     _ = lab.unblind(lab.ann, second)
     expect act(lab.bo, second, "look").int_at("total") == 3
     expect looks_of(lab, "bo") == [second.version]
     expect refusal(lab.bo.get("{first.version}/result")) == "403 not_looked"
-    expect not lab.shows_label(write_plan_with(lab.bo, at_least("1000")))
+    expect not lab.shows_label(write_plan(lab.bo, at_least("1000")))
   })
 }
 
@@ -1336,7 +1304,7 @@ test "an unblinding or a look that's sent a body or a query is refused, and reco
 // Takes a plan through the six requests that need no input, each of which is made by `send`.
 fn take_bare_steps(send: fn(TestClient, Str) -> Reply) {
   lab = open_lab()
-  paths = write_version(lab.ann, divided(upgoing, three_regions))
+  paths = write_plan(lab.ann, upgoing, [1, 2], three_regions)
   expect lab.ann.put("{paths.plan}/invitations/bo", "").status() == 200
   expect send(lab.bo, "{paths.plan}/authors").status() == 200
   expect send(lab.ann, "{paths.version}/submit").status() == 200
@@ -1420,7 +1388,7 @@ fn replies_before_the_signal(lab: Lab, paths: Paths) -> List<Reply> {
     }
   }
 
-  replies + [lab.bo.get(write_plan_with(lab.bo, at_least("1000")).version)]
+  replies + [lab.bo.get(write_plan(lab.bo, at_least("1000")).version)]
 }
 
 fn without_ids_and_times(reply: Reply) -> Text {
@@ -1447,13 +1415,13 @@ test "a step's events make no difference to anyone who isn't on record for it" {
 test "of two unblindings and a revision at the same time, at most one opens the data" {
   with_quick_server(() => {
     lab = open_lab()
-    paths = write_plan(lab.ann, 15, 25, "[1]")
+    paths = write_plan(lab.ann, between(15, 25))
     add_author(lab.ann, lab.bo, paths)
     lab.approve(lab.ann, paths)
     replies = simulate(only: [], () => tasks.map_index(3, i => match i {
       0 => lab.ann.post("{paths.version}/unblind", "")
       1 => lab.bo.post("{paths.version}/unblind", "")
-      else => lab.bo.post("{paths.plan}/versions", revision(15, 35, "[1]"))
+      else => lab.bo.post("{paths.plan}/versions", revision(between(15, 35)))
     }))
 
     // Either the revision came first and nothing was seen, or it came later and is labeled.
@@ -1468,7 +1436,7 @@ test "of two unblindings and a revision at the same time, at most one opens the 
 test "an opening that races its caller's dismissal gives a count only with the record" {
   with_quick_server(() => {
     lab = open_lab()
-    paths = write_plan(lab.bo, 15, 25, "[1]")
+    paths = write_plan(lab.bo, between(15, 25))
     lab.approve(lab.bo, paths)
     (reply, _) = simulate(
       only: [],
@@ -1492,7 +1460,7 @@ test "of two variants that are unblinded at the same time, just one is unlabeled
 test "a look that races two openings gets just the steps that it's on record for" {
   with_quick_server(() => {
     lab = scenes.open_lab_with([run_of(["50", "150", "250"])])
-    paths = write_version(lab.ann, divided("", bins(3)), "[1]")
+    paths = write_plan(lab.ann, "", [1], bins(3))
     add_author(lab.ann, lab.bo, paths)
     _ = lab.unblind(lab.ann, paths)
     clear(lab, paths, 2)
@@ -1528,7 +1496,7 @@ test "a list that races an opening has the counts of just the steps that it show
 test "objections that are raised and settled at the same time are each kept track of" {
   with_quick_server(() => {
     lab = open_lab()
-    paths = write_plan(lab.ann, 15, 25, "[1]")
+    paths = write_plan(lab.ann, between(15, 25))
     path = "{paths.version}/comments"
     lab.pass_review(lab.ann, paths)
     expect lab.bo.post(path, objection).int_at("comment") == 1
@@ -1556,7 +1524,7 @@ test "of an objection and an approval that race the close, at most one succeeds"
   lead = each(0ms, 2ms, 5ms, 1100ms)
   with_quick_server(() => {
     lab = open_lab()
-    paths = write_plan(lab.ann, 15, 25, "[1]")
+    paths = write_plan(lab.ann, between(15, 25))
     lab.pass_review(lab.ann, paths)
     wait(1m - lead)
     replies = simulate(only: [], () => tasks.map_index(2, i => {
@@ -1579,7 +1547,7 @@ test "of an objection and an approval that race the close, at most one succeeds"
 test "whatever fails, counts are never given out without the record, and a retry gets them" {
   with_quick_server(() => {
     lab = open_lab()
-    paths = write_plan(lab.ann, 15, 25, "[1,2]")
+    paths = write_plan(lab.ann, between(15, 25), [1, 2])
     lab.approve(lab.ann, paths)
     ann = lab.ann.with_header("idempotency-key", "once")
     reply = simulate(() => ann.post("{paths.version}/unblind", ""))
@@ -1590,14 +1558,14 @@ test "whatever fails, counts are never given out without the record, and a retry
     if reply.end is :status(201) { expect is_opened }
     expect lab.rae.get("/people/ann/looks").int_at("items.size") == if is_opened { 1 } else { 0 }
     expect ann.post("{paths.version}/unblind", "").int_at("total") == 2
-    expect is_labeled(lab.rae.get(revise(lab.ann, paths, 0, 99, "[2]").version))
+    expect is_labeled(lab.rae.get(revise(lab.ann, paths, between(0, 99), [2]).version))
   })
 }
 
 test "whatever fails, a later step opens along with its record, and a retry opens no other" {
   with_quick_server(() => {
     lab = scenes.open_lab_with([run_of(["50", "150", "250"])])
-    paths = write_version(lab.ann, divided("", bins(3)), "[1]")
+    paths = write_plan(lab.ann, "", [1], bins(3))
     _ = lab.unblind(lab.ann, paths)
     clear(lab, paths, 2)
     ann = lab.ann.with_header("idempotency-key", "step-2")
@@ -1617,7 +1585,7 @@ test "whatever fails, a later step opens along with its record, and a retry open
 test "whatever fails, a look that's answered is on record" {
   with_quick_server(() => {
     lab = open_lab()
-    paths = write_plan(lab.ann, 15, 25, "[1,2]")
+    paths = write_plan(lab.ann, between(15, 25), [1, 2])
     _ = lab.unblind(lab.ann, paths)
     reply = simulate(() => lab.bo.post("{paths.version}/look", ""))
 
@@ -1626,7 +1594,7 @@ test "whatever fails, a look that's answered is on record" {
     is_on_record = lab.rae.get("/people/bo/looks").int_at("items.size") == 1
     if reply.body.contains("total") { expect is_on_record }
     expect lab.bo.get("{paths.version}/result").status() == if is_on_record { 200 } else { 403 }
-    expect lab.shows_label(write_plan(lab.bo, 0, 99, "[2]")) == is_on_record
+    expect lab.shows_label(write_plan(lab.bo, between(0, 99), [2])) == is_on_record
   })
 }
 
@@ -1652,15 +1620,15 @@ test "no answer depends on hidden events, apart from an approved version's count
         () => lab.admin.put("/runs/4", upload("detector", [20])),
         () => lab.admin.put("/runs/4", other_events),
       )
-      by_zoe = write_plan(zoe, 0, 99, "[4]")
+      by_zoe = write_plan(zoe, between(0, 99), [4])
       _ = lab.unblind(zoe, by_zoe)
 
-      first = write_plan(lab.ann, 15, 25, "[4]")
+      first = write_plan(lab.ann, between(15, 25), [4])
       _ = lab.unblind(lab.ann, first)
-      second = revise(lab.ann, first, 25, 35, "[4]")
+      second = revise(lab.ann, first, between(25, 35), [4])
       lab.pass_review(lab.ann, second)
       expect lab.rae.post("{second.version}/comments", objection).status() == 201
-      add_author(lab.ann, lab.rae, write_plan(lab.ann, 0, 15, "[4]"))
+      add_author(lab.ann, lab.rae, write_plan(lab.ann, between(0, 15), [4]))
 
       // A first look, a repeated one, and two that are refused.
       for _ in 0..2 {
@@ -1677,7 +1645,7 @@ test "no answer depends on hidden events, apart from an approved version's count
         at_least("10", of: "charge_pe"),
         at_least("0.5", of: "track_score"),
       ] {
-        _ = write_plan_with(lab.ann, cut, "[4]")
+        _ = write_plan(lab.ann, cut, [4])
       }
     },
     // A made-up look could get Zoe's result, so the scene has its own. No plan here has steps to
@@ -1703,7 +1671,7 @@ test "no route tells a step's counts to a reviewer who has seen only the steps b
         () => lab.admin.put("/runs/1", run_of(["50"])),
         () => lab.admin.put("/runs/1", run_of(["50", "150"])),
       )
-      paths = write_version(lab.ann, divided("", bins(3)), "[1]")
+      paths = write_plan(lab.ann, "", [1], bins(3))
       _ = lab.unblind(lab.ann, paths)
       clear(lab, paths, 2)
       _ = unblind(lab.ann, paths)
@@ -1723,7 +1691,7 @@ test "a look gets the same status, headers and body, whatever else the run holds
   run = each(run_of(["50", "900", "2537.1234"]), run_of(["1500"]))
   with_quick_server(() => {
     lab = scenes.open_lab_with([run, run_of(["50", "900", "2537.1234"])])
-    paths = write_plan_with(lab.ann, at_least("1000"))
+    paths = write_plan(lab.ann, at_least("1000"))
     id = lab.unblind(lab.ann, paths).text_at("plan")
     for _ in 0..2 {
       looked = lab.bo.post("{paths.version}/look", "")
@@ -1766,7 +1734,7 @@ fn set_up_team(name: Str) -> Customer {
 
   run = 1 + admin.get("/runs").int_at("items.size")
   expect admin.put("/runs/{run}", upload("detector", [20])).status() == 201
-  first = write_plan(lab.ann, 15, 25, "[1,{run}]")
+  first = write_plan(lab.ann, between(15, 25), [1, run])
   add_author(lab.ann, lab.bo, first)
   lab.pass_review(lab.ann, first)
   expect lab.sam.post("{first.version}/comments", objection).status() == 201
@@ -1775,12 +1743,11 @@ fn set_up_team(name: Str) -> Customer {
   expect lab.rae.post("{first.version}/approve", "").status() == 200
   expect lab.ann.post("{first.version}/unblind", "").status() == 201
   expect lab.sam.post("{first.version}/look", "").status() == 200
-  _ = revise(lab.ann, first, 15, 35, "[1,{run}]")
+  _ = revise(lab.ann, first, between(15, 35), [1, run])
   expect lab.ann.put("{first.plan}/invitations/{name}sam", "").status() == 200
 
-  members = divided("", bins(2))
-  expect lab.ann.post("/practice/trials", "\{{members}}").status() == 200
-  stepped = write_version(lab.ann, members, "[{run}]", write_version(lab.ann, members, "[1]"))
+  expect lab.ann.post("/practice/trials", trial("", bins(2))).status() == 200
+  stepped = revise(lab.ann, write_plan(lab.ann, "", [1], bins(2)), "", [run], bins(2))
   _ = lab.unblind(lab.ann, stepped)
   clear(lab, stepped, 2)
 
@@ -1839,11 +1806,11 @@ test "counts and labels agree with a plain model" (hidden: model.Runs, rounds: R
       Round { by, window, .. } = round
       other = by.other()
       (author, colleague) = (clients[Int(by)], clients[Int(other)])
-      (low, high, on) = (window.low(), window.high(), "{window.runs()}")
+      (cuts, runs) = (between(window.low(), window.high()), window.runs())
       earlier = if round.revises { current.get(by) } else { none }
       paths = match earlier {
-        some((old_paths, _)) => revise(author, old_paths, low, high, on)
-        none => write_plan(author, low, high, on)
+        some((old_paths, _)) => revise(author, old_paths, cuts, runs)
+        none => write_plan(author, cuts, runs)
       }
 
       var expected = earlier.map(((_, was)) => model.Plan { ..was, window })
@@ -1911,7 +1878,7 @@ test "the labels of plans that were frozen together agree with a plain model" (v
     approved = variants.map(variant => {
       Variant { by, window, .. } = variant
       author = clients[Int(by)]
-      paths = write_plan(author, window.low(), window.high(), "{window.runs()}")
+      paths = write_plan(author, between(window.low(), window.high()), window.runs())
       if variant.adds_other { add_author(author, clients[Int(by.other())], paths) }
       lab.approve(author, paths)
       paths
@@ -1967,7 +1934,7 @@ fn play(lab: Lab, paths: Paths, edit expected: model.Progress, all: [model.Progr
       expect status_or_refusal(act(clients[Int(person)], paths, "look")) == expected.look(person)
     }
     :revise => {
-      _ = revise_with(author, paths, "")
+      _ = revise(author, paths, "")
       expected.is_replaced = true
     }
   }
@@ -2013,8 +1980,7 @@ test "steps, counts and labels agree with a plain model" (
       (author, window) = ([lab.ann, lab.bo][Int(design.by)], design.window)
       regions = design.regions()
         .map(((bin, step)) => named("{bin}", step, between(20 * bin, 20 * bin + 20)))
-      members = divided(between(window.low(), window.high()), regions)
-      paths = write_version(author, members, "{window.runs()}")
+      paths = write_plan(author, between(window.low(), window.high()), window.runs(), regions)
       lab.approve(author, paths)
       paths
     })
@@ -2071,14 +2037,15 @@ test "both lists of permits have each approval once, and nothing else" (attempts
     lab = open_lab()
     var latest = Map<Analyst, Paths>(), approved = List<(Paths, Attempt)>()
     for attempt in attempts {
-      (author, on) = ([lab.ann, lab.bo][Int(attempt.by)], "{attempt.window.runs()}")
-      members = if attempt.reaches is :partly_unblinded {
-        divided("", bins(2))
-      } else {
-        energies(15, 35)
+      (author, runs) = ([lab.ann, lab.bo][Int(attempt.by)], attempt.window.runs())
+      has_steps = attempt.reaches is :partly_unblinded
+      cuts: Text = if has_steps { "" } else { between(15, 35) }
+      regions: List<Text>? = if has_steps { bins(2) } else { none }
+      paths = match latest.get(attempt.by) {
+        some(earlier) => revise(author, earlier, cuts, runs, regions)
+        none => write_plan(author, cuts, runs, regions)
       }
 
-      paths = write_version(author, members, on, latest.get(attempt.by))
       latest[attempt.by] = paths
       take_to(lab, author, paths, attempt.reaches)
       if attempt.reaches is :approved | :partly_unblinded | :unblinded {

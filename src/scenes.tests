@@ -40,11 +40,6 @@ pub fn upload(source: Str, in_gev: [Int]) -> Text {
   "\{\"source\":\"{source}\",\"events\":[{events.join(",")}]}"
 }
 
-// The JSON member for a selection of the energies from `low` up to, but not including, `high`.
-pub fn energies(low: Int, high: Int) -> Text {
-  "\"selection\":\{\"energy_gev\":\{\"at_least\":{low},\"below\":{high}}}"
-}
-
 // Ann and Bo are analysts, Rae reviews for the group "diffuse", and Sam for "sources".
 pub data Lab {
   admin: TestClient,
@@ -74,44 +69,55 @@ pub fn open_lab_with(uploads: [Text]) -> Lab {
   }
 }
 
-// The body of a revision. `runs` is a JSON list.
-pub fn revision(low: Int, high: Int, runs: Str) -> Text {
-  "\{\"description\":\"An energy window\",{energies(low, high)},\"runs\":{runs}}"
+// These three give one cut, as a JSON member. Join several with commas.
+pub fn at_least(value: Str, of: Str = "energy_gev") -> Text { "\"{of}\":\{\"at_least\":{value}}" }
+
+pub fn below(value: Str, of: Str = "energy_gev") -> Text { "\"{of}\":\{\"below\":{value}}" }
+
+pub fn between(low: Int, high: Int) -> Text {
+  "\"energy_gev\":\{\"at_least\":{low},\"below\":{high}}"
 }
 
-pub fn new_plan(low: Int, high: Int, runs: Str) -> Text {
-  `{"title":"Flux","group":"diffuse",` + revision(low, high, runs)[1..]
+// These three give a request's body, and each adds members to the one before it.
+pub fn trial(cuts: Str, regions: List<Text>? = none) -> Text {
+  listed: Text = if regions is some(all) { ",\"regions\":[{all.join(",")}]" } else { "" }
+  "\{\"selection\":\{{cuts}}{listed}}"
+}
+
+pub fn revision(cuts: Str, runs: [Int] = [1], regions: List<Text>? = none) -> Text {
+  "\{\"description\":\"Some cuts\",\"runs\":{runs}," + trial(cuts, regions)[1..]
+}
+
+pub fn new_plan(cuts: Str, runs: [Int] = [1], regions: List<Text>? = none) -> Text {
+  `{"title":"Flux","group":"diffuse",` + revision(cuts, runs, regions)[1..]
 }
 
 // The paths of a plan, and of one of its versions.
 pub data Paths { plan: Text, version: Text }
 
-pub fn paths_in(created: Reply) -> Paths {
+fn paths_in(created: Reply) -> Paths {
   expect created.status() == 201
   plan = "/plans/{created.text_at("plan")}"
   Paths { plan, version: "{plan}/versions/{created.int_at("version")}" }
 }
 
-pub fn write_plan(author: TestClient, low: Int, high: Int, runs: Str) -> Paths {
-  paths_in(author.post("/plans", new_plan(low, high, runs)))
+pub fn write_plan(
+  author: TestClient,
+  cuts: Str,
+  runs: [Int] = [1],
+  regions: List<Text>? = none,
+) -> Paths {
+  paths_in(author.post("/plans", new_plan(cuts, runs, regions)))
 }
 
-pub fn revise(author: TestClient, paths: Paths, low: Int, high: Int, runs: Str) -> Paths {
-  paths_in(author.post("{paths.plan}/versions", revision(low, high, runs)))
-}
-
-// `cuts` has the members of a selection, in JSON.
-fn proposal_with(cuts: Str, runs: Str) -> Text {
-  "\"description\":\"Some cuts\",\"selection\":\{{cuts}},\"runs\":{runs}"
-}
-
-pub fn write_plan_with(author: TestClient, cuts: Str, runs: Str = "[1]") -> Paths {
-  body = "\{\"title\":\"Flux\",\"group\":\"diffuse\",{proposal_with(cuts, runs)}}"
-  paths_in(author.post("/plans", body))
-}
-
-pub fn revise_with(author: TestClient, paths: Paths, cuts: Str, runs: Str = "[1]") -> Paths {
-  paths_in(author.post("{paths.plan}/versions", "\{{proposal_with(cuts, runs)}}"))
+pub fn revise(
+  author: TestClient,
+  earlier: Paths,
+  cuts: Str,
+  runs: [Int] = [1],
+  regions: List<Text>? = none,
+) -> Paths {
+  paths_in(author.post("{earlier.plan}/versions", revision(cuts, runs, regions)))
 }
 
 pub const passes = `{"verdict":"pass","remarks":"Sound"}`
