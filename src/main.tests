@@ -10,10 +10,11 @@ import ./paging { Listing }
 import ./plan { Stage }
 import ./region { Region }
 import ./result_view { ResultView }
+import ./selection { Value }
 import ./scenes {
-  Lab, Paths, add_author, admitted, at_least, below, between, is_labeled, log_in, new_plan,
-  objection, open_lab, passes, refusal, remark, revise, revision, sign_up, trial, upload,
-  write_plan,
+  Lab, Paths, act, add_author, admitted, total_and_label, unblind, at_least, below, between,
+  is_labeled, log_in, new_plan, objection, open_lab, passes, outcome, remark, revise, revision,
+  sign_up, trial, upload, write_plan,
 }
 
 with scenarios
@@ -26,7 +27,7 @@ test "an account is of use only while its owner is admitted" {
   with_server(() => {
     (admin, ann) = (log_in("keeper"), sign_up("ann"))
     expect anonymous().get("/people").status() == 401
-    expect refusal(ann.get("/people")) == "403 not_admitted"
+    expect outcome(ann.get("/people")) == "403 not_admitted"
     expect ann.put("/people/ann", `{"reviews":[]}`).status() == 403
 
     expect admin.put("/people/ann", `{"reviews":["sources","diffuse"]}`).status() == 200
@@ -36,7 +37,7 @@ test "an account is of use only while its owner is admitted" {
       == `[{"name":"ann","reviews":["diffuse","sources"],"is_active":true}]`
 
     expect admin.delete("/people/ann").status() == 204
-    expect refusal(ann.get("/people")) == "403 not_admitted"
+    expect outcome(ann.get("/people")) == "403 not_admitted"
     expect admin.get("/people").json_at("items")
       == `[{"name":"ann","reviews":[],"is_active":false}]`
   })
@@ -56,7 +57,7 @@ test "a new password ends the old sessions, and keeps the account" {
 test "neither the admin nor a name with no account can be admitted" {
   with_server(() => {
     admin = log_in("keeper")
-    expect refusal(admin.put("/people/keeper", `{"reviews":[]}`)) == "409 is_admin"
+    expect outcome(admin.put("/people/keeper", `{"reviews":[]}`)) == "409 is_admin"
     expect admin.put("/people/nobody", `{"reviews":[]}`).status() == 404
   })
 }
@@ -64,7 +65,7 @@ test "neither the admin nor a name with no account can be admitted" {
 test "an e-mail address is refused as a name, since nobody could admit its owner" {
   with_server(() => {
     login = `{"name":"ann@pole.example","password":"ann password"}`
-    expect refusal(anonymous().post("/join", login)) == "400 bad_name"
+    expect outcome(anonymous().post("/join", login)) == "400 bad_name"
     expect anonymous().post("/login", login).status() == 401
   })
 }
@@ -79,7 +80,7 @@ test "whoever can sign up can be admitted, looked up and dismissed" (parts: Name
     login = json.object().put("name", name).put("password", "a long secret").finish()
     joined = anonymous().post("/join", login)
     if joined.status() != 200 {
-      expect refusal(joined) == "400 bad_name"
+      expect outcome(joined) == "400 bad_name"
       expect name.contains("@") or name.contains("/") or name.contains(" ")
       return
     }
@@ -107,12 +108,12 @@ test "a selection is tuned on the practice sample" {
     admin = log_in("keeper")
     ann = admitted(admin, "ann")
     body = trial(between(100, 1000))
-    expect refusal(ann.post("/practice/trials", body)) == "409 no_practice_sample"
+    expect outcome(ann.post("/practice/trials", body)) == "409 no_practice_sample"
     expect ann.put("/practice", upload("simulation", [1])).status() == 403
     expect admin.put("/practice", upload("simulation", [99, 100, 999, 1000])).status() == 204
     expect ann.post("/practice/trials", body).body == `{"selected":2,"out_of":4}`
     expect ann.get("/practice").int_at("events.size") == 4
-    expect refusal(sign_up("eve").post("/practice/trials", body)) == "403 not_admitted"
+    expect outcome(sign_up("eve").post("/practice/trials", body)) == "403 not_admitted"
   })
 }
 
@@ -137,8 +138,9 @@ test "a run is loaded once, and is listed with nothing about its events" {
     expect ann.put("/runs/7", upload("detector", [1])).status() == 403
     loaded = admin.put("/runs/7", upload("detector", [1]))
     expect loaded.status() == 201
-    for events in [[1], [2]] {
-      expect refusal(admin.put("/runs/7", upload("detector", events))) == "409 already_loaded"
+    for energy in 1..=2 {
+      expect outcome(admin.put("/runs/7", upload("detector", [Value(energy)])))
+        == "409 already_loaded"
     }
 
     expect ann.get("/runs").json_at("items")
@@ -147,11 +149,11 @@ test "a run is loaded once, and is listed with nothing about its events" {
 }
 
 test "repeating an upload's idempotency key doesn't confirm a guess at its events" {
-  guess = each(2537, 2538)
+  guess: Value = each(2537, 2538)
   with_server(() => {
     admin = log_in("keeper").with_header("idempotency-key", "run-7")
     expect admin.put("/runs/7", upload("detector", [2537])).status() == 201
-    expect refusal(admin.put("/runs/7", upload("detector", [guess]))) == "409 already_loaded"
+    expect outcome(admin.put("/runs/7", upload("detector", [guess]))) == "409 already_loaded"
   })
 }
 
@@ -160,7 +162,7 @@ test "made-up or impossible events can't be loaded as a run" {
     admin = log_in("keeper")
     expect admin.put("/runs/7", upload("simulation", [1])).status() == 400
     expect admin.put("/runs/7", upload("detector", [-1])).status() == 400
-    expect admin.put("/runs/7", upload("detector", [1]).replace("120", "181")).status() == 400
+    expect admin.put("/runs/7", upload("detector", [1]).replace("100", "181")).status() == 400
     expect admin.get("/runs").int_at("items.size") == 0
   })
 }
@@ -185,10 +187,10 @@ test "only collaborators write plans, and only authors revise them" {
   with_server(() => {
     Lab { admin, ann, bo, .. } = open_lab()
     revisions = "{write_plan(ann, between(15, 35)).plan}/versions"
-    expect refusal(admin.post("/plans", new_plan(between(1, 2)))) == "403 not_admitted"
-    expect refusal(bo.post(revisions, revision(between(1, 2)))) == "403 not_an_author"
+    expect outcome(admin.post("/plans", new_plan(between(1, 2)))) == "403 not_admitted"
+    expect outcome(bo.post(revisions, revision(between(1, 2)))) == "403 not_an_author"
     expect admin.delete("/people/ann").status() == 204
-    expect refusal(ann.post(revisions, revision(between(1, 2)))) == "403 not_admitted"
+    expect outcome(ann.post(revisions, revision(between(1, 2)))) == "403 not_admitted"
   })
 }
 
@@ -196,12 +198,12 @@ test "a plan names a working group, and runs that are loaded" {
   with_server(() => {
     ann = open_lab().ann
     in_unknown_group = new_plan(between(1, 2)).replace("diffuse", "other")
-    expect refusal(ann.post("/plans", in_unknown_group)) == "409 no_such_group"
-    expect refusal(ann.post("/plans", new_plan(between(1, 2), [1, 4]))) == "409 no_such_run"
+    expect outcome(ann.post("/plans", in_unknown_group)) == "409 no_such_group"
+    expect outcome(ann.post("/plans", new_plan(between(1, 2), [1, 4]))) == "409 no_such_run"
     expect ann.post("/plans", new_plan(between(1, 2), [])).status() == 400
     expect ann.post("/plans", new_plan(between(1, 2), [1, 1])).status() == 400
     revisions = "{write_plan(ann, between(1, 2)).plan}/versions"
-    expect refusal(ann.post(revisions, revision(between(1, 2), [4]))) == "409 no_such_run"
+    expect outcome(ann.post(revisions, revision(between(1, 2), [4]))) == "409 no_such_run"
   })
 }
 
@@ -222,17 +224,17 @@ test "a text is accepted up to its limit, and refused past it" {
 test "a submitted version is reviewed by its own working group" {
   with_server(() => {
     Lab { admin, ann, bo, rae, sam } = open_lab()
-    version = write_plan(ann, between(15, 35)).version
-    expect refusal(rae.post("{version}/review", passes)) == "409 wrong_stage"
-    expect refusal(bo.post("{version}/submit", "")) == "403 not_an_author"
-    expect ann.post("{version}/submit", "").text_at("stage") == "in_review"
+    paths = write_plan(ann, between(15, 35))
+    expect outcome(act(rae, paths, "review", passes)) == "409 wrong_stage"
+    expect outcome(act(bo, paths, "submit")) == "403 not_an_author"
+    expect act(ann, paths, "submit").text_at("stage") == "in_review"
 
     expect admin.put("/people/ann", `{"reviews":["diffuse"]}`).status() == 200
-    expect refusal(ann.post("{version}/review", passes)) == "403 own_plan"
-    expect refusal(sam.post("{version}/review", passes)) == "403 not_a_reviewer"
-    expect refusal(admin.post("{version}/review", passes)) == "403 not_admitted"
+    expect outcome(act(ann, paths, "review", passes)) == "403 own_plan"
+    expect outcome(act(sam, paths, "review", passes)) == "403 not_a_reviewer"
+    expect outcome(act(admin, paths, "review", passes)) == "403 not_admitted"
 
-    reviewed = rae.post("{version}/review", passes)
+    reviewed = act(rae, paths, "review", passes)
     expect reviewed.text_at("stage") == "in_comment" and reviewed.text_at("history.2.by") == "rae"
     expect reviewed.is_time_near("comments_close", 14 * day)
   })
@@ -242,12 +244,12 @@ test "a rejected version is finished, and its revision starts again" {
   with_server(() => {
     lab = open_lab()
     first = write_plan(lab.ann, between(15, 35))
-    expect lab.ann.post("{first.version}/submit", "").status() == 200
-    rejected = lab.rae.post("{first.version}/review", `{"verdict":"reject","remarks":"Too wide"}`)
+    expect act(lab.ann, first, "submit").status() == 200
+    rejected = act(lab.rae, first, "review", `{"verdict":"reject","remarks":"Too wide"}`)
     expect rejected.text_at("stage") == "rejected"
       and rejected.text_at("review_remarks") == "Too wide"
-    expect refusal(lab.rae.post("{first.version}/review", passes)) == "409 wrong_stage"
-    expect refusal(lab.ann.post("{first.version}/submit", "")) == "409 wrong_stage"
+    expect outcome(act(lab.rae, first, "review", passes)) == "409 wrong_stage"
+    expect outcome(act(lab.ann, first, "submit")) == "409 wrong_stage"
     lab.pass_review(lab.ann, revise(lab.ann, first, between(15, 25)))
   })
 }
@@ -256,10 +258,10 @@ test "a review of one version can't pass the revision that replaced it" {
   with_server(() => {
     Lab { ann, rae, .. } = open_lab()
     first = write_plan(ann, between(15, 35))
-    expect ann.post("{first.version}/submit", "").status() == 200
+    expect act(ann, first, "submit").status() == 200
     second = revise(ann, first, between(15, 45))
-    expect refusal(rae.post("{first.version}/review", passes)) == "409 superseded"
-    expect refusal(rae.post("{second.version}/review", passes)) == "409 wrong_stage"
+    expect outcome(act(rae, first, "review", passes)) == "409 superseded"
+    expect outcome(act(rae, second, "review", passes)) == "409 wrong_stage"
   })
 }
 
@@ -267,16 +269,16 @@ test "a co-author is invited, and has to accept" {
   with_server(() => {
     Lab { ann, bo, .. } = open_lab()
     paths = write_plan(ann, between(15, 35))
-    expect refusal(bo.post("{paths.plan}/authors", "")) == "403 not_invited"
-    expect refusal(bo.put("{paths.plan}/invitations/bo", "")) == "403 not_an_author"
+    expect outcome(bo.post("{paths.plan}/authors", "")) == "403 not_invited"
+    expect outcome(bo.put("{paths.plan}/invitations/bo", "")) == "403 not_an_author"
     expect ann.put("{paths.plan}/invitations/keeper", "").status() == 404
     expect ann.put("{paths.plan}/invitations/bo", "").json_at("invited") == `["bo"]`
-    expect refusal(bo.post("{paths.version}/submit", "")) == "403 not_an_author"
+    expect outcome(act(bo, paths, "submit")) == "403 not_an_author"
 
     joined = bo.post("{paths.plan}/authors", "")
     expect joined.json_at("authors") == `["ann","bo"]` and joined.json_at("invited") == "[]"
-    expect refusal(ann.put("{paths.plan}/invitations/bo", "")) == "409 already_an_author"
-    expect bo.post("{paths.version}/submit", "").status() == 200
+    expect outcome(ann.put("{paths.plan}/invitations/bo", "")) == "409 already_an_author"
+    expect act(bo, paths, "submit").status() == 200
   })
 }
 
@@ -289,9 +291,9 @@ test "an invitation ends if it's withdrawn, or its sender is dismissed" {
     }
 
     expect ann.delete("{plan_path}/invitations/bo").status() == 204
-    expect refusal(bo.post("{plan_path}/authors", "")) == "403 not_invited"
+    expect outcome(bo.post("{plan_path}/authors", "")) == "403 not_invited"
     expect admin.delete("/people/ann").status() == 204
-    expect refusal(sam.post("{plan_path}/authors", "")) == "403 not_invited"
+    expect outcome(sam.post("{plan_path}/authors", "")) == "403 not_invited"
   })
 }
 
@@ -301,12 +303,12 @@ test "nobody is both an author and a reviewer of a version" {
     first = write_plan(lab.ann, between(15, 35))
     lab.pass_review(lab.ann, first)
     expect lab.ann.put("{first.plan}/invitations/rae", "").status() == 200
-    expect refusal(lab.rae.post("{first.plan}/authors", "")) == "409 wrong_stage"
+    expect outcome(lab.rae.post("{first.plan}/authors", "")) == "409 wrong_stage"
 
     second = revise(lab.ann, first, between(15, 45))
     add_author(lab.ann, lab.rae, second)
-    expect lab.ann.post("{second.version}/submit", "").status() == 200
-    expect refusal(lab.rae.post("{second.version}/review", passes)) == "403 own_plan"
+    expect act(lab.ann, second, "submit").status() == 200
+    expect outcome(act(lab.rae, second, "review", passes)) == "403 own_plan"
   })
 }
 
@@ -315,14 +317,14 @@ test "anyone in the collaboration may object, but only during the comment period
     lab = open_lab()
     paths = write_plan(lab.ann, between(15, 35))
     path = "{paths.version}/comments"
-    expect refusal(lab.bo.post(path, objection)) == "409 wrong_stage"
+    expect outcome(lab.bo.post(path, objection)) == "409 wrong_stage"
     lab.pass_review(lab.ann, paths)
-    expect refusal(sign_up("eve").post(path, objection)) == "403 not_admitted"
+    expect outcome(sign_up("eve").post(path, objection)) == "403 not_admitted"
 
     wait(14 * day - 1m)
     expect lab.bo.post(path, objection).int_at("comment") == 1
     wait(1m)
-    expect refusal(lab.sam.post(path, objection)) == "409 comment_period_over"
+    expect outcome(lab.sam.post(path, objection)) == "409 comment_period_over"
     expect lab.ann.post(path, remark).int_at("comment") == 2
     expect lab.sam.get(paths.version).json_at("standing_objections") == "[1]"
     listed = lab.sam.get(path)
@@ -339,7 +341,7 @@ test "a comment period runs on while the service is down, and remarks can still 
     kill()
     wait(14 * day)
     start([])
-    expect refusal(lab.bo.post(path, objection)) == "409 comment_period_over"
+    expect outcome(lab.bo.post(path, objection)) == "409 comment_period_over"
     expect lab.bo.post(path, remark).status() == 201
     expect lab.bo.get(paths.version).text_at("stage") == "in_comment"
   })
@@ -352,10 +354,10 @@ test "an objection is withdrawn by its writer or overruled by a reviewer, and no
     path = "{paths.version}/comments"
     lab.pass_review(lab.ann, paths)
     for _ in 0..2 { expect lab.bo.post(path, objection).status() == 201 }
-    expect refusal(lab.ann.post("{path}/1/settle", remark)) == "403 own_plan"
-    expect refusal(lab.sam.post("{path}/1/settle", remark)) == "403 not_a_reviewer"
+    expect outcome(lab.ann.post("{path}/1/settle", remark)) == "403 own_plan"
+    expect outcome(lab.sam.post("{path}/1/settle", remark)) == "403 not_a_reviewer"
     expect lab.bo.post("{path}/1/settle", remark).int_at("settles") == 1
-    expect refusal(lab.bo.post("{path}/1/settle", remark)) == "409 not_standing"
+    expect outcome(lab.bo.post("{path}/1/settle", remark)) == "409 not_standing"
     expect lab.ann.get(paths.version).json_at("standing_objections") == "[2]"
     expect lab.rae.post("{path}/2/settle", remark).int_at("settles") == 2
     expect lab.ann.get(paths.version).json_at("standing_objections") == "[]"
@@ -369,7 +371,7 @@ test "someone who has used up their comments can still settle, and silences nobo
     path = "{paths.version}/comments"
     lab.pass_review(lab.ann, paths)
     for _ in 0..100 { expect lab.rae.post(path, remark).status() == 201 }
-    expect refusal(lab.rae.post(path, remark)) == "409 too_many_comments"
+    expect outcome(lab.rae.post(path, remark)) == "409 too_many_comments"
     expect lab.bo.post(path, objection).int_at("comment") == 101
     expect lab.rae.post("{path}/101/settle", remark).status() == 201
   })
@@ -380,19 +382,19 @@ test "approval waits for the whole comment period, and for every objection" {
     lab = open_lab()
     paths = write_plan(lab.ann, between(15, 35))
     path = "{paths.version}/approve"
-    expect refusal(lab.rae.post(path, "")) == "409 wrong_stage"
+    expect outcome(lab.rae.post(path, "")) == "409 wrong_stage"
     lab.pass_review(lab.ann, paths)
-    expect lab.bo.post("{paths.version}/comments", objection).status() == 201
+    expect act(lab.bo, paths, "comments", objection).status() == 201
 
     wait(14 * day - 1m)
-    expect refusal(lab.rae.post(path, "")) == "409 comment_period_open"
+    expect outcome(lab.rae.post(path, "")) == "409 comment_period_open"
     start(["COMMENT_PERIOD=1s"])  // A period that has begun keeps its length.
-    expect refusal(lab.rae.post(path, "")) == "409 comment_period_open"
+    expect outcome(lab.rae.post(path, "")) == "409 comment_period_open"
     wait(1m)
-    expect refusal(lab.rae.post(path, "")) == "409 objection_stands"
-    expect lab.bo.post("{paths.version}/comments/1/settle", remark).status() == 201
-    expect refusal(lab.ann.post(path, "")) == "403 own_plan"
-    expect refusal(lab.sam.post(path, "")) == "403 not_a_reviewer"
+    expect outcome(lab.rae.post(path, "")) == "409 objection_stands"
+    expect act(lab.bo, paths, "comments/1/settle", remark).status() == 201
+    expect outcome(lab.ann.post(path, "")) == "403 own_plan"
+    expect outcome(lab.sam.post(path, "")) == "403 not_a_reviewer"
     expect lab.rae.post(path, "").text_at("stage") == "approved"
   })
 }
@@ -423,11 +425,11 @@ test "unblinding counts the selected events of the approved runs, and no practic
   with_quick_server(() => {
     lab = open_lab()
     paths = write_plan(lab.ann, between(20, 40), [2, 1])
-    released = lab.unblind(lab.ann, paths)
+    released = lab.approve_and_unblind(lab.ann, paths)
     expect released.int_at("total") == 3
     expect released.json_at("runs") == `[{"run":1,"count":2},{"run":2,"count":1}]`
     expect lab.bo.get("/runs/1/permits").text_at("items.0.status") == "opened"
-    expect refusal(lab.ann.post("{paths.version}/unblind", "")) == "409 wrong_stage"
+    expect outcome(act(lab.ann, paths, "unblind")) == "409 wrong_stage"
 
     expect lab.admin.put("/practice", upload("simulation", [25, 25])).status() == 204
     _ = revise(lab.ann, paths, between(0, 100), [3])
@@ -441,18 +443,18 @@ test "only an author unblinds, and only the latest version, once it's approved" 
     lab = open_lab()
     first = write_plan(lab.ann, between(20, 40))
     path = "{first.version}/unblind"
-    expect refusal(lab.ann.post(path, "")) == "409 wrong_stage"
+    expect outcome(lab.ann.post(path, "")) == "409 wrong_stage"
     lab.pass_review(lab.ann, first)
     wait(1m)
-    expect refusal(lab.ann.post(path, "")) == "409 wrong_stage"
-    expect lab.rae.post("{first.version}/approve", "").status() == 200
-    expect refusal(lab.rae.post(path, "")) == "403 not_an_author"
-    expect refusal(lab.ann.get("{first.version}/result")) == "409 still_blind"
-    expect refusal(lab.ann.post("{first.version}/look", "")) == "409 still_blind"
+    expect outcome(lab.ann.post(path, "")) == "409 wrong_stage"
+    expect act(lab.rae, first, "approve").status() == 200
+    expect outcome(lab.rae.post(path, "")) == "403 not_an_author"
+    expect outcome(lab.ann.get("{first.version}/result")) == "409 still_blind"
+    expect outcome(act(lab.ann, first, "look")) == "409 still_blind"
 
     second = revise(lab.ann, first, between(0, 100), [1, 2, 3])
-    expect refusal(lab.ann.post(path, "")) == "409 superseded"
-    expect refusal(lab.ann.post("{second.version}/unblind", "")) == "409 wrong_stage"
+    expect outcome(lab.ann.post(path, "")) == "409 superseded"
+    expect outcome(act(lab.ann, second, "unblind")) == "409 wrong_stage"
   })
 }
 
@@ -461,16 +463,14 @@ test "whoever is given a result goes on record, and so does every author" {
     lab = open_lab()
     paths = write_plan(lab.ann, between(20, 40))
     add_author(lab.ann, lab.bo, paths)
-    released = lab.unblind(lab.ann, paths)
+    released = lab.approve_and_unblind(lab.ann, paths)
     expect lab.rae.get("/people/bo/looks").int_at("items.0.version") == 1
     expect lab.bo.get("{paths.version}/result").body == released.body
 
-    expect refusal(lab.sam.get("{paths.version}/result")) == "403 not_looked"
-    expect refusal(lab.admin.post("{paths.version}/look", "")) == "403 not_admitted"
+    expect outcome(lab.sam.get("{paths.version}/result")) == "403 not_looked"
+    expect outcome(act(lab.admin, paths, "look")) == "403 not_admitted"
     expect lab.rae.get("/people/sam/looks").json_at("items") == "[]"
-    for _ in 0..2 {
-      expect lab.sam.post("{paths.version}/look", "").body == released.body
-    }
+    for _ in 0..2 { expect act(lab.sam, paths, "look").body == released.body }
 
     expect lab.rae.get("/people/sam/looks").int_at("items.size") == 1
     expect lab.sam.get("{paths.version}/result").body == released.body
@@ -485,11 +485,11 @@ test "repeating someone else's idempotency key doesn't fetch their result" {
     ann = lab.ann.with_header("idempotency-key", "once")
     bo = lab.bo.with_header("idempotency-key", "once")
     sam = lab.sam.with_header("idempotency-key", "once")
-    expect ann.post("{paths.version}/unblind", "").int_at("total") == 2
-    expect refusal(bo.post("{paths.version}/unblind", "")) == "403 not_an_author"
+    expect act(ann, paths, "unblind").int_at("total") == 2
+    expect outcome(act(bo, paths, "unblind")) == "403 not_an_author"
 
     for client in [bo, sam] {
-      expect client.post("{paths.version}/look", "").int_at("total") == 2
+      expect act(client, paths, "look").int_at("total") == 2
       expect lab.rae.get("/people/{client.name}/looks").int_at("items.size") == 1
     }
   })
@@ -502,7 +502,7 @@ test "looking or inviting again stores nothing more, even under a new idempotenc
   with_quick_server(() => {
     lab = open_lab()
     paths = write_plan(lab.ann, between(20, 40))
-    _ = lab.unblind(lab.ann, paths)
+    _ = lab.approve_and_unblind(lab.ann, paths)
     (method, path) = if is_look {
       ("POST", "{paths.version}/look")
     } else {
@@ -523,12 +523,12 @@ test "a revision that selects a seen event is labeled for good, and the blind re
   with_quick_server(() => {
     lab = open_lab()
     first = write_plan(lab.ann, between(20, 21))
-    expect not is_labeled(lab.unblind(lab.ann, first))
+    expect not is_labeled(lab.approve_and_unblind(lab.ann, first))
     second = revise(lab.ann, first, between(20, 50), [1, 2])
     expect is_labeled(lab.bo.get(second.version)) and is_labeled(lab.bo.get(first.plan))
 
     third = revise(lab.ann, first, between(40, 50), [2])  // This one selects nothing that was seen.
-    expect is_labeled(lab.unblind(lab.ann, third))
+    expect is_labeled(lab.approve_and_unblind(lab.ann, third))
     expect not is_labeled(lab.ann.get("{first.version}/result"))
     expect not is_labeled(lab.bo.get(first.version))
   })
@@ -538,13 +538,13 @@ test "a revision that couldn't select a seen event isn't labeled" {
   with_quick_server(() => {
     lab = open_lab()
     first = write_plan(lab.ann, between(15, 25))
-    expect lab.unblind(lab.ann, first).int_at("total") == 1  // It's the one at 20 GeV.
+    expect lab.approve_and_unblind(lab.ann, first).int_at("total") == 1  // It's the one at 20 GeV.
 
     // These runs have events that look just like it.
     _ = revise(lab.ann, first, between(15, 25), [2, 3])
     _ = revise(lab.ann, first, between(0, 15))
     last = revise(lab.ann, first, between(25, 50), [1, 2])
-    expect not is_labeled(lab.unblind(lab.ann, last))
+    expect not is_labeled(lab.approve_and_unblind(lab.ann, last))
 
     // These cuts overlap the first version's, though not on its event.
     expect is_labeled(lab.bo.get(revise(lab.ann, first, between(0, 20)).version))
@@ -554,7 +554,7 @@ test "a revision that couldn't select a seen event isn't labeled" {
 test "a new plan or a new team doesn't escape the label" {
   with_quick_server(() => {
     lab = open_lab()
-    _ = lab.unblind(lab.ann, write_plan(lab.ann, between(15, 25)))
+    _ = lab.approve_and_unblind(lab.ann, write_plan(lab.ann, between(15, 25)))
     expect is_labeled(lab.bo.get(write_plan(lab.ann, between(15, 35)).plan))
 
     by_bo = write_plan(lab.bo, between(15, 35))
@@ -573,34 +573,27 @@ test "looking at another team's result counts against a draft, a revision and a 
     for paths in [frozen, revised] { lab.approve(lab.bo, paths) }
 
     by_ann = write_plan(lab.ann, between(15, 25))
-    _ = lab.unblind(lab.ann, by_ann)
-    expect lab.bo.post("{by_ann.version}/look", "").status() == 200
+    _ = lab.approve_and_unblind(lab.ann, by_ann)
+    expect act(lab.bo, by_ann, "look").status() == 200
 
-    expect is_labeled(lab.bo.post("{draft.version}/submit", ""))
-    expect is_labeled(lab.bo.post("{revised.version}/unblind", ""))
-    expect is_labeled(lab.bo.post("{frozen.version}/unblind", ""))
+    expect is_labeled(act(lab.bo, draft, "submit"))
+    expect is_labeled(act(lab.bo, revised, "unblind"))
+    expect is_labeled(act(lab.bo, frozen, "unblind"))
   })
 }
 
-// An upload of events that differ only in these energies.
-fn run_of(in_gev: [Str]) -> Text {
-  rest = `"zenith_deg":100,"charge_pe":1,"track_score":0.5`
-  events = in_gev.map(energy => "\{\"energy_gev\":{energy},{rest}}")
-  "\{\"source\":\"detector\",\"events\":[{events.join(",")}]}"
-}
-
 // Runs 1 and 2 each have events of 50, 900 and `highest` GeV.
-fn open_twin_runs(highest: Str = "2537.1234") -> Lab {
-  body = run_of(["50", "900", highest])
+fn open_twin_runs(highest: Value = 2537.1234) -> Lab {
+  body = upload("detector", [50, 900, highest])
   scenes.open_lab_with([body, body])
 }
 
 test "a draft's label says nothing about the energy of an event that was counted" {
-  highest = each("2537.1234", "1500")
+  highest: Value = each(2537.1234, 1500)
   with_quick_server(() => {
     lab = open_twin_runs(highest)
     first = write_plan(lab.ann, at_least("1000"))
-    released = lab.unblind(lab.ann, first)
+    released = lab.approve_and_unblind(lab.ann, first)
     expect released.int_at("total") == 1 and not is_labeled(released)
 
     second = revise(lab.ann, first, at_least("2000"))
@@ -617,10 +610,10 @@ test "a count of zero is a look at the whole selection" {
   with_quick_server(() => {
     lab = open_twin_runs()
     first = write_plan(lab.ann, at_least("5000"))
-    expect lab.unblind(lab.ann, first).int_at("total") == 0
+    expect lab.approve_and_unblind(lab.ann, first).int_at("total") == 0
     second = revise(lab.ann, first, at_least("2000"))
     expect lab.shows_label(second)
-    released = lab.unblind(lab.ann, second)
+    released = lab.approve_and_unblind(lab.ann, second)
     expect released.int_at("total") == 1 and is_labeled(released)
   })
 }
@@ -629,7 +622,7 @@ test "cuts that only touch share no event, but the least overlap earns the label
   with_quick_server(() => {
     lab = open_twin_runs()
     first = write_plan(lab.ann, at_least("1000"))
-    _ = lab.unblind(lab.ann, first)
+    _ = lab.approve_and_unblind(lab.ann, first)
     expect not lab.shows_label(revise(lab.ann, first, below("1000")))
     expect lab.shows_label(revise(lab.ann, first, below("1000.0001")))
     expect lab.shows_label(revise(lab.ann, first, below("1000")))
@@ -640,7 +633,7 @@ test "the label takes a shared run, even for a brand-new plan" {
   with_quick_server(() => {
     lab = open_twin_runs()
     first = write_plan(lab.ann, at_least("1000"))
-    _ = lab.unblind(lab.ann, first)
+    _ = lab.approve_and_unblind(lab.ann, first)
     expect not lab.shows_label(revise(lab.ann, first, at_least("1000"), [2]))
     expect lab.shows_label(write_plan(lab.ann, at_least("9000"), [1, 2]))
   })
@@ -651,7 +644,7 @@ test "selections that are apart on one value share no event" {
   with_quick_server(() => {
     lab = open_twin_runs()
     first = write_plan(lab.ann, "{at_least("1000")},{at_least("90", of: value)}")
-    _ = lab.unblind(lab.ann, first)
+    _ = lab.approve_and_unblind(lab.ann, first)
     second = revise(lab.ann, first, "{at_least("1000")},{below("90", of: value)}")
     expect not lab.shows_label(second)
   })
@@ -660,7 +653,7 @@ test "selections that are apart on one value share no event" {
 test "only an event that an upload would accept can be shared" {
   with_quick_server(() => {
     lab = open_twin_runs()
-    expect lab.unblind(lab.ann, write_plan(lab.ann, "")).int_at("total") == 3
+    expect lab.approve_and_unblind(lab.ann, write_plan(lab.ann, "")).int_at("total") == 3
     for (possible, impossible) in [
       (at_least("180", of: "zenith_deg"), at_least("180.0001", of: "zenith_deg")),
       (at_least("1", of: "track_score"), at_least("1.0001", of: "track_score")),
@@ -671,17 +664,17 @@ test "only an event that an upload would accept can be shared" {
       expect not lab.shows_label(write_plan(lab.ann, impossible))
     }
 
-    largest = "922337203685477.5807"
-    expect lab.admin.put("/runs/3", upload("detector", [7]).replace("7", largest)).status() == 201
-    expect lab.shows_label(write_plan(lab.ann, at_least(largest)))
+    largest: Value = 922337203685477.5807
+    expect lab.admin.put("/runs/3", upload("detector", [largest])).status() == 201
+    expect lab.shows_label(write_plan(lab.ann, at_least("{largest}")))
   })
 }
 
 test "one result has to share both the run and the event" {
   with_quick_server(() => {
     lab = open_twin_runs()
-    _ = lab.unblind(lab.ann, write_plan(lab.ann, at_least("1000")))
-    _ = lab.unblind(lab.ann, write_plan(lab.ann, below("100"), [2]))
+    _ = lab.approve_and_unblind(lab.ann, write_plan(lab.ann, at_least("1000")))
+    _ = lab.approve_and_unblind(lab.ann, write_plan(lab.ann, below("100"), [2]))
     expect not lab.shows_label(write_plan(lab.ann, below("100")))
   })
 }
@@ -690,12 +683,12 @@ test "a draft that selects no real event is labeled as it's submitted, if its au
   with_quick_server(() => {
     lab = open_twin_runs()
     by_ann = write_plan(lab.ann, at_least("1000"))
-    _ = lab.unblind(lab.ann, by_ann)
+    _ = lab.approve_and_unblind(lab.ann, by_ann)
     draft = write_plan(lab.bo, at_least("9000"))
     expect not lab.shows_label(draft)
-    expect lab.bo.post("{by_ann.version}/look", "").status() == 200
+    expect act(lab.bo, by_ann, "look").status() == 200
     expect not lab.shows_label(draft)
-    expect is_labeled(lab.bo.post("{draft.version}/submit", ""))
+    expect is_labeled(act(lab.bo, draft, "submit"))
   })
 }
 
@@ -706,21 +699,14 @@ fn approved_plans(lab: Lab, author: TestClient, cuts: [Text]) -> List<Paths> {
   written
 }
 
-// Returns the total, and whether it's labeled.
-fn unblind(author: TestClient, paths: Paths) -> (Int, Bool) {
-  released = author.post("{paths.version}/unblind", "")
-  expect released.status() == 201
-  (released.int_at("total"), is_labeled(released))
-}
-
 test "of two frozen variants, the one that's unblinded second is labeled" {
   (first, second) = each((0, 1), (1, 0))
   totals = [1, 2]
   with_quick_server(() => {
     lab = open_twin_runs()
     variants = approved_plans(lab, lab.ann, [at_least("1000"), at_least("500")])
-    expect unblind(lab.ann, variants[first]) == (totals[first], false)
-    expect unblind(lab.ann, variants[second]) == (totals[second], true)
+    expect total_and_label(unblind(lab.ann, variants[first])) == (totals[first], false)
+    expect total_and_label(unblind(lab.ann, variants[second])) == (totals[second], true)
     for i, paths in variants {
       for path in [paths.plan, paths.version, "{paths.version}/result"] {
         expect is_labeled(lab.ann.get(path)) == (i == second)
@@ -735,9 +721,9 @@ test "frozen plans that could share no event are all unblinded without the label
     on_run_1 = approved_plans(lab, lab.ann, [at_least("1000"), below("1000")])
     on_run_2 = write_plan(lab.ann, at_least("1000"), [2])
     lab.approve(lab.ann, on_run_2)
-    expect unblind(lab.ann, on_run_1[0]) == (1, false)
-    expect unblind(lab.ann, on_run_1[1]) == (2, false)
-    expect unblind(lab.ann, on_run_2) == (1, false)
+    expect total_and_label(unblind(lab.ann, on_run_1[0])) == (1, false)
+    expect total_and_label(unblind(lab.ann, on_run_1[1])) == (2, false)
+    expect total_and_label(unblind(lab.ann, on_run_2)) == (1, false)
   })
 }
 
@@ -748,20 +734,18 @@ test "another team's result labels a frozen plan just if its author looked befor
     by_ann = write_plan(lab.ann, at_least("1000"))
     by_bo = write_plan(lab.bo, at_least("500"))
     lab.approve(lab.bo, by_bo)
-    _ = lab.unblind(lab.ann, by_ann)
-    if looks_first {
-      expect lab.bo.post("{by_ann.version}/look", "").status() == 200
-    }
+    _ = lab.approve_and_unblind(lab.ann, by_ann)
+    if looks_first { expect act(lab.bo, by_ann, "look").status() == 200 }
 
-    expect unblind(lab.bo, by_bo) == (2, looks_first)
+    expect total_and_label(unblind(lab.bo, by_bo)) == (2, looks_first)
 
-    expect lab.bo.post("{by_ann.version}/look", "").status() == 200
+    expect act(lab.bo, by_ann, "look").status() == 200
     expect is_labeled(lab.bo.get("{by_bo.version}/result")) == looks_first
   })
 }
 
 const upgoing = `"zenith_deg":{"at_least":90}`
-const run_2: List<Str> = ["100", "200", "499.9999", "500", "3000"]
+const run_2: List<Value> = [100, 200, 499.9999, 500, 3000]
 
 fn named(name: Str, step: Int, cuts: Str) -> Text {
   "\{\"name\":\"{name}\",\"step\":{step},\"selection\":\{{cuts}}}"
@@ -781,7 +765,7 @@ fn bins(count: Size) -> List<Text> {
 test "a trial counts each region, and no event that's in none" {
   with_server(() => {
     Lab { admin, ann, .. } = open_lab()
-    expect admin.put("/practice", run_of(run_2).replace("detector", "simulation")).status() == 204
+    expect admin.put("/practice", upload("simulation", run_2)).status() == 204
     expect ann.post("/practice/trials", trial(upgoing, three_regions)).body
       == `{"selected":5,"out_of":5,"regions":[{"name":"low","step":1,"count":3},`
         + `{"name":"mid","step":1,"count":1},{"name":"signal","step":2,"count":1}]}`
@@ -830,20 +814,16 @@ test "regions need distinct names, steps with none skipped, and no event in comm
 }
 
 fn run_1() -> Text {
-  run_of(["50", "900", "1000", "2537.1234", "20000", "5000"])
+  upload("detector", [50, 900, 1000, 2537.1234, 20000, 5000])
     .replace(`:5000,"zenith_deg":100`, `:5000,"zenith_deg":30`)
 }
 
 // Ann's plan on runs 1 and 2 has `three_regions`, and is approved.
 fn open_stepped_lab(first_run: Str = run_1()) -> (Lab, Paths) {
-  lab = scenes.open_lab_with([first_run, run_of(run_2)])
+  lab = scenes.open_lab_with([first_run, upload("detector", run_2)])
   paths = write_plan(lab.ann, upgoing, [1, 2], three_regions)
   lab.approve(lab.ann, paths)
   (lab, paths)
-}
-
-fn act(client: TestClient, paths: Paths, action: Str) -> Reply {
-  client.post("{paths.version}/{action}", "")
 }
 
 // Returns a result's regions and their counts, as in "low 3, signal 4 labeled".
@@ -879,9 +859,9 @@ test "approval lets just step 1 be opened" {
         + `{"name":"mid","step":1,"count":2,"changed_after_looking":false}]`
     expect lab.bo.get(paths.version).text_at("stage") == "partly_unblinded"
     expect lab.bo.get("/runs/2/permits").text_at("items.0.status") == "opened"
-    expect refusal(act(lab.ann, paths, "unblind")) == "409 not_cleared"
+    expect outcome(act(lab.ann, paths, "unblind")) == "409 not_cleared"
 
-    expect refusal(lab.bo.get("{paths.version}/result")) == "403 not_looked"
+    expect outcome(lab.bo.get("{paths.version}/result")) == "403 not_looked"
     expect act(lab.bo, paths, "look").body == released.body
     expect lab.bo.get("/people/bo/looks").int_at("items.0.step") == 1
   })
@@ -892,7 +872,7 @@ test "regions are kept apart by their version's cuts too, and one that can hold 
     (lab, _) = open_stepped_lab()
     regions = [named("some", 1, below("2000")), named("none", 1, below("500"))]
     paths = write_plan(lab.ann, at_least("1000"), [1, 2], regions)
-    expect region_counts(lab.unblind(lab.ann, paths)) == "some 1, none 0"
+    expect region_counts(lab.approve_and_unblind(lab.ann, paths)) == "some 1, none 0"
     expect lab.bo.get(paths.version).text_at("stage") == "unblinded"
   })
 }
@@ -923,7 +903,7 @@ fn clear(lab: Lab, paths: Paths, step: Int) {
 test "a step that's cleared can be opened, and is added to the result" {
   with_quick_server(() => {
     (lab, paths) = open_stepped_lab()
-    expect unblind(lab.ann, paths) == (5, false)
+    expect total_and_label(unblind(lab.ann, paths)) == (5, false)
     clear(lab, paths, 2)
     kill()
     start([])
@@ -935,30 +915,30 @@ test "a step that's cleared can be opened, and is added to the result" {
       or lab.shows_label(paths)
       or is_labeled(lab.bo.get(paths.plan)))
     expect lab.bo.get(paths.version).text_at("stage") == "unblinded"
-    expect refusal(act(lab.ann, paths, "unblind")) == "409 wrong_stage"
-    expect refusal(act(lab.rae, paths, "steps/3/clear")) == "409 wrong_stage"
+    expect outcome(act(lab.ann, paths, "unblind")) == "409 wrong_stage"
+    expect outcome(act(lab.rae, paths, "steps/3/clear")) == "409 wrong_stage"
   })
 }
 
 test "only the next step is cleared, once, by a reviewer who has looked" {
   with_quick_server(() => {
     (lab, paths) = open_stepped_lab()
-    expect refusal(act(lab.rae, paths, "steps/2/clear")) == "409 wrong_stage"
+    expect outcome(act(lab.rae, paths, "steps/2/clear")) == "409 wrong_stage"
     _ = unblind(lab.ann, paths)
-    expect refusal(act(lab.ann, paths, "unblind")) == "409 not_cleared"
-    expect refusal(act(lab.ann, paths, "steps/2/clear")) == "403 own_plan"
-    expect refusal(act(lab.bo, paths, "steps/2/clear")) == "403 not_a_reviewer"
-    expect refusal(act(lab.rae, paths, "steps/3/clear")) == "409 wrong_stage"
-    expect refusal(act(lab.rae, paths, "steps/2/clear")) == "403 not_looked"
+    expect outcome(act(lab.ann, paths, "unblind")) == "409 not_cleared"
+    expect outcome(act(lab.ann, paths, "steps/2/clear")) == "403 own_plan"
+    expect outcome(act(lab.bo, paths, "steps/2/clear")) == "403 not_a_reviewer"
+    expect outcome(act(lab.rae, paths, "steps/3/clear")) == "409 wrong_stage"
+    expect outcome(act(lab.rae, paths, "steps/2/clear")) == "403 not_looked"
 
     expect act(lab.rae, paths, "look").status() == 200
     for step in [0, 1, 3, 21] {
-      expect refusal(act(lab.rae, paths, "steps/{step}/clear")) == "409 wrong_stage"
+      expect outcome(act(lab.rae, paths, "steps/{step}/clear")) == "409 wrong_stage"
     }
 
     cleared = act(lab.rae, paths, "steps/2/clear")
     expect cleared.status() == 200 and cleared.body == lab.rae.get(paths.version).body
-    expect refusal(act(lab.rae, paths, "steps/2/clear")) == "409 wrong_stage"
+    expect outcome(act(lab.rae, paths, "steps/2/clear")) == "409 wrong_stage"
   })
 }
 
@@ -992,12 +972,12 @@ test "a revision ends the unopened steps, and is compared with just the open one
     _ = unblind(lab.ann, first)
     clear(lab, first, 2)
     second = revise(lab.ann, first, "{upgoing},{cut}", [1, 2])
-    expect refusal(act(lab.ann, first, "unblind")) == "409 superseded"
-    expect refusal(act(lab.rae, first, "steps/2/clear")) == "409 superseded"
+    expect outcome(act(lab.ann, first, "unblind")) == "409 superseded"
+    expect outcome(act(lab.rae, first, "steps/2/clear")) == "409 superseded"
     expect act(lab.bo, first, "look").int_at("total") == 5
     expect lab.shows_label(second) == label
     lab.approve(lab.ann, second)
-    expect unblind(lab.ann, second) == (total, label)
+    expect total_and_label(unblind(lab.ann, second)) == (total, label)
   })
 }
 
@@ -1012,7 +992,7 @@ test "a region is labeled just if its version is when it opens" {
     by_bo = approved_plans(lab, lab.bo, [at_least("10000"), below("500")])
     for each_plan in by_bo { _ = unblind(lab.bo, each_plan) }
     if looks_first { expect act(lab.ann, by_bo[seen], "look").status() == 200 }
-    expect unblind(lab.ann, paths) == (5, looks_first)
+    expect total_and_label(unblind(lab.ann, paths)) == (5, looks_first)
     clear(lab, paths, 2)
     expect act(lab.ann, by_bo[seen], "look").status() == 200
 
@@ -1094,7 +1074,7 @@ fn three_lists(reader: TestClient, paths: Paths) -> Text {
 
 // Ann's plan on runs 1 and 2 has this cut and no regions, and is approved.
 fn open_plain_lab(cut: Str) -> (Lab, Paths) {
-  lab = scenes.open_lab_with([run_1(), run_of(run_2)])
+  lab = scenes.open_lab_with([run_1(), upload("detector", run_2)])
   paths = write_plan(lab.ann, cut, [1, 2])
   lab.approve(lab.ann, paths)
   (lab, paths)
@@ -1120,7 +1100,7 @@ test "each permit has its own result's count and label, and a lapsed one has nei
     (lab, first) = open_plain_lab(at_least("1000"))
     _ = unblind(lab.ann, first)
     lab.approve(lab.ann, revise(lab.ann, first, at_least("2000"), [1, 2]))
-    _ = lab.unblind(lab.ann, revise(lab.ann, first, at_least("3000"), [1, 2]))
+    _ = lab.approve_and_unblind(lab.ann, revise(lab.ann, first, at_least("3000"), [1, 2]))
     expect lab.ann.get("{first.plan}/permits").text_at("items.1.status") == "lapsed"
     expect three_lists(lab.ann, first)
       == "5 false, -, 3 true | 4 false, -, 2 true | 1 false, -, 1 true"
@@ -1131,7 +1111,7 @@ test "a run's list has counts on each of its pages" {
   with_quick_server(() => {
     (lab, paths) = open_plain_lab(at_least("1000"))
     _ = unblind(lab.ann, paths)
-    _ = lab.unblind(lab.ann, write_plan(lab.ann, below("500"), [2]))
+    _ = lab.approve_and_unblind(lab.ann, write_plan(lab.ann, below("500"), [2]))
     first = lab.ann.get("/runs/2/permits?limit=1")
     last = lab.ann.get("/runs/2/permits?limit=1&from={first.text_at("next")}")
     expect listed_counts(first) == ["1 false"] and listed_counts(last) == ["3 false"]
@@ -1169,7 +1149,7 @@ test "a permit's count and label cover just the steps that its reader is on reco
     (lab, paths) = open_stepped_lab()
     _ = unblind(lab.ann, paths)
     clear(lab, paths, 2)
-    _ = lab.unblind(lab.ann, write_plan(lab.ann, at_least("10000")))
+    _ = lab.approve_and_unblind(lab.ann, write_plan(lab.ann, at_least("10000")))
     _ = unblind(lab.ann, paths)
     expect three_lists(lab.ann, paths) == "9 true | 4 true, 1 false | 5 true"
     expect three_lists(lab.rae, paths) == "5 false | 1 false, - | 4 false"
@@ -1221,7 +1201,7 @@ fn readmit(lab: Lab, name: Str) {
 test "an author goes on record for an opening only if they're a member as it opens" {
   is_dismissed_first = each(true, false)
   with_quick_server(() => {
-    lab = scenes.open_lab_with([run_1(), run_of(run_2)])
+    lab = scenes.open_lab_with([run_1(), upload("detector", run_2)])
     cy = admitted(lab.admin, "cy")
     by_ann = write_plan(lab.ann, at_least("1000"))
     by_cy = write_plan(cy, at_least("2000"))
@@ -1229,17 +1209,17 @@ test "an author goes on record for an opening only if they're a member as it ope
     add_author(cy, lab.bo, by_cy)
     if is_dismissed_first { dismiss(lab, "bo") }
     lab.approve(lab.ann, by_ann)
-    expect unblind(lab.ann, by_ann) == (4, false)
+    expect total_and_label(unblind(lab.ann, by_ann)) == (4, false)
     if not is_dismissed_first { dismiss(lab, "bo") }
     lab.approve(cy, by_cy)
-    expect unblind(cy, by_cy) == (3, not is_dismissed_first)
+    expect total_and_label(unblind(cy, by_cy)) == (3, not is_dismissed_first)
 
     on_record: List<Text> = if is_dismissed_first { [] } else { [by_ann.version] }
     expect looks_of(lab, "bo") == on_record
     readmit(lab, "bo")
     expect looks_of(lab, "bo") == on_record
     if is_dismissed_first {
-      expect refusal(lab.bo.get("{by_ann.version}/result")) == "403 not_looked"
+      expect outcome(lab.bo.get("{by_ann.version}/result")) == "403 not_looked"
       expect listed_counts(lab.bo.get("{by_ann.plan}/permits")) == ["-"]
     }
 
@@ -1249,11 +1229,11 @@ test "an author goes on record for an opening only if they're a member as it ope
 
 test "a returning author has to look, to get the steps that they missed" {
   with_quick_server(() => {
-    lab = scenes.open_lab_with([run_1(), run_of(run_2)])
+    lab = scenes.open_lab_with([run_1(), upload("detector", run_2)])
     paths = write_plan(lab.ann, upgoing, [1, 2], three_regions)
     add_author(lab.ann, lab.bo, paths)
     dismiss(lab, "bo")
-    expect lab.unblind(lab.ann, paths).int_at("total") == 5
+    expect lab.approve_and_unblind(lab.ann, paths).int_at("total") == 5
     clear(lab, paths, 2)
     readmit(lab, "bo")
 
@@ -1269,14 +1249,14 @@ test "a returning author has to look, to get the steps that they missed" {
 
 test "a look at one version is no look at the plan's others" {
   with_quick_server(() => {
-    lab = scenes.open_lab_with([run_1(), run_of(run_2)])
+    lab = scenes.open_lab_with([run_1(), upload("detector", run_2)])
     first = write_plan(lab.ann, at_least("1000"))
-    _ = lab.unblind(lab.ann, first)
+    _ = lab.approve_and_unblind(lab.ann, first)
     second = revise(lab.ann, first, below("500"), [2])
-    _ = lab.unblind(lab.ann, second)
+    _ = lab.approve_and_unblind(lab.ann, second)
     expect act(lab.bo, second, "look").int_at("total") == 3
     expect looks_of(lab, "bo") == [second.version]
-    expect refusal(lab.bo.get("{first.version}/result")) == "403 not_looked"
+    expect outcome(lab.bo.get("{first.version}/result")) == "403 not_looked"
     expect not lab.shows_label(write_plan(lab.bo, at_least("1000")))
   })
 }
@@ -1295,7 +1275,7 @@ test "an unblinding or a look that's sent a body or a query is refused, and reco
     released = lab.ann.post(path, `{}`)
     expect released.status() == 201 and released.int_at("total") == 5
 
-    expect lab.rae.post("{paths.version}/look", `{"step":1}`).status() == 400
+    expect act(lab.rae, paths, "look", `{"step":1}`).status() == 400
     expect looks_of(lab, "rae").is_empty()
     expect act(lab.rae, paths, "look").status() == 200
   })
@@ -1308,7 +1288,7 @@ fn take_bare_steps(send: fn(TestClient, Str) -> Reply) {
   expect lab.ann.put("{paths.plan}/invitations/bo", "").status() == 200
   expect send(lab.bo, "{paths.plan}/authors").status() == 200
   expect send(lab.ann, "{paths.version}/submit").status() == 200
-  expect lab.rae.post("{paths.version}/review", passes).status() == 200
+  expect act(lab.rae, paths, "review", passes).status() == 200
   wait(1m)
   expect send(lab.rae, "{paths.version}/approve").status() == 200
   expect send(lab.ann, "{paths.version}/unblind").status() == 201
@@ -1399,7 +1379,7 @@ fn without_ids_and_times(reply: Reply) -> Text {
 test "a step's events make no difference to anyone who isn't on record for it" {
   var worlds = List<List<Text>>()
   scenarios.run(main, autostart: false, () => {
-    for i, first_run in [run_1(), run_of(["900"])] {
+    for i, first_run in [run_1(), upload("detector", [900])] {
       start(scenes.quick_settings.map(setting => copy setting) + ["DATA=world-{i}"])
       (lab, paths) = open_stepped_lab(first_run)
       worlds.push(replies_before_the_signal(lab, paths).map(without_ids_and_times))
@@ -1419,8 +1399,8 @@ test "of two unblindings and a revision at the same time, at most one opens the 
     add_author(lab.ann, lab.bo, paths)
     lab.approve(lab.ann, paths)
     replies = simulate(only: [], () => tasks.map_index(3, i => match i {
-      0 => lab.ann.post("{paths.version}/unblind", "")
-      1 => lab.bo.post("{paths.version}/unblind", "")
+      0 => act(lab.ann, paths, "unblind")
+      1 => act(lab.bo, paths, "unblind")
       else => lab.bo.post("{paths.plan}/versions", revision(between(15, 35)))
     }))
 
@@ -1443,8 +1423,8 @@ test "an opening that races its caller's dismissal gives a count only with the r
       () => tasks.all(() => act(lab.bo, paths, "unblind"), () => dismiss(lab, "bo")),
     )
     status = lab.rae.get("/runs/1/permits").text_at("items.0.status")
-    outcome = "{status_or_refusal(reply)}, {status}, {looks_of(lab, "bo").size}"
-    expect outcome == "201, opened, 1" or outcome == "403 not_admitted, unused, 0"
+    ending = "{outcome(reply)}, {status}, {looks_of(lab, "bo").size}"
+    expect ending == "201, opened, 1" or ending == "403 not_admitted, unused, 0"
   })
 }
 
@@ -1452,17 +1432,20 @@ test "of two variants that are unblinded at the same time, just one is unlabeled
   with_quick_server(() => {
     lab = open_twin_runs()
     variants = approved_plans(lab, lab.ann, [at_least("1000"), at_least("500")])
-    released = simulate(only: [], () => tasks.map_index(2, i => unblind(lab.ann, variants[i])))
+    released = simulate(
+      only: [],
+      () => tasks.map_index(2, i => total_and_label(unblind(lab.ann, variants[i]))),
+    )
     expect released == [(1, false), (2, true)] or released == [(1, true), (2, false)]
   })
 }
 
 test "a look that races two openings gets just the steps that it's on record for" {
   with_quick_server(() => {
-    lab = scenes.open_lab_with([run_of(["50", "150", "250"])])
+    lab = scenes.open_lab_with([upload("detector", [50, 150, 250])])
     paths = write_plan(lab.ann, "", [1], bins(3))
     add_author(lab.ann, lab.bo, paths)
-    _ = lab.unblind(lab.ann, paths)
+    _ = lab.approve_and_unblind(lab.ann, paths)
     clear(lab, paths, 2)
     replies = simulate(only: [], () => tasks.map_index(3, i => match i {
       0 => act(lab.ann, paths, "unblind")
@@ -1470,7 +1453,7 @@ test "a look that races two openings gets just the steps that it's on record for
       else => act(lab.sam, paths, "look")
     }))
 
-    expect replies[..2].map(status_or_refusal).sorted() == ["201", "409 not_cleared"]
+    expect replies[..2].map(outcome).sorted() == ["201", "409 not_cleared"]
     expect replies[2].int_at("total") == lab.rae.get("/people/sam/looks").int_at("items.size")
     expect lab.sam.get("{paths.version}/result").body == replies[2].body
   })
@@ -1512,11 +1495,11 @@ test "objections that are raised and settled at the same time are each kept trac
     expect standing == json.encode(numbers[..2].sorted())
     wait(1m)
     for number in numbers[..2] {
-      expect refusal(lab.rae.post("{paths.version}/approve", "")) == "409 objection_stands"
+      expect outcome(act(lab.rae, paths, "approve")) == "409 objection_stands"
       expect lab.rae.post("{path}/{number}/settle", remark).status() == 201
     }
 
-    expect lab.rae.post("{paths.version}/approve", "").status() == 200
+    expect act(lab.rae, paths, "approve").status() == 200
   })
 }
 
@@ -1528,12 +1511,12 @@ test "of an objection and an approval that race the close, at most one succeeds"
     lab.pass_review(lab.ann, paths)
     wait(1m - lead)
     replies = simulate(only: [], () => tasks.map_index(2, i => {
-      if i == 0 { return lab.bo.post("{paths.version}/comments", objection) }
+      if i == 0 { return act(lab.bo, paths, "comments", objection) }
       _ = tasks.sleep(lead)
       act(lab.rae, paths, "approve")
     }))
 
-    outcomes = replies.map(status_or_refusal)
+    outcomes = replies.map(outcome)
     if lead > 1s or outcomes[0] == "201" {
       expect outcomes == ["201", "409 objection_stands"]
     } else {
@@ -1550,23 +1533,23 @@ test "whatever fails, counts are never given out without the record, and a retry
     paths = write_plan(lab.ann, between(15, 25), [1, 2])
     lab.approve(lab.ann, paths)
     ann = lab.ann.with_header("idempotency-key", "once")
-    reply = simulate(() => ann.post("{paths.version}/unblind", ""))
+    reply = simulate(() => act(ann, paths, "unblind"))
 
     // A write that was cut off, or whose reply was unsure, may still be saving.
     if reply.end is not :status(201) { wait(30s) }
     is_opened = lab.rae.get("/runs/1/permits").text_at("items.0.status") == "opened"
     if reply.end is :status(201) { expect is_opened }
     expect lab.rae.get("/people/ann/looks").int_at("items.size") == if is_opened { 1 } else { 0 }
-    expect ann.post("{paths.version}/unblind", "").int_at("total") == 2
+    expect act(ann, paths, "unblind").int_at("total") == 2
     expect is_labeled(lab.rae.get(revise(lab.ann, paths, between(0, 99), [2]).version))
   })
 }
 
 test "whatever fails, a later step opens along with its record, and a retry opens no other" {
   with_quick_server(() => {
-    lab = scenes.open_lab_with([run_of(["50", "150", "250"])])
+    lab = scenes.open_lab_with([upload("detector", [50, 150, 250])])
     paths = write_plan(lab.ann, "", [1], bins(3))
-    _ = lab.unblind(lab.ann, paths)
+    _ = lab.approve_and_unblind(lab.ann, paths)
     clear(lab, paths, 2)
     ann = lab.ann.with_header("idempotency-key", "step-2")
     reply = simulate(() => act(ann, paths, "unblind"))
@@ -1576,9 +1559,9 @@ test "whatever fails, a later step opens along with its record, and a retry open
     is_opened = lab.rae.get("/runs/1/permits").text_at("items.0.steps.1.status") == "opened"
     if reply.end is :status(201) { expect is_opened }
     expect lab.rae.get("/people/ann/looks").int_at("items.size") == if is_opened { 2 } else { 1 }
-    expect unblind(ann, paths) == (2, false)
+    expect total_and_label(unblind(ann, paths)) == (2, false)
     clear(lab, paths, 3)
-    expect unblind(ann, paths) == (2, false)
+    expect total_and_label(unblind(ann, paths)) == (2, false)
   })
 }
 
@@ -1586,8 +1569,8 @@ test "whatever fails, a look that's answered is on record" {
   with_quick_server(() => {
     lab = open_lab()
     paths = write_plan(lab.ann, between(15, 25), [1, 2])
-    _ = lab.unblind(lab.ann, paths)
-    reply = simulate(() => lab.bo.post("{paths.version}/look", ""))
+    _ = lab.approve_and_unblind(lab.ann, paths)
+    reply = simulate(() => act(lab.bo, paths, "look"))
 
     // A write that was cut off, or whose reply was unsure, may still be saving.
     if reply.end is not :status(200) { wait(30s) }
@@ -1610,10 +1593,8 @@ test "no answer depends on hidden events, apart from an approved version's count
 
       // The test needs someone who can tell the worlds apart, so Zoe's plan counts the whole run.
       zoe = admitted(lab.admin, "zoe")
-      other_events = upload("detector", [10, 24, 30, 30])
-        .replace("120", "60")
-        .replace("50", "5")
-        .replace("0.9", "0.1")
+      other_events =
+        upload("detector", [10, 24, 30, 30], `"zenith_deg":60,"charge_pe":0.5,"track_score":0.1`)
       _ = worlds.secretly_either(
         owner: zoe,
         outsiders: [lab.ann, lab.rae, lab.admin, anonymous()],
@@ -1621,29 +1602,27 @@ test "no answer depends on hidden events, apart from an approved version's count
         () => lab.admin.put("/runs/4", other_events),
       )
       by_zoe = write_plan(zoe, between(0, 99), [4])
-      _ = lab.unblind(zoe, by_zoe)
+      _ = lab.approve_and_unblind(zoe, by_zoe)
 
       first = write_plan(lab.ann, between(15, 25), [4])
-      _ = lab.unblind(lab.ann, first)
+      _ = lab.approve_and_unblind(lab.ann, first)
       second = revise(lab.ann, first, between(25, 35), [4])
       lab.pass_review(lab.ann, second)
-      expect lab.rae.post("{second.version}/comments", objection).status() == 201
+      expect act(lab.rae, second, "comments", objection).status() == 201
       add_author(lab.ann, lab.rae, write_plan(lab.ann, between(0, 15), [4]))
 
       // A first look, a repeated one, and two that are refused.
-      for _ in 0..2 {
-        expect lab.rae.post("{first.version}/look", "").status() == 200
-      }
+      for _ in 0..2 { expect act(lab.rae, first, "look").status() == 200 }
 
-      expect refusal(lab.rae.post("{second.version}/look", "")) == "409 still_blind"
-      expect refusal(lab.admin.post("{by_zoe.version}/look", "")) == "403 not_admitted"
+      expect outcome(act(lab.rae, second, "look")) == "409 still_blind"
+      expect outcome(act(lab.admin, by_zoe, "look")) == "403 not_admitted"
 
       // Each of these drafts selects the counted event in just one of the worlds.
       for cut in [
         at_least("22"),
         at_least("90", of: "zenith_deg"),
-        at_least("10", of: "charge_pe"),
-        at_least("0.5", of: "track_score"),
+        at_least("0.8", of: "charge_pe"),
+        at_least("0.3", of: "track_score"),
       ] {
         _ = write_plan(lab.ann, cut, [4])
       }
@@ -1668,15 +1647,15 @@ test "no route tells a step's counts to a reviewer who has seen only the steps b
       _ = worlds.secretly_either(
         owner: lab.ann,
         outsiders: [lab.rae],
-        () => lab.admin.put("/runs/1", run_of(["50"])),
-        () => lab.admin.put("/runs/1", run_of(["50", "150"])),
+        () => lab.admin.put("/runs/1", upload("detector", [50])),
+        () => lab.admin.put("/runs/1", upload("detector", [50, 150])),
       )
       paths = write_plan(lab.ann, "", [1], bins(3))
-      _ = lab.unblind(lab.ann, paths)
+      _ = lab.approve_and_unblind(lab.ann, paths)
       clear(lab, paths, 2)
       _ = unblind(lab.ann, paths)
-      expect refusal(act(lab.rae, paths, "steps/3/clear")) == "403 not_looked"
-      expect refusal(lab.rae.post("{paths.version}/comments", remark)) == "409 wrong_stage"
+      expect outcome(act(lab.rae, paths, "steps/3/clear")) == "403 not_looked"
+      expect outcome(act(lab.rae, paths, "comments", remark)) == "409 wrong_stage"
     },
     // A look would put her on record. The scene has its own clearances, since making them up takes
     // more requests than the test runner allows.
@@ -1688,13 +1667,13 @@ test "no route tells a step's counts to a reviewer who has seen only the steps b
 }
 
 test "a look gets the same status, headers and body, whatever else the run holds" {
-  run = each(run_of(["50", "900", "2537.1234"]), run_of(["1500"]))
+  run = each(upload("detector", [50, 900, 2537.1234]), upload("detector", [1500]))
   with_quick_server(() => {
-    lab = scenes.open_lab_with([run, run_of(["50", "900", "2537.1234"])])
+    lab = scenes.open_lab_with([run, upload("detector", [50, 900, 2537.1234])])
     paths = write_plan(lab.ann, at_least("1000"))
-    id = lab.unblind(lab.ann, paths).text_at("plan")
+    id = lab.approve_and_unblind(lab.ann, paths).text_at("plan")
     for _ in 0..2 {
-      looked = lab.bo.post("{paths.version}/look", "")
+      looked = act(lab.bo, paths, "look")
       expect looked.header_text.lines().filter(line => not line.starts_with("date:")).sorted() == [
         "HTTP/1.1 200 OK",
         "cache-control: no-store",
@@ -1737,18 +1716,18 @@ fn set_up_team(name: Str) -> Customer {
   first = write_plan(lab.ann, between(15, 25), [1, run])
   add_author(lab.ann, lab.bo, first)
   lab.pass_review(lab.ann, first)
-  expect lab.sam.post("{first.version}/comments", objection).status() == 201
-  expect lab.rae.post("{first.version}/comments/1/settle", remark).status() == 201
+  expect act(lab.sam, first, "comments", objection).status() == 201
+  expect act(lab.rae, first, "comments/1/settle", remark).status() == 201
   wait(1m)
-  expect lab.rae.post("{first.version}/approve", "").status() == 200
-  expect lab.ann.post("{first.version}/unblind", "").status() == 201
-  expect lab.sam.post("{first.version}/look", "").status() == 200
+  expect act(lab.rae, first, "approve").status() == 200
+  expect act(lab.ann, first, "unblind").status() == 201
+  expect act(lab.sam, first, "look").status() == 200
   _ = revise(lab.ann, first, between(15, 35), [1, run])
   expect lab.ann.put("{first.plan}/invitations/{name}sam", "").status() == 200
 
   expect lab.ann.post("/practice/trials", trial("", bins(2))).status() == 200
   stepped = revise(lab.ann, write_plan(lab.ann, "", [1], bins(2)), "", [run], bins(2))
-  _ = lab.unblind(lab.ann, stepped)
+  _ = lab.approve_and_unblind(lab.ann, stepped)
   clear(lab, stepped, 2)
 
   expect admin.delete("/people/{admitted(admin, "{name}gone").name}").status() == 204
@@ -1798,7 +1777,7 @@ type Rounds = List<Round> where it.size <= 8
 // The hidden events are drawn too, so a label that depended on them would differ from the model's.
 test "counts and labels agree with a plain model" (hidden: model.Runs, rounds: Rounds) {
   with_quick_server(() => {
-    lab = scenes.open_lab_with(hidden.map(run => upload("detector", run.map(gev => Int(gev)))))
+    lab = scenes.open_lab_with(hidden.map(run => upload("detector", run.map(gev => Value(gev)))))
     clients = [lab.ann, lab.bo]
     var memory = Memory(), current = Map<Analyst, (Paths, model.Plan)>()
     var labels = List<(Analyst, Text, Bool)>()  // who can get each version or result, and its label
@@ -1823,13 +1802,13 @@ test "counts and labels agree with a plain model" (hidden: model.Runs, rounds: R
       memory.compare(edit expected)
       labels.push((other, paths.version, expected.is_labeled))
       if round.unblinds {
-        released = lab.unblind(author, paths)
+        released = lab.approve_and_unblind(author, paths)
         expect released.int_at("total") == window.count(hidden)
         expect is_labeled(released) == expected.is_labeled
         labels.push((by, "{paths.version}/result", expected.is_labeled))
         for each_author in expected.authors { memory.show(each_author, window) }
         if round.other_looks {
-          looked = colleague.post("{paths.version}/look", "")
+          looked = act(colleague, paths, "look")
           expect looked.status() == 200 and looked.body == released.body
           memory.show(other, window)
         }
@@ -1893,14 +1872,14 @@ test "the labels of plans that were frozen together agree with a plain model" (v
       labels.push(expected.is_labeled)
       away: List<Analyst> = if variant.other_is_away { [by.other()] } else { [] }
       for analyst in away { dismiss(lab, analyst.name) }
-      expect unblind(clients[Int(by)], approved[i]).1 == expected.is_labeled
+      expect is_labeled(unblind(clients[Int(by)], approved[i])) == expected.is_labeled
       for analyst in away { readmit(lab, analyst.name) }
       for author in expected.authors {
         if not away.has(author) { memory.show(author, window) }
       }
 
       if variant.other_looks {
-        expect clients[Int(by.other())].post("{approved[i].version}/look", "").status() == 200
+        expect act(clients[Int(by.other())], approved[i], "look").status() == 200
         memory.show(by.other(), window)
       }
     }
@@ -1914,10 +1893,6 @@ type Move = advance | unblind | clear | look(model.Person) | revise
 data Turn { plan: Int, move: Move } where 0 <= plan < 3
 type Turns = List<Turn> where it.size <= 20
 
-fn status_or_refusal(reply: Reply) -> Text {
-  if reply.status() < 400 { "{reply.status()}" } else { refusal(reply) }
-}
-
 fn play(lab: Lab, paths: Paths, edit expected: model.Progress, all: [model.Progress], move: Move) {
   clients = [lab.ann, lab.bo, lab.rae]
   author = clients[Int(expected.design.by)]
@@ -1925,13 +1900,13 @@ fn play(lab: Lab, paths: Paths, edit expected: model.Progress, all: [model.Progr
     :advance => for part in [Move.look(:rae), :clear, :unblind] {
       play(lab, paths, edit expected, all, part)
     }
-    :unblind => expect status_or_refusal(act(author, paths, "unblind")) == expected.unblind(all)
+    :unblind => expect outcome(act(author, paths, "unblind")) == expected.unblind(all)
     :clear => {
       cleared = act(lab.rae, paths, "steps/{expected.labels.size + 1}/clear")
-      expect status_or_refusal(cleared) == expected.clear_next()
+      expect outcome(cleared) == expected.clear_next()
     }
     :look(person) => {
-      expect status_or_refusal(act(clients[Int(person)], paths, "look")) == expected.look(person)
+      expect outcome(act(clients[Int(person)], paths, "look")) == expected.look(person)
     }
     :revise => {
       _ = revise(author, paths, "")
@@ -1955,7 +1930,7 @@ fn expect_readings(lab: Lab, paths: Paths, expected: model.Progress, hidden: mod
       (reader.get("{paths.version}/result"), expected.read(model.Person.all[i], hidden))
     expect_listed(reader, paths, expected.design.window, reading)
     if reading.regions.is_empty() {
-      expect refusal(reply)
+      expect outcome(reply)
         == if expected.labels.is_empty() { "409 still_blind" } else { "403 not_looked" }
       continue
     }
@@ -1975,7 +1950,7 @@ test "steps, counts and labels agree with a plain model" (
   turns: Turns,
 ) {
   with_quick_server(() => {
-    lab = scenes.open_lab_with(hidden.map(run => upload("detector", run.map(gev => Int(gev)))))
+    lab = scenes.open_lab_with(hidden.map(run => upload("detector", run.map(gev => Value(gev)))))
     written = designs.map(design => {
       (author, window) = ([lab.ann, lab.bo][Int(design.by)], design.window)
       regions = design.regions()
@@ -2004,15 +1979,15 @@ fn take_to(lab: Lab, author: TestClient, paths: Paths, stage: Stage) {
   match stage {
     :draft => {}
     :in_review | :rejected => {
-      expect author.post("{paths.version}/submit", "").status() == 200
+      expect act(author, paths, "submit").status() == 200
       verdict = `{"verdict":"reject","remarks":"Too wide"}`
       if stage is :rejected {
-        expect lab.rae.post("{paths.version}/review", verdict).status() == 200
+        expect act(lab.rae, paths, "review", verdict).status() == 200
       }
     }
     :in_comment => lab.pass_review(author, paths)
     :approved => lab.approve(author, paths)
-    :partly_unblinded | :unblinded => { _ = lab.unblind(author, paths) }
+    :partly_unblinded | :unblinded => { _ = lab.approve_and_unblind(author, paths) }
   }
 }
 

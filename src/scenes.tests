@@ -2,6 +2,7 @@
 // clock.
 import json
 import server/scenarios { Reply, TestClient, anonymous, as_user, wait }
+import ./selection { Value }
 
 pub const admin_settings: List<Str> = ["ADMIN_NAME=keeper", "ADMIN_PASSWORD=keeper password"]
 
@@ -30,13 +31,22 @@ pub fn admitted(admin: TestClient, name: Str, reviews: Str = "[]") -> TestClient
   client
 }
 
-// Returns a refusal's status and code, as in "409 superseded".
-pub fn refusal(reply: Reply) -> Text { "{reply.status()} {reply.text_at("error")}" }
+// Returns the status, with its code if it's a refusal, as in "201" or "409 superseded".
+pub fn outcome(reply: Reply) -> Text {
+  if reply.status() < 400 {
+    "{reply.status()}"
+  } else {
+    "{reply.status()} {reply.text_at("error")}"
+  }
+}
 
-// An upload whose events differ only in their energies.
-pub fn upload(source: Str, in_gev: [Int]) -> Text {
-  rest = `"zenith_deg":120,"charge_pe":50,"track_score":0.9`
-  events = in_gev.map(energy => "\{\"energy_gev\":{energy},{rest}}")
+// An upload whose events differ only in their energies. `rest` has their other values.
+pub fn upload(
+  source: Str,
+  in_gev: [Value],
+  rest: Str = `"zenith_deg":100,"charge_pe":1,"track_score":0.5`,
+) -> Text {
+  events = in_gev.map(energy => "\{\"energy_gev\":{energy.text().without_trailing_zeros()},{rest}}")
   "\{\"source\":\"{source}\",\"events\":[{events.join(",")}]}"
 }
 
@@ -51,7 +61,7 @@ pub data Lab {
 
 // Admits those people, and loads the practice sample and runs 1 to 3.
 pub fn open_lab() -> Lab {
-  runs: List<List<Int>> = [[10, 20, 30], [20, 40], [20]]
+  runs: List<List<Value>> = [[10, 20, 30], [20, 40], [20]]
   open_lab_with(runs.map(in_gev => upload("detector", in_gev)))
 }
 
@@ -120,12 +130,17 @@ pub fn revise(
   paths_in(author.post("{earlier.plan}/versions", revision(cuts, runs, regions)))
 }
 
+// Posts to one of a version's routes, such as "submit".
+pub fn act(client: TestClient, paths: Paths, action: Str, body: Str = "") -> Reply {
+  client.post("{paths.version}/{action}", body)
+}
+
 pub const passes = `{"verdict":"pass","remarks":"Sound"}`
 
 // Takes a draft to the start of its comment period.
 pub fn Lab.pass_review(self, author: TestClient, paths: Paths) {
-  expect author.post("{paths.version}/submit", "").status() == 200
-  expect @rae.post("{paths.version}/review", passes).status() == 200
+  expect act(author, paths, "submit").status() == 200
+  expect act(@rae, paths, "review", passes).status() == 200
 }
 
 pub fn add_author(host: TestClient, guest: TestClient, paths: Paths) {
@@ -140,15 +155,24 @@ pub const remark = `{"text":"I see"}`
 pub fn Lab.approve(self, author: TestClient, paths: Paths) {
   @pass_review(author, paths)
   wait(1m)
-  expect @rae.post("{paths.version}/approve", "").status() == 200
+  expect act(@rae, paths, "approve").status() == 200
 }
 
-// Takes a draft all the way to its result.
-pub fn Lab.unblind(self, author: TestClient, paths: Paths) -> Reply {
+// Opens the next step of a version that's approved, which has to succeed.
+pub fn unblind(author: TestClient, paths: Paths) -> Reply {
+  released = act(author, paths, "unblind")
+  expect released.status() == 201
+  released
+}
+
+// Takes a draft all the way to its result, or its first step's.
+pub fn Lab.approve_and_unblind(self, author: TestClient, paths: Paths) -> Reply {
   @approve(author, paths)
-  reply = author.post("{paths.version}/unblind", "")
-  expect reply.status() == 201
-  reply
+  unblind(author, paths)
+}
+
+pub fn total_and_label(result: Reply) -> (Int, Bool) {
+  (result.int_at("total"), is_labeled(result))
 }
 
 pub fn is_labeled(reply: Reply) -> Bool { reply.json_at("changed_after_looking") == "true" }
