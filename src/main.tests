@@ -11,17 +11,30 @@ import ./plan { Stage }
 import ./region { Region }
 import ./result_view { ResultView }
 import ./selection { Value }
-import ./scenes {
-  Lab, Paths, act, add_author, admitted, total_and_label, unblind, at_least, below, between,
-  is_labeled, log_in, new_plan, objection, open_lab, passes, outcome, remark, revise, revision,
-  sign_up, trial, upload, write_plan,
+import ./scenes/helpers/bodies {
+  NamePart, NameParts, at_least, below, between, bins, name_from, named, new_plan, objection,
+  passes, rejects, remark, revision, run_1, run_2, run_2_energies, three_regions, trial, twin_runs,
+  upgoing, upload,
+}
+import ./scenes/helpers/lab {
+  Lab, Paths, act, add_author, admitted, log_in, open_lab, open_stepped_lab, revise, sign_up,
+  unblind, with_renewed_password, write_plan,
+}
+import ./scenes/helpers/replies {
+  count_in_list, is_labeled, listed_counts, looks_of, outcome, permit_statuses, region_counts,
+  shows_label, three_lists, total_and_label,
 }
 
 with scenarios
 
-fn with_server(scene: fn()) { scenarios.run(main, settings: scenes.admin_settings, scene) }
+const admin_settings: List<Str> = ["ADMIN_NAME=keeper", "ADMIN_PASSWORD=keeper password"]
 
-fn with_quick_server(scene: fn()) { scenarios.run(main, settings: scenes.quick_settings, scene) }
+// For scenes that would otherwise outlast their sessions.
+pub const quick_settings: List<Str> = admin_settings + ["COMMENT_PERIOD=1m"]
+
+pub fn with_server(scene: fn()) { scenarios.run(main, settings: admin_settings, scene) }
+
+pub fn with_quick_server(scene: fn()) { scenarios.run(main, settings: quick_settings, scene) }
 
 test "an account is of use only while its owner is admitted" {
   with_server(() => {
@@ -70,12 +83,8 @@ test "an e-mail address is refused as a name, since nobody could admit its owner
   })
 }
 
-const name_parts: List<Text> = ["a", "B", "ë", "@", ".", "/", " ", "%41", "+", "?"]
-type NamePart = Int where 0 <= it < 10
-type NameParts = List<NamePart> where it.size <= 4
-
 test "whoever can sign up can be admitted, looked up and dismissed" (parts: NameParts) {
-  name = "n" + parts.map(part => name_parts[part]).join("")
+  name = name_from(parts)
   with_server(() => {
     login = json.object().put("name", name).put("password", "a long secret").finish()
     joined = anonymous().post("/join", login)
@@ -245,7 +254,7 @@ test "a rejected version is finished, and its revision starts again" {
     lab = open_lab()
     first = write_plan(lab.ann, between(15, 35))
     expect act(lab.ann, first, "submit").status() == 200
-    rejected = act(lab.rae, first, "review", `{"verdict":"reject","remarks":"Too wide"}`)
+    rejected = act(lab.rae, first, "review", rejects)
     expect rejected.text_at("stage") == "rejected"
       and rejected.text_at("review_remarks") == "Too wide"
     expect outcome(act(lab.rae, first, "review", passes)) == "409 wrong_stage"
@@ -480,8 +489,7 @@ test "whoever is given a result goes on record, and so does every author" {
 test "repeating someone else's idempotency key doesn't fetch their result" {
   with_quick_server(() => {
     lab = open_lab()
-    paths = write_plan(lab.ann, between(20, 40))
-    lab.approve(lab.ann, paths)
+    paths = lab.approved_plan(lab.ann, between(20, 40))
     ann = lab.ann.with_header("idempotency-key", "once")
     bo = lab.bo.with_header("idempotency-key", "once")
     sam = lab.sam.with_header("idempotency-key", "once")
@@ -582,16 +590,10 @@ test "looking at another team's result counts against a draft, a revision and a 
   })
 }
 
-// Runs 1 and 2 each have events of 50, 900 and `highest` GeV.
-fn open_twin_runs(highest: Value = 2537.1234) -> Lab {
-  body = upload("detector", [50, 900, highest])
-  scenes.open_lab_with([body, body])
-}
-
 test "a draft's label says nothing about the energy of an event that was counted" {
   highest: Value = each(2537.1234, 1500)
   with_quick_server(() => {
-    lab = open_twin_runs(highest)
+    lab = open_lab(twin_runs(highest))
     first = write_plan(lab.ann, at_least("1000"))
     released = lab.approve_and_unblind(lab.ann, first)
     expect released.int_at("total") == 1 and not is_labeled(released)
@@ -608,11 +610,11 @@ test "a draft's label says nothing about the energy of an event that was counted
 
 test "a count of zero is a look at the whole selection" {
   with_quick_server(() => {
-    lab = open_twin_runs()
+    lab = open_lab(twin_runs())
     first = write_plan(lab.ann, at_least("5000"))
     expect lab.approve_and_unblind(lab.ann, first).int_at("total") == 0
     second = revise(lab.ann, first, at_least("2000"))
-    expect lab.shows_label(second)
+    expect shows_label(lab, second)
     released = lab.approve_and_unblind(lab.ann, second)
     expect released.int_at("total") == 1 and is_labeled(released)
   })
@@ -620,39 +622,39 @@ test "a count of zero is a look at the whole selection" {
 
 test "cuts that only touch share no event, but the least overlap earns the label for good" {
   with_quick_server(() => {
-    lab = open_twin_runs()
+    lab = open_lab(twin_runs())
     first = write_plan(lab.ann, at_least("1000"))
     _ = lab.approve_and_unblind(lab.ann, first)
-    expect not lab.shows_label(revise(lab.ann, first, below("1000")))
-    expect lab.shows_label(revise(lab.ann, first, below("1000.0001")))
-    expect lab.shows_label(revise(lab.ann, first, below("1000")))
+    expect not shows_label(lab, revise(lab.ann, first, below("1000")))
+    expect shows_label(lab, revise(lab.ann, first, below("1000.0001")))
+    expect shows_label(lab, revise(lab.ann, first, below("1000")))
   })
 }
 
 test "the label takes a shared run, even for a brand-new plan" {
   with_quick_server(() => {
-    lab = open_twin_runs()
+    lab = open_lab(twin_runs())
     first = write_plan(lab.ann, at_least("1000"))
     _ = lab.approve_and_unblind(lab.ann, first)
-    expect not lab.shows_label(revise(lab.ann, first, at_least("1000"), [2]))
-    expect lab.shows_label(write_plan(lab.ann, at_least("9000"), [1, 2]))
+    expect not shows_label(lab, revise(lab.ann, first, at_least("1000"), [2]))
+    expect shows_label(lab, write_plan(lab.ann, at_least("9000"), [1, 2]))
   })
 }
 
 test "selections that are apart on one value share no event" {
   value = each("zenith_deg", "charge_pe")
   with_quick_server(() => {
-    lab = open_twin_runs()
+    lab = open_lab(twin_runs())
     first = write_plan(lab.ann, "{at_least("1000")},{at_least("90", of: value)}")
     _ = lab.approve_and_unblind(lab.ann, first)
     second = revise(lab.ann, first, "{at_least("1000")},{below("90", of: value)}")
-    expect not lab.shows_label(second)
+    expect not shows_label(lab, second)
   })
 }
 
 test "only an event that an upload would accept can be shared" {
   with_quick_server(() => {
-    lab = open_twin_runs()
+    lab = open_lab(twin_runs())
     expect lab.approve_and_unblind(lab.ann, write_plan(lab.ann, "")).int_at("total") == 3
     for (possible, impossible) in [
       (at_least("180", of: "zenith_deg"), at_least("180.0001", of: "zenith_deg")),
@@ -660,51 +662,44 @@ test "only an event that an upload would accept can be shared" {
       (below("0.0001"), below("0")),
       (`"charge_pe":{"at_least":-5,"below":0.0001}`, `"charge_pe":{"at_least":-5,"below":0}`),
     ] {
-      expect lab.shows_label(write_plan(lab.ann, possible))
-      expect not lab.shows_label(write_plan(lab.ann, impossible))
+      expect shows_label(lab, write_plan(lab.ann, possible))
+      expect not shows_label(lab, write_plan(lab.ann, impossible))
     }
 
     largest: Value = 922337203685477.5807
     expect lab.admin.put("/runs/3", upload("detector", [largest])).status() == 201
-    expect lab.shows_label(write_plan(lab.ann, at_least("{largest}")))
+    expect shows_label(lab, write_plan(lab.ann, at_least("{largest}")))
   })
 }
 
 test "one result has to share both the run and the event" {
   with_quick_server(() => {
-    lab = open_twin_runs()
+    lab = open_lab(twin_runs())
     _ = lab.approve_and_unblind(lab.ann, write_plan(lab.ann, at_least("1000")))
     _ = lab.approve_and_unblind(lab.ann, write_plan(lab.ann, below("100"), [2]))
-    expect not lab.shows_label(write_plan(lab.ann, below("100")))
+    expect not shows_label(lab, write_plan(lab.ann, below("100")))
   })
 }
 
 test "a draft that selects no real event is labeled as it's submitted, if its author has looked" {
   with_quick_server(() => {
-    lab = open_twin_runs()
+    lab = open_lab(twin_runs())
     by_ann = write_plan(lab.ann, at_least("1000"))
     _ = lab.approve_and_unblind(lab.ann, by_ann)
     draft = write_plan(lab.bo, at_least("9000"))
-    expect not lab.shows_label(draft)
+    expect not shows_label(lab, draft)
     expect act(lab.bo, by_ann, "look").status() == 200
-    expect not lab.shows_label(draft)
+    expect not shows_label(lab, draft)
     expect is_labeled(act(lab.bo, draft, "submit"))
   })
-}
-
-// Writes a separate plan for each of these cuts, and has them all approved.
-fn approved_plans(lab: Lab, author: TestClient, cuts: [Text]) -> List<Paths> {
-  written = cuts.map(cut => write_plan(author, cut))
-  for paths in written { lab.approve(author, paths) }
-  written
 }
 
 test "of two frozen variants, the one that's unblinded second is labeled" {
   (first, second) = each((0, 1), (1, 0))
   totals = [1, 2]
   with_quick_server(() => {
-    lab = open_twin_runs()
-    variants = approved_plans(lab, lab.ann, [at_least("1000"), at_least("500")])
+    lab = open_lab(twin_runs())
+    variants = [at_least("1000"), at_least("500")].map(cut => lab.approved_plan(lab.ann, cut))
     expect total_and_label(unblind(lab.ann, variants[first])) == (totals[first], false)
     expect total_and_label(unblind(lab.ann, variants[second])) == (totals[second], true)
     for i, paths in variants {
@@ -717,10 +712,9 @@ test "of two frozen variants, the one that's unblinded second is labeled" {
 
 test "frozen plans that could share no event are all unblinded without the label" {
   with_quick_server(() => {
-    lab = open_twin_runs()
-    on_run_1 = approved_plans(lab, lab.ann, [at_least("1000"), below("1000")])
-    on_run_2 = write_plan(lab.ann, at_least("1000"), [2])
-    lab.approve(lab.ann, on_run_2)
+    lab = open_lab(twin_runs())
+    on_run_1 = [at_least("1000"), below("1000")].map(cut => lab.approved_plan(lab.ann, cut))
+    on_run_2 = lab.approved_plan(lab.ann, at_least("1000"), [2])
     expect total_and_label(unblind(lab.ann, on_run_1[0])) == (1, false)
     expect total_and_label(unblind(lab.ann, on_run_1[1])) == (2, false)
     expect total_and_label(unblind(lab.ann, on_run_2)) == (1, false)
@@ -730,10 +724,9 @@ test "frozen plans that could share no event are all unblinded without the label
 test "another team's result labels a frozen plan just if its author looked before unblinding" {
   looks_first = each(false, true)
   with_quick_server(() => {
-    lab = open_twin_runs()
+    lab = open_lab(twin_runs())
     by_ann = write_plan(lab.ann, at_least("1000"))
-    by_bo = write_plan(lab.bo, at_least("500"))
-    lab.approve(lab.bo, by_bo)
+    by_bo = lab.approved_plan(lab.bo, at_least("500"))
     _ = lab.approve_and_unblind(lab.ann, by_ann)
     if looks_first { expect act(lab.bo, by_ann, "look").status() == 200 }
 
@@ -744,28 +737,10 @@ test "another team's result labels a frozen plan just if its author looked befor
   })
 }
 
-const upgoing = `"zenith_deg":{"at_least":90}`
-const run_2: List<Value> = [100, 200, 499.9999, 500, 3000]
-
-fn named(name: Str, step: Int, cuts: Str) -> Text {
-  "\{\"name\":\"{name}\",\"step\":{step},\"selection\":\{{cuts}}}"
-}
-
-const three_regions: List<Text> = [
-  named("low", 1, between(100, 500)),
-  named("mid", 1, between(500, 1000)),
-  named("signal", 2, at_least("1000")),
-]
-
-// Regions that are each 100 GeV wide, and have a step of their own.
-fn bins(count: Size) -> List<Text> {
-  List.filled_by(count, i => named("bin {i}", min(i + 1, 20), between(100 * i, 100 * i + 100)))
-}
-
 test "a trial counts each region, and no event that's in none" {
   with_server(() => {
     Lab { admin, ann, .. } = open_lab()
-    expect admin.put("/practice", upload("simulation", run_2)).status() == 204
+    expect admin.put("/practice", upload("simulation", run_2_energies)).status() == 204
     expect ann.post("/practice/trials", trial(upgoing, three_regions)).body
       == `{"selected":5,"out_of":5,"regions":[{"name":"low","step":1,"count":3},`
         + `{"name":"mid","step":1,"count":1},{"name":"signal","step":2,"count":1}]}`
@@ -813,29 +788,6 @@ test "regions need distinct names, steps with none skipped, and no event in comm
   })
 }
 
-fn run_1() -> Text {
-  upload("detector", [50, 900, 1000, 2537.1234, 20000, 5000])
-    .replace(`:5000,"zenith_deg":100`, `:5000,"zenith_deg":30`)
-}
-
-// Ann's plan on runs 1 and 2 has `three_regions`, and is approved.
-fn open_stepped_lab(first_run: Str = run_1()) -> (Lab, Paths) {
-  lab = scenes.open_lab_with([first_run, upload("detector", run_2)])
-  paths = write_plan(lab.ann, upgoing, [1, 2], three_regions)
-  lab.approve(lab.ann, paths)
-  (lab, paths)
-}
-
-// Returns a result's regions and their counts, as in "low 3, signal 4 labeled".
-fn region_counts(reply: Reply) -> Text {
-  regions = json.decode<ResultView>(reply.body).regions else []
-  regions
-    .map(
-      each => "{each.name} {each.count}{if each.changed_after_looking { " labeled" } else { "" }}"
-    )
-    .join(", ")
-}
-
 test "a version shows its regions in their order, and its revision doesn't inherit them" {
   with_server(() => {
     Lab { ann, bo, .. } = open_lab()
@@ -881,30 +833,24 @@ test "only the regions that were opened have been seen, and a version selects ju
   with_quick_server(() => {
     (lab, paths) = open_stepped_lab()
     _ = unblind(lab.ann, paths)
-    expect not lab.shows_label(write_plan(lab.ann, at_least("1000")))
-    expect not lab.shows_label(write_plan(lab.ann, below("100")))
-    expect lab.shows_label(write_plan(lab.ann, at_least("999.9999")))
+    expect not shows_label(lab, write_plan(lab.ann, at_least("1000")))
+    expect not shows_label(lab, write_plan(lab.ann, below("100")))
+    expect shows_label(lab, write_plan(lab.ann, at_least("999.9999")))
 
     (under, over) = (named("under", 1, below("100")), named("over", 2, at_least("1000")))
     wider = named("over", 2, at_least("999.9999"))
     downgoing = below("90", of: "zenith_deg")
-    expect not lab.shows_label(write_plan(lab.ann, "", [1, 2], [under, over]))
-    expect lab.shows_label(write_plan(lab.ann, "", [1, 2], [under, wider]))
-    expect not lab.shows_label(write_plan(lab.ann, downgoing, [1, 2], [under, wider]))
+    expect not shows_label(lab, write_plan(lab.ann, "", [1, 2], [under, over]))
+    expect shows_label(lab, write_plan(lab.ann, "", [1, 2], [under, wider]))
+    expect not shows_label(lab, write_plan(lab.ann, downgoing, [1, 2], [under, wider]))
   })
-}
-
-// Rae looks at the open steps, and clears this one.
-fn clear(lab: Lab, paths: Paths, step: Int) {
-  expect act(lab.rae, paths, "look").status() == 200
-  expect act(lab.rae, paths, "steps/{step}/clear").status() == 200
 }
 
 test "a step that's cleared can be opened, and is added to the result" {
   with_quick_server(() => {
     (lab, paths) = open_stepped_lab()
     expect total_and_label(unblind(lab.ann, paths)) == (5, false)
-    clear(lab, paths, 2)
+    lab.look_and_clear(paths, 2)
     kill()
     start([])
     released = act(lab.ann, paths, "unblind")
@@ -912,7 +858,7 @@ test "a step that's cleared can be opened, and is added to the result" {
     expect region_counts(released) == "low 3, mid 2, signal 4"
     expect released.json_at("runs") == `[{"run":1,"count":4},{"run":2,"count":5}]`
     expect not (is_labeled(released)
-      or lab.shows_label(paths)
+      or shows_label(lab, paths)
       or is_labeled(lab.bo.get(paths.plan)))
     expect lab.bo.get(paths.version).text_at("stage") == "unblinded"
     expect outcome(act(lab.ann, paths, "unblind")) == "409 wrong_stage"
@@ -948,11 +894,11 @@ test "a look covers just the steps that were open then" {
     _ = unblind(lab.ann, paths)
     looked = act(lab.bo, paths, "look")
     first_look = lab.bo.get("/people/bo/looks").json_at("items.0")
-    clear(lab, paths, 2)
+    lab.look_and_clear(paths, 2)
     _ = unblind(lab.ann, paths)
     expect lab.bo.get("{paths.version}/result").body == looked.body and looked.int_at("total") == 5
     by_bo = write_plan(lab.bo, at_least("1000"))
-    expect not lab.shows_label(by_bo)
+    expect not shows_label(lab, by_bo)
 
     wait(1m)
     expect act(lab.bo, paths, "look").int_at("total") == 9
@@ -970,12 +916,12 @@ test "a revision ends the unopened steps, and is compared with just the open one
   with_quick_server(() => {
     (lab, first) = open_stepped_lab()
     _ = unblind(lab.ann, first)
-    clear(lab, first, 2)
+    lab.look_and_clear(first, 2)
     second = revise(lab.ann, first, "{upgoing},{cut}", [1, 2])
     expect outcome(act(lab.ann, first, "unblind")) == "409 superseded"
     expect outcome(act(lab.rae, first, "steps/2/clear")) == "409 superseded"
     expect act(lab.bo, first, "look").int_at("total") == 5
-    expect lab.shows_label(second) == label
+    expect shows_label(lab, second) == label
     lab.approve(lab.ann, second)
     expect total_and_label(unblind(lab.ann, second)) == (total, label)
   })
@@ -989,11 +935,11 @@ test "a region is labeled just if its version is when it opens" {
   )
   with_quick_server(() => {
     (lab, paths) = open_stepped_lab()
-    by_bo = approved_plans(lab, lab.bo, [at_least("10000"), below("500")])
+    by_bo = [at_least("10000"), below("500")].map(cut => lab.approved_plan(lab.bo, cut))
     for each_plan in by_bo { _ = unblind(lab.bo, each_plan) }
     if looks_first { expect act(lab.ann, by_bo[seen], "look").status() == 200 }
     expect total_and_label(unblind(lab.ann, paths)) == (5, looks_first)
-    clear(lab, paths, 2)
+    lab.look_and_clear(paths, 2)
     expect act(lab.ann, by_bo[seen], "look").status() == 200
 
     released = act(lab.ann, paths, "unblind")
@@ -1007,16 +953,6 @@ test "a region is labeled just if its version is when it opens" {
   })
 }
 
-// Returns the permit's status and then its steps', which have to be the same in both lists.
-fn permit_statuses(lab: Lab, paths: Paths) -> Text {
-  (by_plan, by_run) = (lab.bo.get("{paths.plan}/permits"), lab.bo.get("/runs/1/permits"))
-  for field in ["items.0.status", "items.0.steps"] {
-    expect by_plan.json_at(field) == by_run.json_at(field)
-  }
-
-  ["", "steps.0.", "steps.1."].map(part => by_plan.text_at("items.0.{part}status")).join(" ")
-}
-
 test "a permit says who cleared each step, and when it was opened" {
   with_quick_server(() => {
     (lab, paths) = open_stepped_lab()
@@ -1028,7 +964,7 @@ test "a permit says who cleared each step, and when it was opened" {
 
     expect lab.admin.put("/people/sam", `{"reviews":["diffuse"]}`).status() == 200
     for action in ["look", "steps/2/clear"] { expect act(lab.sam, paths, action).status() == 200 }
-    expect lab.admin.delete("/people/sam").status() == 204
+    lab.dismiss("sam")
     expect permit_statuses(lab, paths) == "opened opened unused"
     _ = unblind(lab.ann, paths)
     expect permit_statuses(lab, paths) == "opened opened opened"
@@ -1049,42 +985,19 @@ test "a revision lapses the steps that aren't open, whether or not they were cle
   with_quick_server(() => {
     (lab, paths) = open_stepped_lab()
     if progress >= 1 { _ = unblind(lab.ann, paths) }
-    if progress >= 2 { clear(lab, paths, 2) }
+    if progress >= 2 { lab.look_and_clear(paths, 2) }
     _ = revise(lab.ann, paths, "{upgoing},{at_least("2000")}", [1, 2])
     expect permit_statuses(lab, paths)
       == if progress == 0 { "lapsed lapsed lapsed" } else { "opened opened lapsed" }
   })
 }
 
-// Returns a permit's count and label, as in "5 false", or "-" if it has neither field.
-fn count_and_label(item: json.Node) -> Text {
-  if item.get("count") is none and item.get("changed_after_looking") is none { return "-" }
-  "{item.at("count").int()} {item.at("changed_after_looking").bool()}"
-}
-
-fn listed_counts(reply: Reply) -> List<Text> {
-  json.parse(reply.body).at("items").items().map(item => count_and_label(item))
-}
-
-// The same for the plan's list, run 1's and run 2's, with " | " between them.
-fn three_lists(reader: TestClient, paths: Paths) -> Text {
-  lists: List<Text> = [paths.plan, "/runs/1", "/runs/2"]
-  lists.map(path => listed_counts(reader.get("{path}/permits")).join(", ")).join(" | ")
-}
-
-// Ann's plan on runs 1 and 2 has this cut and no regions, and is approved.
-fn open_plain_lab(cut: Str) -> (Lab, Paths) {
-  lab = scenes.open_lab_with([run_1(), upload("detector", run_2)])
-  paths = write_plan(lab.ann, cut, [1, 2])
-  lab.approve(lab.ann, paths)
-  (lab, paths)
-}
-
 test "an opened permit has the total in its plan's list, and the run's count in a run's" {
   (lowest, expected) =
     each(("1000", "5 false | 4 false | 1 false"), ("10000", "1 false | 1 false | 0 false"))
   with_quick_server(() => {
-    (lab, paths) = open_plain_lab(at_least(lowest))
+    lab = open_lab([run_1(), run_2()])
+    paths = lab.approved_plan(lab.ann, at_least(lowest), [1, 2])
     expect lab.ann.get("{paths.plan}/permits").text_at("items.0.status") == "unused"
     expect three_lists(lab.ann, paths) == "- | - | -"
     _ = unblind(lab.ann, paths)
@@ -1097,7 +1010,8 @@ test "an opened permit has the total in its plan's list, and the run's count in 
 
 test "each permit has its own result's count and label, and a lapsed one has neither" {
   with_quick_server(() => {
-    (lab, first) = open_plain_lab(at_least("1000"))
+    lab = open_lab([run_1(), run_2()])
+    first = lab.approved_plan(lab.ann, at_least("1000"), [1, 2])
     _ = unblind(lab.ann, first)
     lab.approve(lab.ann, revise(lab.ann, first, at_least("2000"), [1, 2]))
     _ = lab.approve_and_unblind(lab.ann, revise(lab.ann, first, at_least("3000"), [1, 2]))
@@ -1109,7 +1023,8 @@ test "each permit has its own result's count and label, and a lapsed one has nei
 
 test "a run's list has counts on each of its pages" {
   with_quick_server(() => {
-    (lab, paths) = open_plain_lab(at_least("1000"))
+    lab = open_lab([run_1(), run_2()])
+    paths = lab.approved_plan(lab.ann, at_least("1000"), [1, 2])
     _ = unblind(lab.ann, paths)
     _ = lab.approve_and_unblind(lab.ann, write_plan(lab.ann, below("500"), [2]))
     first = lab.ann.get("/runs/2/permits?limit=1")
@@ -1125,7 +1040,7 @@ test "a permit's count grows as its steps open, and its steps gain nothing" {
     (lab, paths) = open_stepped_lab()
     _ = unblind(lab.ann, paths)
     expect three_lists(lab.ann, paths) == "5 false | 1 false | 4 false"
-    clear(lab, paths, 2)
+    lab.look_and_clear(paths, 2)
     expect three_lists(lab.ann, paths) == "5 false | 1 false | 4 false"
     _ = unblind(lab.ann, paths)
     expect three_lists(lab.ann, paths) == "9 false | 4 false | 5 false"
@@ -1138,7 +1053,7 @@ test "a permit keeps its count if a revision ends its other steps" {
   with_quick_server(() => {
     (lab, paths) = open_stepped_lab()
     _ = unblind(lab.ann, paths)
-    expect lab.shows_label(revise(lab.ann, paths, upgoing, [1, 2]))
+    expect shows_label(lab, revise(lab.ann, paths, upgoing, [1, 2]))
     expect permit_statuses(lab, paths) == "opened opened lapsed"
     expect three_lists(lab.ann, paths) == "5 false | 1 false | 4 false"
   })
@@ -1148,7 +1063,7 @@ test "a permit's count and label cover just the steps that its reader is on reco
   with_quick_server(() => {
     (lab, paths) = open_stepped_lab()
     _ = unblind(lab.ann, paths)
-    clear(lab, paths, 2)
+    lab.look_and_clear(paths, 2)
     _ = lab.approve_and_unblind(lab.ann, write_plan(lab.ann, at_least("10000")))
     _ = unblind(lab.ann, paths)
     expect three_lists(lab.ann, paths) == "9 true | 4 true, 1 false | 5 true"
@@ -1160,7 +1075,8 @@ test "a permit's count and label cover just the steps that its reader is on reco
 
 test "a list gives no count to a reader who isn't on record, and saves nothing" {
   with_quick_server(() => {
-    (lab, paths) = open_plain_lab(at_least("1000"))
+    lab = open_lab([run_1(), run_2()])
+    paths = lab.approved_plan(lab.ann, at_least("1000"), [1, 2])
     _ = unblind(lab.ann, paths)
     add_author(lab.ann, lab.bo, revise(lab.ann, paths, below("1000")))
     rows = scenarios.stored_rows()
@@ -1183,40 +1099,25 @@ test "a list gives no count to a reader who isn't on record, and saves nothing" 
   })
 }
 
-// Returns the paths of the versions that someone is on record for, each with its step if it has
-// any.
-fn looks_of(lab: Lab, name: Str) -> List<Text> {
-  json.parse(lab.rae.get("/people/{name}/looks").body).at("items").items().map(item => {
-    path = "/plans/{item.at("plan").text()}/versions/{item.at("version").int()}"
-    if item.at("step").opt_int() is some(step) { "{path} step {step}" } else { path }
-  })
-}
-
-fn dismiss(lab: Lab, name: Str) { expect lab.admin.delete("/people/{name}").status() == 204 }
-
-fn readmit(lab: Lab, name: Str) {
-  expect lab.admin.put("/people/{name}", `{"reviews":[]}`).status() == 200
-}
-
 test "an author goes on record for an opening only if they're a member as it opens" {
   is_dismissed_first = each(true, false)
   with_quick_server(() => {
-    lab = scenes.open_lab_with([run_1(), upload("detector", run_2)])
+    lab = open_lab([run_1(), run_2()])
     cy = admitted(lab.admin, "cy")
     by_ann = write_plan(lab.ann, at_least("1000"))
     by_cy = write_plan(cy, at_least("2000"))
     add_author(lab.ann, lab.bo, by_ann)
     add_author(cy, lab.bo, by_cy)
-    if is_dismissed_first { dismiss(lab, "bo") }
+    if is_dismissed_first { lab.dismiss("bo") }
     lab.approve(lab.ann, by_ann)
     expect total_and_label(unblind(lab.ann, by_ann)) == (4, false)
-    if not is_dismissed_first { dismiss(lab, "bo") }
+    if not is_dismissed_first { lab.dismiss("bo") }
     lab.approve(cy, by_cy)
     expect total_and_label(unblind(cy, by_cy)) == (3, not is_dismissed_first)
 
     on_record: List<Text> = if is_dismissed_first { [] } else { [by_ann.version] }
     expect looks_of(lab, "bo") == on_record
-    readmit(lab, "bo")
+    lab.readmit("bo")
     expect looks_of(lab, "bo") == on_record
     if is_dismissed_first {
       expect outcome(lab.bo.get("{by_ann.version}/result")) == "403 not_looked"
@@ -1229,13 +1130,13 @@ test "an author goes on record for an opening only if they're a member as it ope
 
 test "a returning author has to look, to get the steps that they missed" {
   with_quick_server(() => {
-    lab = scenes.open_lab_with([run_1(), upload("detector", run_2)])
+    lab = open_lab([run_1(), run_2()])
     paths = write_plan(lab.ann, upgoing, [1, 2], three_regions)
     add_author(lab.ann, lab.bo, paths)
-    dismiss(lab, "bo")
+    lab.dismiss("bo")
     expect lab.approve_and_unblind(lab.ann, paths).int_at("total") == 5
-    clear(lab, paths, 2)
-    readmit(lab, "bo")
+    lab.look_and_clear(paths, 2)
+    lab.readmit("bo")
 
     released = act(lab.bo, paths, "unblind")
     expect region_counts(released) == "signal 4" and released.int_at("total") == 4
@@ -1249,7 +1150,7 @@ test "a returning author has to look, to get the steps that they missed" {
 
 test "a look at one version is no look at the plan's others" {
   with_quick_server(() => {
-    lab = scenes.open_lab_with([run_1(), upload("detector", run_2)])
+    lab = open_lab([run_1(), run_2()])
     first = write_plan(lab.ann, at_least("1000"))
     _ = lab.approve_and_unblind(lab.ann, first)
     second = revise(lab.ann, first, below("500"), [2])
@@ -1257,7 +1158,7 @@ test "a look at one version is no look at the plan's others" {
     expect act(lab.bo, second, "look").int_at("total") == 3
     expect looks_of(lab, "bo") == [second.version]
     expect outcome(lab.bo.get("{first.version}/result")) == "403 not_looked"
-    expect not lab.shows_label(write_plan(lab.bo, at_least("1000")))
+    expect not shows_label(lab, write_plan(lab.bo, at_least("1000")))
   })
 }
 
@@ -1314,8 +1215,7 @@ test "a request that needs no input takes just no body or an empty object, and n
   is_form: Bool,
 ) {
   body = parts.map(part => json_parts[part]).join("")
-  name = "n" + parameter.map(part => name_parts[part]).join("")
-  query = name.percent_encode() + if has_value { "=true" } else { "" }
+  query = name_from(parameter).percent_encode() + if has_value { "=true" } else { "" }
   body_type: scenarios.BodyType = if is_form { :form } else { :json }
   is_bare = body.is_empty() or body.replace(" ", "") == `{}`
   with_quick_server(() => take_bare_steps((client, path) => {
@@ -1380,7 +1280,7 @@ test "a step's events make no difference to anyone who isn't on record for it" {
   var worlds = List<List<Text>>()
   scenarios.run(main, autostart: false, () => {
     for i, first_run in [run_1(), upload("detector", [900])] {
-      start(scenes.quick_settings.map(setting => copy setting) + ["DATA=world-{i}"])
+      start(quick_settings.map(setting => copy setting) + ["DATA=world-{i}"])
       (lab, paths) = open_stepped_lab(first_run)
       worlds.push(replies_before_the_signal(lab, paths).map(without_ids_and_times))
       expect act(lab.bo, paths, "look").int_at("total") == [9, 6][i]
@@ -1416,11 +1316,10 @@ test "of two unblindings and a revision at the same time, at most one opens the 
 test "an opening that races its caller's dismissal gives a count only with the record" {
   with_quick_server(() => {
     lab = open_lab()
-    paths = write_plan(lab.bo, between(15, 25))
-    lab.approve(lab.bo, paths)
+    paths = lab.approved_plan(lab.bo, between(15, 25))
     (reply, _) = simulate(
       only: [],
-      () => tasks.all(() => act(lab.bo, paths, "unblind"), () => dismiss(lab, "bo")),
+      () => tasks.all(() => act(lab.bo, paths, "unblind"), () => lab.dismiss("bo")),
     )
     status = lab.rae.get("/runs/1/permits").text_at("items.0.status")
     ending = "{outcome(reply)}, {status}, {looks_of(lab, "bo").size}"
@@ -1430,8 +1329,8 @@ test "an opening that races its caller's dismissal gives a count only with the r
 
 test "of two variants that are unblinded at the same time, just one is unlabeled" {
   with_quick_server(() => {
-    lab = open_twin_runs()
-    variants = approved_plans(lab, lab.ann, [at_least("1000"), at_least("500")])
+    lab = open_lab(twin_runs())
+    variants = [at_least("1000"), at_least("500")].map(cut => lab.approved_plan(lab.ann, cut))
     released = simulate(
       only: [],
       () => tasks.map_index(2, i => total_and_label(unblind(lab.ann, variants[i]))),
@@ -1442,11 +1341,11 @@ test "of two variants that are unblinded at the same time, just one is unlabeled
 
 test "a look that races two openings gets just the steps that it's on record for" {
   with_quick_server(() => {
-    lab = scenes.open_lab_with([upload("detector", [50, 150, 250])])
+    lab = open_lab([upload("detector", [50, 150, 250])])
     paths = write_plan(lab.ann, "", [1], bins(3))
     add_author(lab.ann, lab.bo, paths)
     _ = lab.approve_and_unblind(lab.ann, paths)
-    clear(lab, paths, 2)
+    lab.look_and_clear(paths, 2)
     replies = simulate(only: [], () => tasks.map_index(3, i => match i {
       0 => act(lab.ann, paths, "unblind")
       1 => act(lab.bo, paths, "unblind")
@@ -1463,7 +1362,7 @@ test "a list that races an opening has the counts of just the steps that it show
   with_quick_server(() => {
     (lab, paths) = open_stepped_lab()
     _ = unblind(lab.ann, paths)
-    clear(lab, paths, 2)
+    lab.look_and_clear(paths, 2)
     replies = simulate(only: [], () => tasks.map_index(3, i => match i {
       0 => act(lab.ann, paths, "unblind")
       1 => lab.ann.get("/runs/1/permits")
@@ -1530,8 +1429,7 @@ test "of an objection and an approval that race the close, at most one succeeds"
 test "whatever fails, counts are never given out without the record, and a retry gets them" {
   with_quick_server(() => {
     lab = open_lab()
-    paths = write_plan(lab.ann, between(15, 25), [1, 2])
-    lab.approve(lab.ann, paths)
+    paths = lab.approved_plan(lab.ann, between(15, 25), [1, 2])
     ann = lab.ann.with_header("idempotency-key", "once")
     reply = simulate(() => act(ann, paths, "unblind"))
 
@@ -1547,10 +1445,10 @@ test "whatever fails, counts are never given out without the record, and a retry
 
 test "whatever fails, a later step opens along with its record, and a retry opens no other" {
   with_quick_server(() => {
-    lab = scenes.open_lab_with([upload("detector", [50, 150, 250])])
+    lab = open_lab([upload("detector", [50, 150, 250])])
     paths = write_plan(lab.ann, "", [1], bins(3))
     _ = lab.approve_and_unblind(lab.ann, paths)
-    clear(lab, paths, 2)
+    lab.look_and_clear(paths, 2)
     ann = lab.ann.with_header("idempotency-key", "step-2")
     reply = simulate(() => act(ann, paths, "unblind"))
 
@@ -1560,7 +1458,7 @@ test "whatever fails, a later step opens along with its record, and a retry open
     if reply.end is :status(201) { expect is_opened }
     expect lab.rae.get("/people/ann/looks").int_at("items.size") == if is_opened { 2 } else { 1 }
     expect total_and_label(unblind(ann, paths)) == (2, false)
-    clear(lab, paths, 3)
+    lab.look_and_clear(paths, 3)
     expect total_and_label(unblind(ann, paths)) == (2, false)
   })
 }
@@ -1577,7 +1475,7 @@ test "whatever fails, a look that's answered is on record" {
     is_on_record = lab.rae.get("/people/bo/looks").int_at("items.size") == 1
     if reply.body.contains("total") { expect is_on_record }
     expect lab.bo.get("{paths.version}/result").status() == if is_on_record { 200 } else { 403 }
-    expect lab.shows_label(write_plan(lab.bo, between(0, 99), [2])) == is_on_record
+    expect shows_label(lab, write_plan(lab.bo, between(0, 99), [2])) == is_on_record
   })
 }
 
@@ -1589,7 +1487,7 @@ test "no answer depends on hidden events, apart from an approved version's count
     with_quick_server,
     worlds => {
       var lab = open_lab()
-      lab.ann = scenes.with_renewed_password(lab.ann)
+      lab.ann = with_renewed_password(lab.ann)
 
       // The test needs someone who can tell the worlds apart, so Zoe's plan counts the whole run.
       zoe = admitted(lab.admin, "zoe")
@@ -1642,8 +1540,8 @@ test "no route tells a step's counts to a reviewer who has seen only the steps b
   two_worlds.run(
     with_quick_server,
     worlds => {
-      var lab = scenes.open_lab_with([])
-      lab.rae = scenes.with_renewed_password(lab.rae)
+      var lab = open_lab([])
+      lab.rae = with_renewed_password(lab.rae)
       _ = worlds.secretly_either(
         owner: lab.ann,
         outsiders: [lab.rae],
@@ -1652,7 +1550,7 @@ test "no route tells a step's counts to a reviewer who has seen only the steps b
       )
       paths = write_plan(lab.ann, "", [1], bins(3))
       _ = lab.approve_and_unblind(lab.ann, paths)
-      clear(lab, paths, 2)
+      lab.look_and_clear(paths, 2)
       _ = unblind(lab.ann, paths)
       expect outcome(act(lab.rae, paths, "steps/3/clear")) == "403 not_looked"
       expect outcome(act(lab.rae, paths, "comments", remark)) == "409 wrong_stage"
@@ -1669,7 +1567,7 @@ test "no route tells a step's counts to a reviewer who has seen only the steps b
 test "a look gets the same status, headers and body, whatever else the run holds" {
   run = each(upload("detector", [50, 900, 2537.1234]), upload("detector", [1500]))
   with_quick_server(() => {
-    lab = scenes.open_lab_with([run, upload("detector", [50, 900, 2537.1234])])
+    lab = open_lab([run, upload("detector", [50, 900, 2537.1234])])
     paths = write_plan(lab.ann, at_least("1000"))
     id = lab.approve_and_unblind(lab.ann, paths).text_at("plan")
     for _ in 0..2 {
@@ -1708,7 +1606,7 @@ fn set_up_team(name: Str) -> Customer {
     ann: admitted(admin, name),
     bo: admitted(admin, "{name}bo"),
     rae: admitted(admin, "{name}rae", `["diffuse"]`),
-    sam: scenes.with_renewed_password(admitted(admin, "{name}sam")),
+    sam: with_renewed_password(admitted(admin, "{name}sam")),
   }
 
   run = 1 + admin.get("/runs").int_at("items.size")
@@ -1728,7 +1626,7 @@ fn set_up_team(name: Str) -> Customer {
   expect lab.ann.post("/practice/trials", trial("", bins(2))).status() == 200
   stepped = revise(lab.ann, write_plan(lab.ann, "", [1], bins(2)), "", [run], bins(2))
   _ = lab.approve_and_unblind(lab.ann, stepped)
-  clear(lab, stepped, 2)
+  lab.look_and_clear(stepped, 2)
 
   expect admin.delete("/people/{admitted(admin, "{name}gone").name}").status() == 204
   Customer {
@@ -1750,17 +1648,6 @@ test "no sequence of requests breaks a rule" (seed: request_search.Seed) {
   request_search.run(with_loaded_server, seed, set_up_team)
 }
 
-// Finds a version's permit in the list of a plan or a run.
-fn count_in_list(reader: TestClient, owner: Str, paths: Paths) -> Text {
-  listed = json.parse(reader.get("{owner}/permits").body)
-  for item in listed.at("items").items() {
-    path = "/plans/{item.at("plan").text()}/versions/{item.at("version").int()}"
-    if path == paths.version { return count_and_label(item) }
-  }
-
-  "no permit"
-}
-
 // One round of work on a plan. It's a new plan, unless the analyst has one and `revises` it.
 data Round {
   by: Analyst,
@@ -1777,7 +1664,7 @@ type Rounds = List<Round> where it.size <= 8
 // The hidden events are drawn too, so a label that depended on them would differ from the model's.
 test "counts and labels agree with a plain model" (hidden: model.Runs, rounds: Rounds) {
   with_quick_server(() => {
-    lab = scenes.open_lab_with(hidden.map(run => upload("detector", run.map(gev => Value(gev)))))
+    lab = open_lab(hidden.map(run => upload("detector", run.map(gev => Value(gev)))))
     clients = [lab.ann, lab.bo]
     var memory = Memory(), current = Map<Analyst, (Paths, model.Plan)>()
     var labels = List<(Analyst, Text, Bool)>()  // who can get each version or result, and its label
@@ -1871,9 +1758,9 @@ test "the labels of plans that were frozen together agree with a plain model" (v
       memory.compare(edit expected)
       labels.push(expected.is_labeled)
       away: List<Analyst> = if variant.other_is_away { [by.other()] } else { [] }
-      for analyst in away { dismiss(lab, analyst.name) }
+      for analyst in away { lab.dismiss(analyst.name) }
       expect is_labeled(unblind(clients[Int(by)], approved[i])) == expected.is_labeled
-      for analyst in away { readmit(lab, analyst.name) }
+      for analyst in away { lab.readmit(analyst.name) }
       for author in expected.authors {
         if not away.has(author) { memory.show(author, window) }
       }
@@ -1884,7 +1771,7 @@ test "the labels of plans that were frozen together agree with a plain model" (v
       }
     }
 
-    expect approved.map(paths => lab.shows_label(paths)) == labels
+    expect approved.map(paths => shows_label(lab, paths)) == labels
   })
 }
 
@@ -1924,7 +1811,7 @@ fn expect_listed(reader: TestClient, paths: Paths, window: Window, reading: mode
 }
 
 fn expect_readings(lab: Lab, paths: Paths, expected: model.Progress, hidden: model.Runs) {
-  expect lab.shows_label(paths) == expected.is_labeled
+  expect shows_label(lab, paths) == expected.is_labeled
   for i, reader in [lab.ann, lab.bo, lab.rae] {
     (reply, reading) =
       (reader.get("{paths.version}/result"), expected.read(model.Person.all[i], hidden))
@@ -1950,14 +1837,12 @@ test "steps, counts and labels agree with a plain model" (
   turns: Turns,
 ) {
   with_quick_server(() => {
-    lab = scenes.open_lab_with(hidden.map(run => upload("detector", run.map(gev => Value(gev)))))
+    lab = open_lab(hidden.map(run => upload("detector", run.map(gev => Value(gev)))))
     written = designs.map(design => {
       (author, window) = ([lab.ann, lab.bo][Int(design.by)], design.window)
       regions = design.regions()
         .map(((bin, step)) => named("{bin}", step, between(20 * bin, 20 * bin + 20)))
-      paths = write_plan(author, between(window.low(), window.high()), window.runs(), regions)
-      lab.approve(author, paths)
-      paths
+      lab.approved_plan(author, between(window.low(), window.high()), window.runs(), regions)
     })
 
     // Whatever is left is opened at the end, with the plans taking turns.
@@ -1980,9 +1865,8 @@ fn take_to(lab: Lab, author: TestClient, paths: Paths, stage: Stage) {
     :draft => {}
     :in_review | :rejected => {
       expect act(author, paths, "submit").status() == 200
-      verdict = `{"verdict":"reject","remarks":"Too wide"}`
       if stage is :rejected {
-        expect act(lab.rae, paths, "review", verdict).status() == 200
+        expect act(lab.rae, paths, "review", rejects).status() == 200
       }
     }
     :in_comment => lab.pass_review(author, paths)

@@ -1,13 +1,7 @@
-// Steps that the scenario tests share. Those run the real server on a simulated network, disk and
-// clock.
+// The people in a scene, and what they do. Each helper but `act` expects its requests to succeed.
 import json
 import server/scenarios { Reply, TestClient, anonymous, as_user, wait }
-import ./selection { Value }
-
-pub const admin_settings: List<Str> = ["ADMIN_NAME=keeper", "ADMIN_PASSWORD=keeper password"]
-
-// For scenes that would otherwise outlast their sessions.
-pub const quick_settings: List<Str> = admin_settings + ["COMMENT_PERIOD=1m"]
+import ./bodies { new_plan, passes, revision, run_1, run_2, three_regions, upgoing, upload }
 
 fn signed_in(path: Str, name: Str) -> TestClient {
   as_user(name).with_login(anonymous().post(path, "name={name}&password={name}+password", :form))
@@ -31,25 +25,6 @@ pub fn admitted(admin: TestClient, name: Str, reviews: Str = "[]") -> TestClient
   client
 }
 
-// Returns the status, with its code if it's a refusal, as in "201" or "409 superseded".
-pub fn outcome(reply: Reply) -> Text {
-  if reply.status() < 400 {
-    "{reply.status()}"
-  } else {
-    "{reply.status()} {reply.text_at("error")}"
-  }
-}
-
-// An upload whose events differ only in their energies. `rest` has their other values.
-pub fn upload(
-  source: Str,
-  in_gev: [Value],
-  rest: Str = `"zenith_deg":100,"charge_pe":1,"track_score":0.5`,
-) -> Text {
-  events = in_gev.map(energy => "\{\"energy_gev\":{energy.text().without_trailing_zeros()},{rest}}")
-  "\{\"source\":\"{source}\",\"events\":[{events.join(",")}]}"
-}
-
 // Ann and Bo are analysts, Rae reviews for the group "diffuse", and Sam for "sources".
 pub data Lab {
   admin: TestClient,
@@ -59,14 +34,14 @@ pub data Lab {
   sam: TestClient,
 }
 
-// Admits those people, and loads the practice sample and runs 1 to 3.
-pub fn open_lab() -> Lab {
-  runs: List<List<Value>> = [[10, 20, 30], [20, 40], [20]]
-  open_lab_with(runs.map(in_gev => upload("detector", in_gev)))
-}
+const small_runs: List<Text> = [
+  upload("detector", [10, 20, 30]),
+  upload("detector", [20, 40]),
+  upload("detector", [20]),
+]
 
-// The same, with these uploads as its runs, numbered from 1.
-pub fn open_lab_with(uploads: [Text]) -> Lab {
+// Admits those people, and loads the practice sample. The uploads become runs, numbered from 1.
+pub fn open_lab(uploads: [Text] = small_runs) -> Lab {
   admin = log_in("keeper")
   expect admin.put("/practice", upload("simulation", [10, 20, 30, 40, 50])).status() == 204
   for i, body in uploads { expect admin.put("/runs/{i + 1}", body).status() == 201 }
@@ -79,27 +54,17 @@ pub fn open_lab_with(uploads: [Text]) -> Lab {
   }
 }
 
-// These three give one cut, as a JSON member. Join several with commas.
-pub fn at_least(value: Str, of: Str = "energy_gev") -> Text { "\"{of}\":\{\"at_least\":{value}}" }
-
-pub fn below(value: Str, of: Str = "energy_gev") -> Text { "\"{of}\":\{\"below\":{value}}" }
-
-pub fn between(low: Int, high: Int) -> Text {
-  "\"energy_gev\":\{\"at_least\":{low},\"below\":{high}}"
+// Ann's plan on runs 1 and 2 has `three_regions`, and is approved.
+pub fn open_stepped_lab(first_run: Str = run_1()) -> (Lab, Paths) {
+  lab = open_lab([first_run, run_2()])
+  paths = lab.approved_plan(lab.ann, upgoing, [1, 2], three_regions)
+  (lab, paths)
 }
 
-// These three give a request's body, and each adds members to the one before it.
-pub fn trial(cuts: Str, regions: List<Text>? = none) -> Text {
-  listed: Text = if regions is some(all) { ",\"regions\":[{all.join(",")}]" } else { "" }
-  "\{\"selection\":\{{cuts}}{listed}}"
-}
+pub fn Lab.dismiss(self, name: Str) { expect @admin.delete("/people/{name}").status() == 204 }
 
-pub fn revision(cuts: Str, runs: [Int] = [1], regions: List<Text>? = none) -> Text {
-  "\{\"description\":\"Some cuts\",\"runs\":{runs}," + trial(cuts, regions)[1..]
-}
-
-pub fn new_plan(cuts: Str, runs: [Int] = [1], regions: List<Text>? = none) -> Text {
-  `{"title":"Flux","group":"diffuse",` + revision(cuts, runs, regions)[1..]
+pub fn Lab.readmit(self, name: Str) {
+  expect @admin.put("/people/{name}", `{"reviews":[]}`).status() == 200
 }
 
 // The paths of a plan, and of one of its versions.
@@ -130,12 +95,15 @@ pub fn revise(
   paths_in(author.post("{earlier.plan}/versions", revision(cuts, runs, regions)))
 }
 
+pub fn add_author(host: TestClient, guest: TestClient, paths: Paths) {
+  expect host.put("{paths.plan}/invitations/{guest.name}", "").status() == 200
+  expect guest.post("{paths.plan}/authors", "").status() == 200
+}
+
 // Posts to one of a version's routes, such as "submit".
 pub fn act(client: TestClient, paths: Paths, action: Str, body: Str = "") -> Reply {
   client.post("{paths.version}/{action}", body)
 }
-
-pub const passes = `{"verdict":"pass","remarks":"Sound"}`
 
 // Takes a draft to the start of its comment period.
 pub fn Lab.pass_review(self, author: TestClient, paths: Paths) {
@@ -143,19 +111,24 @@ pub fn Lab.pass_review(self, author: TestClient, paths: Paths) {
   expect act(@rae, paths, "review", passes).status() == 200
 }
 
-pub fn add_author(host: TestClient, guest: TestClient, paths: Paths) {
-  expect host.put("{paths.plan}/invitations/{guest.name}", "").status() == 200
-  expect guest.post("{paths.plan}/authors", "").status() == 200
-}
-
-pub const objection = `{"text":"The background is wrong","is_objection":true}`
-pub const remark = `{"text":"I see"}`
-
-// Takes a draft all the way to approval, on a server with `quick_settings`.
+// Takes a draft all the way to approval, inside `with_quick_server`.
 pub fn Lab.approve(self, author: TestClient, paths: Paths) {
   @pass_review(author, paths)
   wait(1m)
   expect act(@rae, paths, "approve").status() == 200
+}
+
+// Writes a plan, and has it approved.
+pub fn Lab.approved_plan(
+  self,
+  author: TestClient,
+  cuts: Str,
+  runs: [Int] = [1],
+  regions: List<Text>? = none,
+) -> Paths {
+  paths = write_plan(author, cuts, runs, regions)
+  @approve(author, paths)
+  paths
 }
 
 // Opens the next step of a version that's approved, which has to succeed.
@@ -171,11 +144,8 @@ pub fn Lab.approve_and_unblind(self, author: TestClient, paths: Paths) -> Reply 
   unblind(author, paths)
 }
 
-pub fn total_and_label(result: Reply) -> (Int, Bool) {
-  (result.int_at("total"), is_labeled(result))
+// Rae looks at the open steps, and clears this one.
+pub fn Lab.look_and_clear(self, paths: Paths, step: Int) {
+  expect act(@rae, paths, "look").status() == 200
+  expect act(@rae, paths, "steps/{step}/clear").status() == 200
 }
-
-pub fn is_labeled(reply: Reply) -> Bool { reply.json_at("changed_after_looking") == "true" }
-
-// Whether a reviewer sees the label on this version.
-pub fn Lab.shows_label(self, paths: Paths) -> Bool { is_labeled(@rae.get(paths.version)) }
