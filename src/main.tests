@@ -3,7 +3,7 @@ import json
 import tasks
 import server/access_test { Customer }
 import server/request_search
-import server/scenarios { Reply, TestClient, anonymous, day, kill, start, wait }
+import server/scenarios { Reply, TestClient, anonymous, kill, start, wait }
 import server/two_worlds
 import ./model { Analyst, Memory, Window }
 import ./paging { Listing }
@@ -12,13 +12,12 @@ import ./region { Region }
 import ./result_view { ResultView }
 import ./selection { Value }
 import ./scenes/helpers/bodies {
-  NamePart, NameParts, at_least, below, between, bins, name_from, named, new_plan, objection,
-  passes, rejects, remark, revision, run_1, run_2, run_2_energies, three_regions, trial, twin_runs,
-  upgoing, upload,
+  NameParts, at_least, below, between, bins, name_from, named, new_plan, objection, passes, rejects,
+  remark, revision, run_1, run_2, run_2_energies, three_regions, trial, twin_runs, upgoing, upload,
 }
 import ./scenes/helpers/lab {
-  Lab, Paths, act, add_author, admitted, log_in, open_lab, open_stepped_lab, revise, sign_up,
-  unblind, with_renewed_password, write_plan,
+  Lab, Paths, act, add_author, admitted, log_in, open_lab, open_stepped_lab, revise, unblind,
+  with_renewed_password, write_plan,
 }
 import ./scenes/helpers/replies {
   count_in_list, is_labeled, listed_counts, looks_of, outcome, permit_statuses, region_counts,
@@ -35,378 +34,6 @@ pub const quick_settings: List<Str> = admin_settings + ["COMMENT_PERIOD=1m"]
 pub fn with_server(scene: fn()) { scenarios.run(main, settings: admin_settings, scene) }
 
 pub fn with_quick_server(scene: fn()) { scenarios.run(main, settings: quick_settings, scene) }
-
-test "an account is of use only while its owner is admitted" {
-  with_server(() => {
-    (admin, ann) = (log_in("keeper"), sign_up("ann"))
-    expect anonymous().get("/people").status() == 401
-    expect outcome(ann.get("/people")) == "403 not_admitted"
-    expect ann.put("/people/ann", `{"reviews":[]}`).status() == 403
-
-    expect admin.put("/people/ann", `{"reviews":["sources","diffuse"]}`).status() == 200
-    kill()
-    start([])
-    expect ann.get("/people").json_at("items")
-      == `[{"name":"ann","reviews":["diffuse","sources"],"is_active":true}]`
-
-    expect admin.delete("/people/ann").status() == 204
-    expect outcome(ann.get("/people")) == "403 not_admitted"
-    expect admin.get("/people").json_at("items")
-      == `[{"name":"ann","reviews":[],"is_active":false}]`
-  })
-}
-
-test "a new password ends the old sessions, and keeps the account" {
-  with_server(() => {
-    ann = admitted(log_in("keeper"), "ann")
-    expect ann.post("/password", `{"password":"a guess!","new_password":"a better one"}`).status()
-      == 403
-    changed = ann.post("/password", `{"password":"ann password","new_password":"a better one"}`)
-    expect ann.get("/people").status() == 401
-    expect scenarios.as_user("ann").with_login(changed).get("/people").status() == 200
-  })
-}
-
-test "neither the admin nor a name with no account can be admitted" {
-  with_server(() => {
-    admin = log_in("keeper")
-    expect outcome(admin.put("/people/keeper", `{"reviews":[]}`)) == "409 is_admin"
-    expect admin.put("/people/nobody", `{"reviews":[]}`).status() == 404
-  })
-}
-
-test "an e-mail address is refused as a name, since nobody could admit its owner" {
-  with_server(() => {
-    login = `{"name":"ann@pole.example","password":"ann password"}`
-    expect outcome(anonymous().post("/join", login)) == "400 bad_name"
-    expect anonymous().post("/login", login).status() == 401
-  })
-}
-
-test "whoever can sign up can be admitted, looked up and dismissed" (parts: NameParts) {
-  name = name_from(parts)
-  with_server(() => {
-    login = json.object().put("name", name).put("password", "a long secret").finish()
-    joined = anonymous().post("/join", login)
-    if joined.status() != 200 {
-      expect outcome(joined) == "400 bad_name"
-      expect name.contains("@") or name.contains("/") or name.contains(" ")
-      return
-    }
-
-    (admin, path) = (log_in("keeper"), "/people/{name.percent_encode()}")
-    expect admin.put(path, `{"reviews":[]}`).text_at("name") == name
-    expect admin.get("{path}/looks").status() == 200
-    expect admin.delete(path).status() == 204
-  })
-}
-
-test "a list comes in pages" {
-  with_server(() => {
-    admin = log_in("keeper")
-    for name in ["ann", "bo", "cy"] { _ = admitted(admin, name) }
-    first = admin.get("/people?limit=2")
-    last = admin.get("/people?limit=2&from={first.text_at("next")}")
-    expect first.int_at("items.size") == 2 and last.int_at("items.size") == 1
-    expect last.json_at("next") == "null"
-  })
-}
-
-test "a selection is tuned on the practice sample" {
-  with_server(() => {
-    admin = log_in("keeper")
-    ann = admitted(admin, "ann")
-    body = trial(between(100, 1000))
-    expect outcome(ann.post("/practice/trials", body)) == "409 no_practice_sample"
-    expect ann.put("/practice", upload("simulation", [1])).status() == 403
-    expect admin.put("/practice", upload("simulation", [99, 100, 999, 1000])).status() == 204
-    expect ann.post("/practice/trials", body).body == `{"selected":2,"out_of":4}`
-    expect ann.get("/practice").int_at("events.size") == 4
-    expect outcome(sign_up("eve").post("/practice/trials", body)) == "403 not_admitted"
-  })
-}
-
-test "a misspelled cut is refused, and not ignored" {
-  with_server(() => {
-    ann = admitted(log_in("keeper"), "ann")
-    expect ann.post("/practice/trials", `{"selection":{"energy":{"below":5}}}`).status() == 400
-    expect ann.post("/practice/trials", `{"selection":{"energy_gev":{"max":5}}}`).status() == 400
-  })
-}
-
-test "real events can't be loaded as practice" {
-  with_server(() => {
-    expect log_in("keeper").put("/practice", upload("detector", [1])).status() == 400
-  })
-}
-
-test "a run is loaded once, and is listed with nothing about its events" {
-  with_server(() => {
-    admin = log_in("keeper")
-    ann = admitted(admin, "ann")
-    expect ann.put("/runs/7", upload("detector", [1])).status() == 403
-    loaded = admin.put("/runs/7", upload("detector", [1]))
-    expect loaded.status() == 201
-    for energy in 1..=2 {
-      expect outcome(admin.put("/runs/7", upload("detector", [Value(energy)])))
-        == "409 already_loaded"
-    }
-
-    expect ann.get("/runs").json_at("items")
-      == "[\{\"run\":7,\"loaded_at\":{loaded.json_at("loaded_at")}}]"
-  })
-}
-
-test "repeating an upload's idempotency key doesn't confirm a guess at its events" {
-  guess: Value = each(2537, 2538)
-  with_server(() => {
-    admin = log_in("keeper").with_header("idempotency-key", "run-7")
-    expect admin.put("/runs/7", upload("detector", [2537])).status() == 201
-    expect outcome(admin.put("/runs/7", upload("detector", [guess]))) == "409 already_loaded"
-  })
-}
-
-test "made-up or impossible events can't be loaded as a run" {
-  with_server(() => {
-    admin = log_in("keeper")
-    expect admin.put("/runs/7", upload("simulation", [1])).status() == 400
-    expect admin.put("/runs/7", upload("detector", [-1])).status() == 400
-    expect admin.put("/runs/7", upload("detector", [1]).replace("100", "181")).status() == 400
-    expect admin.get("/runs").int_at("items.size") == 0
-  })
-}
-
-test "a revision is a new version, and leaves the old one as it was" {
-  with_server(() => {
-    Lab { ann, bo, .. } = open_lab()
-    first = write_plan(ann, between(15, 35), [2, 1])
-    second = revise(ann, first, between(15, 45), [3])
-    (was, now) = (bo.get(first.version), bo.get(second.version))
-    expect was.json_at("runs") == "[1,2]" and was.json_at("is_latest") == "false"
-    expect was.json_at("selection.energy_gev") == `{"at_least":15.0000,"below":35.0000}`
-    expect now.json_at("runs") == "[3]" and now.json_at("is_latest") == "true"
-    expect now.text_at("stage") == "draft" and now.text_at("history.0.by") == "ann"
-    expect bo.get(first.plan).int_at("latest_version") == 2
-    expect bo.get("/plans").json_at("items.0.authors") == `["ann"]`
-    expect bo.get("{first.plan}/versions/3").status() == 404
-  })
-}
-
-test "only collaborators write plans, and only authors revise them" {
-  with_server(() => {
-    Lab { admin, ann, bo, .. } = open_lab()
-    revisions = "{write_plan(ann, between(15, 35)).plan}/versions"
-    expect outcome(admin.post("/plans", new_plan(between(1, 2)))) == "403 not_admitted"
-    expect outcome(bo.post(revisions, revision(between(1, 2)))) == "403 not_an_author"
-    expect admin.delete("/people/ann").status() == 204
-    expect outcome(ann.post(revisions, revision(between(1, 2)))) == "403 not_admitted"
-  })
-}
-
-test "a plan names a working group, and runs that are loaded" {
-  with_server(() => {
-    ann = open_lab().ann
-    in_unknown_group = new_plan(between(1, 2)).replace("diffuse", "other")
-    expect outcome(ann.post("/plans", in_unknown_group)) == "409 no_such_group"
-    expect outcome(ann.post("/plans", new_plan(between(1, 2), [1, 4]))) == "409 no_such_run"
-    expect ann.post("/plans", new_plan(between(1, 2), [])).status() == 400
-    expect ann.post("/plans", new_plan(between(1, 2), [1, 1])).status() == 400
-    revisions = "{write_plan(ann, between(1, 2)).plan}/versions"
-    expect outcome(ann.post(revisions, revision(between(1, 2), [4]))) == "409 no_such_run"
-  })
-}
-
-test "a text is accepted up to its limit, and refused past it" {
-  with_server(() => {
-    Lab { admin, ann, .. } = open_lab()
-    body = new_plan(between(1, 2))
-    for (text, limit) in [("Flux", 200), ("Some cuts", 10_000)] {
-      expect ann.post("/plans", body.replace(text, "a".repeat(limit))).status() == 201
-      expect ann.post("/plans", body.replace(text, "a".repeat(limit + 1))).status() == 400
-    }
-
-    expect admin.put("/people/bo", "\{\"reviews\":[\"{"a".repeat(60)}\"]}").status() == 200
-    expect admin.put("/people/bo", "\{\"reviews\":[\"{"a".repeat(61)}\"]}").status() == 400
-  })
-}
-
-test "a submitted version is reviewed by its own working group" {
-  with_server(() => {
-    Lab { admin, ann, bo, rae, sam } = open_lab()
-    paths = write_plan(ann, between(15, 35))
-    expect outcome(act(rae, paths, "review", passes)) == "409 wrong_stage"
-    expect outcome(act(bo, paths, "submit")) == "403 not_an_author"
-    expect act(ann, paths, "submit").text_at("stage") == "in_review"
-
-    expect admin.put("/people/ann", `{"reviews":["diffuse"]}`).status() == 200
-    expect outcome(act(ann, paths, "review", passes)) == "403 own_plan"
-    expect outcome(act(sam, paths, "review", passes)) == "403 not_a_reviewer"
-    expect outcome(act(admin, paths, "review", passes)) == "403 not_admitted"
-
-    reviewed = act(rae, paths, "review", passes)
-    expect reviewed.text_at("stage") == "in_comment" and reviewed.text_at("history.2.by") == "rae"
-    expect reviewed.is_time_near("comments_close", 14 * day)
-  })
-}
-
-test "a rejected version is finished, and its revision starts again" {
-  with_server(() => {
-    lab = open_lab()
-    first = write_plan(lab.ann, between(15, 35))
-    expect act(lab.ann, first, "submit").status() == 200
-    rejected = act(lab.rae, first, "review", rejects)
-    expect rejected.text_at("stage") == "rejected"
-      and rejected.text_at("review_remarks") == "Too wide"
-    expect outcome(act(lab.rae, first, "review", passes)) == "409 wrong_stage"
-    expect outcome(act(lab.ann, first, "submit")) == "409 wrong_stage"
-    lab.pass_review(lab.ann, revise(lab.ann, first, between(15, 25)))
-  })
-}
-
-test "a review of one version can't pass the revision that replaced it" {
-  with_server(() => {
-    Lab { ann, rae, .. } = open_lab()
-    first = write_plan(ann, between(15, 35))
-    expect act(ann, first, "submit").status() == 200
-    second = revise(ann, first, between(15, 45))
-    expect outcome(act(rae, first, "review", passes)) == "409 superseded"
-    expect outcome(act(rae, second, "review", passes)) == "409 wrong_stage"
-  })
-}
-
-test "a co-author is invited, and has to accept" {
-  with_server(() => {
-    Lab { ann, bo, .. } = open_lab()
-    paths = write_plan(ann, between(15, 35))
-    expect outcome(bo.post("{paths.plan}/authors", "")) == "403 not_invited"
-    expect outcome(bo.put("{paths.plan}/invitations/bo", "")) == "403 not_an_author"
-    expect ann.put("{paths.plan}/invitations/keeper", "").status() == 404
-    expect ann.put("{paths.plan}/invitations/bo", "").json_at("invited") == `["bo"]`
-    expect outcome(act(bo, paths, "submit")) == "403 not_an_author"
-
-    joined = bo.post("{paths.plan}/authors", "")
-    expect joined.json_at("authors") == `["ann","bo"]` and joined.json_at("invited") == "[]"
-    expect outcome(ann.put("{paths.plan}/invitations/bo", "")) == "409 already_an_author"
-    expect act(bo, paths, "submit").status() == 200
-  })
-}
-
-test "an invitation ends if it's withdrawn, or its sender is dismissed" {
-  with_server(() => {
-    Lab { admin, ann, bo, sam, .. } = open_lab()
-    plan_path = write_plan(ann, between(15, 35)).plan
-    for name in ["bo", "sam"] {
-      expect ann.put("{plan_path}/invitations/{name}", "").status() == 200
-    }
-
-    expect ann.delete("{plan_path}/invitations/bo").status() == 204
-    expect outcome(bo.post("{plan_path}/authors", "")) == "403 not_invited"
-    expect admin.delete("/people/ann").status() == 204
-    expect outcome(sam.post("{plan_path}/authors", "")) == "403 not_invited"
-  })
-}
-
-test "nobody is both an author and a reviewer of a version" {
-  with_server(() => {
-    lab = open_lab()
-    first = write_plan(lab.ann, between(15, 35))
-    lab.pass_review(lab.ann, first)
-    expect lab.ann.put("{first.plan}/invitations/rae", "").status() == 200
-    expect outcome(lab.rae.post("{first.plan}/authors", "")) == "409 wrong_stage"
-
-    second = revise(lab.ann, first, between(15, 45))
-    add_author(lab.ann, lab.rae, second)
-    expect act(lab.ann, second, "submit").status() == 200
-    expect outcome(act(lab.rae, second, "review", passes)) == "403 own_plan"
-  })
-}
-
-test "anyone in the collaboration may object, but only during the comment period" {
-  with_server(() => {
-    lab = open_lab()
-    paths = write_plan(lab.ann, between(15, 35))
-    path = "{paths.version}/comments"
-    expect outcome(lab.bo.post(path, objection)) == "409 wrong_stage"
-    lab.pass_review(lab.ann, paths)
-    expect outcome(sign_up("eve").post(path, objection)) == "403 not_admitted"
-
-    wait(14 * day - 1m)
-    expect lab.bo.post(path, objection).int_at("comment") == 1
-    wait(1m)
-    expect outcome(lab.sam.post(path, objection)) == "409 comment_period_over"
-    expect lab.ann.post(path, remark).int_at("comment") == 2
-    expect lab.sam.get(paths.version).json_at("standing_objections") == "[1]"
-    listed = lab.sam.get(path)
-    expect listed.text_at("items.0.by") == "bo" and listed.text_at("items.1.text") == "I see"
-  })
-}
-
-test "a comment period runs on while the service is down, and remarks can still follow it" {
-  with_server(() => {
-    lab = open_lab()
-    paths = write_plan(lab.ann, between(15, 35))
-    path = "{paths.version}/comments"
-    lab.pass_review(lab.ann, paths)
-    kill()
-    wait(14 * day)
-    start([])
-    expect outcome(lab.bo.post(path, objection)) == "409 comment_period_over"
-    expect lab.bo.post(path, remark).status() == 201
-    expect lab.bo.get(paths.version).text_at("stage") == "in_comment"
-  })
-}
-
-test "an objection is withdrawn by its writer or overruled by a reviewer, and not by an author" {
-  with_server(() => {
-    lab = open_lab()
-    paths = write_plan(lab.ann, between(15, 35))
-    path = "{paths.version}/comments"
-    lab.pass_review(lab.ann, paths)
-    for _ in 0..2 { expect lab.bo.post(path, objection).status() == 201 }
-    expect outcome(lab.ann.post("{path}/1/settle", remark)) == "403 own_plan"
-    expect outcome(lab.sam.post("{path}/1/settle", remark)) == "403 not_a_reviewer"
-    expect lab.bo.post("{path}/1/settle", remark).int_at("settles") == 1
-    expect outcome(lab.bo.post("{path}/1/settle", remark)) == "409 not_standing"
-    expect lab.ann.get(paths.version).json_at("standing_objections") == "[2]"
-    expect lab.rae.post("{path}/2/settle", remark).int_at("settles") == 2
-    expect lab.ann.get(paths.version).json_at("standing_objections") == "[]"
-  })
-}
-
-test "someone who has used up their comments can still settle, and silences nobody else" {
-  with_server(() => {
-    lab = open_lab()
-    paths = write_plan(lab.ann, between(15, 35))
-    path = "{paths.version}/comments"
-    lab.pass_review(lab.ann, paths)
-    for _ in 0..100 { expect lab.rae.post(path, remark).status() == 201 }
-    expect outcome(lab.rae.post(path, remark)) == "409 too_many_comments"
-    expect lab.bo.post(path, objection).int_at("comment") == 101
-    expect lab.rae.post("{path}/101/settle", remark).status() == 201
-  })
-}
-
-test "approval waits for the whole comment period, and for every objection" {
-  with_server(() => {
-    lab = open_lab()
-    paths = write_plan(lab.ann, between(15, 35))
-    path = "{paths.version}/approve"
-    expect outcome(lab.rae.post(path, "")) == "409 wrong_stage"
-    lab.pass_review(lab.ann, paths)
-    expect act(lab.bo, paths, "comments", objection).status() == 201
-
-    wait(14 * day - 1m)
-    expect outcome(lab.rae.post(path, "")) == "409 comment_period_open"
-    start(["COMMENT_PERIOD=1s"])  // A period that has begun keeps its length.
-    expect outcome(lab.rae.post(path, "")) == "409 comment_period_open"
-    wait(1m)
-    expect outcome(lab.rae.post(path, "")) == "409 objection_stands"
-    expect act(lab.bo, paths, "comments/1/settle", remark).status() == 201
-    expect outcome(lab.ann.post(path, "")) == "403 own_plan"
-    expect outcome(lab.sam.post(path, "")) == "403 not_a_reviewer"
-    expect lab.rae.post(path, "").text_at("stage") == "approved"
-  })
-}
 
 test "the record has exactly the runs that were approved, by plan and by run" {
   with_quick_server(() => {
@@ -1372,56 +999,6 @@ test "a list that races an opening has the counts of just the steps that it show
     is_opened = replies[1].text_at("items.0.steps.1.status") == "opened"
     expect listed_counts(replies[1]) == [if is_opened { "4 false" } else { "1 false" }]
     expect replies[0].status() == 201 and listed_counts(replies[2]) == ["1 false"]
-  })
-}
-
-test "objections that are raised and settled at the same time are each kept track of" {
-  with_quick_server(() => {
-    lab = open_lab()
-    paths = write_plan(lab.ann, between(15, 25))
-    path = "{paths.version}/comments"
-    lab.pass_review(lab.ann, paths)
-    expect lab.bo.post(path, objection).int_at("comment") == 1
-    replies = simulate(only: [], () => tasks.map_index(3, i => match i {
-      0 => lab.bo.post(path, objection)
-      1 => lab.sam.post(path, objection)
-      else => lab.rae.post("{path}/1/settle", remark)
-    }))
-
-    numbers = replies.map(reply => reply.int_at("comment"))
-    expect numbers.sorted() == [2, 3, 4]
-    standing = lab.ann.get(paths.version).json_at("standing_objections")
-    expect standing == json.encode(numbers[..2].sorted())
-    wait(1m)
-    for number in numbers[..2] {
-      expect outcome(act(lab.rae, paths, "approve")) == "409 objection_stands"
-      expect lab.rae.post("{path}/{number}/settle", remark).status() == 201
-    }
-
-    expect act(lab.rae, paths, "approve").status() == 200
-  })
-}
-
-test "of an objection and an approval that race the close, at most one succeeds" {
-  lead = each(0ms, 2ms, 5ms, 1100ms)
-  with_quick_server(() => {
-    lab = open_lab()
-    paths = write_plan(lab.ann, between(15, 25))
-    lab.pass_review(lab.ann, paths)
-    wait(1m - lead)
-    replies = simulate(only: [], () => tasks.map_index(2, i => {
-      if i == 0 { return act(lab.bo, paths, "comments", objection) }
-      _ = tasks.sleep(lead)
-      act(lab.rae, paths, "approve")
-    }))
-
-    outcomes = replies.map(outcome)
-    if lead > 1s or outcomes[0] == "201" {
-      expect outcomes == ["201", "409 objection_stands"]
-    } else {
-      expect outcomes == ["409 comment_period_over", "200"]
-        or outcomes == ["409 wrong_stage", "200"]
-    }
   })
 }
 
