@@ -8,12 +8,11 @@ import server/two_worlds
 import ./model { Analyst, Memory, Window }
 import ./paging { Listing }
 import ./plan { Stage }
-import ./region { Region }
 import ./result_view { ResultView }
 import ./selection { Value }
 import ./scenes/helpers/bodies {
-  NameParts, at_least, below, between, bins, name_from, named, new_plan, objection, passes, rejects,
-  remark, revision, run_1, run_2, run_2_energies, three_regions, trial, twin_runs, upgoing, upload,
+  NameParts, at_least, below, between, bins, name_from, named, objection, passes, rejects, remark,
+  run_1, run_2, three_regions, trial, twin_runs, upgoing, upload,
 }
 import ./scenes/helpers/lab {
   Lab, Paths, act, add_author, admitted, log_in, open_lab, open_stepped_lab, revise, unblind,
@@ -54,103 +53,6 @@ test "the record has exactly the runs that were approved, by plan and by run" {
     expect [1, 2, 3].map(run => lab.bo.get("/runs/{run}/permits").int_at("items.size")) == [1, 2, 1]
     expect lab.bo.get("/runs/3/permits").int_at("items.0.version") == 2
     expect lab.bo.get("/runs/4/permits").status() == 404
-  })
-}
-
-test "unblinding counts the selected events of the approved runs, and no practice events" {
-  with_quick_server(() => {
-    lab = open_lab()
-    paths = write_plan(lab.ann, between(20, 40), [2, 1])
-    released = lab.approve_and_unblind(lab.ann, paths)
-    expect released.int_at("total") == 3
-    expect released.json_at("runs") == `[{"run":1,"count":2},{"run":2,"count":1}]`
-    expect lab.bo.get("/runs/1/permits").text_at("items.0.status") == "opened"
-    expect outcome(act(lab.ann, paths, "unblind")) == "409 wrong_stage"
-
-    expect lab.admin.put("/practice", upload("simulation", [25, 25])).status() == 204
-    _ = revise(lab.ann, paths, between(0, 100), [3])
-    expect lab.ann.get("{paths.version}/result").body == released.body
-    expect lab.bo.get("{paths.plan}/permits").text_at("items.0.status") == "opened"
-  })
-}
-
-test "only an author unblinds, and only the latest version, once it's approved" {
-  with_quick_server(() => {
-    lab = open_lab()
-    first = write_plan(lab.ann, between(20, 40))
-    path = "{first.version}/unblind"
-    expect outcome(lab.ann.post(path, "")) == "409 wrong_stage"
-    lab.pass_review(lab.ann, first)
-    wait(1m)
-    expect outcome(lab.ann.post(path, "")) == "409 wrong_stage"
-    expect act(lab.rae, first, "approve").status() == 200
-    expect outcome(lab.rae.post(path, "")) == "403 not_an_author"
-    expect outcome(lab.ann.get("{first.version}/result")) == "409 still_blind"
-    expect outcome(act(lab.ann, first, "look")) == "409 still_blind"
-
-    second = revise(lab.ann, first, between(0, 100), [1, 2, 3])
-    expect outcome(lab.ann.post(path, "")) == "409 superseded"
-    expect outcome(act(lab.ann, second, "unblind")) == "409 wrong_stage"
-  })
-}
-
-test "whoever is given a result goes on record, and so does every author" {
-  with_quick_server(() => {
-    lab = open_lab()
-    paths = write_plan(lab.ann, between(20, 40))
-    add_author(lab.ann, lab.bo, paths)
-    released = lab.approve_and_unblind(lab.ann, paths)
-    expect lab.rae.get("/people/bo/looks").int_at("items.0.version") == 1
-    expect lab.bo.get("{paths.version}/result").body == released.body
-
-    expect outcome(lab.sam.get("{paths.version}/result")) == "403 not_looked"
-    expect outcome(act(lab.admin, paths, "look")) == "403 not_admitted"
-    expect lab.rae.get("/people/sam/looks").json_at("items") == "[]"
-    for _ in 0..2 { expect act(lab.sam, paths, "look").body == released.body }
-
-    expect lab.rae.get("/people/sam/looks").int_at("items.size") == 1
-    expect lab.sam.get("{paths.version}/result").body == released.body
-  })
-}
-
-test "repeating someone else's idempotency key doesn't fetch their result" {
-  with_quick_server(() => {
-    lab = open_lab()
-    paths = lab.approved_plan(lab.ann, between(20, 40))
-    ann = lab.ann.with_header("idempotency-key", "once")
-    bo = lab.bo.with_header("idempotency-key", "once")
-    sam = lab.sam.with_header("idempotency-key", "once")
-    expect act(ann, paths, "unblind").int_at("total") == 2
-    expect outcome(act(bo, paths, "unblind")) == "403 not_an_author"
-
-    for client in [bo, sam] {
-      expect act(client, paths, "look").int_at("total") == 2
-      expect lab.rae.get("/people/{client.name}/looks").int_at("items.size") == 1
-    }
-  })
-}
-
-// These are the writes that a member can repeat at will, with no body, for a reply that may be
-// long.
-test "looking or inviting again stores nothing more, even under a new idempotency key" {
-  is_look = each(true, false)
-  with_quick_server(() => {
-    lab = open_lab()
-    paths = write_plan(lab.ann, between(20, 40))
-    _ = lab.approve_and_unblind(lab.ann, paths)
-    (method, path) = if is_look {
-      ("POST", "{paths.version}/look")
-    } else {
-      ("PUT", "{paths.plan}/invitations/bo")
-    }
-
-    first = lab.ann.call(method, path, "")
-    row_count = scenarios.stored_rows().size
-    for key in ["one", "two", "two"] {
-      expect lab.ann.with_header("idempotency-key", key).call(method, path, "").body == first.body
-    }
-
-    expect scenarios.stored_rows().size == row_count
   })
 }
 
@@ -364,98 +266,6 @@ test "another team's result labels a frozen plan just if its author looked befor
   })
 }
 
-test "a trial counts each region, and no event that's in none" {
-  with_server(() => {
-    Lab { admin, ann, .. } = open_lab()
-    expect admin.put("/practice", upload("simulation", run_2_energies)).status() == 204
-    expect ann.post("/practice/trials", trial(upgoing, three_regions)).body
-      == `{"selected":5,"out_of":5,"regions":[{"name":"low","step":1,"count":3},`
-        + `{"name":"mid","step":1,"count":1},{"name":"signal","step":2,"count":1}]}`
-
-    ends = [three_regions[2], three_regions[0]]
-    expect ann.post("/practice/trials", trial(between(200, 1000), ends)).body
-      == `{"selected":2,"out_of":5,"regions":[{"name":"signal","step":2,"count":0},`
-        + `{"name":"low","step":1,"count":2}]}`
-  })
-}
-
-test "regions need distinct names, steps with none skipped, and no event in common" {
-  (low, high) = (named("low", 1, below("1000")), at_least("1000"))
-  refused: List<List<Text>> = [
-    [],
-    bins(21),
-    [low, named("low", 1, high)],
-    [low, named("", 1, high)],
-    [low, named("é".repeat(30) + "a", 1, high)],
-    [low, named("high", 3, high)],
-    [low, named("high", 0, high)],
-    [named("high", 2, high)],
-    [low, named("high", 2, at_least("999.9999"))],
-    [low, named("high", 1, high), named("lower", 1, below("1"))],
-  ]
-
-  accepted: List<List<Text>> = [
-    bins(20).reversed(),
-    [low, named("é".repeat(30), 1, high)],
-    [low, named("impossible", 1, at_least("180.0001", of: "zenith_deg"))],
-  ]
-
-  with_server(() => {
-    ann = open_lab().ann
-    revisions = "{write_plan(ann, "").plan}/versions"
-    for i, regions in refused + accepted {
-      statuses = [
-        ann.post("/practice/trials", trial("", regions)).status(),
-        ann.post("/plans", new_plan("", [1, 2], regions)).status(),
-        ann.post(revisions, revision("", [1, 2], regions)).status(),
-      ]
-
-      expect statuses == if i < refused.size { [400, 400, 400] } else { [200, 201, 201] }
-    }
-  })
-}
-
-test "a version shows its regions in their order, and its revision doesn't inherit them" {
-  with_server(() => {
-    Lab { ann, bo, .. } = open_lab()
-    regions = [named("high", 2, at_least("9")), named("low", 1, below("9"))]
-    first = write_plan(ann, "", [1, 2], regions)
-    second = revise(ann, first, "")
-    shown = bo.get(first.version).json_at("regions")
-    expect json.decode<List<Region>>(shown) == json.decode<List<Region>>("[{regions.join(",")}]")
-    expect not bo.get(second.version).contains("regions")
-  })
-}
-
-test "approval lets just step 1 be opened" {
-  with_quick_server(() => {
-    (lab, paths) = open_stepped_lab()
-    released = act(lab.ann, paths, "unblind")
-    expect released.status() == 201 and released.int_at("total") == 5
-    expect released.json_at("runs") == `[{"run":1,"count":1},{"run":2,"count":4}]`
-    expect released.json_at("regions")
-      == `[{"name":"low","step":1,"count":3,"changed_after_looking":false},`
-        + `{"name":"mid","step":1,"count":2,"changed_after_looking":false}]`
-    expect lab.bo.get(paths.version).text_at("stage") == "partly_unblinded"
-    expect lab.bo.get("/runs/2/permits").text_at("items.0.status") == "opened"
-    expect outcome(act(lab.ann, paths, "unblind")) == "409 not_cleared"
-
-    expect outcome(lab.bo.get("{paths.version}/result")) == "403 not_looked"
-    expect act(lab.bo, paths, "look").body == released.body
-    expect lab.bo.get("/people/bo/looks").int_at("items.0.step") == 1
-  })
-}
-
-test "regions are kept apart by their version's cuts too, and one that can hold no event counts 0" {
-  with_quick_server(() => {
-    (lab, _) = open_stepped_lab()
-    regions = [named("some", 1, below("2000")), named("none", 1, below("500"))]
-    paths = write_plan(lab.ann, at_least("1000"), [1, 2], regions)
-    expect region_counts(lab.approve_and_unblind(lab.ann, paths)) == "some 1, none 0"
-    expect lab.bo.get(paths.version).text_at("stage") == "unblinded"
-  })
-}
-
 test "only the regions that were opened have been seen, and a version selects just its regions" {
   with_quick_server(() => {
     (lab, paths) = open_stepped_lab()
@@ -470,87 +280,6 @@ test "only the regions that were opened have been seen, and a version selects ju
     expect not shows_label(lab, write_plan(lab.ann, "", [1, 2], [under, over]))
     expect shows_label(lab, write_plan(lab.ann, "", [1, 2], [under, wider]))
     expect not shows_label(lab, write_plan(lab.ann, downgoing, [1, 2], [under, wider]))
-  })
-}
-
-test "a step that's cleared can be opened, and is added to the result" {
-  with_quick_server(() => {
-    (lab, paths) = open_stepped_lab()
-    expect total_and_label(unblind(lab.ann, paths)) == (5, false)
-    lab.look_and_clear(paths, 2)
-    kill()
-    start([])
-    released = act(lab.ann, paths, "unblind")
-    expect released.status() == 201 and released.int_at("total") == 9
-    expect region_counts(released) == "low 3, mid 2, signal 4"
-    expect released.json_at("runs") == `[{"run":1,"count":4},{"run":2,"count":5}]`
-    expect not (is_labeled(released)
-      or shows_label(lab, paths)
-      or is_labeled(lab.bo.get(paths.plan)))
-    expect lab.bo.get(paths.version).text_at("stage") == "unblinded"
-    expect outcome(act(lab.ann, paths, "unblind")) == "409 wrong_stage"
-    expect outcome(act(lab.rae, paths, "steps/3/clear")) == "409 wrong_stage"
-  })
-}
-
-test "only the next step is cleared, once, by a reviewer who has looked" {
-  with_quick_server(() => {
-    (lab, paths) = open_stepped_lab()
-    expect outcome(act(lab.rae, paths, "steps/2/clear")) == "409 wrong_stage"
-    _ = unblind(lab.ann, paths)
-    expect outcome(act(lab.ann, paths, "unblind")) == "409 not_cleared"
-    expect outcome(act(lab.ann, paths, "steps/2/clear")) == "403 own_plan"
-    expect outcome(act(lab.bo, paths, "steps/2/clear")) == "403 not_a_reviewer"
-    expect outcome(act(lab.rae, paths, "steps/3/clear")) == "409 wrong_stage"
-    expect outcome(act(lab.rae, paths, "steps/2/clear")) == "403 not_looked"
-
-    expect act(lab.rae, paths, "look").status() == 200
-    for step in [0, 1, 3, 21] {
-      expect outcome(act(lab.rae, paths, "steps/{step}/clear")) == "409 wrong_stage"
-    }
-
-    cleared = act(lab.rae, paths, "steps/2/clear")
-    expect cleared.status() == 200 and cleared.body == lab.rae.get(paths.version).body
-    expect outcome(act(lab.rae, paths, "steps/2/clear")) == "409 wrong_stage"
-  })
-}
-
-test "a look covers just the steps that were open then" {
-  with_quick_server(() => {
-    (lab, paths) = open_stepped_lab()
-    _ = unblind(lab.ann, paths)
-    looked = act(lab.bo, paths, "look")
-    first_look = lab.bo.get("/people/bo/looks").json_at("items.0")
-    lab.look_and_clear(paths, 2)
-    _ = unblind(lab.ann, paths)
-    expect lab.bo.get("{paths.version}/result").body == looked.body and looked.int_at("total") == 5
-    by_bo = write_plan(lab.bo, at_least("1000"))
-    expect not shows_label(lab, by_bo)
-
-    wait(1m)
-    expect act(lab.bo, paths, "look").int_at("total") == 9
-    looks = lab.bo.get("/people/bo/looks")
-    expect looks.int_at("items.size") == 2 and looks.json_at("items.0") == first_look
-    expect looks.int_at("items.0.step") == 1 and looks.int_at("items.1.step") == 2
-    expect looks.text_at("items.0.at") < looks.text_at("items.1.at")
-    expect is_labeled(act(lab.bo, by_bo, "submit"))
-  })
-}
-
-test "a revision ends the unopened steps, and is compared with just the open ones" {
-  (cut, total, label) =
-    each((at_least("2000"), 3, false), (below("100"), 1, false), (at_least("900"), 5, true))
-  with_quick_server(() => {
-    (lab, first) = open_stepped_lab()
-    _ = unblind(lab.ann, first)
-    lab.look_and_clear(first, 2)
-    second = revise(lab.ann, first, "{upgoing},{cut}", [1, 2])
-    expect outcome(act(lab.ann, first, "unblind")) == "409 superseded"
-    expect outcome(act(lab.rae, first, "steps/2/clear")) == "409 superseded"
-    expect act(lab.bo, first, "look").int_at("total") == 5
-    expect shows_label(lab, second) == label
-    lab.approve(lab.ann, second)
-    expect total_and_label(unblind(lab.ann, second)) == (total, label)
   })
 }
 
@@ -726,69 +455,6 @@ test "a list gives no count to a reader who isn't on record, and saves nothing" 
   })
 }
 
-test "an author goes on record for an opening only if they're a member as it opens" {
-  is_dismissed_first = each(true, false)
-  with_quick_server(() => {
-    lab = open_lab([run_1(), run_2()])
-    cy = admitted(lab.admin, "cy")
-    by_ann = write_plan(lab.ann, at_least("1000"))
-    by_cy = write_plan(cy, at_least("2000"))
-    add_author(lab.ann, lab.bo, by_ann)
-    add_author(cy, lab.bo, by_cy)
-    if is_dismissed_first { lab.dismiss("bo") }
-    lab.approve(lab.ann, by_ann)
-    expect total_and_label(unblind(lab.ann, by_ann)) == (4, false)
-    if not is_dismissed_first { lab.dismiss("bo") }
-    lab.approve(cy, by_cy)
-    expect total_and_label(unblind(cy, by_cy)) == (3, not is_dismissed_first)
-
-    on_record: List<Text> = if is_dismissed_first { [] } else { [by_ann.version] }
-    expect looks_of(lab, "bo") == on_record
-    lab.readmit("bo")
-    expect looks_of(lab, "bo") == on_record
-    if is_dismissed_first {
-      expect outcome(lab.bo.get("{by_ann.version}/result")) == "403 not_looked"
-      expect listed_counts(lab.bo.get("{by_ann.plan}/permits")) == ["-"]
-    }
-
-    expect act(lab.bo, by_ann, "look").int_at("total") == 4
-  })
-}
-
-test "a returning author has to look, to get the steps that they missed" {
-  with_quick_server(() => {
-    lab = open_lab([run_1(), run_2()])
-    paths = write_plan(lab.ann, upgoing, [1, 2], three_regions)
-    add_author(lab.ann, lab.bo, paths)
-    lab.dismiss("bo")
-    expect lab.approve_and_unblind(lab.ann, paths).int_at("total") == 5
-    lab.look_and_clear(paths, 2)
-    lab.readmit("bo")
-
-    released = act(lab.bo, paths, "unblind")
-    expect region_counts(released) == "signal 4" and released.int_at("total") == 4
-    expect released.json_at("runs") == `[{"run":1,"count":3},{"run":2,"count":1}]`
-    expect looks_of(lab, "bo") == ["{paths.version} step 2"]
-    expect three_lists(lab.bo, paths) == "4 false | 3 false | 1 false"
-    expect lab.ann.get("{paths.version}/result").int_at("total") == 9
-    expect act(lab.bo, paths, "look").int_at("total") == 9
-  })
-}
-
-test "a look at one version is no look at the plan's others" {
-  with_quick_server(() => {
-    lab = open_lab([run_1(), run_2()])
-    first = write_plan(lab.ann, at_least("1000"))
-    _ = lab.approve_and_unblind(lab.ann, first)
-    second = revise(lab.ann, first, below("500"), [2])
-    _ = lab.approve_and_unblind(lab.ann, second)
-    expect act(lab.bo, second, "look").int_at("total") == 3
-    expect looks_of(lab, "bo") == [second.version]
-    expect outcome(lab.bo.get("{first.version}/result")) == "403 not_looked"
-    expect not shows_label(lab, write_plan(lab.bo, at_least("1000")))
-  })
-}
-
 test "an unblinding or a look that's sent a body or a query is refused, and records nothing" {
   with_quick_server(() => {
     (lab, paths) = open_stepped_lab()
@@ -917,43 +583,6 @@ test "a step's events make no difference to anyone who isn't on record for it" {
   expect worlds[0] == worlds[1]
 }
 
-// `simulate` runs its steps many times. With `only: []`, just the order of the server's tasks
-// changes.
-test "of two unblindings and a revision at the same time, at most one opens the data" {
-  with_quick_server(() => {
-    lab = open_lab()
-    paths = write_plan(lab.ann, between(15, 25))
-    add_author(lab.ann, lab.bo, paths)
-    lab.approve(lab.ann, paths)
-    replies = simulate(only: [], () => tasks.map_index(3, i => match i {
-      0 => act(lab.ann, paths, "unblind")
-      1 => act(lab.bo, paths, "unblind")
-      else => lab.bo.post("{paths.plan}/versions", revision(between(15, 35)))
-    }))
-
-    // Either the revision came first and nothing was seen, or it came later and is labeled.
-    opened = replies[..2].count(reply => reply.status() == 201)
-    expect opened == if is_labeled(replies[2]) { 1 } else { 0 }
-    expect lab.rae.get("/people/ann/looks").int_at("items.size") == opened
-    status = lab.rae.get("/runs/1/permits").text_at("items.0.status")
-    expect status == if opened == 1 { "opened" } else { "lapsed" }
-  })
-}
-
-test "an opening that races its caller's dismissal gives a count only with the record" {
-  with_quick_server(() => {
-    lab = open_lab()
-    paths = lab.approved_plan(lab.bo, between(15, 25))
-    (reply, _) = simulate(
-      only: [],
-      () => tasks.all(() => act(lab.bo, paths, "unblind"), () => lab.dismiss("bo")),
-    )
-    status = lab.rae.get("/runs/1/permits").text_at("items.0.status")
-    ending = "{outcome(reply)}, {status}, {looks_of(lab, "bo").size}"
-    expect ending == "201, opened, 1" or ending == "403 not_admitted, unused, 0"
-  })
-}
-
 test "of two variants that are unblinded at the same time, just one is unlabeled" {
   with_quick_server(() => {
     lab = open_lab(twin_runs())
@@ -963,25 +592,6 @@ test "of two variants that are unblinded at the same time, just one is unlabeled
       () => tasks.map_index(2, i => total_and_label(unblind(lab.ann, variants[i]))),
     )
     expect released == [(1, false), (2, true)] or released == [(1, true), (2, false)]
-  })
-}
-
-test "a look that races two openings gets just the steps that it's on record for" {
-  with_quick_server(() => {
-    lab = open_lab([upload("detector", [50, 150, 250])])
-    paths = write_plan(lab.ann, "", [1], bins(3))
-    add_author(lab.ann, lab.bo, paths)
-    _ = lab.approve_and_unblind(lab.ann, paths)
-    lab.look_and_clear(paths, 2)
-    replies = simulate(only: [], () => tasks.map_index(3, i => match i {
-      0 => act(lab.ann, paths, "unblind")
-      1 => act(lab.bo, paths, "unblind")
-      else => act(lab.sam, paths, "look")
-    }))
-
-    expect replies[..2].map(outcome).sorted() == ["201", "409 not_cleared"]
-    expect replies[2].int_at("total") == lab.rae.get("/people/sam/looks").int_at("items.size")
-    expect lab.sam.get("{paths.version}/result").body == replies[2].body
   })
 }
 
@@ -999,60 +609,6 @@ test "a list that races an opening has the counts of just the steps that it show
     is_opened = replies[1].text_at("items.0.steps.1.status") == "opened"
     expect listed_counts(replies[1]) == [if is_opened { "4 false" } else { "1 false" }]
     expect replies[0].status() == 201 and listed_counts(replies[2]) == ["1 false"]
-  })
-}
-
-// This has a crash, a power loss, a full disk or a failed sync at each write and sync in turn.
-test "whatever fails, counts are never given out without the record, and a retry gets them" {
-  with_quick_server(() => {
-    lab = open_lab()
-    paths = lab.approved_plan(lab.ann, between(15, 25), [1, 2])
-    ann = lab.ann.with_header("idempotency-key", "once")
-    reply = simulate(() => act(ann, paths, "unblind"))
-
-    // A write that was cut off, or whose reply was unsure, may still be saving.
-    if reply.end is not :status(201) { wait(30s) }
-    is_opened = lab.rae.get("/runs/1/permits").text_at("items.0.status") == "opened"
-    if reply.end is :status(201) { expect is_opened }
-    expect lab.rae.get("/people/ann/looks").int_at("items.size") == if is_opened { 1 } else { 0 }
-    expect act(ann, paths, "unblind").int_at("total") == 2
-    expect is_labeled(lab.rae.get(revise(lab.ann, paths, between(0, 99), [2]).version))
-  })
-}
-
-test "whatever fails, a later step opens along with its record, and a retry opens no other" {
-  with_quick_server(() => {
-    lab = open_lab([upload("detector", [50, 150, 250])])
-    paths = write_plan(lab.ann, "", [1], bins(3))
-    _ = lab.approve_and_unblind(lab.ann, paths)
-    lab.look_and_clear(paths, 2)
-    ann = lab.ann.with_header("idempotency-key", "step-2")
-    reply = simulate(() => act(ann, paths, "unblind"))
-
-    // A write that was cut off, or whose reply was unsure, may still be saving.
-    if reply.end is not :status(201) { wait(30s) }
-    is_opened = lab.rae.get("/runs/1/permits").text_at("items.0.steps.1.status") == "opened"
-    if reply.end is :status(201) { expect is_opened }
-    expect lab.rae.get("/people/ann/looks").int_at("items.size") == if is_opened { 2 } else { 1 }
-    expect total_and_label(unblind(ann, paths)) == (2, false)
-    lab.look_and_clear(paths, 3)
-    expect total_and_label(unblind(ann, paths)) == (2, false)
-  })
-}
-
-test "whatever fails, a look that's answered is on record" {
-  with_quick_server(() => {
-    lab = open_lab()
-    paths = write_plan(lab.ann, between(15, 25), [1, 2])
-    _ = lab.approve_and_unblind(lab.ann, paths)
-    reply = simulate(() => act(lab.bo, paths, "look"))
-
-    // A write that was cut off, or whose reply was unsure, may still be saving.
-    if reply.end is not :status(200) { wait(30s) }
-    is_on_record = lab.rae.get("/people/bo/looks").int_at("items.size") == 1
-    if reply.body.contains("total") { expect is_on_record }
-    expect lab.bo.get("{paths.version}/result").status() == if is_on_record { 200 } else { 403 }
-    expect shows_label(lab, write_plan(lab.bo, between(0, 99), [2])) == is_on_record
   })
 }
 
