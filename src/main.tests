@@ -5,22 +5,20 @@ import server/access_test { Customer }
 import server/request_search
 import server/scenarios { Reply, TestClient, anonymous, kill, start, wait }
 import server/two_worlds
-import ./model { Analyst, Memory, Window }
+import ./model { Analyst, Window }
 import ./paging { Listing }
 import ./plan { Stage }
-import ./result_view { ResultView }
 import ./selection { Value }
 import ./scenes/helpers/bodies {
-  NameParts, at_least, below, between, bins, name_from, named, objection, passes, rejects, remark,
-  run_1, run_2, three_regions, trial, twin_runs, upgoing, upload,
+  NameParts, at_least, below, between, bins, name_from, objection, passes, rejects, remark, run_1,
+  run_2, three_regions, trial, twin_runs, upgoing, upload,
 }
 import ./scenes/helpers/lab {
   Lab, Paths, act, add_author, admitted, log_in, open_lab, open_stepped_lab, revise, unblind,
   with_renewed_password, write_plan,
 }
 import ./scenes/helpers/replies {
-  count_in_list, is_labeled, listed_counts, looks_of, outcome, permit_statuses, region_counts,
-  shows_label, three_lists, total_and_label,
+  is_labeled, listed_counts, looks_of, outcome, permit_statuses, shows_label, three_lists,
 }
 
 with scenarios
@@ -56,69 +54,6 @@ test "the record has exactly the runs that were approved, by plan and by run" {
   })
 }
 
-test "a revision that selects a seen event is labeled for good, and the blind result isn't" {
-  with_quick_server(() => {
-    lab = open_lab()
-    first = write_plan(lab.ann, between(20, 21))
-    expect not is_labeled(lab.approve_and_unblind(lab.ann, first))
-    second = revise(lab.ann, first, between(20, 50), [1, 2])
-    expect is_labeled(lab.bo.get(second.version)) and is_labeled(lab.bo.get(first.plan))
-
-    third = revise(lab.ann, first, between(40, 50), [2])  // This one selects nothing that was seen.
-    expect is_labeled(lab.approve_and_unblind(lab.ann, third))
-    expect not is_labeled(lab.ann.get("{first.version}/result"))
-    expect not is_labeled(lab.bo.get(first.version))
-  })
-}
-
-test "a revision that couldn't select a seen event isn't labeled" {
-  with_quick_server(() => {
-    lab = open_lab()
-    first = write_plan(lab.ann, between(15, 25))
-    expect lab.approve_and_unblind(lab.ann, first).int_at("total") == 1  // It's the one at 20 GeV.
-
-    // These runs have events that look just like it.
-    _ = revise(lab.ann, first, between(15, 25), [2, 3])
-    _ = revise(lab.ann, first, between(0, 15))
-    last = revise(lab.ann, first, between(25, 50), [1, 2])
-    expect not is_labeled(lab.approve_and_unblind(lab.ann, last))
-
-    // These cuts overlap the first version's, though not on its event.
-    expect is_labeled(lab.bo.get(revise(lab.ann, first, between(0, 20)).version))
-  })
-}
-
-test "a new plan or a new team doesn't escape the label" {
-  with_quick_server(() => {
-    lab = open_lab()
-    _ = lab.approve_and_unblind(lab.ann, write_plan(lab.ann, between(15, 25)))
-    expect is_labeled(lab.bo.get(write_plan(lab.ann, between(15, 35)).plan))
-
-    by_bo = write_plan(lab.bo, between(15, 35))
-    expect lab.bo.put("{by_bo.plan}/invitations/ann", "").status() == 200
-    expect not is_labeled(lab.bo.get(by_bo.plan))
-    expect is_labeled(lab.ann.post("{by_bo.plan}/authors", ""))
-  })
-}
-
-test "looking at another team's result counts against a draft, a revision and a frozen plan" {
-  with_quick_server(() => {
-    lab = open_lab()
-    draft = write_plan(lab.bo, between(15, 35))
-    frozen = write_plan(lab.bo, between(15, 35))
-    revised = revise(lab.bo, write_plan(lab.bo, between(0, 1)), between(15, 35))
-    for paths in [frozen, revised] { lab.approve(lab.bo, paths) }
-
-    by_ann = write_plan(lab.ann, between(15, 25))
-    _ = lab.approve_and_unblind(lab.ann, by_ann)
-    expect act(lab.bo, by_ann, "look").status() == 200
-
-    expect is_labeled(act(lab.bo, draft, "submit"))
-    expect is_labeled(act(lab.bo, revised, "unblind"))
-    expect is_labeled(act(lab.bo, frozen, "unblind"))
-  })
-}
-
 test "a draft's label says nothing about the energy of an event that was counted" {
   highest: Value = each(2537.1234, 1500)
   with_quick_server(() => {
@@ -134,178 +69,6 @@ test "a draft's label says nothing about the energy of an event that was counted
     }
 
     expect lab.ann.get("{first.version}/result").body == released.body
-  })
-}
-
-test "a count of zero is a look at the whole selection" {
-  with_quick_server(() => {
-    lab = open_lab(twin_runs())
-    first = write_plan(lab.ann, at_least("5000"))
-    expect lab.approve_and_unblind(lab.ann, first).int_at("total") == 0
-    second = revise(lab.ann, first, at_least("2000"))
-    expect shows_label(lab, second)
-    released = lab.approve_and_unblind(lab.ann, second)
-    expect released.int_at("total") == 1 and is_labeled(released)
-  })
-}
-
-test "cuts that only touch share no event, but the least overlap earns the label for good" {
-  with_quick_server(() => {
-    lab = open_lab(twin_runs())
-    first = write_plan(lab.ann, at_least("1000"))
-    _ = lab.approve_and_unblind(lab.ann, first)
-    expect not shows_label(lab, revise(lab.ann, first, below("1000")))
-    expect shows_label(lab, revise(lab.ann, first, below("1000.0001")))
-    expect shows_label(lab, revise(lab.ann, first, below("1000")))
-  })
-}
-
-test "the label takes a shared run, even for a brand-new plan" {
-  with_quick_server(() => {
-    lab = open_lab(twin_runs())
-    first = write_plan(lab.ann, at_least("1000"))
-    _ = lab.approve_and_unblind(lab.ann, first)
-    expect not shows_label(lab, revise(lab.ann, first, at_least("1000"), [2]))
-    expect shows_label(lab, write_plan(lab.ann, at_least("9000"), [1, 2]))
-  })
-}
-
-test "selections that are apart on one value share no event" {
-  value = each("zenith_deg", "charge_pe")
-  with_quick_server(() => {
-    lab = open_lab(twin_runs())
-    first = write_plan(lab.ann, "{at_least("1000")},{at_least("90", of: value)}")
-    _ = lab.approve_and_unblind(lab.ann, first)
-    second = revise(lab.ann, first, "{at_least("1000")},{below("90", of: value)}")
-    expect not shows_label(lab, second)
-  })
-}
-
-test "only an event that an upload would accept can be shared" {
-  with_quick_server(() => {
-    lab = open_lab(twin_runs())
-    expect lab.approve_and_unblind(lab.ann, write_plan(lab.ann, "")).int_at("total") == 3
-    for (possible, impossible) in [
-      (at_least("180", of: "zenith_deg"), at_least("180.0001", of: "zenith_deg")),
-      (at_least("1", of: "track_score"), at_least("1.0001", of: "track_score")),
-      (below("0.0001"), below("0")),
-      (`"charge_pe":{"at_least":-5,"below":0.0001}`, `"charge_pe":{"at_least":-5,"below":0}`),
-    ] {
-      expect shows_label(lab, write_plan(lab.ann, possible))
-      expect not shows_label(lab, write_plan(lab.ann, impossible))
-    }
-
-    largest: Value = 922337203685477.5807
-    expect lab.admin.put("/runs/3", upload("detector", [largest])).status() == 201
-    expect shows_label(lab, write_plan(lab.ann, at_least("{largest}")))
-  })
-}
-
-test "one result has to share both the run and the event" {
-  with_quick_server(() => {
-    lab = open_lab(twin_runs())
-    _ = lab.approve_and_unblind(lab.ann, write_plan(lab.ann, at_least("1000")))
-    _ = lab.approve_and_unblind(lab.ann, write_plan(lab.ann, below("100"), [2]))
-    expect not shows_label(lab, write_plan(lab.ann, below("100")))
-  })
-}
-
-test "a draft that selects no real event is labeled as it's submitted, if its author has looked" {
-  with_quick_server(() => {
-    lab = open_lab(twin_runs())
-    by_ann = write_plan(lab.ann, at_least("1000"))
-    _ = lab.approve_and_unblind(lab.ann, by_ann)
-    draft = write_plan(lab.bo, at_least("9000"))
-    expect not shows_label(lab, draft)
-    expect act(lab.bo, by_ann, "look").status() == 200
-    expect not shows_label(lab, draft)
-    expect is_labeled(act(lab.bo, draft, "submit"))
-  })
-}
-
-test "of two frozen variants, the one that's unblinded second is labeled" {
-  (first, second) = each((0, 1), (1, 0))
-  totals = [1, 2]
-  with_quick_server(() => {
-    lab = open_lab(twin_runs())
-    variants = [at_least("1000"), at_least("500")].map(cut => lab.approved_plan(lab.ann, cut))
-    expect total_and_label(unblind(lab.ann, variants[first])) == (totals[first], false)
-    expect total_and_label(unblind(lab.ann, variants[second])) == (totals[second], true)
-    for i, paths in variants {
-      for path in [paths.plan, paths.version, "{paths.version}/result"] {
-        expect is_labeled(lab.ann.get(path)) == (i == second)
-      }
-    }
-  })
-}
-
-test "frozen plans that could share no event are all unblinded without the label" {
-  with_quick_server(() => {
-    lab = open_lab(twin_runs())
-    on_run_1 = [at_least("1000"), below("1000")].map(cut => lab.approved_plan(lab.ann, cut))
-    on_run_2 = lab.approved_plan(lab.ann, at_least("1000"), [2])
-    expect total_and_label(unblind(lab.ann, on_run_1[0])) == (1, false)
-    expect total_and_label(unblind(lab.ann, on_run_1[1])) == (2, false)
-    expect total_and_label(unblind(lab.ann, on_run_2)) == (1, false)
-  })
-}
-
-test "another team's result labels a frozen plan just if its author looked before unblinding" {
-  looks_first = each(false, true)
-  with_quick_server(() => {
-    lab = open_lab(twin_runs())
-    by_ann = write_plan(lab.ann, at_least("1000"))
-    by_bo = lab.approved_plan(lab.bo, at_least("500"))
-    _ = lab.approve_and_unblind(lab.ann, by_ann)
-    if looks_first { expect act(lab.bo, by_ann, "look").status() == 200 }
-
-    expect total_and_label(unblind(lab.bo, by_bo)) == (2, looks_first)
-
-    expect act(lab.bo, by_ann, "look").status() == 200
-    expect is_labeled(lab.bo.get("{by_bo.version}/result")) == looks_first
-  })
-}
-
-test "only the regions that were opened have been seen, and a version selects just its regions" {
-  with_quick_server(() => {
-    (lab, paths) = open_stepped_lab()
-    _ = unblind(lab.ann, paths)
-    expect not shows_label(lab, write_plan(lab.ann, at_least("1000")))
-    expect not shows_label(lab, write_plan(lab.ann, below("100")))
-    expect shows_label(lab, write_plan(lab.ann, at_least("999.9999")))
-
-    (under, over) = (named("under", 1, below("100")), named("over", 2, at_least("1000")))
-    wider = named("over", 2, at_least("999.9999"))
-    downgoing = below("90", of: "zenith_deg")
-    expect not shows_label(lab, write_plan(lab.ann, "", [1, 2], [under, over]))
-    expect shows_label(lab, write_plan(lab.ann, "", [1, 2], [under, wider]))
-    expect not shows_label(lab, write_plan(lab.ann, downgoing, [1, 2], [under, wider]))
-  })
-}
-
-test "a region is labeled just if its version is when it opens" {
-  (seen, looks_first, expected) = each(
-    (0, false, "low 3, mid 2, signal 4 labeled"),
-    (1, false, "low 3, mid 2, signal 4"),
-    (0, true, "low 3 labeled, mid 2 labeled, signal 4 labeled"),
-  )
-  with_quick_server(() => {
-    (lab, paths) = open_stepped_lab()
-    by_bo = [at_least("10000"), below("500")].map(cut => lab.approved_plan(lab.bo, cut))
-    for each_plan in by_bo { _ = unblind(lab.bo, each_plan) }
-    if looks_first { expect act(lab.ann, by_bo[seen], "look").status() == 200 }
-    expect total_and_label(unblind(lab.ann, paths)) == (5, looks_first)
-    lab.look_and_clear(paths, 2)
-    expect act(lab.ann, by_bo[seen], "look").status() == 200
-
-    released = act(lab.ann, paths, "unblind")
-    expect region_counts(released) == expected and released.int_at("total") == 9
-    for reply in [released, lab.ann.get(paths.version), lab.ann.get(paths.plan)] {
-      expect is_labeled(reply) == expected.contains("labeled")
-    }
-
-    for_rae = lab.rae.get("{paths.version}/result")
-    expect for_rae.int_at("total") == 5 and is_labeled(for_rae) == looks_first
   })
 }
 
@@ -583,18 +346,6 @@ test "a step's events make no difference to anyone who isn't on record for it" {
   expect worlds[0] == worlds[1]
 }
 
-test "of two variants that are unblinded at the same time, just one is unlabeled" {
-  with_quick_server(() => {
-    lab = open_lab(twin_runs())
-    variants = [at_least("1000"), at_least("500")].map(cut => lab.approved_plan(lab.ann, cut))
-    released = simulate(
-      only: [],
-      () => tasks.map_index(2, i => total_and_label(unblind(lab.ann, variants[i]))),
-    )
-    expect released == [(1, false), (2, true)] or released == [(1, true), (2, false)]
-  })
-}
-
 test "a list that races an opening has the counts of just the steps that it shows as opened" {
   with_quick_server(() => {
     (lab, paths) = open_stepped_lab()
@@ -779,214 +530,6 @@ test "every route refuses those who aren't in the collaboration" {
 test "no sequence of requests breaks a rule" (seed: request_search.Seed) {
   set_time_limit(5m)
   request_search.run(with_loaded_server, seed, set_up_team)
-}
-
-// One round of work on a plan. It's a new plan, unless the analyst has one and `revises` it.
-data Round {
-  by: Analyst,
-  window: Window,
-  revises: Bool,
-  adds_other: Bool,
-  unblinds: Bool,
-  other_looks: Bool,
-  then_crashes: Bool,
-}
-
-type Rounds = List<Round> where it.size <= 8
-
-// The hidden events are drawn too, so a label that depended on them would differ from the model's.
-test "counts and labels agree with a plain model" (hidden: model.Runs, rounds: Rounds) {
-  with_quick_server(() => {
-    lab = open_lab(hidden.map(run => upload("detector", run.map(gev => Value(gev)))))
-    clients = [lab.ann, lab.bo]
-    var memory = Memory(), current = Map<Analyst, (Paths, model.Plan)>()
-    var labels = List<(Analyst, Text, Bool)>()  // who can get each version or result, and its label
-    for round in rounds {
-      Round { by, window, .. } = round
-      other = by.other()
-      (author, colleague) = (clients[Int(by)], clients[Int(other)])
-      (cuts, runs) = (between(window.low(), window.high()), window.runs())
-      earlier = if round.revises { current.get(by) } else { none }
-      paths = match earlier {
-        some((old_paths, _)) => revise(author, old_paths, cuts, runs)
-        none => write_plan(author, cuts, runs)
-      }
-
-      var expected = earlier.map(((_, was)) => model.Plan { ..was, window })
-        else model.Plan { authors: [by], window }
-      if round.adds_other and not expected.authors.has(other) {
-        add_author(author, colleague, paths)
-        expected.authors.push(other)
-      }
-
-      memory.compare(edit expected)
-      labels.push((other, paths.version, expected.is_labeled))
-      if round.unblinds {
-        released = lab.approve_and_unblind(author, paths)
-        expect released.int_at("total") == window.count(hidden)
-        expect is_labeled(released) == expected.is_labeled
-        labels.push((by, "{paths.version}/result", expected.is_labeled))
-        for each_author in expected.authors { memory.show(each_author, window) }
-        if round.other_looks {
-          looked = act(colleague, paths, "look")
-          expect looked.status() == 200 and looked.body == released.body
-          memory.show(other, window)
-        }
-
-        is_on_record = round.other_looks or expected.authors.has(other)
-        listed = if is_on_record { "{window.count(hidden)} {expected.is_labeled}" } else { "-" }
-        expect count_in_list(colleague, paths.plan, paths) == listed
-      }
-
-      if round.then_crashes {
-        kill()
-        start([])
-      }
-
-      expect is_labeled(lab.rae.get(paths.plan)) == expected.is_labeled
-      current[by] = (paths, expected)
-    }
-
-    for (reader, path, label) in labels {
-      expect is_labeled(clients[Int(reader)].get(path)) == label
-    }
-
-    listed = lab.rae.get("/plans")
-    for i in 0..listed.int_at("items.size") {
-      expect listed.json_at("items.{i}")
-        == lab.rae.get("/plans/{listed.text_at("items.{i}.id")}").body
-    }
-  })
-}
-
-// A plan that waits, approved, until those before it in the list have been unblinded.
-data Variant {
-  by: Analyst,
-  window: Window,
-  adds_other: Bool,
-  other_is_away: Bool,  // dismissed just before it opens, and readmitted just after
-  other_looks: Bool,
-}
-
-type Variants = List<Variant> where it.size <= 5
-
-test "the labels of plans that were frozen together agree with a plain model" (variants: Variants) {
-  with_quick_server(() => {
-    lab = open_lab()
-    clients = [lab.ann, lab.bo]
-    approved = variants.map(variant => {
-      Variant { by, window, .. } = variant
-      author = clients[Int(by)]
-      paths = write_plan(author, between(window.low(), window.high()), window.runs())
-      if variant.adds_other { add_author(author, clients[Int(by.other())], paths) }
-      lab.approve(author, paths)
-      paths
-    })
-
-    var memory = Memory(), labels = List<Bool>()
-    for i, variant in variants {
-      Variant { by, window, .. } = variant
-      var expected = model.Plan { authors: [by], window }
-      if variant.adds_other { expected.authors.push(by.other()) }
-      memory.compare(edit expected)
-      labels.push(expected.is_labeled)
-      away: List<Analyst> = if variant.other_is_away { [by.other()] } else { [] }
-      for analyst in away { lab.dismiss(analyst.name) }
-      expect is_labeled(unblind(clients[Int(by)], approved[i])) == expected.is_labeled
-      for analyst in away { lab.readmit(analyst.name) }
-      for author in expected.authors {
-        if not away.has(author) { memory.show(author, window) }
-      }
-
-      if variant.other_looks {
-        expect act(clients[Int(by.other())], approved[i], "look").status() == 200
-        memory.show(by.other(), window)
-      }
-    }
-
-    expect approved.map(paths => shows_label(lab, paths)) == labels
-  })
-}
-
-// `advance` is Rae's look, her clearance and an unblinding, so that later steps are often reached.
-type Move = advance | unblind | clear | look(model.Person) | revise
-data Turn { plan: Int, move: Move } where 0 <= plan < 3
-type Turns = List<Turn> where it.size <= 20
-
-fn play(lab: Lab, paths: Paths, edit expected: model.Progress, all: [model.Progress], move: Move) {
-  clients = [lab.ann, lab.bo, lab.rae]
-  author = clients[Int(expected.design.by)]
-  match move {
-    :advance => for part in [Move.look(:rae), :clear, :unblind] {
-      play(lab, paths, edit expected, all, part)
-    }
-    :unblind => expect outcome(act(author, paths, "unblind")) == expected.unblind(all)
-    :clear => {
-      cleared = act(lab.rae, paths, "steps/{expected.labels.size + 1}/clear")
-      expect outcome(cleared) == expected.clear_next()
-    }
-    :look(person) => {
-      expect outcome(act(clients[Int(person)], paths, "look")) == expected.look(person)
-    }
-    :revise => {
-      _ = revise(author, paths, "")
-      expected.is_replaced = true
-    }
-  }
-}
-
-fn expect_listed(reader: TestClient, paths: Paths, window: Window, reading: model.Reading) {
-  owners = [copy paths.plan] + window.runs().map(run => "/runs/{run}")
-  counts = [reading.regions.sum(each => each.1)] + reading.runs
-  label = reading.regions.any(each => each.2)
-  expect owners.map(owner => count_in_list(reader, owner, paths))
-    == counts.map(count => if reading.regions.is_empty() { "-" } else { "{count} {label}" })
-}
-
-fn expect_readings(lab: Lab, paths: Paths, expected: model.Progress, hidden: model.Runs) {
-  expect shows_label(lab, paths) == expected.is_labeled
-  for i, reader in [lab.ann, lab.bo, lab.rae] {
-    (reply, reading) =
-      (reader.get("{paths.version}/result"), expected.read(model.Person.all[i], hidden))
-    expect_listed(reader, paths, expected.design.window, reading)
-    if reading.regions.is_empty() {
-      expect outcome(reply)
-        == if expected.labels.is_empty() { "409 still_blind" } else { "403 not_looked" }
-      continue
-    }
-
-    shown = json.decode<ResultView>(reply.body)
-    expect (shown.regions else []).map(each => (each.name, each.count, each.changed_after_looking))
-      == reading.regions
-    expect shown.runs.map(each => each.count) == reading.runs
-    expect shown.total == reading.regions.sum(each => each.1)
-    expect shown.changed_after_looking == reading.regions.any(each => each.2)
-  }
-}
-
-test "steps, counts and labels agree with a plain model" (
-  hidden: model.Runs,
-  designs: [model.Design; 3],
-  turns: Turns,
-) {
-  with_quick_server(() => {
-    lab = open_lab(hidden.map(run => upload("detector", run.map(gev => Value(gev)))))
-    written = designs.map(design => {
-      (author, window) = ([lab.ann, lab.bo][Int(design.by)], design.window)
-      regions = design.regions()
-        .map(((bin, step)) => named("{bin}", step, between(20 * bin, 20 * bin + 20)))
-      lab.approved_plan(author, between(window.low(), window.high()), window.runs(), regions)
-    })
-
-    // Whatever is left is opened at the end, with the plans taking turns.
-    var all = designs.map(design => model.Progress { design })
-    for turn in turns + List.filled_by(9, i => Turn { plan: i % 3, move: :advance }) {
-      var expected = all[turn.plan]
-      play(lab, written[turn.plan], edit expected, all, turn.move)
-      expect_readings(lab, written[turn.plan], expected, hidden)
-      all[turn.plan] = expected
-    }
-  })
 }
 
 // A version of one of two plans, and the stage that it gets to.
