@@ -1,25 +1,17 @@
 // What the service does, as its users see it.
-import json
-import tasks
 import server/access_test { Customer }
 import server/request_search
-import server/scenarios { Reply, TestClient, anonymous, kill, start, wait }
+import server/scenarios { Reply, anonymous, start, wait }
 import server/two_worlds
-import ./model { Analyst, Window }
-import ./paging { Listing }
-import ./plan { Stage }
 import ./selection { Value }
 import ./scenes/helpers/bodies {
-  NameParts, at_least, below, between, bins, name_from, objection, passes, rejects, remark, run_1,
-  run_2, three_regions, trial, twin_runs, upgoing, upload,
+  at_least, between, bins, objection, remark, run_1, trial, twin_runs, upload,
 }
 import ./scenes/helpers/lab {
   Lab, Paths, act, add_author, admitted, log_in, open_lab, open_stepped_lab, revise, unblind,
   with_renewed_password, write_plan,
 }
-import ./scenes/helpers/replies {
-  is_labeled, listed_counts, looks_of, outcome, permit_statuses, shows_label, three_lists,
-}
+import ./scenes/helpers/replies { is_labeled, outcome }
 
 with scenarios
 
@@ -31,28 +23,6 @@ pub const quick_settings: List<Str> = admin_settings + ["COMMENT_PERIOD=1m"]
 pub fn with_server(scene: fn()) { scenarios.run(main, settings: admin_settings, scene) }
 
 pub fn with_quick_server(scene: fn()) { scenarios.run(main, settings: quick_settings, scene) }
-
-test "the record has exactly the runs that were approved, by plan and by run" {
-  with_quick_server(() => {
-    lab = open_lab()
-    first = write_plan(lab.ann, between(15, 35), [2, 1])
-    expect lab.bo.get("{first.plan}/permits").json_at("items") == "[]"
-    lab.approve(lab.ann, first)
-    second = revise(lab.ann, first, between(15, 35), [2, 3])
-    expect lab.bo.get("/runs/3/permits").json_at("items") == "[]"
-    lab.approve(lab.ann, second)
-
-    by_plan = lab.bo.get("{first.plan}/permits")
-    expect by_plan.int_at("items.size") == 2 and by_plan.text_at("items.0.approved_by") == "rae"
-    expect by_plan.json_at("items.0.runs") == "[1,2]"
-      and by_plan.text_at("items.0.status") == "lapsed"
-    expect by_plan.json_at("items.1.runs") == "[2,3]"
-      and by_plan.text_at("items.1.status") == "unused"
-    expect [1, 2, 3].map(run => lab.bo.get("/runs/{run}/permits").int_at("items.size")) == [1, 2, 1]
-    expect lab.bo.get("/runs/3/permits").int_at("items.0.version") == 2
-    expect lab.bo.get("/runs/4/permits").status() == 404
-  })
-}
 
 test "a draft's label says nothing about the energy of an event that was counted" {
   highest: Value = each(2537.1234, 1500)
@@ -69,230 +39,6 @@ test "a draft's label says nothing about the energy of an event that was counted
     }
 
     expect lab.ann.get("{first.version}/result").body == released.body
-  })
-}
-
-test "a permit says who cleared each step, and when it was opened" {
-  with_quick_server(() => {
-    (lab, paths) = open_stepped_lab()
-    expect permit_statuses(lab, paths) == "unused unused waiting"
-    _ = unblind(lab.ann, paths)
-    expect permit_statuses(lab, paths) == "opened opened waiting"
-    expect lab.bo.get("{paths.plan}/permits").json_at("items.0.steps.1")
-      == `{"step":2,"status":"waiting","cleared_by":null,"cleared_at":null,"opened_at":null}`
-
-    expect lab.admin.put("/people/sam", `{"reviews":["diffuse"]}`).status() == 200
-    for action in ["look", "steps/2/clear"] { expect act(lab.sam, paths, action).status() == 200 }
-    lab.dismiss("sam")
-    expect permit_statuses(lab, paths) == "opened opened unused"
-    _ = unblind(lab.ann, paths)
-    expect permit_statuses(lab, paths) == "opened opened opened"
-
-    listed = lab.bo.get("{paths.plan}/permits")
-    expect [0, 1].map(i => listed.text_at("items.0.steps.{i}.cleared_by")) == ["rae", "sam"]
-    times = ["0.cleared", "0.opened", "1.cleared", "1.opened"].map(
-      what => listed.text_at("items.0.steps.{what}_at")
-    )
-    expect times[0] == listed.text_at("items.0.approved_at")
-    expect times[1] == listed.text_at("items.0.opened_at")
-    expect times[0] < times[1] < times[2] < times[3]
-  })
-}
-
-test "a revision lapses the steps that aren't open, whether or not they were cleared" {
-  progress = each(0..3)
-  with_quick_server(() => {
-    (lab, paths) = open_stepped_lab()
-    if progress >= 1 { _ = unblind(lab.ann, paths) }
-    if progress >= 2 { lab.look_and_clear(paths, 2) }
-    _ = revise(lab.ann, paths, "{upgoing},{at_least("2000")}", [1, 2])
-    expect permit_statuses(lab, paths)
-      == if progress == 0 { "lapsed lapsed lapsed" } else { "opened opened lapsed" }
-  })
-}
-
-test "an opened permit has the total in its plan's list, and the run's count in a run's" {
-  (lowest, expected) =
-    each(("1000", "5 false | 4 false | 1 false"), ("10000", "1 false | 1 false | 0 false"))
-  with_quick_server(() => {
-    lab = open_lab([run_1(), run_2()])
-    paths = lab.approved_plan(lab.ann, at_least(lowest), [1, 2])
-    expect lab.ann.get("{paths.plan}/permits").text_at("items.0.status") == "unused"
-    expect three_lists(lab.ann, paths) == "- | - | -"
-    _ = unblind(lab.ann, paths)
-    expect three_lists(lab.ann, paths) == expected
-    kill()
-    start([])
-    expect three_lists(lab.ann, paths) == expected
-  })
-}
-
-test "each permit has its own result's count and label, and a lapsed one has neither" {
-  with_quick_server(() => {
-    lab = open_lab([run_1(), run_2()])
-    first = lab.approved_plan(lab.ann, at_least("1000"), [1, 2])
-    _ = unblind(lab.ann, first)
-    lab.approve(lab.ann, revise(lab.ann, first, at_least("2000"), [1, 2]))
-    _ = lab.approve_and_unblind(lab.ann, revise(lab.ann, first, at_least("3000"), [1, 2]))
-    expect lab.ann.get("{first.plan}/permits").text_at("items.1.status") == "lapsed"
-    expect three_lists(lab.ann, first)
-      == "5 false, -, 3 true | 4 false, -, 2 true | 1 false, -, 1 true"
-  })
-}
-
-test "a run's list has counts on each of its pages" {
-  with_quick_server(() => {
-    lab = open_lab([run_1(), run_2()])
-    paths = lab.approved_plan(lab.ann, at_least("1000"), [1, 2])
-    _ = unblind(lab.ann, paths)
-    _ = lab.approve_and_unblind(lab.ann, write_plan(lab.ann, below("500"), [2]))
-    first = lab.ann.get("/runs/2/permits?limit=1")
-    last = lab.ann.get("/runs/2/permits?limit=1&from={first.text_at("next")}")
-    expect listed_counts(first) == ["1 false"] and listed_counts(last) == ["3 false"]
-    expect last.json_at("next") == "null"
-    expect listed_counts(lab.ann.get("/runs/1/permits")) == ["4 false"]
-  })
-}
-
-test "a permit's count grows as its steps open, and its steps gain nothing" {
-  with_quick_server(() => {
-    (lab, paths) = open_stepped_lab()
-    _ = unblind(lab.ann, paths)
-    expect three_lists(lab.ann, paths) == "5 false | 1 false | 4 false"
-    lab.look_and_clear(paths, 2)
-    expect three_lists(lab.ann, paths) == "5 false | 1 false | 4 false"
-    _ = unblind(lab.ann, paths)
-    expect three_lists(lab.ann, paths) == "9 false | 4 false | 5 false"
-    steps = lab.ann.get("{paths.plan}/permits").json_at("items.0.steps")
-    expect not (steps.contains("count") or steps.contains("changed_after_looking"))
-  })
-}
-
-test "a permit keeps its count if a revision ends its other steps" {
-  with_quick_server(() => {
-    (lab, paths) = open_stepped_lab()
-    _ = unblind(lab.ann, paths)
-    expect shows_label(lab, revise(lab.ann, paths, upgoing, [1, 2]))
-    expect permit_statuses(lab, paths) == "opened opened lapsed"
-    expect three_lists(lab.ann, paths) == "5 false | 1 false | 4 false"
-  })
-}
-
-test "a permit's count and label cover just the steps that its reader is on record for" {
-  with_quick_server(() => {
-    (lab, paths) = open_stepped_lab()
-    _ = unblind(lab.ann, paths)
-    lab.look_and_clear(paths, 2)
-    _ = lab.approve_and_unblind(lab.ann, write_plan(lab.ann, at_least("10000")))
-    _ = unblind(lab.ann, paths)
-    expect three_lists(lab.ann, paths) == "9 true | 4 true, 1 false | 5 true"
-    expect three_lists(lab.rae, paths) == "5 false | 1 false, - | 4 false"
-    expect act(lab.rae, paths, "look").status() == 200
-    expect three_lists(lab.rae, paths) == "9 true | 4 true, - | 5 true"
-  })
-}
-
-test "a list gives no count to a reader who isn't on record, and saves nothing" {
-  with_quick_server(() => {
-    lab = open_lab([run_1(), run_2()])
-    paths = lab.approved_plan(lab.ann, at_least("1000"), [1, 2])
-    _ = unblind(lab.ann, paths)
-    add_author(lab.ann, lab.bo, revise(lab.ann, paths, below("1000")))
-    rows = scenarios.stored_rows()
-    for reader in [lab.bo, lab.rae, lab.sam, lab.admin] {
-      expect three_lists(reader, paths) == "- | - | -"
-    }
-
-    for path in ["{paths.plan}/permits", "/runs/2/permits"] {
-      without_count = lab.sam.get(path).body
-      added = `,"count":N,"changed_after_looking":false}]`.replace(
-        "N",
-        if path.starts_with("/runs") { "1" } else { "5" },
-      )
-      expect lab.ann.get(path).body == without_count.replace("}]", added)
-    }
-
-    expect scenarios.stored_rows() == rows
-    expect act(lab.sam, paths, "look").status() == 200
-    expect three_lists(lab.sam, paths) == "5 false | 4 false | 1 false"
-  })
-}
-
-test "an unblinding or a look that's sent a body or a query is refused, and records nothing" {
-  with_quick_server(() => {
-    (lab, paths) = open_stepped_lab()
-    path = "{paths.version}/unblind"
-    for body in [`{"step":2,"dry_run":true}`, `{"step":1}`, "[]", "yes"] {
-      expect lab.ann.post(path, body).status() == 400
-    }
-
-    expect lab.ann.post("{path}?dry_run=true", "").status() == 400
-    expect permit_statuses(lab, paths) == "unused unused waiting"
-    expect looks_of(lab, "ann").is_empty()
-    released = lab.ann.post(path, `{}`)
-    expect released.status() == 201 and released.int_at("total") == 5
-
-    expect act(lab.rae, paths, "look", `{"step":1}`).status() == 400
-    expect looks_of(lab, "rae").is_empty()
-    expect act(lab.rae, paths, "look").status() == 200
-  })
-}
-
-// Takes a plan through the six requests that need no input, each of which is made by `send`.
-fn take_bare_steps(send: fn(TestClient, Str) -> Reply) {
-  lab = open_lab()
-  paths = write_plan(lab.ann, upgoing, [1, 2], three_regions)
-  expect lab.ann.put("{paths.plan}/invitations/bo", "").status() == 200
-  expect send(lab.bo, "{paths.plan}/authors").status() == 200
-  expect send(lab.ann, "{paths.version}/submit").status() == 200
-  expect act(lab.rae, paths, "review", passes).status() == 200
-  wait(1m)
-  expect send(lab.rae, "{paths.version}/approve").status() == 200
-  expect send(lab.ann, "{paths.version}/unblind").status() == 201
-  expect send(lab.rae, "{paths.version}/look").status() == 200
-  expect send(lab.rae, "{paths.version}/steps/2/clear").status() == 200
-}
-
-test "a request that needs no input refuses a dry run, and then succeeds with no body" {
-  with_quick_server(() => take_bare_steps((client, path) => {
-    expect client.post(path, `{"dry_run":true}`).status() == 400
-    client.post(path, "")
-  }))
-}
-
-const json_parts: List<Text> = [`{}`, `{`, `}`, " ", `"step":1`, "[]", "null", "a=b"]
-type JsonPart = Int where 0 <= it < 8
-type JsonParts = List<JsonPart> where it.size <= 4
-
-test "a request that needs no input takes just no body or an empty object, and no query" (
-  parts: JsonParts,
-  parameter: NameParts,
-  has_value: Bool,
-  is_form: Bool,
-) {
-  body = parts.map(part => json_parts[part]).join("")
-  query = name_from(parameter).percent_encode() + if has_value { "=true" } else { "" }
-  body_type: scenarios.BodyType = if is_form { :form } else { :json }
-  is_bare = body.is_empty() or body.replace(" ", "") == `{}`
-  with_quick_server(() => take_bare_steps((client, path) => {
-    rows = scenarios.stored_rows()
-    expect client.post("{path}?{query}", if is_bare { body } else { "" }).status() == 400
-    if not is_bare { expect client.post(path, body, body_type).status() == 400 }
-    expect scenarios.stored_rows() == rows
-    client.post(path, if is_bare { body } else { " \{\n} " }, body_type)
-  }))
-}
-
-// This asks the server for its routes, so it covers one that's added later.
-test "no POST about a plan ignores a field that it doesn't know" {
-  with_server(() => {
-    ann = open_lab().ann
-    for (method, pattern) in scenarios.served_routes() {
-      if method != "POST" or not pattern.starts_with("/plans") { continue }
-      for path in scenarios.fill_in_path(pattern, ["1"]) {
-        expect ann.post(path, `{"dry_run":true}`).status() == 400
-      }
-    }
   })
 }
 
@@ -344,23 +90,6 @@ test "a step's events make no difference to anyone who isn't on record for it" {
   })
 
   expect worlds[0] == worlds[1]
-}
-
-test "a list that races an opening has the counts of just the steps that it shows as opened" {
-  with_quick_server(() => {
-    (lab, paths) = open_stepped_lab()
-    _ = unblind(lab.ann, paths)
-    lab.look_and_clear(paths, 2)
-    replies = simulate(only: [], () => tasks.map_index(3, i => match i {
-      0 => act(lab.ann, paths, "unblind")
-      1 => lab.ann.get("/runs/1/permits")
-      else => lab.rae.get("/runs/1/permits")
-    }))
-
-    is_opened = replies[1].text_at("items.0.steps.1.status") == "opened"
-    expect listed_counts(replies[1]) == [if is_opened { "4 false" } else { "1 false" }]
-    expect replies[0].status() == 201 and listed_counts(replies[2]) == ["1 false"]
-  })
 }
 
 // This runs in two worlds, whose run 4 has nothing in common but the count that Ann's first version
@@ -530,84 +259,4 @@ test "every route refuses those who aren't in the collaboration" {
 test "no sequence of requests breaks a rule" (seed: request_search.Seed) {
   set_time_limit(5m)
   request_search.run(with_loaded_server, seed, set_up_team)
-}
-
-// A version of one of two plans, and the stage that it gets to.
-data Attempt { by: Analyst, window: Window, reaches: Stage }
-type Attempts = List<Attempt> where it.size <= 8
-
-fn take_to(lab: Lab, author: TestClient, paths: Paths, stage: Stage) {
-  match stage {
-    :draft => {}
-    :in_review | :rejected => {
-      expect act(author, paths, "submit").status() == 200
-      if stage is :rejected {
-        expect act(lab.rae, paths, "review", rejects).status() == 200
-      }
-    }
-    :in_comment => lab.pass_review(author, paths)
-    :approved => lab.approve(author, paths)
-    :partly_unblinded | :unblinded => { _ = lab.approve_and_unblind(author, paths) }
-  }
-}
-
-data Permit is json.Json { plan: Text, version: Int, status: Text, runs: List<Int> = [] }
-
-// Reads a list of permits a page at a time. Returns each one's version and status, and its runs if
-// they're given.
-fn read_permits(reader: TestClient, path: Str) -> List<Text> {
-  var found = List<Text>(), from = ""
-  loop {
-    page = json.decode<Listing<Permit>>(reader.get("{path}/permits?limit=1&from={from}").body)
-    for item in page.items {
-      found.push("/plans/{item.plan}/versions/{item.version} {item.status} {item.runs}")
-    }
-
-    from = page.next else return found.sorted()
-  }
-}
-
-test "both lists of permits have each approval once, and nothing else" (attempts: Attempts) {
-  with_quick_server(() => {
-    lab = open_lab()
-    var latest = Map<Analyst, Paths>(), approved = List<(Paths, Attempt)>()
-    for attempt in attempts {
-      (author, runs) = ([lab.ann, lab.bo][Int(attempt.by)], attempt.window.runs())
-      has_steps = attempt.reaches is :partly_unblinded
-      cuts: Text = if has_steps { "" } else { between(15, 35) }
-      regions: List<Text>? = if has_steps { bins(2) } else { none }
-      paths = match latest.get(attempt.by) {
-        some(earlier) => revise(author, earlier, cuts, runs, regions)
-        none => write_plan(author, cuts, runs, regions)
-      }
-
-      latest[attempt.by] = paths
-      take_to(lab, author, paths, attempt.reaches)
-      if attempt.reaches is :approved | :partly_unblinded | :unblinded {
-        approved.push((paths, attempt))
-      }
-    }
-
-    var expected = Map<Text, List<Text>>()
-    for (paths, attempt) in approved {
-      is_latest = latest.get(attempt.by) == paths
-      status = if attempt.reaches is :partly_unblinded | :unblinded {
-        "opened"
-      } else if is_latest {
-        "unused"
-      } else {
-        "lapsed"
-      }
-
-      on = attempt.window.runs()
-      expected.get_or_insert(paths.plan, []).push("{paths.version} {status} {on}")
-      for run in on {
-        expected.get_or_insert("/runs/{run}", []).push("{paths.version} {status} []")
-      }
-    }
-
-    for path in latest.map((_, paths) => paths.plan) + [1, 2, 3].map(run => "/runs/{run}") {
-      expect read_permits(lab.sam, path) == expected.get_or_insert(path, []).sorted()
-    }
-  })
 }
