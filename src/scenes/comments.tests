@@ -3,9 +3,9 @@ import json
 import tasks
 import server/scenarios { day, kill, start, wait }
 import /src/main { with_quick_server, with_server }
-import ./helpers/bodies { between, objection, remark }
-import ./helpers/lab { act, open_lab, sign_up, write_plan }
-import ./helpers/replies { outcome }
+import ./helpers/bodies { at_least, between, objection, remark, run_1, run_2 }
+import ./helpers/lab { act, open_lab, revise, sign_up, write_plan }
+import ./helpers/replies { outcome, total_and_label }
 
 with scenarios
 
@@ -58,6 +58,21 @@ test "an objection is withdrawn by its writer or overruled by a reviewer, and no
     expect lab.ann.get(paths.version).json_at("standing_objections") == "[2]"
     expect lab.rae.post("{path}/2/settle", remark).int_at("settles") == 2
     expect lab.ann.get(paths.version).json_at("standing_objections") == "[]"
+  })
+}
+
+test "even a revision that changes nothing drops every objection" {
+  with_quick_server(() => {
+    lab = open_lab([run_1(), run_2()])
+    first = write_plan(lab.ann, at_least("1000"))
+    lab.pass_review(lab.ann, first)
+    expect act(lab.bo, first, "comments", objection).status() == 201
+
+    second = revise(lab.ann, first, at_least("1000"))
+    expect lab.bo.get(second.version).json_at("standing_objections") == "[]"
+    expect total_and_label(lab.approve_and_unblind(lab.ann, second)) == (4, false)
+    expect lab.bo.get(first.version).json_at("standing_objections") == "[1]"
+    expect outcome(act(lab.bo, first, "comments/1/settle", remark)) == "409 superseded"
   })
 }
 

@@ -3,7 +3,7 @@ import tasks
 import server/scenarios
 import /src/main { with_quick_server }
 import /src/selection { Value }
-import ./helpers/bodies { at_least, below, between, named, twin_runs, upload }
+import ./helpers/bodies { at_least, below, between, named, run_1, run_2, twin_runs, upload }
 import ./helpers/lab { act, open_lab, open_stepped_lab, revise, unblind, write_plan }
 import ./helpers/replies { is_labeled, region_counts, shows_label, total_and_label }
 
@@ -84,6 +84,17 @@ test "the label takes a shared run, even for a brand-new plan" {
     _ = lab.approve_and_unblind(lab.ann, first)
     expect not shows_label(lab, revise(lab.ann, first, at_least("1000"), [2]))
     expect shows_label(lab, write_plan(lab.ann, at_least("9000"), [1, 2]))
+  })
+}
+
+test "the same events under a second run number count as unseen" {
+  with_quick_server(() => {
+    lab = open_lab([run_1(), run_2()])
+    first = lab.approved_plan(lab.ann, at_least("1000"))
+    expect unblind(lab.ann, first).int_at("total") == 4
+    expect lab.admin.put("/runs/3", run_1()).status() == 201
+    second = revise(lab.ann, first, at_least("2000"), [3])
+    expect total_and_label(lab.approve_and_unblind(lab.ann, second)) == (3, false)
   })
 }
 

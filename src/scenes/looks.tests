@@ -70,6 +70,18 @@ test "a look at one version is no look at the plan's others" {
   })
 }
 
+test "joining a plan is no look at its earlier results" {
+  with_quick_server(() => {
+    lab = open_lab([run_1(), run_2()])
+    first = lab.approved_plan(lab.ann, at_least("1000"))
+    _ = unblind(lab.ann, first)
+    add_author(lab.ann, lab.bo, revise(lab.ann, first, below("500"), [2]))
+    expect not is_labeled(lab.bo.get(first.plan))
+    expect looks_of(lab, "bo").is_empty()
+    expect outcome(lab.bo.get("{first.version}/result")) == "403 not_looked"
+  })
+}
+
 test "an author goes on record for an opening only if they're a member as it opens" {
   is_dismissed_first = each(true, false)
   with_quick_server(() => {

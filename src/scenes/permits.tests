@@ -72,6 +72,22 @@ test "a revision lapses the steps that aren't open, whether or not they were cle
   })
 }
 
+test "a step that lapses still shows who cleared it" {
+  with_quick_server(() => {
+    (lab, paths) = open_stepped_lab()
+    expect unblind(lab.ann, paths).int_at("total") == 5
+    lab.look_and_clear(paths, 2)
+    cleared_at = lab.bo.get("{paths.plan}/permits").text_at("items.0.steps.1.cleared_at")
+    _ = revise(lab.ann, paths, upgoing, [1, 2])
+    expect lab.bo.get("{paths.plan}/permits").json_at("items.0.steps.1")
+      == `{"step":2,"status":"lapsed","cleared_by":"rae","cleared_at":"AT","opened_at":null}`.replace(
+        "AT",
+        cleared_at,
+      )
+    expect lab.bo.get("{paths.plan}/permits").is_time_near("items.0.steps.1.cleared_at", 0s)
+  })
+}
+
 // A version of one of two plans, and the stage that it gets to.
 data Attempt { by: Analyst, window: Window, reaches: Stage }
 

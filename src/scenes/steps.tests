@@ -1,8 +1,9 @@
 // Opening a version's steps one at a time, and clearing the next.
+import json
 import server/scenarios { kill, start, wait }
 import /src/main { with_quick_server }
-import ./helpers/bodies { at_least, below, bins, upgoing, upload }
-import ./helpers/lab { act, open_lab, open_stepped_lab, revise, unblind, write_plan }
+import ./helpers/bodies { at_least, below, between, bins, named, run_1, run_2, upgoing, upload }
+import ./helpers/lab { Lab, Paths, act, open_lab, open_stepped_lab, revise, unblind, write_plan }
 import ./helpers/replies { is_labeled, outcome, region_counts, shows_label, total_and_label }
 
 with scenarios
@@ -43,6 +44,35 @@ test "a step that's cleared can be opened, and is added to the result" {
     expect lab.bo.get(paths.version).text_at("stage") == "unblinded"
     expect outcome(act(lab.ann, paths, "unblind")) == "409 wrong_stage"
     expect outcome(act(lab.rae, paths, "steps/3/clear")) == "409 wrong_stage"
+  })
+}
+
+fn stages_in_history(lab: Lab, paths: Paths) -> Text {
+  history = json.parse(lab.bo.get(paths.version).body).at("history").items()
+  history.map(change => copy change.at("stage").text()).join(" ")
+}
+
+test "opening a step between the first and the last adds nothing to the history" {
+  regions = [
+    named("low", 1, between(100, 500)),
+    named("mid", 2, between(500, 1000)),
+    named("signal", 3, at_least("1000")),
+  ]
+
+  under_way = "draft in_review in_comment approved partly_unblinded"
+  with_quick_server(() => {
+    lab = open_lab([run_1(), run_2()])
+    paths = lab.approved_plan(lab.ann, upgoing, [1, 2], regions)
+    expect unblind(lab.ann, paths).int_at("total") == 3
+    expect stages_in_history(lab, paths) == under_way
+
+    lab.look_and_clear(paths, 2)
+    expect unblind(lab.ann, paths).int_at("total") == 5
+    expect stages_in_history(lab, paths) == under_way
+
+    lab.look_and_clear(paths, 3)
+    expect unblind(lab.ann, paths).int_at("total") == 9
+    expect stages_in_history(lab, paths) == "{under_way} unblinded"
   })
 }
 

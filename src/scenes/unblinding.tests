@@ -1,10 +1,12 @@
 // Who may unblind a version, what it counts, and what happens in a race or a fault.
+import json
 import tasks
 import server/scenarios { wait }
 import /src/main { with_quick_server }
-import ./helpers/bodies { between, revision, upload }
-import ./helpers/lab { act, add_author, open_lab, revise, write_plan }
-import ./helpers/replies { is_labeled, looks_of, outcome }
+import /src/result_view { ResultView }
+import ./helpers/bodies { at_least, between, revision, run_1, run_2, upload }
+import ./helpers/lab { act, add_author, open_lab, revise, unblind, write_plan }
+import ./helpers/replies { is_labeled, looks_of, outcome, total_and_label }
 
 with scenarios
 
@@ -22,6 +24,17 @@ test "unblinding counts the selected events of the approved runs, and no practic
     _ = revise(lab.ann, paths, between(0, 100), [3])
     expect lab.ann.get("{paths.version}/result").body == released.body
     expect lab.bo.get("{paths.plan}/permits").text_at("items.0.status") == "opened"
+  })
+}
+
+test "each of seven runs is counted with the version's cuts" {
+  with_quick_server(() => {
+    lab = open_lab([run_1()] + List.filled(6, run_2()))
+    paths = lab.approved_plan(lab.ann, at_least("1000"), [1, 2, 3, 4, 5, 6, 7])
+    released = unblind(lab.ann, paths)
+    expect json.decode<ResultView>(released.body).runs.map(each => (Int(each.run), each.count))
+      == [(1, 4), (2, 1), (3, 1), (4, 1), (5, 1), (6, 1), (7, 1)]
+    expect total_and_label(released) == (10, false)
   })
 }
 
@@ -59,6 +72,19 @@ test "repeating someone else's idempotency key doesn't fetch their result" {
       expect act(client, paths, "look").int_at("total") == 2
       expect lab.rae.get("/people/{client.name}/looks").int_at("items.size") == 1
     }
+  })
+}
+
+test "a dismissed author who repeats their idempotency key gets no count" {
+  with_quick_server(() => {
+    lab = open_lab([run_1(), run_2()])
+    paths = lab.approved_plan(lab.ann, at_least("1000"))
+    ann = lab.ann.with_header("idempotency-key", "once")
+    expect unblind(ann, paths).int_at("total") == 4
+    lab.dismiss("ann")
+    repeated = act(ann, paths, "unblind")
+    expect outcome(repeated) == "409 already_done"
+    expect not (repeated.body.contains("total") or repeated.body.contains("count"))
   })
 }
 
