@@ -10,4 +10,4 @@ limits src/main.stet
   // Either would let a route give out a result, and not save the look.
   nobody may use saved_state.Tx.dry_run, saved_state.Tx.rollback
   // A new function there could read hidden events, and get round the claims in src/main.stet.
-  nobody may use src/hidden.stet except src/hidden.Recordings.new, src/hidden.Recordings.insert, src/hidden.Recordings.expose, src/hidden.Tallies.new, src/hidden.Tallies.insert, src/hidden.Tallies.expose
+  nobody may use src/hidden.stet except src/hidden.Recordings.new, src/hidden.Recordings.insert, src/hidden.Recordings.expose, src/hidden.SavedCounts.new, src/hidden.SavedCounts.insert, src/hidden.SavedCounts.expose

@@ -5,7 +5,7 @@ import server/http { Request, Response, SignedIn }
 import server/rules
 import server/verbs { Verbs }
 import ./access
-import ./looking
+import ./labeling
 import ./no_input { NoInput }
 import ./state { database, State }
 import ./views
@@ -68,7 +68,7 @@ fn accept_invitation(caller: SignedIn<Text>, request: Request, id: Str, _: NoInp
 }
 
 pub fn add_author(edit state: State, id: Str, by: Str) {
-  claim if succeeds { looking.is_rightly_labeled(old state, state, id) }
+  claim if succeeds { labeling.is_rightly_labeled(old state, state, id) }
 
   var row = access.as_invited(state, id, by)
 
@@ -77,5 +77,5 @@ pub fn add_author(edit state: State, id: Str, by: Str) {
   _ = row.invitations.swap_remove(by)
   row.authors.push(by)
   state.plans.put(id, row)
-  looking.compare_with_seen(edit state, id)
+  labeling.compare_with_seen(edit state, id)
 }

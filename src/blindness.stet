@@ -7,13 +7,13 @@
 import error
 import server/http { Attempt, SignedIn }
 import server/saved_state { Tx }
-import ./looking
+import ./labeling
 import ./permits { Permit }
 import ./plan { StepKey, VersionKey }
 import ./runs { answer_upload }
 import ./selection { Events }
 import ./state { State }
-import ./tally { Tally }
+import ./unsaved_count { UnsavedCount }
 import ./unblinding { answer_look, answer_result, answer_unblinding, count_next_step }
 import ./vault { Counted, RunNumber }
 
@@ -56,16 +56,16 @@ pub fn uploading_tells_nothing(
 }
 
 // Whether both were refused alike, or both counted the same step.
-pub spec fn end_alike(mine: Attempt<Tally>, theirs: Attempt<Tally>) -> Bool {
+pub spec fn end_alike(mine: Attempt<UnsavedCount>, theirs: Attempt<UnsavedCount>) -> Bool {
   if mine is :passed(one) and theirs is :passed(other) { return one.key == other.key }
   identical(mine, theirs)
 }
 
-pub spec fn counts_in(counting: Attempt<Tally>) -> Counted? {
+pub spec fn counts_in(counting: Attempt<UnsavedCount>) -> Counted? {
   if counting is :passed(made) { made.expose() } else { none }
 }
 
-fn try_counting(state: State, key: VersionKey, by: Str) -> Attempt<Tally> {
+fn try_counting(state: State, key: VersionKey, by: Str) -> Attempt<UnsavedCount> {
   :passed(count_next_step(state, key, by) catch refusal { return :refused(refusal) })
 }
 
@@ -97,8 +97,8 @@ pub fn unblinding_tells_only_counts(
   tx: Tx,
   caller: SignedIn<Text>,
   key: VersionKey,
-  mine: Attempt<Tally>,
-  theirs: Attempt<Tally>,
+  mine: Attempt<UnsavedCount>,
+  theirs: Attempt<UnsavedCount>,
 ) -> ProofOnly<Bool> fails nothing {
   proved require look_alike(one, other) and end_alike(mine, theirs)
   proved require identical(counts_in(mine), counts_in(theirs))
@@ -139,8 +139,8 @@ pub fn refusing_to_unblind_tells_nothing(
   tx: Tx,
   caller: SignedIn<Text>,
   key: VersionKey,
-  mine: Attempt<Tally>,
-  theirs: Attempt<Tally>,
+  mine: Attempt<UnsavedCount>,
+  theirs: Attempt<UnsavedCount>,
 ) -> ProofOnly<Bool> fails nothing {
   proved require look_alike(one, other) and end_alike(mine, theirs) and tx.user_id == caller.id
   claim result

@@ -22,21 +22,21 @@ pub fn Recordings.expose(self) -> read store.Table<RunNumber, Events> { @runs }
 pub spec fn Recordings.row(self, run: RunNumber) -> Events? { @runs.row(run) }
 
 // Each open step's counts.
-pub type Tallies { counted: store.Table<StepKey, Counted> = store.Table() }
+pub type SavedCounts { counted: store.Table<StepKey, Counted> = store.Table() }
 
-pub Tallies is store.Tables {
+pub SavedCounts is store.Tables {
   may edit
   counted as store.key_version(2, by: at_first_step)
 }
 
 fn at_first_step(old: VersionKey) -> StepKey? { (old.0, old.1, 1) }
 
-pub fn Tallies.new() -> Tallies { Tallies {} }
+pub fn SavedCounts.new() -> SavedCounts { SavedCounts {} }
 
-pub fn Tallies.insert(edit self, key: StepKey, take counted: Counted) {
+pub fn SavedCounts.insert(edit self, key: StepKey, take counted: Counted) {
   @counted.insert(key, counted)
 }
 
-pub fn Tallies.expose(self) -> read store.Table<StepKey, Counted> { @counted }
+pub fn SavedCounts.expose(self) -> read store.Table<StepKey, Counted> { @counted }
 
-pub spec fn Tallies.row(self, key: StepKey) -> Counted? { @counted.row(key) }
+pub spec fn SavedCounts.row(self, key: StepKey) -> Counted? { @counted.row(key) }

@@ -14,8 +14,8 @@ import ./arrivals { Arrivals }
 import ./authors
 import ./blindness
 import ./comments
-import ./hidden { Tallies, Recordings }
-import ./looking
+import ./hidden { SavedCounts, Recordings }
+import ./labeling
 import ./people
 import ./permits
 import ./plans
@@ -25,7 +25,7 @@ import ./review
 import ./runs
 import ./state { admin_role, database }
 import ./summary
-import ./tally { Tally }
+import ./unsaved_count { UnsavedCount }
 import ./unblinding { answer_look, answer_result, answer_unblinding }
 import ./vault { Vault }
 
@@ -33,10 +33,14 @@ import ./vault { Vault }
 claim never uses Recordings.expose except [Vault.open, Vault.only_gained]
 claim never uses Vault.open except [unblinding.count_next_step]
 claim never uses unblinding.count_next_step except [unblinding.post_unblinding]
-claim never uses Tally.expose except [unblinding.unblind]
+claim never uses UnsavedCount.expose except [unblinding.unblind]
 
 // A result's counts are read only for someone who is on record as having seen them.
-claim never uses Tallies.expose except [Results.counts_for, Results.sum_for, Results.only_gained]
+claim never uses SavedCounts.expose except [
+  Results.counts_for,
+  Results.sum_for,
+  Results.only_gained,
+]
 
 // Counts leave by just these routes, so no other list, and no draft, can show one. Nor can another
 // route unblind or look in a copy of the state, whose record of that would be thrown away.
@@ -59,11 +63,11 @@ claim never uses Results.only_gained except [state.State.rules]
 // Nothing else fills the vault or makes a result, so none can come from practice events.
 claim never uses Recordings.insert except [runs.answer_upload]
 claim never uses runs.answer_upload except [runs.load]
-claim never uses Tallies.insert except [unblinding.unblind]
+claim never uses SavedCounts.insert except [unblinding.unblind]
 
 // A comparison grows with what the authors have seen, which has no limit. So no route that makes
 // one is under the usual limits on a request.
-claim never uses looking.compare_with_seen except [add_unhurried_routes]
+claim never uses labeling.compare_with_seen except [add_unhurried_routes]
 
 fn add_unhurried_routes(edit router: http.Router<Text>) {
   // With a `time_limit`, `cpu` isn't a limit on the total, but only on how long a request may hold

@@ -8,7 +8,7 @@ import server/store
 import server/verbs { Verbs }
 import ./access
 import ./consistency
-import ./looking
+import ./labeling
 import ./paging { Listing, Wanted }
 import ./plan { Clearance, Version, VersionKey }
 import ./state { database, State }
@@ -242,7 +242,7 @@ pub fn agrees_with_result(
       summary.Summary { count, changed_after_looking: label },
       view,
       version,
-      looking.is_labeled(state, key),
+      labeling.is_labeled(state, key),
       unblinding.seen_counts(state.results, key, version, caller),
       run,
     )

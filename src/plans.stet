@@ -4,7 +4,7 @@ import json { Json }
 import server/http { Created, Reply, Request, Response, SignedIn }
 import server/verbs { Verbs }
 import ./access
-import ./looking
+import ./labeling
 import ./paging { Listing, Wanted }
 import ./plan { GroupName, Plan, Proposal, Prose, RunNumbers, Title, Version, VersionNumber }
 import ./region { Regions }
@@ -118,7 +118,7 @@ pub fn start_plan(
   by: Str,
   now: Moment,
 ) {
-  claim if succeeds { looking.is_rightly_labeled(old state, state, id) }
+  claim if succeeds { labeling.is_rightly_labeled(old state, state, id) }
 
   access.permit_collaborator(state, by)
   if not state.people.all().any(row => row.value().reviews.has(group)) {
@@ -135,7 +135,7 @@ pub fn start_plan(
   state.versions.insert((id, 1), Version(proposal, by, now))
 
   // Otherwise a revision could shed the label by posing as a new plan.
-  looking.compare_with_seen(edit state, id)
+  labeling.compare_with_seen(edit state, id)
 }
 
 // The new version starts as a draft, however far the one that it replaces had got.
@@ -146,7 +146,7 @@ pub fn add_version(
   by: Str,
   now: Moment,
 ) -> VersionNumber {
-  claim if succeeds { looking.is_rightly_labeled(old state, state, id) }
+  claim if succeeds { labeling.is_rightly_labeled(old state, state, id) }
 
   row = access.as_author(state, id, by)
   number = VersionNumber.of(row.latest + 1)
@@ -155,7 +155,7 @@ pub fn add_version(
   check_runs_are_loaded(state, proposal)
   state.plans.put(id, Plan { ..row, latest: number })
   state.versions.insert((id, number), Version(proposal, by, now))
-  looking.compare_with_seen(edit state, id)
+  labeling.compare_with_seen(edit state, id)
   number
 }
 

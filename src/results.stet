@@ -2,7 +2,7 @@
 // had by someone who is on record as having seen it.
 import server/http { SignedIn }
 import server/store
-import ./hidden { Tallies }
+import ./hidden { SavedCounts }
 import ./plan { StepKey, VersionKey, VersionNumber }
 import ./vault { Counted, RunNumber }
 
@@ -10,7 +10,7 @@ import ./vault { Counted, RunNumber }
 pub type LookKey = (Text, Text, VersionNumber, Int)
 
 pub type Results {
-  counted: Tallies = Tallies(),
+  counted: SavedCounts = SavedCounts(),
   pub readonly looks: store.Table<LookKey, Moment> = store.Table(),  // when each first saw it
 }
 

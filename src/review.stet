@@ -7,7 +7,7 @@ import server/saved_state { Database }
 import server/verbs { Verbs }
 import ./access
 import ./arrivals
-import ./looking
+import ./labeling
 import ./no_input { NoInput }
 import ./plan { Clearance, Prose, Stage, VersionKey, VersionNumber }
 import ./state { database, State }
@@ -51,13 +51,13 @@ fn post_submission(
 pub fn submit(edit state: State, key: VersionKey, by: Str, now: Moment) {
   claim succeeds
     == (access.may_act_as_author(old state, key.0, by) and (old state).is_latest_at(key, :draft))
-  claim if succeeds { looking.is_rightly_labeled(old state, state, key.0) }
+  claim if succeeds { labeling.is_rightly_labeled(old state, state, key.0) }
 
   _ = access.as_author(state, key.0, by)
   var version = state.latest_at(key, :draft)
   version.advance(:in_review, by, now)
   state.versions.put(key, version)
-  looking.compare_with_seen(edit state, key.0)
+  labeling.compare_with_seen(edit state, key.0)
 }
 
 pub type Verdict = pass | reject

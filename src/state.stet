@@ -3,7 +3,7 @@ import error
 import server/saved_state { Tx }
 import server/store
 import ./consistency
-import ./looking
+import ./labeling
 import ./plan {
   Clearance, Comment, CommentKey, GroupName, Plan, Stage, StageChange, StepKey, Version, VersionKey,
   VersionNumber,
@@ -280,15 +280,15 @@ pub State is saved_state.Stored {
 
     // These are only proved, since checking them would repeat each comparison, or read every row.
     if not tx.skips_proof {
-      proved require every id: Text { looking.is_label_kept_or_earned(before, after, id) }
+      proved require every id: Text { labeling.is_label_kept_or_earned(before, after, id) }
       proved require every id: Text {
-        if looking.calls_for_comparison(before, after, id) {
-          looking.is_rightly_labeled(before, after, id)
+        if labeling.calls_for_comparison(before, after, id) {
+          labeling.is_rightly_labeled(before, after, id)
         }
       }
 
       proved require every look: LookKey {
-        looking.is_look_kept_or_taken(before, after, look, tx.user_id)
+        labeling.is_look_kept_or_taken(before, after, look, tx.user_id)
       }
 
       proved require every key: StepKey {
@@ -299,11 +299,11 @@ pub State is saved_state.Stored {
 
       proved require if consistency.holds(before) { consistency.holds(after) }
       proved require if consistency.holds(before) {
-        every key: VersionKey { looking.is_label_final(before, after, key) }
+        every key: VersionKey { labeling.is_label_final(before, after, key) }
       }
 
       proved require if consistency.holds(before) {
-        every key: StepKey { looking.is_blind_or_labeled(before, after, key) }
+        every key: StepKey { labeling.is_blind_or_labeled(before, after, key) }
       }
     }
   }

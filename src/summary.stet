@@ -1,7 +1,7 @@
 // What a list of permits shows of a result. A list can't record a look, so it has just what its
 // reader is already on record for.
 import server/http { SignedIn }
-import ./looking
+import ./labeling
 import ./plan { Version, VersionKey }
 import ./result_view { ResultView }
 import ./state { State }
@@ -52,7 +52,7 @@ pub fn of(state: State, caller: SignedIn<Text>, key: VersionKey, run: RunNumber?
     state.versions.row(key) is some(version)
       and found.shows(
         version,
-        looking.is_labeled(state, key),
+        labeling.is_labeled(state, key),
         seen_counts(state.results, key, version, caller),
         run,
       )

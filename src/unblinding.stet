@@ -12,14 +12,14 @@ import server/verbs { Verbs }
 import ./access
 import ./consistency
 import ./hidden { Recordings }
-import ./looking
+import ./labeling
 import ./no_input { NoInput }
 import ./paging { Listing, Wanted }
 import ./plan { Version, VersionKey, VersionNumber }
 import ./result_view { ResultView }
 import ./results { Results }
 import ./state { database, Person, State }
-import ./tally { Tally }
+import ./unsaved_count { UnsavedCount }
 import ./vault { Counted, Vault }
 
 pub fn add_routes(edit router: http.Router<Text>) {
@@ -62,7 +62,7 @@ fn post_unblinding(
         and state.results.looks.row((tx.user_id, id, number, version.open_steps())) is not none
     }
 
-    claim if succeeds { looking.records_only_team(old state, state, (id, number)) }
+    claim if succeeds { labeling.records_only_team(old state, state, (id, number)) }
     claim if succeeds {
       last answer_unblinding returned reply and identical(reply, result)
     }
@@ -77,7 +77,7 @@ fn post_unblinding(
 
 // Counts take turns, and leave a core for other reads. The server would drop a request if too many
 // were waiting for one.
-fn count_first(request: Request, key: VersionKey, by: Str) -> Attempt<Tally> {
+fn count_first(request: Request, key: VersionKey, by: Str) -> Attempt<UnsavedCount> {
   // This comes before the wait, or the request could open a step that's cleared after it was sent.
   on_arrival = database.state()
   made = slots.run_when_free("counting", () => max(cores.count() - 1, 1), forever, () => {
@@ -110,7 +110,7 @@ fn check_may_unblind(state: State, key: VersionKey, by: Str) -> Version {
   version
 }
 
-pub fn count_next_step(state: State, key: VersionKey, by: Str) -> Tally {
+pub fn count_next_step(state: State, key: VersionKey, by: Str) -> UnsavedCount {
   // Hidden events are read only for an approved version, with its own proposal, and for its next
   // step.
   claim before Vault.open(_, proposal, step) {
@@ -126,15 +126,20 @@ pub fn count_next_step(state: State, key: VersionKey, by: Str) -> Tally {
   }
 
   version = check_may_unblind(state, key, by)
-  Tally(state.vault, version.proposal, (key.0, key.1, version.open_steps() + 1))
+  UnsavedCount(state.vault, version.proposal, (key.0, key.1, version.open_steps() + 1))
 }
 
-spec fn is_of_next_step(made: Tally, state: State, key: VersionKey) -> Bool {
-  made.key.0 == key.0 and made.key.1 == key.1 and made.key.2 == looking.open_steps(state, key) + 1
+spec fn is_of_next_step(made: UnsavedCount, state: State, key: VersionKey) -> Bool {
+  made.key.0 == key.0 and made.key.1 == key.1 and made.key.2 == labeling.open_steps(state, key) + 1
 }
 
 // Whether `by` may still open the step that was counted.
-spec fn may_release(state: State, key: VersionKey, by: Str, counting: Attempt<Tally>) -> Bool {
+spec fn may_release(
+  state: State,
+  key: VersionKey,
+  by: Str,
+  counting: Attempt<UnsavedCount>,
+) -> Bool {
   may_unblind(state, key, by) and counting is :passed(made) and is_of_next_step(made, state, key)
 }
 
@@ -143,12 +148,12 @@ pub fn answer_unblinding(
   tx: Tx,
   caller: SignedIn<Text>,
   key: VersionKey,
-  counting: Attempt<Tally>,
+  counting: Attempt<UnsavedCount>,
 ) -> Response {
   // A refusal saves no look, so one that hung on a count would give it away off the record.
   claim if tx.user_id == caller.id { succeeds == may_release(old state, key, caller.id, counting) }
   claim if succeeds { result.status == 201 }
-  claim if succeeds { looking.records_only_team(old state, state, key) }
+  claim if succeeds { labeling.records_only_team(old state, state, key) }
 
   // Other writers wait for this, and the store drops a write that keeps them for 10 seconds. So its
   // time mustn't grow with the events.
@@ -160,12 +165,18 @@ pub fn answer_unblinding(
 
 // Opens the version's next step. Other writes may have come since it was counted, so this checks
 // everything again.
-pub fn unblind(edit state: State, key: VersionKey, counting: Attempt<Tally>, by: Str, now: Moment) {
+pub fn unblind(
+  edit state: State,
+  key: VersionKey,
+  counting: Attempt<UnsavedCount>,
+  by: Str,
+  now: Moment,
+) {
   claim succeeds == may_release(old state, key, by, counting)
   claim if fails { identical(state, old state) }
 
   // The step counts just the detector's events that it holds.
-  spec opened = looking.open_steps(old state, key) + 1
+  spec opened = labeling.open_steps(old state, key) + 1
   claim if succeeds and counting is :passed(made) and made.is_from(old state) {
     (old state).versions.row(key) is some(approved)
       and state.results.counted_by((key.0, key.1, opened)) is some(counted)
@@ -174,7 +185,7 @@ pub fn unblind(edit state: State, key: VersionKey, counting: Attempt<Tally>, by:
   }
 
   // Just the authors who are members go on record.
-  claim if succeeds { looking.records_only_team(old state, state, key) }
+  claim if succeeds { labeling.records_only_team(old state, state, key) }
   claim if succeeds {
     state.plans.row(key.0) is some(team) and every author in team.authors {
       if access.is_member(state, author) {
@@ -183,7 +194,7 @@ pub fn unblind(edit state: State, key: VersionKey, counting: Attempt<Tally>, by:
     }
   }
 
-  claim if succeeds { looking.is_rightly_labeled(old state, state, key.0) }
+  claim if succeeds { labeling.is_rightly_labeled(old state, state, key.0) }
 
   var version = check_may_unblind(state, key, by)
   next = version.open_steps() + 1
@@ -197,11 +208,11 @@ pub fn unblind(edit state: State, key: VersionKey, counting: Attempt<Tally>, by:
     fail error.conflict("step {next} wasn't cleared when you asked", code: "not_cleared")
   }
 
-  proof tally.still_holds(made, state)
+  proof unsaved_count.still_holds(made, state)
 
   // The authors may have seen more since they submitted it, and chosen it for that. This comes
   // before their new looks, so that its own result doesn't count against it.
-  looking.compare_with_seen(edit state, key.0)
+  labeling.compare_with_seen(edit state, key.0)
 
   version.open_next_step(state.plan(key.0).is_changed_after_looking(key.1), by, now)
   state.versions.put(key, version)
@@ -238,7 +249,7 @@ fn post_look(
     claim if succeeds { has_seen_a_step(state, (id, number), caller) }
     claim if succeeds { has_seen_open_steps(state, (id, number), tx.user_id) }
     claim if succeeds {
-      looking.records_only_own_look(old state, state, (id, number), tx.user_id)
+      labeling.records_only_own_look(old state, state, (id, number), tx.user_id)
     }
 
     claim if succeeds { last answer_look returned reply and identical(reply, result) }
@@ -251,7 +262,7 @@ fn post_look(
 }
 
 spec fn has_seen_open_steps(state: State, key: VersionKey, by: Text) -> Bool {
-  every i in 0..looking.open_steps(state, key) {
+  every i in 0..labeling.open_steps(state, key) {
     state.results.looks.row((by, key.0, key.1, i + 1)) is not none
   }
 }
@@ -304,7 +315,7 @@ fn check_is_open(state: State, key: VersionKey) -> Size {
 }
 
 pub spec fn has_seen_a_step(state: State, key: VersionKey, caller: SignedIn<Text>) -> Bool {
-  any i in 0..looking.open_steps(state, key) {
+  any i in 0..labeling.open_steps(state, key) {
     state.results.counts_seen(caller, key, i + 1) is not none
   }
 }
@@ -315,7 +326,7 @@ fn result_for(state: State, key: VersionKey, caller: SignedIn<Text>) -> ResultVi
   claim if succeeds and state.versions.row(key) is some(stored) {
     result.shows(
       stored,
-      looking.is_labeled(state, key),
+      labeling.is_labeled(state, key),
       seen_counts(state.results, key, stored, caller),
     )
   }

@@ -28,11 +28,11 @@ fn with_approved_plans() -> State {
   state
 }
 
-fn count_for_ann(state: State) -> Attempt<Tally> {
+fn count_for_ann(state: State) -> Attempt<UnsavedCount> {
   :passed(count_next_step(state, key, "ann") catch refusal { return :refused(refusal) })
 }
 
-fn save(edit state: State, counting: Attempt<Tally>) -> Text {
+fn save(edit state: State, counting: Attempt<UnsavedCount>) -> Text {
   unblind(edit state, key, counting, "ann", now) catch e { return "{e.status} {e.code}" }
   "opened"
 }

@@ -1,7 +1,7 @@
 // How plans and their versions are shown. They name people, where the stored rows have ids.
 import json { Json }
 import ./consistency
-import ./looking
+import ./labeling
 import ./plan { Stage, Version, VersionKey }
 import ./region { Region }
 import ./selection { Selection }
@@ -60,7 +60,7 @@ pub fn version(state: State, key: VersionKey) -> VersionView {
   claim succeeds == (state.plans.row(key.0) is not none and state.versions.row(key) is not none)
   claim if succeeds { result.plan == key.0 and result.version == key.1 }
   claim if succeeds {
-    result.changed_after_looking == looking.is_labeled(state, key)
+    result.changed_after_looking == labeling.is_labeled(state, key)
   }
 
   // A reviewer is shown just what would run, and every objection that stands.

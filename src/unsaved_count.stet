@@ -4,7 +4,7 @@ import ./plan { Proposal, StepKey }
 import ./state { State }
 import ./vault { Counted, Vault }
 
-pub type Tally {
+pub type UnsavedCount {
   pub readonly key: StepKey,
   counted: Counted,
   source: ProofOnly<Vault>,
@@ -12,8 +12,8 @@ pub type Tally {
 }
   claim @source.yields_exactly(@proposal, @key.2, @counted)
 
-pub fn Tally.new(source: Vault, proposal: Proposal, key: StepKey) -> Tally {
-  Tally {
+pub fn UnsavedCount.new(source: Vault, proposal: Proposal, key: StepKey) -> UnsavedCount {
+  UnsavedCount {
     key,
     counted: source.open(proposal, key.2),
     source: proof_only(source),
@@ -21,11 +21,11 @@ pub fn Tally.new(source: Vault, proposal: Proposal, key: StepKey) -> Tally {
   }
 }
 
-pub fn Tally.expose(self) -> read Counted { @counted }
+pub fn UnsavedCount.expose(self) -> read Counted { @counted }
 
 // Whether `state` has the proposal and the events that were counted. Every later state has, since
 // `State.rules` lets neither change.
-pub spec fn Tally.is_from(self, state: State) -> Bool {
+pub spec fn UnsavedCount.is_from(self, state: State) -> Bool {
   state.versions.row((@key.0, @key.1)) is some(version)
     and identical(version.proposal, @proposal)
     and every run in @proposal.runs {
@@ -33,7 +33,7 @@ pub spec fn Tally.is_from(self, state: State) -> Bool {
     }
 }
 
-pub proof fn still_holds(made: Tally, state: State) {
+pub proof fn still_holds(made: UnsavedCount, state: State) {
   claim if made.is_from(state) and state.versions.row((made.key.0, made.key.1)) is some(version) {
     state.vault.yields_exactly(version.proposal, made.key.2, made.counted)
   }
