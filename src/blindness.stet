@@ -5,17 +5,29 @@
 // Each proof makes one request in two worlds, whose hidden events may differ. It shows that the
 // replies or refusals are the same, and that the worlds still look alike for the next request.
 import error
-import server/http { Attempt, SignedIn }
-import server/saved_state { Tx }
-import ./labeling
+import server/http { Attempt, Response, SignedIn }
+import server/saved_state { Database, Tx }
+import ./counting { count_next_step }
+import ./looks { answer_look }
 import ./permits { Permit }
 import ./plan { StepKey, VersionKey }
+import ./result_reading { answer_result }
 import ./runs { answer_upload }
 import ./selection { Events }
 import ./state { State }
 import ./unsaved_count { UnsavedCount }
-import ./unblinding { answer_look, answer_result, answer_unblinding, count_next_step }
+import ./unblinding { answer_unblinding }
 import ./vault { Counted, RunNumber }
+
+// The routes that unblind and look send just what their `answer_` function returned or failed with.
+// These say that nothing is added after the write, and its closure's claims say so of the rest.
+pub spec fn is_reply_of_write(reply: Response) -> Bool {
+  last Database<State>.write returned written and identical(written, reply)
+}
+
+pub spec fn is_failure_of_write(refusal: error.Error) -> Bool {
+  any Database<State>.write failed same { identical(same, refusal) }
+}
 
 // Whether the worlds differ only in their runs' events.
 pub spec fn look_alike(one: State, other: State) -> Bool {
@@ -61,8 +73,8 @@ pub spec fn end_alike(mine: Attempt<UnsavedCount>, theirs: Attempt<UnsavedCount>
   identical(mine, theirs)
 }
 
-pub spec fn counts_in(counting: Attempt<UnsavedCount>) -> Counted? {
-  if counting is :passed(made) { made.expose() } else { none }
+pub spec fn counts_in(attempt: Attempt<UnsavedCount>) -> Counted? {
+  if attempt is :passed(made) { made.expose() } else { none }
 }
 
 fn try_counting(state: State, key: VersionKey, by: Str) -> Attempt<UnsavedCount> {

@@ -1,8 +1,6 @@
-// The label "changed after looking".
-import ./access
+// The label "changed after looking": when a plan earns it, and the comparison that gives it.
 import ./plan { Proposal, RunNumbers, StepKey, VersionKey }
 import ./region { max_regions }
-import ./results { LookKey }
 import ./selection { Event, meets_every_cut, Selection }
 import ./state { State }
 
@@ -15,12 +13,6 @@ spec fn could_share_event(one: Proposal, first: Int, other: Proposal, step: Int)
   }
 }
 
-// How many of a version's steps are open, or 0 if it isn't written yet.
-pub spec fn open_steps(state: State, key: VersionKey) -> Int {
-  version = state.versions.row(key) else return 0
-  version.open_steps()
-}
-
 // Whether the plan's label is right in `after`, given what had been seen in `before`. A label that
 // it had stays. Otherwise it has one just if the unopened steps of its latest version could share
 // an event with a step that an author had seen. Every member may read all that this depends on.
@@ -28,7 +20,7 @@ pub spec fn is_rightly_labeled(before: State, after: State, id: Str) -> Bool {
   row = after.plans.row(id) else return false
   latest = after.versions.row((id, row.latest)) else return false
   if before.plans.row(id)?.labeled_from is some(first) { return row.labeled_from == first }
-  next = open_steps(before, (id, row.latest)) + 1
+  next = before.open_steps((id, row.latest)) + 1
   is_earned = any key: StepKey {
     before.results.is_known_to(row.authors, key)
       and after.versions.row((key.0, key.1)) is some(seen)
@@ -56,41 +48,8 @@ pub spec fn calls_for_comparison(before: State, after: State, id: Text) -> Bool 
   has_moved = stage != before.versions.row((id, row.latest))?.stage
   row.latest != was.latest
     or row.authors != was.authors
-    or open_steps(after, (id, row.latest)) != open_steps(before, (id, row.latest))
+    or after.open_steps((id, row.latest)) != before.open_steps((id, row.latest))
     or (has_moved and stage is some(:in_review | :unblinded))
-}
-
-// Whether a change that `by` made left this look alone, or else had reason to record it. A look
-// that nobody took would earn a label that isn't deserved.
-pub spec fn is_look_kept_or_taken(before: State, after: State, look: LookKey, by: Str) -> Bool {
-  if after.results.looks.row(look) == before.results.looks.row(look) { return true }
-  (person, id, number, step) = look
-  was = before.versions.row((id, number)) else return false
-  version = after.versions.row((id, number)) else return false
-  is_author = after.plans.row(id) is some(row) and row.authors.has(person)
-  before.people.row(person)?.is_active == true
-    and 1 <= step <= version.open_steps()
-    and (person == by or (is_author and step > was.open_steps()))
-}
-
-// Whether the only looks that a change recorded are this person's, at this version.
-pub spec fn records_only_own_look(before: State, after: State, key: VersionKey, by: Str) -> Bool {
-  every look: LookKey {
-    after.results.looks.row(look) == before.results.looks.row(look)
-      or (look.0 == by and look.1 == key.0 and look.2 == key.1)
-  }
-}
-
-// Whether the only looks that a change recorded are at this version's next step, by its authors who
-// were members.
-pub spec fn records_only_team(before: State, after: State, key: VersionKey) -> Bool {
-  every look: LookKey {
-    after.results.looks.row(look) == before.results.looks.row(look)
-      or (access.may_act_as_author(before, key.0, look.0)
-        and look.1 == key.0
-        and look.2 == key.1
-        and look.3 == open_steps(before, key) + 1)
-  }
 }
 
 // Whether replies about this version have to show the label.
@@ -140,7 +99,7 @@ pub proof fn seen_event_earns_label(before: State, after: State, id: Str, key: S
       and select_same_event(
         before,
         latest.proposal,
-        open_steps(before, (id, row.latest)) + 1,
+        before.open_steps((id, row.latest)) + 1,
         seen.proposal,
         key.2,
       ) {

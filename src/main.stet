@@ -14,25 +14,28 @@ import ./arrivals { Arrivals }
 import ./authors
 import ./blindness
 import ./comments
+import ./counting
 import ./hidden { SavedCounts, Recordings }
 import ./labeling
+import ./looks { answer_look }
 import ./people
 import ./permits
 import ./plans
 import ./practice
+import ./result_reading { answer_result }
 import ./results { Results }
 import ./review
 import ./runs
 import ./state { admin_role, database }
 import ./summary
 import ./unsaved_count { UnsavedCount }
-import ./unblinding { answer_look, answer_result, answer_unblinding }
+import ./unblinding { answer_unblinding }
 import ./vault { Vault }
 
 // The runs' events are read only by `count_next_step`, whose own claims say when.
 claim never uses Recordings.expose except [Vault.open, Vault.only_gained]
-claim never uses Vault.open except [unblinding.count_next_step]
-claim never uses unblinding.count_next_step except [unblinding.post_unblinding]
+claim never uses Vault.open except [counting.count_next_step]
+claim never uses counting.count_next_step except [unblinding.post_unblinding]
 claim never uses UnsavedCount.expose except [unblinding.unblind]
 
 // A result's counts are read only for someone who is on record as having seen them.
@@ -44,14 +47,14 @@ claim never uses SavedCounts.expose except [
 
 // Counts leave by just these routes, so no other list, and no draft, can show one. Nor can another
 // route unblind or look in a copy of the state, whose record of that would be thrown away.
-claim never uses Results.counts_for except [unblinding.result_for]
+claim never uses Results.counts_for except [result_reading.result_for]
 
-claim never uses unblinding.result_for except [answer_unblinding, answer_look, answer_result]
+claim never uses result_reading.result_for except [answer_unblinding, answer_look, answer_result]
 claim never uses unblinding.unblind except [answer_unblinding]
 claim never uses Results.record_looks except [answer_unblinding, answer_look]
 claim never uses answer_unblinding except [unblinding.post_unblinding]
-claim never uses answer_look except [unblinding.post_look]
-claim never uses answer_result except [unblinding.show_result]
+claim never uses answer_look except [looks.post_look]
+claim never uses answer_result except [result_reading.show_result]
 claim never uses Results.sum_for except [summary.of]
 claim never uses summary.of except [permits.show]
 claim never uses permits.show except [permits.list_for_plan, permits.list_for_run]
@@ -90,7 +93,8 @@ fn add_routes(edit router: http.Router<Text>) {
   authors.add_routes(edit router)
   comments.add_routes(edit router)
   permits.add_routes(edit router)
-  unblinding.add_routes(edit router)
+  looks.add_routes(edit router)
+  result_reading.add_routes(edit router)
   add_unhurried_routes(edit router)
   router.health("/healthz", () => true)
 }

@@ -11,9 +11,9 @@ import ./consistency
 import ./labeling
 import ./paging { Listing, Wanted }
 import ./plan { Clearance, Version, VersionKey }
+import ./result_reading
 import ./state { database, State }
 import ./summary
-import ./unblinding
 import ./vault { RunNumber }
 
 pub fn add_routes(edit router: http.Router<Text>) {
@@ -232,7 +232,7 @@ pub fn agrees_with_result(
   claim if state.plans.row(key.0) is not none { succeeds and result }
 
   shown = show(state, caller, listed, run)
-  view = unblinding.answer_result(state, caller, key) catch _ {
+  view = result_reading.answer_result(state, caller, key) catch _ {
     return proof_only(shown.count is none and shown.changed_after_looking is none)
   }
 
@@ -243,7 +243,7 @@ pub fn agrees_with_result(
       view,
       version,
       labeling.is_labeled(state, key),
-      unblinding.seen_counts(state.results, key, version, caller),
+      result_reading.seen_counts(state.results, key, version, caller),
       run,
     )
   }

@@ -4,6 +4,7 @@ import server/saved_state { Tx }
 import server/store
 import ./consistency
 import ./labeling
+import ./looks
 import ./plan {
   Clearance, Comment, CommentKey, GroupName, Plan, Stage, StageChange, StepKey, Version, VersionKey,
   VersionNumber,
@@ -86,6 +87,12 @@ pub fn State.name_of(self, id: Str) -> Text {
 pub fn State.plan(self, id: Str) -> Plan { error.found(@plans.get(id)) }
 
 pub fn State.version(self, key: VersionKey) -> Version { error.found(@versions.get(key)) }
+
+// How many of a version's steps are open, or 0 if it isn't written yet.
+pub spec fn State.open_steps(self, key: VersionKey) -> Int {
+  version = @versions.row(key) else return 0
+  version.open_steps()
+}
 
 pub spec fn State.is_latest_at(self, key: VersionKey, stage: Stage) -> Bool {
   @plans.row(key.0)?.latest == key.1 and @versions.row(key)?.stage == stage
@@ -288,7 +295,7 @@ pub State is saved_state.Stored {
       }
 
       proved require every look: LookKey {
-        labeling.is_look_kept_or_taken(before, after, look, tx.user_id)
+        looks.is_look_kept_or_taken(before, after, look, tx.user_id)
       }
 
       proved require every key: StepKey {

@@ -3,9 +3,9 @@
 import server/http { SignedIn }
 import ./labeling
 import ./plan { Version, VersionKey }
+import ./result_reading { seen_counts }
 import ./result_view { ResultView }
 import ./state { State }
-import ./unblinding { seen_counts }
 import ./vault { Counted, RunNumber }
 
 pub data Summary { count: Int, changed_after_looking: Bool }
@@ -45,7 +45,7 @@ pub spec fn Summary.shows(
 pub fn of(state: State, caller: SignedIn<Text>, key: VersionKey, run: RunNumber?) -> Summary? {
   claim succeeds == (state.plans.row(key.0) is not none)
   claim if succeeds {
-    (result is not none) == unblinding.has_seen_a_step(state, key, caller)
+    (result is not none) == result_reading.has_seen_a_step(state, key, caller)
   }
 
   claim if succeeds and result is some(found) {

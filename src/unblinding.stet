@@ -1,45 +1,26 @@
-// Running an approved selection on the hidden events, and giving out the counts. The three routes
-// that do so only call an `answer_` function, which blindness.stet covers. Put any new logic there.
-import cores
+// Opening a version's next step. The route has counting.stet count the step, and then its write
+// only calls `answer_unblinding`. blindness.stet covers both halves, so put any new logic in one of
+// them.
 import error
-import json { Json }
 import server/http { Attempt, Created, Reply, Request, Response, SignedIn }
-import server/rules
-import server/saved_state { Database, Tx }
-import server/slots
+import server/saved_state { Tx }
 import server/store
 import server/verbs { Verbs }
 import ./access
+import ./blindness { is_failure_of_write, is_reply_of_write }
 import ./consistency
+import ./counting { count_first, is_of_next_step }
 import ./hidden { Recordings }
 import ./labeling
+import ./looks
 import ./no_input { NoInput }
-import ./paging { Listing, Wanted }
 import ./plan { Version, VersionKey, VersionNumber }
-import ./result_view { ResultView }
-import ./results { Results }
+import ./result_reading { has_seen_a_step, result_for }
 import ./state { database, Person, State }
 import ./unsaved_count { UnsavedCount }
-import ./vault { Counted, Vault }
-
-pub fn add_routes(edit router: http.Router<Text>) {
-  router.write("POST /plans/:id/versions/:number/look", post_look)
-  router.read("GET /plans/:id/versions/:number/result", show_result)
-  router.read("GET /people/:name/looks", list_looks)
-}
 
 pub fn add_unhurried_routes(edit router: http.Router<Text>) {
   router.write("POST /plans/:id/versions/:number/unblind", post_unblinding)
-}
-
-// The two routes that write send just what their `answer_` function returned or failed with. These
-// say that nothing is added after the write, and its closure's claims say so of the rest.
-spec fn is_reply_of_write(reply: Response) -> Bool {
-  last Database<State>.write returned written and identical(written, reply)
-}
-
-spec fn is_failure_of_write(refusal: error.Error) -> Bool {
-  any Database<State>.write failed same { identical(same, refusal) }
 }
 
 fn post_unblinding(
@@ -52,9 +33,8 @@ fn post_unblinding(
   claim if succeeds { is_reply_of_write(result) }
   claim if fails error.Error(refusal) { is_failure_of_write(refusal) }
 
-  // Counting can take many seconds, and every other writer would wait if the write did it. Even a
-  // refusal goes on to the write, where a repeated idempotency key gets its first reply.
-  counting = count_first(request, (id, number), caller.id)
+  // Even a refusal goes on to the write, where a repeated idempotency key gets its first reply.
+  attempt = count_first(request, (id, number), caller.id)
   database.write(request, caller, (state, tx) => {
     claim if succeeds { has_seen_a_step(state, (id, number), caller) }
     claim if succeeds {
@@ -62,7 +42,7 @@ fn post_unblinding(
         and state.results.looks.row((tx.user_id, id, number, version.open_steps())) is not none
     }
 
-    claim if succeeds { labeling.records_only_team(old state, state, (id, number)) }
+    claim if succeeds { looks.records_only_team(old state, state, (id, number)) }
     claim if succeeds {
       last answer_unblinding returned reply and identical(reply, result)
     }
@@ -71,22 +51,8 @@ fn post_unblinding(
       any answer_unblinding failed same { identical(same, refusal) }
     }
 
-    answer_unblinding(edit state, tx, caller, (id, number), counting)
+    answer_unblinding(edit state, tx, caller, (id, number), attempt)
   })
-}
-
-// Counts take turns, and leave a core for other reads. The server would drop a request if too many
-// were waiting for one.
-fn count_first(request: Request, key: VersionKey, by: Str) -> Attempt<UnsavedCount> {
-  // This comes before the wait, or the request could open a step that's cleared after it was sent.
-  on_arrival = database.state()
-  made = slots.run_when_free("counting", () => max(cores.count() - 1, 1), forever, () => {
-    saved_state.read(request, on_arrival, state => count_next_step(state, key, by))
-  }) catch refusal {
-    return :refused(refusal)
-  }
-
-  :passed(made else return :refused(error.unavailable()))
 }
 
 // Whether `by` is an author of this latest version, and its next step is cleared.
@@ -98,7 +64,7 @@ pub spec fn may_unblind(state: State, key: VersionKey, by: Str) -> Bool {
 }
 
 // Returns the version, if `by` may open its next step.
-fn check_may_unblind(state: State, key: VersionKey, by: Str) -> Version {
+pub fn check_may_unblind(state: State, key: VersionKey, by: Str) -> Version {
   _ = access.as_author(state, key.0, by)
   is_under_way = state.version(key).stage is :partly_unblinded
   version = state.latest_at(key, if is_under_way { :partly_unblinded } else { :approved })
@@ -110,37 +76,14 @@ fn check_may_unblind(state: State, key: VersionKey, by: Str) -> Version {
   version
 }
 
-pub fn count_next_step(state: State, key: VersionKey, by: Str) -> UnsavedCount {
-  // Hidden events are read only for an approved version, with its own proposal, and for its next
-  // step.
-  claim before Vault.open(_, proposal, step) {
-    may_unblind(state, key, by)
-      and state.versions.row(key) is some(approved)
-      and approved.proposal == proposal
-      and step == approved.open_steps() + 1
-  }
-
-  claim succeeds == may_unblind(state, key, by)
-  claim if succeeds {
-    result.is_from(state) and is_of_next_step(result, state, key)
-  }
-
-  version = check_may_unblind(state, key, by)
-  UnsavedCount(state.vault, version.proposal, (key.0, key.1, version.open_steps() + 1))
-}
-
-spec fn is_of_next_step(made: UnsavedCount, state: State, key: VersionKey) -> Bool {
-  made.key.0 == key.0 and made.key.1 == key.1 and made.key.2 == labeling.open_steps(state, key) + 1
-}
-
 // Whether `by` may still open the step that was counted.
 spec fn may_release(
   state: State,
   key: VersionKey,
   by: Str,
-  counting: Attempt<UnsavedCount>,
+  attempt: Attempt<UnsavedCount>,
 ) -> Bool {
-  may_unblind(state, key, by) and counting is :passed(made) and is_of_next_step(made, state, key)
+  may_unblind(state, key, by) and attempt is :passed(made) and is_of_next_step(made, state, key)
 }
 
 pub fn answer_unblinding(
@@ -148,18 +91,18 @@ pub fn answer_unblinding(
   tx: Tx,
   caller: SignedIn<Text>,
   key: VersionKey,
-  counting: Attempt<UnsavedCount>,
+  attempt: Attempt<UnsavedCount>,
 ) -> Response {
   // A refusal saves no look, so one that hung on a count would give it away off the record.
-  claim if tx.user_id == caller.id { succeeds == may_release(old state, key, caller.id, counting) }
+  claim if tx.user_id == caller.id { succeeds == may_release(old state, key, caller.id, attempt) }
   claim if succeeds { result.status == 201 }
-  claim if succeeds { labeling.records_only_team(old state, state, key) }
+  claim if succeeds { looks.records_only_team(old state, state, key) }
 
   // Other writers wait for this, and the store drops a write that keeps them for 10 seconds. So its
   // time mustn't grow with the events.
   claim never uses Recordings.expose
 
-  unblind(edit state, key, counting, tx.user_id, tx.now)
+  unblind(edit state, key, attempt, tx.user_id, tx.now)
   Created(result_for(state, key, caller)).respond()
 }
 
@@ -168,16 +111,16 @@ pub fn answer_unblinding(
 pub fn unblind(
   edit state: State,
   key: VersionKey,
-  counting: Attempt<UnsavedCount>,
+  attempt: Attempt<UnsavedCount>,
   by: Str,
   now: Moment,
 ) {
-  claim succeeds == may_release(old state, key, by, counting)
+  claim succeeds == may_release(old state, key, by, attempt)
   claim if fails { identical(state, old state) }
 
   // The step counts just the detector's events that it holds.
-  spec opened = labeling.open_steps(old state, key) + 1
-  claim if succeeds and counting is :passed(made) and made.is_from(old state) {
+  spec opened = (old state).open_steps(key) + 1
+  claim if succeeds and attempt is :passed(made) and made.is_from(old state) {
     (old state).versions.row(key) is some(approved)
       and state.results.counted_by((key.0, key.1, opened)) is some(counted)
       and (old state).vault.yields_exactly(approved.proposal, opened, counted)
@@ -185,7 +128,7 @@ pub fn unblind(
   }
 
   // Just the authors who are members go on record.
-  claim if succeeds { labeling.records_only_team(old state, state, key) }
+  claim if succeeds { looks.records_only_team(old state, state, key) }
   claim if succeeds {
     state.plans.row(key.0) is some(team) and every author in team.authors {
       if access.is_member(state, author) {
@@ -198,7 +141,7 @@ pub fn unblind(
 
   var version = check_may_unblind(state, key, by)
   next = version.open_steps() + 1
-  made = match counting {
+  made = match attempt {
     :passed(found) => found
     :refused(refusal) => fail refusal
   }
@@ -230,145 +173,4 @@ fn members_among(people: store.Table<Text, Person>, ids: [Text]) -> List<Text> {
   }
 
   ids.filter(id => people.get(id) is some(person) and person.is_active)
-}
-
-// Anyone in the collaboration may see a result, at the price of going on record.
-fn post_look(
-  caller: SignedIn<Text>,
-  request: Request,
-  id: Str,
-  number: VersionNumber,
-  _: NoInput,
-) -> Response {
-  claim if succeeds { is_reply_of_write(result) }
-  claim if fails error.Error(refusal) { is_failure_of_write(refusal) }
-
-  // A second look changes nothing, and keeping its long reply for each key would fill memory.
-  actor = rules.caller(caller).ignore_idempotency_key()
-  database.write(request, actor, (state, tx) => {
-    claim if succeeds { has_seen_a_step(state, (id, number), caller) }
-    claim if succeeds { has_seen_open_steps(state, (id, number), tx.user_id) }
-    claim if succeeds {
-      labeling.records_only_own_look(old state, state, (id, number), tx.user_id)
-    }
-
-    claim if succeeds { last answer_look returned reply and identical(reply, result) }
-    claim if fails refusal {
-      any answer_look failed same { identical(same, refusal) }
-    }
-
-    answer_look(edit state, tx, caller, (id, number))
-  })
-}
-
-spec fn has_seen_open_steps(state: State, key: VersionKey, by: Text) -> Bool {
-  every i in 0..labeling.open_steps(state, key) {
-    state.results.looks.row((by, key.0, key.1, i + 1)) is not none
-  }
-}
-
-pub fn answer_look(edit state: State, tx: Tx, caller: SignedIn<Text>, key: VersionKey) -> Response {
-  claim if consistency.holds(old state) and tx.user_id == caller.id {
-    succeeds
-      == (access.is_member(state, caller.id)
-        and state.versions.row(key)?.stage is some(:partly_unblinded | :unblinded))
-  }
-
-  claim if succeeds { result.status == 200 }
-  claim if succeeds { has_seen_open_steps(state, key, tx.user_id) }
-
-  // So no refusal, which saves no look, can tell a count.
-  claim before Results.counts_for { access.is_member(old state, tx.user_id) }
-
-  access.permit_collaborator(state, tx.user_id)
-  open_steps = check_is_open(state, key)
-  state.results.record_looks(
-    List.filled_by(open_steps, i => (tx.user_id, key.0, key.1, i + 1)),
-    tx.now,
-  )
-  http.json_of(200, result_for(state, key, caller))
-}
-
-fn show_result(
-  caller: SignedIn<Text>,
-  request: Request,
-  id: Str,
-  number: VersionNumber,
-) -> ResultView {
-  database.read(request, state => answer_result(state, caller, (id, number)))
-}
-
-pub fn answer_result(state: State, caller: SignedIn<Text>, key: VersionKey) -> ResultView {
-  access.permit_collaborator(state, caller.id)
-  _ = check_is_open(state, key)
-  result_for(state, key, caller)
-}
-
-// Returns how many of its steps are open.
-fn check_is_open(state: State, key: VersionKey) -> Size {
-  open_steps = state.version(key).open_steps()
-  if open_steps == 0 {
-    fail error.conflict("this version hasn't been unblinded", code: "still_blind")
-  }
-
-  open_steps
-}
-
-pub spec fn has_seen_a_step(state: State, key: VersionKey, caller: SignedIn<Text>) -> Bool {
-  any i in 0..labeling.open_steps(state, key) {
-    state.results.counts_seen(caller, key, i + 1) is not none
-  }
-}
-
-fn result_for(state: State, key: VersionKey, caller: SignedIn<Text>) -> ResultView {
-  claim succeeds == (has_seen_a_step(state, key, caller) and state.plans.row(key.0) is not none)
-  claim if succeeds { result.plan == key.0 and result.version == key.1 }
-  claim if succeeds and state.versions.row(key) is some(stored) {
-    result.shows(
-      stored,
-      labeling.is_labeled(state, key),
-      seen_counts(state.results, key, stored, caller),
-    )
-  }
-
-  version = state.version(key)
-  seen = seen_counts(state.results, key, version, caller)
-  if seen.all(counted => counted is none) {
-    fail error.forbidden("ask to look at this result, which is recorded", code: "not_looked")
-  }
-
-  result_view.of(key, version, state.plan(key.0).is_changed_after_looking(key.1), seen)
-}
-
-// Each open step's counts, or none if the caller isn't on record for it.
-pub fn seen_counts(
-  results: Results,
-  key: VersionKey,
-  version: Version,
-  caller: SignedIn<Text>,
-) -> List<Counted?> {
-  claim result.size == version.open_steps()
-  claim every i, counts in result { identical(counts, results.counts_seen(caller, key, i + 1)) }
-
-  List.filled_by(version.open_steps(), i => results.counts_for(caller, key, i + 1))
-}
-
-data LookView is Json { plan: Text, version: Int, step: Int?, at: Moment }
-
-fn list_looks(
-  caller: SignedIn<Text>,
-  request: Request,
-  name: Str,
-  wanted: Wanted,
-) -> Listing<LookView> {
-  member = database.members().by_name(name)
-  database.read(request, state => {
-    access.permit_reading(state, caller)
-    rows = state.results.looks.all().under(error.found(member).id)
-    paging.listing(rows.page(wanted.from, wanted.limit, ((_, id, version, step), at) => {
-      is_whole = state.versions.read((id, version), row => row.proposal.regions.is_empty())
-        else panic("a look is only recorded at a version, and none is ever removed")
-      LookView { plan: id, version, step: if is_whole { none } else { step }, at }
-    }))
-  })
 }

@@ -1,4 +1,5 @@
 // What an opening does if another write comes between its count and its own write.
+import ./counting { count_next_step }
 import ./plan { Clearance, Proposal }
 import ./plans
 import ./region { Region }
@@ -32,8 +33,8 @@ fn count_for_ann(state: State) -> Attempt<UnsavedCount> {
   :passed(count_next_step(state, key, "ann") catch refusal { return :refused(refusal) })
 }
 
-fn save(edit state: State, counting: Attempt<UnsavedCount>) -> Text {
-  unblind(edit state, key, counting, "ann", now) catch e { return "{e.status} {e.code}" }
+fn save(edit state: State, attempt: Attempt<UnsavedCount>) -> Text {
+  unblind(edit state, key, attempt, "ann", now) catch e { return "{e.status} {e.code}" }
   "opened"
 }
 
@@ -47,37 +48,36 @@ fn clear_step_2(edit state: State) {
 test "a revision or a dismissal that's saved during a count refuses the opening" {
   is_revised = each(true, false)
   var state = with_approved_plans()
-  counting = count_for_ann(state)
+  attempt = count_for_ann(state)
   if is_revised {
     _ = plans.add_version(edit state, "p", state.version(key).proposal, "ann", now)
   } else {
     _ = state.people.update("ann", person => person.is_active = false)
   }
 
-  expect save(edit state, counting)
-    == if is_revised { "409 superseded" } else { "403 not_admitted" }
+  expect save(edit state, attempt) == if is_revised { "409 superseded" } else { "403 not_admitted" }
   expect not state.results.has_seen("ann", ("p", 1, 1))
 }
 
 test "a look that's saved during a count earns the label" {
-  looks = each(true, false)
+  has_looked = each(true, false)
   var state = with_approved_plans()
   unblind(edit state, ("q", 1), :passed(count_next_step(state, ("q", 1), "bo")), "bo", now)
-  counting = count_for_ann(state)
-  if looks { state.results.record_looks([("ann", "q", 1, 1)], now) }
-  expect save(edit state, counting) == "opened"
-  expect state.version(key).openings[0].is_labeled == looks
+  attempt = count_for_ann(state)
+  if has_looked { state.results.record_looks([("ann", "q", 1, 1)], now) }
+  expect save(edit state, attempt) == "opened"
+  expect state.version(key).openings[0].is_labeled == has_looked
 }
 
 test "an opening that another overtook during a count opens no later step" {
   var state = with_approved_plans()
-  counting = count_for_ann(state)
+  attempt = count_for_ann(state)
   expect save(edit state, count_for_ann(state)) == "opened"
-  expect save(edit state, counting) == "409 not_cleared"
+  expect save(edit state, attempt) == "409 not_cleared"
   too_early = count_for_ann(state)
 
   clear_step_2(edit state)
-  expect save(edit state, counting) == "409 not_cleared"
+  expect save(edit state, attempt) == "409 not_cleared"
   expect save(edit state, too_early) == "409 not_cleared"
   expect save(edit state, count_for_ann(state)) == "opened"
 }
