@@ -54,9 +54,9 @@ spec fn is_settled(state: State, objection: CommentKey) -> Bool {
 spec fn histories_match_stages(state: State) -> Bool {
   every key: VersionKey {
     if state.versions.row(key) is some(version) {
-      version.history.count(step => step.stage is :approved)
+      version.history.count(change => change.stage is :approved)
           == (if version.stage is :approved | :partly_unblinded | :unblinded { 1 } else { 0 })
-        and version.history.count(step => step.stage is :unblinded)
+        and version.history.count(change => change.stage is :unblinded)
           == (if version.stage is :unblinded { 1 } else { 0 })
     }
   }

@@ -70,14 +70,14 @@ spec fn Permit.describes(self, state: State, key: VersionKey, version: Version) 
     and (@status is :opened) == has_result
     and (@status is :unused)
       == (version.stage is :approved and state.plans.row(key.0)?.latest == key.1)
-    and (any step in version.history {
-      step.stage is :approved
-        and step.at == @approved_at
-        and state.people.row(step.by)?.name == @approved_by
+    and (any change in version.history {
+      change.stage is :approved
+        and change.at == @approved_at
+        and state.people.row(change.by)?.name == @approved_by
     })
     and match @opened_at {
       some(at) if version.openings.first() is some(first) => has_result and first.at == at
-      some(at) => any step in version.history { step.stage is :unblinded and step.at == at }
+      some(at) => any change in version.history { change.stage is :unblinded and change.at == at }
       none => not has_result
     }
     and match @steps {
@@ -118,9 +118,9 @@ fn permit(state: State, key: VersionKey, version: Version) -> Permit? {
     found.describes(state, key, version)
   }
 
-  approval = try version.history.first_where(step => step.stage is :approved)
+  approval = try version.history.first_where(change => change.stage is :approved)
   opened_at = version.openings.first()?.at
-    else version.history.first_where(step => step.stage is :unblinded)?.at
+    else version.history.first_where(change => change.stage is :unblinded)?.at
   is_latest = state.plans.get(key.0)?.latest == key.1
   Permit {
     plan: key.0,

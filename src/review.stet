@@ -127,7 +127,7 @@ fn post_approval(
   })
 }
 
-// Approval is a step that's saved, and not just the passing of time, so the clock can't undo it.
+// Approval is a stage that's saved, and not just the passing of time, so the clock can't undo it.
 pub fn approve(edit state: State, key: VersionKey, by: Str, asked: Moment, now: Moment) {
   claim succeeds
     == (access.may_review(old state, key.0, by)

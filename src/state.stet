@@ -181,25 +181,25 @@ pub State is saved_state.Stored {
     )
     proved require kept_quota
 
-    kept_steps = tx.keeps_rule(
-      "a version takes each step in order, when the right person says so",
+    kept_stages = tx.keeps_rule(
+      "a version reaches each stage in order, when the right person says so",
       versions.all_changes(before.versions, (key, old_version, new_version) => {
         version = new_version else return false
         was = old_version else return version.stage is :draft
         if version.stage == was.stage { return version.comments_close == was.comments_close }
-        is_due_step(before, key, was, version, tx.user_id, tx.now)
+        is_due_stage(before, key, was, version, tx.user_id, tx.now)
       }),
     )
-    proved require kept_steps
+    proved require kept_stages
 
     kept_history = tx.keeps_rule(
-      "a version's history says who took each step and when, and is never rewritten",
+      "a version's history says who changed its stage and when, and is never rewritten",
       versions.all_changes(before.versions, (_, old_version, new_version) => {
         version = new_version else return false
-        step = StageChange { stage: version.stage, by: tx.user_id, at: tx.now }
-        was = old_version else return version.history == [step]
+        change = StageChange { stage: version.stage, by: tx.user_id, at: tx.now }
+        was = old_version else return version.history == [change]
         if version.stage == was.stage { return version.history == was.history }
-        version.history == was.history + [step]
+        version.history == was.history + [change]
       }),
     )
     proved require kept_history
@@ -324,7 +324,7 @@ fn is_reviewer(state: State, id: Str, by: Str) -> Bool {
 }
 
 // Whether `by` may move a version on from `was` to `next`.
-fn is_due_step(
+fn is_due_stage(
   state: State,
   key: VersionKey,
   was: Version,

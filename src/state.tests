@@ -171,7 +171,7 @@ test "a version starts as a draft, which only an author submits" {
   expect not is_allowed(with_draft(), "ann", state => state.versions.put(("p", 2), submitted))
 }
 
-test "a version's history says who took each step and when, and is never rewritten" {
+test "a version's history says who changed its stage and when, and is never rewritten" {
   (before, now) = (with_draft(), Moment.epoch())
   expect may_write_version(before, "ann", row => row.advance(:in_review, "ann", now))
   expect not may_write_version(before, "ann", row => row.advance(:in_review, "rae", now))

@@ -85,10 +85,10 @@ pub fn version(state: State, key: VersionKey) -> VersionView {
     selection: proposal.selection,
     runs: proposal.sorted_runs(),
     regions: if proposal.regions.is_empty() { none } else { proposal.regions },
-    history: history.map(step => StageChangeView {
-      stage: step.stage,
-      by: state.name_of(step.by),
-      at: step.at,
+    history: history.map(change => StageChangeView {
+      stage: change.stage,
+      by: state.name_of(change.by),
+      at: change.at,
     }),
     review_remarks,
     comments_close,

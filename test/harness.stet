@@ -1,4 +1,4 @@
-// Steps that the scripts share, which start the built server and call it.
+// Helpers that the scripts share, which start the built server and call it.
 import exec
 import gzip
 import io

@@ -19,7 +19,7 @@ fn with_loaded_server(scene: fn()) {
   })
 }
 
-// Takes a plan through every step, so that the next two tests have a working request for each
+// Takes a plan through every stage, so that the next two tests have a working request for each
 // route.
 fn set_up_team(name: Str) -> Customer {
   admin = log_in("keeper")

@@ -28,7 +28,7 @@ test "an unblinding or a look that's sent a body or a query is refused, and reco
 }
 
 // Takes a plan through the six requests that need no input, each of which is made by `send`.
-fn take_bare_steps(send: fn(TestClient, Str) -> Reply) {
+fn make_bare_requests(send: fn(TestClient, Str) -> Reply) {
   lab = open_lab()
   paths = write_plan(lab.ann, upgoing, [1, 2], three_regions)
   expect lab.ann.put("{paths.plan}/invitations/bo", "").status() == 200
@@ -43,7 +43,7 @@ fn take_bare_steps(send: fn(TestClient, Str) -> Reply) {
 }
 
 test "a request that needs no input refuses a dry run, and then succeeds with no body" {
-  with_quick_server(() => take_bare_steps((client, path) => {
+  with_quick_server(() => make_bare_requests((client, path) => {
     expect client.post(path, `{"dry_run":true}`).status() == 400
     client.post(path, "")
   }))
@@ -65,7 +65,7 @@ test "a request that needs no input takes just no body or an empty object, and n
   query = name_from(parameter).percent_encode() + if has_value { "=true" } else { "" }
   body_type: scenarios.BodyType = if is_form { :form } else { :json }
   is_bare = body.is_empty() or body.replace(" ", "") == `{}`
-  with_quick_server(() => take_bare_steps((client, path) => {
+  with_quick_server(() => make_bare_requests((client, path) => {
     rows = scenarios.stored_rows()
     expect client.post("{path}?{query}", if is_bare { body } else { "" }).status() == 400
     if not is_bare { expect client.post(path, body, body_type).status() == 400 }

@@ -88,7 +88,7 @@ test "a dismissed author who repeats their idempotency key gets no count" {
   })
 }
 
-// `simulate` runs its steps many times. With `only: []`, just the order of the server's tasks
+// `simulate` runs its function many times. With `only: []`, just the order of the server's tasks
 // changes.
 test "of two unblindings and a revision at the same time, at most one opens the data" {
   with_quick_server(() => {
