@@ -1,7 +1,8 @@
 // Who may do what. Handlers don't test the caller themselves.
 import error
 import server/http { SignedIn }
-import ./plan { CommentKey, Plan, VersionKey }
+import ./keys { VersionKey, comment_key, plan_of }
+import ./plan { Plan }
 import ./state { admin_role, State }
 
 // These three are for the claims that say which requests are accepted.
@@ -60,7 +61,7 @@ pub fn permit_reviewing(state: State, id: Str, by: Str) {
 
 // A reviewer clears a step on the strength of those before it.
 pub fn permit_clearing(state: State, key: VersionKey, step: Int, by: Str) {
-  if any earlier in 1..step { not state.results.has_seen(by, (key.0, key.1, earlier)) } {
+  if any earlier in 1..step { not state.results.has_seen(by, key, earlier) } {
     fail error.forbidden("look at every open step before you clear the next", code: "not_looked")
   }
 }
@@ -77,7 +78,8 @@ pub fn as_invited(state: State, id: Str, by: Str) -> Plan {
 }
 
 // An objection is settled by whoever raised it, or else by a reviewer.
-pub fn permit_settling(state: State, key: CommentKey, by: Str) {
+pub fn permit_settling(state: State, key: VersionKey, objection: Int, by: Str) {
   permit_collaborator(state, by)
-  if error.found(state.comments.get(key)).by != by { permit_reviewing(state, key.0, by) }
+  raised = error.found(state.comments.get(comment_key(key, objection)))
+  if raised.by != by { permit_reviewing(state, plan_of(key), by) }
 }

@@ -2,7 +2,7 @@
 // overlap in any order, so without this an approval could overtake an objection that was in time.
 import error
 import tasks
-import ./plan { VersionKey }
+import ./keys { VersionKey }
 
 pub locked port Arrivals = Waiting { add, remove, has_any }
 

@@ -8,9 +8,9 @@ import error
 import server/http { Attempt, Response, SignedIn }
 import server/saved_state { Database, Tx }
 import ./counting { count_next_step }
+import ./keys { StepKey, VersionKey }
 import ./looks { answer_look }
 import ./permits { Permit }
-import ./plan { StepKey, VersionKey }
 import ./result_reading { answer_result }
 import ./runs { answer_upload }
 import ./selection { Events }
@@ -69,7 +69,10 @@ pub fn uploading_tells_nothing(
 
 // Whether both were refused alike, or both counted the same step.
 pub spec fn end_alike(mine: Attempt<UnsavedCount>, theirs: Attempt<UnsavedCount>) -> Bool {
-  if mine is :passed(one) and theirs is :passed(other) { return one.key == other.key }
+  if mine is :passed(one) and theirs is :passed(other) {
+    return one.version == other.version and one.step == other.step
+  }
+
   identical(mine, theirs)
 }
 
@@ -196,7 +199,7 @@ pub spec fn look_alike_to(one: State, other: State, person: Text) -> Bool {
   identical(one, State { ..other, vault: one.vault, results: one.results })
     and identical(one.results.looks, other.results.looks)
     and every key: StepKey {
-      if one.results.looks.row((person, key.0, key.1, key.2)) is not none {
+      if one.results.is_on_record(person, key) {
         identical(one.results.counted_by(key), other.results.counted_by(key))
       }
     }

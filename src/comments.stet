@@ -5,8 +5,9 @@ import server/http { Created, Reply, Request, Response, SignedIn }
 import server/verbs { Verbs }
 import ./access
 import ./arrivals
+import ./keys { VersionKey, comment_key }
 import ./paging { Listing, Wanted }
-import ./plan { Comment, Prose, VersionKey, VersionNumber }
+import ./plan { Comment, Prose, VersionNumber }
 import ./state { database, State }
 
 // For each person, on each version.
@@ -53,7 +54,9 @@ fn list(
     access.permit_reading(state, caller)
     if not state.versions.has((id, number)) { fail error.not_found() }
     rows = state.comments.all().under((id, number))
-    paging.listing(rows.page(wanted.from, wanted.limit, (key, row) => view(state, key.2, row)))
+    paging.listing(
+      rows.page(wanted.from, wanted.limit, ((_, _, comment), row) => view(state, comment, row))
+    )
   })
 }
 
@@ -99,7 +102,8 @@ fn add_comment(
     fail error.conflict("it's too late to object", code: "comment_period_over")
   }
 
-  if state.comments.count_by(it => it.writer, (key.0, key.1, by)) >= max_comments {
+  (id, number) = key
+  if state.comments.count_by(it => it.writer, (id, number, by)) >= max_comments {
     fail error.conflict("you have too many comments here", code: "too_many_comments")
   }
 
@@ -116,18 +120,20 @@ fn add_comment(
 
 // Whether this is a member with comments to spare, and the latest version's period is still open.
 spec fn may_object(state: State, key: VersionKey, by: Text, now: Moment) -> Bool {
+  (id, number) = key
   version = state.versions.row(key) else return false
   access.is_member(state, by)
     and state.is_latest_at(key, :in_comment)
     and version.comments_close is some(close)
     and now < close
-    and state.comments.rows_with(it => it.writer, (key.0, key.1, by)).size() < 100
+    and state.comments.rows_with(it => it.writer, (id, number, by)).size() < 100
 }
 
 // Whether the version's newest standing objection is this one.
 spec fn is_newest_objection(state: State, key: VersionKey, by: Str, text: Str) -> Bool {
-  number = state.versions.row(key)?.objections.last() else return false
-  comment = state.comments.row((key.0, key.1, number)) else return false
+  (id, number) = key
+  newest = state.versions.row(key)?.objections.last() else return false
+  comment = state.comments.row((id, number, newest)) else return false
   comment.kind is :objection and comment.by == by and comment.text == text
 }
 
@@ -143,7 +149,7 @@ fn post_settlement(
   new: Settlement,
 ) -> Response {
   database.write(request, caller, (state, tx) => {
-    access.permit_settling(state, (id, number, objection), tx.user_id)
+    access.permit_settling(state, (id, number), objection, tx.user_id)
     var version = state.latest_at((id, number), :in_comment)
     if not version.objections.has(objection) {
       fail error.conflict("that isn't a standing objection", code: "not_standing")
@@ -160,6 +166,6 @@ fn post_settlement(
 // Returns the comment's number, which counts from 1 in each version.
 fn append(edit state: State, key: VersionKey, comment: Comment) -> Int {
   number = state.comments.count_under(key) + 1
-  state.comments.insert((key.0, key.1, number), comment)
+  state.comments.insert(comment_key(key, number), comment)
   number
 }

@@ -1,6 +1,6 @@
 // What the stored rows have to say about each other. It's true of an empty store, and `State.rules`
 // proves that every change keeps it true. Nothing tests it as the server runs.
-import ./plan { CommentKey, StepKey, VersionKey }
+import ./keys { CommentKey, StepKey, VersionKey }
 import ./state { State }
 
 pub spec fn holds(state: State) -> Bool {
@@ -16,8 +16,9 @@ pub proof fn holds_at_first() { claim holds(State {}) }
 // No version or label comes after its plan's latest version.
 spec fn none_is_past_latest(state: State) -> Bool {
   (every key: VersionKey {
+    (plan_id, number) = key
     if state.versions.row(key) is not none {
-      state.plans.row(key.0) is some(row) and key.1 <= row.latest
+      state.plans.row(plan_id) is some(row) and number <= row.latest
     }
   })
     and every id: Text {
@@ -36,17 +37,20 @@ spec fn no_objection_is_lost(state: State) -> Bool {
   }
 }
 
-spec fn stands(state: State, objection: CommentKey) -> Bool {
-  version = state.versions.row((objection.0, objection.1)) else return false
-  version.stage is :in_comment and version.objections.has(objection.2)
+spec fn stands(state: State, key: CommentKey) -> Bool {
+  (id, number, objection) = key
+  version = state.versions.row((id, number)) else return false
+  version.stage is :in_comment and version.objections.has(objection)
 }
 
-spec fn is_settled(state: State, objection: CommentKey) -> Bool {
-  any key: CommentKey {
-    key.0 == objection.0
-      and key.1 == objection.1
-      and state.comments.row(key)?.kind is some(:settlement(settled))
-      and settled == objection.2
+spec fn is_settled(state: State, key: CommentKey) -> Bool {
+  (id, number, objection) = key
+  any other: CommentKey {
+    (other_id, other_number, _) = other
+    other_id == id
+      and other_number == number
+      and state.comments.row(other)?.kind is some(:settlement(settled))
+      and settled == objection
   }
 }
 
@@ -81,7 +85,8 @@ spec fn steps_match_stages(state: State) -> Bool {
 // Just the open steps have counts.
 spec fn results_match_versions(state: State) -> Bool {
   every key: StepKey {
-    if state.versions.row((key.0, key.1)) is some(version) and 1 <= key.2 <= version.open_steps() {
+    (id, number, step) = key
+    if state.versions.row((id, number)) is some(version) and 1 <= step <= version.open_steps() {
       state.results.counted_by(key) is not none
     } else {
       state.results.counted_by(key) is none
@@ -92,7 +97,8 @@ spec fn results_match_versions(state: State) -> Bool {
 // Whether a step's saved counts are what it holds of its version's own runs. `unblind` claims that
 // it makes this true, and `State.rules` that every change keeps it so.
 pub spec fn is_rightly_counted(state: State, key: StepKey) -> Bool {
-  state.versions.row((key.0, key.1)) is some(version)
+  (id, number, step) = key
+  state.versions.row((id, number)) is some(version)
     and state.results.counted_by(key) is some(counted)
-    and state.vault.yields(version.proposal, key.2, counted)
+    and state.vault.yields(version.proposal, step, counted)
 }

@@ -5,7 +5,7 @@ import error
 import server/http { Attempt, Request }
 import server/saved_state
 import server/slots
-import ./plan { VersionKey }
+import ./keys { VersionKey }
 import ./state { database, State }
 import ./unblinding { check_may_unblind, may_unblind }
 import ./unsaved_count { UnsavedCount }
@@ -41,9 +41,9 @@ pub fn count_next_step(state: State, key: VersionKey, by: Str) -> UnsavedCount {
   }
 
   version = check_may_unblind(state, key, by)
-  UnsavedCount(state.vault, version.proposal, (key.0, key.1, version.open_steps() + 1))
+  UnsavedCount(state.vault, version.proposal, key, version.open_steps() + 1)
 }
 
 pub spec fn is_of_next_step(made: UnsavedCount, state: State, key: VersionKey) -> Bool {
-  made.key.0 == key.0 and made.key.1 == key.1 and made.key.2 == state.open_steps(key) + 1
+  made.version == key and made.step == state.open_steps(key) + 1
 }

@@ -3,7 +3,7 @@
 // one that's added later. package.stet lets nobody call a function that's added here. Keep the
 // fields private, and give these types no more traits, since it can't see those.
 import server/store
-import ./plan { StepKey, VersionKey }
+import ./keys { StepKey, VersionKey }
 import ./selection { Events }
 import ./vault { Counted, RunNumber }
 
@@ -29,7 +29,10 @@ pub SavedCounts is store.Tables {
   counted as store.key_version(2, by: at_first_step)
 }
 
-fn at_first_step(old: VersionKey) -> StepKey? { (old.0, old.1, 1) }
+fn at_first_step(old: VersionKey) -> StepKey? {
+  (id, number) = old
+  (id, number, 1)
+}
 
 pub fn SavedCounts.new() -> SavedCounts { SavedCounts {} }
 

@@ -1,5 +1,6 @@
 // The label "changed after looking": when a plan earns it, and the comparison that gives it.
-import ./plan { Proposal, RunNumbers, StepKey, VersionKey }
+import ./keys { StepKey, VersionKey, step_key }
+import ./plan { Proposal, RunNumbers }
 import ./region { max_regions }
 import ./selection { Event, meets_every_cut, Selection }
 import ./state { State }
@@ -22,9 +23,10 @@ pub spec fn is_rightly_labeled(before: State, after: State, id: Str) -> Bool {
   if before.plans.row(id)?.labeled_from is some(first) { return row.labeled_from == first }
   next = before.open_steps((id, row.latest)) + 1
   is_earned = any key: StepKey {
+    (seen_id, seen_number, step) = key
     before.results.is_known_to(row.authors, key)
-      and after.versions.row((key.0, key.1)) is some(seen)
-      and could_share_event(latest.proposal, next, seen.proposal, key.2)
+      and after.versions.row((seen_id, seen_number)) is some(seen)
+      and could_share_event(latest.proposal, next, seen.proposal, step)
   }
 
   if is_earned { row.labeled_from == row.latest } else { row.labeled_from is none }
@@ -54,7 +56,8 @@ pub spec fn calls_for_comparison(before: State, after: State, id: Text) -> Bool 
 
 // Whether replies about this version have to show the label.
 pub spec fn is_labeled(state: State, key: VersionKey) -> Bool {
-  state.plans.row(key.0)?.labeled_from is some(first) and key.1 >= first
+  (id, number) = key
+  state.plans.row(id)?.labeled_from is some(first) and number >= first
 }
 
 // Whether a change kept this version's label, and didn't add one once it was fully unblinded.
@@ -65,43 +68,52 @@ pub spec fn is_label_final(before: State, after: State, key: VersionKey) -> Bool
 
 // Whether this step's regions have to show the label, or the result if there are no regions.
 pub spec fn is_step_labeled(state: State, key: StepKey) -> Bool {
-  version = state.versions.row((key.0, key.1)) else return false
-  if version.proposal.regions.is_empty() { return is_labeled(state, (key.0, key.1)) }
-  1 <= key.2 <= version.openings.size and version.openings[key.2 - 1].is_labeled
+  (id, number, step) = key
+  version = state.versions.row((id, number)) else return false
+  if version.proposal.regions.is_empty() { return is_labeled(state, (id, number)) }
+  1 <= step <= version.openings.size and version.openings[step - 1].is_labeled
 }
 
 // Whether, if a change released this step, it's labeled just if its version is, and is unlabeled
 // only if none of its authors had seen a step that could share an event with it.
 pub spec fn is_blind_or_labeled(before: State, after: State, key: StepKey) -> Bool {
+  (id, number, step) = key
   is_released_now =
     before.results.counted_by(key) is none and after.results.counted_by(key) is not none
   if not is_released_now { return true }
-  if is_step_labeled(after, key) != is_labeled(after, (key.0, key.1)) { return false }
-  row = after.plans.row(key.0) else return false
-  released = after.versions.row((key.0, key.1)) else return false
+  if is_step_labeled(after, key) != is_labeled(after, (id, number)) { return false }
+  row = after.plans.row(id) else return false
+  released = after.versions.row((id, number)) else return false
   is_step_labeled(after, key) or every other: StepKey {
+    (seen_id, seen_number, seen_step) = other
     if before.results.is_known_to(row.authors, other)
-        and after.versions.row((other.0, other.1)) is some(seen) {
-      not could_share_event(released.proposal, key.2, seen.proposal, other.2)
+        and after.versions.row((seen_id, seen_number)) is some(seen) {
+      not could_share_event(released.proposal, step, seen.proposal, seen_step)
     }
   }
 }
 
 // Comparing selections misses no real event. A plan is labeled if an unopened step selects one that
 // was counted in a step that an author has seen. `Vault.yields` says which events those are.
-pub proof fn seen_event_earns_label(before: State, after: State, id: Str, key: StepKey) {
+pub proof fn seen_event_earns_label(
+  before: State,
+  after: State,
+  id: Str,
+  seen_key: VersionKey,
+  step: Int,
+) {
   require is_rightly_labeled(before, after, id)
 
   claim if after.plans.row(id) is some(row)
       and after.versions.row((id, row.latest)) is some(latest)
-      and after.versions.row((key.0, key.1)) is some(seen)
-      and before.results.is_known_to(row.authors, key)
+      and after.versions.row(seen_key) is some(seen)
+      and before.results.is_known_to(row.authors, step_key(seen_key, step))
       and select_same_event(
         before,
         latest.proposal,
         before.open_steps((id, row.latest)) + 1,
         seen.proposal,
-        key.2,
+        step,
       ) {
     row.labeled_from is not none
   }
@@ -136,9 +148,10 @@ pub fn compare_with_seen(edit state: State, id: Str) {
 
 fn could_select_seen(state: State, authors: [Text], proposal: Proposal, first: Int) -> Bool {
   claim result == any key: StepKey {
+    (id, number, step) = key
     state.results.is_known_to(authors, key)
-      and state.versions.row((key.0, key.1)) is some(seen)
-      and could_share_event(proposal, first, seen.proposal, key.2)
+      and state.versions.row((id, number)) is some(seen)
+      and could_share_event(proposal, first, seen.proposal, step)
   }
 
   unopened = proposal.selections(first, max_regions)
@@ -148,8 +161,9 @@ fn could_select_seen(state: State, authors: [Text], proposal: Proposal, first: I
   for key in state.results.known_to(authors) {
     invariant every other in on_other_runs { not shares_run(state, proposal.runs, other) }
 
-    version = (key.0, key.1)
-    if on_other_runs.has(version) or not overlaps_step(state, unopened, key) { continue }
+    (id, number, step) = key
+    version = (id, number)
+    if on_other_runs.has(version) or not overlaps_step(state, unopened, version, step) { continue }
     if shares_run(state, proposal.runs, version) { return true }
     on_other_runs.add(version)
   }
@@ -157,15 +171,14 @@ fn could_select_seen(state: State, authors: [Text], proposal: Proposal, first: I
   false
 }
 
-fn overlaps_step(state: State, selections: [Selection], key: StepKey) -> Bool {
+fn overlaps_step(state: State, selections: [Selection], key: VersionKey, step: Int) -> Bool {
   claim result
-    == (state.versions.row((key.0, key.1)) is some(seen) and any event: Event {
-      seen.proposal.holds(event, key.2, key.2)
+    == (state.versions.row(key) is some(seen) and any event: Event {
+      seen.proposal.holds(event, step, step)
         and any each in selections { meets_every_cut(event, each) }
     })
 
-  (id, number, step) = key
-  state.versions.read((id, number), seen => {
+  state.versions.read(key, seen => {
     seen.proposal.selections(step, step).any(other => selections.any(one => one.overlaps(other)))
   }) else panic("a look is only recorded at a version, and none is ever removed")
 }

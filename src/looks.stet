@@ -10,11 +10,12 @@ import server/verbs { Verbs }
 import ./access
 import ./blindness { is_failure_of_write, is_reply_of_write }
 import ./consistency
+import ./keys { LookKey, VersionKey, look_key }
 import ./no_input { NoInput }
 import ./paging { Listing, Wanted }
-import ./plan { VersionKey, VersionNumber }
+import ./plan { VersionNumber }
 import ./result_reading { check_is_open, has_seen_a_step, result_for }
-import ./results { LookKey, Results }
+import ./results { Results }
 import ./state { database, State }
 
 pub fn add_routes(edit router: http.Router<Text>) {
@@ -52,8 +53,9 @@ fn post_look(
 }
 
 spec fn has_seen_open_steps(state: State, key: VersionKey, by: Text) -> Bool {
+  (id, number) = key
   every i in 0..state.open_steps(key) {
-    state.results.looks.row((by, key.0, key.1, i + 1)) is not none
+    state.results.looks.row((by, id, number, i + 1)) is not none
   }
 }
 
@@ -73,7 +75,7 @@ pub fn answer_look(edit state: State, tx: Tx, caller: SignedIn<Text>, key: Versi
   access.permit_collaborator(state, tx.user_id)
   open_steps = check_is_open(state, key)
   state.results.record_looks(
-    List.filled_by(open_steps, i => (tx.user_id, key.0, key.1, i + 1)),
+    List.filled_by(open_steps, i => look_key(tx.user_id, key, i + 1)),
     tx.now,
   )
   http.json_of(200, result_for(state, key, caller))
@@ -115,8 +117,9 @@ pub spec fn is_look_kept_or_taken(before: State, after: State, look: LookKey, by
 // Whether the only looks that a change recorded are this person's, at this version.
 spec fn records_only_own_look(before: State, after: State, key: VersionKey, by: Str) -> Bool {
   every look: LookKey {
+    (person, id, number, _) = look
     after.results.looks.row(look) == before.results.looks.row(look)
-      or (look.0 == by and look.1 == key.0 and look.2 == key.1)
+      or (person == by and (id, number) == key)
   }
 }
 
@@ -124,10 +127,10 @@ spec fn records_only_own_look(before: State, after: State, key: VersionKey, by: 
 // were members.
 pub spec fn records_only_team(before: State, after: State, key: VersionKey) -> Bool {
   every look: LookKey {
+    (person, id, number, step) = look
     after.results.looks.row(look) == before.results.looks.row(look)
-      or (access.may_act_as_author(before, key.0, look.0)
-        and look.1 == key.0
-        and look.2 == key.1
-        and look.3 == before.open_steps(key) + 1)
+      or ((id, number) == key
+        and access.may_act_as_author(before, id, person)
+        and step == before.open_steps(key) + 1)
   }
 }

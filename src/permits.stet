@@ -8,9 +8,10 @@ import server/store
 import server/verbs { Verbs }
 import ./access
 import ./consistency
+import ./keys { VersionKey, number_of, plan_of }
 import ./labeling
 import ./paging { Listing, Wanted }
-import ./plan { Clearance, Version, VersionKey }
+import ./plan { Clearance, Version }
 import ./result_reading
 import ./state { database, State }
 import ./summary
@@ -64,12 +65,13 @@ spec fn was_approved(version: Version) -> Bool {
 
 // Whether the permit tells the truth about this version. It's `opened` just if there's a result.
 spec fn Permit.describes(self, state: State, key: VersionKey, version: Version) -> Bool {
-  has_result = state.results.counted_by((key.0, key.1, 1)) is not none
-  @plan == key.0
-    and @version == key.1
+  (id, number) = key
+  has_result = state.results.counted_by((id, number, 1)) is not none
+  @plan == id
+    and @version == number
     and (@status is :opened) == has_result
     and (@status is :unused)
-      == (version.stage is :approved and state.plans.row(key.0)?.latest == key.1)
+      == (version.stage is :approved and state.plans.row(id)?.latest == number)
     and (any change in version.history {
       change.stage is :approved
         and change.at == @approved_at
@@ -94,9 +96,10 @@ spec fn Permit.describes(self, state: State, key: VersionKey, version: Version) 
 
 // The same for a step, which is `opened` just if it has counts.
 spec fn StepPermit.describes(self, state: State, key: VersionKey, version: Version) -> Bool {
+  (id, number) = key
   if @step < 1 { return false }
-  has_counts = state.results.counted_by((key.0, key.1, @step)) is not none
-  is_replaced = state.plans.row(key.0)?.latest != key.1
+  has_counts = state.results.counted_by((id, number, @step)) is not none
+  is_replaced = state.plans.row(id)?.latest != number
   (@status is :opened) == has_counts
     and (@status is :lapsed) == (is_replaced and not has_counts)
     and (@status is :waiting) == (not is_replaced and @cleared_at is none)
@@ -118,13 +121,14 @@ fn permit(state: State, key: VersionKey, version: Version) -> Permit? {
     found.describes(state, key, version)
   }
 
+  (id, number) = key
   approval = try version.history.first_where(change => change.stage is :approved)
   opened_at = version.openings.first()?.at
     else version.history.first_where(change => change.stage is :unblinded)?.at
-  is_latest = state.plans.get(key.0)?.latest == key.1
+  is_latest = state.plans.get(id)?.latest == number
   Permit {
-    plan: key.0,
-    version: key.1,
+    plan: id,
+    version: number,
     status: if opened_at is not none { :opened } else if is_latest { :unused } else { :lapsed },
     approved_by: state.name_of(approval.by),
     approved_at: approval.at,
@@ -177,7 +181,10 @@ fn permit_with_runs(state: State, key: VersionKey, version: Version) -> Permit? 
 fn versions_of_plan(state: State, id: Str) -> store.Iter<VersionKey, Version> {
   claim result.plan.is_exact and not result.plan.is_limited
   claim every key: VersionKey {
-    identical(result.plan.rows.get(key), if key.0 == id { state.versions.row(key) } else { none })
+    identical(
+      result.plan.rows.get(key),
+      if plan_of(key) == id { state.versions.row(key) } else { none },
+    )
   }
 
   state.versions.all().under(id)
@@ -227,9 +234,9 @@ pub fn agrees_with_result(
   run: RunNumber?,
 ) -> ProofOnly<Bool> {
   proved require access.is_member(state, caller.id)
-    and key.0 == listed.plan
-    and key.1 == listed.version
-  claim if state.plans.row(key.0) is not none { succeeds and result }
+    and plan_of(key) == listed.plan
+    and number_of(key) == listed.version
+  claim if state.plans.row(plan_of(key)) is not none { succeeds and result }
 
   shown = show(state, caller, listed, run)
   view = result_reading.answer_result(state, caller, key) catch _ {

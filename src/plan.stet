@@ -12,12 +12,6 @@ pub type Prose = Text where 1 <= it.size <= 10_000
 pub type RunNumbers = Set<RunNumber> where 1 <= it.size <= 10_000
 pub type VersionNumber = Int where 1 <= it <= max_versions
 
-// A plan's id and a version's number.
-pub type VersionKey = (Text, VersionNumber)
-
-// A version's key, and the number of one of its steps. A version without regions has just step 1.
-pub type StepKey = (Text, VersionNumber, Int)
-
 // People are named by the ids that they sign in with.
 pub data Plan {
   title: Title,
@@ -135,9 +129,6 @@ pub fn Version.open_next_step(edit self, is_labeled: Bool, by: Str, now: Moment)
 pub fn Version.is_past_comment_period(self, now: Moment) -> Bool {
   @comments_close is some(close) and now >= close
 }
-
-// A version's key, and a comment's number.
-pub type CommentKey = (Text, VersionNumber, Int)
 
 pub type CommentKind = remark | objection | settlement(Int)
 pub data Comment { kind: CommentKind, text: Prose, by: Text, at: Moment }

@@ -4,8 +4,9 @@ import error
 import server/http { Request, SignedIn }
 import server/verbs { Verbs }
 import ./access
+import ./keys { VersionKey, number_of, plan_of }
 import ./labeling
-import ./plan { Version, VersionKey, VersionNumber }
+import ./plan { Version, VersionNumber }
 import ./result_view { ResultView }
 import ./results { Results }
 import ./state { database, State }
@@ -45,8 +46,12 @@ pub spec fn has_seen_a_step(state: State, key: VersionKey, caller: SignedIn<Text
 }
 
 pub fn result_for(state: State, key: VersionKey, caller: SignedIn<Text>) -> ResultView {
-  claim succeeds == (has_seen_a_step(state, key, caller) and state.plans.row(key.0) is not none)
-  claim if succeeds { result.plan == key.0 and result.version == key.1 }
+  claim succeeds
+    == (has_seen_a_step(state, key, caller) and state.plans.row(plan_of(key)) is not none)
+  claim if succeeds {
+    result.plan == plan_of(key) and result.version == number_of(key)
+  }
+
   claim if succeeds and state.versions.row(key) is some(stored) {
     result.shows(
       stored,
@@ -61,7 +66,7 @@ pub fn result_for(state: State, key: VersionKey, caller: SignedIn<Text>) -> Resu
     fail error.forbidden("ask to look at this result, which is recorded", code: "not_looked")
   }
 
-  result_view.of(key, version, state.plan(key.0).is_changed_after_looking(key.1), seen)
+  result_view.of(key, version, state.is_changed_after_looking(key), seen)
 }
 
 // Each open step's counts, or none if the caller isn't on record for it.

@@ -1,6 +1,7 @@
 // How the counts of the steps that someone has seen are added up and shown.
 import json { Json }
-import ./plan { Version, VersionKey }
+import ./keys { VersionKey, number_of, plan_of }
+import ./plan { Version }
 import ./vault { Counted, RunNumber }
 
 pub data RunCount is Json { run: RunNumber, count: Int }
@@ -70,15 +71,15 @@ spec fn RegionCount.describes(self, version: Version, place: Int, seen: [Counted
 // `seen` has each open step's counts, or none if the reader isn't on record for it. `is_labeled` is
 // about the version as it is now.
 pub fn of(key: VersionKey, version: Version, is_labeled: Bool, seen: [Counted?]) -> ResultView {
-  claim result.plan == key.0 and result.version == key.1
+  claim result.plan == plan_of(key) and result.version == number_of(key)
   claim result.shows(version, is_labeled, seen)
 
   (runs, regions) = (run_counts(version, seen), region_counts(version, seen))
   has_regions = not version.proposal.regions.is_empty()
   has_labeled_region = regions.any(each => each.changed_after_looking)
   ResultView {
-    plan: key.0,
-    version: key.1,
+    plan: plan_of(key),
+    version: number_of(key),
     changed_after_looking: if has_regions { has_labeled_region } else { is_labeled },
     total: runs.sum(each => each.count),
     runs,

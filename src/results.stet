@@ -3,11 +3,9 @@
 import server/http { SignedIn }
 import server/store
 import ./hidden { SavedCounts }
-import ./plan { StepKey, VersionKey, VersionNumber }
+import ./keys { LookKey, StepKey, VersionKey, look_key, step_key }
+import ./plan { VersionNumber }
 import ./vault { Counted, RunNumber }
-
-// A person, and the key of the step whose counts they've seen.
-pub type LookKey = (Text, Text, VersionNumber, Int)
 
 pub type Results {
   counted: SavedCounts = SavedCounts(),
@@ -20,7 +18,10 @@ pub Results is store.Tables {
   looks as store.key_version(2, by: at_first_step)
 }
 
-fn at_first_step(old: (Text, Text, VersionNumber)) -> LookKey? { (old.0, old.1, old.2, 1) }
+fn at_first_step(old: (Text, Text, VersionNumber)) -> LookKey? {
+  (person, id, number) = old
+  (person, id, number, 1)
+}
 
 pub fn Results.new() -> Results { Results {} }
 
@@ -30,8 +31,13 @@ pub fn Results.release(edit self, key: StepKey, take counted: Counted) {
   @counted.insert(key, counted)
 }
 
-pub fn Results.has_seen(self, person: Str, key: StepKey) -> Bool {
-  @looks.has((person, key.0, key.1, key.2))
+pub spec fn Results.is_on_record(self, person: Str, key: StepKey) -> Bool {
+  (id, number, step) = key
+  @looks.row((person, id, number, step)) is not none
+}
+
+pub fn Results.has_seen(self, person: Str, key: VersionKey, step: Int) -> Bool {
+  @looks.has(look_key(person, key, step))
 }
 
 // A look that's already on record keeps its time.
@@ -56,8 +62,8 @@ fn add_looks(edit looks: store.Table<LookKey, Moment>, taken: [LookKey], now: Mo
 pub fn Results.counts_for(self, caller: SignedIn<Text>, key: VersionKey, step: Int) -> Counted? {
   claim identical(result, @counts_seen(caller, key, step))
 
-  if not @has_seen(caller.id, (key.0, key.1, step)) { return none }
-  @counted.expose().get((key.0, key.1, step))
+  if not @has_seen(caller.id, key, step) { return none }
+  @counted.expose().get(step_key(key, step))
 }
 
 // The same, but returns just the sum of these runs' counts, which have to be among the version's.
@@ -73,8 +79,8 @@ pub fn Results.sum_for(
     none => result is none
   }
 
-  if not @has_seen(caller.id, (key.0, key.1, step)) { return none }
-  @counted.expose().read((key.0, key.1, step), counted => runs.sum(run => Int(counted.by_run[run])))
+  if not @has_seen(caller.id, key, step) { return none }
+  @counted.expose().read(step_key(key, step), counted => runs.sum(run => Int(counted.by_run[run])))
 }
 
 pub spec fn Results.counts_seen(
@@ -83,12 +89,13 @@ pub spec fn Results.counts_seen(
   key: VersionKey,
   step: Int,
 ) -> Counted? {
-  if @looks.row((caller.id, key.0, key.1, step)) is none { return none }
-  @counted_by((key.0, key.1, step))
+  (id, number) = key
+  if not @is_on_record(caller.id, (id, number, step)) { return none }
+  @counted_by((id, number, step))
 }
 
 pub spec fn Results.is_known_to(self, people: [Text], key: StepKey) -> Bool {
-  any person in people { @looks.row((person, key.0, key.1, key.2)) is not none }
+  any person in people { @is_on_record(person, key) }
 }
 
 // A set, since co-authors have mostly seen the same results.
@@ -102,11 +109,9 @@ pub fn Results.known_to(self, people: [Text]) -> Set<StepKey> {
 }
 
 fn Results.seen_by(self, person: Str) -> List<StepKey> {
-  claim every key: StepKey {
-    result.has(key) == (@looks.row((person, key.0, key.1, key.2)) is not none)
-  }
+  claim every key: StepKey { result.has(key) == @is_on_record(person, key) }
 
-  @looks.all().under(person).keys().map(look => (look.1, look.2, look.3))
+  @looks.all().under(person).keys().map(((_, id, number, step)) => (id, number, step))
 }
 
 // For `State.rules`. Returns whether every result is as it was, apart from new ones that `may_add`.

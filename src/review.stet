@@ -7,9 +7,10 @@ import server/saved_state { Database }
 import server/verbs { Verbs }
 import ./access
 import ./arrivals
+import ./keys { VersionKey, plan_of }
 import ./labeling
 import ./no_input { NoInput }
-import ./plan { Clearance, Prose, Stage, VersionKey, VersionNumber }
+import ./plan { Clearance, Prose, Stage, VersionNumber }
 import ./state { database, State }
 import ./views
 
@@ -50,14 +51,15 @@ fn post_submission(
 
 pub fn submit(edit state: State, key: VersionKey, by: Str, now: Moment) {
   claim succeeds
-    == (access.may_act_as_author(old state, key.0, by) and (old state).is_latest_at(key, :draft))
-  claim if succeeds { labeling.is_rightly_labeled(old state, state, key.0) }
+    == (access.may_act_as_author(old state, plan_of(key), by)
+      and (old state).is_latest_at(key, :draft))
+  claim if succeeds { labeling.is_rightly_labeled(old state, state, plan_of(key)) }
 
-  _ = access.as_author(state, key.0, by)
+  _ = access.as_author(state, plan_of(key), by)
   var version = state.latest_at(key, :draft)
   version.advance(:in_review, by, now)
   state.versions.put(key, version)
-  labeling.compare_with_seen(edit state, key.0)
+  labeling.compare_with_seen(edit state, plan_of(key))
 }
 
 pub type Verdict = pass | reject
@@ -90,12 +92,13 @@ pub fn record_review(
   now: Moment,
 ) {
   claim succeeds
-    == (access.may_review(old state, key.0, by) and (old state).is_latest_at(key, :in_review))
+    == (access.may_review(old state, plan_of(key), by)
+      and (old state).is_latest_at(key, :in_review))
   claim if succeeds and review.verdict is :pass {
     state.versions.row(key)?.comments_close == now + period.length
   }
 
-  access.permit_reviewing(state, key.0, by)
+  access.permit_reviewing(state, plan_of(key), by)
   var version = state.latest_at(key, :in_review)
   version.review_remarks = review.remarks
   match review.verdict {
@@ -117,7 +120,7 @@ fn post_approval(
   _: NoInput,
 ) -> Response {
   claim before Database<State>.write {
-    any arrivals.wait_for_comments(key) returned _ { key.0 == id and key.1 == number }
+    any arrivals.wait_for_comments(key) returned _ { key == (id, number) }
   }
 
   asked = arrivals.wait_for_comments((id, number))
@@ -130,7 +133,7 @@ fn post_approval(
 // Approval is a stage that's saved, and not just the passing of time, so the clock can't undo it.
 pub fn approve(edit state: State, key: VersionKey, by: Str, asked: Moment, now: Moment) {
   claim succeeds
-    == (access.may_review(old state, key.0, by)
+    == (access.may_review(old state, plan_of(key), by)
       and (old state).is_latest_at(key, :in_comment)
       and (old state).versions.row(key) is some(was)
       and was.objections.is_empty()
@@ -138,7 +141,7 @@ pub fn approve(edit state: State, key: VersionKey, by: Str, asked: Moment, now: 
       and close <= asked
       and close <= now)
 
-  access.permit_reviewing(state, key.0, by)
+  access.permit_reviewing(state, plan_of(key), by)
   var version = state.latest_at(key, :in_comment)
 
   // A request from before the close hasn't waited for every objection that's in time.
@@ -169,20 +172,21 @@ fn post_clearance(
 }
 
 spec fn may_clear(state: State, key: VersionKey, step: Int, by: Text) -> Bool {
+  (id, number) = key
   version = state.versions.row(key) else return false
-  access.may_review(state, key.0, by)
+  access.may_review(state, id, by)
     and state.is_latest_at(key, :partly_unblinded)
     and step == version.open_steps() + 1
     and step == version.clearances.size + 2
     and every earlier in 1..=version.open_steps() {
-      state.results.looks.row((by, key.0, key.1, earlier)) is not none
+      state.results.looks.row((by, id, number, earlier)) is not none
     }
 }
 
 fn clear(edit state: State, key: VersionKey, step: Int, by: Str, now: Moment) {
   claim succeeds == may_clear(old state, key, step, by)
 
-  access.permit_reviewing(state, key.0, by)
+  access.permit_reviewing(state, plan_of(key), by)
   var version = state.latest_at(key, :partly_unblinded)
   if step != version.open_steps() + 1 or step != version.cleared_steps() + 1 {
     fail error.conflict("step {step} isn't waiting to be cleared next", code: "wrong_stage")

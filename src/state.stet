@@ -3,13 +3,11 @@ import error
 import server/saved_state { Tx }
 import server/store
 import ./consistency
+import ./keys { CommentKey, LookKey, StepKey, VersionKey, number_of, plan_of }
 import ./labeling
 import ./looks
-import ./plan {
-  Clearance, Comment, CommentKey, GroupName, Plan, Stage, StageChange, StepKey, Version, VersionKey,
-  VersionNumber,
-}
-import ./results { LookKey, Results }
+import ./plan { Clearance, Comment, GroupName, Plan, Stage, StageChange, Version, VersionNumber }
+import ./results { Results }
 import ./selection { Events }
 import ./vault { RunNumber, Vault }
 
@@ -58,7 +56,10 @@ pub VersionIndexes is store.Indexes<VersionKey, Version> {
 pub data CommentIndexes { writer: store.Index<(Text, VersionNumber, Text)> }
 
 pub CommentIndexes is store.Indexes<CommentKey, Comment> {
-  fn add_keys(edit self, key: CommentKey, row: Comment) { @writer.add((key.0, key.1, row.by)) }
+  fn add_keys(edit self, key: CommentKey, row: Comment) {
+    (id, number, _) = key
+    @writer.add((id, number, row.by))
+  }
 }
 
 pub type State {
@@ -88,6 +89,11 @@ pub fn State.plan(self, id: Str) -> Plan { error.found(@plans.get(id)) }
 
 pub fn State.version(self, key: VersionKey) -> Version { error.found(@versions.get(key)) }
 
+// Whether a version has the label now.
+pub fn State.is_changed_after_looking(self, key: VersionKey) -> Bool {
+  @plan(plan_of(key)).is_changed_after_looking(number_of(key))
+}
+
 // How many of a version's steps are open, or 0 if it isn't written yet.
 pub spec fn State.open_steps(self, key: VersionKey) -> Int {
   version = @versions.row(key) else return 0
@@ -95,14 +101,15 @@ pub spec fn State.open_steps(self, key: VersionKey) -> Int {
 }
 
 pub spec fn State.is_latest_at(self, key: VersionKey, stage: Stage) -> Bool {
-  @plans.row(key.0)?.latest == key.1 and @versions.row(key)?.stage == stage
+  (id, number) = key
+  @plans.row(id)?.latest == number and @versions.row(key)?.stage == stage
 }
 
 // Returns a version that's to be acted on. A request names the version, so that nobody approves a
 // revision that came in after they read the plan.
 pub fn State.latest_at(self, key: VersionKey, stage: Stage) -> Version {
   version = @version(key)
-  if key.1 != @plan(key.0).latest {
+  if number_of(key) != @plan(plan_of(key)).latest {
     fail error.conflict("a later version has replaced this one", code: "superseded")
   }
 
@@ -332,10 +339,11 @@ fn is_due_stage(
   by: Str,
   now: Moment,
 ) -> Bool {
-  row = state.plans.get(key.0) else return false
+  (id, number) = key
+  row = state.plans.get(id) else return false
   by_author = state.is_collaborator(by) and row.authors.has(by)
-  by_reviewer = is_reviewer(state, key.0, by)
-  key.1 == row.latest and match (was.stage, next.stage) {
+  by_reviewer = is_reviewer(state, id, by)
+  number == row.latest and match (was.stage, next.stage) {
     (:draft, :in_review) => by_author
     (:in_review, :rejected) => by_reviewer
     (:in_review, :in_comment) => by_reviewer and next.comments_close is some(close) and now < close
@@ -353,11 +361,12 @@ fn is_due_stage(
 
 // Whether `by` may clear the first step that `was` hasn't had cleared.
 fn is_due_clearance(state: State, key: VersionKey, was: Version, by: Str) -> Bool {
-  state.plans.get(key.0)?.latest == key.1
-    and is_reviewer(state, key.0, by)
+  (id, number) = key
+  state.plans.get(id)?.latest == number
+    and is_reviewer(state, id, by)
     and was.stage is :partly_unblinded
     and was.open_steps() == was.clearances.size + 1
-    and every step in 1..=was.open_steps() { state.results.looks.has((by, key.0, key.1, step)) }
+    and every step in 1..=was.open_steps() { state.results.looks.has((by, id, number, step)) }
 }
 
 // Whether `by` may open a step, and `next` has just that one more open than `was`.
@@ -369,14 +378,15 @@ fn is_due_opening(
   by: Str,
   now: Moment,
 ) -> Bool {
-  row = state.plans.get(key.0) else return false
+  (id, number) = key
+  row = state.plans.get(id) else return false
   is_recorded = match next.openings.last() {
     some(last) if not was.proposal.regions.is_empty() =>
       next.openings == was.openings + [last] and last.at == now
     else => next.openings == was.openings
   }
 
-  key.1 == row.latest
+  number == row.latest
     and state.is_collaborator(by)
     and row.authors.has(by)
     and was.stage is :approved | :partly_unblinded

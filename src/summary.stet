@@ -1,8 +1,9 @@
 // What a list of permits shows of a result. A list can't record a look, so it has just what its
 // reader is already on record for.
 import server/http { SignedIn }
+import ./keys { VersionKey, plan_of }
 import ./labeling
-import ./plan { Version, VersionKey }
+import ./plan { Version }
 import ./result_reading { seen_counts }
 import ./result_view { ResultView }
 import ./state { State }
@@ -43,7 +44,7 @@ pub spec fn Summary.shows(
 // none if they have no result. This doesn't build the result, since a page would then copy the
 // counts of every run in each of its versions.
 pub fn of(state: State, caller: SignedIn<Text>, key: VersionKey, run: RunNumber?) -> Summary? {
-  claim succeeds == (state.plans.row(key.0) is not none)
+  claim succeeds == (state.plans.row(plan_of(key)) is not none)
   claim if succeeds {
     (result is not none) == result_reading.has_seen_a_step(state, key, caller)
   }
@@ -58,7 +59,7 @@ pub fn of(state: State, caller: SignedIn<Text>, key: VersionKey, run: RunNumber?
       )
   }
 
-  is_labeled = state.plan(key.0).is_changed_after_looking(key.1)
+  is_labeled = state.is_changed_after_looking(key)
   state.versions.read(key, version => {
     runs: List<RunNumber> = if run is some(only) { [only] } else { version.proposal.runs.keys() }
     sums =

@@ -11,10 +11,11 @@ import ./blindness { is_failure_of_write, is_reply_of_write }
 import ./consistency
 import ./counting { count_first, is_of_next_step }
 import ./hidden { Recordings }
+import ./keys { VersionKey, look_key, plan_of, step_key }
 import ./labeling
 import ./looks
 import ./no_input { NoInput }
-import ./plan { Version, VersionKey, VersionNumber }
+import ./plan { Version, VersionNumber }
 import ./result_reading { has_seen_a_step, result_for }
 import ./state { database, Person, State }
 import ./unsaved_count { UnsavedCount }
@@ -57,15 +58,16 @@ fn post_unblinding(
 
 // Whether `by` is an author of this latest version, and its next step is cleared.
 pub spec fn may_unblind(state: State, key: VersionKey, by: Str) -> Bool {
+  (id, _) = key
   version = state.versions.row(key) else return false
-  access.may_act_as_author(state, key.0, by)
+  access.may_act_as_author(state, id, by)
     and (state.is_latest_at(key, :approved) or state.is_latest_at(key, :partly_unblinded))
     and version.open_steps() <= version.clearances.size
 }
 
 // Returns the version, if `by` may open its next step.
 pub fn check_may_unblind(state: State, key: VersionKey, by: Str) -> Version {
-  _ = access.as_author(state, key.0, by)
+  _ = access.as_author(state, plan_of(key), by)
   is_under_way = state.version(key).stage is :partly_unblinded
   version = state.latest_at(key, if is_under_way { :partly_unblinded } else { :approved })
   next = version.open_steps() + 1
@@ -122,22 +124,22 @@ pub fn unblind(
   spec opened = (old state).open_steps(key) + 1
   claim if succeeds and attempt is :passed(made) and made.is_from(old state) {
     (old state).versions.row(key) is some(approved)
-      and state.results.counted_by((key.0, key.1, opened)) is some(counted)
+      and state.results.counted_by(step_key(key, opened)) is some(counted)
       and (old state).vault.yields_exactly(approved.proposal, opened, counted)
-      and consistency.is_rightly_counted(state, (key.0, key.1, opened))
+      and consistency.is_rightly_counted(state, step_key(key, opened))
   }
 
   // Just the authors who are members go on record.
   claim if succeeds { looks.records_only_team(old state, state, key) }
   claim if succeeds {
-    state.plans.row(key.0) is some(team) and every author in team.authors {
+    state.plans.row(plan_of(key)) is some(team) and every author in team.authors {
       if access.is_member(state, author) {
-        state.results.looks.row((author, key.0, key.1, opened)) is not none
+        state.results.looks.row(look_key(author, key, opened)) is not none
       }
     }
   }
 
-  claim if succeeds { labeling.is_rightly_labeled(old state, state, key.0) }
+  claim if succeeds { labeling.is_rightly_labeled(old state, state, plan_of(key)) }
 
   var version = check_may_unblind(state, key, by)
   next = version.open_steps() + 1
@@ -147,7 +149,7 @@ pub fn unblind(
   }
 
   // Another request opened the step that was counted. This one mustn't open the step after it.
-  if made.key != (key.0, key.1, next) {
+  if made.version != key or made.step != next {
     fail error.conflict("step {next} wasn't cleared when you asked", code: "not_cleared")
   }
 
@@ -155,15 +157,15 @@ pub fn unblind(
 
   // The authors may have seen more since they submitted it, and chosen it for that. This comes
   // before their new looks, so that its own result doesn't count against it.
-  labeling.compare_with_seen(edit state, key.0)
+  labeling.compare_with_seen(edit state, plan_of(key))
 
-  version.open_next_step(state.plan(key.0).is_changed_after_looking(key.1), by, now)
+  version.open_next_step(state.is_changed_after_looking(key), by, now)
   state.versions.put(key, version)
-  state.results.release((key.0, key.1, next), made.expose())
+  state.results.release(step_key(key, next), made.expose())
 
   // A team talks, so what one of them sees, they all have. That leaves out anyone who has left.
-  present = members_among(state.people, state.plan(key.0).authors)
-  state.results.record_looks(present.map(author => (author, key.0, key.1, next)), now)
+  present = members_among(state.people, state.plan(plan_of(key)).authors)
+  state.results.record_looks(present.map(author => look_key(author, key, next)), now)
 }
 
 // This is given just the people, so that blindness.stet's proofs know that it reads no event.

@@ -56,7 +56,7 @@ test "a revision or a dismissal that's saved during a count refuses the opening"
   }
 
   expect save(edit state, attempt) == if is_revised { "409 superseded" } else { "403 not_admitted" }
-  expect not state.results.has_seen("ann", ("p", 1, 1))
+  expect not state.results.has_seen("ann", key, 1)
 }
 
 test "a look that's saved during a count earns the label" {

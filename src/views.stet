@@ -1,8 +1,9 @@
 // How plans and their versions are shown. They name people, where the stored rows have ids.
 import json { Json }
 import ./consistency
+import ./keys { VersionKey, number_of, plan_of }
 import ./labeling
-import ./plan { Stage, Version, VersionKey }
+import ./plan { Stage, Version }
 import ./region { Region }
 import ./selection { Selection }
 import ./state { State }
@@ -57,8 +58,12 @@ pub data VersionView is Json {
 }
 
 pub fn version(state: State, key: VersionKey) -> VersionView {
-  claim succeeds == (state.plans.row(key.0) is not none and state.versions.row(key) is not none)
-  claim if succeeds { result.plan == key.0 and result.version == key.1 }
+  claim succeeds
+    == (state.plans.row(plan_of(key)) is not none and state.versions.row(key) is not none)
+  claim if succeeds {
+    result.plan == plan_of(key) and result.version == number_of(key)
+  }
+
   claim if succeeds {
     result.changed_after_looking == labeling.is_labeled(state, key)
   }
