@@ -94,9 +94,9 @@ fn list_looks(
     access.permit_reading(state, caller)
     rows = state.results.looks.all().under(error.found(member).id)
     paging.listing(rows.page(wanted.from, wanted.limit, ((_, id, version, step), at) => {
-      is_whole = state.versions.read((id, version), row => row.proposal.regions.is_empty())
+      shown = state.versions.read((id, version), row => row.if_has_regions(() => step))
         else panic("a look is only recorded at a version, and none is ever removed")
-      LookView { plan: id, version, step: if is_whole { none } else { step }, at }
+      LookView { plan: id, version, step: shown, at }
     }))
   })
 }

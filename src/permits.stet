@@ -123,8 +123,7 @@ fn permit(state: State, key: VersionKey, version: Version) -> Permit? {
 
   (id, number) = key
   approval = try version.history.first_where(change => change.stage is :approved)
-  opened_at = version.openings.first()?.at
-    else version.history.first_where(change => change.stage is :unblinded)?.at
+  opened_at = version.first_opened_at()
   is_latest = state.plans.get(id)?.latest == number
   Permit {
     plan: id,
@@ -133,14 +132,12 @@ fn permit(state: State, key: VersionKey, version: Version) -> Permit? {
     approved_by: state.name_of(approval.by),
     approved_at: approval.at,
     opened_at,
-    steps: if version.proposal.regions.is_empty() {
-      none
-    } else {
+    steps: version.if_has_regions(() => {
       clearances = [Clearance { by: approval.by, at: approval.at }] + version.clearances
       List.filled_by(version.proposal.step_count(), i => {
         step_permit(state, i + 1, clearances.get(i), version.openings.get(i)?.at, is_latest)
       })
-    },
+    }),
   }
 }
 

@@ -1,4 +1,6 @@
 // An analysis plan, and the versions that it goes through.
+part steps
+
 import json { Json }
 import ./region { Region, StepNumber }
 import ./selection { Event, meets_every_cut, Selection }
@@ -98,7 +100,7 @@ pub data Version {
   comments_close: Moment? = none,    // set as it passes review
   objections: List<Int> = [],        // the numbers of the comments whose objections still stand
   clearances: List<Clearance> = [],  // from step 2 on, since approval clears step 1
-  openings: List<Opening> = [],      // one for each open step, if it has regions
+  openings: List<Opening> = [],      // one for each open step, if it has regions (steps.stet)
 }
 
 pub fn Version.new(take proposal: Proposal, by: Str, now: Moment) -> Version {
@@ -108,22 +110,6 @@ pub fn Version.new(take proposal: Proposal, by: Str, now: Moment) -> Version {
 pub fn Version.advance(edit self, stage: Stage, by: Str, now: Moment) {
   @stage = stage
   @history.push(StageChange { stage, by, at: now })
-}
-
-// Steps open in order, so this is also the number of the last one that's open.
-pub fn Version.open_steps(self) -> Size {
-  if not @proposal.regions.is_empty() { return @openings.size }
-  if @stage is :unblinded { 1 } else { 0 }
-}
-
-// The number of the last step that's cleared, in a version that has been approved.
-pub fn Version.cleared_steps(self) -> Int { 1 + @clearances.size }
-
-pub fn Version.open_next_step(edit self, is_labeled: Bool, by: Str, now: Moment) {
-  is_last = @open_steps() + 1 >= @proposal.step_count()
-  stage: Stage = if is_last { :unblinded } else { :partly_unblinded }
-  if stage != @stage { @advance(stage, by, now) }
-  if not @proposal.regions.is_empty() { @openings.push(Opening { at: now, is_labeled }) }
 }
 
 pub fn Version.is_past_comment_period(self, now: Moment) -> Bool {

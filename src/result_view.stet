@@ -74,16 +74,14 @@ pub fn of(key: VersionKey, version: Version, is_labeled: Bool, seen: [Counted?])
   claim result.plan == plan_of(key) and result.version == number_of(key)
   claim result.shows(version, is_labeled, seen)
 
-  (runs, regions) = (run_counts(version, seen), region_counts(version, seen))
-  has_regions = not version.proposal.regions.is_empty()
-  has_labeled_region = regions.any(each => each.changed_after_looking)
+  runs = run_counts(version, seen)
   ResultView {
     plan: plan_of(key),
     version: number_of(key),
-    changed_after_looking: if has_regions { has_labeled_region } else { is_labeled },
+    changed_after_looking: version.is_result_labeled(is_labeled, seen),
     total: runs.sum(each => each.count),
     runs,
-    regions: if has_regions { regions } else { none },
+    regions: version.if_has_regions(() => region_counts(version, seen)),
   }
 }
 

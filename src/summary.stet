@@ -77,14 +77,9 @@ pub fn of(state: State, caller: SignedIn<Text>, key: VersionKey, run: RunNumber?
 // `seen` has each open step's count, or none if the reader isn't on record for it.
 fn add_up(version: Version, is_labeled: Bool, seen: [Int?]) -> Summary? {
   if seen.all(count => count is none) { return none }
-  regions = version.proposal.regions
-  has_labeled_region = regions.any(region => {
-    seen.get(region.step - 1) is some(some(_)) and version.openings[region.step - 1].is_labeled
-  })
-
   Summary {
     count: seen.sum(count => count else 0),
-    changed_after_looking: if regions.is_empty() { is_labeled } else { has_labeled_region },
+    changed_after_looking: version.is_result_labeled(is_labeled, seen),
   }
 }
 

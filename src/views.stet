@@ -78,8 +78,8 @@ pub fn version(state: State, key: VersionKey) -> VersionView {
 
   (id, number) = key
   row = state.plan(id)
-  Version { proposal, stage, history, review_remarks, comments_close, objections, .. } =
-    state.version(key)
+  found = state.version(key)
+  Version { proposal, stage, history, review_remarks, comments_close, objections, .. } = found
   VersionView {
     plan: id,
     version: number,
@@ -89,7 +89,7 @@ pub fn version(state: State, key: VersionKey) -> VersionView {
     description: proposal.description,
     selection: proposal.selection,
     runs: proposal.sorted_runs(),
-    regions: if proposal.regions.is_empty() { none } else { proposal.regions },
+    regions: found.if_has_regions(() => proposal.regions),
     history: history.map(change => StageChangeView {
       stage: change.stage,
       by: state.name_of(change.by),
