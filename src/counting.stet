@@ -6,16 +6,22 @@ import server/http { Attempt, Request }
 import server/saved_state
 import server/slots
 import ./keys { VersionKey }
-import ./state { database, State }
+import ./state { State }
 import ./unblinding { check_may_unblind, may_unblind }
 import ./unsaved_count { UnsavedCount }
 import ./vault { Vault }
 
 // Counts take turns, and leave a core for other reads. The server would drop a request if too many
-// were waiting for one.
-pub fn count_first(request: Request, key: VersionKey, by: Str) -> Attempt<UnsavedCount> {
-  // This comes before the wait, or the request could open a step that's cleared after it was sent.
-  on_arrival = database.state()
+// were waiting for one. The state is from before that wait, or the request could open a step that's
+// cleared after it was sent.
+pub fn count_first(
+  request: Request,
+  on_arrival: Frozen<State>,
+  key: VersionKey,
+  by: Str,
+) -> Attempt<UnsavedCount> {
+  claim if result is :passed(made) { made.is_from(on_arrival) }
+
   made = slots.run_when_free("counting", () => max(cores.count() - 1, 1), forever, () => {
     saved_state.read(request, on_arrival, state => count_next_step(state, key, by))
   }) catch refusal {

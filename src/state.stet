@@ -9,6 +9,7 @@ import ./looks
 import ./plan { Clearance, Comment, GroupName, Plan, Stage, StageChange, Version, VersionNumber }
 import ./results { Results }
 import ./selection { Events }
+import ./unsaved_count { UnsavedCount }
 import ./vault { RunNumber, Vault }
 
 // The role of the admin, who admits people and loads the data.
@@ -309,6 +310,10 @@ pub State is saved_state.Stored {
         if consistency.is_rightly_counted(before, key) {
           consistency.is_rightly_counted(after, key)
         }
+      }
+
+      proved require every made: UnsavedCount {
+        if made.is_from(before) { made.is_from(after) }
       }
 
       proved require if consistency.holds(before) { consistency.holds(after) }

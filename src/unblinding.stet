@@ -3,7 +3,7 @@
 // them.
 import error
 import server/http { Attempt, Created, Reply, Request, Response, SignedIn }
-import server/saved_state { Tx }
+import server/saved_state { Database, Tx }
 import server/store
 import server/verbs { Verbs }
 import ./access
@@ -34,13 +34,25 @@ fn post_unblinding(
   claim if succeeds { is_reply_of_write(result) }
   claim if fails error.Error(refusal) { is_failure_of_write(refusal) }
 
+  // What the write saves was counted on a state that the store gave. `State.rules` proves that the
+  // count then holds of every later state, and `unblind` that it saves exact counts if so.
+  claim before answer_unblinding(_, _, _, _, handed) {
+    if handed is :passed(made) {
+      any Database<State>.state returned saved { made.is_from(saved) }
+    }
+  }
+
   // Even a refusal goes on to the write, where a repeated idempotency key gets its first reply.
-  attempt = count_first(request, (id, number), caller.id)
+  attempt = count_first(request, database.state(), (id, number), caller.id)
   database.write(request, caller, (state, tx) => {
     claim if succeeds { has_seen_a_step(state, (id, number), caller) }
     claim if succeeds {
       state.versions.row((id, number)) is some(version)
         and state.results.looks.row((tx.user_id, id, number, version.open_steps())) is not none
+    }
+
+    claim if succeeds and attempt is :passed(made) and made.is_from(old state) {
+      consistency.is_rightly_counted(state, (id, number, (old state).open_steps((id, number)) + 1))
     }
 
     claim if succeeds { looks.records_only_team(old state, state, (id, number)) }

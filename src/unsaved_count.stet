@@ -31,13 +31,14 @@ pub fn UnsavedCount.new(
 
 pub fn UnsavedCount.expose(self) -> read Counted { @counted }
 
-// Whether `state` has the proposal and the events that were counted. Every later state has, since
-// `State.rules` lets neither change.
+// Whether `state` has the proposal and the events that were counted. `State.rules` proves that
+// every later state has them too.
 pub spec fn UnsavedCount.is_from(self, state: State) -> Bool {
   state.versions.row(@version) is some(stored)
     and identical(stored.proposal, @proposal)
     and every run in @proposal.runs {
-      identical(state.vault.events_of(run), @source.events_of(run))
+      state.vault.events_of(run) is not none
+        and identical(state.vault.events_of(run), @source.events_of(run))
     }
 }
 

@@ -4,7 +4,7 @@ import tasks
 import server/scenarios { wait }
 import /src/main { with_quick_server }
 import /src/result_view { ResultView }
-import ./helpers/bodies { at_least, between, revision, run_1, run_2, upload }
+import ./helpers/bodies { at_least, below, between, revision, run_1, run_2, upload }
 import ./helpers/lab { act, add_author, open_lab, revise, unblind, write_plan }
 import ./helpers/replies { is_labeled, looks_of, outcome, total_and_label }
 
@@ -108,6 +108,26 @@ test "of two unblindings and a revision at the same time, at most one opens the 
     expect lab.rae.get("/people/ann/looks").int_at("items.size") == opened
     status = lab.rae.get("/runs/1/permits").text_at("items.0.status")
     expect status == if opened == 1 { "opened" } else { "lapsed" }
+  })
+}
+
+// The proofs take it that the store gives a write a later state than the one that was counted.
+test "an opening's counts are exact, whatever other writes are saved while it counts" {
+  with_quick_server(() => {
+    lab = open_lab([run_1(), run_2()])
+    paths = lab.approved_plan(lab.ann, at_least("1000"), [1, 2])
+    by_bo = lab.approved_plan(lab.bo, below("1000"), [1, 2])
+    replies = simulate(only: [], () => tasks.map_index(4, i => match i {
+      0 => act(lab.ann, paths, "unblind")
+      1 => act(lab.bo, by_bo, "unblind")
+      2 => lab.admin.put("/runs/3", run_1())
+      else => lab.admin.put("/practice", upload("simulation", [2000]))
+    }))
+
+    expect replies.map(outcome) == ["201", "201", "201", "204"]
+    expect replies[0].json_at("runs") == `[{"run":1,"count":4},{"run":2,"count":1}]`
+    expect replies[1].json_at("runs") == `[{"run":1,"count":2},{"run":2,"count":4}]`
+    expect lab.ann.get("{paths.version}/result").body == replies[0].body
   })
 }
 
