@@ -15,8 +15,8 @@ import ./result_reading { answer_result }
 import ./runs { answer_upload }
 import ./selection { Events }
 import ./state { State }
-import ./unsaved_count { UnsavedCount }
 import ./unblinding { answer_unblinding }
+import ./unsaved_count { UnsavedCount }
 import ./vault { Counted, RunNumber }
 
 // The routes that unblind and look send just what their `answer_` function returned or failed with.

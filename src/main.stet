@@ -15,7 +15,7 @@ import ./authors
 import ./blindness
 import ./comments
 import ./counting
-import ./hidden { SavedCounts, Recordings }
+import ./hidden { Recordings, SavedCounts }
 import ./labeling
 import ./looks { answer_look }
 import ./people
@@ -28,8 +28,8 @@ import ./review
 import ./runs
 import ./state { admin_role, database }
 import ./summary
-import ./unsaved_count { UnsavedCount }
 import ./unblinding { answer_unblinding }
+import ./unsaved_count { UnsavedCount }
 import ./vault { Vault }
 
 // The runs' events are read only by `count_next_step`, whose own claims say when.
