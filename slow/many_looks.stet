@@ -5,16 +5,17 @@ import exec
 import json
 import tasks
 import /test/harness {
-  Counts, Lab, Version, act, approve, check, open_steps, send, start, write_plan,
+  Lab, act, approve, bins, check, event, open_lab, open_steps, passes, revise, send, shows_label,
+  start, unblind, upload, write_plan,
 }
 
 fn runs_from(first: Int) -> List<Int> { List.filled_by(10_000, i => first + i) }
 
 fn show_ann_many_results(lab: Lab) {
-  upload = "\{\"source\":\"detector\",\"events\":[{harness.event("0.5")}]}"
-  for run in 1..=20_000 { _ = send(lab.admin, "PUT", "/runs/{run}", upload) }
+  body = upload("detector", [event(0.5)])
+  for run in 1..=20_000 { _ = send(lab.admin, "PUT", "/runs/{run}", body) }
   tasks.map_index(1_000, max_tasks: 8, _ => {
-    version = write_plan(lab.cy, runs_from(1), harness.bins(step_count: 20))
+    version = write_plan(lab.cy, runs_from(1), regions: bins(step_count: 20))
     approve(lab.cy, lab.rae, version)
     _ = open_steps(lab.cy, lab.rae, version, 20)
     _ = act(lab.ann, version, "look")
@@ -27,29 +28,28 @@ fn check_is_unlabeled(reply: Str) {
 
 fn main() {
   server = start()
-  lab = harness.open_lab()
+  lab = open_lab()
   show_ann_many_results(lab)
 
   (began, unseen) = (Clock.monotonic(), runs_from(10_001))
   first = write_plan(lab.ann, unseen)
   Console.print("Writing her plan took {Clock.monotonic() - began}")
-  check(not first.changed_after_looking, "her plan is labeled")
+  check(not shows_label(lab.ann, first), "her plan is labeled")
 
-  same = "\{\"description\":\"All\",\"selection\":\{},\"runs\":{unseen}}"
-  revised = send(lab.ann, "POST", "/plans/{first.plan}/versions", same)
-  check_is_unlabeled(revised)
-  second = json.decode<Version>(revised)
+  second = revise(lab.ann, first, unseen)
+  check(not shows_label(lab.ann, second), "her revision is labeled")
   check_is_unlabeled(act(lab.ann, second, "submit"))
 
   by_bob = write_plan(lab.bob, unseen)
   _ = send(lab.bob, "PUT", "/plans/{by_bob.plan}/invitations/ann", "")
   check_is_unlabeled(send(lab.ann, "POST", "/plans/{by_bob.plan}/authors", ""))
-  check(write_plan(lab.ann, runs_from(10_000)).changed_after_looking, "one seen run earns no label")
+  on_seen_run = write_plan(lab.ann, runs_from(10_000))
+  check(shows_label(lab.ann, on_seen_run), "one seen run earns no label")
 
-  _ = act(lab.rae, second, "review", `{"verdict":"pass","remarks":"Sound"}`)
+  _ = act(lab.rae, second, "review", passes)
   _ = tasks.sleep(1100ms)
   _ = act(lab.rae, second, "approve")
-  counts = json.decode<Counts>(act(lab.ann, second, "unblind"))
+  counts = unblind(lab.ann, second)
   check(counts.total == 10_000 and not counts.changed_after_looking, "her result is wrong")
   _ = exec.stop(server, :term, 10s)
 }

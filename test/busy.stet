@@ -1,23 +1,24 @@
-// Requests that are made while large openings run. test/busy_openings.stet makes them on a few
-// hundred full runs, and slow/busy_openings.stet on 10,000.
+// Requests that are made while large openings run. test/busy_openings.stet makes them on 100
+// full runs, and slow/busy_openings.stet on 10,000.
 import exec
 import json
 import random
 import tasks
 import web
 import ./harness {
-  Counts, Version, act, approve, check, outcome_of, send, sign_in, start, write_plan,
+  Counts, Lab, Value, Version, act, approve, bins, check, event, get, open_lab, outcome_of, passes,
+  send, sign_in, start, upload, write_plan,
 }
 
 const comment_period = 4s
 const objection = `{"text":"No","is_objection":true}`
 
 // A run with the energies 0, 0.0025 and so on up to 24.9975 GeV, in a random order.
-fn upload(seed: u64) -> Text {
-  var events = List.filled_by(10_000, i => harness.event("{i / 400}.{(i % 400 * 25).zero_pad(4)}"))
+fn shuffled_run(seed: u64) -> Text {
+  var events = List.filled_by(10_000, i => event(Value.units(25 * i)))
   var rng = random.new(seed)
   rng.shuffle(edit events)
-  "\{\"source\":\"detector\",\"events\":[{events.join(",")}]}"
+  upload("detector", events)
 }
 
 // Opens a plan with 20 regions in one step, and checks its counts.
@@ -32,7 +33,7 @@ fn open(author: web.Client, version: Version, run_count: Size) -> Text {
 }
 
 // Returns the opening's reply.
-fn write_meanwhile(lab: harness.Lab, large: Version, run_count: Size) -> Text {
+fn write_meanwhile(lab: Lab, large: Version, run_count: Size) -> Text {
   (reply, _) = tasks.all(
     () => open(lab.ann, large, run_count),
     () => {
@@ -45,10 +46,10 @@ fn write_meanwhile(lab: harness.Lab, large: Version, run_count: Size) -> Text {
   reply
 }
 
-fn object_meanwhile(lab: harness.Lab, large: [Version], run_count: Size) {
+fn object_meanwhile(lab: Lab, large: [Version], run_count: Size) {
   disputed = write_plan(lab.ann, [1])
   _ = act(lab.ann, disputed, "submit")
-  _ = act(lab.rae, disputed, "review", `{"verdict":"pass","remarks":"Sound"}`)
+  _ = act(lab.rae, disputed, "review", passes)
   _ = tasks.all(
     () => tasks.map(large, version => open(lab.ann, version, run_count)),
     () => {
@@ -70,23 +71,23 @@ fn object_meanwhile(lab: harness.Lab, large: [Version], run_count: Size) {
 }
 
 // That's more than the server lets wait for a helper thread.
-fn open_many_at_once(lab: harness.Lab) {
+fn open_many_at_once(lab: Lab) {
   runs = List.filled_by(20, i => i + 1)
-  versions = List.filled_by(500, _ => write_plan(lab.ann, runs, harness.bins(step_count: 1)))
+  versions = List.filled_by(500, _ => write_plan(lab.ann, runs, regions: bins(step_count: 1)))
   tasks.map(versions, version => approve(lab.ann, lab.rae, version, comment_period))
   _ = tasks.map(versions, version => open(lab.ann, version, runs.size))
 }
 
 pub fn run(run_count: Size) {
   var server = start(comment_period: "4s")
-  lab = harness.open_lab()
-  uploads = List.filled_by(50, i => upload(u64(i)))
+  lab = open_lab()
+  uploads = List.filled_by(50, i => shuffled_run(u64(i)))
   runs = List.filled_by(run_count, i => i + 1)
   _ = tasks.map(runs, max_tasks: 3, number => {
     send(lab.admin, "PUT", "/runs/{number}", uploads[number % 50])
   })
 
-  large = List.filled_by(5, _ => write_plan(lab.ann, runs, harness.bins(step_count: 1)))
+  large = List.filled_by(5, _ => write_plan(lab.ann, runs, regions: bins(step_count: 1)))
   tasks.map(large, version => approve(lab.ann, lab.rae, version, comment_period))
   reply = write_meanwhile(lab, large[0], run_count)
   twins = tasks.map_index(2, _ => outcome_of(lab.ann, large[1], "unblind"))
@@ -96,9 +97,6 @@ pub fn run(run_count: Size) {
 
   _ = exec.stop(server, :kill, 0s)
   server = start()
-  check(
-    harness.get(lab.ann, "/plans/{large[0].plan}/versions/1/result") == reply,
-    "the result is lost",
-  )
+  check(get(lab.ann, "{large[0].path()}/result") == reply, "the result is lost")
   _ = exec.stop(server, :term, 10s)
 }

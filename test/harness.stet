@@ -8,9 +8,13 @@ import tasks
 import web
 
 data Session is Json { token: Text }
-pub data Version is Json { plan: Text, version: Int, changed_after_looking: Bool }
 pub data RunCount is Json { run: Int, count: Int }
 pub data Counts is Json { changed_after_looking: Bool, total: Int, runs: List<RunCount> }
+
+// Names one version of a plan.
+pub data Version is Json { plan: Text, version: Int }
+
+pub fn Version.path(self) -> Url { "/plans/{@plan}/versions/{@version}" }
 
 pub fn check(holds: Bool, what: Literal) {
   if not holds { panic(what) }
@@ -53,14 +57,14 @@ pub fn get(client: web.Client, path: Url) -> Text {
 }
 
 pub fn act(client: web.Client, on: Version, action: Str, body: Str = "") -> Text {
-  send(client, "POST", "/plans/{on.plan}/versions/{on.version}/{action}", body)
+  send(client, "POST", "{on.path()}/{action}", body)
 }
 
 // Like `act`, but returns the status, with its code if it's a refusal.
 pub fn outcome_of(client: web.Client, on: Version, action: Str, body: Str = "") -> Text {
   request = web.Request { method: "POST", body: :bytes("application/json", body) }
-  :response(reply) = client.send("/plans/{on.plan}/versions/{on.version}/{action}", request)
-    else panic("the server didn't answer")
+  :response(reply) =
+    client.send("{on.path()}/{action}", request) else panic("the server didn't answer")
   if reply.status < 400 { return "{reply.status}" }
   "{reply.status} {json.parse(reply.body).at("error").text()}"
 }
@@ -91,26 +95,63 @@ pub fn open_lab() -> Lab {
   }
 }
 
-pub fn event(energy: Str) -> Text {
-  "\{\"energy_gev\":{energy},\"zenith_deg\":100,\"charge_pe\":1,\"track_score\":0.5}"
+pub type Value = Decimal(4)
+
+pub fn event(energy: Value, zenith: Value = 100, charge: Value = 1, score: Value = 0.5) -> Text {
+  "\{\"energy_gev\":{energy},\"zenith_deg\":{zenith},\"charge_pe\":{charge},\"track_score\":{score}}"
 }
 
-// Twenty regions, from 0 to 1 GeV, 1 to 2 and so on.
-pub fn bins(step_count: Int) -> Text {
+pub fn upload(source: Str, events: [Text]) -> Text {
+  "\{\"source\":\"{source}\",\"events\":[{events.join(",")}]}"
+}
+
+// One cut of a selection, as a JSON member.
+pub fn between(low: Value, high: Value, of: Str = "energy_gev") -> Text {
+  "\"{of}\":\{\"at_least\":{low},\"below\":{high}}"
+}
+
+// Twenty regions of this width, from 0 upward. Their names are as long as they may be.
+pub fn bins(step_count: Int, width: Value = 1, of: Str = "energy_gev") -> Text {
   regions = List.filled_by(20, i => {
-    cuts = "\{\"energy_gev\":\{\"at_least\":{i},\"below\":{i + 1}}}"
-    "\{\"name\":\"{i}\",\"step\":{i % step_count + 1},\"selection\":{cuts}}"
+    cut = between(width * i, width * (i + 1), of)
+    "\{\"name\":\"{i.zero_pad(60)}\",\"step\":{i % step_count + 1},\"selection\":\{{cut}}}"
   })
 
   "[{regions.join(",")}]"
 }
 
-// Writes a plan with no cuts.
-pub fn write_plan(author: web.Client, runs: [Int], regions: Str = "null") -> Version {
-  body = `{"title":"Flux","group":"diffuse","description":"All","selection":{},`
-    + "\"regions\":{regions},\"runs\":{runs}}"
+// The JSON members that a plan and a revision share, with the longest description that they may
+// have.
+fn proposal(runs: [Int], cuts: Str, regions: Str) -> Text {
+  "\"description\":\"{"a".repeat(10_000)}\",\"runs\":{runs},\"selection\":\{{cuts}},\"regions\":{regions}"
+}
+
+pub fn write_plan(
+  author: web.Client,
+  runs: [Int],
+  cuts: Str = "",
+  regions: Str = "null",
+) -> Version {
+  body = "\{\"title\":\"Flux\",\"group\":\"diffuse\",{proposal(runs, cuts, regions)}}"
   json.decode<Version>(send(author, "POST", "/plans", body))
 }
+
+pub fn revise(
+  author: web.Client,
+  earlier: Version,
+  runs: [Int],
+  cuts: Str = "",
+  regions: Str = "null",
+) -> Version {
+  body = "\{{proposal(runs, cuts, regions)}}"
+  json.decode<Version>(send(author, "POST", "/plans/{earlier.plan}/versions", body))
+}
+
+pub fn shows_label(reader: web.Client, version: Version) -> Bool {
+  json.parse(get(reader, version.path())).at("changed_after_looking").bool()
+}
+
+pub const passes = `{"verdict":"pass","remarks":"Sound"}`
 
 pub fn approve(
   author: web.Client,
@@ -119,9 +160,13 @@ pub fn approve(
   comment_period: Duration = 1s,
 ) {
   _ = act(author, version, "submit")
-  _ = act(reviewer, version, "review", `{"verdict":"pass","remarks":"Sound"}`)
+  _ = act(reviewer, version, "review", passes)
   _ = tasks.sleep(comment_period + 100ms)
   _ = act(reviewer, version, "approve")
+}
+
+pub fn unblind(author: web.Client, version: Version) -> Counts {
+  json.decode<Counts>(act(author, version, "unblind"))
 }
 
 // Opens an approved version's steps, and returns the result after the last.
@@ -129,12 +174,7 @@ pub fn open_steps(author: web.Client, reviewer: web.Client, version: Version, co
   for step in 2..=count {
     _ = act(author, version, "unblind")
     _ = act(reviewer, version, "look")
-    _ = send(
-      reviewer,
-      "POST",
-      "/plans/{version.plan}/versions/{version.version}/steps/{step}/clear",
-      "",
-    )
+    _ = send(reviewer, "POST", "{version.path()}/steps/{step}/clear", "")
   }
 
   act(author, version, "unblind")

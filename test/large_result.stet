@@ -2,17 +2,12 @@
 import exec
 import json
 import web
-import ./harness { Counts, RunCount, Version, act, approve, check, get, send, sign_in, start }
+import ./harness {
+  Counts, Lab, RunCount, Version, approve, check, event, get, open_lab, revise, send, shows_label,
+  start, unblind, upload, write_plan,
+}
 
 const runs = List.filled_by(101, i => 100 + i)
-
-fn event(energy: Int) -> Text {
-  "\{\"energy_gev\":{energy},\"zenith_deg\":100,\"charge_pe\":1,\"track_score\":0.5}"
-}
-
-fn proposal(selection: Str) -> Text {
-  "\"description\":\"Some cuts\",\"selection\":{selection},\"runs\":{runs}"
-}
 
 fn check_is_on_record(reader: web.Client, version: Version) {
   permits = json.parse(get(reader, "/plans/{version.plan}/permits"))
@@ -23,17 +18,13 @@ fn check_is_on_record(reader: web.Client, version: Version) {
 
 fn main() {
   var server = start()
-  (admin, bob, rae) =
-    (sign_in("/login", "keeper"), sign_in("/join", "bob"), sign_in("/join", "rae"))
-  _ = send(admin, "PUT", "/people/bob", `{"reviews":[]}`)
-  _ = send(admin, "PUT", "/people/rae", `{"reviews":["diffuse"]}`)
-  upload = "\{\"source\":\"detector\",\"events\":[{"{event(50)},".repeat(9_999)}{event(2000)}]}"
-  for run in runs { _ = send(admin, "PUT", "/runs/{run}", upload) }
+  Lab { admin, bob, rae, .. } = open_lab()
+  body = upload("detector", List.filled(9_999, event(50)) + [event(2000)])
+  for run in runs { _ = send(admin, "PUT", "/runs/{run}", body) }
 
-  new_plan = "\{\"title\":\"Flux\",\"group\":\"diffuse\",{proposal(`{}`)}}"
-  first = json.decode<Version>(send(bob, "POST", "/plans", new_plan))
+  first = write_plan(bob, runs)
   approve(bob, rae, first)
-  reply = bob.request("/plans/{first.plan}/versions/1/unblind", web.Request { method: "POST" })
+  reply = bob.request("{first.path()}/unblind", web.Request { method: "POST" })
   expected = Counts {
     changed_after_looking: false,
     total: 1_010_000,
@@ -45,14 +36,13 @@ fn main() {
 
   _ = exec.stop(server, :kill, 0s)
   server = start()
-  check(get(bob, "/plans/{first.plan}/versions/1/result") == reply.text(), "the result is lost")
+  check(get(bob, "{first.path()}/result") == reply.text(), "the result is lost")
   check_is_on_record(rae, first)
 
-  tighter = "\{{proposal(`{"energy_gev":{"at_least":1000}}`)}}"
-  second = json.decode<Version>(send(bob, "POST", "/plans/{first.plan}/versions", tighter))
-  check(second.changed_after_looking, "the revision isn't labeled")
+  second = revise(bob, first, runs, `"energy_gev":{"at_least":1000}`)
+  check(shows_label(bob, second), "the revision isn't labeled")
   approve(bob, rae, second)
-  counts = json.decode<Counts>(act(bob, second, "unblind"))
+  counts = unblind(bob, second)
   check(counts.total == 101 and counts.changed_after_looking, "the revision's result is wrong")
 
   _ = exec.stop(server, :term, 10s)

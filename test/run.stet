@@ -1,31 +1,22 @@
 // Takes a plan through the built server at the largest sizes: runs of 10,000 events, a plan of
 // 10,000 runs, a result of over a million events, and 20 regions. Tests of behavior are in
-// src/main.tests.
+// src/scenes/.
 import exec
 import json
 import unix
 import web
-import ./harness { Counts, Version, act, approve, check, get, open_steps, send, sign_in, start }
+import ./harness {
+  Counts, Lab, Value, act, approve, bins, check, event, get, open_lab, open_steps, revise, send,
+  shows_label, start, upload, write_plan,
+}
 
 const run_count = 10_000
 const full_runs = 101  // The rest are empty, to keep this quick.
 const events_per_run = 10_000
 
-// Event number i has an energy of i GeV.
-fn upload(source: Str, count: Int) -> Text {
-  rest = `"zenith_deg":179.9999,"charge_pe":123456.7891,"track_score":0.9999`
-  events = List.filled_by(count, i => "\{\"energy_gev\":{i},{rest}}")
-  "\{\"source\":\"{source}\",\"events\":[{events.join(",")}]}"
-}
-
-// The members of a version that applies one cut on the energy to every run.
-fn proposal(cut: Str) -> Text {
-  runs = List.filled_by(run_count, i => i + 1)
-  "\"description\":\"{"a".repeat(10_000)}\",\"selection\":\{\"energy_gev\":{cut}},\"runs\":{runs}"
-}
-
-fn revise(author: web.Client, earlier: Version, cut: Str) -> Version {
-  json.decode<Version>(send(author, "POST", "/plans/{earlier.plan}/versions", "\{{proposal(cut)}}"))
+// Event number i has an energy of i GeV, and its other values have every decimal place.
+fn events(count: Size) -> List<Text> {
+  List.filled_by(count, i => event(Value(i), 179.9999, 123456.7891, 0.9999))
 }
 
 fn listed_counts(reader: web.Client, path: Url) -> List<Int> {
@@ -34,21 +25,18 @@ fn listed_counts(reader: web.Client, path: Url) -> List<Int> {
 
 fn main() {
   var server = start()
-  (admin, ann, rae) =
-    (sign_in("/login", "keeper"), sign_in("/join", "ann"), sign_in("/join", "rae"))
-  _ = send(admin, "PUT", "/people/ann", `{"reviews":[]}`)
-  _ = send(admin, "PUT", "/people/rae", `{"reviews":["diffuse"]}`)
-  _ = send(admin, "PUT", "/practice", upload("simulation", events_per_run))
+  Lab { admin, ann, rae, .. } = open_lab()
+  _ = send(admin, "PUT", "/practice", upload("simulation", events(events_per_run)))
   trial = send(ann, "POST", "/practice/trials", `{"selection":{"energy_gev":{"below":7}}}`)
   check(trial == `{"selected":7,"out_of":10000}`, "the practice count is wrong")
 
-  (full, empty) = (upload("detector", events_per_run), upload("detector", 0))
+  (full, empty) = (upload("detector", events(events_per_run)), upload("detector", []))
   for run in 1..=run_count {
     _ = send(admin, "PUT", "/runs/{run}", if run <= full_runs { full } else { empty })
   }
 
-  new_plan = "\{\"title\":\"Flux\",\"group\":\"diffuse\",{proposal(`{"below":9990}`)}}"
-  first = json.decode<Version>(send(ann, "POST", "/plans", new_plan))
+  runs = List.filled_by(run_count, i => i + 1)
+  first = write_plan(ann, runs, `"energy_gev":{"below":9990}`)
   approve(ann, rae, first)
   counts = act(ann, first, "unblind")
   check(json.decode<Counts>(counts).total == 9990 * full_runs, "the total is wrong")
@@ -57,17 +45,13 @@ fn main() {
   _ = exec.stop(server, :kill, 0s)
   server = start()
   check(act(rae, first, "look") == counts, "the result is lost")
-  check(not revise(ann, first, `{"at_least":9990}`).changed_after_looking, "the label is wrong")
-  check(revise(ann, first, `{"at_least":9989}`).changed_after_looking, "the label is missing")
+  apart = revise(ann, first, runs, `"energy_gev":{"at_least":9990}`)
+  check(not shows_label(ann, apart), "the label is wrong")
+  overlapping = revise(ann, first, runs, `"energy_gev":{"at_least":9989}`)
+  check(shows_label(ann, overlapping), "the label is missing")
 
   for step_count in [1, 20] {
-    regions = List.filled_by(20, i => {
-      cuts = "\{\"energy_gev\":\{\"at_least\":{500 * i},\"below\":{500 * i + 500}}}"
-      "\{\"name\":\"{i.zero_pad(60)}\",\"step\":{i % step_count + 1},\"selection\":{cuts}}"
-    })
-
-    body = "\{{proposal(`{}`)},\"regions\":[{regions.join(",")}]}"
-    binned = json.decode<Version>(send(ann, "POST", "/plans/{first.plan}/versions", body))
+    binned = revise(ann, first, runs, regions: bins(step_count, width: 500))
     approve(ann, rae, binned)
     total = json.decode<Counts>(open_steps(ann, rae, binned, step_count)).total
     check(total == events_per_run * full_runs, "the regions' total is wrong")

@@ -9,17 +9,12 @@
 // - Ann then wrote and unblinded a labeled plan on runs 1, 2 and 100.
 // - Bob had a plan with no cuts approved on runs 100 to 200, and was refused its counts.
 import exec
-import json
-import web
-import ./harness { Counts, Version, act, check, check_as_before, sign_in, start, unpack }
+import ./harness { Version, check, check_as_before, sign_in, start, unblind, unpack }
 
 const old_data = embed "old_data/"
 const old_replies: Str = embed "old_replies.txt"
-
-fn unblind(author: web.Client, plan: Str) -> Counts {
-  version = Version { plan, version: 1, changed_after_looking: false }
-  json.decode<Counts>(act(author, version, "unblind"))
-}
+const waiting_for_ann = Version { plan: "0664852411b4802351fb41268288660d", version: 1 }
+const waiting_for_bob = Version { plan: "0664852422a47007f35e52dc608d16d5", version: 1 }
 
 fn main() {
   for (name, packed) in old_data { unpack(name, packed) }
@@ -27,11 +22,11 @@ fn main() {
   (ann, bob, rae) = (sign_in("/login", "ann"), sign_in("/login", "bob"), sign_in("/login", "rae"))
   check_as_before(old_replies, ann, rae)
 
-  by_bob = unblind(bob, "0664852422a47007f35e52dc608d16d5")
+  by_bob = unblind(bob, waiting_for_bob)
   check(by_bob.total == 1_010_000 and not by_bob.changed_after_looking, "Bob's result is wrong")
 
   // Ann's "at least 100" was waiting, so it's compared with what she saw before the upgrade.
-  by_ann = unblind(ann, "0664852411b4802351fb41268288660d")
+  by_ann = unblind(ann, waiting_for_ann)
   check(by_ann.total == 2 and by_ann.changed_after_looking, "Ann's waiting version is wrong")
 
   // The data now has results from both builds.

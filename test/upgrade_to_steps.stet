@@ -10,7 +10,7 @@ import ./harness { Version, act, check, check_as_before, get, sign_in, start, un
 
 const old_data = embed "stepless_data/"
 const old_replies: Str = embed "stepless_replies.txt"
-const waiting = "066485e10895402bc26149fa2a4b26d0"
+const waiting = Version { plan: "066485e10895402bc26149fa2a4b26d0", version: 1 }
 
 fn main() {
   for (name, packed) in old_data { unpack(name, packed) }
@@ -18,12 +18,11 @@ fn main() {
   (ann, rae) = (sign_in("/login", "ann"), sign_in("/login", "rae"))
   check_as_before(old_replies, ann, rae)
 
-  released =
-    act(ann, Version { plan: waiting, version: 1, changed_after_looking: false }, "unblind")
+  released = act(ann, waiting, "unblind")
   expected = `{"plan":"ID","version":1,"changed_after_looking":false,"total":6,`
     + `"runs":[{"run":1,"count":2},{"run":2,"count":4}]}`
-  check(released.replace(waiting, "ID") == expected, "the waiting version's result is wrong")
-  version = json.parse(get(ann, "/plans/{waiting}/versions/1"))
+  check(released.replace(waiting.plan, "ID") == expected, "the waiting version's result is wrong")
+  version = json.parse(get(ann, waiting.path()))
   check(version.at("stage").text() == "unblinded", "one unblinding wasn't enough")
 
   _ = exec.stop(server, :kill, 0s)

@@ -3,19 +3,18 @@
 // run 1, and been dismissed. Ann had then unblinded hers.
 import exec
 import json
-import ./harness { Counts, Version, act, approve, check, get, sign_in, start, unpack }
+import ./harness { Version, approve, check, get, sign_in, start, unblind, unpack }
 
 const old_data = embed "dismissed_data/"
 const by_ann = "06648c6d041ca893d90a3976b193713f"
-const by_cy = "06648c6d043be88df8b5006d4f631412"
+const by_cy = Version { plan: "06648c6d043be88df8b5006d4f631412", version: 1 }
 
 fn main() {
   for (name, packed) in old_data { unpack(name, packed) }
   server = start()
   (cy, rae) = (sign_in("/login", "cy"), sign_in("/login", "rae"))
-  version = Version { plan: by_cy, version: 1, changed_after_looking: false }
-  approve(cy, rae, version)
-  counts = json.decode<Counts>(act(cy, version, "unblind"))
+  approve(cy, rae, by_cy)
+  counts = unblind(cy, by_cy)
   check(counts.total == 3 and counts.changed_after_looking, "Bob's saved look doesn't count")
 
   looks = json.parse(get(rae, "/people/bob/looks"))
