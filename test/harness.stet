@@ -180,10 +180,13 @@ pub fn open_steps(author: web.Client, reviewer: web.Client, version: Version, co
   act(author, version, "unblind")
 }
 
-// Puts a file that an older build saved in the server's data folder.
-pub fn unpack(name: Str, packed: [u8]) {
+// Puts the files that an older build saved in the server's data folder. They're in old_builds/,
+// where the builds are numbered from the oldest.
+pub fn unpack(files: [(Str, [u8])]) {
   io.make_folders("data")
-  io.save("data/{name.trim_suffix(".gz")}", gzip.decompress(packed, max_output: 20_000_000))
+  for (name, packed) in files {
+    io.save("data/{name.trim_suffix(".gz")}", gzip.decompress(packed, max_output: 20_000_000))
+  }
 }
 
 // Each line of `replies` is a person, a path and a body. Compares those whose paths have `ending`.

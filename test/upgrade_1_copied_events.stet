@@ -1,7 +1,7 @@
-// Starts the built server on the data in old_data/, which was saved by the last build whose results
-// kept copies of their events. old_replies.txt has what that build then answered, as a person, a
-// path and a body on each line. Each opened permit there has since been given the count and label
-// from that build's result.
+// Starts the built server on data that was saved by the last build whose results kept copies of
+// their events. replies.txt has what that build then answered, as a person, a path and a body on
+// each line. Each opened permit there has since been given the count and label from that build's
+// result.
 //
 // Runs 1 and 2 have events of 50, 900 and 2537.1234 GeV, and runs 100 to 200 have 10,000 events.
 // - Ann had "at least 1000", "at least 500" and "at least 100" approved on run 1, and unblinded the
@@ -11,13 +11,13 @@
 import exec
 import ./harness { Version, check, check_as_before, sign_in, start, unblind, unpack }
 
-const old_data = embed "old_data/"
-const old_replies: Str = embed "old_replies.txt"
+const old_data = embed "old_builds/1_copied_events/saved/"
+const old_replies: Str = embed "old_builds/1_copied_events/replies.txt"
 const waiting_for_ann = Version { plan: "0664852411b4802351fb41268288660d", version: 1 }
 const waiting_for_bob = Version { plan: "0664852422a47007f35e52dc608d16d5", version: 1 }
 
 fn main() {
-  for (name, packed) in old_data { unpack(name, packed) }
+  unpack(old_data)
   var server = start()
   (ann, bob, rae) = (sign_in("/login", "ann"), sign_in("/login", "bob"), sign_in("/login", "rae"))
   check_as_before(old_replies, ann, rae)

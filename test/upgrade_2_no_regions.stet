@@ -1,6 +1,6 @@
-// Starts the built server on the data in stepless_data/, which was saved by the last build that had
-// no regions. stepless_replies.txt has what that build then answered. Each opened permit there has
-// since been given the count and label from that build's result.
+// Starts the built server on data that was saved by the last build that had no regions. replies.txt
+// has what that build then answered. Each opened permit there has since been given the count and
+// label from that build's result.
 //
 // Ann had "at least 1000" and "below 1000" approved on runs 1 and 2, and unblinded the first. Rae
 // looked at it.
@@ -8,12 +8,12 @@ import exec
 import json
 import ./harness { Version, act, check, check_as_before, get, sign_in, start, unpack }
 
-const old_data = embed "stepless_data/"
-const old_replies: Str = embed "stepless_replies.txt"
+const old_data = embed "old_builds/2_no_regions/saved/"
+const old_replies: Str = embed "old_builds/2_no_regions/replies.txt"
 const waiting = Version { plan: "066485e10895402bc26149fa2a4b26d0", version: 1 }
 
 fn main() {
-  for (name, packed) in old_data { unpack(name, packed) }
+  unpack(old_data)
   var server = start()
   (ann, rae) = (sign_in("/login", "ann"), sign_in("/login", "rae"))
   check_as_before(old_replies, ann, rae)

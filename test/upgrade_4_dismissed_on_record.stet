@@ -1,16 +1,16 @@
-// Starts the built server on the data in dismissed_data/, which was saved by the last build that
-// put dismissed authors on record. Bob had joined Ann's "at least 1000" and Cy's "at least 2000" on
-// run 1, and been dismissed. Ann had then unblinded hers.
+// Starts the built server on data that was saved by the last build that put dismissed authors on
+// record. Bob had joined Ann's "at least 1000" and Cy's "at least 2000" on run 1, and been
+// dismissed. Ann had then unblinded hers.
 import exec
 import json
 import ./harness { Version, approve, check, get, sign_in, start, unblind, unpack }
 
-const old_data = embed "dismissed_data/"
+const old_data = embed "old_builds/4_dismissed_on_record/saved/"
 const by_ann = "06648c6d041ca893d90a3976b193713f"
 const by_cy = Version { plan: "06648c6d043be88df8b5006d4f631412", version: 1 }
 
 fn main() {
-  for (name, packed) in old_data { unpack(name, packed) }
+  unpack(old_data)
   server = start()
   (cy, rae) = (sign_in("/login", "cy"), sign_in("/login", "rae"))
   approve(cy, rae, by_cy)
