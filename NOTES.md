@@ -33,34 +33,22 @@
 
 ## Other rules that a user would notice
 
-- An account is of no use until the admin admits it. It can't be renamed or deleted. The admin is
-  trusted to admit only one account for each person. A name can't be an e-mail address.
-- The admin handles the real events, so can't be a member: they can't write, review, comment or look.
+- An account can't be renamed or deleted, and its name can't be an e-mail address. The admin is trusted
+  to admit only one account for each person.
 - A working group exists while someone reviews for it. One reviewer's pass is enough, and the same or
   another reviewer gives the approval.
 - An upload's `source` has to be `simulation` for the practice sample, and `detector` for a run.
 - A plan names only runs that are already loaded, each once.
 - Only a plan's latest version can move on. A revision ends an approval that hasn't been used, and the
-  record shows that permit as `lapsed`. Objections don't carry over, since the revision gets a whole
-  comment period of its own.
+  record shows that permit as `lapsed`.
 - Any of the group's reviewers may clear a step. Like an approval, a clearance outlasts its reviewer's
   role. A step that lapses still shows who cleared it.
 - An unblinding opens only the step that was next when it arrived. If another request opens that one first,
   it gets 409, even if the step after has been cleared by then.
 - A version's history has an entry for each change of stage, so clearing a step adds none, and nor does
-  opening one between the first and the last. The permit has those times. Its own `opened_at` is step 1's.
-- A comment period keeps the length that it began with. Objections close when it ends, and other
-  comments when the version is approved. A comment's `at` is when it was saved, which may be after the
-  close that it arrived in time for.
+  opening one between the first and the last. A permit's own `opened_at` is step 1's.
+- A comment period keeps the length that it began with. Remarks are taken until the version is approved.
+  A comment's `at` is when it was saved, which may be after the close that it arrived in time for.
 - Someone can join a plan only while its latest version is a draft, and while whoever invited them is
-  still a member. Nobody can leave one. What a dismissed author saw still counts. Joining isn't a look
-  at the plan's earlier results.
-- The label covers the version that earned it and every later one, but not an earlier result. It
-  doesn't stop a plan from being approved.
-- A plan is compared with what its authors have seen as it's written, revised, joined, submitted or
-  unblinded. A look alone labels nothing, so an approved version may show no label until it's
-  unblinded. Clearing a step compares nothing, and nor does a refused opening or starting the server.
-- A person may start 1,000 plans, write 2,000 versions in all, and make 100 comments on each version.
-  Settling an objection counts as a comment, but is allowed past that limit.
-- A plan may have 1,000 versions, and 500 authors and invitations together. A title has up to 200
-  bytes, a group's name 60, and any other text 10,000.
+  still a member. What a dismissed author saw still counts.
+- A dismissed member who repeats an idempotency key gets 409 `already_done`, in place of the first reply.

@@ -1,22 +1,158 @@
 # Neutrino Data Unblinding
 
-An HTTP service that approves physicists' analysis plans before they see the real data, and records
-exactly which detector runs each plan has been allowed to open. Each version of a plan goes through
-these stages, and a revision starts again as a draft:
+Physicists can fool themselves by tuning an analysis until the data shows what they hoped for. To avoid
+that, neutrino researchers fix their selection rules before they see the real events. This HTTP service
+holds them to it. It keeps the detector's events hidden, takes each analysis plan through review and a
+comment period, and only then counts the events that the plan selects. That last part is called
+unblinding.
+
+The service also records which detector runs each plan was allowed to open, and who has seen each result.
+If a plan could select an event that one of its authors has already seen, it gets the label
+`changed_after_looking`, for good.
+
+## From a draft to a result
+
+An admin admits people to the collaboration and loads the events. The admin knows those events, so can't
+be a member, and can't write, review, comment on or look at an analysis. Members then work like this:
+
+1. An analyst tries a selection on the practice sample, whose events are made up.
+2. They write a plan, which has that selection and a list of runs, and submit it.
+3. A reviewer for the plan's working group passes it or rejects it.
+4. Any member may object to it during the comment period.
+5. A reviewer approves it, once that period is over and every objection is settled.
+6. An author unblinds it, and gets the count for each run.
+
+So each version of a plan goes through these stages, and a revision starts again as a draft:
 
     draft -> in_review -> in_comment -> approved -> (partly_unblinded) -> unblinded
                  \-> rejected
 
-A plan, even a brand-new one, is labeled `changed_after_looking` if it **could** select an event that
-an author has seen. That means that it shares a run with a result that they're on record as having
-seen, and some valid event could pass both selections. What the run really holds makes no difference,
-so the label can show before approval. Cuts that only touch, such as `below` 1000 and `at_least` 1000,
-share no event.
+To try this, build the server and start it on an empty folder, with a comment period of two seconds:
 
-Every version, even a first one, is compared once more as it's unblinded, with what its authors had
-seen before then. So of two approved plans that could share an event, an analyst gets only the first
-that they unblind without the label. **That labels some plans that were honestly frozen,** since the
-service can't tell whether one count led to the choice to unblind another.
+```sh
+stet build
+DATA=$(mktemp -d) ADMIN_NAME=keeper ADMIN_PASSWORD='a long secret' COMMENT_PERIOD=2s tmp/main
+```
+
+Then run these commands in another shell. Each call prints its reply.
+
+```sh
+url=http://127.0.0.1:8080
+field() { sed "s/.*\"$1\":\"\([^\"]*\)\".*/\1/"; }
+token() { curl -s $url/$1 --json "{\"name\":\"$2\",\"password\":\"a long secret\"}" | field token; }
+call() { curl -s -w '\n' -X $2 $url$3 -H "Authorization: Bearer $1" --json "$4"; }
+keeper=$(token login keeper) ann=$(token join ann) rae=$(token join rae)
+
+# The admin admits Ann as an analyst and Rae as a reviewer, and loads the events.
+call $keeper PUT /people/ann '{"reviews":[]}'
+call $keeper PUT /people/rae '{"reviews":["diffuse"]}'
+events='[{"energy_gev":2500,"zenith_deg":131.5,"charge_pe":410,"track_score":0.93}]'
+call $keeper PUT /practice '{"source":"simulation","events":'$events'}'
+call $keeper PUT /runs/1 '{"source":"detector","events":'$events'}'
+
+# Ann tries her cuts on the practice sample, and then writes a plan and submits it.
+cuts='"selection":{"energy_gev":{"at_least":1000},"zenith_deg":{"at_least":90,"below":170}}'
+call $ann POST /practice/trials "{$cuts}"
+draft='"description":"Upgoing tracks","runs":[1],'$cuts
+plan=/plans/$(call $ann POST /plans '{"title":"Flux","group":"diffuse",'"$draft}" | field plan)
+call $ann POST $plan/versions/1/submit
+
+# Rae passes it, waits for the comment period to end, and approves it.
+call $rae POST $plan/versions/1/review '{"verdict":"pass","remarks":"Sound"}'
+sleep 2
+call $rae POST $plan/versions/1/approve
+
+# Ann unblinds it. The reply has "total":1.
+call $ann POST $plan/versions/1/unblind
+
+# She has now seen that event, so her revision has "changed_after_looking":true.
+call $ann POST $plan/versions "{$draft}"
+```
+
+## What's proved, and what's only tested
+
+The service is written in Stet, whose compiler can prove that a rule holds for every input. It proves these:
+
+- Hidden events affect no answer except the counts of an approved version, and those go only to someone
+  who is on record as having seen them.
+- A version is approved only after it has passed review and its comment period has closed, with no objection
+  standing, and never by one of its authors.
+- A result counts exactly the events that the approved selection picks from the approved runs. No practice
+  event is counted.
+- A count is released with the label if its plan could select an event that an author had already seen. No
+  plan gets the label for any other reason, and none loses it.
+- The record has every approval, and says which were used. It never forgets who has seen a result.
+
+The proofs trust the server library's store and sign-in, and some cover only data that this build saved.
+Many are about the functions that the routes call, so it's only tested that a route reads its request
+correctly and sends that function's answer. It's also only tested that an older build's data opens, that
+the largest requests finish in time, and that the rules survive a race, a crash or a power loss.
+[The proofs in detail](#the-proofs-in-detail) says exactly where each one stops.
+
+To check all of it, run `stet prove --thorough` and then `stet test --thorough --scripts`.
+
+## Running a server
+
+`ADMIN_NAME` and `ADMIN_PASSWORD` make the admin's account. `COMMENT_PERIOD` is from a second to a year, and
+is `14d` if it isn't set. `HOST` and `PORT` say where to listen (127.0.0.1:8080), and `DATA` is the folder
+for the data (`data`). That folder holds the hidden events unencrypted, so keep analysts away from it and
+from its backups.
+
+Data from an older build is upgraded as it's opened. A build from before regions can't open it after
+that, so take a backup first. A page cursor for someone's looks starts again after the upgrade.
+
+## Routes
+
+Bodies are JSON, and a refusal is `{"error": CODE, "message": …}`. A list takes `?limit=` and `?from=`,
+and returns `{items, next}`. A write about plans or data that repeats an `Idempotency-Key` header gets
+the first reply. Uploading a run, inviting and looking ignore that header, and are safe to repeat.
+Submitting, approving, clearing, unblinding, looking and joining a plan take no body, or an empty JSON
+object. Any other body, or any query parameter, gets 400 and changes nothing.
+`V` stands for `/plans/:id/versions/:number`.
+
+| Route | Who | What |
+|-|-|-|
+| `POST /join`, `/login` | anyone | `{name, password}`, for a bearer `token` |
+| `POST /logout`, `/password` | signed in | The second takes `{password, new_password}` |
+| `PUT`, `DELETE /people/:name` | admin | Admits someone, with the working groups they review for (`{reviews}`), or dismisses them |
+| `PUT /practice`, `/runs/:run` | admin | `{source, events}`. The practice sample can be replaced, and a run can't |
+| `GET /people`, `/runs`, `/practice`, `/plans`, `/plans/:id`, `V`, `V/comments` | member, admin | Shows them, but nothing of a run's events |
+| `POST /practice/trials` | member, admin | Counts what `{selection, regions?}` picks from the practice sample |
+| `POST /plans` | member | `{title, group, description, selection, runs, regions?}` |
+| `POST /plans/:id/versions` | author | Revises it, with `{description, selection, runs, regions?}` |
+| `PUT`, `DELETE /plans/:id/invitations/:name` | author | Invites a co-author, or withdraws that |
+| `POST /plans/:id/authors` | invited | Joins the plan |
+| `POST V/submit` | author | Sends a draft for review |
+| `POST V/review` | reviewer | `{verdict, remarks}`. `pass` starts the comment period, and `reject` ends the version |
+| `POST V/comments` | member | `{text, is_objection}` |
+| `POST V/comments/:objection/settle` | objector, reviewer | Withdraws or overrules it, with `{text}` |
+| `POST V/approve` | reviewer | Once the period is over, and no objection stands |
+| `POST V/unblind` | author | Runs the selection, or its next step, and returns the count for each run and the total |
+| `POST V/look` | member | Returns that result, and records that they've seen it |
+| `GET V/result` | member on record | Returns it again |
+| `POST V/steps/:step/clear` | reviewer on record | Lets the next step be opened |
+| `GET /plans/:id/permits`, `/runs/:run/permits` | member, admin | Which version was allowed to open which runs, by whom, and whether it did, with the counts that the caller has seen |
+| `GET /people/:name/looks` | member, admin | The results that someone has seen |
+
+An event has the four values in the example, each with up to four decimal places. A selection may cut
+on any of them, by `at_least`, `below` or both.
+
+An opening takes effect when it's saved, after its count. So a revision or its caller's dismissal during the
+count refuses it, and a look then counts toward its label.
+
+## The label
+
+A plan, even a brand-new one, is labeled if it **could** select an event that an author has seen. That
+means that it shares a run with a result that they're on record as having seen, and some valid event could
+pass both selections. What the run really holds makes no difference, so the label can show before approval.
+Cuts that only touch, such as `below` 1000 and `at_least` 1000, share no event.
+
+A plan is compared with what its authors have seen as it's written, revised, joined, submitted or
+unblinded. A look alone labels nothing, so an approved version may show no label until it's unblinded.
+The label covers the version that earned it and every later one, but not an earlier result. It doesn't
+stop a plan from being approved.
+
+## When an objection is in time
 
 An objection is in time if it arrives before `comments_close`, however long it then waits to be saved, up
 to an hour. It has arrived once the server has read all of it and checked its token. That leaves a margin,
@@ -61,108 +197,58 @@ seen, and the count is short of the full one if `steps` shows a later one as `op
 Reading a list records no look. Anyone else, including the admin, gets the permit with neither field, as
 everyone does for one that's `unused` or `lapsed`. A member who wants the numbers asks to `look` first.
 
-## Running it
+## Limits
 
-    stet build
-    ADMIN_NAME=keeper ADMIN_PASSWORD='a long secret' COMMENT_PERIOD=2s tmp/main
+**The label can be too strict.**
 
-`COMMENT_PERIOD` is from a second to a year, and is `14d` if it isn't set. `HOST` and `PORT` say where
-to listen (127.0.0.1:8080), and `DATA` is the folder for the data (`data`). That folder holds the hidden
-events unencrypted, so keep analysts away from it and from its backups.
+- Of two approved plans that could share an event, an analyst gets only the first that they unblind without
+  the label. That labels some plans that were honestly frozen, since the service can't tell whether one
+  count led to the choice to unblind another.
+- A mistyped run in a draft can label the plan for good, even if that draft is never submitted.
+- A co-author can widen a shared plan, and so cost someone their blind result. Every author who is a member
+  goes on record when it's unblinded, which counts against their other plans.
 
-Data from an older build is upgraded as it's opened. A build from before regions can't open it after
-that, so take a backup first. A page cursor for someone's looks starts again after the upgrade.
+**The label can be missed.**
 
-In another shell, this takes one plan from start to finish:
+- The same events under a second run number count as unseen.
+- "Seen" means on record as having seen. The service can't know what people tell each other outside it.
+- Restoring a backup forgets the looks and openings since it was taken.
+- The admin can't reset a password or remove another admin, since whoever knows the events mustn't be able
+  to act as a member. Someone who loses their password needs a new account, which has no record of what
+  they've seen.
 
-```sh
-url=http://127.0.0.1:8080
-field() { sed "s/.*\"$1\":\"\([^\"]*\)\".*/\1/"; }
-token() { curl -s $url/$1 --json "{\"name\":\"$2\",\"password\":\"a long secret\"}" | field token; }
-call() { curl -s -w '\n' -X $2 $url$3 -H "Authorization: Bearer $1" ${4:+--json "$4"}; }
-keeper=$(token login keeper) ann=$(token join ann) rae=$(token join rae)
+**Review and the record have gaps.**
 
-call $keeper PUT /people/ann '{"reviews":[]}'
-call $keeper PUT /people/rae '{"reviews":["diffuse"]}'
-events='[{"energy_gev":2500,"zenith_deg":131.5,"charge_pe":410,"track_score":0.93}]'
-call $keeper PUT /practice '{"source":"simulation","events":'$events'}'
-call $keeper PUT /runs/1 '{"source":"detector","events":'$events'}'
+- Even a revision that changes nothing drops every objection. It gets a whole comment period of its own, in
+  which members have to object again.
+- A comment period runs by the calendar, even while the service is down, so an outage can use up the time
+  to object. Members can still post remarks after it, and a reviewer can hold back approval.
+- No list shows which author opened a step between the first and the last.
+- Look-alike names are accepted, such as `ann` with a Cyrillic first letter.
+- An unblinding's time tells roughly how large the runs are. An author can time a cleared step's count
+  without opening it, by reusing an idempotency key. Plans that select none, half and all of the events
+  took the same time when that was measured.
 
-cuts='"selection":{"energy_gev":{"at_least":1000},"zenith_deg":{"at_least":90,"below":170}}'
-call $ann POST /practice/trials "{$cuts}"
-draft='"description":"Upgoing tracks","runs":[1],'$cuts
-plan=/plans/$(call $ann POST /plans '{"title":"Flux","group":"diffuse",'"$draft}" | field plan)
-call $ann POST $plan/versions/1/submit
-call $rae POST $plan/versions/1/review '{"verdict":"pass","remarks":"Sound"}'
-sleep 2
-call $rae POST $plan/versions/1/approve
-call $ann POST $plan/versions/1/unblind       # "total":1
-call $ann POST $plan/versions "{$draft}"      # "changed_after_looking":true
-```
+**Sizes are limited.**
 
-## Routes
+- A run has up to 10,000 events, and a plan up to 10,000 runs. A version may select all of those events.
+- A plan may have 1,000 versions, and 500 authors and invitations together.
+- A person may start 1,000 plans, write 2,000 versions in all, and make 100 comments on each version.
+  Settling an objection counts as a comment, but is allowed past that limit.
+- A title has up to 200 bytes, a group's name 60, and any other text 10,000.
 
-Bodies are JSON, and a refusal is `{"error": CODE, "message": …}`. A list takes `?limit=` and `?from=`,
-and returns `{items, next}`. A write about plans or data that repeats an `Idempotency-Key` header gets
-the first reply. Uploading a run, inviting and looking ignore that header, and are safe to repeat.
-Submitting, approving, clearing, unblinding, looking and joining a plan take no body, or an empty JSON
-object. Any other body, or any query parameter, gets 400 and changes nothing.
-`V` stands for `/plans/:id/versions/:number`.
+**Large collaborations need memory and time.**
 
-| Route | Who | What |
-|-|-|-|
-| `POST /join`, `/login` | anyone | `{name, password}`, for a bearer `token` |
-| `POST /logout`, `/password` | signed in | The second takes `{password, new_password}` |
-| `PUT`, `DELETE /people/:name` | admin | Admits someone, with the working groups they review for (`{reviews}`), or dismisses them |
-| `PUT /practice`, `/runs/:run` | admin | `{source, events}`. The practice sample can be replaced, and a run can't |
-| `GET /people`, `/runs`, `/practice`, `/plans`, `/plans/:id`, `V`, `V/comments` | member, admin | Shows them, but nothing of a run's events |
-| `POST /practice/trials` | member, admin | Counts what `{selection, regions?}` picks from the practice sample |
-| `POST /plans` | member | `{title, group, description, selection, runs, regions?}` |
-| `POST /plans/:id/versions` | author | Revises it, with `{description, selection, runs, regions?}` |
-| `PUT`, `DELETE /plans/:id/invitations/:name` | author | Invites a co-author, or withdraws that |
-| `POST /plans/:id/authors` | invited | Joins the plan |
-| `POST V/submit` | author | Sends a draft for review |
-| `POST V/review` | reviewer | `{verdict, remarks}`. `pass` starts the comment period, and `reject` ends the version |
-| `POST V/comments` | member | `{text, is_objection}` |
-| `POST V/comments/:objection/settle` | objector, reviewer | Withdraws or overrules it, with `{text}` |
-| `POST V/approve` | reviewer | Once the period is over, and no objection stands |
-| `POST V/unblind` | author | Runs the selection, or its next step, and returns the count for each run and the total |
-| `POST V/look` | member | Returns that result, and records that they've seen it |
-| `GET V/result` | member on record | Returns it again |
-| `POST V/steps/:step/clear` | reviewer on record | Lets the next step be opened |
-| `GET /plans/:id/permits`, `/runs/:run/permits` | member, admin | Which version was allowed to open which runs, by whom, and whether it did, with the counts that the caller has seen |
-| `GET /people/:name/looks` | member, admin | The results that someone has seen |
+- Events are kept in memory. With 10,000 full runs, the server took 3.3 GB and restarted in 5 seconds. One
+  member's versions can take about 900 MB more, and each open step keeps a count for each of its runs.
+- Unblinding all of those runs took about a second, and 8 to 15 seconds for 20 regions in one step. Other
+  writes go on meanwhile. Openings take turns on all but one core, and each is given an hour.
+- The service sets no limit on looks, but there's an estimated ceiling of 25 million among one plan's
+  authors. Other writes wait while a plan is compared with those looks, and the store drops a write that
+  keeps others waiting for 10 seconds, with 503. A comparison took 0.2 seconds for someone who had seen
+  1,000 results of 20 steps on 10,000 runs, and 4 seconds for 500 authors with 10 million looks between them.
 
-An event has the four values in the example, each with up to four decimal places. A selection may cut
-on any of them, by `at_least`, `below` or both.
-
-A run has up to 10,000 events, and a plan up to 10,000 runs. A version may select all of them. Events
-are kept in memory. With 10,000 full runs, the server took 3.3 GB and restarted in 5 seconds.
-Unblinding them all took about a second, and 8 to 15 seconds for 20 regions in one step. Other writes
-go on meanwhile. Openings take turns on all but one core, and each is given an hour. One takes effect when
-it's saved, after the count. So a revision or its caller's dismissal during the count refuses it, and a look
-then counts toward its label. One member's versions can take about 900 MB more, and each open step
-keeps a count for each of its runs.
-
-Other writes do wait while a plan is compared with what its authors have seen. That took 0.2 seconds for
-someone who had seen 1,000 results of 20 steps on 10,000 runs, and 4 seconds for 500 authors with 10 million
-looks between them. The service sets no limit on it, but the store drops any write that keeps others waiting
-for 10 seconds, with 503. That would take an estimated 25 million looks among one plan's authors.
-
-The gate leaves out the scripts in slow/, which try the largest sizes. Run each like this:
-
-    stet build
-    PROGRAM=tmp/main DATA=$(mktemp -d) PORT=8099 URL=http://127.0.0.1:8099 stet run slow/full_runs.stet
-
-## Limits that are by design
-
-- A comment period runs by the calendar, even while the service is down, so an outage can use up the
-  time to object. Members can still post remarks after it, and a reviewer can hold back approval.
-- The admin can't reset a password or remove another admin, since whoever knows the events mustn't be
-  able to act as a member. Someone who loses their password needs a new account, which has no record
-  of what they've seen.
-
-## What's proved, and what's only tested
+## The proofs in detail
 
 Each rule below is proved, except where it says otherwise. They share these gaps:
 
@@ -171,8 +257,6 @@ Each rule below is proved, except where it says otherwise. They share these gaps
 - Where a rule says what a reply shows, or that a request is accepted, that's proved of the function that
   the route calls. That the route asks it about the right version, and sends its answer unchanged as JSON,
   is only tested.
-- "Seen" means on record as having seen. Nothing can know what people tell each other outside the service,
-  and restoring a backup forgets the looks and openings since it was taken.
 - A sentence marked † holds for data that began empty under this build. Nothing checks it on data that an
   older build saved.
 
@@ -192,10 +276,7 @@ Each rule below is proved, except where it says otherwise. They share these gaps
   that repeating an upload's idempotency key confirms no guess.
 - A permit tells nothing of the events but the counts that its reader has seen. That's proved of one
   permit, and only tested of a whole page.
-- An unblinding reads as many runs as it names. Its time still tells roughly how large the runs are.
-  Nothing else covers timing, or how full the server is. An author can time a cleared step's count without
-  opening it, by reusing an idempotency key. Plans that select none, half and all of the events took the
-  same time when that was measured.
+- An unblinding reads as many runs as it names. Nothing else covers timing, or how full the server is.
 
 **Approval**
 
@@ -224,8 +305,9 @@ Each rule below is proved, except where it says otherwise. They share these gaps
 - A run is saved with the events that were uploaded for it. An opening counts exactly the events of
   each approved run that pass every cut and are in one of its step's regions, if there are any. So it
   counts none twice, and none from the practice sample. Each region's count is exact too. It counts before
-  it saves, and the proof takes it that the runs and the version's cuts are the same at both times. No route
-  can change those, but that the count is handed from the one to the other is only tested.
+  it saves. The count that it saves is proved to come from data that the store gave it, and to stay exact
+  through every later change. That the store then gives the write that same data, or a later state of it,
+  is only tested.
 - A result has the regions of just the steps that its caller is on record for, in the version's order.
   Each run's count is the sum of just those steps, and the total is the sum of the runs' counts. That it
   equals the sum of the regions' is only tested.
@@ -264,3 +346,8 @@ Also only tested: that other valid requests succeed, the limits other than on a 
 may read and comment, which bodies and queries are refused, that large openings and comparisons finish in
 time, what a repeated idempotency key gets, and what happens in a race, a crash or a power loss.
 Four tests compare counts, steps, labels and permits with plain models.
+
+`stet test` leaves out the scripts in slow/, which try the largest sizes. Run each like this:
+
+    stet build
+    PROGRAM=tmp/main DATA=$(mktemp -d) PORT=8099 URL=http://127.0.0.1:8099 stet run slow/full_runs.stet
